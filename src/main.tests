@@ -1,0 +1,29 @@
+// These tests run the real main on a simulated machine.
+import server/scenarios { CommandResult, run_command }
+
+fn with_tool(scene: fn()) {
+  scenarios.run(
+    main,
+    autostart: false,
+    files: [("worm", "a\nb a\n"), ("orphan", "a\nb c\n"), ("empty", "")],
+    scene,
+  )
+}
+
+fn refusal(exit_code: u8, message: Str) -> CommandResult {
+  CommandResult { exit_code, stderr: "skeletons: {message}\n" }
+}
+
+test "a list is read" with scenarios {
+  with_tool(() => {
+    expect run_command("worm") == CommandResult { stdout: "2 joints\n" }
+  })
+}
+
+test "a bad list exits with 1, and a missing file with 2" with scenarios {
+  with_tool(() => {
+    expect run_command("orphan") == refusal(1, "orphan:2: the parent c isn't listed")
+    expect run_command("empty") == refusal(1, "empty: it has no joints")
+    expect run_command("x") == refusal(2, "x: no such file or folder")
+  })
+}

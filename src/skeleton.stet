@@ -1,0 +1,101 @@
+// A joint hierarchy that's known to be one tree.
+import ./lines { BadLine, Line }
+
+// A joint's position in its file's list.
+pub type Joint = Size
+
+pub type Skeleton {
+  pub readonly names: List<Text>,
+  pub readonly parents: List<Joint?>,
+  pub readonly children: List<List<Joint>>,
+  pub readonly top_down: List<Joint>,  // Every joint, with each one after its parent.
+  by_name: Map<Text, Joint>,
+}
+
+pub data NoJoints {}
+
+pub fn Skeleton.size(self) -> Size { @names.size }
+pub fn Skeleton.root(self) -> Joint { @top_down[0] }
+pub fn Skeleton.find(self, name: Str) -> Joint? { @by_name.get(name) }
+
+pub fn parse(text: Str) -> Skeleton { from_lines(lines.read(text)) }
+
+// Each line has a joint and its parent, in any order.
+pub fn from_lines(given: [Line]) -> Skeleton {
+  if given.is_empty() { fail NoJoints {} }
+
+  by_name = index_names(given)
+  parents = find_parents(given, by_name)
+  var children = List.filled(given.size, List<Joint>())
+  for joint, parent in parents {
+    if parent is some(above) { children[above].push(joint) }
+  }
+
+  top_down = order_from_root(given, parents, children)
+  Skeleton { names: given.map(line => line.first), parents, children, top_down, by_name }
+}
+
+fn index_names(given: [Line]) -> Map<Text, Joint> {
+  var by_name = Map<Text, Joint>()
+  for joint, line in given {
+    if by_name.get(line.first) is some(earlier) {
+      fail refusal(line, "{line.first} is already listed on line {given[earlier].number}")
+    }
+
+    by_name[line.first] = joint
+  }
+
+  by_name
+}
+
+fn find_parents(given: [Line], by_name: Map<Text, Joint>) -> List<Joint?> {
+  var parents = List<Joint?>()
+  for line in given {
+    if line.second is some(name) {
+      parent = by_name.get(name) else fail refusal(line, "the parent {name} isn't listed")
+      parents.push(parent)
+    } else {
+      parents.push(none)
+    }
+  }
+
+  parents
+}
+
+fn order_from_root(given: [Line], parents: [Joint?], children: [List<Joint>]) -> List<Joint> {
+  var order = List<Joint>()
+  for joint, line in given {
+    if parents[joint] is not none { continue }
+    if order.first() is some(root) {
+      fail refusal(line, "{line.first} has no parent, but {given[root].first} is already the root")
+    }
+
+    order.push(joint)
+  }
+
+  var next = 0
+  while next < order.size {
+    order.extend(children[order[next]])
+    next += 1
+  }
+
+  if order.size < given.size {
+    line = given[joint_on_loop(parents, Set.of(order))]
+    fail refusal(line, "{line.first} is its own ancestor")
+  }
+
+  order
+}
+
+// A joint that the root doesn't reach may only hang from a loop, so this climbs until it's on one.
+fn joint_on_loop(parents: [Joint?], reached: Set<Joint>) -> Joint {
+  var joint: Joint = 0
+  while reached.has(joint) { joint += 1 }
+  for _ in parents {
+    joint = parents[joint] else panic("only the root has no parent")
+  }
+
+  joint
+}
+
+fn refusal(line: Line, take message: Text) -> BadLine { BadLine { number: line.number, message } }

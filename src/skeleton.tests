@@ -1,0 +1,36 @@
+fn refused(text: Str) -> Text {
+  _ = parse(text) catch BadLine(bad) { return "{bad.number}: {bad.message}" }
+  "accepted"
+}
+
+test "a parent may be listed after its child" {
+  skeleton = parse("hand arm\nhips -\narm hips\nleg hips")
+  expect skeleton.names == ["hand", "hips", "arm", "leg"]
+  expect skeleton.parents == [2, none, 1, 1]
+  expect skeleton.top_down == [1, 2, 3, 0]
+  expect skeleton.find("arm") == 2 and skeleton.find("tail") is none
+}
+
+test "a list that isn't one tree is refused, with the line that's wrong" {
+  expect parse("# nothing\n") fails NoJoints {}
+  expect refused("a\nb a\nb a") == "3: b is already listed on line 2"
+  expect refused("a\nb c") == "2: the parent c isn't listed"
+  expect refused("a\n\nb") == "3: b has no parent, but a is already the root"
+  expect refused("a a") == "1: a is its own ancestor"
+  expect refused("a\nhanger b\nb c\nc b") == "4: c is its own ancestor"
+}
+
+type Name = u8 where it < 5
+
+test "whatever is accepted has each joint once, after its given parent" (given: List<Name?>) {
+  listed = List.filled_by(given.size, joint => {
+    Line { number: joint + 1, first: "{joint}", second: given[joint].map(parent => "{parent}") }
+  })
+
+  skeleton = from_lines(listed) catch _ { return }
+  expect skeleton.top_down.sorted() == List.filled_by(given.size, joint => joint)
+  for at, joint in skeleton.top_down {
+    expect skeleton.parents[joint] == given[joint].map(parent => Int(parent))
+    if skeleton.parents[joint] is some(parent) { expect skeleton.top_down[..at].has(parent) }
+  }
+}
