@@ -1,0 +1,92 @@
+// Skeletons for the other tests.
+import random
+import ./lines { Line }
+import ./skeleton { Joint, Skeleton }
+
+// Builds a skeleton from runs of joints. "hips 1, leg 2 hips1" has hips1, with leg1 and then leg2
+// below it.
+pub fn rig(runs: Str) -> Skeleton {
+  var text = ""
+  for run in runs.split(',') {
+    words = run.words().list()
+    var parent: Text = words.get(2) else "-"
+    for number in 1..=(words[1].to_int() else panic("a run has a length")) {
+      text.add("{words[0]}{number} {parent}\n")
+      parent = "{words[0]}{number}"
+    }
+  }
+
+  skeleton.parse(text) catch e { panic("the runs make a tree") }
+}
+
+pub fn joint_named(rigged: Skeleton, name: Str) -> Joint {
+  rigged.find(name) else panic("the rig has that joint")
+}
+
+pub type RunLength = u8 where 1 <= it <= 5
+
+// Random trees seldom have matching branches, so these steps make some.
+pub type Growth = run(u8, RunLength) | two_runs(u8, RunLength) | copy_branch(u8)
+pub type Growths = List<Growth> where it.size <= 12
+
+pub fn grown(steps: [Growth]) -> Skeleton {
+  var parents: List<Joint?> = [none]
+  for step in steps {
+    match step {
+      :run(at, length) => add_run(edit parents, Int(at) % parents.size, length)
+      :two_runs(at, length) => {
+        parent = Int(at) % parents.size
+        for _ in 0..2 { add_run(edit parents, parent, length) }
+      }
+      :copy_branch(at) => copy_branch(edit parents, Int(at) % parents.size)
+    }
+  }
+
+  from_parents(parents)
+}
+
+// Each joint is named after its position.
+pub fn from_parents(parents: [Joint?]) -> Skeleton {
+  given = List.filled_by(parents.size, joint => {
+    Line { number: joint + 1, first: "j{joint}", second: parents[joint].map(above => "j{above}") }
+  })
+
+  skeleton.from_lines(given) catch _ { panic("the parents make a tree") }
+}
+
+fn add_run(edit parents: List<Joint?>, parent: Joint, length: RunLength) {
+  for step in 0..length {
+    parents.push(if step == 0 { parent } else { parents.size - 1 })
+  }
+}
+
+fn copy_branch(edit parents: List<Joint?>, top: Joint) {
+  parent = parents[top] else return
+  size = parents.size
+  var copies = Map.of_pairs([(top, size)])
+  parents.push(parent)
+  for joint in top + 1..size {
+    if parents[joint] is some(above) and copies.get(above) is some(copied) {
+      parents.push(copied)
+      copies[joint] = parents.size - 1
+    }
+  }
+}
+
+// The same skeleton, from a file whose lines are in another order.
+pub fn shuffled(original: Skeleton, seed: u8) -> Skeleton {
+  var given = List.filled_by(original.size(), joint => {
+    second = original.parents[joint].map(parent => original.names[parent])
+    Line { number: joint + 1, first: original.names[joint], second }
+  })
+
+  var rng = random.new(seed)
+  rng.shuffle(edit given)
+  skeleton.from_lines(given) catch _ { panic("shuffling keeps it a tree") }
+}
+
+// A slow and obvious model of a branch's structure, as nested brackets.
+pub fn outline(rigged: Skeleton, joint: Joint) -> Text {
+  inner = rigged.children[joint].map(child => outline(rigged, child)).sorted().join("")
+  "({inner})"
+}
