@@ -1,0 +1,105 @@
+// Decides which of a joint's branches are a left and a right, supposing that the joint is in the
+// middle of the body.
+import ./branches { Branch, Percent, likeness }
+import ./skeleton { Joint }
+
+// A pair that isn't mirrored is lopsided: its structures differ, as when one hand holds a sword.
+pub data Pair { left: Joint, right: Joint, is_mirrored: Bool }
+
+pub data Fork {
+  pairs: List<Pair> = [],
+  singles: List<Joint> = [],
+  // Sets of matching branches, of which one was left single when any other would have done.
+  lookalikes: List<List<Joint>> = [],
+}
+
+// A pair with a shorter reach than this is more likely to be eyes or ears.
+pub const limb_reach = 3
+
+const lopsided_likeness: Percent = 70
+
+// `body_size` is the number of joints in the whole skeleton.
+pub fn fork_at(all: [Branch], joint: Joint, body_size: Size) -> Fork {
+  var fork = Fork {}
+  for alike in all[joint].children.chunks_by(child => all[child].shape) { fork.mirror(alike) }
+  fork.pair_lopsided(all, body_size)
+  fork
+}
+
+fn Fork.mirror(edit self, alike: [Joint]) {
+  half = alike.size / 2
+  for at in 0..half {
+    @pairs.push(Pair { left: alike[at], right: alike[half + at], is_mirrored: true })
+  }
+
+  if alike.size % 2 == 1 {
+    @singles.push(alike[alike.size - 1])
+    if half > 0 { @lookalikes.push(copy alike) }
+  }
+}
+
+fn Fork.pair_lopsided(edit self, all: [Branch], body_size: Size) {
+  long = @singles.filter(single => all[single].reach >= limb_reach)
+  var options = List<(Bool, Percent, Joint, Joint)>()
+  for at, larger in long {
+    is_arm = ends_in_hand(all, larger, body_size)
+    for smaller in long[at + 1..] {
+      alike = likeness(all, larger, all, smaller)
+
+      // A hand's arm takes any partner, even a hook, so long as that leaves a neck.
+      needs_partner = is_arm and @singles.size > 2
+      if needs_partner
+          or alike >= lopsided_likeness and leaves_a_body(all[larger], all[smaller], body_size) {
+        options.push((is_arm, alike, larger, smaller))
+      }
+    }
+  }
+
+  options.sort_by(((is_arm, alike, _, _)) => (not is_arm, -alike))
+  for (_, _, larger, smaller) in options {
+    if @singles.has(larger) and @singles.has(smaller) and not @needs_both_singles(all) {
+      @join_singles(min(larger, smaller), max(larger, smaller))
+    }
+  }
+}
+
+fn Fork.join_singles(edit self, left: Joint, right: Joint) {
+  @singles.retain(single => single != left and single != right)
+  @pairs.push(Pair { left, right, is_mirrored: false })
+}
+
+// The last two branches beside a pair of limbs are the front and the back of the body.
+fn Fork.needs_both_singles(self, all: [Branch]) -> Bool {
+  @singles.size == 2 and @pairs.any(pair => all[pair.left].reach >= limb_reach)
+}
+
+// Two branches that are nearly all of a skeleton are its front and back halves, however alike.
+fn leaves_a_body(larger: Branch, smaller: Branch, body_size: Size) -> Bool {
+  2 * (body_size - larger.size - smaller.size) > smaller.size
+}
+
+// Whether a branch runs to a fan of four or five fingers. Without this, matching fingers would pass
+// for limbs, and lead the spine into an arm.
+pub fn ends_in_hand(all: [Branch], top: Joint, body_size: Size) -> Bool {
+  if all[top].size * 5 > body_size * 3 { return false }
+
+  var palm = top, length = 1
+  while dominant_child(all, palm) is some(next) and length < longest_arm {
+    palm = next
+    length += 1
+  }
+
+  fingers = all[palm].children.filter(child => all[child].reach >= 2)
+  length >= limb_reach and 4 <= fingers.size <= 5 and fingers.all(finger => {
+    all[finger].size == all[finger].reach and all[fingers[0]].size - all[finger].size <= 1
+  })
+}
+
+const longest_arm = 12
+
+// The child that a chain plainly carries on into, past any twist bones or props.
+pub fn dominant_child(all: [Branch], joint: Joint) -> Joint? {
+  largest = try all[joint].children.first()
+  second = all[joint].children.get(1) else return largest
+  if all[largest].size >= 2 * all[second].size { largest } else { none }
+}
