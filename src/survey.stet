@@ -1,0 +1,72 @@
+// What can be seen of each branch before the spine is chosen.
+import ./branches { Branch }
+import ./forks { Fork, Pair, limb_reach }
+import ./skeleton { Joint, Skeleton }
+
+pub type Survey {
+  pub readonly branches: List<Branch>,
+  pub readonly forks: List<Fork>,
+  // How strongly a branch draws the spine, by the limbs that it leads to. It's 0 if there are none.
+  pub readonly pulls: List<Size>,
+  shortest_limb: Size,
+}
+
+// The root is usually near the hips, so each joint on the way to the limbs adds to their pull. That
+// keeps a pelvis with long legs from passing for the chest.
+const pull_of_distance = 3
+
+pub fn Survey.new(skeleton: Skeleton) -> Survey {
+  all = branches.measure(skeleton)
+  found = List.filled_by(all.size, joint => forks.fork_at(all, joint, all.size))
+
+  // A stick figure's limbs may be as short as another creature's ears.
+  has_long_pair = found.any(fork => fork.pairs.any(pair => all[pair.left].reach >= limb_reach))
+  var survey = Survey {
+    branches: all,
+    forks: found,
+    pulls: List.filled(skeleton.size(), 0),
+    shortest_limb: if has_long_pair { limb_reach } else { 2 },
+  }
+
+  for joint in skeleton.top_down.reversed() { survey.pulls[joint] = survey.pull_at(joint) }
+  survey
+}
+
+fn Survey.pull_at(self, joint: Joint) -> Size {
+  if @ends_in_hand(joint) { return 0 }
+
+  own = @limbs(joint).sum(pair => @branches[pair.left].size + @branches[pair.right].size)
+  further = @forks[joint].singles.map(single => @pulls[single]).max() else 0
+  if own + further == 0 { 0 } else { own + further + pull_of_distance }
+}
+
+pub fn Survey.is_limb(self, pair: Pair) -> Bool {
+  max(@branches[pair.left].reach, @branches[pair.right].reach) >= @shortest_limb
+}
+
+pub fn Survey.limbs(self, joint: Joint) -> List<Pair> {
+  @forks[joint].pairs.filter(pair => @is_limb(pair))
+}
+
+// The single branches at a joint that lead to limbs.
+pub fn Survey.carriers(self, joint: Joint) -> List<Joint> {
+  @forks[joint].singles.filter(single => @pulls[single] > 0)
+}
+
+pub fn Survey.ends_in_hand(self, joint: Joint) -> Bool {
+  forks.ends_in_hand(@branches, joint, @branches.size)
+}
+
+pub fn Survey.has_hand(self, pair: Pair) -> Bool {
+  @ends_in_hand(pair.left) or @ends_in_hand(pair.right)
+}
+
+pub fn Survey.is_unbranched(self, joint: Joint) -> Bool {
+  @branches[joint].size == @branches[joint].reach
+}
+
+// The single branch that a chain in the middle of the body plainly carries on into.
+pub fn Survey.dominant_single(self, joint: Joint) -> Joint? {
+  child = try forks.dominant_child(@branches, joint)
+  if @forks[joint].singles.has(child) { child } else { none }
+}
