@@ -16,6 +16,7 @@ pub data Fork {
 // A pair with a shorter reach than this is more likely to be eyes or ears.
 pub const limb_reach = 3
 
+const longest_arm = 12
 const lopsided_likeness: Percent = 70
 
 // `body_size` is the number of joints in the whole skeleton.
@@ -83,19 +84,27 @@ fn leaves_a_body(larger: Branch, smaller: Branch, body_size: Size) -> Bool {
 pub fn ends_in_hand(all: [Branch], top: Joint, body_size: Size) -> Bool {
   if all[top].size * 5 > body_size * 3 { return false }
 
-  var palm = top, length = 1
-  while dominant_child(all, palm) is some(next) and length < longest_arm {
-    palm = next
-    length += 1
+  var joint = top
+  for length in 1..=longest_arm {
+    if is_palm(all, joint) { return length >= limb_reach }
+
+    next = dominant_child(all, joint) else return false
+
+    // A long offshoot is a thumb if it's next to the palm. Otherwise this is a chest with a neck.
+    has_long_offshoot = all[joint].children[1..].any(child => all[child].reach >= limb_reach)
+    if has_long_offshoot and not is_palm(all, next) { return false }
+    joint = next
   }
 
-  fingers = all[palm].children.filter(child => all[child].reach >= 2)
-  length >= limb_reach and 4 <= fingers.size <= 5 and fingers.all(finger => {
+  false
+}
+
+fn is_palm(all: [Branch], joint: Joint) -> Bool {
+  fingers = all[joint].children.filter(child => all[child].reach >= 2)
+  4 <= fingers.size <= 5 and fingers.all(finger => {
     all[finger].size == all[finger].reach and all[fingers[0]].size - all[finger].size <= 1
   })
 }
-
-const longest_arm = 12
 
 // The child that a chain plainly carries on into, past any twist bones or props.
 pub fn dominant_child(all: [Branch], joint: Joint) -> Joint? {

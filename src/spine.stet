@@ -28,7 +28,8 @@ pub fn stations(survey: Survey, path: [Joint]) -> List<Size> {
   var found = List<Size>()
   for at, joint in path {
     has_girdle = survey.carriers(joint).any(carrier => path.get(at + 1) != carrier)
-    if has_girdle or not survey.limbs(joint).is_empty() { found.push(at) }
+    has_limbs = not survey.limbs(joint).is_empty() or not survey.lone_arms(joint).is_empty()
+    if has_girdle or has_limbs { found.push(at) }
   }
 
   found
@@ -117,6 +118,7 @@ fn find_hips(survey: Survey, path: [Joint]) -> Size {
     if has_tail { return at }
   }
 
-  has_only_arms = found.size == 1 and survey.limbs(path[first]).any(pair => survey.has_hand(pair))
+  has_only_arms = found.size == 1
+    and survey.branches[path[first]].children.any(child => survey.ends_in_hand(child))
   if has_only_arms { 0 } else { first }
 }

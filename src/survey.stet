@@ -36,6 +36,7 @@ fn Survey.pull_at(self, joint: Joint) -> Size {
   if @ends_in_hand(joint) { return 0 }
 
   own = @limbs(joint).sum(pair => @branches[pair.left].size + @branches[pair.right].size)
+    + @lone_arms(joint).sum(arm => @branches[arm].size)
   further = @forks[joint].singles.map(single => @pulls[single]).max() else 0
   if own + further == 0 { 0 } else { own + further + pull_of_distance }
 }
@@ -46,6 +47,10 @@ pub fn Survey.is_limb(self, pair: Pair) -> Bool {
 
 pub fn Survey.limbs(self, joint: Joint) -> List<Pair> {
   @forks[joint].pairs.filter(pair => @is_limb(pair))
+}
+
+pub fn Survey.lone_arms(self, joint: Joint) -> List<Joint> {
+  @forks[joint].singles.filter(single => @ends_in_hand(single))
 }
 
 // The single branches at a joint that lead to limbs.

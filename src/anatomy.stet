@@ -1,0 +1,202 @@
+// Cuts a skeleton into chains, and guesses what part of the body each one is.
+import ./branches { Branch }
+import ./forks { Pair, limb_reach }
+import ./skeleton { Joint, Skeleton }
+import ./spine { Spine }
+import ./survey { Survey }
+
+// The trunk is what limbs hang from. Rigs divide it differently, so that's ignored when matching.
+pub table Role | is_trunk: Bool {
+  base         | true
+  spine        | true
+  pelvis       | true
+  girdle       | true
+  head         | false
+  tail         | false
+  leg          | false
+  arm          | false
+  toe          | false
+  finger       | false
+  feature      | false
+  extra        | false
+}
+
+// As seen in the picture. Parents alone can't tell a creature's own left from its right.
+pub type Side = left | middle | right
+
+// A chain's position in `Anatomy.chains`.
+pub type ChainId = Size
+
+// A run of joints, each the parent of the next.
+pub data Chain {
+  role: Role,
+  joints: List<Joint>,
+  parent: ChainId? = none,
+  attached_at: Size = 0,  // A position in the parent chain.
+  side: Side = :middle,
+  pair: Pair? = none,  // The pair of branches of which this chain begins one.
+}
+
+pub data Anatomy {
+  skeleton: Skeleton,
+  branches: List<Branch>,
+  chains: List<Chain>,  // Each one comes after its parent.
+  chain_of: List<ChainId>,
+}
+
+pub fn Chain.first(self) -> Joint { @joints[0] }
+pub fn Chain.last(self) -> Joint { @joints[@joints.size - 1] }
+
+pub fn Anatomy.new(take skeleton: Skeleton) -> Anatomy {
+  survey = Survey(skeleton)
+  backbone = spine.choose(survey, skeleton.root())
+  chains = cut_into_chains(survey, backbone)
+  var chain_of = List.filled(skeleton.size(), Size(0))
+  for id, chain in chains {
+    for joint in chain.joints { chain_of[joint] = id }
+  }
+
+  Anatomy { skeleton, branches: survey.branches, chains, chain_of }
+}
+
+fn cut_into_chains(survey: Survey, backbone: Spine) -> List<Chain> {
+  stations = spine.stations(survey, backbone.joints)
+  var chains = List<Chain>()
+  if backbone.base.is_empty() {
+    chains.push(Chain { role: :spine, joints: backbone.joints })
+  } else {
+    chains.push(Chain { role: :base, joints: backbone.base })
+    attached_at = backbone.base.size - 1
+    chains.push(Chain { role: :spine, joints: backbone.joints, parent: 0, attached_at })
+  }
+
+  cutter = Cutter { survey, backbone, stations }
+  var id = 0
+  while id < chains.size {
+    for at in 0..chains[id].joints.size { chains.append(cutter.offshoots(chains, id, at)) }
+    id += 1
+  }
+
+  chains
+}
+
+type Cutter { survey: read Survey, backbone: read Spine, stations: List<Size> }
+
+// The chains that begin at the children of one joint of a chain.
+fn Cutter.offshoots(self, chains: [Chain], id: ChainId, at: Size) -> List<Chain> {
+  chain = chains[id]
+  joint = chain.joints[at]
+  next = chain.joints.get(at + 1) else if chain.role is :base { @backbone.joints[0] } else { none }
+  var found = List<Chain>()
+  if chain.side is not :middle {
+    for child in @survey.branches[joint].children.filter(child => child != next) {
+      found.push(Chain {
+        role: @role_on_limb(chain, at, child),
+        joints: @limb(child),
+        side: chain.side,
+      })
+    }
+  } else {
+    for pair in @survey.forks[joint].pairs {
+      role = @role_of_pair(chains, chain, at, pair)
+      found.push(Chain { role, joints: @limb(pair.left), side: :left, pair })
+      found.push(Chain { role, joints: @limb(pair.right), side: :right, pair })
+    }
+
+    for single in @survey.forks[joint].singles.filter(single => single != next) {
+      role = @role_of_single(chain, at, single)
+      found.push(
+        if role is :arm {
+          Chain { role, joints: @limb(single), side: :left }
+        } else {
+          Chain { role, joints: @middle_run(role, single) }
+        }
+      )
+    }
+  }
+
+  for edit offshoot in found {
+    offshoot.parent = id
+    offshoot.attached_at = at
+  }
+
+  found
+}
+
+fn Cutter.limb(self, first: Joint) -> List<Joint> {
+  run_from(first, joint => forks.dominant_child(@survey.branches, joint))
+}
+
+fn Cutter.middle_run(self, role: Role, first: Joint) -> List<Joint> {
+  run_from(first, joint => {
+    is_skull = role is :head and not @survey.forks[joint].pairs.is_empty()
+    if role.is_trunk {
+      @survey.carriers(joint).first()
+    } else if is_skull {
+      none
+    } else {
+      @survey.dominant_single(joint)
+    }
+  })
+}
+
+fn run_from(first: Joint, next_after: fn(Joint) -> Joint?) -> List<Joint> {
+  var joints: List<Joint> = [first]
+  while next_after(joints[joints.size - 1]) is some(next) { joints.push(next) }
+  joints
+}
+
+fn Cutter.role_on_limb(self, limb: Chain, at: Size, child: Joint) -> Role {
+  // A thumb often leaves the hand one joint before the other fingers do.
+  from_end = limb.joints.size - 1 - at
+  is_digit = from_end == 0 or from_end == 1 and @survey.branches[child].reach >= 2
+  match limb.role {
+    :arm | :finger if is_digit => :finger
+    :leg | :toe if is_digit => :toe
+    :feature => :feature
+    else => :extra
+  }
+}
+
+fn Cutter.role_of_pair(self, chains: [Chain], chain: Chain, at: Size, pair: Pair) -> Role {
+  if chain.role is :head | :feature { return :feature }
+  if not chain.role.is_trunk or not @survey.is_limb(pair) { return :extra }
+
+  if @is_leg(place_on_spine(chains, chain, at), pair) { :leg } else { :arm }
+}
+
+// The position along the spine from which a joint of a chain descends.
+pub fn place_on_spine(chains: [Chain], chain: Chain, at: Size) -> Size {
+  if chain.role is :spine { return at }
+
+  parent = chain.parent else return 0
+  place_on_spine(chains, chains[parent], chain.attached_at)
+}
+
+// `at` is the position along the spine that the limbs hang from.
+fn Cutter.is_leg(self, at: Size, pair: Pair) -> Bool {
+  if @stations.size == 1 { return at == 0 and not @survey.has_hand(pair) }
+  if @stations.first() == at { return true }
+  if @stations.last() == at { return false }
+
+  shape = @survey.branches[pair.left].shape
+  2 * at < @backbone.joints.size
+    or @survey.limbs(@backbone.joints[0]).any(hind => @survey.branches[hind.left].shape == shape)
+}
+
+fn Cutter.role_of_single(self, chain: Chain, at: Size, single: Joint) -> Role {
+  if single == @backbone.head { return :head }
+  if chain.role is :head | :feature { return :feature }
+  if not chain.role.is_trunk or chain.role is :base { return :extra }
+
+  is_at_hips = chain.role is :pelvis or chain.role is :spine and at == 0
+  if @survey.pulls[single] > 0 {
+    return if is_at_hips { :pelvis } else { :girdle }
+  }
+
+  if @survey.ends_in_hand(single) { return :arm }
+
+  reach = @survey.branches[single].reach
+  is_on_lower_back = chain.role is :spine and 2 * at < chain.joints.size
+  if is_at_hips and reach >= 2 or is_on_lower_back and reach >= limb_reach { :tail } else { :extra }
+}
