@@ -33,6 +33,7 @@ pub data Chain {
   joints: List<Joint>,
   parent: ChainId? = none,
   attached_at: Size = 0,  // A position in the parent chain.
+  offshoots: List<ChainId> = [],
   side: Side = :middle,
   pair: Pair? = none,  // The pair of branches of which this chain begins one.
 }
@@ -50,10 +51,14 @@ pub fn Chain.last(self) -> Joint { @joints[@joints.size - 1] }
 pub fn Anatomy.new(take skeleton: Skeleton) -> Anatomy {
   survey = Survey(skeleton)
   backbone = spine.choose(survey, skeleton.root())
-  chains = cut_into_chains(survey, backbone)
+  var chains = cut_into_chains(survey, backbone)
   var chain_of = List.filled(skeleton.size(), Size(0))
   for id, chain in chains {
     for joint in chain.joints { chain_of[joint] = id }
+  }
+
+  for id in 0..chains.size {
+    if chains[id].parent is some(parent) { chains[parent].offshoots.push(id) }
   }
 
   Anatomy { skeleton, branches: survey.branches, chains, chain_of }

@@ -1,0 +1,267 @@
+// Spreads a skeleton into a figure that faces the viewer, with its head up.
+//
+// Angles are in degrees from straight down, so 90 points right, -90 left and 180 up. Lengths are in
+// units of about one bone, and y grows downward.
+import vectors { Vec2, vec2 }
+import ./anatomy { Anatomy, Chain, ChainId, Role }
+import ./mirror
+
+pub type Point = Vec2<F64>
+
+const down = 0.0
+const sideways = 90.0
+const up = 180.0
+
+// Returns where each joint is.
+pub fn spread(body: Anatomy) -> List<Point> {
+  var poser = Poser {
+    body,
+    has_rear: body.chains.any(chain => chain.role is :tail | :pelvis),
+    headings: List.filled(body.chains.size, up),
+    scales: List.filled(body.chains.size, 1.0),
+    bones: List.filled(body.skeleton.size(), vec2(0.0, 0.0)),
+  }
+
+  poser.aim_limbs()
+  for id in 0..body.chains.size { poser.lay_chain(id) }
+
+  // Only here does one branch become another's mirror image.
+  twins = mirror.twins_of(body)
+  var points = List.filled(body.skeleton.size(), vec2(0.0, 0.0))
+  for joint in body.skeleton.top_down {
+    parent = body.skeleton.parents[joint] else continue
+    is_image = twins[joint] != joint and body.chains[body.chain_of[joint]].side is :right
+    bone = if is_image {
+      poser.bones[twins[joint]].times(vec2(-1.0, 1.0))
+    } else {
+      poser.bones[joint]
+    }
+
+    points[joint] = points[parent] + bone
+  }
+
+  points
+}
+
+type Poser {
+  body: read Anatomy,
+  has_rear: Bool,
+  headings: List<F64>,  // For each chain.
+  scales: List<F64>,    // For each chain.
+  bones: List<Point>,   // For each joint, the step to it from its parent.
+}
+
+fn sign_of(chain: Chain) -> F64 {
+  if chain.side is :left { -1.0 } else { 1.0 }
+}
+
+// The middle of one of `count` equal slots between two angles.
+fn slot(from: F64, to: F64, index: Int, count: Int) -> F64 {
+  from + (to - from) * (F64(index) + 0.5) / F64(count)
+}
+
+// Limbs fan out in their order along the spine, from the hindmost to the foremost, so that they
+// move apart and don't cross.
+fn Poser.aim_limbs(edit self) {
+  legs = @left_limbs(:leg)
+  arms = @left_limbs(:arm)
+  has_tail = @body.chains.any(chain => chain.role is :tail)
+  if legs.size == 1 {
+    @aim_fan(legs, 0.0, if has_tail { 56.0 } else { 18.0 })
+  } else {
+    @aim_fan(legs, if has_tail { 15.0 } else { 0.0 }, if arms.is_empty() { 150.0 } else { 80.0 })
+  }
+
+  if arms.size == 1 and legs.size <= 1 {
+    @aim_fan(arms, 60.0, 90.0)
+  } else {
+    @aim_fan(arms, 72.0, 150.0)
+  }
+}
+
+fn Poser.left_limbs(self, role: Role) -> List<ChainId> {
+  chains = @body.chains[..]
+  List
+    .filled_by(chains.size, id => Size(id))
+    .filter(id => chains[id].role == role and chains[id].side is :left)
+    .sorted_by(id => @distance_forward(chains[id]))
+}
+
+// A pelvis runs backward from the hips, so places along it are negative.
+fn Poser.distance_forward(self, limb: Chain) -> Int {
+  is_on_pelvis = limb.parent is some(parent) and @body.chains[parent].role is :pelvis
+  if is_on_pelvis { -1 - limb.attached_at } else { anatomy.place_on_spine(@body.chains, limb, 0) }
+}
+
+fn Poser.aim_fan(edit self, lefts: [ChainId], from: F64, to: F64) {
+  for index, id in lefts {
+    @aim_pair(id, slot(from, to, index, lefts.size), (to - from) / F64(lefts.size))
+  }
+}
+
+// The right of a lopsided pair is raised and shortened, so that nobody takes it for a mirror image.
+fn Poser.aim_pair(edit self, left: ChainId, angle: F64, room: F64) {
+  @headings[left] = -angle
+  pair = @body.chains[left].pair else return
+  right = @body.chain_of[pair.right]
+  @headings[right] = angle
+  if not pair.is_mirrored {
+    @headings[right] += if room > 40.0 { room / 3.0 } else { min(room * 0.8, 26.0) }
+    @scales[right] *= 0.9
+  }
+}
+
+fn Poser.lay_chain(edit self, id: ChainId) {
+  chain = @body.chains[id]
+  length = bone_length(chain.role, chain.joints.size) * @scales[id]
+  var angles = List<F64>()
+  for at, joint in chain.joints {
+    angle = @bone_angle(id, at)
+    reach = if chain.role is :spine and at == 0 { 0.5 } else { length * taper(chain, at) }
+    @bones[joint] = vec2(angle.to_radians().sin(), angle.to_radians().cos()).scale(reach)
+    angles.push(angle)
+  }
+
+  for group in chain.offshoots.chunks_by(offshoot => @body.chains[offshoot].attached_at) {
+    at = @body.chains[group[0]].attached_at
+    for offshoot in group {
+      @scales[offshoot] *= offshoot_scale(chain.role, @scales[id], group.size)
+    }
+
+    is_tip = at == chain.joints.size - 1
+    if chain.side is :middle {
+      @aim_from_middle(id, at, group)
+    } else {
+      @aim_from_limb(group, angles[at], sign_of(chain), is_tip)
+    }
+  }
+}
+
+fn Poser.bone_angle(self, id: ChainId, at: Size) -> F64 {
+  chain = @body.chains[id]
+  heading = @headings[id]
+  if chain.role is :base or chain.role is :spine and at == 0 {
+    // The base comes in from the side if a tail or a pelvis needs the room below the hips.
+    return if @has_rear { sideways } else { up }
+  }
+
+  if chain.role is not :arm | :leg { return heading }
+
+  // A limb leaves the body sideways, and then bends at the knee or the elbow.
+  angle = heading.abs()
+  bend = if chain.role is :leg { 7.0 } else { -11.0 }
+  sign_of(chain)
+    * if at == 0 and chain.joints.size > 2 {
+      angle + (sideways - angle) * 0.6
+    } else if 2 * at < chain.joints.size {
+      angle + bend
+    } else {
+      angle - bend
+    }
+}
+
+// A chain with more joints is longer, but its bones are shorter.
+fn bone_length(role: Role, joint_count: Size) -> F64 {
+  count = F64(joint_count)
+  match role {
+    :base => 0.5
+    :spine => max(3.0 / max(count - 1.0, 1.0), 0.7)
+    :pelvis => 0.55 / count.pow(0.3)
+    :girdle => 0.35
+    :head => 1.0 / count + 0.25
+    :tail => 1.4 / count.pow(0.4)
+    :leg => 2.2 / count.pow(0.45)
+    :arm => 1.8 / count.pow(0.45)
+    :toe | :finger => 0.46 / count.pow(0.2)
+    :feature | :extra => 0.45 / count.pow(0.2)
+  }
+}
+
+// A limb's first bone is its hip or shoulder, and its last is a foot or a hand.
+fn taper(chain: Chain, at: Size) -> F64 {
+  is_end = at == 0 and chain.joints.size > 2 or at == chain.joints.size - 1 and at > 2
+  if chain.role is :arm | :leg and is_end { 0.6 } else { 1.0 }
+}
+
+// Details on details shrink, and a crowd of offshoots reaches further out to find room.
+fn offshoot_scale(parent: Role, parent_scale: F64, crowd: Size) -> F64 {
+  if parent.is_trunk { return 1.0 }
+
+  nesting = if parent is :toe | :finger | :feature | :extra { 0.7 } else { 1.0 }
+  parent_scale * nesting * max(F64(crowd) / 7.0, 1.0).sqrt()
+}
+
+fn Poser.aim_from_limb(edit self, group: [ChainId], along: F64, sign: F64, is_tip: Bool) {
+  half_fan = min(14.0 * F64(group.size), 75.0)
+  for index, id in group {
+    turn = if is_tip {
+      slot(-half_fan, half_fan, index, group.size)
+    } else {
+      slot(55.0, 145.0, index, group.size)
+    }
+
+    @headings[id] = along + sign * turn
+
+    // Each has a length of its own, so that it can't by chance mirror or hide a neighbor.
+    @scales[id] *= slot(0.97, 0.79, index, group.size)
+  }
+}
+
+fn Poser.aim_from_middle(edit self, id: ChainId, at: Size, group: [ChainId]) {
+  chains = @body.chains[..]
+  heading = @headings[id]
+  is_upright = heading == up or heading == down
+  in_line = if is_upright { offshoot_in_line(chains, id, at, group) } else { none }
+  if in_line is some(straight) {
+    @headings[straight] = if chains[straight].role is :tail | :pelvis { down } else { heading }
+  }
+
+  // Whatever else leaves this joint goes above its limbs.
+  var lowest = 55.0, fanned = List<ChainId>(), turned = List<ChainId>()
+  for offshoot in group {
+    chain = chains[offshoot]
+    if chain.role is :arm | :leg {
+      lowest = max(lowest, (@headings[offshoot].abs() + 25.0).clamp(95.0, 150.0))
+    } else if chain.role is :spine | :head or chain.side is :right or offshoot == in_line {
+      continue
+    } else if chain.side is :left or is_upright {
+      fanned.push(offshoot)
+    } else {
+      turned.push(offshoot)
+    }
+  }
+
+  @aim_from_limb(turned, heading, if heading < 0.0 { 1.0 } else { -1.0 }, is_tip: false)
+
+  // Each pair and each single gets an angle of its own, so singles never face each other. A slanted
+  // chain's angles differ from those that aimed it, so that none of them lies along it.
+  highest = if is_upright { 172.0 } else { 163.0 }
+  hangs_down = chains[id].role is not :pelvis and heading.abs() < sideways
+  for index, offshoot in fanned {
+    upward = slot(lowest, highest, index, fanned.size)
+    angle = if hangs_down { up - upward } else { upward }
+    if chains[offshoot].side is :left {
+      @aim_pair(offshoot, angle, (highest - lowest) / F64(fanned.size))
+    } else {
+      @headings[offshoot] = if (index + at) % 2 == 0 { angle } else { -angle }
+    }
+  }
+}
+
+// The offshoot that carries on along an upright chain's line, if that's free at this joint.
+fn offshoot_in_line(chains: [Chain], id: ChainId, at: Size, group: [ChainId]) -> ChainId? {
+  is_tip = at == chains[id].joints.size - 1
+  wanted: List<Role> = match chains[id].role {
+    :spine if at == 0 => [:pelvis, :tail]
+    :pelvis if is_tip => [:tail]
+    :head | :tail | :feature | :extra if is_tip => [:feature, :extra]
+    else => []
+  }
+
+  for role in wanted {
+    found = group.first_where(other => chains[other].role == role and chains[other].side is :middle)
+    if found is some(straight) { return straight }
+  }
+
+  none
+}

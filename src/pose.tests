@@ -1,0 +1,110 @@
+import ./rigs { Growth, Growths, grown, joint_named, outline, rig, trunk, with_hands }
+import ./skeleton { Joint, Skeleton }
+
+fn bone(tree: Skeleton, points: [Point], joint: Joint) -> Point {
+  points[joint] - points[tree.parents[joint] else joint]
+}
+
+// Whether one branch is the other's reflection, judged from the points alone.
+fn looks_mirrored(tree: Skeleton, points: [Point], a: Joint, b: Joint) -> Bool {
+  (bone(tree, points, a).times(vec2(-1.0, 1.0)) - bone(tree, points, b)).length() < 1e-9
+    and tree.children[a].size == tree.children[b].size
+    and tree.children[a].all(child => {
+      tree.children[b].any(other => looks_mirrored(tree, points, child, other))
+    })
+}
+
+fn crosses(a: Point, b: Point, c: Point, d: Point) -> Bool {
+  (b - a).cross(c - a) * (b - a).cross(d - a) < -1e-9
+    and (d - c).cross(a - c) * (d - c).cross(b - c) < -1e-9
+}
+
+test "a person stands upright and symmetrical" {
+  tree = rig("{with_hands(trunk)}, tail 5 hips1")
+  points = spread(Anatomy(tree))
+  heights = ["neck3", "spine3", "hips1", "lLeg4"].map(name => points[joint_named(tree, name)].y)
+  expect heights.is_sorted()
+  for point in points {
+    expect points.any(other => (other - point.times(vec2(-1.0, 1.0))).length() < 1e-9)
+  }
+}
+
+test "an arm with a sword isn't posed like the other, even at the elbow" {
+  tree = rig("{with_hands(trunk)}, sword 1 rArm4")
+  points = spread(Anatomy(tree))
+  expect points[joint_named(tree, "lArm3")].y - points[joint_named(tree, "rArm3")].y > 0.5
+}
+
+test "no bones cross in an ordinary creature" {
+  tree = rig(
+    each(
+      "{with_hands(trunk)}, lEye 1 neck3, rEye 1 neck3, jaw 2 neck3, sword 1 rArm4",
+      "{with_hands(trunk)}, tail 9 hips1, lWing 6 spine3, rWing 6 spine3",
+      "body 1, head 2 body1, a 4 body1, b 4 body1, c 4 body1, d 4 body1, e 4 body1, f 4 body1",
+      "s 4, head 2 s4, a 3 s1, b 3 s1, c 3 s2, d 3 s2, e 3 s3, f 3 s3, g 3 s4, h 3 s4",
+    )
+  )
+
+  points = spread(Anatomy(tree))
+  for a in 1..tree.size() {
+    for b in 1..a {
+      from_a = points[a] - bone(tree, points, a)
+      expect not crosses(from_a, points[a], points[b] - bone(tree, points, b), points[b])
+    }
+  }
+}
+
+test "no joint hides another, and only matching branches are mirrored" (steps: Growths) {
+  expect_clear_pose(grown(steps))
+}
+
+test "a slanted chain doesn't carry on into the right of a pair" {
+  expect_clear_pose(grown([:two_runs(0, 4), :two_runs(7, 1), :two_runs(12, 2)]))
+}
+
+test "a single offshoot doesn't mirror the slanted chain that it leaves" {
+  expect_clear_pose(grown([
+    :run(0, 5),
+    :copy_branch(2),
+    :run(6, 1),
+    :two_runs(13, 3),
+    :two_runs(10, 3),
+    :copy_branch(1),
+    :two_runs(3, 3),
+    :two_runs(8, 3),
+  ]))
+}
+
+test "a fan that points straight up or down isn't mirrored" {
+  first: List<Growth> = [:two_runs(0, 2), :two_runs(0, 3), :two_runs(12, 4), :two_runs(3, 3)]
+  second: List<Growth> = [:two_runs(5, 1), :two_runs(30, 1), :copy_branch(22), :copy_branch(3)]
+  expect_clear_pose(grown(first + second + [:run(19, 4), :two_runs(27, 1)]))
+}
+
+test "a single offshoot of a slanted chain doesn't hide one of a pair" {
+  first: List<Growth> = [:two_runs(0, 1), :two_runs(13, 3), :two_runs(7, 1), :two_runs(1, 3)]
+  second: List<Growth> = [:copy_branch(24), :two_runs(7, 1), :two_runs(0, 3), :two_runs(11, 3)]
+  expect_clear_pose(grown(first + second))
+}
+
+fn expect_clear_pose(tree: Skeleton) {
+  body = Anatomy(tree)
+  points = spread(body)
+  for a in 0..tree.size() {
+    for b in 0..a {
+      expect (points[a] - points[b]).length() > 1e-6
+
+      // Even the first bones of two branches face each other only if the branches match.
+      faces = (bone(tree, points, a).times(vec2(-1.0, 1.0)) - bone(tree, points, b)).length() < 1e-9
+      if tree.parents[a] == tree.parents[b] and faces {
+        expect outline(tree, a) == outline(tree, b)
+      }
+    }
+  }
+
+  for chain in body.chains {
+    if chain.pair is some(pair) {
+      expect looks_mirrored(tree, points, pair.left, pair.right) == pair.is_mirrored
+    }
+  }
+}
