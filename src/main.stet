@@ -2,13 +2,18 @@
 import cli
 import io
 import system
+import ./anatomy { Anatomy }
 import ./lines { BadLine }
+import ./portrait
 import ./skeleton { NoJoints, Skeleton }
 
-// Finds the spine and limbs in a list of joints.
-data Options { character: cli.File }
+// Finds the spine and limbs in a list of joints, and draws it as SVG.
+data Options {
+  character: cli.File,
+  out: cli.File?,  // save to this file, in place of printing
+}
 
-Options is cli.Cli { character as "CHARACTER" }
+Options is cli.Cli { character as "CHARACTER", out as "-o --out FILE" }
 
 data Failure { exit_code: u8, message: Text }
 
@@ -16,7 +21,11 @@ const bad_list: u8 = 1
 const bad_file: u8 = 2
 
 fn read_text(file: cli.File) -> Text {
-  io.read_text(file.path()) catch e { fail Failure { exit_code: bad_file, message: e.unquoted() } }
+  io.read_text(file.path()) catch e { fail file_failure(e) }
+}
+
+fn file_failure(error: io.Error) -> Failure {
+  Failure { exit_code: bad_file, message: error.unquoted() }
 }
 
 fn failure_at(file: cli.File, bad: BadLine) -> Failure {
@@ -33,8 +42,21 @@ fn read_skeleton(file: cli.File) -> Skeleton {
   }
 }
 
+fn refuse_to_overwrite(out: cli.File, inputs: [cli.File]) {
+  for input in inputs {
+    is_same = io.is_same_file(out.path(), input.path()) catch e { fail file_failure(e) }
+    if is_same {
+      fail Failure { exit_code: bad_file, message: "--out would overwrite {input.text()}" }
+    }
+  }
+}
+
 fn run(options: Options) {
-  Console.print(read_skeleton(options.character).size().with_noun("joint", "joints"))
+  if options.out is some(out) { refuse_to_overwrite(out, [options.character]) }
+
+  character = Anatomy(read_skeleton(options.character))
+  output = portrait.of(options.character.text(), character).svg()
+  io.save_or_print(options.out?.path(), add => add(output)) catch e { fail file_failure(e) }
 }
 
 fn main() -> u8 {

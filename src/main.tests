@@ -1,5 +1,5 @@
 // These tests run the real main on a simulated machine.
-import server/scenarios { CommandResult, run_command }
+import server/scenarios { CommandResult, read_file, run_command }
 
 fn with_tool(scene: fn()) {
   scenarios.run(
@@ -14,9 +14,19 @@ fn refusal(exit_code: u8, message: Str) -> CommandResult {
   CommandResult { exit_code, stderr: "skeletons: {message}\n" }
 }
 
-test "a list is read" with scenarios {
+test "the picture is printed, or saved with --out" with scenarios {
   with_tool(() => {
-    expect run_command("worm") == CommandResult { stdout: "2 joints\n" }
+    printed = run_command("worm")
+    expect printed.exit_code == 0 and printed.stdout.starts_with("<svg ")
+    expect run_command("worm --out worm.svg") == CommandResult {}
+    expect read_file("worm.svg") == printed.stdout
+  })
+}
+
+test "an input is never overwritten" with scenarios {
+  with_tool(() => {
+    expect run_command("worm --out ./worm") == refusal(2, "--out would overwrite worm")
+    expect read_file("worm") == "a\nb a\n"
   })
 }
 

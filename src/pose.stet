@@ -117,7 +117,7 @@ fn Poser.lay_chain(edit self, id: ChainId) {
   var angles = List<F64>()
   for at, joint in chain.joints {
     angle = @bone_angle(id, at)
-    reach = if chain.role is :spine and at == 0 { 0.5 } else { length * taper(chain, at) }
+    reach = if chain.role is :spine and at == 0 { @base_gap() } else { length * taper(chain, at) }
     @bones[joint] = vec2(angle.to_radians().sin(), angle.to_radians().cos()).scale(reach)
     angles.push(angle)
   }
@@ -135,6 +135,11 @@ fn Poser.lay_chain(edit self, id: ChainId) {
       @aim_from_limb(group, angles[at], sign_of(chain), is_tip)
     }
   }
+}
+
+// A base with helper bones of its own goes down by the feet, where they have room.
+fn Poser.base_gap(self) -> F64 {
+  if not @has_rear and @body.chains[0].offshoots.size > 1 { 5.0 } else { 0.5 }
 }
 
 fn Poser.bone_angle(self, id: ChainId, at: Size) -> F64 {

@@ -3,4 +3,4 @@
 set -e
 
 printf 'a\nb a\n' > worm
-"$PROGRAM" worm | grep -q '2 joints'
+"$PROGRAM" worm | grep -q '<svg '

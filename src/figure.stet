@@ -1,0 +1,136 @@
+// Draws one skeleton as a creature, in a panel of a fixed size.
+import markup
+import vectors { vec2 }
+import ./anatomy { Anatomy, Chain, Role }
+import ./paint { Paint, paper }
+import ./pose { Point }
+import ./skeleton { Skeleton }
+
+pub const width = 660.0
+pub const height = 700.0
+
+const margin = 70.0
+const largest_unit = 72.0
+
+// `paints` has an item for each joint.
+pub data Figure { title: Text, body: Anatomy, paints: List<Paint> }
+
+// A joint as it's drawn, with the far end of its bone.
+data Mark { name: Text, at: Point, bone_from: Point? }
+
+// `unit` is the size in pixels of the pose's unit of length.
+data Fitted { points: List<Point>, unit: F64 }
+
+pub fn Figure.svg(self) -> Html {
+  fitted = fit(pose.spread(@body))
+  radius = (fitted.unit * 0.075).clamp(1.2, 4.5)
+  var bones = List<Html>(), joints = List<Html>()
+  for joint, mark in marks(@body.skeleton, fitted.points) {
+    size = if is_detail(@body.chains[@body.chain_of[joint]].role) { radius * 0.62 } else { radius }
+    if mark.bone_from is some(from) { bones.push(bone(from, mark.at, @paints[joint], size)) }
+    joints.push(dot(mark, @paints[joint], size))
+  }
+
+  flesh = @body.chains.flat_map(chain => @flesh(chain, fitted))
+  """
+    <g opacity="0.17" stroke-linecap="round">\n{flesh}</g>
+    <g stroke-linecap="round">\n{bones}</g>
+    <g>\n{joints}</g>\n
+    """
+}
+
+fn marks(skeleton: Skeleton, points: [Point]) -> List<Mark> {
+  // Every joint is drawn once, and its bone starts where its parent is drawn.
+  claim result.size == skeleton.names.size
+  claim every joint, mark in result {
+    mark.name == skeleton.names[joint] and match skeleton.parents[joint] {
+      some(parent) => mark.bone_from is some(from) and identical(from, result[parent].at)
+      none => mark.bone_from is none
+    }
+  }
+
+  List.filled_by(skeleton.names.size, joint => {
+    bone_from = skeleton.parents[joint].map(parent => points[parent])
+    Mark { name: skeleton.names[joint], at: points[joint], bone_from }
+  })
+}
+
+// Scales a pose to fill the panel, and centers it.
+fn fit(points: [Point]) -> Fitted {
+  var low = points[0], high = points[0]
+  for point in points {
+    low = low.min(point)
+    high = high.max(point)
+  }
+
+  extent = high - low + vec2(0.6, 0.6)
+  unit = min(min((width - margin) / extent.x, (height - margin) / extent.y), largest_unit)
+  center = low.mix(high, 0.5)
+  Fitted {
+    points: points.map(point => (point - center).scale(unit) + vec2(width, height).scale(0.5)),
+    unit,
+  }
+}
+
+fn is_detail(role: Role) -> Bool { role is :toe | :finger | :feature | :extra }
+
+pub fn pixels(length: F64) -> Text { length.to_fixed(2).without_trailing_zeros() }
+
+fn bone(from: Point, to: Point, look: Paint, size: F64) -> Html {
+  dashes: Text = if look.is_dashed { "{pixels(size * 0.9)} {pixels(size * 1.5)}" } else { "none" }
+  """
+    <line class="bone" x1="{pixels(from.x)}" y1="{pixels(from.y)}" x2="{pixels(to.x)}" y2="{pixels(to.y)}" stroke="{look.color}" stroke-width="{pixels(size * 0.75)}" stroke-dasharray="{dashes}"/>\n
+    """
+}
+
+fn dot(mark: Mark, look: Paint, size: F64) -> Html {
+  fill = if look.is_hollow { paper } else { look.color[..] }
+  """
+    <circle class="joint" cx="{pixels(mark.at.x)}" cy="{pixels(mark.at.y)}" r="{pixels(size)}" fill="{fill}" stroke="{look.color}" stroke-width="{pixels(size * 0.35)}"><title>{mark.name}</title></circle>\n
+    """
+}
+
+// How thick the flesh is at each end of a chain, in the pose's units.
+table girth(role: Role) -> (F64, F64) {
+  :base              => (0.0, 0.0)
+  :spine             => (1.35, 1.65)
+  :pelvis            => (1.35, 1.2)
+  :girdle            => (0.6, 0.6)
+  :head              => (0.55, 0.55)
+  :tail              => (0.8, 0.12)
+  :leg               => (0.8, 0.36)
+  :arm               => (0.66, 0.34)
+  :toe or :finger    => (0.2, 0.16)
+  :feature or :extra => (0.24, 0.18)
+}
+
+const skull_girth = 1.45
+
+// A pale outline around the bones, which is what makes them look like a creature.
+fn Figure.flesh(self, chain: Chain, fitted: Fitted) -> List<Html> {
+  var pieces = List<Html>()
+  if chain.role is :base { return pieces }
+
+  (start, end) = girth(chain.role)
+  for at, joint in chain.joints {
+    is_hips = chain.role is :spine and at == 0
+    from = if is_hips { joint } else { @body.skeleton.parents[joint] else joint }
+    thickness = start + (end - start) * F64(at) / F64(max(chain.joints.size - 1, 1))
+    pieces.push(
+      capsule(fitted.points[from], fitted.points[joint], thickness * fitted.unit, @paints[joint])
+    )
+  }
+
+  if chain.role is :head {
+    skull = fitted.points[chain.last()]
+    pieces.push(capsule(skull, skull, skull_girth * fitted.unit, @paints[chain.last()]))
+  }
+
+  pieces
+}
+
+fn capsule(from: Point, to: Point, thickness: F64, look: Paint) -> Html {
+  """
+    <path d="M{pixels(from.x)} {pixels(from.y)}L{pixels(to.x)} {pixels(to.y)}" stroke="{look.color}" stroke-width="{pixels(thickness)}"/>\n
+    """
+}
