@@ -48,6 +48,34 @@ pub data Anatomy {
 pub fn Chain.first(self) -> Joint { @joints[0] }
 pub fn Chain.last(self) -> Joint { @joints[@joints.size - 1] }
 
+// A chain as a technician knows it, such as "bone3..bone6".
+pub fn Anatomy.span(self, joints: [Joint]) -> Text {
+  first = @skeleton.names[joints[0]]
+  if joints.size == 1 { first } else { "{first}..{@skeleton.names[joints[joints.size - 1]]}" }
+}
+
+// The chain that a finger, an ear or a twist bone belongs to. A part of the body itself has none.
+pub fn Anatomy.owner(self, id: ChainId) -> ChainId? {
+  parent = try @chains[id].parent
+  if @chains[parent].role.is_trunk { none } else { parent }
+}
+
+// A chain's role for a table, indented if it belongs to another chain.
+pub fn Anatomy.part_name(self, id: ChainId) -> Text {
+  if @owner(id) is none { @chains[id].role.name } else { "  {@chains[id].role.name}" }
+}
+
+// Every chain, with each one followed by its own offshoots.
+pub fn Anatomy.reading_order(self) -> List<ChainId> {
+  var order = List<ChainId>(), pending: List<ChainId> = [0]
+  while pending.pop() is some(id) {
+    order.push(id)
+    pending.append(@chains[id].offshoots.reversed())
+  }
+
+  order
+}
+
 pub fn Anatomy.new(take skeleton: Skeleton) -> Anatomy {
   survey = Survey(skeleton)
   backbone = spine.choose(survey, skeleton.root())

@@ -2,7 +2,7 @@
 import markup
 import vectors { vec2 }
 import ./anatomy { Anatomy, Chain, Role }
-import ./paint { Paint, paper }
+import ./paint { Paint, pixels }
 import ./pose { Point }
 import ./skeleton { Skeleton }
 
@@ -74,19 +74,15 @@ fn fit(points: [Point]) -> Fitted {
 
 fn is_detail(role: Role) -> Bool { role is :toe | :finger | :feature | :extra }
 
-pub fn pixels(length: F64) -> Text { length.to_fixed(2).without_trailing_zeros() }
-
 fn bone(from: Point, to: Point, look: Paint, size: F64) -> Html {
-  dashes: Text = if look.is_dashed { "{pixels(size * 0.9)} {pixels(size * 1.5)}" } else { "none" }
   """
-    <line class="bone" x1="{pixels(from.x)}" y1="{pixels(from.y)}" x2="{pixels(to.x)}" y2="{pixels(to.y)}" stroke="{look.color}" stroke-width="{pixels(size * 0.75)}" stroke-dasharray="{dashes}"/>\n
+    <line class="bone" x1="{pixels(from.x)}" y1="{pixels(from.y)}" x2="{pixels(to.x)}" y2="{pixels(to.y)}" stroke="{look.color}" stroke-width="{pixels(size * 0.75)}" stroke-dasharray="{look.dashes(size)}"/>\n
     """
 }
 
 fn dot(mark: Mark, look: Paint, size: F64) -> Html {
-  fill = if look.is_hollow { paper } else { look.color[..] }
   """
-    <circle class="joint" cx="{pixels(mark.at.x)}" cy="{pixels(mark.at.y)}" r="{pixels(size)}" fill="{fill}" stroke="{look.color}" stroke-width="{pixels(size * 0.35)}"><title>{mark.name}</title></circle>\n
+    <circle class="joint" cx="{pixels(mark.at.x)}" cy="{pixels(mark.at.y)}" r="{pixels(size)}" fill="{look.fill()}" stroke="{look.color}" stroke-width="{pixels(size * 0.35)}"><title>{mark.name}</title></circle>\n
     """
 }
 

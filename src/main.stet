@@ -10,6 +10,7 @@ import ./skeleton { NoJoints, Skeleton }
 // Finds the spine and limbs in a list of joints, and draws it as SVG.
 data Options {
   character: cli.File,
+  text: Bool,      // write the table and the notes as plain text, with no picture
   out: cli.File?,  // save to this file, in place of printing
 }
 
@@ -55,7 +56,8 @@ fn run(options: Options) {
   if options.out is some(out) { refuse_to_overwrite(out, [options.character]) }
 
   character = Anatomy(read_skeleton(options.character))
-  output = portrait.of(options.character.text(), character).svg()
+  sheet = portrait.of(options.character.text(), character)
+  output = if options.text { sheet.text() } else { sheet.svg() }
   io.save_or_print(options.out?.path(), add => add(output)) catch e { fail file_failure(e) }
 }
 

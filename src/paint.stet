@@ -5,6 +5,17 @@ pub data Paint { color: Text, is_dashed: Bool = false, is_hollow: Bool = false }
 pub const ink = "#26303c"
 pub const paper = "#fbfaf6"
 
+pub fn Paint.fill(self) -> Str {
+  if @is_hollow { paper } else { @color }
+}
+
+// SVG's dash pattern, for a bone whose joints have this radius.
+pub fn Paint.dashes(self, radius: F64) -> Text {
+  if @is_dashed { "{pixels(radius * 0.9)} {pixels(radius * 1.5)}" } else { "none" }
+}
+
+pub fn pixels(length: F64) -> Text { length.to_fixed(2).without_trailing_zeros() }
+
 const first_colors: List<Text> = [
   "#34557f", "#d9480f", "#1c7ed6", "#7048c8", "#2b9348", "#d6336c", "#0b9a9a", "#b8860b",
 ]

@@ -1,5 +1,5 @@
 import ./drawings { read_back }
-import ./rigs { Growths, grown }
+import ./rigs { Growths, grown, rig, trunk }
 import ./skeleton
 
 test "the picture has every joint once, with a bone to its parent" (steps: Growths) {
@@ -10,4 +10,19 @@ test "the picture has every joint once, with a bone to its parent" (steps: Growt
 test "a name can't break the picture" {
   svg = of("a&b", Anatomy(skeleton.parse("<script>\n\"x\" <script>"))).svg()
   expect not svg.contains("<script>") and svg.contains("&lt;script&gt;") and svg.contains("a&amp;b")
+}
+
+test "the table lists each chain under the one that it belongs to" {
+  body = "{trunk}, lArm 4 spine3, rArm 4 spine3, lToe 1 lLeg4, lHeel 1 lLeg4"
+  expect of("", Anatomy(rig(body))).text() == """
+    Part   Chain          Joints  Hangs from  Pairs with
+    spine  hips1..spine3  4
+    leg    lLeg1..lLeg4   4       hips1       rLeg1 (not mirrored)
+      toe  lToe1          1       lLeg4
+      toe  lHeel1         1       lLeg4
+    leg    rLeg1..rLeg4   4       hips1       lLeg1 (not mirrored)
+    arm    lArm1..lArm4   4       spine3      rArm1
+    arm    rArm1..rArm4   4       spine3      lArm1
+    head   neck1..neck3   3       spine3\n
+    """
 }
