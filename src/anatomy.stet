@@ -46,6 +46,7 @@ pub data Anatomy {
 }
 
 pub fn Chain.first(self) -> Joint { @joints[0] }
+pub fn Chain.middle(self) -> Joint { @joints[@joints.size / 2] }
 pub fn Chain.last(self) -> Joint { @joints[@joints.size - 1] }
 
 // A chain as a technician knows it, such as "bone3..bone6".

@@ -5,6 +5,7 @@ import ./anatomy { Anatomy, Chain, Role }
 import ./paint { Paint, pixels }
 import ./pose { Point }
 import ./skeleton { Skeleton }
+import ./tags { Board, Tag }
 
 pub const width = 660.0
 pub const height = 700.0
@@ -24,19 +25,34 @@ data Fitted { points: List<Point>, unit: F64 }
 pub fn Figure.svg(self) -> Html {
   fitted = fit(pose.spread(@body))
   radius = (fitted.unit * 0.075).clamp(1.2, 4.5)
-  var bones = List<Html>(), joints = List<Html>()
+  var bones = List<Html>(), joints = List<Html>(), board = Board(vec2(width, height))
   for joint, mark in marks(@body.skeleton, fitted.points) {
     size = if is_detail(@body.chains[@body.chain_of[joint]].role) { radius * 0.62 } else { radius }
     if mark.bone_from is some(from) { bones.push(bone(from, mark.at, @paints[joint], size)) }
+    board.cover_line(mark.bone_from else mark.at, mark.at)
     joints.push(dot(mark, @paints[joint], size))
   }
 
   flesh = @body.chains.flat_map(chain => @flesh(chain, fitted))
+  var placed = List<Html>()
+  for tag in @labels(fitted.points) { placed.push(board.place(tag)) }
+
   """
     <g opacity="0.17" stroke-linecap="round">\n{flesh}</g>
     <g stroke-linecap="round">\n{bones}</g>
-    <g>\n{joints}</g>\n
+    <g>\n{joints}</g>
+    <g>\n{placed}</g>\n
     """
+}
+
+// Names each large part, with the joint that it begins at.
+fn Figure.labels(self, points: [Point]) -> List<Tag> {
+  @body.chains.filter(chain => not is_detail(chain.role)).map(chain => Tag {
+    text: "{chain.role.name} {@body.skeleton.names[chain.first()]}",
+    color: @paints[chain.first()].color,
+    targets: [points[chain.middle()]],
+    is_callout: false,
+  })
 }
 
 fn marks(skeleton: Skeleton, points: [Point]) -> List<Mark> {

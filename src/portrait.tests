@@ -26,3 +26,8 @@ test "the table lists each chain under the one that it belongs to" {
     head   neck1..neck3   3       spine3\n
     """
 }
+
+test "the large parts are labeled" {
+  svg = of("", Anatomy(rig("{trunk}, lArm 4 spine3, rArm 4 spine3"))).svg()
+  expect svg.contains(">{each("spine hips1", "head neck1", "leg lLeg1", "arm rArm1")}<")
+}
