@@ -38,11 +38,16 @@ pub data Chain {
   pair: Pair? = none,  // The pair of branches of which this chain begins one.
 }
 
+// A guess about some sibling branches that could have gone another way.
+pub data Doubt { kind: DoubtKind, joints: List<Joint> }
+pub type DoubtKind = lookalikes | way_to_head | lopsided
+
 pub data Anatomy {
   skeleton: Skeleton,
   branches: List<Branch>,
   chains: List<Chain>,  // Each one comes after its parent.
   chain_of: List<ChainId>,
+  doubts: List<Doubt>,
 }
 
 pub fn Chain.first(self) -> Joint { @joints[0] }
@@ -90,7 +95,28 @@ pub fn Anatomy.new(take skeleton: Skeleton) -> Anatomy {
     if chains[id].parent is some(parent) { chains[parent].offshoots.push(id) }
   }
 
-  Anatomy { skeleton, branches: survey.branches, chains, chain_of }
+  doubts = find_doubts(survey, backbone, chains)
+  Anatomy { skeleton, branches: survey.branches, chains, chain_of, doubts }
+}
+
+fn find_doubts(survey: Survey, backbone: Spine, chains: [Chain]) -> List<Doubt> {
+  var doubts = backbone.close_calls.map(joints => Doubt { kind: :way_to_head, joints })
+  for chain in chains {
+    if chain.side is not :middle { continue }
+    for joint in chain.joints {
+      for joints in survey.forks[joint].lookalikes {
+        doubts.push(Doubt { kind: :lookalikes, joints })
+      }
+
+      for pair in survey.forks[joint].pairs {
+        if not pair.is_mirrored {
+          doubts.push(Doubt { kind: :lopsided, joints: [pair.left, pair.right] })
+        }
+      }
+    }
+  }
+
+  doubts
 }
 
 fn cut_into_chains(survey: Survey, backbone: Spine) -> List<Chain> {

@@ -1,7 +1,8 @@
 // Draws one skeleton as a creature, in a panel of a fixed size.
 import markup
 import vectors { vec2 }
-import ./anatomy { Anatomy, Chain, Role }
+import ./anatomy { Anatomy, Chain, ChainId, Role }
+import ./notes { Note }
 import ./paint { Paint, pixels }
 import ./pose { Point }
 import ./skeleton { Skeleton }
@@ -22,7 +23,8 @@ data Mark { name: Text, at: Point, bone_from: Point? }
 // `unit` is the size in pixels of the pose's unit of length.
 data Fitted { points: List<Point>, unit: F64 }
 
-pub fn Figure.svg(self) -> Html {
+// `index` says which of each note's lists is about this figure.
+pub fn Figure.svg(self, notes: [Note], index: Size) -> Html {
   fitted = fit(pose.spread(@body))
   radius = (fitted.unit * 0.075).clamp(1.2, 4.5)
   var bones = List<Html>(), joints = List<Html>(), board = Board(vec2(width, height))
@@ -35,7 +37,8 @@ pub fn Figure.svg(self) -> Html {
 
   flesh = @body.chains.flat_map(chain => @flesh(chain, fitted))
   var placed = List<Html>()
-  for tag in @labels(fitted.points) { placed.push(board.place(tag)) }
+  callouts = notes.flat_map(note => @callouts(note, note.chains[index], fitted.points))
+  for tag in callouts + @labels(fitted.points) { placed.push(board.place(tag)) }
 
   """
     <g opacity="0.17" stroke-linecap="round">\n{flesh}</g>
@@ -43,6 +46,24 @@ pub fn Figure.svg(self) -> Html {
     <g>\n{joints}</g>
     <g>\n{placed}</g>\n
     """
+}
+
+// Each large part gets a badge of its own, while the fingers of one hand share theirs.
+fn Figure.callouts(self, note: Note, chains: [ChainId], points: [Point]) -> List<Tag> {
+  var clusters = Map<(Bool, ChainId), List<Point>>()
+  for id in chains {
+    owner = @body.owner(id)
+    chain = @body.chains[id]
+    target = points[if is_detail(chain.role) { chain.last() } else { chain.middle() }]
+    clusters.get_or_insert((owner is none, owner else id), []).push(target)
+  }
+
+  clusters.map((_, targets) => Tag {
+    text: note.code,
+    color: note.kind.color,
+    targets,
+    is_callout: true,
+  })
 }
 
 // Names each large part, with the joint that it begins at.

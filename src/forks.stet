@@ -48,7 +48,7 @@ fn Fork.pair_lopsided(edit self, all: [Branch], body_size: Size) {
       alike = likeness(all, larger, all, smaller)
 
       // A hand's arm takes any partner, even a hook, so long as that leaves a neck.
-      needs_partner = is_arm and @singles.size > 2
+      needs_partner = is_arm and @substantial_singles(all) > 2
       if needs_partner
           or alike >= lopsided_likeness and leaves_a_body(all[larger], all[smaller], body_size) {
         options.push((is_arm, alike, larger, smaller))
@@ -71,7 +71,12 @@ fn Fork.join_singles(edit self, left: Joint, right: Joint) {
 
 // The last two branches beside a pair of limbs are the front and the back of the body.
 fn Fork.needs_both_singles(self, all: [Branch]) -> Bool {
-  @singles.size == 2 and @pairs.any(pair => all[pair.left].reach >= limb_reach)
+  @substantial_singles(all) == 2 and @pairs.any(pair => all[pair.left].reach >= limb_reach)
+}
+
+// A lone joint is more likely a prop than a neck or a tail.
+fn Fork.substantial_singles(self, all: [Branch]) -> Size {
+  @singles.count(single => all[single].size > 1)
 }
 
 // Two branches that are nearly all of a skeleton are its front and back halves, however alike.

@@ -1,20 +1,33 @@
 // The sheet for one skeleton by itself.
 import ./anatomy { Anatomy, ChainId }
+import ./doubts
 import ./figure { Figure }
+import ./notes { Notes }
 import ./paint { Paint }
 import ./sheet { Row, Sheet }
 
 pub fn of(title: Str, take body: Anatomy) -> Sheet {
-  paints = body.chain_of.map(id => Paint { color: paint.color(id) })
-  rows = body.reading_order().map(id => row(body, id, paints[body.chains[id].first()]))
+  var notes = Notes()
+  for doubt in body.doubts {
+    notes.add(:uncertain, doubts.explain(body, doubt), [doubts.chains_named(body, doubt)])
+  }
+
+  is_doubted = doubts.doubted_chains(body)
+  paints = body.chain_of.map(id => Paint { color: paint.color(id), is_dashed: is_doubted[id] })
+  codes = notes.codes_by_chain(0, body.chains.size)
+  rows = body.reading_order().map(id => row(body, id, paints[body.chains[id].first()], codes[id]))
+  joints = body.skeleton.size().with_noun("joint", "joints")
+  summary = "{joints} in {body.chains.size.with_noun("chain", "chains")}."
   Sheet {
     figures: [Figure { title, body, paints }],
-    headings: ["Part", "Chain", "Joints", "Hangs from", "Pairs with"],
+    summary,
+    notes: notes.items,
+    headings: ["Part", "Chain", "Joints", "Hangs from", "Pairs with", "Notes"],
     rows,
   }
 }
 
-fn row(body: Anatomy, id: ChainId, take look: Paint) -> Row {
+fn row(body: Anatomy, id: ChainId, take look: Paint, codes: Str) -> Row {
   chain = body.chains[id]
   names = body.skeleton.names[..]
   partner: Text = if chain.pair is some(pair) {
@@ -31,6 +44,7 @@ fn row(body: Anatomy, id: ChainId, take look: Paint) -> Row {
     "{chain.joints.size}",
     parent,
     partner,
+    codes,
   ]
   Row { paint: look, cells }
 }

@@ -15,19 +15,27 @@ test "a name can't break the picture" {
 test "the table lists each chain under the one that it belongs to" {
   body = "{trunk}, lArm 4 spine3, rArm 4 spine3, lToe 1 lLeg4, lHeel 1 lLeg4"
   expect of("", Anatomy(rig(body))).text() == """
-    Part   Chain          Joints  Hangs from  Pairs with
+    25 joints in 8 chains.
+
+    Part   Chain          Joints  Hangs from  Pairs with            Notes
     spine  hips1..spine3  4
-    leg    lLeg1..lLeg4   4       hips1       rLeg1 (not mirrored)
+    leg    lLeg1..lLeg4   4       hips1       rLeg1 (not mirrored)  ?1
       toe  lToe1          1       lLeg4
       toe  lHeel1         1       lLeg4
-    leg    rLeg1..rLeg4   4       hips1       lLeg1 (not mirrored)
+    leg    rLeg1..rLeg4   4       hips1       lLeg1 (not mirrored)  ?1
     arm    lArm1..lArm4   4       spine3      rArm1
     arm    rArm1..rArm4   4       spine3      lArm1
-    head   neck1..neck3   3       spine3\n
+    head   neck1..neck3   3       spine3
+
+    ?1  lLeg1 and rLeg1 look like a pair, but their structures differ, so they aren't mirrored.\n
     """
 }
 
 test "the large parts are labeled" {
   svg = of("", Anatomy(rig("{trunk}, lArm 4 spine3, rArm 4 spine3"))).svg()
   expect svg.contains(">{each("spine hips1", "head neck1", "leg lLeg1", "arm rArm1")}<")
+}
+
+test "a doubt has a badge on each of its chains, and one beside its note" {
+  expect of("", Anatomy(rig("{trunk}, tail 4 hips1"))).svg().count(">?1<") == 4
 }

@@ -1,12 +1,22 @@
-// The page that a technician reads: figures, and a table of their chains.
+// The page that a technician reads: figures, the notes on their callouts, and a table of chains.
 import markup
 import unicode
+import vectors { vec2 }
+import unicode/wrapping
 import ./figure { Figure }
+import ./notes { Note }
 import ./paint { Paint, ink, paper, pixels }
+import ./tags
 
 pub data Row { paint: Paint, cells: List<Text> }
 
-pub data Sheet { figures: List<Figure>, headings: List<Text>, rows: List<Row> }
+pub data Sheet {
+  figures: List<Figure>,
+  summary: Text,
+  notes: List<Note>,
+  headings: List<Text>,
+  rows: List<Row>,
+}
 
 const title_height = 52.0
 const margin = 30.0
@@ -17,7 +27,10 @@ const letter_width = 7.9  // A little more than a monospace font needs at 13 pix
 pub fn Sheet.text(self) -> Text {
   var rows: List<List<Text>> = [@headings]
   for row in @rows { rows.push(row.cells) }
-  unicode.format_table(rows, [])
+  var text = "{@summary}\n\n{unicode.format_table(rows, [])}"
+  if not @notes.is_empty() { text.add("\n") }
+  for note in @notes { text.add("{note.code}  {note.text}\n") }
+  text
 }
 
 pub fn Sheet.svg(self) -> Text {
@@ -26,10 +39,20 @@ pub fn Sheet.svg(self) -> Text {
   width = max(figures_width, columns[columns.size - 1] + margin)
   var parts = List<Html>()
   for index, drawn in @figures {
-    parts.push(panel(drawn, (width - figures_width) / 2.0 + F64(index) * figure.width))
+    left = (width - figures_width) / 2.0 + F64(index) * figure.width
+    parts.push(panel(drawn.title, drawn.svg(@notes, index), left))
   }
 
   var y = title_height + figure.height + line_height
+  parts.append(paragraph(@summary, margin, width, edit y))
+  y += line_height / 2.0
+  for note in @notes {
+    half = vec2(max(F64(note.code.size) * 3.7 + 5.0, 15.0), 8.5)
+    parts.push(tags.pill(note.code, note.kind.color, vec2(margin + 15.0, y - 4.5), half))
+    parts.append(paragraph(note.text, margin + sample_width, width, edit y))
+  }
+
+  y += line_height
   parts.push(cells(@headings, columns, y, "bold"))
   for row in @rows {
     y += line_height
@@ -63,12 +86,24 @@ fn page(parts: [Html], width: Str, height: Str) -> Html {
     """
 }
 
-fn panel(drawn: Figure, left: F64) -> Html {
+fn panel(title: Str, drawing: Html, left: F64) -> Html {
   """
     <g class="figure" transform="translate({pixels(left)} {pixels(title_height)})">
-    <text x="{pixels(figure.width / 2.0)}" y="-16" text-anchor="middle" font-family="sans-serif" font-size="19" font-weight="bold">{drawn.title}</text>
-    {drawn.svg()}</g>\n
+    <text x="{pixels(figure.width / 2.0)}" y="-16" text-anchor="middle" font-family="sans-serif" font-size="19" font-weight="bold">{title}</text>
+    {drawing}</g>\n
     """
+}
+
+// Wraps text to the page's width, and moves `y` past it.
+fn paragraph(text: Str, left: F64, page_width: F64, edit y: F64) -> List<Html> {
+  room = (page_width - left - margin) / letter_width
+  var parts = List<Html>()
+  for line in wrapping.at_spaces(text, room, words => F64(unicode.display_width(words))) {
+    parts.push("<text x='{pixels(left)}' y='{pixels(y)}'>{line}</text>\n")
+    y += line_height
+  }
+
+  parts
 }
 
 fn cells(texts: [Text], columns: [F64], y: F64, weight: Str) -> Html {

@@ -1,0 +1,43 @@
+// Explains the guesses about a body that could have gone another way, and finds what rests on them.
+import ./anatomy { Anatomy, ChainId, Doubt }
+
+pub fn explain(body: Anatomy, doubt: Doubt) -> Text {
+  names = listed(doubt.joints.sorted().map(joint => body.skeleton.names[joint]))
+  match doubt.kind {
+    :lookalikes => "{names} have the same structure, so any of them could be the one in the middle."
+    :way_to_head => "{names} could each lead to the head."
+    :lopsided => "{names} look like a pair, but their structures differ, so they aren't mirrored."
+  }
+}
+
+pub fn chains_named(body: Anatomy, doubt: Doubt) -> List<ChainId> {
+  doubt.joints.map(joint => body.chain_of[joint])
+}
+
+// Whether each chain's role rests on a doubt. One in the trunk passes to the limbs beyond it.
+pub fn doubted_chains(body: Anatomy) -> List<Bool> {
+  var is_under_doubt = List.filled(body.skeleton.size(), false)
+  for doubt in body.doubts {
+    for joint in doubt.joints { is_under_doubt[joint] = true }
+  }
+
+  var is_doubted = List.filled(body.chains.size, false)
+  for joint in body.skeleton.top_down {
+    if body.skeleton.parents[joint] is some(parent)
+        and is_under_doubt[parent]
+        and body.chains[body.chain_of[parent]].role.is_trunk {
+      is_under_doubt[joint] = true
+    }
+
+    if is_under_doubt[joint] { is_doubted[body.chain_of[joint]] = true }
+  }
+
+  is_doubted
+}
+
+// Joins names as in "a, b and c".
+pub fn listed(names: [Text]) -> Text {
+  if names.size < 2 { return names.join("") }
+
+  "{names[..names.size - 1].join(", ")} and {names[names.size - 1]}"
+}
