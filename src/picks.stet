@@ -1,0 +1,97 @@
+// Pairs the rows of a table of scores with its columns, best first, and says which picks were
+// close.
+import graph { UnionFind }
+
+// How well a row suits a column. With 0, they can't be paired.
+pub type Score = u16
+
+// `scores[row][column]`.
+pub data Table { scores: List<List<Score>>, columns: Size }
+  where every row in scores { row.size == columns }
+
+pub data Picks { column_of: List<Size?>, row_of: List<Size?>, is_sure: List<Bool> }
+
+// Rows and columns that could be paired in more than one way.
+pub data Tie { rows: List<Size> = [], columns: List<Size> = [] }
+
+// `is_preferred` only breaks ties. A pick that `is_trusted` refuses is never sure.
+pub fn choose(
+  table: Table,
+  is_preferred: fn(Size, Size) -> Bool,
+  is_trusted: fn(Size, Size) -> Bool,
+) -> Picks {
+  var offers = List<(Size, Size)>()
+  for row, scores in table.scores {
+    for column, score in scores {
+      if score > 0 { offers.push((row, column)) }
+    }
+  }
+
+  offers.sort_by_int(
+    ((row, column)) => -2 * Int(table.scores[row][column])
+      - if is_preferred(row, column) { 1 } else { 0 }
+  )
+
+  var picks = Picks {
+    column_of: List.filled(table.scores.size, none),
+    row_of: List.filled(table.columns, none),
+    is_sure: List.filled(table.scores.size, false),
+  }
+
+  for (row, column) in offers {
+    if picks.column_of[row] is not none or picks.row_of[column] is not none { continue }
+
+    is_sure = is_trusted(row, column) and beats_rivals(table, picks, row, column)
+    picks.column_of[row] = column
+    picks.row_of[column] = row
+    picks.is_sure[row] = is_sure
+  }
+
+  picks
+}
+
+// A rival that's as good only stops counting once a sure and better pick has taken it. One that was
+// taken by a close call might have been left free.
+fn beats_rivals(table: Table, picks: Picks, row: Size, column: Size) -> Bool {
+  score = table.scores[row][column]
+  for other in 0..table.columns {
+    rival = table.scores[row][other]
+    if other == column or rival < score { continue }
+    holder = picks.row_of[other] else return false
+    if not picks.is_sure[holder] or table.scores[holder][other] <= rival { return false }
+  }
+
+  for other in 0..table.scores.size {
+    rival = table.scores[other][column]
+    if other == row or rival < score { continue }
+    held = picks.column_of[other] else return false
+    if not picks.is_sure[other] or table.scores[other][held] <= rival { return false }
+  }
+
+  true
+}
+
+// Groups each pick that isn't sure with its rivals, including those that were left out.
+pub fn ties(table: Table, picks: Picks) -> List<Tie> {
+  rows = table.scores.size
+  var groups = UnionFind()
+  for row, scores in table.scores {
+    if picks.is_sure[row] { continue }
+    for column, score in scores {
+      holder = picks.row_of[column]
+      if holder is some(other) and picks.is_sure[other] { continue }
+
+      suits_row = picks.column_of[row] is some(held) and score >= scores[held]
+      suits_column = holder is some(other) and score >= table.scores[other][column]
+      if suits_row or suits_column { _ = groups.union(row, rows + column) }
+    }
+  }
+
+  var found = Map<Size, Tie>()
+  for member, label in groups.labels(rows + table.columns) {
+    edit tie = found.get_or_insert(label, Tie {})
+    if member < rows { tie.rows.push(member) } else { tie.columns.push(member - rows) }
+  }
+
+  found.values().filter(tie => tie.rows.size + tie.columns.size > 2)
+}
