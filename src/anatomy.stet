@@ -54,6 +54,10 @@ pub fn Chain.first(self) -> Joint { @joints[0] }
 pub fn Chain.middle(self) -> Joint { @joints[@joints.size / 2] }
 pub fn Chain.last(self) -> Joint { @joints[@joints.size - 1] }
 
+pub fn Anatomy.spine(self) -> read Chain {
+  @chains[if @chains[0].role is :base { 1 } else { 0 }]
+}
+
 // A chain as a technician knows it, such as "bone3..bone6".
 pub fn Anatomy.span(self, joints: [Joint]) -> Text {
   first = @skeleton.names[joints[0]]
@@ -239,9 +243,14 @@ fn Cutter.is_leg(self, at: Size, pair: Pair) -> Bool {
   if @stations.first() == at { return true }
   if @stations.last() == at { return false }
 
-  shape = @survey.branches[pair.left].shape
+  shapes = @shapes_of(pair)
   2 * at < @backbone.joints.size
-    or @survey.limbs(@backbone.joints[0]).any(hind => @survey.branches[hind.left].shape == shape)
+    or @survey.limbs(@backbone.joints[0]).any(hind => @shapes_of(hind) == shapes)
+}
+
+// In order of shape, since which side is the left depends on the order of the lines.
+fn Cutter.shapes_of(self, pair: Pair) -> List<Size> {
+  [pair.left, pair.right].map(joint => @survey.branches[joint].shape).sorted()
 }
 
 fn Cutter.role_of_single(self, chain: Chain, at: Size, single: Joint) -> Role {

@@ -93,5 +93,35 @@ pub fn ties(table: Table, picks: Picks) -> List<Tie> {
     if member < rows { tie.rows.push(member) } else { tie.columns.push(member - rows) }
   }
 
-  found.values().filter(tie => tie.rows.size + tie.columns.size > 2)
+  var close = found.values().filter(tie => tie.rows.size + tie.columns.size > 2)
+  for edit tie in close {
+    bar = max(score_to_get_in(table, picks, tie), 1)
+    members = Set.of(tie.rows)
+    for row, scores in table.scores {
+      is_left_out = picks.column_of[row] is none and not members.has(row)
+      if is_left_out and tie.columns.any(column => scores[column] >= bar) { tie.rows.push(row) }
+    }
+  }
+
+  close
+}
+
+// Breaking a tie another way may free a column for a row that was left out. That can't happen below
+// the score at which the tie has enough rows of its own, with nowhere else to go, to fill it.
+fn score_to_get_in(table: Table, picks: Picks, tie: Tie) -> Score {
+  inside = Set.of(tie.columns)
+  var floors = List<Score>()
+  for row in tie.rows {
+    floor =
+      tie.columns.map(column => table.scores[row][column]).min() else panic("a tie has columns")
+    var may_leave = false
+    for column, score in table.scores[row] {
+      is_taken = picks.row_of[column] is some(holder) and picks.is_sure[holder]
+      if score >= floor and not inside.has(column) and not is_taken { may_leave = true }
+    }
+
+    if not may_leave { floors.push(floor) }
+  }
+
+  if floors.size < tie.columns.size { 0 } else { floors.sorted()[floors.size - tie.columns.size] }
 }

@@ -20,6 +20,12 @@ test "a row that lost a tie is part of it, and one that was beaten isn't" {
   expect ties(table, plainly(table)) == [Tie { rows: [0, 1], columns: [0] }]
 }
 
+test "a row is part of a tie that could have left a column for it" {
+  table = table_of([[7, 7], [3, 0]])
+  expect plainly(table).column_of == [0, none]
+  expect ties(table, plainly(table)) == [Tie { rows: [0, 1], columns: [0, 1] }]
+}
+
 test "a preference breaks a tie, but neither settles it nor beats a score" {
   tied = choose(table_of([[7, 7]]), (_, column) => column == 1, (_, _) => true)
   expect tied.column_of == [1] and tied.is_sure == [false]
@@ -53,6 +59,10 @@ test "a sure pick is made however ties are broken, and any other is in a tie" (
   all = outcomes(table.scores, [])
   found = ties(table, picks)
   for row, picked in picks.column_of {
+    if picked is none and not found.any(tie => tie.rows.has(row)) {
+      expect all.all(outcome => outcome.all(((other, _)) => other != row))
+    }
+
     column = picked else continue
     expect picks.row_of[column] == row
     expect picks.is_sure[row] == not found.any(tie => tie.rows.has(row))

@@ -1,0 +1,78 @@
+import ./rigs { Growth, Growths, grown, joint_named, rig, shuffled, trunk, with_hands }
+
+// The first joint of what drives a joint, or "-", with a "?" after it if it's uncertain.
+fn outcome(character: Anatomy, performer: Anatomy, found: Matching, name: Str) -> Text {
+  link = found.links[joint_named(character.skeleton, name)]
+  driver = link.driver.map(id => performer.skeleton.names[performer.chains[id].first()]) else "-"
+  "{driver}{if link.basis is :uncertain { "?" } else { "" }}"
+}
+
+// What drives each of these joints, when the performer is a plain person.
+fn drivers(runs: Str, names: Str) -> Text {
+  character = Anatomy(rig(runs))
+  performer = Anatomy(rig(with_hands(trunk)))
+  found = match_up(character, performer)
+  names.words().map(name => outcome(character, performer, found, name)).join(" ")
+}
+
+test "a person matches a person, but the sides and the fingers are uncertain" {
+  expect drivers(with_hands(trunk), "spine2 neck1 lLeg2 rLeg2 lArm1 rArm4 lThumb1 rPinky3")
+    == "hips1 neck1 lLeg1? rLeg1? lArm1? rArm1? lThumb1? rPinky1?"
+}
+
+test "a tail and wings are left undriven" {
+  angel = "{with_hands(trunk)}, tail 6 hips1, lWing 7 spine3, rWing 7 spine3"
+  expect drivers(angel, "tail1 lWing1 rWing1 lArm1") == "- - - lArm1?"
+}
+
+test "a centaur's hind legs are driven, as they're where the performer's are" {
+  centaur = "{with_hands(trunk)}, lFore 4 spine1, rFore 4 spine1"
+  expect drivers(centaur, "lLeg1 rLeg1 lFore1 rFore1") == "lLeg1? rLeg1? - -"
+}
+
+test "arms drive a spider's spare legs, and any leg could have been chosen" {
+  legs = ["a", "b", "c", "d", "e", "f"].map(name => "{name} 4 body1").join(", ")
+  expect drivers("body 1, head 2 body1, {legs}", "a1 d1 b1 e1 c1 f1")
+    == "lLeg1? rLeg1? lArm1? rArm1? -? -?"
+}
+
+test "a match that rests on a doubt is uncertain" {
+  expect drivers("{with_hands(trunk)}, cape 5 spine3", "neck1 cape1 hips1") == "neck1? -? hips1"
+}
+
+test "no chain of the performer's is guessed twice" (ours: Growths, theirs: Growths) {
+  character = Anatomy(grown(ours))
+  found = match_up(character, Anatomy(grown(theirs)))
+  used = character.chains.filter_map(chain => found.links[chain.first()].driver)
+  expect Set.of(used).size == used.size
+}
+
+test "the order of the lines never decides a certain match" (
+  ours: Growths,
+  theirs: Growths,
+  seed: u8,
+  is_self: Bool,
+) {
+  expect_order_is_ignored(ours, if is_self { ours } else { theirs }, seed)
+}
+
+test "which side of a lopsided pair comes first doesn't make it arms or legs" {
+  first: List<Growth> = [:two_runs(0, 2), :two_runs(7, 4), :run(5, 3), :run(2, 3)]
+  ours = first + [:two_runs(8, 2), :two_runs(0, 3), :two_runs(8, 2)]
+  expect_order_is_ignored(ours, [:run(0, 5), :copy_branch(3), :run(0, 3), :run(7, 2)], 0)
+}
+
+fn expect_order_is_ignored(ours: [Growth], theirs: [Growth], seed: u8) {
+  character = Anatomy(grown(ours))
+  performer = Anatomy(grown(theirs))
+  other_character = Anatomy(shuffled(character.skeleton, seed))
+  other_performer = Anatomy(shuffled(performer.skeleton, seed +% 1))
+  found = match_up(character, performer)
+  again = match_up(other_character, other_performer)
+  for name in character.skeleton.names {
+    before = outcome(character, performer, found, name)
+    if not before.ends_with("?") {
+      expect outcome(other_character, other_performer, again, name) == before
+    }
+  }
+}
