@@ -3,18 +3,25 @@ import cli
 import io
 import system
 import ./anatomy { Anatomy }
+import ./comparison { Comparison }
 import ./lines { BadLine }
+import ./matching
 import ./portrait
+import ./sheet { Sheet }
 import ./skeleton { NoJoints, Skeleton }
 
-// Finds the spine and limbs in a list of joints, and draws it as SVG.
+// Finds the spine and limbs in a list of joints, matches them with a performer's, and draws both as
+// SVG.
 data Options {
-  character: cli.File,
-  text: Bool,      // write the table and the notes as plain text, with no picture
-  out: cli.File?,  // save to this file, in place of printing
+  character: cli.File,   // a joint and its parent on each line
+  performer: cli.File?,  // the same, for the skeleton to match it with
+  text: Bool,            // write the table and the notes as plain text, with no picture
+  out: cli.File?,        // save to this file, in place of printing
 }
 
-Options is cli.Cli { character as "CHARACTER", out as "-o --out FILE" }
+Options is cli.Cli {
+  character as "CHARACTER", performer as "PERFORMER", out as "-o --out FILE"
+}
 
 data Failure { exit_code: u8, message: Text }
 
@@ -43,21 +50,29 @@ fn read_skeleton(file: cli.File) -> Skeleton {
   }
 }
 
-fn refuse_to_overwrite(out: cli.File, inputs: [cli.File]) {
-  for input in inputs {
-    is_same = io.is_same_file(out.path(), input.path()) catch e { fail file_failure(e) }
-    if is_same {
-      fail Failure { exit_code: bad_file, message: "--out would overwrite {input.text()}" }
-    }
+fn refuse_to_overwrite(out: cli.File, input: cli.File) {
+  is_same = io.is_same_file(out.path(), input.path()) catch e { fail file_failure(e) }
+  if is_same {
+    fail Failure { exit_code: bad_file, message: "--out would overwrite {input.text()}" }
   }
 }
 
-fn run(options: Options) {
-  if options.out is some(out) { refuse_to_overwrite(out, [options.character]) }
-
+fn make_sheet(options: Options) -> Sheet {
   character = Anatomy(read_skeleton(options.character))
-  sheet = portrait.of(options.character.text(), character)
-  output = if options.text { sheet.text() } else { sheet.svg() }
+  performer_file = options.performer else return portrait.of(options.character.text(), character)
+  performer = Anatomy(read_skeleton(performer_file))
+  both = Comparison { matching: matching.match_up(character, performer), character, performer }
+  both.sheet(options.character.text(), performer_file.text())
+}
+
+fn run(options: Options) {
+  if options.out is some(out) {
+    refuse_to_overwrite(out, options.character)
+    if options.performer is some(performer) { refuse_to_overwrite(out, performer) }
+  }
+
+  made = make_sheet(options)
+  output = if options.text { made.text() } else { made.svg() }
   io.save_or_print(options.out?.path(), add => add(output)) catch e { fail file_failure(e) }
 }
 

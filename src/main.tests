@@ -23,9 +23,23 @@ test "the picture is printed, or saved with --out" with scenarios {
   })
 }
 
+test "a second list is the performer" with scenarios {
+  with_tool(() => {
+    expect run_command("worm worm --text") == CommandResult {
+      stdout: """
+        2 joints: 2 driven, 0 undriven. 0 uncertain.
+
+        Part   Character  Driven by  Performer  Match       Notes
+        spine  a..b       spine      a..b       best guess\n
+        """,
+    }
+  })
+}
+
 test "an input is never overwritten" with scenarios {
   with_tool(() => {
     expect run_command("worm --out ./worm") == refusal(2, "--out would overwrite worm")
+    expect run_command("orphan worm -o worm") == refusal(2, "--out would overwrite worm")
     expect read_file("worm") == "a\nb a\n"
   })
 }

@@ -3,6 +3,7 @@
 pub data Paint { color: Text, is_dashed: Bool = false, is_hollow: Bool = false }
 
 pub const ink = "#26303c"
+pub const gray = "#868d97"
 pub const paper = "#fbfaf6"
 
 pub fn Paint.fill(self) -> Str {

@@ -20,6 +20,7 @@ pub fn of(title: Str, take body: Anatomy) -> Sheet {
   summary = "{joints} in {body.chains.size.with_noun("chain", "chains")}."
   Sheet {
     figures: [Figure { title, body, paints }],
+    key: "Dashed parts are uncertain.",
     summary,
     notes: notes.items,
     headings: ["Part", "Chain", "Joints", "Hangs from", "Pairs with", "Notes"],

@@ -61,7 +61,7 @@ fn slot(from: F64, to: F64, index: Int, count: Int) -> F64 {
 }
 
 // Limbs fan out in their order along the spine, from the hindmost to the foremost, so that they
-// move apart and don't cross.
+// move apart and don't cross. Where two pairs share a joint, the larger goes above, as wings do.
 fn Poser.aim_limbs(edit self) {
   legs = @left_limbs(:leg)
   arms = @left_limbs(:arm)
@@ -84,7 +84,7 @@ fn Poser.left_limbs(self, role: Role) -> List<ChainId> {
   List
     .filled_by(chains.size, id => Size(id))
     .filter(id => chains[id].role == role and chains[id].side is :left)
-    .sorted_by(id => @distance_forward(chains[id]))
+    .sorted_by(id => (@distance_forward(chains[id]), @body.branches[chains[id].first()].size))
 }
 
 // A pelvis runs backward from the hips, so places along it are negative.

@@ -12,6 +12,7 @@ pub data Row { paint: Paint, cells: List<Text> }
 
 pub data Sheet {
   figures: List<Figure>,
+  key: Text,  // What the styles of line mean.
   summary: Text,
   notes: List<Note>,
   headings: List<Text>,
@@ -44,7 +45,7 @@ pub fn Sheet.svg(self) -> Text {
   }
 
   var y = title_height + figure.height + line_height
-  parts.append(paragraph(@summary, margin, width, edit y))
+  parts.append(paragraph("{@summary} {@key}", margin, width, edit y))
   y += line_height / 2.0
   for note in @notes {
     half = vec2(max(F64(note.code.size) * 3.7 + 5.0, 15.0), 8.5)

@@ -1,0 +1,176 @@
+// The sheet that shows a character beside its performer.
+import ./anatomy { Anatomy, ChainId, Role }
+import ./doubts { listed }
+import ./figure { Figure }
+import ./matching { Link, Matching }
+import ./notes { NoteKind, Notes }
+import ./paint { Paint }
+import ./picks { Tie }
+import ./sheet { Row, Sheet }
+import ./skeleton { Joint }
+
+pub data Comparison { character: Anatomy, performer: Anatomy, matching: Matching }
+
+const key = "Each part has the color of its driver. Dashed is uncertain, and hollow gray is undriven or unused."
+
+pub fn Comparison.sheet(self, character_name: Str, performer_name: Str) -> Sheet {
+  notes = @notes()
+  uses = @performer_links()
+  Sheet {
+    figures: [
+      Figure {
+        title: "Character: {character_name}",
+        body: @character,
+        paints: @matching.links.map(link => paint_for(link)),
+      },
+      Figure {
+        title: "Performer: {performer_name}",
+        body: @performer,
+        paints: @performer.chain_of.map(id => paint_for(uses[id])),
+      },
+    ],
+    key,
+    summary: @summary(),
+    notes: notes.items,
+    headings: ["Part", "Character", "Driven by", "Performer", "Match", "Notes"],
+    rows: @character_rows(notes) + @unused_rows(notes, uses),
+  }
+}
+
+fn paint_for(link: Link) -> Paint {
+  claim result.is_hollow == (link.driver is none)
+  claim result.is_dashed == (link.basis is :uncertain)
+
+  color = link.driver.map(driver => paint.color(driver)) else paint.gray
+  Paint { color, is_dashed: link.basis is :uncertain, is_hollow: link.driver is none }
+}
+
+// For each of the performer's chains, a link that it drives, or an undriven one if it's unused.
+fn Comparison.performer_links(self) -> List<Link> {
+  var links = List.filled(@performer.chains.size, Link { driver: none, basis: :best })
+  for link in @matching.links {
+    if link.driver is some(driver) and links[driver].basis is not :uncertain {
+      links[driver] = link
+    }
+  }
+
+  links
+}
+
+fn Comparison.summary(self) -> Text {
+  links = @matching.links[..]
+  driven = links.count(link => link.driver is not none)
+  uncertain = links.count(link => link.basis is :uncertain)
+  "{links.size.with_noun("joint", "joints")}: {driven} driven, {links.size - driven} undriven. {uncertain} uncertain."
+}
+
+fn Comparison.notes(self) -> Notes {
+  var notes = Notes()
+  for tie in @matching.ties {
+    notes.add(:uncertain, @explain(tie), [tie.rows, tie.columns])
+  }
+
+  for doubt in @character.doubts {
+    text = "In the character, {doubts.explain(@character, doubt)}"
+    notes.add(:uncertain, text, [doubts.chains_named(@character, doubt), []])
+  }
+
+  for doubt in @performer.doubts {
+    text = "In the performer, {doubts.explain(@performer, doubt)}"
+    notes.add(:uncertain, text, [[], doubts.chains_named(@performer, doubt)])
+  }
+
+  for role, chains in @undriven_by_role() {
+    offshoots = chains.flat_map(id => @character.chains[id].offshoots)
+    has_more = offshoots.any(id => @is_covered_by_owner(id))
+    rest = if has_more { ", with what hangs from there" } else { "" }
+    text = "Undriven {role.name}: {first_names(@character, chains)}{rest}."
+    notes.add(:undriven, text, [chains, []])
+  }
+
+  notes
+}
+
+fn Comparison.explain(self, tie: Tie) -> Text {
+  ours = first_names(@character, tie.rows)
+  "Too close to call: {ours} could go with {first_names(@performer, tie.columns)} in more than one way."
+}
+
+fn first_names(body: Anatomy, chains: [ChainId]) -> Text {
+  firsts = chains.map(id => body.chains[id].first()).sorted()
+  listed(firsts.map(joint => body.skeleton.names[joint]))
+}
+
+fn Comparison.undriven_by_role(self) -> Map<Role, List<ChainId>> {
+  var by_role = Map<Role, List<ChainId>>()
+  for id, chain in @character.chains {
+    if chain.joints.any(joint => @is_undriven(joint)) and not @is_covered_by_owner(id) {
+      by_role.get_or_insert(chain.role, []).push(id)
+    }
+  }
+
+  by_role
+}
+
+// The callout on an undriven wing stands for its undriven fingers too.
+fn Comparison.is_covered_by_owner(self, id: ChainId) -> Bool {
+  first = @character.chains[id].first()
+  parent = @character.skeleton.parents[first] else return false
+  @character.owner(id) is not none and @is_undriven(parent) and @is_undriven(first)
+}
+
+fn Comparison.is_undriven(self, joint: Joint) -> Bool { @matching.links[joint].driver is none }
+
+fn Comparison.character_rows(self, notes: Notes) -> List<Row> {
+  codes = notes.codes_by_chain(0, @character.chains.size)
+  driver_codes = notes.codes_by_chain(1, @performer.chains.size)
+  var rows = List<Row>()
+  for id in @character.reading_order() {
+    for joints in @character.chains[id].joints.chunks_by(joint => @matching.links[joint]) {
+      link = @matching.links[joints[0]]
+      role = link.driver.map(driver => @performer.chains[driver].role.name) else "-"
+      span = link.driver.map(driver => @performer.span(@performer.chains[driver].joints)) else "-"
+      remark = @remark(id, link, codes[id], link.driver.map(driver => driver_codes[driver]) else "")
+      cells: List<Text> = [
+        @character.part_name(id),
+        @character.span(joints),
+        role,
+        span,
+        verdict(link),
+        remark,
+      ]
+      rows.push(Row { paint: paint_for(link), cells })
+    }
+  }
+
+  rows
+}
+
+// An uncertain chain with no note of its own points to where its doubt comes from.
+fn Comparison.remark(self, id: ChainId, link: Link, own: Str, of_driver: Str) -> Text {
+  if link.basis is not :uncertain or own.contains(NoteKind.uncertain.sign) { return own }
+  if not of_driver.is_empty() { return of_driver }
+
+  parent = @character.chains[id].parent else return own
+  "{own} (as its {@character.chains[parent].role.name} is)".trim()
+}
+
+fn Comparison.unused_rows(self, notes: Notes, uses: [Link]) -> List<Row> {
+  codes = notes.codes_by_chain(1, @performer.chains.size)
+  @performer.reading_order().filter(id => uses[id].driver is none).map(id => {
+    chain = @performer.chains[id]
+    Row {
+      paint: paint_for(uses[id]),
+      cells: ["-", "-", chain.role.name, @performer.span(chain.joints), "unused", codes[id]],
+    }
+  })
+}
+
+fn verdict(link: Link) -> Str {
+  match (link.driver, link.basis) {
+    (some(_), :best) => "best guess"
+    (some(_), :uncertain) => "uncertain"
+    (none, :best) => "undriven"
+    (none, :uncertain) => "undriven, uncertain"
+  }
+}
