@@ -168,6 +168,8 @@ fn Comparison.unused_rows(self, notes: Notes, uses: [Link]) -> List<Row> {
 
 fn verdict(link: Link) -> Str {
   match (link.driver, link.basis) {
+    (some(_), :given) => "your pairing"
+    (none, :given) => "undriven, as you asked"
     (some(_), :best) => "best guess"
     (some(_), :uncertain) => "uncertain"
     (none, :best) => "undriven"

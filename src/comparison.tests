@@ -1,11 +1,13 @@
 import ./drawings { read_back }
+import ./pairings
 import ./rigs { Growths, grown, rig, trunk }
 import ./skeleton { Skeleton }
 
 fn compared(take ours: Skeleton, take theirs: Skeleton) -> Comparison {
   character = Anatomy(ours)
   performer = Anatomy(theirs)
-  Comparison { matching: matching.match_up(character, performer), character, performer }
+  found = matching.match_up(character, performer, pairings.unpaired(character.skeleton))
+  Comparison { matching: found, character, performer }
 }
 
 test "the report has every chain, and a note for each tie and undriven part" {

@@ -6,6 +6,9 @@ import ./picks { Score }
 // Each step of kinship outweighs all three measures of closeness together.
 const kinship_step = 1000
 
+// More than any score.
+pub const above_all: Score = 3000
+
 // How nearly two roles are the same. With 0, one never drives the other by a guess.
 fn kinship(character: Role, performer: Role) -> Int {
   match (character, performer) {

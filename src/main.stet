@@ -6,6 +6,7 @@ import ./anatomy { Anatomy }
 import ./comparison { Comparison }
 import ./lines { BadLine }
 import ./matching
+import ./pairings { Pairing }
 import ./portrait
 import ./sheet { Sheet }
 import ./skeleton { NoJoints, Skeleton }
@@ -15,12 +16,16 @@ import ./skeleton { NoJoints, Skeleton }
 data Options {
   character: cli.File,   // a joint and its parent on each line
   performer: cli.File?,  // the same, for the skeleton to match it with
+  pairs: cli.File?,      // your own pairings, with a joint of each skeleton on each line
   text: Bool,            // write the table and the notes as plain text, with no picture
   out: cli.File?,        // save to this file, in place of printing
-}
+} where pairs is none or performer is not none, "--pairs needs a PERFORMER"
 
 Options is cli.Cli {
-  character as "CHARACTER", performer as "PERFORMER", out as "-o --out FILE"
+  character as "CHARACTER",
+  performer as "PERFORMER",
+  pairs as "-p --pairs FILE",
+  out as "-o --out FILE"
 }
 
 data Failure { exit_code: u8, message: Text }
@@ -50,6 +55,12 @@ fn read_skeleton(file: cli.File) -> Skeleton {
   }
 }
 
+fn read_pairings(named: cli.File?, character: Skeleton, performer: Skeleton) -> List<Pairing?> {
+  file = named else return pairings.unpaired(character)
+  text = read_text(file)
+  pairings.parse(text, character, performer) catch bad { fail failure_at(file, bad) }
+}
+
 fn refuse_to_overwrite(out: cli.File, input: cli.File) {
   is_same = io.is_same_file(out.path(), input.path()) catch e { fail file_failure(e) }
   if is_same {
@@ -61,7 +72,13 @@ fn make_sheet(options: Options) -> Sheet {
   character = Anatomy(read_skeleton(options.character))
   performer_file = options.performer else return portrait.of(options.character.text(), character)
   performer = Anatomy(read_skeleton(performer_file))
-  both = Comparison { matching: matching.match_up(character, performer), character, performer }
+  given = read_pairings(options.pairs, character.skeleton, performer.skeleton)
+  both = Comparison {
+    matching: matching.match_up(character, performer, given),
+    character,
+    performer,
+  }
+
   both.sheet(options.character.text(), performer_file.text())
 }
 
@@ -69,6 +86,7 @@ fn run(options: Options) {
   if options.out is some(out) {
     refuse_to_overwrite(out, options.character)
     if options.performer is some(performer) { refuse_to_overwrite(out, performer) }
+    if options.pairs is some(pairs) { refuse_to_overwrite(out, pairs) }
   }
 
   made = make_sheet(options)

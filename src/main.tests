@@ -5,7 +5,7 @@ fn with_tool(scene: fn()) {
   scenarios.run(
     main,
     autostart: false,
-    files: [("worm", "a\nb a\n"), ("orphan", "a\nb c\n"), ("empty", "")],
+    files: [("worm", "a\nb a\n"), ("orphan", "a\nb c\n"), ("empty", ""), ("pairs", "b -\n")],
     scene,
   )
 }
@@ -36,10 +36,20 @@ test "a second list is the performer" with scenarios {
   })
 }
 
+test "--pairs overrides a guess, and needs a performer that has its joints" with scenarios {
+  with_tool(() => {
+    expect run_command("worm worm --pairs pairs --text").stdout.contains("undriven, as you asked")
+    expect run_command("worm worm -p orphan")
+      == refusal(1, "orphan:2: the performer has no joint c")
+    expect run_command("worm --pairs pairs").exit_code == 2
+  })
+}
+
 test "an input is never overwritten" with scenarios {
   with_tool(() => {
     expect run_command("worm --out ./worm") == refusal(2, "--out would overwrite worm")
     expect run_command("orphan worm -o worm") == refusal(2, "--out would overwrite worm")
+    expect run_command("worm worm -p pairs -o pairs") == refusal(2, "--out would overwrite pairs")
     expect read_file("worm") == "a\nb a\n"
   })
 }

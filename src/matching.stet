@@ -5,9 +5,11 @@
 import ./anatomy { Anatomy, ChainId }
 import ./doubts
 import ./fit
-import ./picks { Table, Tie }
+import ./pairings { Pairing }
+import ./picks { Score, Table, Tie }
+import ./skeleton { Joint }
 
-pub type Basis = best | uncertain
+pub type Basis = given | best | uncertain
 
 // With no driver, the joint is undriven.
 pub data Link { driver: ChainId?, basis: Basis }
@@ -16,21 +18,58 @@ pub data Link { driver: ChainId?, basis: Basis }
 // and its columns are the performer's.
 pub data Matching { links: List<Link>, ties: List<Tie> }
 
-pub fn match_up(character: Anatomy, performer: Anatomy) -> Matching {
+// `pairings` has an item for each of the character's joints.
+pub fn match_up(character: Anatomy, performer: Anatomy, pairings: [Pairing?]) -> Matching {
+  // A joint that the user paired is driven by the chain with the joint that they named, and one
+  // that they left undriven is driven by nothing.
+  claim result.links.size == pairings.size
+  claim every joint, pairing in pairings {
+    match pairing {
+      some(:driven_by(named)) => result.links[joint].driver == performer.chain_of[named]
+      some(:undriven) => result.links[joint].driver is none
+      none => true
+    }
+  }
+
   var matcher = Matcher {
     character,
     performer,
     doubted_driven: doubts.doubted_chains(character),
     doubted_drivers: doubts.doubted_chains(performer),
-    links: List.filled(character.skeleton.size(), Link { driver: none, basis: :best }),
+    given: given_links(character, performer, pairings),
+    guesses: List.filled(character.skeleton.size(), Link { driver: none, basis: :best }),
   }
 
+  matcher.learn_from_pairings()
   matcher.match_among(large_parts(character), large_parts(performer), is_shaky: false)
   for id, chain in character.chains {
     if not chain.role.is_trunk { matcher.match_offshoots(id) }
   }
 
-  Matching { links: matcher.links, ties: matcher.ties }
+  links = List.filled_by(pairings.size, joint => matcher.link(joint))
+  Matching { links, ties: matcher.ties }
+}
+
+fn link_for(pairing: Pairing, performer: Anatomy) -> Link {
+  match pairing {
+    :driven_by(joint) => Link { driver: performer.chain_of[joint], basis: :given }
+    :undriven => Link { driver: none, basis: :given }
+  }
+}
+
+// A pairing covers its whole chain. If the user pairs one chain twice, the guess at where it ends
+// was wrong, so each later pairing takes over from its own joint on.
+fn given_links(character: Anatomy, performer: Anatomy, pairings: [Pairing?]) -> List<Link?> {
+  var links = List<Link?>.filled(pairings.size, none)
+  for chain in character.chains {
+    var current = chain.joints.filter_map(joint => pairings[joint]).first() else continue
+    for joint in chain.joints {
+      current = pairings[joint] else current
+      links[joint] = link_for(current, performer)
+    }
+  }
+
+  links
 }
 
 fn large_parts(body: Anatomy) -> List<ChainId> {
@@ -42,19 +81,81 @@ type Matcher {
   performer: read Anatomy,
   doubted_driven: List<Bool>,
   doubted_drivers: List<Bool>,
-  links: List<Link>,
+  given: List<Link?>,   // For each joint.
+  guesses: List<Link>,  // For each joint.
   ties: List<Tie> = [],
+  reserved: Set<ChainId> = Set(),  // The performer's chains that the user has paired.
+  // Pairs of the character's and the performer's chains, or families, that a pairing speaks for.
+  backed_chains: Set<(ChainId, ChainId)> = Set(),
+  backed_families: Set<(Family, Family)> = Set(),
+}
+
+// The limbs that leave one joint as a pair, or as several pairs that are all alike.
+data Family { joint: Joint?, shape: Size }
+
+fn family(body: Anatomy, id: ChainId) -> Family? {
+  pair = try body.chains[id].pair
+  shape = min(body.branches[pair.left].shape, body.branches[pair.right].shape)
+  Family { joint: body.skeleton.parents[pair.left], shape }
+}
+
+fn Matcher.link(self, joint: Joint) -> Link { @given[joint] else @guesses[joint] }
+
+// Pairing one arm speaks for the other arm, and pairing a finger speaks for its hand.
+fn Matcher.learn_from_pairings(edit self) {
+  for joint in 0..@given.size {
+    var theirs = @given[joint]?.driver else continue
+    var ours = @character.chain_of[joint]
+    @reserved.add(theirs)
+    loop {
+      @backed_chains.add((ours, theirs))
+      if family(@character, ours) is some(a) and family(@performer, theirs) is some(b) {
+        @backed_families.add((a, b))
+      }
+
+      ours = @character.owner(ours) else break
+      theirs = @performer.owner(theirs) else break
+    }
+  }
+}
+
+// What the user says outweighs anything that the structures do.
+fn Matcher.score(self, ours: ChainId, theirs: ChainId) -> Score {
+  score = fit.score(@character, ours, @performer, theirs)
+  if score == 0 { return 0 }
+  if @backed_chains.has((ours, theirs)) { return score + 2 * fit.above_all }
+
+  is_backed = family(@character, ours) is some(a)
+    and family(@performer, theirs) is some(b)
+    and @backed_families.has((a, b))
+  if is_backed { score + fit.above_all } else { score }
 }
 
 fn Matcher.match_offshoots(edit self, id: ChainId) {
-  link = @links[@character.chains[id].first()]
-  drivers = link.driver.map(driver => @performer.chains[driver].offshoots) else []
-  @match_among(@character.chains[id].offshoots, drivers, is_shaky: link.basis is :uncertain)
+  chain = @character.chains[id]
+  var by_link = Map<Link, List<ChainId>>()
+  for offshoot in chain.offshoots {
+    link = @link(chain.joints[@character.chains[offshoot].attached_at])
+    by_link.get_or_insert(link, []).push(offshoot)
+  }
+
+  for link, offshoots in by_link {
+    // The offshoots of a trunk are large parts, which have had their turn.
+    drivers: List<ChainId> = match link.driver {
+      some(driver) if not @performer.chains[driver].role.is_trunk =>
+        @performer.chains[driver].offshoots
+      else => []
+    }
+
+    @match_among(offshoots, drivers, is_shaky: link.basis is :uncertain)
+  }
 }
 
 // `is_shaky` says that these chains only meet because of an uncertain match.
-fn Matcher.match_among(edit self, driven: [ChainId], drivers: [ChainId], is_shaky: Bool) {
-  scores = driven.map(id => drivers.map(driver => fit.score(@character, id, @performer, driver)))
+fn Matcher.match_among(edit self, ours: [ChainId], theirs: [ChainId], is_shaky: Bool) {
+  driven = ours.filter(id => @given[@character.chains[id].first()] is none)
+  drivers = theirs.filter(id => not @reserved.has(id))
+  scores = driven.map(id => drivers.map(driver => @score(id, driver)))
   table = Table { scores, columns: drivers.size }
   chosen = picks.choose(
     table,
@@ -80,6 +181,6 @@ fn Matcher.match_among(edit self, driven: [ChainId], drivers: [ChainId], is_shak
     }
 
     link = Link { driver, basis: if is_settled and not is_shaky { :best } else { :uncertain } }
-    for joint in @character.chains[id].joints { @links[joint] = link }
+    for joint in @character.chains[id].joints { @guesses[joint] = link }
   }
 }

@@ -1,4 +1,4 @@
-import ./rigs { Growth, Growths, grown, joint_named, rig, shuffled, trunk, with_hands }
+import ./rigs { Growth, Growths, grown, joint_named, rig, shuffled, trunk, wished, with_hands }
 
 // The first joint of what drives a joint, or "-", with a "?" after it if it's uncertain.
 fn outcome(character: Anatomy, performer: Anatomy, found: Matching, name: Str) -> Text {
@@ -7,11 +7,16 @@ fn outcome(character: Anatomy, performer: Anatomy, found: Matching, name: Str) -
   "{driver}{if link.basis is :uncertain { "?" } else { "" }}"
 }
 
+fn guessed(character: Anatomy, performer: Anatomy) -> Matching {
+  match_up(character, performer, pairings.unpaired(character.skeleton))
+}
+
 // What drives each of these joints, when the performer is a plain person.
-fn drivers(runs: Str, names: Str) -> Text {
+fn drivers(runs: Str, names: Str, pairs: Str = "") -> Text {
   character = Anatomy(rig(runs))
   performer = Anatomy(rig(with_hands(trunk)))
-  found = match_up(character, performer)
+  given = pairings.parse(pairs, character.skeleton, performer.skeleton)
+  found = match_up(character, performer, given)
   names.words().map(name => outcome(character, performer, found, name)).join(" ")
 }
 
@@ -42,7 +47,7 @@ test "a match that rests on a doubt is uncertain" {
 
 test "no chain of the performer's is guessed twice" (ours: Growths, theirs: Growths) {
   character = Anatomy(grown(ours))
-  found = match_up(character, Anatomy(grown(theirs)))
+  found = guessed(character, Anatomy(grown(theirs)))
   used = character.chains.filter_map(chain => found.links[chain.first()].driver)
   expect Set.of(used).size == used.size
 }
@@ -67,12 +72,54 @@ fn expect_order_is_ignored(ours: [Growth], theirs: [Growth], seed: u8) {
   performer = Anatomy(grown(theirs))
   other_character = Anatomy(shuffled(character.skeleton, seed))
   other_performer = Anatomy(shuffled(performer.skeleton, seed +% 1))
-  found = match_up(character, performer)
-  again = match_up(other_character, other_performer)
+  found = guessed(character, performer)
+  again = guessed(other_character, other_performer)
   for name in character.skeleton.names {
     before = outcome(character, performer, found, name)
     if not before.ends_with("?") {
       expect outcome(other_character, other_performer, again, name) == before
     }
+  }
+}
+
+test "pairing one limb settles the other, even against the order of the lines" {
+  expect drivers(with_hands(trunk), "lLeg1 rLeg1 lArm1 rArm1 lThumb1", "lLeg3 rLeg2\nrArm1 lArm1")
+    == "rLeg1 lLeg1 rArm1 lArm1 rThumb1?"
+  centaur = "{with_hands(trunk)}, lFore 4 spine1, rFore 4 spine1"
+  expect drivers(centaur, "lLeg1 rLeg1 lFore1 rFore1", "lFore1 lLeg1") == "- - lLeg1 rLeg1"
+}
+
+test "pairing a finger settles its arm" {
+  expect drivers(with_hands(trunk), "lThumb1 lArm1 rArm1", "lThumb2 rPinky1")
+    == "rPinky1 rArm1 lArm1"
+}
+
+test "a pairing may join any two parts, share a driver, or leave a part undriven" {
+  body = "{with_hands(trunk)}, tail 6 hips1"
+  expect drivers(body, "tail1 neck1", "tail4 neck2") == "neck1 -"
+  expect drivers(body, "lArm1 rArm1 lThumb1 rThumb1", "lArm1 lArm1\nrArm1 lArm1")
+    == "lArm1 lArm1 lThumb1? lThumb1?"
+  expect drivers(body, "lArm1 lThumb1 rArm1", "lArm2 -") == "- - rArm1?"
+}
+
+test "two pairings in one chain divide it" {
+  expect drivers("worm 6", "worm1 worm3 worm4 worm5 worm6", "worm2 hips1\nworm4 neck1\nworm6 -")
+    == "hips1 hips1 neck1 neck1 -"
+}
+
+test "every pairing is followed, and no guess takes a driver that the user has paired" (
+  ours: Growths,
+  theirs: Growths,
+  wishes: List<(u8, u8?)>,
+) {
+  character = Anatomy(grown(ours))
+  performer = Anatomy(grown(theirs))
+  given = wished(character.skeleton, performer.skeleton, wishes)
+  links = match_up(character, performer, given).links
+  for joint, pairing in given {
+    if pairing is some(:undriven) { expect links[joint] == Link { driver: none, basis: :given } }
+    some(:driven_by(named)) = pairing else continue
+    expect links[joint].driver is some(driver) and performer.chains[driver].joints.has(named)
+    expect links.all(link => link.driver != links[joint].driver or link.basis is :given)
   }
 }

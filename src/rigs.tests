@@ -1,6 +1,7 @@
 // Skeletons for the other tests.
 import random
 import ./lines { Line }
+import ./pairings { Pairing }
 import ./skeleton { Joint, Skeleton }
 
 // Builds a skeleton from runs of joints. "hips 1, leg 2 hips1" has hips1, with leg1 and then leg2
@@ -83,6 +84,20 @@ pub fn shuffled(original: Skeleton, seed: u8) -> Skeleton {
   var rng = random.new(seed)
   rng.shuffle(edit given)
   skeleton.from_lines(given) catch _ { panic("shuffling keeps it a tree") }
+}
+
+// Turns generated numbers into pairings.
+pub fn wished(character: Skeleton, performer: Skeleton, wishes: [(u8, u8?)]) -> List<Pairing?> {
+  var given = pairings.unpaired(character)
+  for (joint, driver) in wishes {
+    given[Int(joint) % character.size()] = if driver is some(number) {
+      :driven_by(Int(number) % performer.size())
+    } else {
+      :undriven
+    }
+  }
+
+  given
 }
 
 // A slow and obvious model of a branch's structure, as nested brackets.
