@@ -1,6 +1,7 @@
 // Cuts a skeleton into chains, and guesses what part of the body each one is.
-import ./branches { Branch }
+import ./branches { Branch, Family }
 import ./forks { Pair, limb_reach }
+import ./hints { Hints }
 import ./skeleton { Joint, Skeleton }
 import ./spine { Spine }
 import ./survey { Survey }
@@ -40,7 +41,12 @@ pub data Chain {
 
 // A guess about some sibling branches that could have gone another way.
 pub data Doubt { kind: DoubtKind, joints: List<Joint> }
-pub type DoubtKind = lookalikes | way_to_head | lopsided
+
+pub type DoubtKind =
+  | lookalikes
+  | all_paired  // Lookalikes in the trunk, for none of which the pairings leave the middle free.
+  | way_to_head
+  | lopsided
 
 pub data Anatomy {
   skeleton: Skeleton,
@@ -70,6 +76,12 @@ pub fn Anatomy.owner(self, id: ChainId) -> ChainId? {
   if @chains[parent].role.is_trunk { none } else { parent }
 }
 
+pub fn Anatomy.family(self, id: ChainId) -> Family? {
+  pair = try @chains[id].pair
+  shape = min(@branches[pair.left].shape, @branches[pair.right].shape)
+  Family { joint: try @skeleton.parents[pair.left], shape }
+}
+
 // A chain's role for a table, indented if it belongs to another chain.
 pub fn Anatomy.part_name(self, id: ChainId) -> Text {
   if @owner(id) is none { @chains[id].role.name } else { "  {@chains[id].role.name}" }
@@ -87,7 +99,12 @@ pub fn Anatomy.reading_order(self) -> List<ChainId> {
 }
 
 pub fn Anatomy.new(take skeleton: Skeleton) -> Anatomy {
-  survey = Survey(skeleton)
+  none_given = Hints.empty(skeleton)
+  Anatomy.with_hints(skeleton, none_given)
+}
+
+pub fn Anatomy.with_hints(take skeleton: Skeleton, take hints: Hints) -> Anatomy {
+  survey = Survey(skeleton, hints)
   backbone = spine.choose(survey, skeleton.root())
   var chains = cut_into_chains(survey, backbone)
   var chain_of = List.filled(skeleton.size(), Size(0))
@@ -109,7 +126,8 @@ fn find_doubts(survey: Survey, backbone: Spine, chains: [Chain]) -> List<Doubt> 
     if chain.side is not :middle { continue }
     for joint in chain.joints {
       for joints in survey.forks[joint].lookalikes {
-        doubts.push(Doubt { kind: :lookalikes, joints })
+        is_forced = chain.role.is_trunk and survey.hints.is_hinted(joints[0])
+        doubts.push(Doubt { kind: if is_forced { :all_paired } else { :lookalikes }, joints })
       }
 
       for pair in survey.forks[joint].pairs {

@@ -10,6 +10,9 @@ pub data Branch {
   children: List<Joint> = [],  // The largest first, with matching ones side by side.
 }
 
+// The limbs that leave one joint as a pair, or as several pairs that are all alike.
+pub data Family { joint: Joint, shape: Size }
+
 pub type Percent = Int where 0 <= it <= 100
 
 // Returns each joint's branch.

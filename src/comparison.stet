@@ -1,15 +1,48 @@
 // The sheet that shows a character beside its performer.
-import ./anatomy { Anatomy, ChainId, Role }
+import ./anatomy { Anatomy, ChainId, Doubt, Role }
 import ./doubts { listed }
 import ./figure { Figure }
+import ./hints { Hint, Hints, Limb }
 import ./matching { Link, Matching }
 import ./notes { NoteKind, Notes }
 import ./paint { Paint }
+import ./pairings { Pairing }
 import ./picks { Tie }
 import ./sheet { Row, Sheet }
-import ./skeleton { Joint }
+import ./skeleton { Joint, Skeleton }
 
 pub data Comparison { character: Anatomy, performer: Anatomy, matching: Matching }
+
+// The pairings guide how the character's body is read, as well as what drives it.
+pub fn Comparison.new(
+  take ours: Skeleton,
+  take theirs: Skeleton,
+  pairings: [Pairing?],
+) -> Comparison {
+  performer = Anatomy(theirs)
+  is_arbitrary = doubts.in_lookalikes(performer)
+  hints = Hints(ours, pairings.map(pairing => match pairing {
+    some(:driven_by(joint)) if not is_arbitrary[joint] => hint_from(performer, joint)
+    else => none
+  }))
+
+  character = Anatomy.with_hints(ours, hints)
+  Comparison { matching: matching.match_up(character, performer, pairings), character, performer }
+}
+
+fn hint_from(performer: Anatomy, joint: Joint) -> Hint? {
+  id = performer.chain_of[joint]
+  chain = performer.chains[id]
+  match (chain.side, chain.role) {
+    (:left | :right, _) => {
+      lean = if chain.side is :left { -1 } else { 1 }
+      :aside(Limb { lean, first: chain.first(), family: performer.family(id) })
+    }
+    (_, :spine | :head) => :ahead
+    (_, :pelvis | :tail) => :behind
+    else => none
+  }
+}
 
 const key = "Each part has the color of its driver. Dashed is uncertain, and hollow gray is undriven or unused."
 
@@ -70,12 +103,19 @@ fn Comparison.notes(self) -> Notes {
     notes.add(:uncertain, @explain(tie), [tie.rows, tie.columns])
   }
 
+  given = @matching.links.filter(link => link.basis is :given)
+  reserved = Set.of(given.filter_map(link => link.driver))
   for doubt in @character.doubts {
+    if is_answered(@character, doubt, joint => @matching.links[joint].basis is :given) { continue }
     text = "In the character, {doubts.explain(@character, doubt)}"
     notes.add(:uncertain, text, [doubts.chains_named(@character, doubt), []])
   }
 
   for doubt in @performer.doubts {
+    if is_answered(@performer, doubt, joint => reserved.has(@performer.chain_of[joint])) {
+      continue
+    }
+
     text = "In the performer, {doubts.explain(@performer, doubt)}"
     notes.add(:uncertain, text, [[], doubts.chains_named(@performer, doubt)])
   }
@@ -89,6 +129,14 @@ fn Comparison.notes(self) -> Notes {
   }
 
   notes
+}
+
+// No guess rests on a doubt once all its chains are paired, unless other limbs hang from them.
+fn is_answered(body: Anatomy, doubt: Doubt, is_paired: fn(Joint) -> Bool) -> Bool {
+  doubt.kind is not :all_paired
+    and doubt.joints.all(
+      joint => is_paired(joint) and not body.chains[body.chain_of[joint]].role.is_trunk
+    )
 }
 
 fn Comparison.explain(self, tie: Tie) -> Text {
@@ -151,8 +199,13 @@ fn Comparison.remark(self, id: ChainId, link: Link, own: Str, of_driver: Str) ->
   if link.basis is not :uncertain or own.contains(NoteKind.uncertain.sign) { return own }
   if not of_driver.is_empty() { return of_driver }
 
-  parent = @character.chains[id].parent else return own
-  "{own} (as its {@character.chains[parent].role.name} is)".trim()
+  cause: Text = match @character.skeleton.parents[@character.chains[id].first()] {
+    some(parent) if @matching.links[parent].basis is :uncertain =>
+      "as its {@character.chains[@character.chain_of[parent]].role.name} is"
+    else => "rests on a guess in the notes"
+  }
+
+  "{own} ({cause})".trim()
 }
 
 fn Comparison.unused_rows(self, notes: Notes, uses: [Link]) -> List<Row> {

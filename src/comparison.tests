@@ -1,14 +1,17 @@
 import ./drawings { read_back }
 import ./pairings
-import ./rigs { Growths, grown, rig, trunk }
-import ./skeleton { Skeleton }
+import ./rigs { Growth, Growths, grown, joint_named, rig, shuffled, trunk, wished, with_hands }
 
-fn compared(take ours: Skeleton, take theirs: Skeleton) -> Comparison {
-  character = Anatomy(ours)
-  performer = Anatomy(theirs)
-  found = matching.match_up(character, performer, pairings.unpaired(character.skeleton))
-  Comparison { matching: found, character, performer }
+fn compared(ours: Skeleton, theirs: Skeleton, pairs: Str = "") -> Comparison {
+  Comparison(ours, theirs, pairings.parse(pairs, ours, theirs))
 }
+
+fn Comparison.part(self, name: Str) -> Text {
+  chain = @character.chains[@character.chain_of[joint_named(@character.skeleton, name)]]
+  "{chain.side.name} {chain.role.name}"
+}
+
+fn person() -> Skeleton { rig("{with_hands(trunk)}, tail 7 hips1") }
 
 test "the report has every chain, and a note for each tie and undriven part" {
   bird = rig("body 1, a 3 body1, b 3 body1, spur 1 a1, barb 1 b1, beak 2 body1, tail 6 body1")
@@ -75,4 +78,119 @@ test "every undriven joint is called out, on its own chain or one that it hangs 
       id = both.character.owner(id) else panic("it isn't called out")
     }
   }
+}
+
+test "a paired limb is drawn on its driver's side" {
+  both = compared(person(), person(), "lLeg2 rLeg1\nlThumb3 rThumb1")
+  expect both.part("lLeg1") == "right leg" and both.part("rLeg1") == "left leg"
+  expect both.part("lArm1") == "right arm"
+}
+
+test "a pairing says which of three lookalikes is the tail" {
+  both = compared(rig("{with_hands(trunk)}, third 4 hips1"), person(), "lLeg4 tail1")
+  expect both.part("lLeg1") == "middle tail" and both.part("third1") == "right leg"
+  expect both.character.doubts.is_empty()
+}
+
+test "a pairing says which branch is the neck" {
+  both = compared(rig("{with_hands(trunk)}, cape 5 spine3"), person(), "cape5 neck3")
+  expect both.part("cape1") == "middle head" and both.part("neck1") == "middle extra"
+  expect both.character.doubts.is_empty()
+}
+
+test "pairings make legs of branches that aren't alike, but don't mirror them" {
+  pegged = rig(with_hands("hips 1, leg 6 hips1, peg 2 hips1, spine 3 hips1, neck 3 spine3"))
+  expect compared(pegged, person()).part("leg1") == "middle tail"
+  both = compared(pegged, person(), "peg1 lLeg1\nleg1 rLeg1")
+  expect both.part("peg1") == "left leg" and both.part("leg1") == "right leg"
+  expect both.character.chains.all(
+    chain => chain.role is not :leg or chain.pair?.is_mirrored == false
+  )
+  expect not both.sheet("", "").text().contains("look like a pair")
+}
+
+test "with any pairings, the figure is whole, and the order of the lines decides nothing certain" (
+  ours: Growths,
+  theirs: Growths,
+  wishes: List<(u8, u8?)>,
+  seed: u8,
+) {
+  expect_order_is_ignored(grown(ours), grown(theirs), wishes.first_items(4), seed)
+}
+
+test "pairing one of the performer's lookalikes leaves the roles of the others open" {
+  performer = grown([:two_runs(0, 2), :copy_branch(178)])
+  expect_order_is_ignored(grown([:two_runs(0, 2)]), performer, [(1, 45), (0, 155)], 0)
+}
+
+test "drivers from two different pairs don't make a left and a right" {
+  first: List<Growth> = [:two_runs(0, 1), :two_runs(1, 1), :two_runs(0, 1), :two_runs(0, 1)]
+  performer = grown(first + [:two_runs(1, 2), :run(0, 2)])
+  expect_order_is_ignored(
+    grown([:run(0, 1), :run(0, 1), :run(1, 1)]),
+    performer,
+    [(1, 9), (2, 4)],
+    0,
+  )
+}
+
+test "what hangs from a paired lookalike is still in doubt" {
+  first: List<Growth> = [:two_runs(0, 2), :run(3, 3), :run(0, 2), :run(0, 4), :copy_branch(10)]
+  second: List<Growth> = [:run(46, 1), :run(10, 3), :copy_branch(10), :copy_branch(3)]
+  character = grown(first + second + [:two_runs(1, 3)])
+  expect_order_is_ignored(character, grown([:two_runs(0, 2), :two_runs(1, 1)]), [(10, none)], 3)
+}
+
+test "two matching branches that are both paired ahead are lookalikes" {
+  character = grown([:run(0, 3), :copy_branch(1), :run(1, 1), :copy_branch(1), :run(0, 1)])
+  performer = grown([:run(0, 3), :run(0, 3), :two_runs(1, 1)])
+  expect_order_is_ignored(character, performer, [(8, 1), (1, 0)], 1)
+}
+
+test "a lookalike with a pairing deep inside isn't chosen for the middle" {
+  first: List<Growth> = [:run(0, 3), :run(2, 2), :run(5, 5), :copy_branch(5), :two_runs(1, 3)]
+  character = grown(first + [:copy_branch(25), :copy_branch(18), :copy_branch(23)])
+  performer = grown([:two_runs(0, 2), :two_runs(1, 1)])
+  expect_order_is_ignored(character, performer, [(20, 0), (5, 0)], 16)
+}
+
+test "a lopsided pair is as long whichever side is the left" {
+  character = grown([:run(0, 3), :run(0, 3), :run(3, 2), :run(1, 3), :run(0, 1), :run(3, 2)])
+  first: List<Growth> = [:run(0, 4), :run(0, 1), :copy_branch(1), :copy_branch(1)]
+  performer = grown(first + [:run(2, 4), :copy_branch(2)])
+  expect_order_is_ignored(character, performer, [(4, 2), (12, 21)], 0)
+}
+
+test "if three lookalikes are all paired as legs, each is driven, and the rest is in doubt" {
+  tripod = rig("{with_hands(trunk)}, third 4 hips1")
+  both = compared(tripod, person(), "lLeg1 lLeg1\nrLeg1 rLeg1\nthird1 lLeg1")
+  expect both.matching.links.count(link => link.basis is :given) == 12
+  expect both.matching.links.all(link => link.basis is not :best)
+  expect both.sheet("", "").text().contains("one has to go in the middle")
+}
+
+fn expect_order_is_ignored(
+  character: Skeleton,
+  performer: Skeleton,
+  wishes: [(u8, u8?)],
+  seed: u8,
+) {
+  var pairs = ""
+  for joint, pairing in wished(character, performer, wishes) {
+    if pairing is some(:undriven) { pairs.add("j{joint} -\n") }
+    if pairing is some(:driven_by(driver)) { pairs.add("j{joint} j{driver}\n") }
+  }
+
+  both = compared(character, performer, pairs)
+  read_back(both.sheet("", "").svg())[0].expect_whole(character)
+  again = compared(shuffled(character, seed), shuffled(performer, seed), pairs)
+  for joint, link in both.matching.links {
+    if link.basis is not :best { continue }
+    other = again.matching.links[joint_named(again.character.skeleton, character.names[joint])]
+    expect both.driver_name(link) == again.driver_name(other)
+  }
+}
+
+fn Comparison.driver_name(self, link: Link) -> Text {
+  link.driver.map(id => @performer.skeleton.names[@performer.chains[id].first()]) else "-"
 }

@@ -1,10 +1,12 @@
 // Explains the guesses about a body that could have gone another way, and finds what rests on them.
-import ./anatomy { Anatomy, ChainId, Doubt }
+import ./anatomy { Anatomy, ChainId, Doubt, Role }
+import ./skeleton { Joint }
 
 pub fn explain(body: Anatomy, doubt: Doubt) -> Text {
   names = listed(doubt.joints.sorted().map(joint => body.skeleton.names[joint]))
   match doubt.kind {
     :lookalikes => "{names} have the same structure, so any of them could be the one in the middle."
+    :all_paired => "{names} are all paired as limbs, but one has to go in the middle."
     :way_to_head => "{names} could each lead to the head."
     :lopsided => "{names} look like a pair, but their structures differ, so they aren't mirrored."
   }
@@ -16,6 +18,11 @@ pub fn chains_named(body: Anatomy, doubt: Doubt) -> List<ChainId> {
 
 // Whether each chain's role rests on a doubt. One in the trunk passes to the limbs beyond it.
 pub fn doubted_chains(body: Anatomy) -> List<Bool> {
+  // Their pairings make such branches read differently, so the whole body depends on the choice.
+  if body.doubts.any(doubt => doubt.kind is :all_paired) {
+    return List.filled(body.chains.size, true)
+  }
+
   var is_under_doubt = List.filled(body.skeleton.size(), false)
   for doubt in body.doubts {
     for joint in doubt.joints { is_under_doubt[joint] = true }
@@ -33,6 +40,35 @@ pub fn doubted_chains(body: Anatomy) -> List<Bool> {
   }
 
   is_doubted
+}
+
+// Whether each joint is in one of a set of lookalikes. Only the order of the lines gave it its
+// role.
+pub fn in_lookalikes(body: Anatomy) -> List<Bool> {
+  var is_inside = List.filled(body.skeleton.size(), false)
+  for doubt in body.doubts {
+    // Rivals for the head are lookalikes too, if the pairings have put matching branches ahead.
+    shapes = Set.of(doubt.joints.map(joint => body.branches[joint].shape))
+    if shapes.size == doubt.joints.size { continue }
+    for joint in doubt.joints { is_inside[joint] = true }
+  }
+
+  for joint in body.skeleton.top_down {
+    if body.skeleton.parents[joint] is some(parent) and is_inside[parent] {
+      is_inside[joint] = true
+    }
+  }
+
+  is_inside
+}
+
+// When a pairing takes one of some lookalikes away, the roles that are left depend on which one it
+// was. Returns the roles that are then in question.
+pub fn open_roles(body: Anatomy, paired: [Joint]) -> Set<Role> {
+  is_inside = in_lookalikes(body)
+  if not paired.any(joint => is_inside[joint]) { return Set() }
+
+  Set.of(body.chains.filter(chain => is_inside[chain.last()]).map(chain => chain.role))
 }
 
 // Joins names as in "a, b and c".

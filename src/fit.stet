@@ -10,7 +10,7 @@ const kinship_step = 1000
 pub const above_all: Score = 3000
 
 // How nearly two roles are the same. With 0, one never drives the other by a guess.
-fn kinship(character: Role, performer: Role) -> Int {
+pub fn kinship(character: Role, performer: Role) -> Int {
   match (character, performer) {
     (:toe | :finger, :toe | :finger) => 2
     (:arm, :leg) | (:leg, :arm) => 1

@@ -1,10 +1,13 @@
 // Decides which of a joint's branches are a left and a right, supposing that the joint is in the
 // middle of the body.
 import ./branches { Branch, Percent, likeness }
+import ./hints { Hints }
 import ./skeleton { Joint }
 
 // A pair that isn't mirrored is lopsided: its structures differ, as when one hand holds a sword.
 pub data Pair { left: Joint, right: Joint, is_mirrored: Bool }
+
+pub fn Pair.reach(self, all: [Branch]) -> Size { max(all[@left].reach, all[@right].reach) }
 
 pub data Fork {
   pairs: List<Pair> = [],
@@ -19,38 +22,59 @@ pub const limb_reach = 3
 const longest_arm = 12
 const lopsided_likeness: Percent = 70
 
-// `body_size` is the number of joints in the whole skeleton.
-pub fn fork_at(all: [Branch], joint: Joint, body_size: Size) -> Fork {
+pub fn fork_at(all: [Branch], joint: Joint, hints: Hints) -> Fork {
   var fork = Fork {}
-  for alike in all[joint].children.chunks_by(child => all[child].shape) { fork.mirror(alike) }
-  fork.pair_lopsided(all, body_size)
+  for alike in all[joint].children.chunks_by(child => all[child].shape) {
+    fork.singles.append(alike.filter(child => hints.forward(child) != 0))
+    fork.mirror(alike.filter(child => hints.forward(child) == 0), hints)
+  }
+
+  fork.pair_as_told(hints)
+  fork.pair_lopsided(all, hints)
   fork
 }
 
-fn Fork.mirror(edit self, alike: [Joint]) {
-  half = alike.size / 2
-  for at in 0..half {
-    @pairs.push(Pair { left: alike[at], right: alike[half + at], is_mirrored: true })
+fn Fork.mirror(edit self, alike: [Joint], hints: Hints) {
+  var sides = alike.sorted_by(joint => hints.lean(joint))
+  half = sides.size / 2
+  if sides.size % 2 == 1 {
+    free = alike.filter(joint => not hints.is_hinted(joint))
+    options = if free.is_empty() { alike } else { free[..] }
+    if options.size > 1 { @lookalikes.push(copy options) }
+    @singles.push(
+      sides.remove(sides.find_last_where(joint => not hints.is_hinted(joint)) else half)
+    )
   }
 
-  if alike.size % 2 == 1 {
-    @singles.push(alike[alike.size - 1])
-    if half > 0 { @lookalikes.push(copy alike) }
+  // Right-leaning branches come last, but should face the left-leaning ones, which come first.
+  sides[half..].sort_by(joint => -hints.lean(joint))
+  for at in 0..half {
+    @pairs.push(Pair { left: sides[at], right: sides[half + at], is_mirrored: true })
   }
 }
 
-fn Fork.pair_lopsided(edit self, all: [Branch], body_size: Size) {
-  long = @singles.filter(single => all[single].reach >= limb_reach)
+fn Fork.pair_as_told(edit self, hints: Hints) {
+  told = @singles.filter(single => hints.is_hinted(single))
+  for at, a in told {
+    for b in told[at + 1..] {
+      is_open = @singles.has(a) and @singles.has(b)
+      if is_open and hints.are_partners(a, b) { @join_singles(a, b, hints) }
+    }
+  }
+}
+
+fn Fork.pair_lopsided(edit self, all: [Branch], hints: Hints) {
+  long = @singles.filter(single => all[single].reach >= limb_reach and hints.forward(single) == 0)
   var options = List<(Bool, Percent, Joint, Joint)>()
   for at, larger in long {
-    is_arm = ends_in_hand(all, larger, body_size)
+    is_arm = ends_in_hand(all, larger)
     for smaller in long[at + 1..] {
       alike = likeness(all, larger, all, smaller)
 
       // A hand's arm takes any partner, even a hook, so long as that leaves a neck.
       needs_partner = is_arm and @substantial_singles(all) > 2
       if needs_partner
-          or alike >= lopsided_likeness and leaves_a_body(all[larger], all[smaller], body_size) {
+          or alike >= lopsided_likeness and leaves_a_body(all[larger], all[smaller], all.size) {
         options.push((is_arm, alike, larger, smaller))
       }
     }
@@ -59,19 +83,20 @@ fn Fork.pair_lopsided(edit self, all: [Branch], body_size: Size) {
   options.sort_by(((is_arm, alike, _, _)) => (not is_arm, -alike))
   for (_, _, larger, smaller) in options {
     if @singles.has(larger) and @singles.has(smaller) and not @needs_both_singles(all) {
-      @join_singles(min(larger, smaller), max(larger, smaller))
+      @join_singles(larger, smaller, hints)
     }
   }
 }
 
-fn Fork.join_singles(edit self, left: Joint, right: Joint) {
-  @singles.retain(single => single != left and single != right)
+fn Fork.join_singles(edit self, a: Joint, b: Joint, hints: Hints) {
+  @singles.retain(single => single != a and single != b)
+  (left, right) = if (hints.lean(a), a) < (hints.lean(b), b) { (a, b) } else { (b, a) }
   @pairs.push(Pair { left, right, is_mirrored: false })
 }
 
 // The last two branches beside a pair of limbs are the front and the back of the body.
 fn Fork.needs_both_singles(self, all: [Branch]) -> Bool {
-  @substantial_singles(all) == 2 and @pairs.any(pair => all[pair.left].reach >= limb_reach)
+  @substantial_singles(all) == 2 and @pairs.any(pair => pair.reach(all) >= limb_reach)
 }
 
 // A lone joint is more likely a prop than a neck or a tail.
@@ -86,8 +111,8 @@ fn leaves_a_body(larger: Branch, smaller: Branch, body_size: Size) -> Bool {
 
 // Whether a branch runs to a fan of four or five fingers. Without this, matching fingers would pass
 // for limbs, and lead the spine into an arm.
-pub fn ends_in_hand(all: [Branch], top: Joint, body_size: Size) -> Bool {
-  if all[top].size * 5 > body_size * 3 { return false }
+pub fn ends_in_hand(all: [Branch], top: Joint) -> Bool {
+  if all[top].size * 5 > all.size * 3 { return false }
 
   var joint = top
   for length in 1..=longest_arm {

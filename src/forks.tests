@@ -3,7 +3,7 @@ import ./rigs { Growths, grown, hand, joint_named, outline, rig, trunk, with_han
 // Mirrored pairs are written a=b, lopsided ones a~b, and lookalikes in brackets.
 fn described(runs: Str, at: Str) -> Text {
   tree = rig(runs)
-  fork = fork_at(branches.measure(tree), joint_named(tree, at), tree.size())
+  fork = fork_at(branches.measure(tree), joint_named(tree, at), Hints.empty(tree))
   pairs = fork.pairs.map(pair => {
     "{tree.names[pair.left]}{if pair.is_mirrored { "=" } else { "~" }}{tree.names[pair.right]}"
   })
@@ -36,7 +36,7 @@ test "each child is placed once, and mirrored only if it matches" (steps: Growth
   tree = grown(steps)
   all = branches.measure(tree)
   for joint, children in tree.children {
-    fork = fork_at(all, joint, tree.size())
+    fork = fork_at(all, joint, Hints.empty(tree))
     placed = fork.singles + fork.pairs.map(pair => pair.left) + fork.pairs.map(pair => pair.right)
     expect placed.sorted() == children
     for pair in fork.pairs {

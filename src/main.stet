@@ -5,7 +5,6 @@ import system
 import ./anatomy { Anatomy }
 import ./comparison { Comparison }
 import ./lines { BadLine }
-import ./matching
 import ./pairings { Pairing }
 import ./portrait
 import ./sheet { Sheet }
@@ -69,17 +68,12 @@ fn refuse_to_overwrite(out: cli.File, input: cli.File) {
 }
 
 fn make_sheet(options: Options) -> Sheet {
-  character = Anatomy(read_skeleton(options.character))
-  performer_file = options.performer else return portrait.of(options.character.text(), character)
-  performer = Anatomy(read_skeleton(performer_file))
-  given = read_pairings(options.pairs, character.skeleton, performer.skeleton)
-  both = Comparison {
-    matching: matching.match_up(character, performer, given),
-    character,
-    performer,
-  }
-
-  both.sheet(options.character.text(), performer_file.text())
+  character = read_skeleton(options.character)
+  name = options.character.text()
+  performer_file = options.performer else return portrait.of(name, Anatomy(character))
+  performer = read_skeleton(performer_file)
+  given = read_pairings(options.pairs, character, performer)
+  Comparison(character, performer, given).sheet(name, performer_file.text())
 }
 
 fn run(options: Options) {

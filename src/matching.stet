@@ -3,6 +3,7 @@
 // The large parts are matched first, and then the offshoots of each part with those of its driver,
 // so a hand's fingers always come from one hand.
 import ./anatomy { Anatomy, ChainId }
+import ./branches { Family }
 import ./doubts
 import ./fit
 import ./pairings { Pairing }
@@ -34,7 +35,7 @@ pub fn match_up(character: Anatomy, performer: Anatomy, pairings: [Pairing?]) ->
   var matcher = Matcher {
     character,
     performer,
-    doubted_driven: doubts.doubted_chains(character),
+    doubted_driven: doubted_in_character(character, performer, pairings),
     doubted_drivers: doubts.doubted_chains(performer),
     given: given_links(character, performer, pairings),
     guesses: List.filled(character.skeleton.size(), Link { driver: none, basis: :best }),
@@ -72,6 +73,27 @@ fn given_links(character: Anatomy, performer: Anatomy, pairings: [Pairing?]) -> 
   links
 }
 
+// Whether each of the character's chains has a role in doubt, or competes for one that is.
+fn doubted_in_character(
+  character: Anatomy,
+  performer: Anatomy,
+  pairings: [Pairing?],
+) -> List<Bool> {
+  var ours = List<Joint>(), theirs = List<Joint>()
+  for joint, pairing in pairings {
+    if pairing is not none { ours.push(joint) }
+    if pairing is some(:driven_by(driver)) { theirs.push(driver) }
+  }
+
+  open = doubts.open_roles(character, ours).union(doubts.open_roles(performer, theirs))
+  var is_doubted = doubts.doubted_chains(character)
+  for id, chain in character.chains {
+    if open.any(role => fit.kinship(chain.role, role) > 0) { is_doubted[id] = true }
+  }
+
+  is_doubted
+}
+
 fn large_parts(body: Anatomy) -> List<ChainId> {
   List.filled_by(body.chains.size, id => Size(id)).filter(id => body.owner(id) is none)
 }
@@ -90,15 +112,6 @@ type Matcher {
   backed_families: Set<(Family, Family)> = Set(),
 }
 
-// The limbs that leave one joint as a pair, or as several pairs that are all alike.
-data Family { joint: Joint?, shape: Size }
-
-fn family(body: Anatomy, id: ChainId) -> Family? {
-  pair = try body.chains[id].pair
-  shape = min(body.branches[pair.left].shape, body.branches[pair.right].shape)
-  Family { joint: body.skeleton.parents[pair.left], shape }
-}
-
 fn Matcher.link(self, joint: Joint) -> Link { @given[joint] else @guesses[joint] }
 
 // Pairing one arm speaks for the other arm, and pairing a finger speaks for its hand.
@@ -109,7 +122,7 @@ fn Matcher.learn_from_pairings(edit self) {
     @reserved.add(theirs)
     loop {
       @backed_chains.add((ours, theirs))
-      if family(@character, ours) is some(a) and family(@performer, theirs) is some(b) {
+      if @character.family(ours) is some(a) and @performer.family(theirs) is some(b) {
         @backed_families.add((a, b))
       }
 
@@ -125,8 +138,8 @@ fn Matcher.score(self, ours: ChainId, theirs: ChainId) -> Score {
   if score == 0 { return 0 }
   if @backed_chains.has((ours, theirs)) { return score + 2 * fit.above_all }
 
-  is_backed = family(@character, ours) is some(a)
-    and family(@performer, theirs) is some(b)
+  is_backed = @character.family(ours) is some(a)
+    and @performer.family(theirs) is some(b)
     and @backed_families.has((a, b))
   if is_backed { score + fit.above_all } else { score }
 }

@@ -38,7 +38,7 @@ pub fn stations(survey: Survey, path: [Joint]) -> List<Size> {
 fn follow_limbs(survey: Survey, root: Joint, edit close_calls: List<List<Joint>>) -> List<Joint> {
   var path: List<Joint> = [root]
   loop {
-    carriers = survey.carriers(path[path.size - 1])
+    carriers = survey.hints.foremost(survey.carriers(path[path.size - 1]))
     best = carriers.max_by(carrier => survey.pulls[carrier]) else return path
     rivals = carriers.filter(carrier => 5 * survey.pulls[carrier] >= 4 * survey.pulls[best])
     if rivals.size > 1 { close_calls.push(rivals) }
@@ -87,10 +87,13 @@ fn looks_like_skull(survey: Survey, joint: Joint) -> Bool {
 const usual_neck_reach = 3
 
 fn likeliest_neck(survey: Survey, path: [Joint], edit close_calls: List<List<Joint>>) -> Joint? {
-  options = survey.forks[path[path.size - 1]].singles.filter(single => {
-    survey.pulls[single] == 0 and not survey.ends_in_hand(single)
+  possible = survey.forks[path[path.size - 1]].singles.filter(single => {
+    survey.pulls[single] == 0
+      and not survey.ends_in_hand(single)
+      and survey.hints.forward(single) >= 0
   })
 
+  options = survey.hints.foremost(possible)
   best = try options.map(option => neck_evidence(survey, option)).max()
   rivals = options.filter(option => neck_evidence(survey, option) == best)
   if rivals.size > 1 { close_calls.push(rivals) }

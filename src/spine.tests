@@ -1,9 +1,10 @@
+import ./hints { Hints }
 import ./rigs { hand, rig, trunk, with_hands }
 
 // Gives "base / spine / neck", and then each close call in brackets.
 fn chosen(runs: Str) -> Text {
   tree = rig(runs)
-  spine = choose(Survey(tree), tree.root())
+  spine = choose(Survey(tree, Hints.empty(tree)), tree.root())
   neck: List<Joint> = if spine.head is some(head) { [head] } else { [] }
   parts = [spine.base, spine.joints, neck].map(part => part.map(j => tree.names[j]).join(" "))
   calls = spine.close_calls.map(call => " [{call.map(j => tree.names[j]).join(" ")}]")

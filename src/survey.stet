@@ -1,11 +1,13 @@
 // What can be seen of each branch before the spine is chosen.
 import ./branches { Branch }
 import ./forks { Fork, Pair, limb_reach }
+import ./hints { Hints }
 import ./skeleton { Joint, Skeleton }
 
 pub type Survey {
   pub readonly branches: List<Branch>,
   pub readonly forks: List<Fork>,
+  pub readonly hints: Hints,
   // How strongly a branch draws the spine, by the limbs that it leads to. It's 0 if there are none.
   pub readonly pulls: List<Size>,
   shortest_limb: Size,
@@ -15,15 +17,16 @@ pub type Survey {
 // keeps a pelvis with long legs from passing for the chest.
 const pull_of_distance = 3
 
-pub fn Survey.new(skeleton: Skeleton) -> Survey {
+pub fn Survey.new(skeleton: Skeleton, take hints: Hints) -> Survey {
   all = branches.measure(skeleton)
-  found = List.filled_by(all.size, joint => forks.fork_at(all, joint, all.size))
+  found = List.filled_by(all.size, joint => forks.fork_at(all, joint, hints))
 
   // A stick figure's limbs may be as short as another creature's ears.
-  has_long_pair = found.any(fork => fork.pairs.any(pair => all[pair.left].reach >= limb_reach))
+  has_long_pair = found.any(fork => fork.pairs.any(pair => pair.reach(all) >= limb_reach))
   var survey = Survey {
     branches: all,
     forks: found,
+    hints,
     pulls: List.filled(skeleton.size(), 0),
     shortest_limb: if has_long_pair { limb_reach } else { 2 },
   }
@@ -41,9 +44,7 @@ fn Survey.pull_at(self, joint: Joint) -> Size {
   if own + further == 0 { 0 } else { own + further + pull_of_distance }
 }
 
-pub fn Survey.is_limb(self, pair: Pair) -> Bool {
-  max(@branches[pair.left].reach, @branches[pair.right].reach) >= @shortest_limb
-}
+pub fn Survey.is_limb(self, pair: Pair) -> Bool { pair.reach(@branches) >= @shortest_limb }
 
 pub fn Survey.limbs(self, joint: Joint) -> List<Pair> {
   @forks[joint].pairs.filter(pair => @is_limb(pair))
@@ -58,9 +59,7 @@ pub fn Survey.carriers(self, joint: Joint) -> List<Joint> {
   @forks[joint].singles.filter(single => @pulls[single] > 0)
 }
 
-pub fn Survey.ends_in_hand(self, joint: Joint) -> Bool {
-  forks.ends_in_hand(@branches, joint, @branches.size)
-}
+pub fn Survey.ends_in_hand(self, joint: Joint) -> Bool { forks.ends_in_hand(@branches, joint) }
 
 pub fn Survey.has_hand(self, pair: Pair) -> Bool {
   @ends_in_hand(pair.left) or @ends_in_hand(pair.right)

@@ -1,0 +1,64 @@
+// What the user's pairings say about where a character's branches belong in its body.
+import ./branches { Family }
+import ./skeleton { Joint, Skeleton }
+
+// Where the performer's joint is that a joint is paired with.
+pub type Hint = ahead | behind | aside(Limb)
+
+// `lean` is -1 on the left and 1 on the right. `first` is the first joint of the performer's chain.
+pub data Limb { lean: Int, first: Joint, family: Family? }
+
+pub type Hints {
+  // A hint rises only as far as the nearest fork, or pairing an arm would speak for the spine too.
+  of_run: List<Hint?>,
+  // The sum of the leans in each branch, or none if it has no hint anywhere.
+  leans: List<Int?>,
+}
+
+// `given` has an item for each joint.
+pub fn Hints.new(skeleton: Skeleton, given: [Hint?]) -> Hints {
+  var of_run = copy given
+  var leans: List<Int?> = given.map(hint => match try hint {
+    :aside(limb) => limb.lean
+    :ahead | :behind => 0
+  })
+
+  for joint in skeleton.top_down.reversed() {
+    parent = skeleton.parents[joint] else continue
+    if leans[joint] is some(lean) { leans[parent] = (leans[parent] else 0) + lean }
+    if skeleton.children[parent].size == 1 { of_run[parent] = of_run[parent] else of_run[joint] }
+  }
+
+  Hints { of_run, leans }
+}
+
+pub fn Hints.empty(skeleton: Skeleton) -> Hints {
+  Hints(skeleton, List<Hint?>.filled(skeleton.size(), none))
+}
+
+pub fn Hints.lean(self, joint: Joint) -> Int { @leans[joint] else 0 }
+pub fn Hints.is_hinted(self, joint: Joint) -> Bool { @leans[joint] is not none }
+
+// Whether two branches are paired with the two sides of one of the performer's pairs.
+pub fn Hints.are_partners(self, a: Joint, b: Joint) -> Bool {
+  @of_run[a] is some(:aside(one))
+    and @of_run[b] is some(:aside(other))
+    and one.family is not none
+    and one.family == other.family
+    and one.first != other.first
+}
+
+// 1 if a branch is paired with the spine or the head, -1 if with the tail, and otherwise 0.
+pub fn Hints.forward(self, joint: Joint) -> Int {
+  match @of_run[joint] {
+    some(:ahead) => 1
+    some(:behind) => -1
+    some(:aside(_)) | none => 0
+  }
+}
+
+// Those of some branches that the pairings put furthest forward.
+pub fn Hints.foremost(self, joints: [Joint]) -> List<Joint> {
+  most = joints.map(joint => @forward(joint)).max()
+  joints.filter(joint => @forward(joint) == most)
+}
