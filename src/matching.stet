@@ -19,18 +19,21 @@ pub data Link { driver: ChainId?, basis: Basis }
 // and its columns are the performer's.
 pub data Matching { links: List<Link>, ties: List<Tie> }
 
+// A joint that the user paired is driven by the chain with the joint that they named, and one that
+// they left undriven is driven by nothing.
+spec fn obeys(link: Link, pairing: Pairing?, performer: Anatomy) -> Bool {
+  match pairing {
+    some(:driven_by(named)) => link.basis is :given and link.driver == performer.chain_of.get(named)
+    some(:undriven) => link.basis is :given and link.driver is none
+    none => true
+  }
+}
+
 // `pairings` has an item for each of the character's joints.
 pub fn match_up(character: Anatomy, performer: Anatomy, pairings: [Pairing?]) -> Matching {
-  // A joint that the user paired is driven by the chain with the joint that they named, and one
-  // that they left undriven is driven by nothing.
+  require pairings.size == character.skeleton.size()
   claim result.links.size == pairings.size
-  claim every joint, pairing in pairings {
-    match pairing {
-      some(:driven_by(named)) => result.links[joint].driver == performer.chain_of[named]
-      some(:undriven) => result.links[joint].driver is none
-      none => true
-    }
-  }
+  claim every joint, pairing in pairings { obeys(result.links[joint], pairing, performer) }
 
   var matcher = Matcher {
     character,
@@ -61,16 +64,24 @@ fn link_for(pairing: Pairing, performer: Anatomy) -> Link {
 // A pairing covers its whole chain. If the user pairs one chain twice, the guess at where it ends
 // was wrong, so each later pairing takes over from its own joint on.
 fn given_links(character: Anatomy, performer: Anatomy, pairings: [Pairing?]) -> List<Link?> {
-  var links = List<Link?>.filled(pairings.size, none)
+  claim result.size == pairings.size
+  claim every joint, pairing in pairings {
+    pairing is none or result[joint] is some(link) and obeys(link, pairing, performer)
+  }
+
+  var covering = List<Pairing?>.filled(pairings.size, none)
   for chain in character.chains {
     var current = chain.joints.filter_map(joint => pairings[joint]).first() else continue
     for joint in chain.joints {
       current = pairings[joint] else current
-      links[joint] = link_for(current, performer)
+      covering[joint] = current
     }
   }
 
-  links
+  List.filled_by(
+    pairings.size,
+    joint => link_for(try (pairings[joint] else covering[joint]), performer),
+  )
 }
 
 // Whether each of the character's chains has a role in doubt, or competes for one that is.

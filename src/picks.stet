@@ -14,12 +14,55 @@ pub data Picks { column_of: List<Size?>, row_of: List<Size?>, is_sure: List<Bool
 // Rows and columns that could be paired in more than one way.
 pub data Tie { rows: List<Size> = [], columns: List<Size> = [] }
 
+// Each row and each column is picked at most once, and both lists agree.
+spec fn is_one_to_one(table: Table, picks: Picks) -> Bool {
+  picks.column_of.size == table.scores.size
+    and picks.is_sure.size == table.scores.size
+    and picks.row_of.size == table.columns
+    and every row, picked in picks.column_of {
+      if picked is some(column) { column < table.columns and picks.row_of[column] == row }
+    }
+    and every column, picked in picks.row_of {
+      if picked is some(row) { row < table.scores.size and picks.column_of[row] == column }
+    }
+}
+
+// Every other partner for this row or this column is worse, or has a sure match that suits it
+// better.
+spec fn has_no_equal(table: Table, picks: Picks, row: Size, column: Size) -> Bool {
+  every other in 0..table.columns {
+    other == column
+      or table.scores[row][other] < table.scores[row][column]
+      or picks.row_of[other] is some(holder)
+        and picks.is_sure[holder]
+        and table.scores[holder][other] > table.scores[row][other]
+  }
+    and every other in 0..table.scores.size {
+      other == row
+        or table.scores[other][column] < table.scores[row][column]
+        or picks.column_of[other] is some(held)
+          and picks.is_sure[other]
+          and table.scores[other][held] > table.scores[other][column]
+    }
+}
+
+spec fn is_honest(table: Table, picks: Picks) -> Bool {
+  every row in 0..table.scores.size {
+    if picks.is_sure[row] {
+      picks.column_of[row] is some(column) and has_no_equal(table, picks, row, column)
+    }
+  }
+}
+
 // `is_preferred` only breaks ties. A pick that `is_trusted` refuses is never sure.
 pub fn choose(
   table: Table,
   is_preferred: fn(Size, Size) -> Bool,
   is_trusted: fn(Size, Size) -> Bool,
 ) -> Picks {
+  claim is_one_to_one(table, result)
+  claim is_honest(table, result)
+
   var offers = List<(Size, Size)>()
   for row, scores in table.scores {
     for column, score in scores {
@@ -39,6 +82,9 @@ pub fn choose(
   }
 
   for (row, column) in offers {
+    invariant is_one_to_one(table, picks)
+    invariant is_honest(table, picks)
+
     if picks.column_of[row] is not none or picks.row_of[column] is not none { continue }
 
     is_sure = is_trusted(row, column) and beats_rivals(table, picks, row, column)
@@ -53,6 +99,10 @@ pub fn choose(
 // A rival that's as good only stops counting once a sure and better pick has taken it. One that was
 // taken by a close call might have been left free.
 fn beats_rivals(table: Table, picks: Picks, row: Size, column: Size) -> Bool {
+  proved require is_one_to_one(table, picks)
+  require row < table.scores.size and column < table.columns
+  claim result == has_no_equal(table, picks, row, column)
+
   score = table.scores[row][column]
   for other in 0..table.columns {
     rival = table.scores[row][other]

@@ -11,6 +11,9 @@ pub type Skeleton {
   pub readonly top_down: List<Joint>,  // Every joint, with each one after its parent.
   by_name: Map<Text, Joint>,
 }
+  claim every parent in @parents {
+    if parent is some(joint) { joint < @names.size }
+  }
 
 pub data NoJoints {}
 
@@ -22,6 +25,20 @@ pub fn parse(text: Str) -> Skeleton { from_lines(lines.read(text)) }
 
 // Each line has a joint and its parent, in any order.
 pub fn from_lines(given: [Line]) -> Skeleton {
+  // Each line becomes one joint, whose parent is the joint that the line names.
+  claim if succeeds {
+    result.names.size == given.size
+      and result.parents.size == given.size
+      and every joint, line in given {
+        result.names[joint] == line.first and is_parent(given, line, result.parents[joint])
+      }
+  }
+
+  // No name stands for two joints.
+  claim if succeeds {
+    every a in 0..given.size, b in 0..a { result.names[a] != result.names[b] }
+  }
+
   if given.is_empty() { fail NoJoints {} }
 
   by_name = index_names(given)
@@ -35,9 +52,27 @@ pub fn from_lines(given: [Line]) -> Skeleton {
   Skeleton { names: given.map(line => line.first), parents, children, top_down, by_name }
 }
 
+spec fn is_parent(given: [Line], line: Line, parent: Joint?) -> Bool {
+  match parent {
+    some(joint) => joint < given.size and line.second == given[joint].first
+    none => line.second is none
+  }
+}
+
+spec fn is_index(given: [Line], by_name: Map<Text, Joint>) -> Bool {
+  every name, joint in by_name { joint < given.size and given[joint].first == name }
+}
+
 fn index_names(given: [Line]) -> Map<Text, Joint> {
+  claim if succeeds {
+    is_index(given, result) and every joint, line in given { result.get(line.first) == joint }
+  }
+
   var by_name = Map<Text, Joint>()
   for joint, line in given {
+    invariant is_index(given, by_name)
+    invariant every done in 0..joint { by_name.get(given[done].first) == done }
+
     if by_name.get(line.first) is some(earlier) {
       fail refusal(line, "{line.first} is already listed on line {given[earlier].number}")
     }
@@ -49,8 +84,17 @@ fn index_names(given: [Line]) -> Map<Text, Joint> {
 }
 
 fn find_parents(given: [Line], by_name: Map<Text, Joint>) -> List<Joint?> {
+  proved require is_index(given, by_name)
+  claim if succeeds {
+    result.size == given.size
+      and every joint, line in given { is_parent(given, line, result[joint]) }
+  }
+
   var parents = List<Joint?>()
-  for line in given {
+  for joint, line in given {
+    invariant parents.size == joint
+    invariant every done in 0..joint { is_parent(given, given[done], parents[done]) }
+
     if line.second is some(name) {
       parent = by_name.get(name) else fail refusal(line, "the parent {name} isn't listed")
       parents.push(parent)
