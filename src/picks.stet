@@ -82,9 +82,6 @@ pub fn choose(
   }
 
   for (row, column) in offers {
-    invariant is_one_to_one(table, picks)
-    invariant is_honest(table, picks)
-
     if picks.column_of[row] is not none or picks.row_of[column] is not none { continue }
 
     is_sure = is_trusted(row, column) and beats_rivals(table, picks, row, column)

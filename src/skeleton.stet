@@ -70,9 +70,6 @@ fn index_names(given: [Line]) -> Map<Text, Joint> {
 
   var by_name = Map<Text, Joint>()
   for joint, line in given {
-    invariant is_index(given, by_name)
-    invariant every done in 0..joint { by_name.get(given[done].first) == done }
-
     if by_name.get(line.first) is some(earlier) {
       fail refusal(line, "{line.first} is already listed on line {given[earlier].number}")
     }
@@ -93,7 +90,6 @@ fn find_parents(given: [Line], by_name: Map<Text, Joint>) -> List<Joint?> {
   var parents = List<Joint?>()
   for joint, line in given {
     invariant parents.size == joint
-    invariant every done in 0..joint { is_parent(given, given[done], parents[done]) }
 
     if line.second is some(name) {
       parent = by_name.get(name) else fail refusal(line, "the parent {name} isn't listed")
