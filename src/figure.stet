@@ -66,10 +66,10 @@ fn Figure.callouts(self, note: Note, chains: [ChainId], points: [Point]) -> List
   })
 }
 
-// Names each large part, with the joint that it begins at.
+// Names each large part, with its first and last joints.
 fn Figure.labels(self, points: [Point]) -> List<Tag> {
   @body.chains.filter(chain => not is_detail(chain.role)).map(chain => Tag {
-    text: "{chain.role.name} {@body.skeleton.names[chain.first()]}",
+    text: "{chain.role.name} {@body.span(chain.joints)}",
     color: @paints[chain.first()].color,
     targets: [points[chain.middle()]],
     is_callout: false,

@@ -33,7 +33,9 @@ test "the table lists each chain under the one that it belongs to" {
 
 test "the large parts are labeled" {
   svg = of("", Anatomy(rig("{trunk}, lArm 4 spine3, rArm 4 spine3"))).svg()
-  expect svg.contains(">{each("spine hips1", "head neck1", "leg lLeg1", "arm rArm1")}<")
+  expect svg.contains(
+    ">{each("spine hips1..spine3", "head neck1..neck3", "leg lLeg1..lLeg4", "arm rArm1..rArm4")}<"
+  )
 }
 
 test "a doubt has a badge on each of its chains, and one beside its note" {
