@@ -1,6 +1,23 @@
 #!/bin/sh
-# Runs the built program, $PROGRAM, in an empty folder.
+# Runs the built program, $PROGRAM, on the examples, in an empty folder.
 set -e
+examples=$(dirname "$0")/../examples
 
-printf 'a\nb a\n' > worm
-"$PROGRAM" worm | grep -q '<svg '
+expect_line() {
+  grep -qE -- "$1" report || { echo "expected a line like '$1' in:"; cat report; exit 1; }
+}
+
+"$PROGRAM" "$examples/dragon.txt" "$examples/performer.txt" --text > report
+expect_line '^arm +bone55\.\.bone58 +arm +LeftShoulder\.\.LeftHand +uncertain'
+expect_line '^arm +bone79\.\.bone84 +- +- +undriven'
+
+"$PROGRAM" "$examples/dragon.txt" "$examples/performer.txt" --text \
+  --pairs "$examples/dragon-pairs.txt" > report
+expect_line '^arm +bone79\.\.bone84 +arm +LeftShoulder\.\.LeftHand +your pairing'
+expect_line '^arm +bone100\.\.bone105 +arm +RightShoulder\.\.RightHand +best guess'
+
+"$PROGRAM" "$examples/pirate.txt" --text > report
+expect_line 'bone8 and bone12 look like a pair'
+
+"$PROGRAM" "$examples/spider.txt" "$examples/performer.txt" --out spider.svg
+grep -q '</svg>' spider.svg

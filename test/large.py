@@ -1,0 +1,35 @@
+#!/usr/bin/env python3
+# Matches large and oddly shaped skeletons with themselves, and reads each picture back as XML.
+import os
+import random
+import subprocess
+import xml.etree.ElementTree as ElementTree
+
+rng = random.Random(1)
+shapes = {
+    "one joint": [None],
+    "a deep chain": [None] + list(range(49_999)),
+    "a wide fan": [None] + [0] * 1_999,
+    "a full binary tree": [None] + [(joint - 1) // 2 for joint in range(1, 8_191)],
+    "a random tree": [None] + [rng.randrange(joint) for joint in range(1, 10_000)],
+}
+
+for shape, parents in shapes.items():
+    names = [f"<骨&'{joint}\">" for joint in range(len(parents))]
+    with open("joints", "w", encoding="utf-8") as file:
+        for name, parent in zip(names, parents):
+            file.write(f"{name} {'-' if parent is None else names[parent]}\n")
+
+    subprocess.run([os.environ["PROGRAM"], "joints", "joints", "-o", "out.svg"], check=True)
+    figures = ElementTree.parse("out.svg").findall("*[@class='figure']")
+    assert len(figures) == 2, shape
+    for figure in figures:
+        dots = figure.findall(".//*[@class='joint']")
+        assert [dot[0].text for dot in dots] == names, shape
+        places = [(dot.get("cx"), dot.get("cy")) for dot in dots]
+        bones = [
+            ((bone.get("x1"), bone.get("y1")), (bone.get("x2"), bone.get("y2")))
+            for bone in figure.findall(".//*[@class='bone']")
+        ]
+        given = [(places[parents[joint]], places[joint]) for joint in range(1, len(parents))]
+        assert bones == given, shape
