@@ -3,6 +3,7 @@
 ## Open questions about the spec
 - **Are left and right "equally good matches"?** Parents alone can't tell them apart, so I say yes. Every mirrored pair is uncertain until the user pairs one of its sides, and so are fingers of one length. Ties go by the order of the lines.
 - **Does a pairing join two joints or two chains?** The spec pairs chains, so a pairing names one joint on each side and joins their chains. The program doesn't say which joint in a chain follows which.
+- **Should pairings redraw the performer?** They override the guesses about the character's body, but the performer's figure is always read from its own structure. If that's misread, as when its neck and arms are all one length, pairings still say what drives what.
 - **The spec gives no file format.** README.md has the one that I chose.
 
 ## Rules that must always hold
@@ -13,3 +14,15 @@
 5. Names and the order of the lines never decide a match that's shown as certain.
 6. Every part that nothing drives is called out.
 7. A list that isn't one tree is refused, with the line that's wrong, and my input files are never overwritten.
+
+## Other rules
+- The root is taken to be at or before the hips. A rig that's rooted at the chest may be drawn upside down.
+- The hindmost limbs are called legs, and the foremost arms, so wings and a dog's forelegs are arms.
+- Joints before the hips are the base. A chain that's no known part, such as a twist bone, is an extra.
+- A guess only joins parts of one kind, except that spare arms and legs may drive each other, and so may fingers and toes. An extra is only matched with one of the same structure.
+- A finger, a toe or a feature of the face is only guessed from the offshoots of its own part's driver, and is uncertain if that match is.
+- A guess never uses a chain of the performer's twice, or one that a pairing names. Pairings may share a driver.
+- An undriven part is uncertain if a close call could have given it a driver.
+- A pairing puts a limb on its driver's side of the picture, and can settle which branch is the neck or the tail. Two branches that are paired with a performer's two arms or legs are drawn as a pair.
+- A pairing that names an unknown joint, or a joint of the character's that's already paired, is refused.
+- A label is left out if the figure has no room for it. A callout never is.

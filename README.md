@@ -1,3 +1,45 @@
 # Skeletons
 
-Finds the spine and limbs in a bare list of joints. SPEC.md says what it is for.
+Give it a character's joints and their parents, with names as bare as `bone47`. It finds the spine, limbs, fingers and tails, draws the creature as SVG, and pairs its chains with a performer's.
+
+`stet build` builds it as tmp/main.
+
+    tmp/main examples/spider.txt --out tmp/spider.svg
+    tmp/main examples/dragon.txt examples/performer.txt --out tmp/guessed.svg
+    tmp/main examples/dragon.txt examples/performer.txt --pairs examples/dragon-pairs.txt --out tmp/paired.svg
+    tmp/main examples/pirate.txt examples/performer.txt --text
+
+Without `--out` it prints. `--text` gives just the table and the notes. It exits with 1 for a mistake in a list, and with 2 for a bad option or a file that it can't use.
+
+## The files
+A **joint list** has a joint and its parent on each line, in any order. The one root has `-` or nothing for its parent. If names have spaces, put a comma between them. A line that begins with `#` is a comment.
+
+    bone1 -
+    bone2 bone1
+    Left Thigh, bone1
+
+A **pairings file** has the same form, with a joint of the character's and then the performer's joint that should drive it, or `-` for none. Each joint stands for its whole chain. Two pairings in one chain divide it.
+
+## The picture
+Each part has the color of the performer's chain that drives it. Hover over a joint to see its name.
+
+| Mark | Meaning |
+|-|-|
+| Dashed bones, and badges such as `?1` | Uncertain. The note with that number says why. |
+| Hollow gray joints, and badges such as `x1` | Undriven, or on the performer, unused. |
+| A pair with one side raised | They look like a pair, but their structures differ. |
+
+Parents alone can't tell left from right, so limbs start out uncertain. Pair one arm and one leg, and the others follow.
+
+## What's proved, and what's tested
+Proved:
+- Once the lines are split into names, each becomes one joint with the parent that it names, and no name stands for two joints.
+- A figure's list of marks has one for each joint, whose bone starts at its parent's mark. Writing the marks as SVG is only tested.
+- A joint that you pair gets the chain that's recorded for the performer's joint, and one that you leave undriven gets none. Reading your file, cutting a skeleton into chains and extending a pairing along its chain are only tested.
+- Among chains that compete, none is picked twice, and a pick is sure only if every rival that scores as well has a sure, better match. The scores, and the way from a sure pick to the sheet, are only tested.
+
+Checked on every run, by a check that's proved right: joints that are marked as mirror images have branches that match joint for joint. That the pose mirrors those branches and no others is only tested.
+
+Only tested: the guesses about spines and limbs, that the best scores are picked first, that shuffling the lines changes no certain match, the colors and callouts, the refusal of bad lists, and that inputs aren't overwritten.
+
+Two random skeletons of 10,000 joints take under a second, and of 50,000 about ten seconds. Time and memory grow with the square of the number of chains that compete.
