@@ -1,0 +1,139 @@
+// Whether a character keeps its head, whatever hair or clothes it has.
+import ./anatomy { Anatomy }
+import ./comparison { Comparison }
+import ./pairings
+import ./portrait
+import ./rigs { rig }
+
+const torso = "hips 1, spine 1 hips1, chest 1 spine1, neck 1 chest1, head 1 neck1"
+const legs = "lLeg 3 hips1, rLeg 3 hips1"
+const pigtails_and_bun = "pig 5 head1, tig 5 head1, bun 3 head1"
+
+fn arms_with_hands(chest: Str) -> Text {
+  ["l", "r"]
+    .map(side => {
+      fingers = ["A", "B", "C", "D"].map(name => "{side}{name} 2 {side}Arm3")
+      "{side}Arm 3 {chest}, {fingers.join(", ")}"
+    })
+    .join(", ")
+}
+
+fn person() -> Text { "{torso}, {legs}, {arms_with_hands("chest1")}" }
+fn performer() -> Text { "{torso}, {legs}, lArm 5 chest1, rArm 5 chest1" }
+
+fn compared(ours: Str, pairs: Str = "", theirs: Str = performer()) -> Comparison {
+  Comparison(rig(ours), rig(theirs), pairings.parse(pairs, rig(ours), rig(theirs)))
+}
+
+fn report(ours: Str, pairs: Str = "") -> Text { compared(ours, pairs).sheet("", "").text() }
+fn parts(runs: Str) -> Text { portrait.of("", Anatomy(rig(runs))).text() }
+
+test "pigtails and a bun are features of the head" {
+  expect parts("{person()}, {pigtails_and_bun}") == """
+    46 joints in 17 chains.
+
+    Part       Chain          Joints  Hangs from  Pairs with  Notes
+    spine      hips1..chest1  3
+    leg        lLeg1..lLeg3   3       hips1       rLeg1
+    leg        rLeg1..rLeg3   3       hips1       lLeg1
+    arm        lArm1..lArm3   3       chest1      rArm1
+      finger   lA1..lA2       2       lArm3
+      finger   lB1..lB2       2       lArm3
+      finger   lC1..lC2       2       lArm3
+      finger   lD1..lD2       2       lArm3
+    arm        rArm1..rArm3   3       chest1      lArm1
+      finger   rA1..rA2       2       rArm3
+      finger   rB1..rB2       2       rArm3
+      finger   rC1..rC2       2       rArm3
+      finger   rD1..rD2       2       rArm3
+    head       neck1..head1   2       chest1
+      feature  pig1..pig5     5       head1       tig1
+      feature  tig1..tig5     5       head1       pig1
+      feature  bun1..bun3     3       head1\n
+    """
+}
+
+test "the performer's arms drive the arms, and not the pigtails" {
+  expect report("{person()}, {pigtails_and_bun}") == """
+    46 joints: 17 driven, 29 undriven. 28 uncertain.
+
+    Part       Character      Driven by  Performer      Match                Notes
+    spine      hips1..chest1  spine      hips1..chest1  best guess
+    leg        lLeg1..lLeg3   leg        lLeg1..lLeg3   uncertain            ?1
+    leg        rLeg1..rLeg3   leg        rLeg1..rLeg3   uncertain            ?1
+    arm        lArm1..lArm3   arm        lArm1..lArm5   uncertain            ?2
+      finger   lA1..lA2       -          -              undriven, uncertain  x1 (as its arm is)
+      finger   lB1..lB2       -          -              undriven, uncertain  x1 (as its arm is)
+      finger   lC1..lC2       -          -              undriven, uncertain  x1 (as its arm is)
+      finger   lD1..lD2       -          -              undriven, uncertain  x1 (as its arm is)
+    arm        rArm1..rArm3   arm        rArm1..rArm5   uncertain            ?2
+      finger   rA1..rA2       -          -              undriven, uncertain  x1 (as its arm is)
+      finger   rB1..rB2       -          -              undriven, uncertain  x1 (as its arm is)
+      finger   rC1..rC2       -          -              undriven, uncertain  x1 (as its arm is)
+      finger   rD1..rD2       -          -              undriven, uncertain  x1 (as its arm is)
+    head       neck1..head1   head       neck1..head1   best guess
+      feature  pig1..pig5     -          -              undriven             x2
+      feature  tig1..tig5     -          -              undriven             x2
+      feature  bun1..bun3     -          -              undriven             x2
+
+    ?1  Too close to call: lLeg1 and rLeg1 could go with lLeg1 and rLeg1 in more than one way.
+    ?2  Too close to call: lArm1 and rArm1 could go with lArm1 and rArm1 in more than one way.
+    x1  Undriven finger: lA1, lB1, lC1, lD1, rA1, rB1, rC1 and rD1.
+    x2  Undriven feature: pig1, tig1 and bun1.\n
+    """
+}
+
+test "a centaur with no hands keeps its upper body" {
+  back = "hips 1, back 1 hips1, withers 1 back1, waist 1 withers1, chest 1 waist1"
+  limbs = "lHind 4 hips1, rHind 4 hips1, lFore 4 withers1, rFore 4 withers1"
+  expect report("{back}, neck 1 chest1, head 1 neck1, {limbs}, lArm 3 chest1, rArm 3 chest1") == """
+    29 joints: 21 driven, 8 undriven. 14 uncertain.
+
+    Part   Character       Driven by  Performer      Match       Notes
+    spine  hips1..chest1   spine      hips1..chest1  best guess
+    leg    lHind1..lHind4  leg        lLeg1..lLeg3   uncertain   ?1
+    leg    rHind1..rHind4  leg        rLeg1..rLeg3   uncertain   ?1
+    leg    lFore1..lFore4  -          -              undriven    x1
+    leg    rFore1..rFore4  -          -              undriven    x1
+    arm    lArm1..lArm3    arm        lArm1..lArm5   uncertain   ?2
+    arm    rArm1..rArm3    arm        rArm1..rArm5   uncertain   ?2
+    head   neck1..head1    head       neck1..head1   best guess
+
+    ?1  Too close to call: lHind1 and rHind1 could go with lLeg1 and rLeg1 in more than one way.
+    ?2  Too close to call: lArm1 and rArm1 could go with lArm1 and rArm1 in more than one way.
+    x1  Undriven leg: lFore1 and rFore1.\n
+    """
+}
+
+test "forked wings beyond the hands are arms" {
+  back = "hips 1, spine 2 hips1, chest 1 spine2, back 2 chest1, neck 1 back2, head 1 neck1"
+  wings = ["l", "r"].map(side => {
+    "{side}Wing 3 back2, {side}Rib 3 {side}Wing3, {side}Tip 3 {side}Wing3"
+  })
+
+  expect parts("{back}, {legs}, {arms_with_hands("chest1")}, {wings.join(", ")}") == """
+    54 joints in 20 chains.
+
+    Part      Chain           Joints  Hangs from  Pairs with  Notes
+    spine     hips1..back2    6
+    leg       lLeg1..lLeg3    3       hips1       rLeg1
+    leg       rLeg1..rLeg3    3       hips1       lLeg1
+    arm       lArm1..lArm3    3       chest1      rArm1
+      finger  lA1..lA2        2       lArm3
+      finger  lB1..lB2        2       lArm3
+      finger  lC1..lC2        2       lArm3
+      finger  lD1..lD2        2       lArm3
+    arm       rArm1..rArm3    3       chest1      lArm1
+      finger  rA1..rA2        2       rArm3
+      finger  rB1..rB2        2       rArm3
+      finger  rC1..rC2        2       rArm3
+      finger  rD1..rD2        2       rArm3
+    arm       lWing1..lWing3  3       back2       rWing1
+      finger  lRib1..lRib3    3       lWing3
+      finger  lTip1..lTip3    3       lWing3
+    arm       rWing1..rWing3  3       back2       lWing1
+      finger  rRib1..rRib3    3       rWing3
+      finger  rTip1..rTip3    3       rWing3
+    head      neck1..head1    2       back2\n
+    """
+}
