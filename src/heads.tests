@@ -1,9 +1,11 @@
 // Whether a character keeps its head, whatever hair or clothes it has.
 import ./anatomy { Anatomy }
+import ./branches
 import ./comparison { Comparison }
+import ./forks
 import ./pairings
 import ./portrait
-import ./rigs { rig }
+import ./rigs { RunLength, joint_named, rig, shuffled }
 
 const torso = "hips 1, spine 1 hips1, chest 1 spine1, neck 1 chest1, head 1 neck1"
 const legs = "lLeg 3 hips1, rLeg 3 hips1"
@@ -136,4 +138,67 @@ test "forked wings beyond the hands are arms" {
       finger  rTip1..rTip3    3       rWing3
     head      neck1..head1    2       back2\n
     """
+}
+
+type Accessory = base | pelvis | tail | sword | eyes | jaw | backpack
+type NeckLength = u8 where 2 <= it <= 4
+data Build { spine: RunLength, neck: NeckLength, accessories: List<Accessory> }
+
+// A bald person with no arms, whose neck runs on into the head.
+fn Build.runs(self) -> Text {
+  has = @accessories[..]
+  hips = if has.has(:base) { "root 2, hips 1 root2" } else { "hips 1" }
+  var runs = "{hips}, spine {@spine} hips1, chest 1 spine{@spine}, neck {@neck} chest1"
+  runs += if has.has(:pelvis) {
+    ", pelvis 1 hips1, {legs.replace("hips", "pelvis")}"
+  } else {
+    ", {legs}"
+  }
+
+  if has.has(:tail) { runs += ", tail 8 hips1" }
+  if has.has(:eyes) { runs += ", lEye 1 neck{@neck}, rEye 1 neck{@neck}" }
+  if has.has(:jaw) { runs += ", jaw 1 neck{@neck}, tongue 2 jaw1, teeth 1 jaw1" }
+  if has.has(:backpack) { runs += ", backpack 1 chest1" }
+  runs
+}
+
+fn Build.with_hands(self) -> Text {
+  "{@runs()}, {arms_with_hands("chest1")}{if @accessories.has(:sword) { ", sword 1 rArm3" } else { "" }}"
+}
+
+type StrandLength = u8 where 1 <= it <= 7
+data Strand { length: StrandLength, at: u8 }
+type Hair = List<Strand> where it.size <= 8
+
+// Each strand hangs two or more joints beyond the chest.
+fn Build.hair(self, strands: [Strand]) -> Text {
+  List
+    .filled_by(strands.size, number => {
+      strand = strands[number]
+      ", hair{number}_ {strand.length} neck{@neck - strand.at % (@neck - 1)}"
+    })
+    .join("")
+}
+
+// The spine, the arms and where the head begins.
+fn frame(body: Anatomy) -> Text {
+  names = body.skeleton.names[..]
+  arms = body.chains.filter(chain => chain.role is :arm).map(chain => body.span(chain.joints))
+  necks = body.chains.filter(chain => chain.role is :head).map(chain => names[chain.first()])
+  "{body.span(body.spine().joints)} / {arms.sorted().join(" ")} / {necks.join(" ")}"
+}
+
+const upright = "hips1..chest1 / lArm1..lArm3 rArm1..rArm3 / neck1"
+
+test "a person with hands keeps the spine, the arms and the neck under any hair" (
+  build: Build,
+  hair: Hair,
+  seed: u8,
+) {
+  expect frame(Anatomy(rig(build.with_hands()))) == upright
+  hairy = rig("{build.with_hands()}{build.hair(hair)}")
+  all = branches.measure(hairy)
+  looks_like_hand =
+    ["neck1", "neck2"].any(name => forks.ends_in_hand(all, joint_named(hairy, name)))
+  if not looks_like_hand { expect frame(Anatomy(shuffled(hairy, seed))) == upright }
 }
