@@ -5,6 +5,8 @@
 - **Does a pairing join two joints or two chains?** The spec pairs chains, so a pairing names one joint on each side and joins their chains. The program doesn't say which joint in a chain follows which.
 - **Should pairings redraw the performer?** They override the guesses about the character's body, but the performer's figure is always read from its own structure. If that's misread, as when its neck and arms are all one length, pairings still say what drives what.
 - **The spec gives no file format.** README.md has the one that I chose.
+- **Is a strand that's paired with a forked branch hair?** Only pairs of strands were named as hair, but a ponytail can pair up with a jaw that forks, and hair must never cost a head. So I say yes. Two wings of which just one forks are then features too, if they hang two or more joints beyond the hands.
+- **Must hair be harmless on a person with wings, or with no legs?** The rule for hair leaves them out, so I read them as other creatures. README.md lists where it stops.
 
 ## Rules that must always hold
 1. Every joint appears once, and stays attached to the parent that I gave it.
@@ -14,6 +16,7 @@
 5. Names and the order of the lines never decide a match that's shown as certain.
 6. Every part that nothing drives is called out.
 7. A list that isn't one tree is refused, with the line that's wrong, and my input files are never overwritten.
+8. A person with hands keeps the same spine, arms and neck, whatever strands of hair I add to a head two or more joints beyond the arms, unless they look like a hand.
 
 ## Other rules
 - The root is taken to be at or before the hips. A rig that's rooted at the chest may be drawn upside down.

@@ -31,6 +31,18 @@ Each part has the color of the performer's chain that drives it. Hover over a jo
 
 Parents alone can't tell left from right, so limbs start out uncertain. Pair one arm and one leg, and the others follow.
 
+## Hair, capes and necks
+Parents alone can't always tell hair from arms, so the rules are simple ones. A *strand* is a branch with no fork, and a *hand* is a fan of four or five fingers. A pair counts as limbs if it's three or more joints long, or two in a body with no longer pair.
+
+**Hair.** In either skeleton, the spine ends at the last pair of limbs with hands, if every pair of limbs beyond it is strands that hang two or more joints further on. The head begins at the next joint, and its strands are features. The rule stops at:
+- a body with no hands, or whose hands are on its hindmost limbs, since feet with toes look the same
+- limbs just one joint beyond the hands, as wings on a mount are, or forked ones further on, such as wings or antlers. They're read as arms, and hair on that body may be too
+- hair that looks like a hand, which is four or five strands of about one length, three or more joints from the chest
+- a neck with hair that looks like the partner of another long branch at the chest, such as a hook
+- a lone strand at the tip of the head, which looks like a longer neck
+
+It can also go too far, and read unforked wings two joints beyond the hands as features. Pair them with the performer's arms, and they're driven all the same.
+
 ## What's proved, and what's tested
 Proved:
 - Once the lines are split into names, each becomes one joint with the parent that it names, and no name stands for two joints.

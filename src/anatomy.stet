@@ -216,6 +216,9 @@ fn Cutter.middle_run(self, role: Role, first: Joint) -> List<Joint> {
       @survey.carriers(joint).first()
     } else if is_skull {
       none
+    } else if role is :head and @backbone.has_hair {
+      // It goes on toward the hair, and never down a strand, however long that is.
+      @survey.carriers(joint).first_where(next => next == @survey.dominant_single(joint))
     } else {
       @survey.dominant_single(joint)
     }

@@ -202,3 +202,34 @@ test "a person with hands keeps the spine, the arms and the neck under any hair"
     ["neck1", "neck2"].any(name => forks.ends_in_hand(all, joint_named(hairy, name)))
   if not looks_like_hand { expect frame(Anatomy(shuffled(hairy, seed))) == upright }
 }
+
+test "a strand that pairs up with a forked jaw is still hair" {
+  face = "jaw 1 head1, tongue 2 jaw1, teeth 1 jaw1, ponytail 4 head1"
+  expect frame(Anatomy(rig("{person()}, {face}"))) == upright
+}
+
+test "the head doesn't run on down its longest strand" {
+  body = Anatomy(rig("{person()}, braid 20 head1, crown 1 head1, pig 3 crown1, tig 3 crown1"))
+  expect body.chains.filter(chain => chain.role is :head).map(chain => body.span(chain.joints))
+    == ["neck1..head1"]
+}
+
+test "two bunches of hair aren't a close call for the spine" {
+  bunches = "front 1 head1, a 4 front1, b 4 front1, back 2 head1, c 3 back2, d 3 back2, bun 2 head1"
+  body = Anatomy(rig("{person()}, {bunches}, lEar 3 head1, rEar 3 head1"))
+  expect frame(body) == upright and body.doubts.all(doubt => doubt.kind is not :way_to_head)
+}
+
+test "hands count when their arms hang from a girdle" {
+  hair = "pig 15 head1, tig 15 head1, bun 3 head1"
+  expect frame(Anatomy(rig("{torso}, {legs}, yoke 1 chest1, {arms_with_hands("yoke1")}, {hair}")))
+    == upright
+}
+
+test "strands one joint beyond the hands, or beyond feet with toes, are limbs" {
+  winged = Anatomy(rig("{person()}, lWing 5 neck1, rWing 5 neck1, top 1 head1"))
+  expect frame(winged)
+    == "hips1..neck1 / lArm1..lArm3 lWing1..lWing5 rArm1..rArm3 rWing1..rWing5 / head1"
+  bird = Anatomy(rig("{torso}, {arms_with_hands("hips1")}, lWing 5 chest1, rWing 5 chest1"))
+  expect frame(bird) == "hips1..chest1 / lWing1..lWing5 rWing1..rWing5 / neck1"
+}

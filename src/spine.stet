@@ -1,5 +1,5 @@
 // Chooses the path from the root through the body, and where the head begins.
-import ./forks { limb_reach }
+import ./forks { Pair, limb_reach }
 import ./skeleton { Joint }
 import ./survey { Survey }
 
@@ -7,6 +7,7 @@ pub data Spine {
   base: List<Joint>,               // The joints before the hips, such as a bone for root motion.
   joints: List<Joint>,             // From the hips to the last limbs.
   head: Joint?,                    // The first joint of the neck.
+  has_hair: Bool,                  // Whether the head's long pairs of strands were read as hair.
   close_calls: List<List<Joint>>,  // Sets of branches, any of which could lead to the head.
 }
 
@@ -18,9 +19,15 @@ pub fn choose(survey: Survey, root: Joint) -> Spine {
     follow_trunk(survey, root)
   }
 
-  head = cut_off_head(survey, edit path) else likeliest_neck(survey, path, edit close_calls)
+  under_hair = chest_under_hair(survey, path)
+  head = if under_hair is some(chest) {
+    cut_after(survey, chest, edit path, edit close_calls)
+  } else {
+    cut_off_head(survey, edit path) else likeliest_neck(survey, path, edit close_calls)
+  }
+
   joints = path.split_off(find_hips(survey, path))
-  Spine { base: path, joints, head, close_calls }
+  Spine { base: path, joints, head, has_hair: under_hair is not none, close_calls }
 }
 
 // Where along a path the limbs are attached, whether directly or through a girdle.
@@ -33,6 +40,13 @@ pub fn stations(survey: Survey, path: [Joint]) -> List<Size> {
   }
 
   found
+}
+
+// The pairs of limbs at one place along a path, including those on a girdle.
+fn limbs_at(survey: Survey, path: [Joint], at: Size) -> List<Pair> {
+  girdles = survey.carriers(path[at]).filter(carrier => path.get(at + 1) != carrier)
+  beside = girdles.flat_map(girdle => survey.trunk_from(girdle))
+  survey.limbs(path[at]) + beside.flat_map(joint => survey.limbs(joint))
 }
 
 fn follow_limbs(survey: Survey, root: Joint, edit close_calls: List<List<Joint>>) -> List<Joint> {
@@ -50,6 +64,38 @@ fn follow_trunk(survey: Survey, root: Joint) -> List<Joint> {
   var path: List<Joint> = [root]
   while survey.dominant_single(path[path.size - 1]) is some(next) { path.push(next) }
   path
+}
+
+// Where along a path the last arms with hands are, if it only goes on from there to reach hair. The
+// hindmost pair doesn't count, since a foot with toes looks like a hand.
+fn chest_under_hair(survey: Survey, path: [Joint]) -> Size? {
+  limbs = List.filled_by(path.size, at => limbs_at(survey, path, at))
+  chest = try limbs.find_last_where(pairs => pairs.any(pair => survey.has_hand(pair)))
+  neck = try path.get(chest + 1)
+  has_legs = limbs[..chest].any(pairs => not pairs.is_empty())
+  if has_legs and leads_only_to_hair(survey, neck) { chest } else { none }
+}
+
+// One strand in a pair is enough, since a ponytail may have been paired with a jaw that forks.
+fn leads_only_to_hair(survey: Survey, neck: Joint) -> Bool {
+  survey.limbs(neck).is_empty() and survey.trunk_from(neck).all(joint => {
+    survey.lone_arms(joint).is_empty() and survey.limbs(joint).all(pair => {
+      survey.is_unbranched(pair.left) or survey.is_unbranched(pair.right)
+    })
+  })
+}
+
+// Ends a path at the chest, and returns the neck. Which way it went inside the head is moot.
+fn cut_after(
+  survey: Survey,
+  chest: Size,
+  edit path: List<Joint>,
+  edit close_calls: List<List<Joint>>,
+) -> Joint {
+  neck = path.split_off(chest + 1)[0]
+  inside = Set.of(survey.trunk_from(neck))
+  close_calls.retain(rivals => not rivals.all(rival => inside.has(rival)))
+  neck
 }
 
 // Following the limbs can lead past the chest, to long ears or to a bone that only holds wings.

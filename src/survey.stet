@@ -59,6 +59,17 @@ pub fn Survey.carriers(self, joint: Joint) -> List<Joint> {
   @forks[joint].singles.filter(single => @pulls[single] > 0)
 }
 
+// A branch's first joint, and every joint below it that's on the way to limbs.
+pub fn Survey.trunk_from(self, top: Joint) -> List<Joint> {
+  var joints: List<Joint> = [top], next = 0
+  while next < joints.size {
+    joints.append(@carriers(joints[next]))
+    next += 1
+  }
+
+  joints
+}
+
 pub fn Survey.ends_in_hand(self, joint: Joint) -> Bool { forks.ends_in_hand(@branches, joint) }
 
 pub fn Survey.has_hand(self, pair: Pair) -> Bool {
