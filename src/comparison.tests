@@ -1,6 +1,8 @@
 import ./drawings { read_back }
 import ./pairings
-import ./rigs { Growth, Growths, grown, joint_named, rig, shuffled, trunk, wished, with_hands }
+import ./rigs {
+  Growth, Growths, grown, joint_named, rig, shuffled, trunk, wished, with_hands, with_limbs,
+}
 
 fn compared(ours: Skeleton, theirs: Skeleton, pairs: Str = "") -> Comparison {
   Comparison(ours, theirs, pairings.parse(pairs, ours, theirs))
@@ -116,6 +118,18 @@ test "with any pairings, the figure is whole, and the order of the lines decides
   seed: u8,
 ) {
   expect_order_is_ignored(grown(ours), grown(theirs), wishes.first_items(4), seed)
+}
+
+test "the order of the lines decides nothing certain between bodies with hands" (
+  ours: Growths,
+  theirs: Growths,
+  chests: (u8, u8),
+  wishes: List<(u8, u8?)>,
+  seed: u8,
+) {
+  character = with_limbs(grown(ours.first_items(6)), chests.0)
+  performer = with_limbs(grown(theirs.first_items(6)), chests.1)
+  expect_order_is_ignored(character, performer, wishes.first_items(4), seed)
 }
 
 test "pairing one of the performer's lookalikes leaves the roles of the others open" {

@@ -46,6 +46,20 @@ pub fn grown(steps: [Growth]) -> Skeleton {
   from_parents(parents)
 }
 
+// Growth seldom makes a hand, so this gives a tree legs at its root, and arms with hands at
+// `chest`.
+pub fn with_limbs(tree: Skeleton, chest: u8) -> Skeleton {
+  var parents = copy tree.parents
+  for _ in 0..2 {
+    add_run(edit parents, tree.root(), 4)
+    add_run(edit parents, Int(chest) % tree.size(), 3)
+    wrist = parents.size - 1
+    for _ in 0..4 { add_run(edit parents, wrist, 2) }
+  }
+
+  from_parents(parents)
+}
+
 // Each joint is named after its position.
 pub fn from_parents(parents: [Joint?]) -> Skeleton {
   given = List.filled_by(parents.size, joint => {
