@@ -233,3 +233,47 @@ test "strands one joint beyond the hands, or beyond feet with toes, are limbs" {
   bird = Anatomy(rig("{torso}, {arms_with_hands("hips1")}, lWing 5 chest1, rWing 5 chest1"))
   expect frame(bird) == "hips1..chest1 / lWing1..lWing5 rWing1..rWing5 / neck1"
 }
+
+const bare_arms = "lArm 4 chest1, rArm 4 chest1"
+
+fn fingerless() -> Text { "{torso}, {legs}, {bare_arms}, {pigtails_and_bun}" }
+
+test "pairing the neck ends the spine at the arms" {
+  expect report(fingerless(), "neck1 neck1") == """
+    32 joints: 19 driven, 13 undriven. 14 uncertain.
+
+    Part       Character      Driven by  Performer      Match         Notes
+    spine      hips1..chest1  spine      hips1..chest1  best guess
+    leg        lLeg1..lLeg3   leg        lLeg1..lLeg3   uncertain     ?1
+    leg        rLeg1..rLeg3   leg        rLeg1..rLeg3   uncertain     ?1
+    arm        lArm1..lArm4   arm        lArm1..lArm5   uncertain     ?2
+    arm        rArm1..rArm4   arm        rArm1..rArm5   uncertain     ?2
+    head       neck1..head1   head       neck1..head1   your pairing
+      feature  pig1..pig5     -          -              undriven      x1
+      feature  tig1..tig5     -          -              undriven      x1
+      feature  bun1..bun3     -          -              undriven      x1
+
+    ?1  Too close to call: lLeg1 and rLeg1 could go with lLeg1 and rLeg1 in more than one way.
+    ?2  Too close to call: lArm1 and rArm1 could go with lArm1 and rArm1 in more than one way.
+    x1  Undriven feature: pig1, tig1 and bun1.\n
+    """
+}
+
+test "pairing the head does as well as pairing the neck" {
+  expect report(fingerless(), "head1 head1\nlArm1 lArm1\nlLeg1 lLeg1") == """
+    32 joints: 19 driven, 13 undriven. 0 uncertain.
+
+    Part       Character      Driven by  Performer      Match         Notes
+    spine      hips1..chest1  spine      hips1..chest1  best guess
+    leg        lLeg1..lLeg3   leg        lLeg1..lLeg3   your pairing
+    leg        rLeg1..rLeg3   leg        rLeg1..rLeg3   best guess
+    arm        lArm1..lArm4   arm        lArm1..lArm5   your pairing
+    arm        rArm1..rArm4   arm        rArm1..rArm5   best guess
+    head       neck1..head1   head       neck1..head1   your pairing
+      feature  pig1..pig5     -          -              undriven      x1
+      feature  tig1..tig5     -          -              undriven      x1
+      feature  bun1..bun3     -          -              undriven      x1
+
+    x1  Undriven feature: pig1, tig1 and bun1.\n
+    """
+}
