@@ -277,3 +277,34 @@ test "pairing the head does as well as pairing the neck" {
     x1  Undriven feature: pig1, tig1 and bun1.\n
     """
 }
+
+type Performer = plain | neck_like_arms | neck_like_cape
+
+fn Performer.runs(self) -> Text {
+  match self {
+    :plain => performer()
+    :neck_like_arms => "{torso}, top 1 head1, {legs}, lArm 3 chest1, rArm 3 chest1"
+    :neck_like_cape => "{person()}, cape 2 chest1"
+  }
+}
+
+type Choices = List<u8> where 1 <= it.size <= 3
+
+test "a pairing beyond the arms never makes the head drive the hips" (
+  build: Build,
+  has_hands: Bool,
+  hair: Hair,
+  chosen: Choices,
+  actor: Performer,
+  seed: u8,
+) {
+  bald: Text = if has_hands { build.with_hands() } else { "{build.runs()}, {bare_arms}" }
+  ours = shuffled(rig("{bald}{build.hair(hair)}"), seed)
+  theirs = shuffled(rig(actor.runs()), seed)
+  beyond = ours.names.filter(name => name.starts_with("neck") or name.starts_with("hair")).sorted()
+  paired = Set.of(chosen.map(choice => beyond.reversed()[Int(choice) % beyond.size]))
+  pairs = paired.map(name => "{name} head1").join("\n")
+  both = Comparison(ours, theirs, pairings.parse(pairs, ours, theirs))
+  expect both.matching.links[joint_named(ours, "hips1")].driver
+    == both.performer.chain_of[joint_named(theirs, "hips1")]
+}
