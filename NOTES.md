@@ -7,6 +7,7 @@
 - **The spec gives no file format.** README.md has the one that I chose.
 - **Is a strand that's paired with a forked branch hair?** Only pairs of strands were named as hair, but a ponytail can pair up with a jaw that forks, and hair must never cost a head. So I say yes. Two wings of which just one forks are then features too, if they hang two or more joints beyond the hands.
 - **Must hair be harmless on a person with wings, or with no legs?** The rule for hair leaves them out, so I read them as other creatures. README.md lists where it stops.
+- **Does pairing the neck end the spine if the legs and arms leave one joint, or are only two joints long?** The rule asks for limbs at two or more joints, but the head must never drive the hips. So I say yes.
 
 ## Rules that must always hold
 1. Every joint appears once, and stays attached to the parent that I gave it.
@@ -17,6 +18,7 @@
 6. Every part that nothing drives is called out.
 7. A list that isn't one tree is refused, with the line that's wrong, and my input files are never overwritten.
 8. A person with hands keeps the same spine, arms and neck, whatever strands of hair I add to a head two or more joints beyond the arms, unless they look like a hand.
+9. Pairing a joint beyond the legs and arms with the performer's head never makes that head drive the hips.
 
 ## Other rules
 - The root is taken to be at or before the hips. A rig that's rooted at the chest may be drawn upside down.
@@ -27,5 +29,6 @@
 - A guess never uses a chain of the performer's twice, or one that a pairing names. Pairings may share a driver.
 - An undriven part is uncertain if a close call could have given it a driver.
 - A pairing puts a limb on its driver's side of the picture, and can settle which branch is the neck or the tail. Two branches that are paired with a performer's two arms or legs are drawn as a pair.
+- If the performer's head looks like another of its branches, a pairing with either can end the character's spine. So can a pairing in a branch of the character's that looks like the one that the spine runs into.
 - A pairing that names an unknown joint, or a joint of the character's that's already paired, is refused.
 - A label is left out if the figure has no room for it. A callout never is.

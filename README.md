@@ -43,6 +43,8 @@ Parents alone can't always tell hair from arms, so the rules are simple ones. A 
 
 It can also go too far, and read unforked wings two joints beyond the hands as features. Pair them with the performer's arms, and they're driven all the same.
 
+**Pairing the neck** helps where that rule stops. Pair a joint that would be on the spine with the performer's head, and if limbs leave at two or more joints before it, the spine ends at the last of those. The head begins at the next joint, and the rest is guessed from there. Of several such joints, the one nearest the root counts. Any joint of the neck or the head will do, but the neck's first is surest, since it also keeps the neck from being read as a limb. It doesn't help if only one pair of limbs comes before the neck, or if the performer's own head wasn't found. Then pair the hips with the performer's hips as well, which divides the chain.
+
 ## What's proved, and what's tested
 Proved:
 - Once the lines are split into names, each becomes one joint with the parent that it names, and no name stands for two joints.

@@ -64,3 +64,16 @@ pub fn likeness(these: [Branch], this: Joint, those: [Branch], that: Joint) -> P
 
   200 * overlap / (these[this].size + those[that].size)
 }
+
+// For each joint of a path from the root, the joints that parents alone can't tell from it, with
+// itself among them.
+pub fn stand_ins(all: [Branch], path: [Joint]) -> List<List<Joint>> {
+  var found = List<List<Joint>>(), level: List<Joint> = [path[0]]
+  for joint in path {
+    alike = level.filter(other => all[other].shape == all[joint].shape)
+    level = alike.flat_map(other => all[other].children)
+    found.push(alike)
+  }
+
+  found
+}

@@ -34,3 +34,10 @@ test "the same size and reach don't make the same shape" {
   expect branches[a].shape != branches[b].shape
   expect likeness(branches, a, branches, b) == 75
 }
+
+test "a joint's stand-ins are reached through matching branches" {
+  tree = rig("hips 1, a 2 hips1, b 2 hips1, c 3 hips1")
+  path = ["hips1", "b1", "b2"].map(name => joint_named(tree, name))
+  expect stand_ins(measure(tree), path).map(joints => joints.map(j => tree.names[j]).join(" "))
+    == ["hips1", "a1 b1", "a2 b2"]
+}

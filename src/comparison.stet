@@ -1,5 +1,6 @@
 // The sheet that shows a character beside its performer.
 import ./anatomy { Anatomy, ChainId, Doubt, Role }
+import ./branches
 import ./doubts { listed }
 import ./figure { Figure }
 import ./hints { Hint, Hints, Limb }
@@ -21,12 +22,12 @@ pub fn Comparison.new(
 ) -> Comparison {
   performer = Anatomy(theirs)
   is_arbitrary = doubts.in_lookalikes(performer)
-  hints = Hints(ours, pairings.map(pairing => match pairing {
+  given: List<Hint?> = pairings.map(pairing => match pairing {
     some(:driven_by(joint)) if not is_arbitrary[joint] => hint_from(performer, joint)
     else => none
-  }))
+  })
 
-  character = Anatomy.with_hints(ours, hints)
+  character = Anatomy.with_hints(ours, Hints(ours, given, paired_with_head(performer, pairings)))
   Comparison { matching: matching.match_up(character, performer, pairings), character, performer }
 }
 
@@ -42,6 +43,21 @@ fn hint_from(performer: Anatomy, joint: Joint) -> Hint? {
     (_, :pelvis | :tail) => :behind
     else => none
   }
+}
+
+// A lookalike of the head counts too, or the order of the performer's lines would decide.
+fn paired_with_head(performer: Anatomy, pairings: [Pairing?]) -> Set<Joint> {
+  head = performer.chains.first_where(chain => chain.role is :head) else return Set()
+  trunk =
+    performer.chains.filter(chain => chain.role is :base | :spine).flat_map(chain => chain.joints)
+  stand_ins = branches.stand_ins(performer.branches, trunk + head.joints)
+  drivers = Set.of(stand_ins[trunk.size..].flat_map(joints => joints))
+  var paired = Set<Joint>()
+  for joint, pairing in pairings {
+    if pairing is some(:driven_by(driver)) and drivers.has(driver) { paired.add(joint) }
+  }
+
+  paired
 }
 
 const key = "Each part has the color of its driver. Dashed is uncertain, and hollow gray is undriven or unused."

@@ -308,3 +308,34 @@ test "a pairing beyond the arms never makes the head drive the hips" (
   expect both.matching.links[joint_named(ours, "hips1")].driver
     == both.performer.chain_of[joint_named(theirs, "hips1")]
 }
+
+test "the head begins after the last limbs before the first joint that's paired with it" {
+  back = "hips 1, back 2 hips1, chest 1 back2, neck 3 chest1, lFore 4 back1, rFore 4 back1"
+  centaur = "{back}, {legs}, {bare_arms}, lEar 3 neck2, rEar 3 neck2, pig 5 neck3, tig 5 neck3"
+  spine_with =
+    each(("neck1", "chest1"), ("neck2", "chest1"), ("neck3", "neck2"), ("chest1", "back1"))
+  body = compared("{centaur}, bun 3 neck3", "{spine_with.0} head1").character
+  expect body.span(body.spine().joints) == "hips1..{spine_with.1}"
+  both = compared("{centaur}, bun 3 neck3", "neck3 head1\nneck1 neck1\nhips1 head1").character
+  expect both.span(both.spine().joints) == "hips1..chest1"
+}
+
+test "legs and arms may leave one joint" {
+  body =
+    "hips 1, neck 1 hips1, head 1 neck1, {legs}, {arms_with_hands("hips1")}, {pigtails_and_bun}"
+  expect frame(compared(body, "head1 head1").character) == upright.replace("..chest1", "")
+}
+
+test "the head doesn't drive the hips of a stick figure whose hair is longer than its limbs" {
+  (leg, arm) = each((2, 2), (2, 4), (4, 2))
+  limbs = "lLeg {leg} hips1, rLeg {leg} hips1, lArm {arm} chest1, rArm {arm} chest1"
+  both = compared("{torso}, {limbs}, {pigtails_and_bun}", "{each("neck1", "head1")} head1")
+  body = both.character
+  expect body.span(body.chains[body.chain_of[joint_named(body.skeleton, "head1")]].joints)
+    == "neck1..head1"
+}
+
+test "pairing a joint before the arms with the head leaves the spine as it was" {
+  body = compared(fingerless(), "{each("hips1", "spine1", "chest1")} head1").character
+  expect body.span(body.spine().joints) == "hips1..head1"
+}

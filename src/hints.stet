@@ -13,10 +13,12 @@ pub type Hints {
   of_run: List<Hint?>,
   // The sum of the leans in each branch, or none if it has no hint anywhere.
   leans: List<Int?>,
+  // The joints that are paired with the performer's head, or with what could as well be its head.
+  pub readonly heads: Set<Joint>,
 }
 
 // `given` has an item for each joint.
-pub fn Hints.new(skeleton: Skeleton, given: [Hint?]) -> Hints {
+pub fn Hints.new(skeleton: Skeleton, given: [Hint?], take heads: Set<Joint>) -> Hints {
   var of_run = copy given
   var leans: List<Int?> = given.map(hint => match try hint {
     :aside(limb) => limb.lean
@@ -29,11 +31,11 @@ pub fn Hints.new(skeleton: Skeleton, given: [Hint?]) -> Hints {
     if skeleton.children[parent].size == 1 { of_run[parent] = of_run[parent] else of_run[joint] }
   }
 
-  Hints { of_run, leans }
+  Hints { of_run, leans, heads }
 }
 
 pub fn Hints.empty(skeleton: Skeleton) -> Hints {
-  Hints(skeleton, List<Hint?>.filled(skeleton.size(), none))
+  Hints(skeleton, List<Hint?>.filled(skeleton.size(), none), Set())
 }
 
 pub fn Hints.lean(self, joint: Joint) -> Int { @leans[joint] else 0 }

@@ -1,4 +1,5 @@
 // Chooses the path from the root through the body, and where the head begins.
+import ./branches
 import ./forks { Pair, limb_reach }
 import ./skeleton { Joint }
 import ./survey { Survey }
@@ -7,7 +8,7 @@ pub data Spine {
   base: List<Joint>,               // The joints before the hips, such as a bone for root motion.
   joints: List<Joint>,             // From the hips to the last limbs.
   head: Joint?,                    // The first joint of the neck.
-  has_hair: Bool,                  // Whether the head's long pairs of strands were read as hair.
+  has_hair: Bool,                  // Whether what passed for limbs beyond the neck is hair.
   close_calls: List<List<Joint>>,  // Sets of branches, any of which could lead to the head.
 }
 
@@ -19,15 +20,15 @@ pub fn choose(survey: Survey, root: Joint) -> Spine {
     follow_trunk(survey, root)
   }
 
-  under_hair = chest_under_hair(survey, path)
-  head = if under_hair is some(chest) {
-    cut_after(survey, chest, edit path, edit close_calls)
+  chest = find_chest(survey, path)
+  head = if chest is some(at) {
+    cut_after(survey, at, edit path, edit close_calls)
   } else {
     cut_off_head(survey, edit path) else likeliest_neck(survey, path, edit close_calls)
   }
 
   joints = path.split_off(find_hips(survey, path))
-  Spine { base: path, joints, head, has_hair: under_hair is not none, close_calls }
+  Spine { base: path, joints, head, has_hair: chest is not none, close_calls }
 }
 
 // Where along a path the limbs are attached, whether directly or through a girdle.
@@ -66,6 +67,13 @@ fn follow_trunk(survey: Survey, root: Joint) -> List<Joint> {
   path
 }
 
+// Where along a path the spine ends, if hair has led the path on into the head. A pairing can only
+// shorten the spine that hands have settled.
+fn find_chest(survey: Survey, path: [Joint]) -> Size? {
+  under_hair = chest_under_hair(survey, path) else return chest_as_paired(survey, path)
+  chest_as_paired(survey, path[..under_hair + 1]) else under_hair
+}
+
 // Where along a path the last arms with hands are, if it only goes on from there to reach hair. The
 // hindmost pair doesn't count, since a foot with toes looks like a hand.
 fn chest_under_hair(survey: Survey, path: [Joint]) -> Size? {
@@ -83,6 +91,30 @@ fn leads_only_to_hair(survey: Survey, neck: Joint) -> Bool {
       survey.is_unbranched(pair.left) or survey.is_unbranched(pair.right)
     })
   })
+}
+
+// Where along a path the last limbs are before the first joint that's beyond the legs and arms and
+// is paired with the head. If the path had its pick of lookalikes, a pairing in any of them counts.
+fn chest_as_paired(survey: Survey, path: [Joint]) -> Size? {
+  arms = try second_limbs(survey, path)
+  beyond = branches.stand_ins(survey.branches, path).split_off(arms + 1)
+  paired = try beyond.find_where(joints => joints.any(joint => survey.hints.heads.has(joint)))
+  stations(survey, path).last_where(at => arms <= at <= arms + paired) else arms
+}
+
+// The first place along a path by which both legs and arms have left it. They may leave one joint,
+// and a stick figure's may be too short to count as limbs beside its hair.
+fn second_limbs(survey: Survey, path: [Joint]) -> Size? {
+  found = Set.of(stations(survey, path))
+  var has_legs = false
+  for at, joint in path {
+    pairs = survey.forks[joint].pairs
+    if not found.has(at) and pairs.all(pair => pair.reach(survey.branches) < 2) { continue }
+    if has_legs or survey.limbs(joint).size > 1 { return at }
+    has_legs = true
+  }
+
+  none
 }
 
 // Ends a path at the chest, and returns the neck. Which way it went inside the head is moot.
