@@ -339,3 +339,34 @@ test "pairing a joint before the arms with the head leaves the spine as it was" 
   body = compared(fingerless(), "{each("hips1", "spine1", "chest1")} head1").character
   expect body.span(body.spine().joints) == "hips1..head1"
 }
+
+fn caped() -> Text { "{person()}, top 1 head1, cape 3 chest1" }
+
+test "a cape as long as the neck is an extra, and both are uncertain" {
+  expect report(caped()) == """
+    37 joints: 18 driven, 19 undriven. 34 uncertain.
+
+    Part      Character      Driven by  Performer      Match                Notes
+    spine     hips1..chest1  spine      hips1..chest1  best guess
+    leg       lLeg1..lLeg3   leg        lLeg1..lLeg3   uncertain            ?1
+    leg       rLeg1..rLeg3   leg        rLeg1..rLeg3   uncertain            ?1
+    arm       lArm1..lArm3   arm        lArm1..lArm5   uncertain            ?2
+      finger  lA1..lA2       -          -              undriven, uncertain  x2 (as its arm is)
+      finger  lB1..lB2       -          -              undriven, uncertain  x2 (as its arm is)
+      finger  lC1..lC2       -          -              undriven, uncertain  x2 (as its arm is)
+      finger  lD1..lD2       -          -              undriven, uncertain  x2 (as its arm is)
+    arm       rArm1..rArm3   arm        rArm1..rArm5   uncertain            ?2
+      finger  rA1..rA2       -          -              undriven, uncertain  x2 (as its arm is)
+      finger  rB1..rB2       -          -              undriven, uncertain  x2 (as its arm is)
+      finger  rC1..rC2       -          -              undriven, uncertain  x2 (as its arm is)
+      finger  rD1..rD2       -          -              undriven, uncertain  x2 (as its arm is)
+    head      neck1..top1    head       neck1..head1   uncertain            ?3
+    extra     cape1..cape3   -          -              undriven, uncertain  ?3 x1
+
+    ?1  Too close to call: lLeg1 and rLeg1 could go with lLeg1 and rLeg1 in more than one way.
+    ?2  Too close to call: lArm1 and rArm1 could go with lArm1 and rArm1 in more than one way.
+    ?3  In the character, neck1 and cape1 could each lead to the head.
+    x1  Undriven extra: cape1.
+    x2  Undriven finger: lA1, lB1, lC1, lD1, rA1, rB1, rC1 and rD1.\n
+    """
+}
