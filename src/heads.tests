@@ -370,3 +370,44 @@ test "a cape as long as the neck is an extra, and both are uncertain" {
     x2  Undriven finger: lA1, lB1, lC1, lD1, rA1, rB1, rC1 and rD1.\n
     """
 }
+
+type Lengths = List<StrandLength> where it.size <= 3
+
+test "the shortest strands at the chest could each be the head, until a pairing says which" (
+  build: Build,
+  others: Lengths,
+  seed: u8,
+) {
+  faceless = Build {
+    ..build,
+    accessories: build.accessories.filter(item => item is not :eyes | :jaw | :backpack),
+  }
+
+  var runs = "{faceless.with_hands()}, cape {build.neck} chest1"
+  var strands: List<(Text, u8)> = [("neck1", build.neck), ("cape1", build.neck)]
+  for number, length in others {
+    for name in ["l{number}_", "r{number}_"] {
+      runs += ", {name} {length} chest1"
+      if length >= 2 { strands.push(("{name}1", length)) }
+    }
+  }
+
+  ours = shuffled(rig(runs), seed)
+  shortest = strands.map(strand => strand.1).min()
+  rivals = strands
+    .filter(strand => strand.1 == shortest)
+    .map(strand => joint_named(ours, strand.0))
+    .sorted()
+  body = Anatomy(ours)
+  expect body.chains.filter(chain => chain.role is :head).map(chain => chain.first()) == [rivals[0]]
+  expect rivals.count(rival => body.chains[body.chain_of[rival]].role is :extra) >= 1
+  expect body.doubts.any(doubt => doubt.kind is :way_to_head and doubt.joints.sorted() == rivals)
+
+  theirs = rig(performer())
+  links = Comparison(ours, theirs, pairings.unpaired(ours)).matching.links
+  expect rivals.all(rival => links[rival].basis is :uncertain)
+
+  settled = Comparison(ours, theirs, pairings.parse("neck2 head1", ours, theirs)).character
+  expect frame(settled).ends_with("/ neck1")
+  expect settled.doubts.all(doubt => doubt.kind is not :way_to_head)
+}
