@@ -29,6 +29,7 @@
 - A guess never uses a chain of the performer's twice, or one that a pairing names. Pairings may share a driver.
 - An undriven part is uncertain if a close call could have given it a driver.
 - A pairing puts a limb on its driver's side of the picture, and can settle which branch is the neck or the tail. Two branches that are paired with a performer's two arms or legs are drawn as a pair.
+- A pair of strands at the chest isn't taken for a neck and a cape if any strand there of that length is paired with a limb.
 - If the performer's head looks like another of its branches, a pairing with either can end the character's spine. So can a pairing in a branch of the character's that looks like the one that the spine runs into.
 - A pairing that names an unknown joint, or a joint of the character's that's already paired, is refused.
 - A label is left out if the figure has no room for it. A callout never is.

@@ -45,6 +45,8 @@ It can also go too far, and read unforked wings two joints beyond the hands as f
 
 **Pairing the neck** helps where that rule stops. Pair a joint that would be on the spine with the performer's head, and if limbs leave at two or more joints before it, the spine ends at the last of those. The head begins at the next joint, and the rest is guessed from there. Of several such joints, the one nearest the root counts. Any joint of the neck or the head will do, but the neck's first is surest, since it also keeps the neck from being read as a limb. It doesn't help if only one pair of limbs comes before the neck, or if the performer's own head wasn't found. Then pair the hips with the performer's hips as well, which divides the chain.
 
+**A cape as long as the neck.** If either skeleton's spine ends at arms with hands, and nothing is left there for a head, the shortest pair of strands there, of two joints or more, is no pair. The one listed first is the head, and the other is an extra. They're uncertain, as is any other strand there of that length, until you pair the neck with the performer's. The rule stops at a body with no hands, a neck and a cape that fork alike, and a chest with anything else that could be a head, even a lone joint. Pairing the neck settles those too, unless the performer's own neck looks like another of its branches. Then it only says what drives the neck.
+
 ## What's proved, and what's tested
 Proved:
 - Once the lines are split into names, each becomes one joint with the parent that it names, and no name stands for two joints.
@@ -54,6 +56,6 @@ Proved:
 
 Checked on every run, by a check that's proved right: joints that are marked as mirror images have branches that match joint for joint. That the pose mirrors those branches and no others is only tested.
 
-Only tested: the guesses about spines and limbs, that the best scores are picked first, that shuffling the lines changes no certain match, the colors and callouts, the refusal of bad lists, and that inputs aren't overwritten.
+Only tested: the guesses about spines and limbs, including those for hair, capes and paired necks, that the best scores are picked first, that shuffling the lines changes no certain match, the colors and callouts, the refusal of bad lists, and that inputs aren't overwritten.
 
 Two random skeletons of 10,000 joints take under a second, and of 50,000 about ten seconds. Time and memory grow with the square of the number of chains that compete.

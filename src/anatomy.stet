@@ -104,8 +104,12 @@ pub fn Anatomy.new(take skeleton: Skeleton) -> Anatomy {
 }
 
 pub fn Anatomy.with_hints(take skeleton: Skeleton, take hints: Hints) -> Anatomy {
-  survey = Survey(skeleton, hints)
+  var survey = Survey(skeleton, hints)
   backbone = spine.choose(survey, skeleton.root())
+  if backbone.neck_and_cape is some(pair) {
+    survey.unpair(backbone.joints[backbone.joints.size - 1], pair)
+  }
+
   var chains = cut_into_chains(survey, backbone)
   var chain_of = List.filled(skeleton.size(), Size(0))
   for id, chain in chains {
@@ -276,6 +280,7 @@ fn Cutter.shapes_of(self, pair: Pair) -> List<Size> {
 
 fn Cutter.role_of_single(self, chain: Chain, at: Size, single: Joint) -> Role {
   if single == @backbone.head { return :head }
+  if single == @backbone.neck_and_cape?.right { return :extra }
   if chain.role is :head | :feature { return :feature }
   if not chain.role.is_trunk or chain.role is :base { return :extra }
 

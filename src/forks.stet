@@ -88,6 +88,15 @@ fn Fork.pair_lopsided(edit self, all: [Branch], hints: Hints) {
   }
 }
 
+// Two arms that differ are left single beside a pair, as if they were the front and the back of the
+// body. Without that pair, they're the limbs.
+pub fn Fork.unpair(edit self, pair: Pair, all: [Branch], hints: Hints) {
+  @pairs.retain(other => other != pair)
+  @singles.extend([pair.left, pair.right])
+  arms = @singles.filter(single => ends_in_hand(all, single) and hints.forward(single) == 0)
+  if arms is [a, b] { @join_singles(a, b, hints) }
+}
+
 fn Fork.join_singles(edit self, a: Joint, b: Joint, hints: Hints) {
   @singles.retain(single => single != a and single != b)
   (left, right) = if (hints.lean(a), a) < (hints.lean(b), b) { (a, b) } else { (b, a) }

@@ -411,3 +411,25 @@ test "the shortest strands at the chest could each be the head, until a pairing 
   expect frame(settled).ends_with("/ neck1")
   expect settled.doubts.all(doubt => doubt.kind is not :way_to_head)
 }
+
+test "an arm with a sword pairs with the other arm, and not the neck with the cape" {
+  body = Anatomy(rig("{caped()}, sword 1 rArm3"))
+  expect frame(body) == upright
+  expect body.chains.all(chain => chain.role is not :arm or chain.pair is not none)
+}
+
+test "a performer's cape doesn't cost it its head either" {
+  expect frame(compared(person(), theirs: caped()).performer) == upright
+}
+
+test "two strands that are paired with the performer's arms stay a pair" {
+  body = compared(caped(), "neck1 lArm1\ncape1 rArm1").character
+  expect frame(body) == "hips1..chest1 / cape1..cape3 lArm1..lArm3 neck1..top1 rArm1..rArm3 / "
+}
+
+test "which sides the performer's limbs are on doesn't decide whether there's a head" {
+  ours = "{caped()}, a 3 chest1, b 3 chest1"
+  drivers = each("lArm1 lLeg1", "lArm1 rLeg1").words().list()
+  body = compared(ours, "a1 {drivers[0]}\nb1 {drivers[1]}").character
+  expect body.chains.all(chain => chain.role is not :head)
+}

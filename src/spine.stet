@@ -9,6 +9,7 @@ pub data Spine {
   joints: List<Joint>,             // From the hips to the last limbs.
   head: Joint?,                    // The first joint of the neck.
   has_hair: Bool,                  // Whether what passed for limbs beyond the neck is hair.
+  neck_and_cape: Pair?,            // A seeming pair at the chest, whose left is the head.
   close_calls: List<List<Joint>>,  // Sets of branches, any of which could lead to the head.
 }
 
@@ -21,14 +22,21 @@ pub fn choose(survey: Survey, root: Joint) -> Spine {
   }
 
   chest = find_chest(survey, path)
-  head = if chest is some(at) {
+  neck = if chest is some(at) {
     cut_after(survey, at, edit path, edit close_calls)
   } else {
     cut_off_head(survey, edit path) else likeliest_neck(survey, path, edit close_calls)
   }
 
+  neck_and_cape = if neck is none {
+    find_neck_and_cape(survey, path, edit close_calls)
+  } else {
+    none
+  }
+
+  head = neck else neck_and_cape?.left
   joints = path.split_off(find_hips(survey, path))
-  Spine { base: path, joints, head, has_hair: chest is not none, close_calls }
+  Spine { base: path, joints, head, has_hair: chest is not none, neck_and_cape, close_calls }
 }
 
 // Where along a path the limbs are attached, whether directly or through a girdle.
@@ -184,6 +192,29 @@ fn neck_evidence(survey: Survey, joint: Joint) -> Int {
 }
 
 fn is_long(survey: Survey, joint: Joint) -> Bool { survey.branches[joint].reach >= 2 }
+
+// A neck pairs up with a cape of its own length, which leaves arms with hands but no head.
+fn find_neck_and_cape(survey: Survey, path: [Joint], edit close_calls: List<List<Joint>>) -> Pair? {
+  all = survey.branches[..]
+  chest = path[path.size - 1]
+  pairs = survey.forks[chest].pairs
+  has_hands = pairs.any(pair => survey.has_hand(pair)) or survey.lone_arms(chest).size > 1
+  if not has_hands { return none }
+
+  strands = pairs.filter(pair => {
+    pair.is_mirrored and survey.is_unbranched(pair.left) and is_long(survey, pair.left)
+  })
+
+  for alike in strands.sorted_by(pair => pair.reach(all)).chunks_by(pair => pair.reach(all)) {
+    // Once one of them is paired with a limb, the pairings' sides decide which two face each other.
+    rivals = alike.flat_map(pair => [pair.left, pair.right])
+    if rivals.any(rival => survey.hints.is_hinted(rival)) { continue }
+    close_calls.push(rivals)
+    return alike[0]
+  }
+
+  none
+}
 
 // The hips are where the first legs or a tail leave the path. Without either, they're the root.
 fn find_hips(survey: Survey, path: [Joint]) -> Size {

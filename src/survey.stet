@@ -44,6 +44,11 @@ fn Survey.pull_at(self, joint: Joint) -> Size {
   if own + further == 0 { 0 } else { own + further + pull_of_distance }
 }
 
+// Makes singles of one of a joint's pairs, once the spine has shown that it's no pair.
+pub fn Survey.unpair(edit self, joint: Joint, pair: Pair) {
+  @forks[joint].unpair(pair, @branches, @hints)
+}
+
 pub fn Survey.is_limb(self, pair: Pair) -> Bool { pair.reach(@branches) >= @shortest_limb }
 
 pub fn Survey.limbs(self, joint: Joint) -> List<Pair> {
