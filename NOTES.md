@@ -1,10 +1,6 @@
 # Notes
 
 ## Open questions about the spec
-- **Are left and right "equally good matches"?** Parents alone can't tell them apart, so I say yes. Every mirrored pair is uncertain until the user pairs one of its sides, and so are fingers of one length. Ties go by the order of the lines.
-- **Does a pairing join two joints or two chains?** The spec pairs chains, so a pairing names one joint on each side and joins their chains. The program doesn't say which joint in a chain follows which.
-- **Should pairings redraw the performer?** They override the guesses about the character's body, but the performer's figure is always read from its own structure. If that's misread, as when its neck and arms are all one length, pairings still say what drives what.
-- **The spec gives no file format.** README.md has the one that I chose.
 - **Is a strand that's paired with a forked branch hair?** Only pairs of strands were named as hair, but a ponytail can pair up with a jaw that forks, and hair must never cost a head. So I say yes. Two wings of which just one forks are then features too, if they hang two or more joints beyond the hands.
 - **Must hair be harmless on a person with wings, or with no legs?** The rule for hair leaves them out, so I read them as other creatures. README.md lists where it stops.
 - **Does pairing the neck end the spine if the legs and arms leave one joint, or are only two joints long?** The rule asks for limbs at two or more joints, but the head must never drive the hips. So I say yes.
@@ -21,12 +17,15 @@
 9. Pairing a joint beyond the legs and arms with the performer's head never makes that head drive the hips.
 
 ## Other rules
+- Left and right are equally good matches. Every mirrored pair is uncertain until I pair one of its sides, and so are fingers of one length. Ties go by the order of the lines.
+- A pairing joins two chains. The program doesn't say which joint in a chain follows which.
+- Pairings override the guesses about the character's body, but the performer's figure is always read from its own structure. If that's misread, pairings still say what drives what.
 - The root is taken to be at or before the hips. A rig that's rooted at the chest may be drawn upside down.
 - The hindmost limbs are called legs, and the foremost arms, so wings and a dog's forelegs are arms.
 - Joints before the hips are the base. A chain that's no known part, such as a twist bone, is an extra.
 - A guess only joins parts of one kind, except that spare arms and legs may drive each other, and so may fingers and toes. An extra is only matched with one of the same structure.
 - A finger, a toe or a feature of the face is only guessed from the offshoots of its own part's driver, and is uncertain if that match is.
-- A guess never uses a chain of the performer's twice, or one that a pairing names. Pairings may share a driver.
+- A guess never uses a chain of the performer's that a pairing names. It only uses one twice where pairings share a driver: if I give two arms one driver, both their thumbs are guessed from its thumb.
 - An undriven part is uncertain if a close call could have given it a driver.
 - A pairing puts a limb on its driver's side of the picture, and can settle which branch is the neck or the tail. Two branches that are paired with a performer's two arms or legs are drawn as a pair.
 - A pair of strands at the chest isn't taken for a neck and a cape if any strand there of that length is paired with a limb.
