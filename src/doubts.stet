@@ -47,7 +47,7 @@ pub fn doubted_chains(body: Anatomy) -> List<Bool> {
 pub fn in_lookalikes(body: Anatomy) -> List<Bool> {
   var is_inside = List.filled(body.skeleton.size(), false)
   for doubt in body.doubts {
-    // Rivals for the head are lookalikes too, if the pairings have put matching branches ahead.
+    // Rivals for the head are lookalikes too if they match, as a neck and a cape can.
     shapes = Set.of(doubt.joints.map(joint => body.branches[joint].shape))
     if shapes.size == doubt.joints.size { continue }
     for joint in doubt.joints { is_inside[joint] = true }
