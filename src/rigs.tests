@@ -5,9 +5,9 @@ import ./pairings { Pairing }
 import ./skeleton { Joint, Skeleton }
 
 // Builds a skeleton from runs of joints. "hips 1, leg 2 hips1" has hips1, with leg1 and then leg2
-// below it.
-pub fn rig(runs: Str) -> Skeleton {
-  var text = ""
+// below it. `listed` has any other joints, as lines of a joint list.
+pub fn rig(runs: Str, listed: Str = "") -> Skeleton {
+  var text: Text = listed
   for run in runs.split(',') {
     words = run.words().list()
     var parent: Text = words.get(2) else "-"

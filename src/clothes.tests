@@ -1,0 +1,134 @@
+// Whether a character keeps its arms and its shins, whatever it wears.
+import ./comparison { Comparison }
+import ./pairings
+import ./rigs { rig }
+import ./skeleton { Skeleton }
+
+const torso = "Hips -\nSpine Hips\nChest Spine\nNeck Chest\nHead Neck\n"
+
+fn on_both_sides(runs: Str) -> Text { "{runs.replace("*", "L")}, {runs.replace("*", "R")}" }
+
+// A torso with these runs on each side. A * stands for L or R.
+fn person(runs: Str) -> Skeleton { rig(on_both_sides(runs), torso) }
+
+// It has no fingers, as in most suits.
+fn performer() -> Skeleton {
+  rig("lleg 3 hips, rleg 3 hips, larm 4 chest, rarm 4 chest", torso.lower_ascii())
+}
+
+fn compared(ours: Skeleton, pairs: Str = "", theirs: Skeleton = performer()) -> Comparison {
+  Comparison(ours, theirs, pairings.parse(pairs, ours, theirs))
+}
+
+fn report(ours: Skeleton, pairs: Str = "") -> Text { compared(ours, pairs).sheet("", "").text() }
+
+const arm_with_hand = "*Arm 3 Chest, *A 2 *Arm3, *B 2 *Arm3, *C 2 *Arm3, *D 2 *Arm3"
+
+fn in_scarf() -> Skeleton { person("*Leg 3 Hips, {arm_with_hand}, *Tie 4 Chest") }
+
+fn with_hook(length: Int) -> Skeleton {
+  arms = "{arm_with_hand.replace("*", "L")}, RArm {length} Chest"
+  rig("{on_both_sides("*Leg 3 Hips")}, {arms}, {on_both_sides("*Tie 4 Chest")}", torso)
+}
+
+test "the performer's arms drive the arms, and not the scarf" {
+  expect report(in_scarf()) == """
+    41 joints: 17 driven, 24 undriven. 28 uncertain.
+
+    Part      Character     Driven by  Performer     Match                Notes
+    spine     Hips..Chest   spine      hips..chest   best guess
+    leg       LLeg1..LLeg3  leg        lleg1..lleg3  uncertain            ?1
+    leg       RLeg1..RLeg3  leg        rleg1..rleg3  uncertain            ?1
+    arm       LArm1..LArm3  arm        larm1..larm4  uncertain            ?2
+      finger  LA1..LA2      -          -             undriven, uncertain  x2 (as its arm is)
+      finger  LB1..LB2      -          -             undriven, uncertain  x2 (as its arm is)
+      finger  LC1..LC2      -          -             undriven, uncertain  x2 (as its arm is)
+      finger  LD1..LD2      -          -             undriven, uncertain  x2 (as its arm is)
+    arm       RArm1..RArm3  arm        rarm1..rarm4  uncertain            ?2
+      finger  RA1..RA2      -          -             undriven, uncertain  x2 (as its arm is)
+      finger  RB1..RB2      -          -             undriven, uncertain  x2 (as its arm is)
+      finger  RC1..RC2      -          -             undriven, uncertain  x2 (as its arm is)
+      finger  RD1..RD2      -          -             undriven, uncertain  x2 (as its arm is)
+    arm       LTie1..LTie4  -          -             undriven             x1
+    arm       RTie1..RTie4  -          -             undriven             x1
+    head      Neck..Head    head       neck..head    best guess
+
+    ?1  Too close to call: LLeg1 and RLeg1 could go with lleg1 and rleg1 in more than one way.
+    ?2  Too close to call: LArm1 and RArm1 could go with larm1 and rarm1 in more than one way.
+    x1  Undriven arm: LTie1 and RTie1.
+    x2  Undriven finger: LA1, LB1, LC1, LD1, RA1, RB1, RC1 and RD1.\n
+    """
+}
+
+test "a hook that's paired with a hand comes before the scarf too" {
+  expect report(with_hook(7)) == """
+    37 joints: 21 driven, 16 undriven. 24 uncertain.
+
+    Part      Character     Driven by  Performer     Match                Notes
+    spine     Hips..Chest   spine      hips..chest   best guess
+    leg       LLeg1..LLeg3  leg        lleg1..lleg3  uncertain            ?1
+    leg       RLeg1..RLeg3  leg        rleg1..rleg3  uncertain            ?1
+    arm       LTie1..LTie4  -          -             undriven             x1
+    arm       RTie1..RTie4  -          -             undriven             x1
+    arm       LArm1..LArm3  arm        larm1..larm4  uncertain            ?2 ?3
+      finger  LA1..LA2      -          -             undriven, uncertain  x2 (as its arm is)
+      finger  LB1..LB2      -          -             undriven, uncertain  x2 (as its arm is)
+      finger  LC1..LC2      -          -             undriven, uncertain  x2 (as its arm is)
+      finger  LD1..LD2      -          -             undriven, uncertain  x2 (as its arm is)
+    arm       RArm1..RArm7  arm        rarm1..rarm4  uncertain            ?2 ?3
+    head      Neck..Head    head       neck..head    best guess
+
+    ?1  Too close to call: LLeg1 and RLeg1 could go with lleg1 and rleg1 in more than one way.
+    ?2  Too close to call: LArm1 and RArm1 could go with larm1 and rarm1 in more than one way.
+    ?3  In the character, LArm1 and RArm1 look like a pair, but their structures differ, so they aren't mirrored.
+    x1  Undriven arm: LTie1 and RTie1.
+    x2  Undriven finger: LA1, LB1, LC1 and LD1.\n
+    """
+}
+
+test "a strand follows its partner, once that's paired with an arm" {
+  expect report(in_scarf(), "LTie1 larm1") == """
+    41 joints: 19 driven, 22 undriven. 6 uncertain.
+
+    Part      Character     Driven by  Performer     Match         Notes
+    spine     Hips..Chest   spine      hips..chest   best guess
+    leg       LLeg1..LLeg3  leg        lleg1..lleg3  uncertain     ?1
+    leg       RLeg1..RLeg3  leg        rleg1..rleg3  uncertain     ?1
+    arm       LArm1..LArm3  -          -             undriven      x1
+      finger  LA1..LA2      -          -             undriven
+      finger  LB1..LB2      -          -             undriven
+      finger  LC1..LC2      -          -             undriven
+      finger  LD1..LD2      -          -             undriven
+    arm       RArm1..RArm3  -          -             undriven      x1
+      finger  RA1..RA2      -          -             undriven
+      finger  RB1..RB2      -          -             undriven
+      finger  RC1..RC2      -          -             undriven
+      finger  RD1..RD2      -          -             undriven
+    arm       LTie1..LTie4  arm        larm1..larm4  your pairing
+    arm       RTie1..RTie4  arm        rarm1..rarm4  best guess
+    head      Neck..Head    head       neck..head    best guess
+
+    ?1  Too close to call: LLeg1 and RLeg1 could go with lleg1 and rleg1 in more than one way.
+    x1  Undriven arm: LArm1 and RArm1, with what hangs from there.\n
+    """
+}
+
+test "with no hands, the strands that fit best are driven" {
+  expect report(person("*Leg 3 Hips, *Arm 3 Chest, *Tie 4 Chest")) == """
+    25 joints: 19 driven, 6 undriven. 14 uncertain.
+
+    Part   Character     Driven by  Performer     Match       Notes
+    spine  Hips..Chest   spine      hips..chest   best guess
+    leg    LLeg1..LLeg3  leg        lleg1..lleg3  uncertain   ?1
+    leg    RLeg1..RLeg3  leg        rleg1..rleg3  uncertain   ?1
+    arm    LTie1..LTie4  arm        larm1..larm4  uncertain   ?2
+    arm    RTie1..RTie4  arm        rarm1..rarm4  uncertain   ?2
+    arm    LArm1..LArm3  -          -             undriven    x1
+    arm    RArm1..RArm3  -          -             undriven    x1
+    head   Neck..Head    head       neck..head    best guess
+
+    ?1  Too close to call: LLeg1 and RLeg1 could go with lleg1 and rleg1 in more than one way.
+    ?2  Too close to call: LTie1 and RTie1 could go with larm1 and rarm1 in more than one way.
+    x1  Undriven arm: LArm1 and RArm1.\n
+    """
+}
