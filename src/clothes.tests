@@ -1,8 +1,9 @@
 // Whether a character keeps its arms and its shins, whatever it wears.
+import ./anatomy { Chain }
 import ./comparison { Comparison }
 import ./pairings
-import ./rigs { rig }
-import ./skeleton { Skeleton }
+import ./rigs { Growths, grown, hand, joint_named, outline, rig, shuffled, with_limbs }
+import ./skeleton { Joint, Skeleton }
 
 const torso = "Hips -\nSpine Hips\nChest Spine\nNeck Chest\nHead Neck\n"
 
@@ -131,4 +132,75 @@ test "with no hands, the strands that fit best are driven" {
     ?2  Too close to call: LTie1 and RTie1 could go with larm1 and rarm1 in more than one way.
     x1  Undriven arm: LArm1 and RArm1.\n
     """
+}
+
+fn Comparison.driver_of(self, joint: Joint) -> read Chain? {
+  @performer.chains[try @matching.links[joint].driver]
+}
+
+type Length = u8 where 3 <= it <= 7
+type Wear = sleeves | sword | fifth_finger
+type Place = chest | mount | neck
+data Ribbons { length: Length, place: Place }
+type Scarves = List<Ribbons> where 1 <= it.size <= 3
+
+test "arms with hands are driven by the arms, whatever strands hang near them" (
+  scarves: Scarves,
+  wear: List<Wear>,
+  arm: Length,
+  has_fingers: Bool,
+  seed: u8,
+) {
+  var limbs = "*Leg 3 Hips, {arm_with_hand}"
+  if wear.has(:sleeves) { limbs += ", *Sleeve 3 *Arm2" }
+  if wear.has(:fifth_finger) { limbs += ", *E 2 *Arm3" }
+  var runs = on_both_sides(limbs)
+  if wear.has(:sword) { runs += ", Sword 1 RArm3" }
+  for number, scarf in scarves {
+    if scarf.place is :mount { runs += ", Mount{number}_ 1 Chest" }
+    parent: Text = match scarf.place {
+      :chest => "Chest"
+      :mount => "Mount{number}_1"
+      :neck => "Neck"
+    }
+
+    runs += ", {on_both_sides("*Tie{number}_ {scarf.length} {parent}")}"
+  }
+
+  fingers: Text = if has_fingers { ", {hand("*", "*Arm{arm}")}" } else { "" }
+  ours = shuffled(rig(runs, torso), seed)
+  both = compared(ours, theirs: person("*Leg 3 Hips, *Arm {arm} Chest{fingers}"))
+  expect both.driver_of(joint_named(ours, each("LArm1", "RArm1")))?.role == :arm
+}
+
+fn is_strand(tree: Skeleton, top: Joint) -> Bool { not outline(tree, top).contains(")(") }
+
+test "on any body with hands, pairs of strands get just the arms that are left over" (
+  steps: Growths,
+  chest: u8,
+  arm: Length,
+  has_four_arms: Bool,
+) {
+  tree = grown(steps)
+  ours = with_limbs(tree, chest)
+  more: Text = if has_four_arms { ", *Low 4 Chest" } else { "" }
+  both = compared(ours, theirs: person("*Leg 3 Hips, *Arm {arm} Chest{more}"))
+  var has_hand = false, is_other_arm_left_out = false, is_strand_driven = false, driven = 0
+  arms = both.character.chains.filter(chain => chain.role is :arm)
+  for chain in arms {
+    is_driven = both.driver_of(chain.first())?.role == :arm
+    if is_driven { driven += 1 }
+    if chain.first() >= tree.size() and outline(ours, chain.last()) == "({"(())".repeat(4)})" {
+      has_hand = true
+    }
+
+    if chain.pair is some(pair) and is_strand(ours, pair.left) and is_strand(ours, pair.right) {
+      if is_driven { is_strand_driven = true }
+    } else if not is_driven {
+      is_other_arm_left_out = true
+    }
+  }
+
+  if has_hand { expect not (is_strand_driven and is_other_arm_left_out) }
+  expect driven == min(arms.size, both.performer.chains.count(chain => chain.role is :arm))
 }
