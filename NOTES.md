@@ -15,6 +15,7 @@
 7. A list that isn't one tree is refused, with the line that's wrong, and my input files are never overwritten.
 8. A person with hands keeps the same spine, arms and neck, whatever strands of hair I add to a head two or more joints beyond the arms, unless they look like a hand.
 9. Pairing a joint beyond the legs and arms with the performer's head never makes that head drive the hips.
+10. With no pairings, a pair of strands never gets a performer's arm while an arm with a hand gets none.
 
 ## Other rules
 - Left and right are equally good matches. Every mirrored pair is uncertain until I pair one of its sides, and so are fingers of one length. Ties go by the order of the lines.
@@ -24,6 +25,7 @@
 - The hindmost limbs are called legs, and the foremost arms, so wings and a dog's forelegs are arms.
 - Joints before the hips are the base. A chain that's no known part, such as a twist bone, is an extra.
 - A guess only joins parts of one kind, except that spare arms and legs may drive each other, and so may fingers and toes. An extra is only matched with one of the same structure.
+- A scarf comes after the other arms, but before a spare leg, for a performer's arm that's left over.
 - A finger, a toe or a feature of the face is only guessed from the offshoots of its own part's driver, and is uncertain if that match is.
 - A guess never uses a chain of the performer's that a pairing names. It only uses one twice where pairings share a driver: if I give two arms one driver, both their thumbs are guessed from its thumb.
 - An undriven part is uncertain if a close call could have given it a driver.

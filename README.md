@@ -47,6 +47,16 @@ It can also go too far, and read unforked wings two joints beyond the hands as f
 
 **A cape as long as the neck.** If either skeleton's spine ends at arms with hands, and nothing is left there for a head, the shortest pair of strands there, of two joints or more, is no pair. The one listed first is the head, and the other is an extra. They're uncertain, as is any other strand there of that length, until you pair the neck with the performer's. The rule stops at a body with no hands, a neck and a cape that fork alike, and a chest with anything else that could be a head, even a lone joint. Pairing the neck settles those too, unless the performer's own neck looks like another of its branches. Then it only says what drives the neck.
 
+## Scarves and skirts
+Parents alone can't always tell clothes from limbs either.
+
+**A scarf.** If any of the character's arms has a hand, a pair of its arms that are both strands comes after every other arm when the performer's arms are guessed. They're still called arms, and they still take a driver that's left over. A hook that's paired with a hand isn't such a pair. The rule stops at:
+- a character with no hands. An arm has one if it's three or more joints long, and ends in four or five strands of about one length, each of two joints or more
+- forked wings, which can still take the arms. So can a scarf whose ends fork, or two that hang from mounts that look like a pair
+- hands on limbs that are read as legs, as they are if they're the hindmost, or if strands far up the neck leave them on the lower half of the spine
+
+Pair one real arm with the performer's, and the other follows. To have the arms drive the strands, pair one of those.
+
 ## What's proved, and what's tested
 Proved:
 - Once the lines are split into names, each becomes one joint with the parent that it names, and no name stands for two joints.

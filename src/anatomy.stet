@@ -82,6 +82,25 @@ pub fn Anatomy.family(self, id: ChainId) -> Family? {
   Family { joint: try @skeleton.parents[pair.left], shape }
 }
 
+// Whether each chain is an arm that's more likely a scarf: one of a pair of strands, on a body
+// whose real arms show themselves by a hand. Unlike `ends_in_hand`, this looks past any sleeves,
+// since it already knows that the chain is an arm.
+pub fn Anatomy.scarf_ends(self) -> List<Bool> {
+  has_hand = @chains.any(chain => {
+    chain.role is :arm
+      and chain.joints.size >= limb_reach
+      and forks.is_palm(@branches, chain.last())
+  })
+
+  @chains.map(chain => {
+    has_hand
+      and chain.role is :arm
+      and chain.pair is some(pair)
+      and @branches[pair.left].is_strand()
+      and @branches[pair.right].is_strand()
+  })
+}
+
 // A chain's role for a table, indented if it belongs to another chain.
 pub fn Anatomy.part_name(self, id: ChainId) -> Text {
   if @owner(id) is none { @chains[id].role.name } else { "  {@chains[id].role.name}" }

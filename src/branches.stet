@@ -10,6 +10,9 @@ pub data Branch {
   children: List<Joint> = [],  // The largest first, with matching ones side by side.
 }
 
+// A strand is a branch with no fork.
+pub fn Branch.is_strand(self) -> Bool { @size == @reach }
+
 // The limbs that leave one joint as a pair, or as several pairs that are all alike.
 pub data Family { joint: Joint, shape: Size }
 

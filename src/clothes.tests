@@ -156,11 +156,11 @@ test "arms with hands are driven by the arms, whatever strands hang near them" (
   if wear.has(:fifth_finger) { limbs += ", *E 2 *Arm3" }
   var runs = on_both_sides(limbs)
   if wear.has(:sword) { runs += ", Sword 1 RArm3" }
+  if scarves.any(scarf => scarf.place is :mount) { runs += ", Mount 1 Chest" }
   for number, scarf in scarves {
-    if scarf.place is :mount { runs += ", Mount{number}_ 1 Chest" }
     parent: Text = match scarf.place {
       :chest => "Chest"
-      :mount => "Mount{number}_1"
+      :mount => "Mount1"
       :neck => "Neck"
     }
 
@@ -203,4 +203,48 @@ test "on any body with hands, pairs of strands get just the arms that are left o
 
   if has_hand { expect not (is_strand_driven and is_other_arm_left_out) }
   expect driven == min(arms.size, both.performer.chains.count(chain => chain.role is :arm))
+}
+
+// The first joint of what drives each of these joints, or "-".
+fn Comparison.drivers(self, names: Str) -> Text {
+  names.words()
+    .map(name => {
+      driver = @driver_of(joint_named(@character.skeleton, name))
+      driver.map(chain => @performer.skeleton.names[chain.first()]) else "-"
+    })
+    .join(" ")
+}
+
+test "two strands are a scarf even if their lengths differ" {
+  runs = "{on_both_sides("*Leg 3 Hips, {arm_with_hand}")}, LTie 4 Chest, RTie 5 Chest"
+  expect compared(rig(runs, torso)).drivers("LArm1 RArm1 LTie1 RTie1") == "larm1 rarm1 - -"
+}
+
+test "a scarf takes a driver that's left over, ahead of a spare leg" {
+  four_arms = person("*Leg 3 Hips, *Arm 4 Chest, *Low 7 Chest")
+  centaur = person("*Leg 3 Hips, *Fore 7 Spine, {arm_with_hand}, *Tie 4 Chest")
+  expect compared(centaur, theirs: four_arms).drivers("LArm1 LTie1 LFore1") == "LArm1 LLow1 -"
+  mermaid = person("{arm_with_hand}, *Tie 4 Chest")
+  expect compared(mermaid).drivers("LArm1 LTie1") == "larm1 lleg1"
+}
+
+test "a hook as long as the scarf follows the hand, and the scarf's end follows the other end" {
+  (paired, follower) = each(("LArm1", "RTie1"), ("LTie1", "RArm1"))
+  both = compared(with_hook(4), "{paired} larm1")
+  body = both.character
+  pair = body.chains[body.chain_of[joint_named(body.skeleton, paired)]].pair
+  expect pair?.right == joint_named(body.skeleton, follower)
+  expect both.drivers(follower) == "rarm1"
+}
+
+test "forked wings can still take the arms, until one arm is paired" {
+  winged = person("*Leg 3 Hips, {arm_with_hand}, *Wing 4 Chest, *Rib 1 *Wing4, *Tip 1 *Wing4")
+  expect compared(winged).drivers("LArm1 LWing1") == "- larm1"
+  expect compared(winged, "RArm1 rarm1").drivers("LArm1 LWing1") == "larm1 -"
+}
+
+test "hands that are read as legs get the arms once one is paired" {
+  ours = person("{arm_with_hand.replace("Chest", "Spine")}, *Tie 4 Chest")
+  expect compared(ours).drivers("LArm1 LTie1") == "lleg1 larm1"
+  expect compared(ours, "RArm1 rarm1").drivers("LArm1") == "larm1"
 }

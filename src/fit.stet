@@ -6,6 +6,9 @@ import ./picks { Score }
 // Each step of kinship outweighs all three measures of closeness together.
 const kinship_step = 1000
 
+// Half a step puts a scarf after every other arm, and still ahead of a spare leg.
+const scarf_handicap = kinship_step / 2
+
 // More than any score.
 pub const above_all: Score = 3000
 
@@ -18,7 +21,13 @@ pub fn kinship(character: Role, performer: Role) -> Int {
   }
 }
 
-pub fn score(character: Anatomy, driven: ChainId, performer: Anatomy, driver: ChainId) -> Score {
+pub fn score(
+  character: Anatomy,
+  driven: ChainId,
+  is_scarf_end: Bool,
+  performer: Anatomy,
+  driver: ChainId,
+) -> Score {
   ours = character.chains[driven]
   theirs = performer.chains[driver]
   kin = kinship(ours.role, theirs.role)
@@ -34,7 +43,8 @@ pub fn score(character: Anatomy, driven: ChainId, performer: Anatomy, driver: Ch
   length =
     100 * min(ours.joints.size, theirs.joints.size) / max(ours.joints.size, theirs.joints.size)
   place = 100 - (how_far_along(character, ours) - how_far_along(performer, theirs)).abs()
-  Score(kin * kinship_step + structure + length + place)
+  handicap = if is_scarf_end and theirs.role is :arm { scarf_handicap } else { 0 }
+  Score(kin * kinship_step - handicap + structure + length + place)
 }
 
 fn parent_role(body: Anatomy, chain: Chain) -> Role? { body.chains[try chain.parent].role }

@@ -138,10 +138,10 @@ pub fn ends_in_hand(all: [Branch], top: Joint) -> Bool {
   false
 }
 
-fn is_palm(all: [Branch], joint: Joint) -> Bool {
+pub fn is_palm(all: [Branch], joint: Joint) -> Bool {
   fingers = all[joint].children.filter(child => all[child].reach >= 2)
   4 <= fingers.size <= 5 and fingers.all(finger => {
-    all[finger].size == all[finger].reach and all[fingers[0]].size - all[finger].size <= 1
+    all[finger].is_strand() and all[fingers[0]].size - all[finger].size <= 1
   })
 }
 

@@ -38,6 +38,7 @@ pub fn match_up(character: Anatomy, performer: Anatomy, pairings: [Pairing?]) ->
   var matcher = Matcher {
     character,
     performer,
+    is_scarf_end: character.scarf_ends(),
     doubted_driven: doubted_in_character(character, performer, pairings),
     doubted_drivers: doubts.doubted_chains(performer),
     given: given_links(character, performer, pairings),
@@ -112,6 +113,7 @@ fn large_parts(body: Anatomy) -> List<ChainId> {
 type Matcher {
   character: read Anatomy,
   performer: read Anatomy,
+  is_scarf_end: List<Bool>,  // For each of the character's chains.
   doubted_driven: List<Bool>,
   doubted_drivers: List<Bool>,
   given: List<Link?>,   // For each joint.
@@ -120,7 +122,18 @@ type Matcher {
   reserved: Set<ChainId> = Set(),  // The performer's chains that the user has paired.
   // Pairs of the character's and the performer's chains, or families, that a pairing speaks for.
   backed_chains: Set<(ChainId, ChainId)> = Set(),
-  backed_families: Set<(Family, Family)> = Set(),
+  backed_families: Set<Families> = Set(),
+}
+
+// A hook that looks like a scarf's end is in the scarf's family, but neither speaks for the other.
+data Families { ours: Family, is_scarf: Bool, theirs: Family }
+
+fn Matcher.families(self, ours: ChainId, theirs: ChainId) -> Families? {
+  Families {
+    ours: try @character.family(ours),
+    is_scarf: @is_scarf_end[ours],
+    theirs: try @performer.family(theirs),
+  }
 }
 
 fn Matcher.link(self, joint: Joint) -> Link { @given[joint] else @guesses[joint] }
@@ -133,9 +146,7 @@ fn Matcher.learn_from_pairings(edit self) {
     @reserved.add(theirs)
     loop {
       @backed_chains.add((ours, theirs))
-      if @character.family(ours) is some(a) and @performer.family(theirs) is some(b) {
-        @backed_families.add((a, b))
-      }
+      if @families(ours, theirs) is some(both) { @backed_families.add(both) }
 
       ours = @character.owner(ours) else break
       theirs = @performer.owner(theirs) else break
@@ -145,13 +156,11 @@ fn Matcher.learn_from_pairings(edit self) {
 
 // What the user says outweighs anything that the structures do.
 fn Matcher.score(self, ours: ChainId, theirs: ChainId) -> Score {
-  score = fit.score(@character, ours, @performer, theirs)
+  score = fit.score(@character, ours, @is_scarf_end[ours], @performer, theirs)
   if score == 0 { return 0 }
   if @backed_chains.has((ours, theirs)) { return score + 2 * fit.above_all }
 
-  is_backed = @character.family(ours) is some(a)
-    and @performer.family(theirs) is some(b)
-    and @backed_families.has((a, b))
+  is_backed = @families(ours, theirs) is some(both) and @backed_families.has(both)
   if is_backed { score + fit.above_all } else { score }
 }
 

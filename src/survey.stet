@@ -81,9 +81,7 @@ pub fn Survey.has_hand(self, pair: Pair) -> Bool {
   @ends_in_hand(pair.left) or @ends_in_hand(pair.right)
 }
 
-pub fn Survey.is_unbranched(self, joint: Joint) -> Bool {
-  @branches[joint].size == @branches[joint].reach
-}
+pub fn Survey.is_unbranched(self, joint: Joint) -> Bool { @branches[joint].is_strand() }
 
 // The single branch that a chain in the middle of the body plainly carries on into.
 pub fn Survey.dominant_single(self, joint: Joint) -> Joint? {
