@@ -1,7 +1,8 @@
 // Whether a character keeps its arms and its shins, whatever it wears.
-import ./anatomy { Chain }
+import ./anatomy { Anatomy, Chain }
 import ./comparison { Comparison }
 import ./pairings
+import ./portrait
 import ./rigs { Growths, grown, hand, joint_named, outline, rig, shuffled, with_limbs }
 import ./skeleton { Joint, Skeleton }
 
@@ -247,4 +248,70 @@ test "hands that are read as legs get the arms once one is paired" {
   ours = person("{arm_with_hand.replace("Chest", "Spine")}, *Tie 4 Chest")
   expect compared(ours).drivers("LArm1 LTie1") == "lleg1 larm1"
   expect compared(ours, "RArm1 rarm1").drivers("LArm1") == "larm1"
+}
+
+fn in_skirt(length: Int) -> Skeleton {
+  person("*Leg 4 Hips, *Front {length} *Leg1, *Back {length} *Leg1, *Arm 3 Chest")
+}
+
+test "a leg goes on past a skirt on its thigh" {
+  expect portrait.of("", Anatomy(in_skirt(2))).text() == """
+    27 joints in 10 chains.
+
+    Part     Chain             Joints  Hangs from  Pairs with  Notes
+    spine    Hips..Chest       3
+    leg      LLeg1..LLeg4      4       Hips        RLeg1
+      extra  LFront1..LFront2  2       LLeg1
+      extra  LBack1..LBack2    2       LLeg1
+    leg      RLeg1..RLeg4      4       Hips        LLeg1
+      extra  RFront1..RFront2  2       RLeg1
+      extra  RBack1..RBack2    2       RLeg1
+    arm      LArm1..LArm3      3       Chest       RArm1
+    arm      RArm1..RArm3      3       Chest       LArm1
+    head     Neck..Head        2       Chest\n
+    """
+}
+
+test "pairing a shin under a skirt drives the whole leg, and the other follows" {
+  expect report(in_skirt(4), "LLeg2 lleg2") == """
+    35 joints: 19 driven, 16 undriven. 6 uncertain.
+
+    Part     Character         Driven by  Performer     Match         Notes
+    spine    Hips..Chest       spine      hips..chest   best guess
+    leg      LLeg1..LLeg4      leg        lleg1..lleg3  your pairing
+      extra  LFront1..LFront4  -          -             undriven      x1
+      extra  LBack1..LBack4    -          -             undriven      x1
+    leg      RLeg1..RLeg4      leg        rleg1..rleg3  best guess
+      extra  RFront1..RFront4  -          -             undriven      x1
+      extra  RBack1..RBack4    -          -             undriven      x1
+    arm      LArm1..LArm3      arm        larm1..larm4  uncertain     ?1
+    arm      RArm1..RArm3      arm        rarm1..rarm4  uncertain     ?1
+    head     Neck..Head        head       neck..head    best guess
+
+    ?1  Too close to call: LArm1 and RArm1 could go with larm1 and rarm1 in more than one way.
+    x1  Undriven extra: LFront1, LBack1, RFront1 and RBack1.\n
+    """
+}
+
+test "a skirt that matches the shin ends the leg, and pairings drive both parts" {
+  expect report(in_skirt(3), "LLeg1 lleg1\nLLeg2 lleg2") == """
+    31 joints: 16 driven, 15 undriven. 6 uncertain.
+
+    Part   Character         Driven by  Performer     Match         Notes
+    spine  Hips..Chest       spine      hips..chest   best guess
+    leg    LLeg1             leg        lleg1..lleg3  your pairing
+      toe  LLeg2..LLeg4      leg        lleg1..lleg3  your pairing
+      toe  LFront1..LFront3  -          -             undriven      x1
+      toe  LBack1..LBack3    -          -             undriven      x1
+    leg    RLeg1             leg        rleg1..rleg3  best guess
+      toe  RLeg2..RLeg4      -          -             undriven      x1
+      toe  RFront1..RFront3  -          -             undriven      x1
+      toe  RBack1..RBack3    -          -             undriven      x1
+    arm    LArm1..LArm3      arm        larm1..larm4  uncertain     ?1
+    arm    RArm1..RArm3      arm        rarm1..rarm4  uncertain     ?1
+    head   Neck..Head        head       neck..head    best guess
+
+    ?1  Too close to call: LArm1 and RArm1 could go with larm1 and rarm1 in more than one way.
+    x1  Undriven toe: LFront1, LBack1, RLeg2, RFront1 and RBack1.\n
+    """
 }
