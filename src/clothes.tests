@@ -315,3 +315,48 @@ test "a skirt that matches the shin ends the leg, and pairings drive both parts"
     x1  Undriven toe: LFront1, LBack1, RLeg2, RFront1 and RBack1.\n
     """
 }
+
+// The chain that a joint is in, as in "leg LLeg1..LLeg4".
+fn part(body: Anatomy, name: Str) -> Text {
+  chain = body.chains[body.chain_of[joint_named(body.skeleton, name)]]
+  "{chain.role.name} {body.span(chain.joints)}"
+}
+
+type StrandLength = u8 where 1 <= it <= 8
+type StrandCount = u8 where 2 <= it <= 5
+data Panel { length: StrandLength, count: StrandCount }
+type Panels = List<Panel> where 1 <= it.size <= 2
+type Toes = u8 where it == 0 or 2 <= it <= 5
+data SkirtedLeg { length: Length, toes: Toes, skirt: Panels }
+
+fn SkirtedLeg.runs(self, parent: Str) -> Text {
+  var runs = "*Leg {@length} {parent}"
+  for toe in 0..@toes { runs += ", *Toe{toe}_ 1 *Leg{@length}" }
+  for number, panel in @skirt {
+    for strand in 0..panel.count { runs += ", *Skirt{number}{strand}_ {panel.length} *Leg1" }
+  }
+
+  runs
+}
+
+fn SkirtedLeg.has_shin_like_skirt(self) -> Bool {
+  @toes == 0 and @skirt.any(panel => panel.length == @length - 1)
+}
+
+test "matching strands on the thighs never cut a leg short, unless they match its shin" (
+  leg: SkirtedLeg,
+  has_hands: Bool,
+  seed: u8,
+) {
+  arm = if has_hands { arm_with_hand } else { "*Arm 4 Chest" }
+  dressed = shuffled(person("{leg.runs("Hips")}, {arm}"), seed)
+  side = each("L", "R")
+  for body in [compared(dressed).character, compared(performer(), theirs: dressed).performer] {
+    if leg.has_shin_like_skirt() {
+      expect part(body, "{side}Leg1") == "leg {side}Leg1"
+    } else {
+      expect part(body, "{side}Leg1") == "leg {side}Leg1..{side}Leg{leg.length}"
+      expect part(body, "{side}Skirt00_1").starts_with("extra")
+    }
+  }
+}
