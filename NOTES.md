@@ -16,6 +16,7 @@
 8. A person with hands keeps the same spine, arms and neck, whatever strands of hair I add to a head two or more joints beyond the arms, unless they look like a hand.
 9. Pairing a joint beyond the legs and arms with the performer's head never makes that head drive the hips.
 10. With no pairings, a pair of strands never gets a performer's arm while an arm with a hand gets none.
+11. Two or more matching strands on each leg's first joint never cut short a leg of three or more joints, unless they match its shin.
 
 ## Other rules
 - Left and right are equally good matches. Every mirrored pair is uncertain until I pair one of its sides, and so are fingers of one length. Ties go by the order of the lines.

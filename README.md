@@ -57,6 +57,13 @@ Parents alone can't always tell clothes from limbs either.
 
 Pair one real arm with the performer's, and the other follows. To have the arms drive the strands, pair one of those.
 
+**A skirt on the thighs.** In either skeleton, a leg that would end at its first joint goes on into the longest branch there that's two or more joints long and matches no other. The strands that it passes by are extras, or toes if the leg ends at its next joint. The rule stops at:
+- strands that match the shin, or two branches that tie for the longest. The leg ends at its thigh, so pair the thigh and the shin, on both sides
+- a skirt that hangs from a later joint of the leg, which can end the leg there. Pair both parts in the same way
+- a strand that matches no other and is longer than the shin, which can be taken for the shin. Pair the thigh and the shin, and then that strand with `-`
+- skirts that differ so much that the legs don't look like a pair. Pair both thighs
+- a skirt that hangs from the hips, which can still take the performer's legs. Pair one real leg, and the other follows
+
 ## What's proved, and what's tested
 Proved:
 - Once the lines are split into names, each becomes one joint with the parent that it names, and no name stands for two joints.

@@ -195,24 +195,21 @@ fn Cutter.offshoots(self, chains: [Chain], id: ChainId, at: Size) -> List<Chain>
   var found = List<Chain>()
   if chain.side is not :middle {
     for child in @survey.branches[joint].children.filter(child => child != next) {
-      found.push(Chain {
-        role: @role_on_limb(chain, at, child),
-        joints: @limb(child),
-        side: chain.side,
-      })
+      role = @role_on_limb(chain, at, child)
+      found.push(Chain { role, joints: @limb(role, child), side: chain.side })
     }
   } else {
     for pair in @survey.forks[joint].pairs {
       role = @role_of_pair(chains, chain, at, pair)
-      found.push(Chain { role, joints: @limb(pair.left), side: :left, pair })
-      found.push(Chain { role, joints: @limb(pair.right), side: :right, pair })
+      found.push(Chain { role, joints: @limb(role, pair.left), side: :left, pair })
+      found.push(Chain { role, joints: @limb(role, pair.right), side: :right, pair })
     }
 
     for single in @survey.forks[joint].singles.filter(single => single != next) {
       role = @role_of_single(chain, at, single)
       found.push(
         if role is :arm {
-          Chain { role, joints: @limb(single), side: :left }
+          Chain { role, joints: @limb(role, single), side: :left }
         } else {
           Chain { role, joints: @middle_run(role, single) }
         }
@@ -228,8 +225,13 @@ fn Cutter.offshoots(self, chains: [Chain], id: ChainId, at: Size) -> List<Chain>
   found
 }
 
-fn Cutter.limb(self, first: Joint) -> List<Joint> {
-  run_from(first, joint => forks.dominant_child(@survey.branches, joint))
+fn Cutter.limb(self, role: Role, first: Joint) -> List<Joint> {
+  all = @survey.branches[..]
+  run_from(first, joint => {
+    is_thigh = role is :leg and joint == first
+    forks.dominant_child(all, joint)
+      else if is_thigh { forks.shin_under_skirt(all, joint) } else { none }
+  })
 }
 
 fn Cutter.middle_run(self, role: Role, first: Joint) -> List<Joint> {

@@ -360,3 +360,40 @@ test "matching strands on the thighs never cut a leg short, unless they match it
     }
   }
 }
+
+test "a leg goes on into the longest branch that matches no other, if there's just one" {
+  (on_thigh, leg) = each(
+    ("*Shin 3 *Leg1, *Strap 2 *Leg1", "LLeg1..LShin3"),
+    ("*Shin 4 *Leg1, *Bag 1 *Leg1, *X 2 *Bag1, *Y 2 *Bag1", "LLeg1..LShin4"),  // Not the largest.
+    ("*Shin 3 *Leg1, *Bag 1 *Leg1, *X 2 *Bag1, *Y 2 *Bag1", "LLeg1"),          // They tie.
+    ("*Twist 1 *Leg1, *X 3 *Leg1, *Y 3 *Leg1", "LLeg1"),
+    ("*Shin 2 *Leg1, *Strap 3 *Leg1, *X 3 *Leg1", "LLeg1..LShin2"),
+    // A branch that's plainly the largest still wins, though another is longer.
+    (
+      "*Shin 1 *Leg1, *X 2 *Shin1, *Y 2 *Shin1, *Z 2 *Shin1, *W 2 *Shin1, *Strap 4 *Leg1",
+      "LLeg1..LShin1",
+    ),
+  )
+
+  expect part(Anatomy(person("*Leg 1 Hips, {on_thigh}, *Arm 4 Chest")), "LLeg1") == "leg {leg}"
+}
+
+test "strands still end an arm at its first joint, and a leg at a later one" {
+  skirt = "*Leg 5 Hips, *Front 2 *Leg2, *Back 2 *Leg2"
+  body = Anatomy(person("{skirt}, *Arm 4 Chest, *X 2 *Arm1, *Y 2 *Arm1"))
+  expect part(body, "LArm1") == "arm LArm1" and part(body, "LLeg1") == "leg LLeg1..LLeg2"
+}
+
+test "a skirt on the hips can still take the legs, until one leg is paired" {
+  ours = person("*Leg 4 Hips, *Skirt 3 Hips, *Arm 3 Chest")
+  expect compared(ours).drivers("LLeg1 LSkirt1") == "- lleg1"
+  expect compared(ours, "RLeg1 rleg1").drivers("LLeg1 LSkirt1") == "lleg1 -"
+}
+
+test "legs whose skirts differ too much are a pair once both thighs are paired" {
+  skirts = "LX 2 LLeg1, LY 2 LLeg1, RX 7 RLeg1, RY 7 RLeg1, RZ 7 RLeg1, RW 7 RLeg1"
+  ours = rig("{on_both_sides("*Leg 4 Hips, *Arm 3 Chest")}, {skirts}", torso)
+  expect not part(Anatomy(ours), "LLeg1").starts_with("leg")
+  body = compared(ours, "LLeg1 lleg1\nRLeg1 rleg1").character
+  expect part(body, "LLeg1") == "leg LLeg1..LLeg4" and part(body, "RLeg1") == "leg RLeg1..RLeg4"
+}

@@ -151,3 +151,15 @@ pub fn dominant_child(all: [Branch], joint: Joint) -> Joint? {
   second = all[joint].children.get(1) else return largest
   if all[largest].size >= 2 * all[second].size { largest } else { none }
 }
+
+// The branch that a leg goes on into if none at its first joint is dominant. A skirt's strands
+// match each other, so it's the longest that matches no other. A lone joint is no shin.
+pub fn shin_under_skirt(all: [Branch], thigh: Joint) -> Joint? {
+  options = all[thigh].children.chunks_by(child => all[child].shape).filter_map(alike => {
+    if alike is [child] and all[child].reach >= 2 { child } else { none }
+  })
+
+  longest = options.map(child => all[child].reach).max()
+  [shin] = options.filter(child => all[child].reach == longest) else return none
+  shin
+}
