@@ -397,3 +397,11 @@ test "legs whose skirts differ too much are a pair once both thighs are paired" 
   body = compared(ours, "LLeg1 lleg1\nRLeg1 rleg1").character
   expect part(body, "LLeg1") == "leg LLeg1..LLeg4" and part(body, "RLeg1") == "leg RLeg1..RLeg4"
 }
+
+fn on_pelvis(runs: Str) -> Skeleton { rig("Pelvis 1 Hips, {on_both_sides(runs)}", torso) }
+
+test "a skirt doesn't lead the spine into a pelvis" {
+  body = Anatomy(on_pelvis("*Leg 4 Pelvis1, *Front 4 *Leg1, *Back 4 *Leg1, *Arm 4 Chest"))
+  expect part(body, "Hips") == "spine Hips..Chest"
+  expect part(body, "LLeg1") == "leg LLeg1..LLeg4"
+}
