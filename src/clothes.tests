@@ -329,9 +329,14 @@ type Panels = List<Panel> where 1 <= it.size <= 2
 type Toes = u8 where it == 0 or 2 <= it <= 5
 data SkirtedLeg { length: Length, toes: Toes, skirt: Panels }
 
-fn SkirtedLeg.runs(self, parent: Str) -> Text {
+fn SkirtedLeg.bare_runs(self, parent: Str) -> Text {
   var runs = "*Leg {@length} {parent}"
   for toe in 0..@toes { runs += ", *Toe{toe}_ 1 *Leg{@length}" }
+  runs
+}
+
+fn SkirtedLeg.runs(self, parent: Str) -> Text {
+  var runs = @bare_runs(parent)
   for number, panel in @skirt {
     for strand in 0..panel.count { runs += ", *Skirt{number}{strand}_ {panel.length} *Leg1" }
   }
@@ -404,4 +409,19 @@ test "a skirt doesn't lead the spine into a pelvis" {
   body = Anatomy(on_pelvis("*Leg 4 Pelvis1, *Front 4 *Leg1, *Back 4 *Leg1, *Arm 4 Chest"))
   expect part(body, "Hips") == "spine Hips..Chest"
   expect part(body, "LLeg1") == "leg LLeg1..LLeg4"
+}
+
+test "matching strands never cut short a leg that hangs from a pelvis" (
+  leg: SkirtedLeg,
+  has_hands: Bool,
+  has_tail: Bool,
+  seed: u8,
+) {
+  arm = if has_hands { arm_with_hand } else { "*Arm 4 Chest" }
+  trunk: Text = if has_tail { "Pelvis 1 Hips, Tail 6 Pelvis1" } else { "Pelvis 1 Hips" }
+  dressed = rig("{trunk}, {on_both_sides("{leg.runs("Pelvis1")}, {arm}")}", torso)
+  bare = rig("{trunk}, {on_both_sides("{leg.bare_runs("Pelvis1")}, {arm}")}", torso)
+  if part(Anatomy(bare), "LLeg1").starts_with("leg") and not leg.has_shin_like_skirt() {
+    expect part(Anatomy(shuffled(dressed, seed)), "LLeg1").ends_with(" LLeg1..LLeg{leg.length}")
+  }
 }
