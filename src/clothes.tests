@@ -406,9 +406,25 @@ test "legs whose skirts differ too much are a pair once both thighs are paired" 
 fn on_pelvis(runs: Str) -> Skeleton { rig("Pelvis 1 Hips, {on_both_sides(runs)}", torso) }
 
 test "a skirt doesn't lead the spine into a pelvis" {
-  body = Anatomy(on_pelvis("*Leg 4 Pelvis1, *Front 4 *Leg1, *Back 4 *Leg1, *Arm 4 Chest"))
+  ours = on_pelvis("*Leg 4 Pelvis1, *Front 4 *Leg1, *Back 4 *Leg1, *Arm 4 Chest")
+  body = Anatomy(ours)
   expect part(body, "Hips") == "spine Hips..Chest"
   expect part(body, "LLeg1") == "leg LLeg1..LLeg4"
+  expect report(ours).contains("could each lead to the head")
+  expect not report(ours, "Spine spine").contains("could each lead to the head")
+}
+
+test "if a short skirt or toes lead the spine into a pelvis, pairing the spine brings it back" {
+  more = each("*Front 1 *Leg1, *Back 1 *Leg1", "*Big 1 *Leg4, *Little 1 *Leg4")
+  ours = on_pelvis("*Leg 4 Pelvis1, {more}, *Arm 4 Chest")
+  expect part(Anatomy(ours), "LLeg1") == "arm LLeg1..LLeg4"
+  expect part(compared(ours, "Spine spine").character, "LLeg1") == "leg LLeg1..LLeg4"
+}
+
+test "beyond the hips, strands on the shoulders still draw the spine" {
+  limbs = "*Leg 4 Hips, *Fore 6 Yoke1, *Arm 4 Chest, *Front 4 *Arm1, *Back 4 *Arm1"
+  body = Anatomy(rig("Yoke 1 Spine, {on_both_sides(limbs)}", torso))
+  expect part(body, "Hips") == "spine Hips..Chest"
 }
 
 test "matching strands never cut short a leg that hangs from a pelvis" (

@@ -163,3 +163,12 @@ pub fn shin_under_skirt(all: [Branch], thigh: Joint) -> Joint? {
   [shin] = options.filter(child => all[child].reach == longest) else return none
   shin
 }
+
+// How many joints are in a skirt that would end a limb at its first joint, unless it's a leg.
+pub fn skirt_size(all: [Branch], thigh: Joint) -> Size {
+  if dominant_child(all, thigh) is not none or shin_under_skirt(all, thigh) is none { return 0 }
+
+  all[thigh].children.chunks_by(child => all[child].shape).sum(alike => {
+    if alike.size > 1 and all[alike[0]].is_strand() { alike.size * all[alike[0]].size } else { 0 }
+  })
+}

@@ -59,12 +59,20 @@ fn limbs_at(survey: Survey, path: [Joint], at: Size) -> List<Pair> {
 }
 
 fn follow_limbs(survey: Survey, root: Joint, edit close_calls: List<List<Joint>>) -> List<Joint> {
-  var path: List<Joint> = [root]
+  var path: List<Joint> = [root], is_past_hips = false
   loop {
-    carriers = survey.hints.foremost(survey.carriers(path[path.size - 1]))
-    best = carriers.max_by(carrier => survey.pulls[carrier]) else return path
+    joint = path[path.size - 1]
+    carriers = survey.hints.foremost(survey.carriers(joint))
+
+    // Skirts mustn't lead the spine into a pelvis, though they do make it a close call.
+    best = carriers.max_by(carrier => {
+      pull = survey.pulls[carrier]
+      (if is_past_hips { pull } else { survey.pull_without_skirts(carrier) }, pull)
+    }) else return path
+
     rivals = carriers.filter(carrier => 5 * survey.pulls[carrier] >= 4 * survey.pulls[best])
     if rivals.size > 1 { close_calls.push(rivals) }
+    if survey.carriers(joint).size > 1 or not survey.limbs(joint).is_empty() { is_past_hips = true }
     path.push(best)
   }
 }

@@ -44,6 +44,12 @@ fn Survey.pull_at(self, joint: Joint) -> Size {
   if own + further == 0 { 0 } else { own + further + pull_of_distance }
 }
 
+// A branch's pull, less the skirts on the limbs at its first joint.
+pub fn Survey.pull_without_skirts(self, joint: Joint) -> Int {
+  thighs = @limbs(joint).flat_map(pair => [pair.left, pair.right])
+  @pulls[joint] - thighs.sum(thigh => forks.skirt_size(@branches, thigh))
+}
+
 // Makes singles of one of a joint's pairs, once the spine has shown that it's no pair.
 pub fn Survey.unpair(edit self, joint: Joint, pair: Pair) {
   @forks[joint].unpair(pair, @branches, @hints)
