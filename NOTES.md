@@ -1,9 +1,9 @@
 # Notes
 
 ## Open questions about the spec
-- **Is a strand that's paired with a forked branch hair?** Only pairs of strands were named as hair, but a ponytail can pair up with a jaw that forks, and hair must never cost a head. So I say yes. Two wings of which just one forks are then features too, if they hang two or more joints beyond the hands.
-- **Must hair be harmless on a person with wings, or with no legs?** The rule for hair leaves them out, so I read them as other creatures. README.md lists where it stops.
-- **Does pairing the neck end the spine if the legs and arms leave one joint, or are only two joints long?** The rule asks for limbs at two or more joints, but the head must never drive the hips. So I say yes.
+- **May a skirt turn a rig with a pelvis upside down?** It made the legs outweigh the arms, so they were read as arms that end at the thigh. Rule 11 forbids that, so a skirt that would end a limb no longer draws the spine into a pelvis of one joint. A short skirt that leaves the limb whole still can, as toes can, since everything else is to be read as before.
+- **Does rule 11 cover skirts that differ from one thigh to the other, or that have an odd strand as long as the shin?** The simple rule doesn't, so I say no. README.md lists where it stops.
+- **Does rule 10 cover hands on limbs that are read as legs?** They look just like feet with toes, so I say no. It does cover an arm with sleeves, though the rules for hair and capes don't see a hand beyond a long sleeve.
 
 ## Rules that must always hold
 1. Every joint appears once, and stays attached to the parent that I gave it.
@@ -13,7 +13,7 @@
 5. Names and the order of the lines never decide a match that's shown as certain.
 6. Every part that nothing drives is called out.
 7. A list that isn't one tree is refused, with the line that's wrong, and my input files are never overwritten.
-8. A person with hands keeps the same spine, arms and neck, whatever strands of hair I add to a head two or more joints beyond the arms, unless they look like a hand.
+8. A person with legs and hands, and no wings or other limbs beyond the arms, keeps the same spine, arms and neck, whatever strands of hair I add to a head two or more joints beyond the arms. That's unless they look like a hand, or make the neck look like the partner of another long branch at the chest.
 9. Pairing a joint beyond the legs and arms with the performer's head never makes that head drive the hips.
 10. With no pairings, a pair of strands never gets a performer's arm while an arm with a hand gets none.
 11. Two or more matching strands on each leg's first joint never cut short a leg of three or more joints, unless they match its shin.
@@ -31,6 +31,8 @@
 - A guess never uses a chain of the performer's that a pairing names. It only uses one twice where pairings share a driver: if I give two arms one driver, both their thumbs are guessed from its thumb.
 - An undriven part is uncertain if a close call could have given it a driver.
 - A pairing puts a limb on its driver's side of the picture, and can settle which branch is the neck or the tail. Two branches that are paired with a performer's two arms or legs are drawn as a pair.
+- A strand that's paired with a forked branch is hair, since a ponytail can pair up with a jaw. So two wings of which just one forks are features, if they hang two or more joints beyond the hands.
+- Pairing the neck also ends the spine if the legs and arms leave one joint, or are only two joints long.
 - A pair of strands at the chest isn't taken for a neck and a cape if any strand there of that length is paired with a limb.
 - If the performer's head looks like another of its branches, a pairing with either can end the character's spine. So can a pairing in a branch of the character's that looks like the one that the spine runs into.
 - A pairing that names an unknown joint, or a joint of the character's that's already paired, is refused.

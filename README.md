@@ -35,7 +35,7 @@ Parents alone can't tell left from right, so limbs start out uncertain. Pair one
 Parents alone can't always tell hair from arms, so the rules are simple ones. A *strand* is a branch with no fork, and a *hand* is a fan of four or five fingers. A pair counts as limbs if it's three or more joints long, or two in a body with no longer pair.
 
 **Hair.** In either skeleton, the spine ends at the last pair of limbs with hands, if every pair of limbs beyond it is strands that hang two or more joints further on. The head begins at the next joint, and its strands are features. The rule stops at:
-- a body with no hands, or whose hands are on its hindmost limbs, since feet with toes look the same
+- a body with no hands or no legs, or whose hands are on its hindmost limbs, since feet with toes look the same
 - limbs just one joint beyond the hands, as wings on a mount are, or forked ones further on, such as wings or antlers. They're read as arms, and hair on that body may be too
 - hair that looks like a hand, which is four or five strands of about one length, three or more joints from the chest
 - a neck with hair that looks like the partner of another long branch at the chest, such as a hook
@@ -75,6 +75,6 @@ Proved:
 
 Checked on every run, by a check that's proved right: joints that are marked as mirror images have branches that match joint for joint. That the pose mirrors those branches and no others is only tested.
 
-Only tested: the guesses about spines and limbs, including those for hair, capes and paired necks, that the best scores are picked first, that shuffling the lines changes no certain match, the colors and callouts, the refusal of bad lists, and that inputs aren't overwritten.
+Only tested: the guesses about spines and limbs, including those for hair, capes, paired necks, scarves and skirts, that the best scores are picked first, that shuffling the lines changes no certain match, the colors and callouts, the refusal of bad lists, and that inputs aren't overwritten.
 
 Two random skeletons of 10,000 joints take under a second, and of 50,000 about ten seconds. Time and memory grow with the square of the number of chains that compete.
