@@ -1,7 +1,7 @@
 # Notes
 
 ## Open questions about the spec
-- **May a skirt turn a rig with a pelvis upside down?** It made the legs outweigh the arms, so they were read as arms that end at the thigh. Rule 11 forbids that, so a skirt that would end a limb no longer draws the spine into a pelvis of one joint. A short skirt that leaves the limb whole still can, as toes can, since everything else is to be read as before.
+- **May a skirt turn a rig with a pelvis upside down?** It made the legs outweigh the arms, so they were read as arms that end at the thigh. Rule 11 forbids that, so a skirt that would end a limb no longer draws the spine into a pelvis of one joint. A chest one joint from the hips, with such strands on its shoulders, looks the same, and is read as it would be without them. A short skirt that leaves the limb whole can still turn a rig over, as toes can, since everything else is to be read as before.
 - **Does rule 11 cover skirts that differ from one thigh to the other, or that have an odd strand as long as the shin?** The simple rule doesn't, so I say no. README.md lists where it stops.
 - **Does rule 10 cover hands on limbs that are read as legs?** They look just like feet with toes, so I say no. It does cover an arm with sleeves, though the rules for hair and capes don't see a hand beyond a long sleeve.
 
