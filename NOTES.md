@@ -1,7 +1,6 @@
 # Notes
 
 ## Open questions about the spec
-- **May a skirt turn a rig with a pelvis upside down?** It made the legs outweigh the arms, so they were read as arms that end at the thigh. Rule 11 forbids that, so a skirt that would end a limb no longer draws the spine into a pelvis of one joint. A chest one joint from the hips, with such strands on its shoulders, looks the same, and is read as it would be without them. A short skirt that leaves the limb whole can still turn a rig over, as toes can, since everything else is to be read as before.
 - **Does rule 11 cover skirts that differ from one thigh to the other, or that have an odd strand as long as the shin?** The simple rule doesn't, so I say no. README.md lists where it stops.
 - **Does rule 10 cover hands on limbs that are read as legs?** They look just like feet with toes, so I say no. It does cover an arm with sleeves, though the rules for hair and capes don't see a hand beyond a long sleeve.
 
@@ -16,13 +15,14 @@
 8. A person with legs and hands, and no wings or other limbs beyond the arms, keeps the same spine, arms and neck, whatever strands of hair I add to a head two or more joints beyond the arms. That's unless they look like a hand, or make the neck look like the partner of another long branch at the chest.
 9. Pairing a joint beyond the legs and arms with the performer's head never makes that head drive the hips.
 10. With no pairings, a pair of strands never gets a performer's arm while an arm with a hand gets none.
-11. Two or more matching strands on each leg's first joint never cut short a leg of three or more joints, unless they match its shin.
+11. Two or more matching strands on each leg's first joint never cut short a leg of three or more joints, unless they match its shin. That's for legs that hang from the hips or from a pelvis of one joint, and that are read as legs without the strands.
 
 ## Other rules
 - Left and right are equally good matches. Every mirrored pair is uncertain until I pair one of its sides, and so are fingers of one length. Ties go by the order of the lines.
 - A pairing joins two chains. The program doesn't say which joint in a chain follows which.
 - Pairings override the guesses about the character's body, but the performer's figure is always read from its own structure. If that's misread, pairings still say what drives what.
 - The root is taken to be at or before the hips. A rig that's rooted at the chest may be drawn upside down.
+- A chest one joint from the hips, with a skirt's strands on its shoulders, looks like a pelvis, and is read as it would be without them.
 - The hindmost limbs are called legs, and the foremost arms, so wings and a dog's forelegs are arms.
 - Joints before the hips are the base. A chain that's no known part, such as a twist bone, is an extra.
 - A guess only joins parts of one kind, except that spare arms and legs may drive each other, and so may fingers and toes. An extra is only matched with one of the same structure.

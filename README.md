@@ -64,7 +64,7 @@ Pair one real arm with the performer's, and the other follows. To have the arms 
 - skirts that differ so much that the legs don't look like a pair. Pair both thighs
 - a skirt that hangs from the hips, which can still take the performer's legs. Pair one real leg, and the other follows
 
-Legs on a pelvis beside the spine can be taken for arms if they're larger than the arms, and the figure is then upside down. A skirt that would end them at the thighs doesn't count toward that if the pelvis is one joint long, but it can make the spine uncertain. Toes and short skirts do count. Pair the spine with the performer's to settle it.
+Legs on a pelvis beside the spine can be taken for arms if they're larger than the arms, and the figure is then upside down. A skirt that would end them at the thighs doesn't count toward that if the pelvis is one joint long, but it can make the spine uncertain. Toes, short skirts and any skirt on a longer pelvis do count. Pair the spine with the performer's to settle it.
 
 ## What's proved, and what's tested
 Proved:

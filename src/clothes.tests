@@ -441,3 +441,13 @@ test "matching strands never cut short a leg that hangs from a pelvis" (
     expect part(Anatomy(shuffled(dressed, seed)), "LLeg1").ends_with(" LLeg1..LLeg{leg.length}")
   }
 }
+
+test "on a longer pelvis, a skirt can turn the figure over until the spine is paired" {
+  limbs = "*Leg 4 Pelvis2, *A 2 *Leg1, *B 2 *Leg1, *C 2 *Leg1, *Arm 4 Chest"
+  ours = rig("Pelvis 2 Hips, {on_both_sides(limbs)}", torso)
+  expect part(Anatomy(ours), "LLeg1") == "arm LLeg1"
+  expect part(compared(ours, "Spine spine").character, "LLeg1") == "leg LLeg1..LLeg4"
+
+  shorter = rig("Pelvis 1 Hips, {on_both_sides(limbs.replace("Pelvis2", "Pelvis1"))}", torso)
+  expect part(Anatomy(shorter), "LLeg1") == "leg LLeg1..LLeg4"
+}
