@@ -1,6 +1,7 @@
 // The sheet that shows a character beside its performer.
 import ./anatomy { Anatomy, ChainId, Doubt, Role }
 import ./branches
+import ./cuts
 import ./doubts { listed }
 import ./figure { Figure }
 import ./hints { Hint, Hints, Limb }
@@ -88,19 +89,17 @@ pub fn Comparison.sheet(self, character_name: Str, performer_name: Str) -> Sheet
 
 fn paint_for(link: Link) -> Paint {
   claim result.is_hollow == (link.driver is none)
-  claim result.is_dashed == (link.basis is :uncertain)
+  claim result.is_dashed == link.basis.is_uncertain
 
   color = link.driver.map(driver => paint.color(driver)) else paint.gray
-  Paint { color, is_dashed: link.basis is :uncertain, is_hollow: link.driver is none }
+  Paint { color, is_dashed: link.basis.is_uncertain, is_hollow: link.driver is none }
 }
 
 // For each of the performer's chains, a link that it drives, or an undriven one if it's unused.
 fn Comparison.performer_links(self) -> List<Link> {
   var links = List.filled(@performer.chains.size, Link { driver: none, basis: :best })
   for link in @matching.links {
-    if link.driver is some(driver) and links[driver].basis is not :uncertain {
-      links[driver] = link
-    }
+    if link.driver is some(driver) and not links[driver].basis.is_uncertain { links[driver] = link }
   }
 
   links
@@ -109,7 +108,7 @@ fn Comparison.performer_links(self) -> List<Link> {
 fn Comparison.summary(self) -> Text {
   links = @matching.links[..]
   driven = links.count(link => link.driver is not none)
-  uncertain = links.count(link => link.basis is :uncertain)
+  uncertain = links.count(link => link.basis.is_uncertain)
   "{links.size.with_noun("joint", "joints")}: {driven} driven, {links.size - driven} undriven. {uncertain} uncertain."
 }
 
@@ -119,10 +118,10 @@ fn Comparison.notes(self) -> Notes {
     notes.add(:uncertain, @explain(tie), [tie.rows, tie.columns])
   }
 
-  given = @matching.links.filter(link => link.basis is :given)
+  given = @matching.links.filter(link => link.basis.is_given)
   reserved = Set.of(given.filter_map(link => link.driver))
   for doubt in @character.doubts {
-    if is_answered(@character, doubt, joint => @matching.links[joint].basis is :given) { continue }
+    if is_answered(@character, doubt, joint => @matching.links[joint].basis.is_given) { continue }
     text = "In the character, {doubts.explain(@character, doubt)}"
     notes.add(:uncertain, text, [doubts.chains_named(@character, doubt), []])
   }
@@ -134,6 +133,12 @@ fn Comparison.notes(self) -> Notes {
 
     text = "In the performer, {doubts.explain(@performer, doubt)}"
     notes.add(:uncertain, text, [[], doubts.chains_named(@performer, doubt)])
+  }
+
+  for driver, chains in @driven_by_loose_chains() {
+    span = @performer.span(@performer.chains[driver].joints)
+    text = "In the performer, another order of the lines could change where {span} begins or ends, so your pairing could mean other joints."
+    notes.add(:uncertain, text, [chains, [driver]])
   }
 
   for role, chains in @undriven_by_role() {
@@ -163,6 +168,19 @@ fn Comparison.explain(self, tie: Tie) -> Text {
 fn first_names(body: Anatomy, chains: [ChainId]) -> Text {
   firsts = chains.map(id => body.chains[id].first()).sorted()
   listed(firsts.map(joint => body.skeleton.names[joint]))
+}
+
+// Each of the performer's loose chains that a pairing names, with the chains that it drives.
+fn Comparison.driven_by_loose_chains(self) -> Map<ChainId, List<ChainId>> {
+  is_loose = cuts.loose_chains(@performer)
+  var driven = Map<ChainId, List<ChainId>>()
+  for joint, link in @matching.links {
+    if link.basis.is_given and link.driver is some(driver) and is_loose[driver] {
+      driven.get_or_insert(driver, []).push_unique(@character.chain_of[joint])
+    }
+  }
+
+  driven
 }
 
 fn Comparison.undriven_by_role(self) -> Map<Role, List<ChainId>> {
@@ -212,11 +230,11 @@ fn Comparison.character_rows(self, notes: Notes) -> List<Row> {
 
 // An uncertain chain with no note of its own points to where its doubt comes from.
 fn Comparison.remark(self, id: ChainId, link: Link, own: Str, of_driver: Str) -> Text {
-  if link.basis is not :uncertain or own.contains(NoteKind.uncertain.sign) { return own }
+  if not link.basis.is_uncertain or own.contains(NoteKind.uncertain.sign) { return own }
   if not of_driver.is_empty() { return of_driver }
 
   cause: Text = match @character.skeleton.parents[@character.chains[id].first()] {
-    some(parent) if @matching.links[parent].basis is :uncertain =>
+    some(parent) if @matching.links[parent].basis.is_uncertain =>
       "as its {@character.chains[@character.chain_of[parent]].role.name} is"
     else => "rests on a guess in the notes"
   }
@@ -239,6 +257,8 @@ fn verdict(link: Link) -> Str {
   match (link.driver, link.basis) {
     (some(_), :given) => "your pairing"
     (none, :given) => "undriven, as you asked"
+    (some(_), :loosely_given) => "your pairing, uncertain"
+    (none, :loosely_given) => "undriven, as you asked, uncertain"
     (some(_), :best) => "best guess"
     (some(_), :uncertain) => "uncertain"
     (none, :best) => "undriven"

@@ -57,7 +57,7 @@ test "both figures are whole, and every joint shows its driver's color and its d
 
     // The root comes first, and has no bone.
     if joint > 0 {
-      expect character.bones[joint - 1].is_dashed == (link.basis is :uncertain)
+      expect character.bones[joint - 1].is_dashed == link.basis.is_uncertain
     }
   }
 }
@@ -181,6 +181,30 @@ test "if three lookalikes are all paired as legs, each is driven, and the rest i
   expect both.matching.links.count(link => link.basis is :given) == 12
   expect both.matching.links.all(link => link.basis is not :best)
   expect both.sheet("", "").text().contains("one has to go in the middle")
+}
+
+// A root with a branch for each of these names, all alike, and in this order.
+fn lookalikes(names: Str) -> Skeleton {
+  branches = names.words().map(name => "*1 root\n*2 *1\n*3 *2\n*4 *1\n*5 *1\n".replace("*", name))
+  skeleton.parse("root -\n{branches.join("")}")
+}
+
+fn stump() -> Skeleton { skeleton.parse("hips -\nchest hips") }
+
+test "a pairing is uncertain if the order of the lines decides what's in its driver" {
+  (order, driver) = each(("a b c", "a1..a3"), ("b c a", "a2..a3"))
+  made = compared(stump(), lookalikes(order), "chest a3").sheet("", "")
+  expect made.summary == "2 joints: 2 driven, 0 undriven. 2 uncertain."
+  expect made.rows[0].cells[3..5] == [driver, "your pairing, uncertain"]
+  note = made.notes.last() else panic("there's a note")
+  expect made.rows[0].cells[5] == note.code
+  expect note.text
+    == "In the performer, another order of the lines could change where {driver} begins or ends, so your pairing could mean other joints."
+}
+
+test "a pairing in a lookalike is certain if its driver is the same in any order" {
+  made = compared(stump(), lookalikes(each("a b c", "b c a")), "chest a4").sheet("", "")
+  expect made.rows[0].cells[3..] == ["a4", "your pairing", ""]
 }
 
 fn expect_order_is_ignored(

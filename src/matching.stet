@@ -4,13 +4,20 @@
 // so a hand's fingers always come from one hand.
 import ./anatomy { Anatomy, ChainId }
 import ./branches { Family }
+import ./cuts
 import ./doubts
 import ./fit
 import ./pairings { Pairing }
 import ./picks { Score, Table, Tie }
 import ./skeleton { Joint }
 
-pub type Basis = given | best | uncertain
+// A pairing is loose if the order of the lines has a say in which joints it stands for.
+pub table Basis | is_given: Bool | is_uncertain: Bool {
+  given         | true           | false
+  loosely_given | true           | true
+  best          | false          | false
+  uncertain     | false          | true
+}
 
 // With no driver, the joint is undriven.
 pub data Link { driver: ChainId?, basis: Basis }
@@ -23,7 +30,7 @@ pub data Matching { links: List<Link>, ties: List<Tie> }
 // they left undriven is driven by nothing.
 spec fn obeys(link: Link, pairing: Pairing?, performer: Anatomy) -> Bool {
   match pairing {
-    some(:driven_by(named)) => link.basis is :given and link.driver == performer.chain_of.get(named)
+    some(:driven_by(named)) => link.basis.is_given and link.driver == performer.chain_of.get(named)
     some(:undriven) => link.basis is :given and link.driver is none
     none => true
   }
@@ -55,10 +62,10 @@ pub fn match_up(character: Anatomy, performer: Anatomy, pairings: [Pairing?]) ->
   Matching { links, ties: matcher.ties }
 }
 
-fn link_for(pairing: Pairing, performer: Anatomy) -> Link {
+fn driver_for(pairing: Pairing, performer: Anatomy) -> ChainId? {
   match pairing {
-    :driven_by(joint) => Link { driver: performer.chain_of[joint], basis: :given }
-    :undriven => Link { driver: none, basis: :given }
+    :driven_by(joint) => performer.chain_of[joint]
+    :undriven => none
   }
 }
 
@@ -79,10 +86,12 @@ fn given_links(character: Anatomy, performer: Anatomy, pairings: [Pairing?]) -> 
     }
   }
 
-  List.filled_by(
-    pairings.size,
-    joint => link_for(try (pairings[joint] else covering[joint]), performer),
-  )
+  is_loose_driver = cuts.loose_chains(performer)
+  List.filled_by(pairings.size, joint => {
+    driver = driver_for(try (pairings[joint] else covering[joint]), performer)
+    is_loose = driver is some(id) and is_loose_driver[id]
+    Link { driver, basis: if is_loose { :loosely_given } else { :given } }
+  })
 }
 
 // Whether each of the character's chains has a role in doubt, or competes for one that is.
@@ -180,7 +189,7 @@ fn Matcher.match_offshoots(edit self, id: ChainId) {
       else => []
     }
 
-    @match_among(offshoots, drivers, is_shaky: link.basis is :uncertain)
+    @match_among(offshoots, drivers, is_shaky: link.basis.is_uncertain)
   }
 }
 

@@ -4,7 +4,7 @@ import ./rigs { Growth, Growths, grown, joint_named, rig, shuffled, trunk, wishe
 fn outcome(character: Anatomy, performer: Anatomy, found: Matching, name: Str) -> Text {
   link = found.links[joint_named(character.skeleton, name)]
   driver = link.driver.map(id => performer.skeleton.names[performer.chains[id].first()]) else "-"
-  "{driver}{if link.basis is :uncertain { "?" } else { "" }}"
+  "{driver}{if link.basis.is_uncertain { "?" } else { "" }}"
 }
 
 fn guessed(character: Anatomy, performer: Anatomy) -> Matching {
@@ -120,6 +120,6 @@ test "every pairing is followed, and no guess takes a driver that the user has p
     if pairing is some(:undriven) { expect links[joint] == Link { driver: none, basis: :given } }
     some(:driven_by(named)) = pairing else continue
     expect links[joint].driver is some(driver) and performer.chains[driver].joints.has(named)
-    expect links.all(link => link.driver != links[joint].driver or link.basis is :given)
+    expect links.all(link => link.driver != links[joint].driver or link.basis.is_given)
   }
 }
