@@ -1,5 +1,6 @@
 // Cuts a skeleton into chains, and guesses what part of the body each one is.
 import ./branches { Branch, Family }
+import ./cuts
 import ./forks { Pair, limb_reach }
 import ./hints { Hints }
 import ./skeleton { Joint, Skeleton }
@@ -44,17 +45,22 @@ pub data Doubt { kind: DoubtKind, joints: List<Joint> }
 
 pub type DoubtKind =
   | lookalikes
-  | all_paired  // Lookalikes in the trunk, for none of which the pairings leave the middle free.
+  | all_paired    // Lookalikes in the trunk, for none of which the pairings leave the middle free.
+  | paired_apart  // Lookalikes that their pairings make read differently, with the trunk at stake.
   | way_to_head
   | lopsided
 
 pub data Anatomy {
   skeleton: Skeleton,
   branches: List<Branch>,
+  hints: Hints,
   chains: List<Chain>,  // Each one comes after its parent.
   chain_of: List<ChainId>,
   doubts: List<Doubt>,
 }
+
+// Whether any part of the body could be read differently, and not just the branches in doubt.
+pub fn Doubt.sways_all(self) -> Bool { @kind is :all_paired | :paired_apart }
 
 pub fn Chain.first(self) -> Joint { @joints[0] }
 pub fn Chain.middle(self) -> Joint { @joints[@joints.size / 2] }
@@ -140,7 +146,17 @@ pub fn Anatomy.with_hints(take skeleton: Skeleton, take hints: Hints) -> Anatomy
   }
 
   doubts = find_doubts(survey, backbone, chains)
-  Anatomy { skeleton, branches: survey.branches, chains, chain_of, doubts }
+  var body = Anatomy {
+    skeleton,
+    branches: survey.branches,
+    hints: survey.hints,
+    chains,
+    chain_of,
+    doubts,
+  }
+
+  body.doubts.append(cuts.trunk_doubts(body))
+  body
 }
 
 fn find_doubts(survey: Survey, backbone: Spine, chains: [Chain]) -> List<Doubt> {
@@ -238,7 +254,9 @@ fn Cutter.middle_run(self, role: Role, first: Joint) -> List<Joint> {
   run_from(first, joint => {
     is_skull = role is :head and not @survey.forks[joint].pairs.is_empty()
     if role.is_trunk {
-      @survey.carriers(joint).first()
+      // The largest. If two match, their pairings come before the order of the lines.
+      @survey.carriers(joint)
+        .min_by(next => (-@survey.branches[next].shape, @survey.hints.forward(next)))
     } else if is_skull {
       none
     } else if role is :head and @backbone.has_hair {

@@ -135,9 +135,12 @@ fn Comparison.notes(self) -> Notes {
     notes.add(:uncertain, text, [[], doubts.chains_named(@performer, doubt)])
   }
 
+  for id in @loosely_paired() {
+    notes.add(:uncertain, "In the character, {cuts.explain(@character, id)}", [[id], []])
+  }
+
   for driver, chains in @driven_by_loose_chains() {
-    span = @performer.span(@performer.chains[driver].joints)
-    text = "In the performer, another order of the lines could change where {span} begins or ends, so your pairing could mean other joints."
+    text = "In the performer, {cuts.explain(@performer, driver)}"
     notes.add(:uncertain, text, [chains, [driver]])
   }
 
@@ -154,7 +157,7 @@ fn Comparison.notes(self) -> Notes {
 
 // No guess rests on a doubt once all its chains are paired, unless other limbs hang from them.
 fn is_answered(body: Anatomy, doubt: Doubt, is_paired: fn(Joint) -> Bool) -> Bool {
-  doubt.kind is not :all_paired
+  not doubt.sways_all()
     and doubt.joints.all(
       joint => is_paired(joint) and not body.chains[body.chain_of[joint]].role.is_trunk
     )
@@ -168,6 +171,15 @@ fn Comparison.explain(self, tie: Tie) -> Text {
 fn first_names(body: Anatomy, chains: [ChainId]) -> Text {
   firsts = chains.map(id => body.chains[id].first()).sorted()
   listed(firsts.map(joint => body.skeleton.names[joint]))
+}
+
+// The character's loose chains that have an uncertain pairing.
+fn Comparison.loosely_paired(self) -> List<ChainId> {
+  is_loose = cuts.loose_chains(@character)
+  @character.reading_order().filter(id => {
+    is_loose[id]
+      and @character.chains[id].joints.any(joint => @matching.links[joint].basis is :loosely_given)
+  })
 }
 
 // Each of the performer's loose chains that a pairing names, with the chains that it drives.

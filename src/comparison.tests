@@ -1,7 +1,8 @@
 import ./drawings { read_back }
 import ./pairings
 import ./rigs {
-  Growth, Growths, grown, joint_named, rig, shuffled, trunk, wished, with_hands, with_limbs,
+  Growth, Growths, grown, joint_named, numbered, renamed, rig, shuffled, trunk, wished, with_copies,
+  with_hands, with_limbs,
 }
 
 fn compared(ours: Skeleton, theirs: Skeleton, pairs: Str = "") -> Comparison {
@@ -207,6 +208,133 @@ test "a pairing in a lookalike is certain if its driver is the same in any order
   expect made.rows[0].cells[3..] == ["a4", "your pairing", ""]
 }
 
+test "in the character's lookalikes, only the joint that a pairing names is certain" {
+  (order, covered) = each(("a b c", "a1..a2"), ("b c a", "a2"))
+  made = compared(lookalikes(order), stump(), "a3 -").sheet("", "")
+  rows = made.rows.filter(row => row.cells[4].contains("as you asked"))
+  expect rows.map(row => "{row.cells[1]}: {row.cells[4]}")
+    == ["{covered}: undriven, as you asked, uncertain", "a3: undriven, as you asked"]
+  expect made.notes.any(note => {
+    note.text.starts_with("In the character, another order")
+      and rows[0].cells[5].contains(note.code)
+  })
+}
+
+test "a lookalike that a pairing puts on one side is certain along its whole chain" {
+  made = compared(lookalikes(each("a b c", "b c a")), person(), "a3 lLeg1").sheet("", "")
+  expect made.rows.any(row => row.cells[1..5] == ["a1..a3", "leg", "lLeg1..lLeg4", "your pairing"])
+}
+
+test "pairing two matching heads leaves the other pairings certain" {
+  heads = "neck 3 spine3, lEye 1 neck3, rEye 1 neck3, twin 3 spine3, lOrb 1 twin3, rOrb 1 twin3"
+  giant = rig(with_hands(trunk).replace("neck 3 spine3", heads))
+  both = compared(giant, person(), "neck1 neck1\ntwin1 neck1\nlEye1 neck1\nlArm1 lArm1")
+  expect both.link("lArm4").basis is :given and both.link("hips1").basis is :best
+}
+
+test "the fingers along a loose chain don't take one driver twice" {
+  branch = "* 6 root1, *X 1 *1, *Y 1 *1, *Thumb 2 *5, *Ring 2 *6, *Pinky 2 *6"
+  ours = rig("root 1, {["a", "b", "c"].map(name => branch.replace("*", name)).join(", ")}")
+  both = compared(ours, person(), "a6 lArm1\nb6 rArm1\nc6 lLeg1")
+  expect both.link("a5").basis is :loosely_given and both.link("a6").basis is :given
+  drivers = ["aThumb1", "aRing1", "aPinky1"].filter_map(name => both.link(name).driver)
+  expect Set.of(drivers).size == 3
+}
+
+// Each case is the character's parents, the performer's, and the pairings.
+test "the order of the lines decides nothing certain among lookalikes that are all paired" {
+  (ours, theirs, pairs) = each(
+    // The two pairings are at different depths in the runs.
+    ("0 1 2 3 2 2 0 7 8 9 8 8 0 13 14 15 14 14 2", "", "j3 j0, j13 j0, j8 j0, j5 j0"),
+    // A pelvis could run on into either of two, which are paired differently.
+    (
+      "0 1 0 3 3 5 3 7 4 9 4 11 0 13 14 15 14 17 14 14 13 21 22 21 24 21 21 13 28 29 28 31 28 28",
+      "0 1 0 3 4 5 6",
+      "j5 -, j26 j1, j21 j6, j28 j1",
+    ),
+    // Only one of three could be joined with a branch of another shape.
+    (
+      "0 1 2 0 4 5 1 7 4 4 4",
+      "0 1 0 3 0 5 0 7 3 9 7",
+      "j11 j1, j9 j8, j6 j11, j2 j2, j4 -, j3 j1, j10 j5",
+    ),
+    // Either of two could lead to the head, and only one of them looks like a skull.
+    (
+      "0 1 0 3 0 5 2 7 8 7 7 7 12 7 14 2 16 17 16 16 16 21 16 23",
+      "",
+      "j10 j0, j13 -, j22 j0, j16 j0, j7 j0",
+    ),
+    // Either of two could, and only one of them looks like a mount for wings.
+    (
+      "0 1 1 2 0 5 0 7 4 9 9 9 9 11 11 12 12 4 18 18 18 18 20 20 21 21 4 27 27 27 27 29 29 30 30",
+      "",
+      "j10 j0, j9 j0, j18 j0",
+    ),
+    // What hangs from the one that a pelvis runs on into gets the tail.
+    (
+      "0 0 1 3 4 5 6 5 8 5 10 5 12 2 0 8 16 8 18 1 20 21 22 23 22 25 22 27 22 29 25 31 25 33 14 35 36 35 38 37 40 41 37 43 44 38 38 40 14 49 50 49 52 51 54 55 51 57 58 52 52 54",
+      "0 1 0 3 1 5 5 5 1 9 9 9 5",
+      "j3 j2, j35 j1, j49 j5",
+    ),
+  )
+
+  orders = List.filled_by(12, seed => {
+    compared(
+      shuffled(numbered(ours), u8(seed)),
+      shuffled(numbered(theirs), u8(seed)),
+      pairs.replace(", ", "\n"),
+    )
+  })
+
+  for other in orders { expect_same_where_certain(orders[0], other) }
+}
+
+type Copies = u8 where 2 <= it <= 4
+type FewGrowths = List<Growth> where it.size <= 4
+data Brood { body: FewGrowths, branch: FewGrowths, at: u8, copies: Copies }
+
+fn Brood.skeleton(self) -> Skeleton { with_copies(grown(@body), grown(@branch), @at, @copies) }
+
+// Random trees seldom have forked lookalikes, and random pairings seldom land in each of them.
+test "the order of the lines decides nothing certain, with pairings inside lookalikes" (
+  ours: Brood,
+  theirs: Brood,
+  is_performer_plain: Bool,
+  wishes: List<(u8, u8?)>,
+  seed: u8,
+) {
+  character = ours.skeleton()
+  performer = if is_performer_plain { person() } else { theirs.skeleton() }
+  branch_size = grown(ours.branch).size()
+  var aimed = Map<Text, Text>()
+  for number, (joint, driver) in wishes.first_items(6) {
+    from_end = number % ours.copies * branch_size + Int(joint) % branch_size
+    aimed[character.names[character.size() - 1 - from_end]] =
+      driver.map(other => performer.names[Int(other) % performer.size()]) else "-"
+  }
+
+  pairs = aimed.map((joint, driver) => "{joint} {driver}").join("\n")
+  both = compared(character, performer, pairs)
+  for other in [seed, seed +% 1, seed +% 2] {
+    expect_same_where_certain(
+      both,
+      compared(shuffled(character, other), shuffled(performer, other), pairs),
+    )
+  }
+}
+
+test "names decide nothing at all" (
+  ours: Growths,
+  theirs: Growths,
+  wishes: List<(u8, u8?)>,
+  seed: u8,
+) {
+  (character, performer) = (grown(ours), grown(theirs))
+  given = wished(character, performer, wishes.first_items(4))
+  expect Comparison(renamed(character, seed), renamed(performer, seed +% 1), given).matching.links
+    == Comparison(character, performer, given).matching.links
+}
+
 fn expect_order_is_ignored(
   character: Skeleton,
   performer: Skeleton,
@@ -222,13 +350,21 @@ fn expect_order_is_ignored(
   both = compared(character, performer, pairs)
   read_back(both.sheet("", "").svg())[0].expect_whole(character)
   again = compared(shuffled(character, seed), shuffled(performer, seed), pairs)
-  for joint, link in both.matching.links {
-    if link.basis is not :best { continue }
-    other = again.matching.links[joint_named(again.character.skeleton, character.names[joint])]
-    expect both.driver_name(link) == again.driver_name(other)
+  expect_same_where_certain(both, again)
+}
+
+fn expect_same_where_certain(one: Comparison, other: Comparison) {
+  for name in one.character.skeleton.names {
+    if not one.link(name).basis.is_uncertain or not other.link(name).basis.is_uncertain {
+      expect one.driver_span(name) == other.driver_span(name)
+    }
   }
 }
 
-fn Comparison.driver_name(self, link: Link) -> Text {
-  link.driver.map(id => @performer.skeleton.names[@performer.chains[id].first()]) else "-"
+fn Comparison.link(self, name: Str) -> Link {
+  @matching.links[joint_named(@character.skeleton, name)]
+}
+
+fn Comparison.driver_span(self, name: Str) -> Text {
+  @link(name).driver.map(id => @performer.span(@performer.chains[id].joints)) else "-"
 }

@@ -7,6 +7,7 @@ pub fn explain(body: Anatomy, doubt: Doubt) -> Text {
   match doubt.kind {
     :lookalikes => "{names} have the same structure, so any of them could be the one in the middle."
     :all_paired => "{names} are all paired as limbs, but one has to go in the middle."
+    :paired_apart => "{names} match but have pairings of their own, so the body could be read in more than one way."
     :way_to_head => "{names} could each lead to the head."
     :lopsided => "{names} look like a pair, but their structures differ, so they aren't mirrored."
   }
@@ -19,9 +20,7 @@ pub fn chains_named(body: Anatomy, doubt: Doubt) -> List<ChainId> {
 // Whether each chain's role rests on a doubt. One in the trunk passes to the limbs beyond it.
 pub fn doubted_chains(body: Anatomy) -> List<Bool> {
   // Their pairings make such branches read differently, so the whole body depends on the choice.
-  if body.doubts.any(doubt => doubt.kind is :all_paired) {
-    return List.filled(body.chains.size, true)
-  }
+  if body.doubts.any(doubt => doubt.sways_all()) { return List.filled(body.chains.size, true) }
 
   var is_under_doubt = List.filled(body.skeleton.size(), false)
   for doubt in body.doubts {

@@ -86,10 +86,12 @@ fn given_links(character: Anatomy, performer: Anatomy, pairings: [Pairing?]) -> 
     }
   }
 
+  is_loose_driven = cuts.loose_chains(character)
   is_loose_driver = cuts.loose_chains(performer)
   List.filled_by(pairings.size, joint => {
     driver = driver_for(try (pairings[joint] else covering[joint]), performer)
     is_loose = driver is some(id) and is_loose_driver[id]
+      or pairings[joint] is none and is_loose_driven[character.chain_of[joint]]
     Link { driver, basis: if is_loose { :loosely_given } else { :given } }
   })
 }
@@ -175,21 +177,22 @@ fn Matcher.score(self, ours: ChainId, theirs: ChainId) -> Score {
 
 fn Matcher.match_offshoots(edit self, id: ChainId) {
   chain = @character.chains[id]
-  var by_link = Map<Link, List<ChainId>>()
+  var by_driver = Map<ChainId?, List<ChainId>>(), shaky = Set<ChainId?>()
   for offshoot in chain.offshoots {
     link = @link(chain.joints[@character.chains[offshoot].attached_at])
-    by_link.get_or_insert(link, []).push(offshoot)
+    by_driver.get_or_insert(link.driver, []).push(offshoot)
+    if link.basis.is_uncertain { shaky.add(link.driver) }
   }
 
-  for link, offshoots in by_link {
+  for owner, offshoots in by_driver {
     // The offshoots of a trunk are large parts, which have had their turn.
-    drivers: List<ChainId> = match link.driver {
+    drivers: List<ChainId> = match owner {
       some(driver) if not @performer.chains[driver].role.is_trunk =>
         @performer.chains[driver].offshoots
       else => []
     }
 
-    @match_among(offshoots, drivers, is_shaky: link.basis.is_uncertain)
+    @match_among(offshoots, drivers, is_shaky: shaky.has(owner))
   }
 }
 

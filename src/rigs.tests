@@ -60,6 +60,26 @@ pub fn with_limbs(tree: Skeleton, chest: u8) -> Skeleton {
   from_parents(parents)
 }
 
+// A tree with some copies of a branch, which hang from one joint and are listed last.
+pub fn with_copies(tree: Skeleton, branch: Skeleton, at: u8, copies: Int) -> Skeleton {
+  var parents = copy tree.parents
+  for _ in 0..copies {
+    top = parents.size
+    for parent in branch.parents {
+      parents.push(parent.map(above => Size(top + above)) else Int(at) % tree.size())
+    }
+  }
+
+  from_parents(parents)
+}
+
+// The root is j0, and these are the numbers of the parents of j1, j2 and so on.
+pub fn numbered(parents: Str) -> Skeleton {
+  var all: List<Joint?> = [none]
+  for word in parents.words() { all.push(Size(word.to_int() else panic("it's a number"))) }
+  from_parents(all)
+}
+
 // Each joint is named after its position.
 pub fn from_parents(parents: [Joint?]) -> Skeleton {
   given = List.filled_by(parents.size, joint => {
@@ -98,6 +118,23 @@ pub fn shuffled(original: Skeleton, seed: u8) -> Skeleton {
   var rng = random.new(seed)
   rng.shuffle(edit given)
   skeleton.from_lines(given) catch _ { panic("shuffling keeps it a tree") }
+}
+
+// The same lines in the same order, with names that seem to mean something.
+pub fn renamed(original: Skeleton, seed: u8) -> Skeleton {
+  words = ["Left", "Right", "L_Arm", "R_Leg", "Head", "Hips", "Spine", "Tail", "root"]
+  var names = List.filled_by(original.size(), joint => "{words[joint % words.size]}{joint}")
+  var rng = random.new(seed)
+  rng.shuffle(edit names)
+  given = List.filled_by(original.size(), joint => {
+    Line {
+      number: joint + 1,
+      first: names[joint],
+      second: original.parents[joint].map(parent => names[parent]),
+    }
+  })
+
+  skeleton.from_lines(given) catch _ { panic("renaming keeps it a tree") }
 }
 
 // Turns generated numbers into pairings.
