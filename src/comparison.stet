@@ -4,6 +4,7 @@ import ./branches
 import ./cuts
 import ./doubts { listed }
 import ./figure { Figure }
+import ./fit
 import ./hints { Hint, Hints, Limb }
 import ./matching { Link, Matching }
 import ./notes { NoteKind, Notes }
@@ -120,14 +121,22 @@ fn Comparison.notes(self) -> Notes {
 
   given = @matching.links.filter(link => link.basis.is_given)
   reserved = Set.of(given.filter_map(link => link.driver))
+  guessed = Set.of(
+    @character.chains
+      .filter(chain => not @matching.links[chain.first()].basis.is_given)
+      .map(chain => chain.role)
+  )
   for doubt in @character.doubts {
-    if is_answered(@character, doubt, joint => @matching.links[joint].basis.is_given) { continue }
+    if is_answered(@character, doubt, guessed, joint => @matching.links[joint].basis.is_given) {
+      continue
+    }
+
     text = "In the character, {doubts.explain(@character, doubt)}"
     notes.add(:uncertain, text, [doubts.chains_named(@character, doubt), []])
   }
 
   for doubt in @performer.doubts {
-    if is_answered(@performer, doubt, joint => reserved.has(@performer.chain_of[joint])) {
+    if is_answered(@performer, doubt, guessed, joint => reserved.has(@performer.chain_of[joint])) {
       continue
     }
 
@@ -155,12 +164,20 @@ fn Comparison.notes(self) -> Notes {
   notes
 }
 
-// No guess rests on a doubt once all its chains are paired, unless other limbs hang from them.
-fn is_answered(body: Anatomy, doubt: Doubt, is_paired: fn(Joint) -> Bool) -> Bool {
+// No guess rests on a doubt once all its chains are paired, unless other limbs hang from them, or
+// they're lookalikes that leave one of the `guessed` roles open.
+fn is_answered(
+  body: Anatomy,
+  doubt: Doubt,
+  guessed: Set<Role>,
+  is_paired: fn(Joint) -> Bool,
+) -> Bool {
   not doubt.sways_all()
     and doubt.joints.all(
       joint => is_paired(joint) and not body.chains[body.chain_of[joint]].role.is_trunk
     )
+    and not doubts.roles_in_lookalikes(body, doubt)
+      .any(open => guessed.any(role => fit.kinship(role, open) > 0))
 }
 
 fn Comparison.explain(self, tie: Tie) -> Text {

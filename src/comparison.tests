@@ -296,30 +296,57 @@ data Brood { body: FewGrowths, branch: FewGrowths, at: u8, copies: Copies }
 fn Brood.skeleton(self) -> Skeleton { with_copies(grown(@body), grown(@branch), @at, @copies) }
 
 // Random trees seldom have forked lookalikes, and random pairings seldom land in each of them.
-test "the order of the lines decides nothing certain, with pairings inside lookalikes" (
-  ours: Brood,
-  theirs: Brood,
-  is_performer_plain: Bool,
-  wishes: List<(u8, u8?)>,
-  seed: u8,
-) {
-  character = ours.skeleton()
-  performer = if is_performer_plain { person() } else { theirs.skeleton() }
-  branch_size = grown(ours.branch).size()
+data Casting { ours: Brood, theirs: Brood, is_performer_plain: Bool, wishes: List<(u8, u8?)> }
+
+fn Casting.compared(self, seed: u8) -> Comparison {
+  character = @ours.skeleton()
+  performer = if @is_performer_plain { person() } else { @theirs.skeleton() }
+  branch_size = grown(@ours.branch).size()
   var aimed = Map<Text, Text>()
-  for number, (joint, driver) in wishes.first_items(6) {
-    from_end = number % ours.copies * branch_size + Int(joint) % branch_size
+  for number, (joint, driver) in @wishes.first_items(6) {
+    from_end = number % @ours.copies * branch_size + Int(joint) % branch_size
     aimed[character.names[character.size() - 1 - from_end]] =
       driver.map(other => performer.names[Int(other) % performer.size()]) else "-"
   }
 
   pairs = aimed.map((joint, driver) => "{joint} {driver}").join("\n")
-  both = compared(character, performer, pairs)
-  for other in [seed, seed +% 1, seed +% 2] {
-    expect_same_where_certain(
-      both,
-      compared(shuffled(character, other), shuffled(performer, other), pairs),
-    )
+  compared(shuffled(character, seed), shuffled(performer, seed), pairs)
+}
+
+test "the order of the lines decides nothing certain, with pairings inside lookalikes" (
+  casting: Casting,
+  seed: u8,
+) {
+  both = casting.compared(seed)
+  for step in u8(1)..=3 {
+    expect_same_where_certain(both, casting.compared(seed +% step))
+  }
+}
+
+test "a doubt keeps its note while a guess rests on it, though its own chains are all paired" {
+  made = compared(numbered("0 0 0"), numbered(""), "j1 j0\nj3 j0").sheet("", "")
+  expect made.rows[3].cells[4..] == ["undriven, uncertain", "x2 (rests on a guess in the notes)"]
+  expect made.notes[0].text == "In the character, j1 and j3 could each lead to the head."
+}
+
+test "once nothing rests on a doubt, its note goes" {
+  caped = rig("{with_hands(trunk)}, cape 3 spine3")
+  expect not compared(caped, person(), "neck1 neck1\ncape1 -")
+    .sheet("", "")
+    .text()
+    .contains("In the")
+}
+
+test "every uncertain row leads to a note that says why" (casting: Casting, seed: u8) {
+  made = casting.compared(seed).sheet("", "")
+  uncertain = made.notes.filter(note => note.kind is :uncertain)
+  for row in made.rows.filter(row => row.cells[4].contains("uncertain")) {
+    expect not uncertain.is_empty()
+    if row.cells[5].contains("rests on a guess") {
+      expect uncertain.any(note => note.text.starts_with("In the"))
+    } else if not row.cells[5].contains("(as its") {
+      expect uncertain.any(note => row.cells[5].words().has(note.code))
+    }
   }
 }
 

@@ -46,9 +46,7 @@ pub fn doubted_chains(body: Anatomy) -> List<Bool> {
 pub fn in_lookalikes(body: Anatomy) -> List<Bool> {
   var is_inside = List.filled(body.skeleton.size(), false)
   for doubt in body.doubts {
-    // Rivals for the head are lookalikes too if they match, as a neck and a cape can.
-    shapes = Set.of(doubt.joints.map(joint => body.branches[joint].shape))
-    if shapes.size == doubt.joints.size { continue }
+    if not has_lookalikes(body, doubt) { continue }
     for joint in doubt.joints { is_inside[joint] = true }
   }
 
@@ -61,6 +59,11 @@ pub fn in_lookalikes(body: Anatomy) -> List<Bool> {
   is_inside
 }
 
+// Rivals for the head are lookalikes too if they match, as a neck and a cape can.
+fn has_lookalikes(body: Anatomy, doubt: Doubt) -> Bool {
+  Set.of(doubt.joints.map(joint => body.branches[joint].shape)).size < doubt.joints.size
+}
+
 // When a pairing takes one of some lookalikes away, the roles that are left depend on which one it
 // was. Returns the roles that are then in question.
 pub fn open_roles(body: Anatomy, paired: [Joint]) -> Set<Role> {
@@ -68,6 +71,18 @@ pub fn open_roles(body: Anatomy, paired: [Joint]) -> Set<Role> {
   if not paired.any(joint => is_inside[joint]) { return Set() }
 
   Set.of(body.chains.filter(chain => is_inside[chain.last()]).map(chain => chain.role))
+}
+
+// One doubt's share of the open roles.
+pub fn roles_in_lookalikes(body: Anatomy, doubt: Doubt) -> Set<Role> {
+  var roles = Set<Role>(), pending = List<Joint>()
+  if has_lookalikes(body, doubt) { pending.extend(doubt.joints) }
+  while pending.pop() is some(joint) {
+    roles.add(body.chains[body.chain_of[joint]].role)
+    pending.extend(body.skeleton.children[joint])
+  }
+
+  roles
 }
 
 // Joins names as in "a, b and c".
