@@ -3,6 +3,7 @@ import ./branches { Branch, Family }
 import ./cuts
 import ./forks { Pair, limb_reach }
 import ./hints { Hints }
+import ./partition { is_partition }
 import ./skeleton { Joint, Skeleton }
 import ./spine { Spine }
 import ./survey { Survey }
@@ -50,14 +51,19 @@ pub type DoubtKind =
   | way_to_head
   | lopsided
 
-pub data Anatomy {
-  skeleton: Skeleton,
-  branches: List<Branch>,
-  hints: Hints,
-  chains: List<Chain>,  // Each one comes after its parent.
-  chain_of: List<ChainId>,
-  doubts: List<Doubt>,
+pub type Anatomy {
+  pub readonly skeleton: Skeleton,
+  pub readonly branches: List<Branch>,
+  pub readonly hints: Hints,
+  pub readonly chains: List<Chain>,  // Each one comes after its parent.
+  pub readonly chain_of: List<ChainId>,
+  pub readonly position_of: List<Size>,  // Where each joint is in its chain.
+  pub readonly doubts: List<Doubt>,
 }
+  claim is_partition(@skeleton.parents, @chains, @chain_of, @position_of)
+  claim every id, chain in @chains {
+    if chain.parent is some(above) { above < id and @chains[above].offshoots.has(id) }
+  }
 
 // Whether any part of the body could be read differently, and not just the branches in doubt.
 pub fn Doubt.sways_all(self) -> Bool { @kind is :all_paired | :paired_apart }
@@ -114,13 +120,34 @@ pub fn Anatomy.part_name(self, id: ChainId) -> Text {
 
 // Every chain, with each one followed by its own offshoots.
 pub fn Anatomy.reading_order(self) -> List<ChainId> {
+  claim every id in 0..@chains.size { result.has(id) }
+
   var order = List<ChainId>(), pending: List<ChainId> = [0]
   while pending.pop() is some(id) {
+    invariant order.has(0) or pending.has(0)
+    invariant every other, chain in @chains {
+      if chain.parent is some(above) and order.has(above) { order.has(other) or pending.has(other) }
+    }
+
     order.push(id)
     pending.append(@chains[id].offshoots.reversed())
   }
 
+  prove every id in 0..@chains.size { order.has(id) } by { reaches_chain(self, order, id) }
   order
+}
+
+// A list that has the first chain, and the offshoots of each one in it, has every chain.
+proof fn reaches_chain(body: Anatomy, order: [ChainId], id: ChainId) {
+  require id < body.chains.size, order.has(0)
+  require every other, chain in body.chains {
+    if chain.parent is some(above) and order.has(above) { order.has(other) }
+  }
+
+  claim order.has(id)
+  decreases id
+
+  if body.chains[id].parent is some(above) { reaches_chain(body, order, above) }
 }
 
 pub fn Anatomy.new(take skeleton: Skeleton) -> Anatomy {
@@ -136,13 +163,18 @@ pub fn Anatomy.with_hints(take skeleton: Skeleton, take hints: Hints) -> Anatomy
   }
 
   var chains = cut_into_chains(survey, backbone)
+  link_offshoots(edit chains)
   var chain_of = List.filled(skeleton.size(), Size(0))
+  var position_of = List.filled(skeleton.size(), Size(0))
   for id, chain in chains {
-    for joint in chain.joints { chain_of[joint] = id }
+    for at, joint in chain.joints {
+      chain_of[joint] = id
+      position_of[joint] = at
+    }
   }
 
-  for id in 0..chains.size {
-    if chains[id].parent is some(parent) { chains[parent].offshoots.push(id) }
+  if not partition.holds(skeleton.parents, chains, chain_of, position_of) {
+    panic("each joint is in one chain")
   }
 
   doubts = find_doubts(survey, backbone, chains)
@@ -152,11 +184,22 @@ pub fn Anatomy.with_hints(take skeleton: Skeleton, take hints: Hints) -> Anatomy
     hints: survey.hints,
     chains,
     chain_of,
+    position_of,
     doubts,
   }
 
   body.doubts.append(cuts.trunk_doubts(body))
   body
+}
+
+fn link_offshoots(edit chains: List<Chain>) {
+  claim every id, chain in chains {
+    if chain.parent is some(above) { above < chains.size and chains[above].offshoots.has(id) }
+  }
+
+  for id in 0..chains.size {
+    if chains[id].parent is some(parent) { chains[parent].offshoots.push(id) }
+  }
 }
 
 fn find_doubts(survey: Survey, backbone: Spine, chains: [Chain]) -> List<Doubt> {
