@@ -30,10 +30,39 @@ pub data Matching { links: List<Link>, ties: List<Tie> }
 // they left undriven is driven by nothing.
 spec fn obeys(link: Link, pairing: Pairing?, performer: Anatomy) -> Bool {
   match pairing {
-    some(:driven_by(named)) => link.basis.is_given and link.driver == performer.chain_of.get(named)
-    some(:undriven) => link.basis is :given and link.driver is none
+    some(:driven_by(named)) => link.basis.is_given
+      and link.driver == performer.chain_of.get(named)
+      and link.driver is some(driver)
+      and performer.chains[driver].joints.has(named)
+    some(:undriven) => link.basis.is_given and link.driver is none
     none => true
   }
+}
+
+// Whether a pairing at one position in a chain reaches another. It runs on until the next pairing,
+// and the first one also runs back to the chain's start.
+spec fn reaches(along: [Pairing?], named: Int, at: Int) -> Bool {
+  every other, pairing in along {
+    pairing is none or not (named < other <= at or at < named and other < named)
+  }
+}
+
+// Each pairing is obeyed as far as it reaches, and no guess passes for a pairing.
+pub spec fn follows_pairings(
+  links: [Link],
+  pairings: [Pairing?],
+  character: Anatomy,
+  performer: Anatomy,
+) -> Bool {
+  links.size == character.chain_of.size
+    and pairings.size == links.size
+    and every joint, link in links {
+      along = character.chains[character.chain_of[joint]].joints.map(other => pairings[other])
+      link.basis.is_given == along.any(pairing => pairing is not none)
+        and every named, pairing in along {
+          if reaches(along, named, character.position_of[joint]) { obeys(link, pairing, performer) }
+        }
+    }
 }
 
 // `pairings` has an item for each of the character's joints.
@@ -41,15 +70,17 @@ pub fn match_up(character: Anatomy, performer: Anatomy, pairings: [Pairing?]) ->
   require pairings.size == character.skeleton.size()
   claim result.links.size == pairings.size
   claim every joint, pairing in pairings { obeys(result.links[joint], pairing, performer) }
+  claim follows_pairings(result.links, pairings, character, performer)
 
+  given = given_links(character, performer, pairings)
   var matcher = Matcher {
     character,
     performer,
     is_scarf_end: character.scarf_ends(),
     doubted_driven: doubted_in_character(character, performer, pairings),
     doubted_drivers: doubts.doubted_chains(performer),
-    given: given_links(character, performer, pairings),
-    guesses: List.filled(character.skeleton.size(), Link { driver: none, basis: :best }),
+    given,
+    guesses: List<Guess>.filled(character.skeleton.size(), Link { driver: none, basis: :best }),
   }
 
   matcher.learn_from_pairings()
@@ -58,7 +89,7 @@ pub fn match_up(character: Anatomy, performer: Anatomy, pairings: [Pairing?]) ->
     if not chain.role.is_trunk { matcher.match_offshoots(id) }
   }
 
-  links = List.filled_by(pairings.size, joint => matcher.link(joint))
+  links = List.filled_by(pairings.size, joint => given[joint] else matcher.guesses[joint])
   Matching { links, ties: matcher.ties }
 }
 
@@ -71,27 +102,61 @@ fn driver_for(pairing: Pairing, performer: Anatomy) -> ChainId? {
 
 // A pairing covers its whole chain. If the user pairs one chain twice, the guess at where it ends
 // was wrong, so each later pairing takes over from its own joint on.
+fn spread_along(along: [Pairing?]) -> List<Pairing?> {
+  claim result.size == along.size
+  claim every at, covering in result {
+    (covering is not none) == along.any(pairing => pairing is not none)
+      and every named, pairing in along {
+        if pairing is not none and reaches(along, named, at) { covering == pairing }
+      }
+  }
+
+  var source = along.find_where(pairing => pairing is not none) else return copy along
+  var covering = List<Pairing?>()
+  for at, pairing in along {
+    invariant covering.size == at and source < along.size and along[source] is not none
+    invariant every other in 0..along.size {
+      if source < other < at or other < source and at <= source { along[other] is none }
+    }
+
+    invariant every done, found in covering {
+      found is not none and every named, other in along {
+        if other is not none and reaches(along, named, done) { found == other }
+      }
+    }
+
+    if pairing is not none { source = at }
+    covering.push(along[source])
+  }
+
+  covering
+}
+
 fn given_links(character: Anatomy, performer: Anatomy, pairings: [Pairing?]) -> List<Link?> {
+  require pairings.size == character.chain_of.size
   claim result.size == pairings.size
   claim every joint, pairing in pairings {
     pairing is none or result[joint] is some(link) and obeys(link, pairing, performer)
   }
 
-  var covering = List<Pairing?>.filled(pairings.size, none)
-  for chain in character.chains {
-    var current = chain.joints.filter_map(joint => pairings[joint]).first() else continue
-    for joint in chain.joints {
-      current = pairings[joint] else current
-      covering[joint] = current
-    }
+  claim every joint, given in result {
+    along = character.chains[character.chain_of[joint]].joints.map(other => pairings[other])
+    (given is not none) == along.any(pairing => pairing is not none)
+      and if given is some(link) {
+        link.basis.is_given and every named, pairing in along {
+          if reaches(along, named, character.position_of[joint]) { obeys(link, pairing, performer) }
+        }
+      }
   }
 
+  covering = character.chains.map(chain => spread_along(chain.joints.map(joint => pairings[joint])))
   is_loose_driven = cuts.loose_chains(character)
   is_loose_driver = cuts.loose_chains(performer)
   List.filled_by(pairings.size, joint => {
-    driver = driver_for(try (pairings[joint] else covering[joint]), performer)
-    is_loose = driver is some(id) and is_loose_driver[id]
-      or pairings[joint] is none and is_loose_driven[character.chain_of[joint]]
+    own = character.chain_of[joint]
+    driver = driver_for(try covering[own][character.position_of[joint]], performer)
+    is_loose =
+      driver is some(id) and is_loose_driver[id] or pairings[joint] is none and is_loose_driven[own]
     Link { driver, basis: if is_loose { :loosely_given } else { :given } }
   })
 }
@@ -121,14 +186,16 @@ fn large_parts(body: Anatomy) -> List<ChainId> {
   List.filled_by(body.chains.size, id => Size(id)).filter(id => body.owner(id) is none)
 }
 
+type Guess = Link where not it.basis.is_given
+
 type Matcher {
   character: read Anatomy,
   performer: read Anatomy,
   is_scarf_end: List<Bool>,  // For each of the character's chains.
   doubted_driven: List<Bool>,
   doubted_drivers: List<Bool>,
-  given: List<Link?>,   // For each joint.
-  guesses: List<Link>,  // For each joint.
+  given: [Link?],        // For each joint.
+  guesses: List<Guess>,  // For each joint.
   ties: List<Tie> = [],
   reserved: Set<ChainId> = Set(),  // The performer's chains that the user has paired.
   // Pairs of the character's and the performer's chains, or families, that a pairing speaks for.
