@@ -115,7 +115,7 @@ fn Comparison.summary(self) -> Text {
 
 fn Comparison.notes(self) -> Notes {
   var notes = Notes()
-  for tie in @matching.ties {
+  for tie in @matching.contests.flat_map(contest => contest.ties) {
     notes.add(:uncertain, @explain(tie), [tie.rows, tie.columns])
   }
 

@@ -4,11 +4,12 @@
 // so a hand's fingers always come from one hand.
 import ./anatomy { Anatomy, ChainId }
 import ./branches { Family }
+import ./contest { Contest, Team }
 import ./cuts
 import ./doubts
 import ./fit
 import ./pairings { Pairing }
-import ./picks { Score, Table, Tie }
+import ./picks { Score, Table }
 import ./skeleton { Joint }
 
 // A pairing is loose if the order of the lines has a say in which joints it stands for.
@@ -22,9 +23,8 @@ pub table Basis | is_given: Bool | is_uncertain: Bool {
 // With no driver, the joint is undriven.
 pub data Link { driver: ChainId?, basis: Basis }
 
-// `links` has an item for each of the character's joints. A tie's rows are the character's chains,
-// and its columns are the performer's.
-pub data Matching { links: List<Link>, ties: List<Tie> }
+// `links` has an item for each of the character's joints.
+pub data Matching { links: List<Link>, contests: List<Contest> }
 
 // A joint that the user paired is driven by the chain with the joint that they named, and one that
 // they left undriven is driven by nothing.
@@ -65,12 +65,31 @@ pub spec fn follows_pairings(
     }
 }
 
+// The link is what a contest guessed for this chain, and is uncertain if that guess is.
+spec fn is_guessed(link: Link, id: ChainId, contests: [Contest]) -> Bool {
+  not link.basis.is_given and any contest in contests {
+    any row, guess in contest.guesses {
+      contest.driven[row] == id
+        and link.driver == guess.driver
+        and link.basis.is_uncertain != guess.is_certain
+    }
+  }
+}
+
+// Whatever isn't the user's own pairing comes from a contest.
+pub spec fn follows_contests(found: Matching, character: Anatomy) -> Bool {
+  found.links.size == character.chain_of.size and every joint, link in found.links {
+    link.basis.is_given or is_guessed(link, character.chain_of[joint], found.contests)
+  }
+}
+
 // `pairings` has an item for each of the character's joints.
 pub fn match_up(character: Anatomy, performer: Anatomy, pairings: [Pairing?]) -> Matching {
   require pairings.size == character.skeleton.size()
   claim result.links.size == pairings.size
   claim every joint, pairing in pairings { obeys(result.links[joint], pairing, performer) }
   claim follows_pairings(result.links, pairings, character, performer)
+  claim follows_contests(result, character)
 
   given = given_links(character, performer, pairings)
   var matcher = Matcher {
@@ -80,7 +99,7 @@ pub fn match_up(character: Anatomy, performer: Anatomy, pairings: [Pairing?]) ->
     doubted_driven: doubted_in_character(character, performer, pairings),
     doubted_drivers: doubts.doubted_chains(performer),
     given,
-    guesses: List<Guess>.filled(character.skeleton.size(), Link { driver: none, basis: :best }),
+    results: Results { seats: List.filled(character.chains.size, none) },
   }
 
   matcher.learn_from_pairings()
@@ -89,8 +108,11 @@ pub fn match_up(character: Anatomy, performer: Anatomy, pairings: [Pairing?]) ->
     if not chain.role.is_trunk { matcher.match_offshoots(id) }
   }
 
-  links = List.filled_by(pairings.size, joint => given[joint] else matcher.guesses[joint])
-  Matching { links, ties: matcher.ties }
+  links = List.filled_by(
+    pairings.size,
+    joint => given[joint] else matcher.results.link(character.chain_of[joint]),
+  )
+  Matching { links, contests: matcher.results.contests }
 }
 
 fn driver_for(pairing: Pairing, performer: Anatomy) -> ChainId? {
@@ -186,17 +208,14 @@ fn large_parts(body: Anatomy) -> List<ChainId> {
   List.filled_by(body.chains.size, id => Size(id)).filter(id => body.owner(id) is none)
 }
 
-type Guess = Link where not it.basis.is_given
-
 type Matcher {
   character: read Anatomy,
   performer: read Anatomy,
   is_scarf_end: List<Bool>,  // For each of the character's chains.
   doubted_driven: List<Bool>,
   doubted_drivers: List<Bool>,
-  given: [Link?],        // For each joint.
-  guesses: List<Guess>,  // For each joint.
-  ties: List<Tie> = [],
+  given: [Link?],  // For each joint.
+  results: Results,
   reserved: Set<ChainId> = Set(),  // The performer's chains that the user has paired.
   // Pairs of the character's and the performer's chains, or families, that a pairing speaks for.
   backed_chains: Set<(ChainId, ChainId)> = Set(),
@@ -214,7 +233,9 @@ fn Matcher.families(self, ours: ChainId, theirs: ChainId) -> Families? {
   }
 }
 
-fn Matcher.link(self, joint: Joint) -> Link { @given[joint] else @guesses[joint] }
+fn Matcher.link(self, joint: Joint) -> Link {
+  @given[joint] else @results.link(@character.chain_of[joint])
+}
 
 // Pairing one arm speaks for the other arm, and pairing a finger speaks for its hand.
 fn Matcher.learn_from_pairings(edit self) {
@@ -268,31 +289,37 @@ fn Matcher.match_among(edit self, ours: [ChainId], theirs: [ChainId], is_shaky: 
   driven = ours.filter(id => @given[@character.chains[id].first()] is none)
   drivers = theirs.filter(id => not @reserved.has(id))
   scores = driven.map(id => drivers.map(driver => @score(id, driver)))
-  table = Table { scores, columns: drivers.size }
-  chosen = picks.choose(
-    table,
-    (row, column) => @character.chains[driven[row]].side == @performer.chains[drivers[column]].side,
-    (row, column) => not @doubted_driven[driven[row]] and not @doubted_drivers[drivers[column]],
+  contest = Contest(
+    Team { chains: driven, is_doubted: @doubted_driven },
+    Team { chains: drivers, is_doubted: @doubted_drivers },
+    Table { scores, columns: drivers.size },
+    (id, driver) => @character.chains[id].side == @performer.chains[driver].side,
+    is_shaky,
   )
 
-  var is_tied = List.filled(driven.size, false)
-  for tie in picks.ties(table, chosen) {
-    for row in tie.rows { is_tied[row] = true }
-    @ties.push(Tie {
-      rows: tie.rows.map(row => driven[row]),
-      columns: tie.columns.map(column => drivers[column]),
-    })
-  }
+  @results.add(contest)
+}
 
-  for row, id in driven {
-    driver = chosen.column_of[row].map(column => drivers[column])
-    is_settled = if driver is none {
-      not is_tied[row] and not @doubted_driven[id]
-    } else {
-      chosen.is_sure[row]
+// The contests so far, and where each of the character's chains is in them.
+type Results { contests: List<Contest> = [], seats: List<Seat?> }
+  claim every id, seat in @seats {
+    if seat is some(found) {
+      @contests.get(found.contest) is some(contest) and contest.driven.get(found.row) == id
     }
-
-    link = Link { driver, basis: if is_settled and not is_shaky { :best } else { :uncertain } }
-    for joint in @character.chains[id].joints { @guesses[joint] = link }
   }
+
+data Seat { contest: Size, row: Size }
+
+fn Results.add(edit self, take contest: Contest) {
+  number = @contests.size
+  @contests.push(contest)
+  for row, id in @contests[number].driven { @seats[id] = Seat { contest: number, row } }
+}
+
+fn Results.link(self, id: ChainId) -> Link {
+  claim is_guessed(result, id, @contests)
+
+  seat = @seats[id] else panic("a chain is matched before its offshoots are")
+  guess = @contests[seat.contest].guesses[seat.row]
+  Link { driver: guess.driver, basis: if guess.is_certain { :best } else { :uncertain } }
 }

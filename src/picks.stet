@@ -15,7 +15,7 @@ pub data Picks { column_of: List<Size?>, row_of: List<Size?>, is_sure: List<Bool
 pub data Tie { rows: List<Size> = [], columns: List<Size> = [] }
 
 // Each row and each column is picked at most once, and both lists agree.
-spec fn is_one_to_one(table: Table, picks: Picks) -> Bool {
+pub spec fn is_one_to_one(table: Table, picks: Picks) -> Bool {
   picks.column_of.size == table.scores.size
     and picks.is_sure.size == table.scores.size
     and picks.row_of.size == table.columns
@@ -44,6 +44,16 @@ spec fn has_no_equal(table: Table, picks: Picks, row: Size, column: Size) -> Boo
           and picks.is_sure[other]
           and table.scores[other][held] > table.scores[other][column]
     }
+}
+
+// Whether a row's pick has an equal, or a row with no pick suits some column as well as its holder.
+pub spec fn is_contested(table: Table, picks: Picks, row: Size) -> Bool {
+  match picks.column_of[row] {
+    some(column) => not has_no_equal(table, picks, row, column)
+    none => any column, held_by in picks.row_of {
+      held_by is some(holder) and table.scores[row][column] >= table.scores[holder][column]
+    }
+  }
 }
 
 spec fn is_honest(table: Table, picks: Picks) -> Bool {
@@ -120,6 +130,40 @@ fn beats_rivals(table: Table, picks: Picks, row: Size, column: Size) -> Bool {
 
 // Groups each pick that isn't sure with its rivals, including those that were left out.
 pub fn ties(table: Table, picks: Picks) -> List<Tie> {
+  proved require is_one_to_one(table, picks)
+  claim every row in 0..table.scores.size {
+    if is_contested(table, picks, row) {
+      any tie in result { tie.rows.has(row) }
+    }
+  }
+
+  var close =
+    rival_groups(table, picks).filter(group => group.rows.any(row => has_rival(table, picks, row)))
+  for edit tie in close { tie.rows.append(left_out(table, picks, tie)) }
+  close
+}
+
+fn has_rival(table: Table, picks: Picks, row: Size) -> Bool {
+  proved require is_one_to_one(table, picks)
+  require row < table.scores.size
+  claim result == is_contested(table, picks, row)
+
+  if picks.column_of[row] is some(column) { return not beats_rivals(table, picks, row, column) }
+  for column, held_by in picks.row_of {
+    if held_by is some(holder) and table.scores[row][column] >= table.scores[holder][column] {
+      return true
+    }
+  }
+
+  false
+}
+
+// Sorts the rows and columns into groups, in which a pick that isn't sure is with its rivals.
+fn rival_groups(table: Table, picks: Picks) -> List<Tie> {
+  claim every row in 0..table.scores.size {
+    any group in result { group.rows.has(row) }
+  }
+
   rows = table.scores.size
   var groups = UnionFind()
   for row, scores in table.scores {
@@ -134,23 +178,27 @@ pub fn ties(table: Table, picks: Picks) -> List<Tie> {
     }
   }
 
+  labels = groups.labels(rows + table.columns)
   var found = Map<Size, Tie>()
-  for member, label in groups.labels(rows + table.columns) {
-    edit tie = found.get_or_insert(label, Tie {})
-    if member < rows { tie.rows.push(member) } else { tie.columns.push(member - rows) }
+  for row in 0..rows { found.get_or_insert(labels[row], Tie {}).rows.push(row) }
+  for column in 0..table.columns {
+    found.get_or_insert(labels[rows + column], Tie {}).columns.push(column)
   }
 
-  var close = found.values().filter(tie => tie.rows.size + tie.columns.size > 2)
-  for edit tie in close {
-    bar = max(score_to_get_in(table, picks, tie), 1)
-    members = Set.of(tie.rows)
-    for row, scores in table.scores {
-      is_left_out = picks.column_of[row] is none and not members.has(row)
-      if is_left_out and tie.columns.any(column => scores[column] >= bar) { tie.rows.push(row) }
-    }
+  found.values()
+}
+
+// The rows with no pick that aren't in a tie, but could get one of its columns.
+fn left_out(table: Table, picks: Picks, tie: Tie) -> List<Size> {
+  bar = max(score_to_get_in(table, picks, tie), 1)
+  members = Set.of(tie.rows)
+  var rows = List<Size>()
+  for row, scores in table.scores {
+    is_left_out = picks.column_of[row] is none and not members.has(row)
+    if is_left_out and tie.columns.any(column => scores[column] >= bar) { rows.push(row) }
   }
 
-  close
+  rows
 }
 
 // Breaking a tie another way may free a column for a row that was left out. That can't happen below
