@@ -8,15 +8,20 @@ import ./doubts { listed }
 import ./figure { Figure }
 import ./fit
 import ./hints { Hint, Hints, Limb }
-import ./matching { Link, Matching }
-import ./notes { NoteKind, Notes }
+import ./matching { Link, Matching, follows_contests, follows_pairings }
+import ./notes { Note, NoteKind, Notes, mentions }
 import ./paint { Paint }
 import ./pairings { Pairing }
 import ./picks { Tie }
 import ./sheet { Row, Sheet }
 import ./skeleton { Joint, Skeleton }
 
-pub data Comparison { character: Anatomy, performer: Anatomy, matching: Matching }
+pub type Comparison {
+  pub readonly character: Anatomy,
+  pub readonly performer: Anatomy,
+  pub readonly matching: Matching,
+}
+  claim follows_contests(@matching, @character)
 
 // The pairings guide how the character's body is read, as well as what drives it.
 pub fn Comparison.new(
@@ -24,6 +29,9 @@ pub fn Comparison.new(
   take theirs: Skeleton,
   pairings: [Pairing?],
 ) -> Comparison {
+  claim result.character.skeleton == ours and result.performer.skeleton == theirs
+  claim follows_pairings(result.matching.links, pairings, result.character, result.performer)
+
   performer = Anatomy(theirs)
   is_arbitrary = doubts.in_lookalikes(performer)
   given: List<Hint?> = pairings.map(pairing => match pairing {
@@ -67,6 +75,9 @@ fn paired_with_head(performer: Anatomy, pairings: [Pairing?]) -> Set<Joint> {
 const key = "Each part has the color of its driver. Dashed is uncertain, and hollow gray is undriven or unused."
 
 pub fn Comparison.sheet(self, character_name: Str, performer_name: Str) -> Sheet {
+  claim @reports_ties(result.notes)
+  claim @reports_undriven(result.notes)
+
   notes = @notes()
   uses = @performer_links()
   Sheet {

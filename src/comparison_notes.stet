@@ -1,11 +1,74 @@
 // The notes that call out what's uncertain or undriven.
 part of comparison
 
-fn Comparison.notes(self) -> Notes {
-  var notes = Notes()
-  for tie in @matching.contests.flat_map(contest => contest.ties) {
-    notes.add(:uncertain, @explain(tie), [tie.rows, tie.columns])
+// Each chain in a tie has a note that says that it's uncertain.
+spec fn Comparison.reports_ties(self, notes: [Note]) -> Bool {
+  every contest in @matching.contests, tie in contest.ties, id in tie.rows {
+    mentions(notes, :uncertain, id)
   }
+}
+
+// A chain has a callout of its own, or is a finger or the like on an undriven joint that has one.
+spec fn Comparison.is_called_out(self, notes: [Note], id: ChainId) -> Bool {
+  decreases id
+
+  mentions(notes, :undriven, id)
+    or @character.chains.get(id) is some(chain)
+      and chain.parent is some(owner)
+      and not @character.chains[owner].role.is_trunk
+      and @matching.links[@character.chains[owner].joints[chain.attached_at]].driver is none
+      and @is_called_out(notes, owner)
+}
+
+// Every undriven joint is called out, and no chain is that's wholly driven.
+spec fn Comparison.reports_undriven(self, notes: [Note]) -> Bool {
+  every joint, link in @matching.links {
+    if link.driver is none { @is_called_out(notes, @character.chain_of[joint]) }
+  }
+    and every id, chain in @character.chains {
+      if mentions(notes, :undriven, id) {
+        any joint in chain.joints { @matching.links[joint].driver is none }
+      }
+    }
+}
+
+fn Comparison.notes(self) -> Notes {
+  claim @reports_ties(result.items)
+  claim @reports_undriven(result.items)
+
+  var notes = Notes()
+  @note_ties(edit notes)
+  @note_doubts(edit notes)
+  @note_loose_pairings(edit notes)
+  @note_undriven(edit notes)
+  prove every joint, link in @matching.links {
+    if link.driver is none { @is_called_out(notes.items, @character.chain_of[joint]) }
+  } by {
+    callouts_reach(self, notes.items, joint)
+  }
+
+  notes
+}
+
+// The notes that were there are still there, and any new ones are of this kind.
+spec fn only_adds(before: [Note], after: [Note], kind: NoteKind) -> Bool {
+  before.size <= after.size and every at, note in after {
+    if at < before.size { note == before[at] } else { note.kind == kind }
+  }
+}
+
+fn Comparison.note_ties(self, edit notes: Notes) {
+  claim only_adds((old notes).items, notes.items, :uncertain) and @reports_ties(notes.items)
+
+  for contest in @matching.contests {
+    for tie in contest.ties {
+      notes.add(:uncertain, @explain(tie), [tie.rows, tie.columns])
+    }
+  }
+}
+
+fn Comparison.note_doubts(self, edit notes: Notes) {
+  claim only_adds((old notes).items, notes.items, :uncertain)
 
   given = @matching.links.filter(link => link.basis.is_given)
   reserved = Set.of(given.filter_map(link => link.driver))
@@ -31,6 +94,10 @@ fn Comparison.notes(self) -> Notes {
     text = "In the performer, {doubts.explain(@performer, doubt)}"
     notes.add(:uncertain, text, [[], doubts.chains_named(@performer, doubt)])
   }
+}
+
+fn Comparison.note_loose_pairings(self, edit notes: Notes) {
+  claim only_adds((old notes).items, notes.items, :uncertain)
 
   for id in @loosely_paired() {
     notes.add(:uncertain, "In the character, {cuts.explain(@character, id)}", [[id], []])
@@ -40,16 +107,28 @@ fn Comparison.notes(self) -> Notes {
     text = "In the performer, {cuts.explain(@performer, driver)}"
     notes.add(:uncertain, text, [chains, [driver]])
   }
+}
 
-  for role, chains in @undriven_by_role() {
+fn Comparison.note_undriven(self, edit notes: Notes) {
+  proved require every note in notes.items { note.kind is :uncertain }
+  claim only_adds((old notes).items, notes.items, :undriven)
+  claim every id in 0..@character.chains.size {
+    mentions(notes.items, :undriven, id) == @is_owed_callout(id)
+  }
+
+  by_role = @undriven_by_role()
+  for role, chains in by_role {
+    invariant only_adds((old notes).items, notes.items, :undriven)
+    invariant every id, chain in @character.chains {
+      mentions(notes.items, :undriven, id) == (@is_owed_callout(id) and not _rest.has(chain.role))
+    }
+
     offshoots = chains.flat_map(id => @character.chains[id].offshoots)
     has_more = offshoots.any(id => @is_covered_by_owner(id))
     rest = if has_more { ", with what hangs from there" } else { "" }
     text = "Undriven {role.name}: {first_names(@character, chains)}{rest}."
     notes.add(:undriven, text, [chains, []])
   }
-
-  notes
 }
 
 // No guess rests on a doubt once all its chains are paired, unless other limbs hang from them, or
@@ -101,14 +180,35 @@ fn Comparison.driven_by_loose_chains(self) -> Map<ChainId, List<ChainId>> {
 }
 
 fn Comparison.undriven_by_role(self) -> Map<Role, List<ChainId>> {
+  claim every id, chain in @character.chains {
+    if @is_owed_callout(id) { result.get(chain.role) is some(chains) and chains.has(id) }
+  }
+
+  claim every role, chains in result {
+    every id in chains { @is_owed_callout(id) and @character.chains[id].role == role }
+  }
+
   var by_role = Map<Role, List<ChainId>>()
   for id, chain in @character.chains {
-    if chain.joints.any(joint => @is_undriven(joint)) and not @is_covered_by_owner(id) {
-      by_role.get_or_insert(chain.role, []).push(id)
-    }
+    if @needs_callout(id) { by_role.get_or_insert(chain.role, []).push(id) }
   }
 
   by_role
+}
+
+spec fn Comparison.is_owed_callout(self, id: ChainId) -> Bool {
+  @character.chains.get(id) is some(chain)
+    and (any joint in chain.joints { @matching.links[joint].driver is none })
+    and not (chain.parent is some(owner)
+      and not @character.chains[owner].role.is_trunk
+      and @matching.links[@character.chains[owner].joints[chain.attached_at]].driver is none
+      and @matching.links[chain.joints[0]].driver is none)
+}
+
+fn Comparison.needs_callout(self, id: ChainId) -> Bool {
+  claim result == @is_owed_callout(id)
+
+  @character.chains[id].joints.any(joint => @is_undriven(joint)) and not @is_covered_by_owner(id)
 }
 
 // The callout on an undriven wing stands for its undriven fingers too.
@@ -119,3 +219,20 @@ fn Comparison.is_covered_by_owner(self, id: ChainId) -> Bool {
 }
 
 fn Comparison.is_undriven(self, joint: Joint) -> Bool { @matching.links[joint].driver is none }
+
+// It's enough to call out each chain with an undriven joint that its owner doesn't cover.
+proof fn callouts_reach(both: Comparison, notes: [Note], joint: Joint) {
+  require both.matching.links.get(joint) is some(link) and link.driver is none
+  require every id in 0..both.character.chains.size {
+    if both.is_owed_callout(id) { mentions(notes, :undriven, id) }
+  }
+
+  claim both.is_called_out(notes, both.character.chain_of[joint])
+  decreases both.character.chain_of[joint]
+
+  id = both.character.chain_of[joint]
+  chain = both.character.chains[id]
+  if not both.is_owed_callout(id) and chain.parent is some(owner) {
+    callouts_reach(both, notes, both.character.chains[owner].joints[chain.attached_at])
+  }
+}

@@ -9,6 +9,13 @@ pub table NoteKind | sign: Str | color: Str {
 // `chains` has a list for each figure.
 pub data Note { kind: NoteKind, code: Text, text: Text, chains: List<List<ChainId>> }
 
+// Whether a note of this kind points to a chain of the first figure.
+pub spec fn mentions(notes: [Note], kind: NoteKind, id: ChainId) -> Bool {
+  any note in notes {
+    note.kind == kind and note.chains.first() is some(chains) and chains.has(id)
+  }
+}
+
 pub type Notes { pub readonly items: List<Note> = [], counts: Map<NoteKind, Int> = Map() }
 
 pub fn Notes.new() -> Notes { Notes {} }
