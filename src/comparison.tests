@@ -83,6 +83,22 @@ test "every undriven joint is called out, on its own chain or one that it hangs 
   }
 }
 
+test "each note has a badge in the picture, with a line to each of its chains" (casting: Casting) {
+  both = casting.compared(0)
+  made = both.sheet("", "")
+  for index, drawing in read_back(made.svg()) {
+    body = if index == 0 { both.character } else { both.performer }
+    for note in made.notes {
+      targets =
+        drawing.badges.filter(badge => badge.code == note.code).flat_map(badge => badge.targets)
+      expect targets.size == note.chains[index].size
+      for id in note.chains[index] {
+        expect body.chains[id].joints.any(joint => targets.has(drawing.dots[joint].place))
+      }
+    }
+  }
+}
+
 test "a paired limb is drawn on its driver's side" {
   both = compared(person(), person(), "lLeg2 rLeg1\nlThumb3 rThumb1")
   expect both.part("lLeg1") == "right leg" and both.part("rLeg1") == "left leg"

@@ -3,7 +3,8 @@ import ./skeleton { Skeleton }
 
 pub data Dot { name: Text, place: Text, color: Text, is_hollow: Bool }
 pub data Bone { from: Text, to: Text, is_dashed: Bool }
-pub data Drawing { dots: List<Dot>, bones: List<Bone> }
+pub data Badge { code: Text, targets: List<Text> }
+pub data Drawing { dots: List<Dot> = [], bones: List<Bone> = [], badges: List<Badge> = [] }
 
 fn between(line: Str, before: Str, after: Str) -> Text {
   (line.cut_text(before).1 else panic("the element has {before}")).cut_text(after).0
@@ -15,7 +16,7 @@ fn attribute(line: Str, name: Str) -> Text { between(line, " {name}=\"", "\"") }
 pub fn read_back(svg: Str) -> List<Drawing> {
   var drawings = List<Drawing>()
   for line in svg.lines() {
-    if line.contains("class=\"figure\"") { drawings.push(Drawing { dots: [], bones: [] }) }
+    if line.contains("class=\"figure\"") { drawings.push(Drawing {}) }
     if line.contains("class=\"joint\"") {
       drawings[drawings.size - 1].dots.push(Dot {
         name: between(line, "<title>", "</title>"),
@@ -30,6 +31,15 @@ pub fn read_back(svg: Str) -> List<Drawing> {
         from: "{attribute(line, "x1")} {attribute(line, "y1")}",
         to: "{attribute(line, "x2")} {attribute(line, "y2")}",
         is_dashed: attribute(line, "stroke-dasharray") != "none",
+      })
+    }
+
+    // The badges beside the notes have no lines to a figure.
+    if line.contains("class=\"callout\"") and line.contains("<path d='") {
+      leaders = between(line, "<path d='M", "'").split('M')
+      drawings[drawings.size - 1].badges.push(Badge {
+        code: between(line.cut_text("class=\"callout\"").1 else "", ">", "<"),
+        targets: leaders.map(leader => leader.cut('L').1 else panic("a line has an end")),
       })
     }
   }

@@ -5,7 +5,7 @@ import ./anatomy { Anatomy, Chain, ChainId, Role }
 import ./notes { Note }
 import ./paint { Paint, pixels }
 import ./pose { Point }
-import ./skeleton { Skeleton }
+import ./skeleton { Joint, Skeleton }
 import ./tags { Board, Tag }
 
 pub const width = 660.0
@@ -48,22 +48,38 @@ pub fn Figure.svg(self, notes: [Note], index: Size) -> Html {
     """
 }
 
+spec fn Figure.points_at(self, targets: [Point], id: ChainId, points: [Point]) -> Bool {
+  @body.chains.get(id) is some(chain) and any joint in chain.joints, target in targets {
+    joint < points.size and identical(target, points[joint])
+  }
+}
+
 // Each large part gets a badge of its own, while the fingers of one hand share theirs.
 fn Figure.callouts(self, note: Note, chains: [ChainId], points: [Point]) -> List<Tag> {
-  var clusters = Map<(Bool, ChainId), List<Point>>()
-  for id in chains {
-    owner = @body.owner(id)
-    chain = @body.chains[id]
-    target = points[if is_detail(chain.role) { chain.last() } else { chain.middle() }]
-    clusters.get_or_insert((owner is none, owner else id), []).push(target)
+  // A badge with the note's code points at each of its chains.
+  claim every id in chains {
+    any tag in result {
+      tag.is_callout and tag.text == note.code and @points_at(tag.targets, id, points)
+    }
   }
 
-  clusters.map((_, targets) => Tag {
+  clusters = chains.group_by(id => (@body.owner(id) is none, @body.owner(id) else id)).values()
+  prove every id in chains {
+    any cluster in clusters { cluster.has(id) }
+  }
+
+  clusters.map(cluster => Tag {
     text: note.code,
     color: note.kind.color,
-    targets,
+    targets: cluster.map(id => points[target_of(@body.chains[id])]),
     is_callout: true,
   })
+}
+
+fn target_of(chain: Chain) -> Joint {
+  claim chain.joints.has(result)
+
+  if is_detail(chain.role) { chain.last() } else { chain.middle() }
 }
 
 // Names each large part, with its first and last joints.

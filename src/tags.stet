@@ -31,6 +31,8 @@ pub fn Board.cover_line(edit self, from: Point, to: Point) {
 }
 
 pub fn Board.place(edit self, tag: Tag) -> Html {
+  claim if tag.is_callout { badge called }
+
   letters = F64(unicode.display_width(tag.text))
   half = if tag.is_callout {
     vec2(letters * 3.7 + 5.0, 8.5)
