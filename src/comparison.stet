@@ -9,7 +9,7 @@ import ./figure { Figure }
 import ./fit
 import ./hints { Hint, Hints, Limb }
 import ./matching { Link, Matching, follows_contests, follows_pairings }
-import ./notes { Note, NoteKind, Notes, mentions }
+import ./notes { Codes, Note, NoteKind, Notes, mentions }
 import ./paint { Paint }
 import ./pairings { Pairing }
 import ./picks { Tie }
@@ -78,6 +78,18 @@ pub fn Comparison.sheet(self, character_name: Str, performer_name: Str) -> Sheet
   claim @reports_ties(result.notes)
   claim @reports_undriven(result.notes)
 
+  // The table begins with a row for each stretch.
+  claim every at, stretch in @stretches() {
+    at < result.rows.size and @shows(result.rows[at], stretch, result.notes)
+  }
+
+  // The character's joints are dashed if they're uncertain, and hollow if they're undriven.
+  claim result.figures.first() is some(drawn) and every joint, link in @matching.links {
+    drawn.paints.get(joint) is some(look)
+      and look.is_dashed == link.basis.is_uncertain
+      and look.is_hollow == (link.driver is none)
+  }
+
   notes = @notes()
   uses = @performer_links()
   Sheet {
@@ -97,7 +109,7 @@ pub fn Comparison.sheet(self, character_name: Str, performer_name: Str) -> Sheet
     summary: @summary(),
     notes: notes.items,
     headings: ["Part", "Character", "Driven by", "Performer", "Match", "Notes"],
-    rows: @character_rows(notes) + @unused_rows(notes, uses),
+    rows: @character_rows(notes, @stretches()) + @unused_rows(notes, uses),
   }
 }
 

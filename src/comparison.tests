@@ -353,6 +353,28 @@ test "once nothing rests on a doubt, its note goes" {
     .contains("In the")
 }
 
+test "the table has each joint in just one row, with its driver and how sure that is" (
+  casting: Casting,
+) {
+  both = casting.compared(0)
+  tree = both.character.skeleton
+  var seen = List<Text>()
+  for row in both.sheet("", "").rows.filter(row => row.cells[1] != "-") {
+    (first, last) = row.cells[1].cut_text("..")
+    var joint = joint_named(tree, last else first)
+    loop {
+      name = tree.names[joint]
+      seen.push(name)
+      expect row.cells[3] == both.driver_span(name)
+      expect row.cells[4].contains("uncertain") == both.link(name).basis.is_uncertain
+      if name == first { break }
+      joint = tree.parents[joint] else panic("a span runs down one path")
+    }
+  }
+
+  expect seen.sorted() == tree.names.sorted()
+}
+
 test "every uncertain row leads to a note that says why" (casting: Casting, seed: u8) {
   made = casting.compared(seed).sheet("", "")
   uncertain = made.notes.filter(note => note.kind is :uncertain)

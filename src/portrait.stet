@@ -15,7 +15,8 @@ pub fn of(title: Str, take body: Anatomy) -> Sheet {
   is_doubted = doubts.doubted_chains(body)
   paints = body.chain_of.map(id => Paint { color: paint.color(id), is_dashed: is_doubted[id] })
   codes = notes.codes_by_chain(0, body.chains.size)
-  rows = body.reading_order().map(id => row(body, id, paints[body.chains[id].first()], codes[id]))
+  rows =
+    body.reading_order().map(id => row(body, id, paints[body.chains[id].first()], codes[id].text))
   joints = body.skeleton.size().with_noun("joint", "joints")
   summary = "{joints} in {body.chains.size.with_noun("chain", "chains")}."
   Sheet {
