@@ -14,6 +14,24 @@ pub type Skeleton {
   claim every parent in @parents {
     if parent is some(joint) { joint < @names.size }
   }
+  claim @parents.size == @names.size and is_one_tree(@parents, @top_down)
+
+// The order has each joint once. Only its first has no parent, and any other comes after its
+// parent, so there's one root and no loop.
+spec fn is_one_tree(parents: [Joint?], order: [Joint]) -> Bool {
+  order.size > 0
+    and is_top_down(parents, order)
+    and every joint in 0..parents.size { order.has(joint) }
+}
+
+spec fn is_top_down(parents: [Joint?], order: [Joint]) -> Bool {
+  every at, joint in order {
+    joint < parents.size and not order[..at].has(joint) and match parents[joint] {
+      some(parent) => order[..at].has(parent)
+      none => at == 0
+    }
+  }
+}
 
 pub data NoJoints {}
 
@@ -43,11 +61,7 @@ pub fn from_lines(given: [Line]) -> Skeleton {
 
   by_name = index_names(given)
   parents = find_parents(given, by_name)
-  var children = List.filled(given.size, List<Joint>())
-  for joint, parent in parents {
-    if parent is some(above) { children[above].push(joint) }
-  }
-
+  children = find_children(parents)
   top_down = order_from_root(given, parents, children)
   Skeleton { names: given.map(line => line.first), parents, children, top_down, by_name }
 }
@@ -102,9 +116,38 @@ fn find_parents(given: [Line], by_name: Map<Text, Joint>) -> List<Joint?> {
   parents
 }
 
+// Each list has only that joint's children, and none of them twice.
+spec fn are_children(parents: [Joint?], children: [List<Joint>]) -> Bool {
+  children.size == parents.size and every parent, joints in children {
+    every at, joint in joints {
+      joint < parents.size and parents[joint] == parent and not joints[..at].has(joint)
+    }
+  }
+}
+
+fn find_children(parents: [Joint?]) -> List<List<Joint>> {
+  claim are_children(parents, result)
+
+  var children = List.filled(parents.size, List<Joint>())
+  for joint, parent in parents {
+    invariant are_children(parents, children)
+    invariant every joints in children, child in joints { child < joint }
+
+    if parent is some(above) { children[above].push(joint) }
+  }
+
+  children
+}
+
 fn order_from_root(given: [Line], parents: [Joint?], children: [List<Joint>]) -> List<Joint> {
+  proved require given.size > 0 and parents.size == given.size and are_children(parents, children)
+  claim if succeeds { is_one_tree(parents, result) }
+
   var order = List<Joint>()
   for joint, line in given {
+    invariant order.size <= 1
+      and every root in order { root < parents.size and parents[root] is none }
+
     if parents[joint] is not none { continue }
     if order.first() is some(root) {
       fail refusal(line, "{line.first} has no parent, but {given[root].first} is already the root")
@@ -115,6 +158,11 @@ fn order_from_root(given: [Line], parents: [Joint?], children: [List<Joint>]) ->
 
   var next = 0
   while next < order.size {
+    invariant 0 <= next <= order.size and is_top_down(parents, order)
+    invariant every joint in order {
+      if parents[joint] is some(parent) { order[..next].has(parent) }
+    }
+
     order.extend(children[order[next]])
     next += 1
   }
@@ -124,6 +172,7 @@ fn order_from_root(given: [Line], parents: [Joint?], children: [List<Joint>]) ->
     fail refusal(line, "{line.first} is its own ancestor")
   }
 
+  proof pigeonhole_in_range(order, joint => joint, 0, parents.size)
   order
 }
 

@@ -34,3 +34,43 @@ test "whatever is accepted has each joint once, after its given parent" (given: 
     if skeleton.parents[joint] is some(parent) { expect skeleton.top_down[..at].has(parent) }
   }
 }
+
+fn is_own_ancestor(parents: [Name?], joint: Int) -> Bool {
+  var above = joint
+  for _ in parents {
+    if above >= parents.size { return false }
+    above = parents[above] else return false
+    if above == joint { return true }
+  }
+
+  false
+}
+
+test "every tree is accepted, and a refusal names a line that's wrong" (given: List<Name?>) {
+  parents = given.first_items(5)
+  text = List.filled_by(
+    parents.size,
+    joint => "{joint} {parents[joint].map(parent => "{parent}") else "-"}",
+  )
+  var wrong = List<Int>()
+  for joint, parent in parents {
+    is_wrong = if parent is some(above) {
+      above >= parents.size or is_own_ancestor(parents, joint)
+    } else {
+      parents[..joint].has(none)
+    }
+
+    if is_wrong { wrong.push(joint + 1) }
+  }
+
+  _ = parse(text.join("\n")) catch e {
+    match e {
+      BadLine(bad) => expect wrong.has(bad.number)
+      NoJoints(_) => expect parents.is_empty()
+    }
+
+    return
+  }
+
+  expect wrong.is_empty() and not parents.is_empty()
+}
