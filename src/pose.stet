@@ -5,6 +5,7 @@
 import vectors { Vec2, vec2 }
 import ./anatomy { Anatomy, Chain, ChainId, Role }
 import ./mirror
+import ./skeleton { Joint, Skeleton }
 
 pub type Point = Vec2<F64>
 
@@ -14,6 +15,13 @@ const up = 180.0
 
 // Returns where each joint is.
 pub fn spread(body: Anatomy) -> List<Point> {
+  claim is_assembled(body.skeleton.parents, mirrored(body, laid_bones(body)), result)
+
+  assembled(body.skeleton, mirrored(body, laid_bones(body)))
+}
+
+// Returns the step to each joint from its parent, with each branch laid out by itself.
+fn laid_bones(body: Anatomy) -> List<Point> {
   var poser = Poser {
     body,
     has_rear: body.chains.any(chain => chain.role is :tail | :pelvis),
@@ -24,20 +32,65 @@ pub fn spread(body: Anatomy) -> List<Point> {
 
   poser.aim_limbs()
   for id in 0..body.chains.size { poser.lay_chain(id) }
+  poser.bones
+}
 
-  // Only here does one branch become another's mirror image.
-  twins = mirror.twins_of(body)
-  var points = List.filled(body.skeleton.size(), vec2(0.0, 0.0))
-  for joint in body.skeleton.top_down {
-    parent = body.skeleton.parents[joint] else continue
-    is_image = twins[joint] != joint and body.chains[body.chain_of[joint]].side is :right
-    bone = if is_image {
-      poser.bones[twins[joint]].times(vec2(-1.0, 1.0))
+spec fn is_reflection(image: Point, original: Point) -> Bool {
+  identical(image.x, -original.x) and identical(image.y, original.y)
+}
+
+// Only here does one branch become another's mirror image.
+fn mirrored(body: Anatomy, bones: [Point]) -> List<Point> {
+  require bones.size == body.chain_of.size
+  claim result.size == bones.size
+
+  // Of two twins, one's bone is the other's reflection. A joint with no twin keeps its own bone.
+  claim every joint, twin in mirror.twins_of(body) {
+    if twin == joint {
+      identical(result[joint], bones[joint])
     } else {
-      poser.bones[joint]
+      is_reflection(result[joint], result[twin]) or is_reflection(result[twin], result[joint])
+    }
+  }
+
+  twins = mirror.twins_of(body)
+  List.filled_by(bones.size, joint => {
+    twin = twins[joint]
+    if twin == joint { return bones[joint] }
+
+    is_image = is_on_right(body, joint)
+    if is_image == is_on_right(body, twin) { panic("twins are on opposite sides") }
+    if is_image { vec2(-bones[twin].x, bones[twin].y) } else { bones[joint] }
+  })
+}
+
+fn is_on_right(body: Anatomy, joint: Joint) -> Bool {
+  body.chains[body.chain_of[joint]].side is :right
+}
+
+// Each joint is one bone away from its parent.
+spec fn is_assembled(parents: [Joint?], bones: [Point], points: [Point]) -> Bool {
+  points.size == parents.size and every joint, above in parents {
+    if above is some(parent) {
+      joint < bones.size
+        and parent < points.size
+        and identical(points[joint], points[parent] + bones[joint])
+    }
+  }
+}
+
+fn assembled(tree: Skeleton, bones: [Point]) -> List<Point> {
+  claim is_assembled(tree.parents, bones, result)
+
+  var points = List.filled(tree.size(), vec2(0.0, 0.0))
+  for done, joint in tree.top_down {
+    invariant every placed in tree.top_down[..done] {
+      if tree.parents[placed] is some(parent) {
+        placed < bones.size and identical(points[placed], points[parent] + bones[placed])
+      }
     }
 
-    points[joint] = points[parent] + bone
+    if tree.parents[joint] is some(parent) { points[joint] = points[parent] + bones[joint] }
   }
 
   points

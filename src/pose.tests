@@ -1,5 +1,8 @@
-import ./rigs { Growth, Growths, grown, joint_named, outline, rig, trunk, with_hands }
-import ./skeleton { Joint, Skeleton }
+import ./comparison { Comparison }
+import ./rigs {
+  Growth, Growths, grown, joint_named, outline, rig, trunk, wished, with_hands, with_limbs,
+}
+import ./pairings
 
 fn bone(tree: Skeleton, points: [Point], joint: Joint) -> Point {
   points[joint] - points[tree.parents[joint] else joint]
@@ -87,8 +90,31 @@ test "a single offshoot of a slanted chain doesn't hide one of a pair" {
   expect_clear_pose(grown(first + second))
 }
 
-fn expect_clear_pose(tree: Skeleton) {
-  body = Anatomy(tree)
+test "only matching branches are mirrored, whatever the pairings make a pair of" (
+  steps: Growths,
+  chest: u8?,
+  wishes: List<(u8, u8?)>,
+) {
+  tree = chest.map(at => with_limbs(grown(steps), at)) else grown(steps)
+  performer = rig("{trunk}, lArm 5 spine3, rArm 5 spine3, tail 2 hips1")
+  expect_clear_body(
+    Comparison(tree, performer, wished(tree, performer, wishes.first_items(8))).character
+  )
+}
+
+test "two unlike branches that are paired with the legs aren't mirrored" {
+  tree = rig(
+    "hips 1, leg 6 hips1, peg 2 hips1, spine 3 hips1, neck 3 spine3, lArm 4 spine3, rArm 4 spine3"
+  )
+  performer = rig(with_hands(trunk))
+  given = pairings.parse("peg1 lLeg1\nleg1 rLeg1", tree, performer)
+  expect_clear_body(Comparison(tree, performer, given).character)
+}
+
+fn expect_clear_pose(tree: Skeleton) { expect_clear_body(Anatomy(tree)) }
+
+fn expect_clear_body(body: Anatomy) {
+  tree = body.skeleton
   points = spread(body)
   for a in 0..tree.size() {
     for b in 0..a {
