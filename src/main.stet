@@ -61,6 +61,8 @@ fn read_pairings(named: cli.File?, character: Skeleton, performer: Skeleton) -> 
 }
 
 fn refuse_to_overwrite(out: cli.File, input: cli.File) {
+  claim if succeeds { io.is_same_file(out.path(), input.path()) returned false }
+
   is_same = io.is_same_file(out.path(), input.path()) catch e { fail file_failure(e) }
   if is_same {
     fail Failure { exit_code: bad_file, message: "--out would overwrite {input.text()}" }
@@ -77,6 +79,20 @@ fn make_sheet(options: Options) -> Sheet {
 }
 
 fn run(options: Options) {
+  // Only --out is written, and only once it's been found to be none of the inputs.
+  claim never uses files except [files.read, io.save_or_print]
+  claim before io.save_or_print(saved, _) {
+    match options.out {
+      none => saved is none
+      some(out) => identical(saved, some(out.path()))
+        and refuse_to_overwrite(out, options.character) returned _
+        and if options.performer is some(performer) {
+          refuse_to_overwrite(out, performer) returned _
+        }
+        and if options.pairs is some(pairs) { refuse_to_overwrite(out, pairs) returned _ }
+    }
+  }
+
   if options.out is some(out) {
     refuse_to_overwrite(out, options.character)
     if options.performer is some(performer) { refuse_to_overwrite(out, performer) }

@@ -21,3 +21,13 @@ expect_line 'bone8 and bone12 look like a pair'
 
 "$PROGRAM" "$examples/spider.txt" "$examples/performer.txt" --out spider.svg
 grep -q '</svg>' spider.svg
+
+# A link to an input is still that input.
+cp "$examples/spider.txt" joints
+ln -s joints soft
+ln joints hard
+for link in soft hard; do
+  if "$PROGRAM" joints --out $link 2> report; then echo "--out $link was accepted"; exit 1; fi
+  expect_line 'would overwrite joints'
+done
+cmp joints "$examples/spider.txt"
