@@ -105,7 +105,7 @@ fn Comparison.note_loose_pairings(self, edit notes: Notes) {
 
   for driver, chains in @driven_by_loose_chains() {
     text = "In the performer, {cuts.explain(@performer, driver)}"
-    notes.add(:uncertain, text, [chains, [driver]])
+    notes.add(:uncertain, text, [chains.keys(), [driver]])
   }
 }
 
@@ -167,12 +167,12 @@ fn Comparison.loosely_paired(self) -> List<ChainId> {
 }
 
 // Each of the performer's loose chains that a pairing names, with the chains that it drives.
-fn Comparison.driven_by_loose_chains(self) -> Map<ChainId, List<ChainId>> {
+fn Comparison.driven_by_loose_chains(self) -> Map<ChainId, Set<ChainId>> {
   is_loose = cuts.loose_chains(@performer)
-  var driven = Map<ChainId, List<ChainId>>()
+  var driven = Map<ChainId, Set<ChainId>>()
   for joint, link in @matching.links {
     if link.basis.is_given and link.driver is some(driver) and is_loose[driver] {
-      driven.get_or_insert(driver, []).push_unique(@character.chain_of[joint])
+      driven.get_or_insert(driver, Set()).add(@character.chain_of[joint])
     }
   }
 

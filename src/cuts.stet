@@ -91,9 +91,8 @@ fn blind_choices(body: Anatomy, sets: [List<Joint>]) -> List<List<Joint>> {
       was_choice = rivals.any(rival => place(body, rival) != place(body, rivals[0]))
         or rivals.count(rival => doubted.has(rival)) > 1
       was_choice
-        and rivals.any(
-          rival => is_steered[rival] or has_partner(body, rival) or carries_on(body, rival)
-        )
+        and (rivals.any(rival => is_steered[rival] or carries_on(body, rival))
+          or has_partner(body, rivals))
     })
 }
 
@@ -123,11 +122,12 @@ fn steered(body: Anatomy) -> List<Bool> {
   is_steered
 }
 
-// Whether the pairings would join a branch with one of another shape, if it were left single.
-fn has_partner(body: Anatomy, joint: Joint) -> Bool {
-  parent = body.skeleton.parents[joint] else return false
+// Whether the pairings would join one of some siblings with a branch of another shape, if it were
+// left single.
+fn has_partner(body: Anatomy, rivals: [Joint]) -> Bool {
+  parent = body.skeleton.parents[rivals[0]] else return false
   body.skeleton.children[parent].any(other => {
-    body.branches[other].shape != body.branches[joint].shape
-      and body.hints.are_partners(joint, other)
+    body.branches[other].shape != body.branches[rivals[0]].shape
+      and rivals.any(rival => body.hints.are_partners(rival, other))
   })
 }

@@ -33,3 +33,19 @@ for shape, parents in shapes.items():
         ]
         given = [(places[parents[joint]], places[joint]) for joint in range(1, len(parents))]
         assert bones == given, shape
+
+# Every branch of a wide fan is paired, with a joint in one of three lookalikes.
+with open("fan", "w") as fan, open("pairs", "w") as pairs:
+    fan.write("root -\n")
+    for branch in range(40_001):
+        fan.write(f"b{branch} root\n")
+        pairs.write(f"b{branch} a3\n")
+
+with open("three", "w") as file:
+    file.write("root -\n")
+    for name in "abc":
+        file.write("*1 root\n*2 *1\n*3 *2\n*4 *1\n*5 *1\n".replace("*", name))
+
+command = [os.environ["PROGRAM"], "fan", "three", "--pairs", "pairs", "--text"]
+report = subprocess.run(command, check=True, capture_output=True, text=True).stdout
+assert report.count("your pairing, uncertain") == 40_001
