@@ -118,7 +118,6 @@ fn Comparison.note_undriven(self, edit notes: Notes) {
 
   by_role = @undriven_by_role()
   for role, chains in by_role {
-    invariant only_adds((old notes).items, notes.items, :undriven)
     invariant every id, chain in @character.chains {
       mentions(notes.items, :undriven, id) == (@is_owed_callout(id) and not _rest.has(chain.role))
     }

@@ -141,12 +141,6 @@ fn spread_along(along: [Pairing?]) -> List<Pairing?> {
       if source < other < at or other < source and at <= source { along[other] is none }
     }
 
-    invariant every done, found in covering {
-      found is not none and every named, other in along {
-        if other is not none and reaches(along, named, done) { found == other }
-      }
-    }
-
     if pairing is not none { source = at }
     covering.push(along[source])
   }

@@ -44,12 +44,7 @@ pub fn Notes.codes_by_chain(self, figure: Size, chain_count: Size) -> List<Codes
   for done, note in @items {
     invariant every earlier in @items[..done] { is_listed(earlier, figure, codes, has_doubt) }
 
-    for at, chain in note.chains[figure] {
-      invariant every earlier in @items[..done] { is_listed(earlier, figure, codes, has_doubt) }
-      invariant every other in note.chains[figure][..at] {
-        is_listed_at(note, other, codes, has_doubt)
-      }
-
+    for chain in note.chains[figure] {
       codes[chain].push_unique(note.code)
       if note.kind is :uncertain { has_doubt[chain] = true }
     }

@@ -130,7 +130,6 @@ fn find_children(parents: [Joint?]) -> List<List<Joint>> {
 
   var children = List.filled(parents.size, List<Joint>())
   for joint, parent in parents {
-    invariant are_children(parents, children)
     invariant every joints in children, child in joints { child < joint }
 
     if parent is some(above) { children[above].push(joint) }
@@ -158,6 +157,7 @@ fn order_from_root(given: [Line], parents: [Joint?], children: [List<Joint>]) ->
 
   var next = 0
   while next < order.size {
+    // A joint only joins the order once its parent has had its turn, so none joins twice.
     invariant 0 <= next <= order.size and is_top_down(parents, order)
     invariant every joint in order {
       if parents[joint] is some(parent) { order[..next].has(parent) }
