@@ -1,4 +1,4 @@
-import ./drawings { read_back }
+import ./drawings { read_back, without_tags }
 import ./pairings
 import ./rigs {
   Growth, Growths, grown, joint_named, numbered, renamed, rig, shuffled, trunk, wished, with_copies,
@@ -373,6 +373,22 @@ test "the table has each joint in just one row, with its driver and how sure tha
   }
 
   expect seen.sorted() == tree.names.sorted()
+}
+
+test "the text and the picture both print every row and every note" (casting: Casting) {
+  made = casting.compared(0).sheet("", "")
+  lines = made.text().lines().map(line => line.words().list().join(" "))
+  drawn = made.svg().lines().map(line => without_tags(line).words().list().join(" "))
+  for row in made.rows {
+    words = row.cells.join(" ").words().list().join(" ")
+    expect lines.has(words) and drawn.has(words)
+  }
+
+  // A long note is wrapped in the picture.
+  page = drawn.join(" ")
+  for note in made.notes {
+    expect lines.has("{note.code} {note.text}") and page.contains("{note.code} {note.text}")
+  }
 }
 
 test "every uncertain row leads to a note that says why" (casting: Casting, seed: u8) {

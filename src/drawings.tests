@@ -61,3 +61,8 @@ pub fn Drawing.expect_whole(self, tree: Skeleton) {
     expect @bones.any(bone => bone.from == from and bone.to == to)
   }
 }
+
+// What a line of SVG says, with a space for each tag.
+pub fn without_tags(line: Str) -> Text {
+  line.split('<').map(piece => piece.cut('>').1 else piece).join(" ").replace("&#39;", "'")
+}
