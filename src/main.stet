@@ -105,6 +105,8 @@ fn run(options: Options) {
 }
 
 fn main() -> u8 {
+  claim never uses files except [run]
+
   options = cli.read<Options>("skeletons") catch e { return cli.report(e) }
   run(options) catch failure {
     return io.report(failure.exit_code, "skeletons: {system.unquoted_line(failure.message)}")
