@@ -1,6 +1,8 @@
 # Notes
 
 ## Open questions about the spec
+- **Does rule 5 cover what a part is called?** Among lookalikes that are cut alike, the order of the lines still says which is the tail and which are legs. I say no: a pairing there is certain, since the same joints drive the same joints.
+- **Should a pairing settle the performer's lookalikes?** The performer is read from its own structure, so a pairing whose driver depends on the order of its lines stays uncertain, whatever else is paired.
 - **Does rule 11 cover skirts that differ from one thigh to the other, or that have an odd strand as long as the shin?** The simple rule doesn't, so I say no. README.md lists where it stops.
 - **Does rule 10 cover hands on limbs that are read as legs?** They look just like feet with toes, so I say no. It does cover an arm with sleeves, though the rules for hair and capes don't see a hand beyond a long sleeve.
 
@@ -36,4 +38,7 @@
 - A pair of strands at the chest isn't taken for a neck and a cape if any strand there of that length is paired with a limb.
 - If the performer's head looks like another of its branches, a pairing with either can end the character's spine. So can a pairing in a branch of the character's that looks like the one that the spine runs into.
 - A pairing that names an unknown joint, or a joint of the character's that's already paired, is refused.
+- If matching branches of the character's are each paired beyond a fork, and the order of the lines chose between them, the pairings in them are uncertain apart from the joints that they name. If that choice could move the trunk, so is the whole body.
+- A doubt's note goes once its chains are all paired, unless a guess still rests on it.
+- A callout is about a whole chain, and names its first joint. If pairings divide the chain, the table says which joints are undriven.
 - A label is left out if the figure has no room for it. A callout never is.

@@ -31,6 +31,10 @@ Each part has the color of the performer's chain that drives it. Hover over a jo
 
 Parents alone can't tell left from right, so limbs start out uncertain. Pair one arm and one leg, and the others follow.
 
+**A pairing can be uncertain too.** If three branches match, the order of the lines says which goes in the middle, and that one may be cut into other chains. Your pairing is still followed, but where it could then stand for other joints, its row says "your pairing, uncertain" and has a note.
+- In the character, the joint that you name stays certain. To settle the rest of its chain, pair each joint, or pair that branch with a limb and leave one of the three free for the middle.
+- In the performer, no pairing settles it, since that figure is read from its own structure. Check that the row names the joints that you meant.
+
 ## Hair, capes and necks
 Parents alone can't always tell hair from arms, so the rules are simple ones. A *strand* is a branch with no fork, and a *hand* is a fan of four or five fingers. A pair counts as limbs if it's three or more joints long, or two in a body with no longer pair.
 
@@ -67,14 +71,23 @@ Pair one real arm with the performer's, and the other follows. To have the arms 
 Legs on a pelvis beside the spine can be taken for arms if they're larger than the arms, and the figure is then upside down. A skirt that would end them at the thighs doesn't count toward that if the pelvis is one joint long, but it can make the spine uncertain. Toes, short skirts and any skirt on a longer pelvis do count. Pair the spine with the performer's to settle it.
 
 ## What's proved, and what's tested
-Proved:
-- Once the lines are split into names, each becomes one joint with the parent that it names, and no name stands for two joints.
-- A figure's list of marks has one for each joint, whose bone starts at its parent's mark. Writing the marks as SVG is only tested.
-- A joint that you pair gets the chain that's recorded for the performer's joint, and one that you leave undriven gets none. Reading your file, cutting a skeleton into chains and extending a pairing along its chain are only tested.
-- Among chains that compete, none is picked twice, and a pick is sure only if every rival that scores as well has a sure, better match. The scores, and the way from a sure pick to the sheet, are only tested.
+The numbers are those of the rules in NOTES.md. Each proof is about a run that finishes.
 
-Checked on every run, by a check that's proved right: joints that are marked as mirror images have branches that match joint for joint. That the pose mirrors those branches and no others is only tested.
+| Rule | Proved | Only tested |
+|-|-|-|
+| 1. Joints | Once the lines are split into names, each becomes one joint with the parent that it names, and no name stands for two. A figure has a mark for each joint, whose bone starts at its parent's mark. | Splitting the lines, and writing the marks as SVG. |
+| 2. Mirrors | The pose gives two twins bones that reflect each other, leaves any other joint the bone that was laid out for it, and puts each joint one bone from its parent. | That matching pairs are made twins, that unlike branches never face each other by chance, and scaling the pose to the page. |
+| 3. Pairings | A pairing holds from its joint to the next pairing in its chain, and the first also holds back to the chain's start. Those joints get the chain that has the performer's joint, or none for `-`. No guess is shown as a pairing. Every joint has a row, which names its driver and says whether it's your pairing. | Reading your file, where the chains begin and end, the wording of a span such as `a1..a3`, and that no joint has two rows. |
+| 4. Ties | Every match that isn't a pairing comes from a contest, in which no chain is picked twice. It's only certain if every rival that scores as well has a sure, better match. If one hasn't, or an undriven chain scored as well as a winner, it's uncertain, a `?` note points to its chain, and its row has that note's code. A row says "uncertain", and a joint of the character's is given dashes, just when its match is uncertain. | The scores, which chains compete, that the best scores are picked first, and that a clear winner is certain. Also the doubts about how a body is read, their notes, and what any note says. |
+| 5. Names and order | Nothing. | All of it, including which pairings are uncertain. |
+| 6. Undriven parts | Every undriven joint has an `x` note on its chain, or is in a finger or the like that hangs from an undriven joint that's called out. No wholly driven chain has one. The badges for a note point at each of its chains. | What the note says, and drawing the badges. |
+| 7. Lists and files | A list that's accepted is one tree. No file but `--out` is written, and only after it's been found to be none of the inputs. | That every tree is accepted, and that a refusal names a line that's wrong. |
+| 8 to 11. Hair and clothes | Nothing. | All of it, as with every guess about spines and limbs. |
 
-Only tested: the guesses about spines and limbs, including those for hair, capes, paired necks, scarves and skirts, that the best scores are picked first, that shuffling the lines changes no certain match, the colors and callouts, the refusal of bad lists, and that inputs aren't overwritten.
+The proofs about rows, notes and dashes stop at the sheet. Printing it as text or SVG is only tested, and so are the colors, the counts in its first line, and the table for a skeleton by itself.
+
+These are checked on every run, and the program stops if one fails. It's proved that whatever passes has these properties. That every skeleton passes is only tested.
+- Each joint is in just one chain, where it follows its parent. The proofs of rules 3, 4 and 6 rest on this.
+- Twins have branches that match joint for joint, and just one of each two is on the right. The proof of rule 2 rests on this.
 
 Two random skeletons of 10,000 joints take under a second, and of 50,000 about ten seconds. Time and memory grow with the square of the number of chains that compete.
