@@ -433,3 +433,7 @@ test "which sides the performer's limbs are on doesn't decide whether there's a 
   body = compared(ours, "a1 {drivers[0]}\nb1 {drivers[1]}").character
   expect body.chains.all(chain => chain.role is not :head)
 }
+
+test "an arm that holds a sword of several joints isn't the head" {
+  expect frame(Anatomy(rig("{person()}, top 1 head1, sword 4 rArm3"))) == upright
+}
