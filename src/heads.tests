@@ -437,3 +437,21 @@ test "which sides the performer's limbs are on doesn't decide whether there's a 
 test "an arm that holds a sword of several joints isn't the head" {
   expect frame(Anatomy(rig("{person()}, top 1 head1, sword 4 rArm3"))) == upright
 }
+
+test "whatever strand hangs from one arm, the arms are a pair and the spine ends at the chest" (
+  build: Build,
+  prop: Strand,
+  cape: StrandLength?,
+  seed: u8,
+) {
+  unarmed = Build { ..build, accessories: build.accessories.filter(item => item is not :sword) }
+  mounts = ["rArm1", "rArm2", "rArm3", "rA1", "rA2"]
+  var runs = "{unarmed.with_hands()}, prop {prop.length} {mounts[prop.at % 5]}"
+  if cape is some(length) { runs += ", cape {length} chest1" }
+
+  body = Anatomy(shuffled(rig(runs), seed))
+  left = body.chains[body.chain_of[joint_named(body.skeleton, "lArm1")]]
+  right = body.chains[body.chain_of[joint_named(body.skeleton, "rArm1")]]
+  expect left.role is :arm and left.pair is not none and left.pair == right.pair
+  expect body.span(body.spine().joints) == "hips1..chest1"
+}
