@@ -18,6 +18,7 @@
 9. Pairing a joint beyond the legs and arms with the performer's head never makes that head drive the hips.
 10. With no pairings, a pair of strands never gets a performer's arm while an arm with a hand gets none.
 11. Two or more matching strands on each leg's first joint never cut short a leg of three or more joints, unless they match its shin. That's for legs that hang from the hips or from a pelvis of one joint, and that are read as legs without the strands.
+12. A person with legs and hands keeps the two arms as a pair, wherever on one of them I hang a strand of up to seven joints.
 
 ## Other rules
 - Left and right are equally good matches. Every mirrored pair is uncertain until I pair one of its sides, and so are fingers of one length. Ties go by the order of the lines.

@@ -70,6 +70,12 @@ Pair one real arm with the performer's, and the other follows. To have the arms 
 
 Legs on a pelvis beside the spine can be taken for arms if they're larger than the arms, and the figure is then upside down. A skirt that would end them at the thighs doesn't count toward that if the pelvis is one joint long, but it can make the spine uncertain. Toes, short skirts and any skirt on a longer pelvis do count. Pair the spine with the performer's to settle it.
 
+## Props
+An arm with a hand pairs with any branch at its joint that's much like it, so a sword or a ring on the other arm doesn't part them. The rule stops at:
+- a prop with about as many joints as the arm. That arm can be taken for the head, so pair both arms
+- a strand in the hand that's twice as long as the fingers. The arm runs on into it, and the fingers are extras, so pair each one
+- a hook, which is like neither arm nor neck. The hand takes whichever is nearer its own shape, and the other is the head. If that's wrong, pair the neck
+
 ## What's proved, and what's tested
 The numbers are those of the rules in NOTES.md. Each proof is about a run that finishes.
 
@@ -82,7 +88,7 @@ The numbers are those of the rules in NOTES.md. Each proof is about a run that f
 | 5. Names and order | Nothing. | All of it, including which pairings are uncertain. |
 | 6. Undriven parts | Every undriven joint has an `x` note on its chain, or is in a finger or the like that hangs from an undriven joint that's called out. No wholly driven chain has one. The badges for a note point at each of its chains. | What the note says, and drawing the badges. |
 | 7. Lists and files | A list that's accepted is one tree. No file but `--out` is written, and only after it's been found to be none of the inputs. | That every tree is accepted, and that a refusal names a line that's wrong. |
-| 8 to 11. Hair and clothes | Nothing. | All of it, as with every guess about spines and limbs. |
+| 8 to 12. Hair, clothes and props | Nothing. | All of it, as with every guess about spines and limbs. |
 
 The proofs about rows, notes and dashes stop at the sheet. Printing it as text or SVG is only tested, and so are the colors, the counts in its first line, and the table for a skeleton by itself.
 

@@ -63,29 +63,44 @@ fn Fork.pair_as_told(edit self, hints: Hints) {
   }
 }
 
+// Two single branches that could be a lopsided pair.
+data Option { larger: Joint, smaller: Joint, has_hand: Bool, alike: Percent }
+
+// An arm with a hand and a branch that's much like it, such as the same arm with a sword.
+fn Option.is_plainly_arms(self) -> Bool { @has_hand and @alike >= lopsided_likeness }
+
 fn Fork.pair_lopsided(edit self, all: [Branch], hints: Hints) {
+  for option in @options(all, hints).sorted_by(option => (not option.has_hand, -option.alike)) {
+    if @can_take(option, all) { @join_singles(option.larger, option.smaller, hints) }
+  }
+}
+
+fn Fork.options(self, all: [Branch], hints: Hints) -> List<Option> {
   long = @singles.filter(single => all[single].reach >= limb_reach and hints.forward(single) == 0)
-  var options = List<(Bool, Percent, Joint, Joint)>()
+  hands = Set.of(long.filter(single => ends_in_hand(all, single)))
+  has_spare = @substantial_singles(all) > 2
+  var options = List<Option>()
   for at, larger in long {
-    is_arm = ends_in_hand(all, larger)
     for smaller in long[at + 1..] {
       alike = likeness(all, larger, all, smaller)
+      option = Option { larger, smaller, has_hand: hands.has(larger) or hands.has(smaller), alike }
 
-      // A hand's arm takes any partner, even a hook, so long as that leaves a neck.
-      needs_partner = is_arm and @substantial_singles(all) > 2
-      if needs_partner
+      // A hand's arm takes any smaller partner, even a hook, so long as that leaves a neck.
+      if option.is_plainly_arms()
+          or hands.has(larger) and has_spare
           or alike >= lopsided_likeness and leaves_a_body(all[larger], all[smaller], all.size) {
-        options.push((is_arm, alike, larger, smaller))
+        options.push(option)
       }
     }
   }
 
-  options.sort_by(((is_arm, alike, _, _)) => (not is_arm, -alike))
-  for (_, _, larger, smaller) in options {
-    if @singles.has(larger) and @singles.has(smaller) and not @needs_both_singles(all) {
-      @join_singles(larger, smaller, hints)
-    }
-  }
+  options
+}
+
+fn Fork.can_take(self, option: Option, all: [Branch]) -> Bool {
+  @singles.has(option.larger)
+    and @singles.has(option.smaller)
+    and (option.is_plainly_arms() or not @needs_both_singles(all))
 }
 
 // Two arms that differ are left single beside a pair, as if they were the front and the back of the

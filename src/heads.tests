@@ -418,6 +418,13 @@ test "an arm with a sword pairs with the other arm, and not the neck with the ca
   expect body.chains.all(chain => chain.role is not :arm or chain.pair is not none)
 }
 
+test "two hands pair up beside a neck and a cape, however unlike their arms are" {
+  longer = caped().replace("rArm 3 chest1", "upper 4 chest1, rArm 3 upper4")
+  body = Anatomy(rig(longer))
+  expect frame(body) == upright.replace("rArm1", "upper1")
+  expect body.chains.all(chain => chain.role is not :arm or chain.pair is not none)
+}
+
 test "a performer's cape doesn't cost it its head either" {
   expect frame(compared(person(), theirs: caped()).performer) == upright
 }
@@ -435,7 +442,11 @@ test "which sides the performer's limbs are on doesn't decide whether there's a 
 }
 
 test "an arm that holds a sword of several joints isn't the head" {
-  expect frame(Anatomy(rig("{person()}, top 1 head1, sword 4 rArm3"))) == upright
+  body = "{person()}, top 1 head1"
+  expect frame(Anatomy(rig("{body}, lE 2 lArm3, rE 2 rArm3, sword 2 rArm3"))) == upright
+
+  // A sword twice as long as the fingers looks just like a forearm that comes out of a sleeve.
+  expect frame(Anatomy(rig("{body}, sword 4 rArm3"))) == upright.replace("rArm3", "sword4")
 }
 
 test "whatever strand hangs from one arm, the arms are a pair and the spine ends at the chest" (
