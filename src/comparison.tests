@@ -449,3 +449,8 @@ fn Comparison.link(self, name: Str) -> Link {
 fn Comparison.driver_span(self, name: Str) -> Text {
   @link(name).driver.map(id => @performer.span(@performer.chains[id].joints)) else "-"
 }
+
+test "a leg with a holster isn't certainly the tail, if the tail suits the other leg no better" {
+  cowboy = rig("{with_hands(trunk)}, holster 1 lLeg1, tail 5 hips1")
+  expect compared(cowboy, person()).link("lLeg1").basis is :uncertain
+}
