@@ -22,6 +22,7 @@
 
 ## Other rules
 - Left and right are equally good matches. Every mirrored pair is uncertain until I pair one of its sides, and so are fingers of one length. Ties go by the order of the lines.
+- If unlike branches could make a pair in two equally good ways, all of those that are still looking for a partner are uncertain, until I pair two as limbs or one as the tail or the neck.
 - A pairing joins two chains. The program doesn't say which joint in a chain follows which.
 - Pairings override the guesses about the character's body, but the performer's figure is always read from its own structure. If that's misread, pairings still say what drives what.
 - The root is taken to be at or before the hips. A rig that's rooted at the chest may be drawn upside down.

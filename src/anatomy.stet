@@ -50,6 +50,7 @@ pub type DoubtKind =
   | paired_apart  // Lookalikes that their pairings make read differently, with the trunk at stake.
   | way_to_head
   | lopsided
+  | partners  // Unlike branches that could as well have made other lopsided pairs.
 
 pub type Anatomy {
   pub readonly skeleton: Skeleton,
@@ -217,6 +218,9 @@ fn find_doubts(survey: Survey, backbone: Spine, chains: [Chain]) -> List<Doubt> 
           doubts.push(Doubt { kind: :lopsided, joints: [pair.left, pair.right] })
         }
       }
+
+      rivals = survey.forks[joint].rivals[..]
+      if not rivals.is_empty() { doubts.push(Doubt { kind: :partners, joints: rivals }) }
     }
   }
 

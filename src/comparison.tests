@@ -452,5 +452,11 @@ fn Comparison.driver_span(self, name: Str) -> Text {
 
 test "a leg with a holster isn't certainly the tail, if the tail suits the other leg no better" {
   cowboy = rig("{with_hands(trunk)}, holster 1 lLeg1, tail 5 hips1")
-  expect compared(cowboy, person()).link("lLeg1").basis is :uncertain
+  both = compared(cowboy, person())
+  expect both.link("lLeg1").basis is :uncertain
+  expect both.sheet("", "").text().contains("lLeg1, rLeg1 and tail1 could pair up in more than one")
+
+  settled = compared(cowboy, person(), each("lLeg1 lLeg1\nrLeg1 rLeg1", "tail1 tail1"))
+  expect settled.part("tail1") == "middle tail"
+  expect not settled.sheet("", "").text().contains("could pair up")
 }

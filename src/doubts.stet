@@ -10,6 +10,7 @@ pub fn explain(body: Anatomy, doubt: Doubt) -> Text {
     :paired_apart => "{names} match but have pairings of their own, so the body could be read in more than one way."
     :way_to_head => "{names} could each lead to the head."
     :lopsided => "{names} look like a pair, but their structures differ, so they aren't mirrored."
+    :partners => "{names} could pair up in more than one way."
   }
 }
 

@@ -14,6 +14,8 @@ pub data Fork {
   singles: List<Joint> = [],
   // Sets of matching branches, of which one was left single when any other would have done.
   lookalikes: List<List<Joint>> = [],
+  // Unlike branches that could have made other lopsided pairs, which would have been as good.
+  rivals: List<Joint> = [],
 }
 
 // A pair with a shorter reach than this is more likely to be eyes or ears.
@@ -69,10 +71,27 @@ data Option { larger: Joint, smaller: Joint, has_hand: Bool, alike: Percent }
 // An arm with a hand and a branch that's much like it, such as the same arm with a sword.
 fn Option.is_plainly_arms(self) -> Bool { @has_hand and @alike >= lopsided_likeness }
 
+// The best is the least.
+fn Option.rank(self) -> (Bool, Int) { (not @has_hand, -@alike) }
+
 fn Fork.pair_lopsided(edit self, all: [Branch], hints: Hints) {
-  for option in @options(all, hints).sorted_by(option => (not option.has_hand, -option.alike)) {
-    if @can_take(option, all) { @join_singles(option.larger, option.smaller, hints) }
+  options = @options(all, hints).sorted_by(option => option.rank())
+  for equals in options.chunks_by(option => option.rank()) {
+    free = Set.of(@singles)
+    for option in equals.filter(option => @can_take(option, all)) {
+      if @can_take(option, all) {
+        @join_singles(option.larger, option.smaller, hints)
+      } else if @rivals.is_empty() {
+        // It lost to an equal. Had it won, the worse options could have gone another way too.
+        @rivals =
+          joints_in(options.filter(open => free.has(open.larger) and free.has(open.smaller)))
+      }
+    }
   }
+}
+
+fn joints_in(options: [Option]) -> List<Joint> {
+  Set.of(options.flat_map(option => [option.larger, option.smaller])).keys()
 }
 
 fn Fork.options(self, all: [Branch], hints: Hints) -> List<Option> {
