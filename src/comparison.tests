@@ -460,3 +460,14 @@ test "a leg with a holster isn't certainly the tail, if the tail suits the other
   expect settled.part("tail1") == "middle tail"
   expect not settled.sheet("", "").text().contains("could pair up")
 }
+
+test "a callout on a divided chain names its undriven joints, and is only on their row" {
+  made = compared(person(), person(), "tail1 tail1\ntail6 -").sheet("", "")
+  expect made.notes.last()?.text == "Undriven tail: tail6..tail7."
+  expect made.rows.filter(row => row.cells[5] == "x1").map(row => row.cells[1]) == ["tail6..tail7"]
+}
+
+test "a callout on an arm doesn't speak for a finger that's driven" {
+  made = compared(person(), person(), "lArm1 -\nlThumb1 lThumb1").sheet("", "")
+  expect made.notes.last()?.text == "Undriven arm: lArm1, with some of what hangs from there."
+}
