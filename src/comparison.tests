@@ -471,3 +471,51 @@ test "a callout on an arm doesn't speak for a finger that's driven" {
   made = compared(person(), person(), "lArm1 -\nlThumb1 lThumb1").sheet("", "")
   expect made.notes.last()?.text == "Undriven arm: lArm1, with some of what hangs from there."
 }
+
+// The joints that a note such as "Undriven arm: a, b..c and d, with what hangs from there." names.
+fn named_in(note: Note, tree: Skeleton) -> List<Joint> {
+  names = (note.text.cut_text(": ").1 else panic("it names something")).cut_text(", with").0
+  names
+    .replace(" and ", " ")
+    .replace(",", "")
+    .replace(".", " ")
+    .words()
+    .map(name => { joint_named(tree, name) })
+}
+
+test "whatever a callout names or points at is undriven, and it misses no undriven joint" (
+  ours: Growths,
+  chest: u8,
+  wishes: List<(u8, u8?)>,
+) {
+  tree = with_limbs(grown(ours.first_items(4)), chest)
+  both = Comparison(tree, person(), wished(tree, person(), wishes))
+  made = both.sheet("", "")
+  drawing = read_back(made.svg())[0]
+  callouts = made.notes.filter(note => note.kind is :undriven)
+  for note in callouts {
+    expect named_in(note, tree).all(joint => both.is_undriven(joint))
+    for badge in drawing.badges.filter(badge => badge.code == note.code) {
+      expect badge.targets.all(at => drawing.dots.any(dot => dot.place == at and dot.is_hollow))
+    }
+
+    for row in made.rows.filter(row => row.cells[5].words().has(note.code)) {
+      expect row.cells[4].starts_with("undriven")
+    }
+
+    if note.text.ends_with("with what hangs from there.") {
+      var below = named_in(note, tree)
+      while below.pop() is some(joint) {
+        expect both.is_undriven(joint)
+        below.extend(tree.children[joint])
+      }
+    }
+  }
+
+  named = callouts.flat_map(note => named_in(note, tree))
+  for joint, parent in tree.parents {
+    if both.is_undriven(joint) and not named.has(joint) {
+      expect parent is some(above) and both.is_undriven(above)
+    }
+  }
+}
