@@ -42,5 +42,5 @@
 - A pairing that names an unknown joint, or a joint of the character's that's already paired, is refused.
 - If matching branches of the character's are each paired beyond a fork, and the order of the lines chose between them, the pairings in them are uncertain apart from the joints that they name. If that choice could move the trunk, so is the whole body.
 - A doubt's note goes once its chains are all paired, unless a guess still rests on it.
-- A callout is about a whole chain, and names its first joint. If pairings divide the chain, the table says which joints are undriven.
+- A note names a whole chain by its first joint. If pairings divide a chain, its `x` note is about just the undriven joints, and names them as a span.
 - A label is left out if the figure has no room for it. A callout never is.

@@ -86,7 +86,7 @@ The numbers are those of the rules in NOTES.md. Each proof is about a run that f
 | 3. Pairings | A pairing holds from its joint to the next pairing in its chain, and the first also holds back to the chain's start. Those joints get the chain that has the performer's joint, or none for `-`. No guess is shown as a pairing. Every joint has a row, which names its driver and says whether it's your pairing. | Reading your file, where the chains begin and end, the wording of a span such as `a1..a3`, and that no joint has two rows. |
 | 4. Ties | Every match that isn't a pairing comes from a contest, in which no chain is picked twice. It's only certain if every rival that scores as well has a sure, better match. If one hasn't, or an undriven chain scored as well as a winner, it's uncertain, a `?` note points to its chain, and its row has that note's code. A row says "uncertain", and a joint of the character's is given dashes, just when its match is uncertain. | The scores, which chains compete, that the best scores are picked first, and that a clear winner is certain. Also the doubts about how a body is read, their notes, and what any note says. |
 | 5. Names and order | Nothing. | All of it, including which pairings are uncertain. |
-| 6. Undriven parts | Every undriven joint has an `x` note on its chain, or is in a finger or the like that hangs from an undriven joint that's called out. No wholly driven chain has one. The badges for a note point at each of its chains. | What the note says, and drawing the badges. |
+| 6. Undriven parts | Every undriven joint is covered by an `x` note, or is in a finger or the like that hangs from an undriven joint that's called out. No driven joint is covered by one. The badges for a note point at a joint in each part that it covers. | What the note says, which rows have its code, and drawing the badges. |
 | 7. Lists and files | A list that's accepted is one tree. No file but `--out` is written, and only after it's been found to be none of the inputs. | That every tree is accepted, and that a refusal names a line that's wrong. |
 | 8 to 12. Hair, clothes and props | Nothing. | All of it, as with every guess about spines and limbs. |
 

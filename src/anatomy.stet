@@ -41,6 +41,9 @@ pub data Chain {
   pair: Pair? = none,  // The pair of branches of which this chain begins one.
 }
 
+// The positions `from..to` in a chain. Pairings can divide a chain into several.
+pub data Stretch { chain: ChainId, from: Size, to: Size }
+
 // A guess about some sibling branches that could have gone another way.
 pub data Doubt { kind: DoubtKind, joints: List<Joint> }
 
@@ -75,6 +78,15 @@ pub fn Chain.last(self) -> Joint { @joints[@joints.size - 1] }
 
 pub fn Anatomy.spine(self) -> read Chain {
   @chains[if @chains[0].role is :base { 1 } else { 0 }]
+}
+
+// A stretch for the whole of each of these chains.
+pub fn Anatomy.whole(self, ids: [ChainId]) -> List<Stretch> {
+  ids.map(id => Stretch { chain: id, from: 0, to: @chains[id].joints.size })
+}
+
+pub fn Anatomy.joints_in(self, stretch: Stretch) -> [Joint] {
+  @chains[stretch.chain].joints[stretch.from..stretch.to]
 }
 
 // A chain as a technician knows it, such as "bone3..bone6".

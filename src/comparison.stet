@@ -1,7 +1,7 @@
 // The sheet that shows a character beside its performer.
 part comparison_notes, comparison_rows
 
-import ./anatomy { Anatomy, ChainId, Doubt, Role }
+import ./anatomy { Anatomy, ChainId, Doubt, Role, Stretch }
 import ./branches
 import ./cuts
 import ./doubts { listed }
@@ -9,7 +9,7 @@ import ./figure { Figure }
 import ./fit
 import ./hints { Hint, Hints, Limb }
 import ./matching { Link, Matching, follows_contests, follows_pairings }
-import ./notes { Codes, Note, NoteKind, Notes, mentions }
+import ./notes { Note, NoteKind, Notes }
 import ./paint { Paint }
 import ./pairings { Pairing }
 import ./picks { Tie }

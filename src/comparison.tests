@@ -68,8 +68,8 @@ test "every undriven joint is called out, on its own chain or one that it hangs 
   theirs: Growths,
 ) {
   both = compared(grown(ours), grown(theirs))
-  called =
-    both.notes().items.filter(note => note.kind is :undriven).flat_map(note => note.chains[0])
+  callouts = both.notes().items.filter(note => note.kind is :undriven)
+  called = callouts.flat_map(note => note.parts[0]).map(stretch => stretch.chain)
   for joint, link in both.matching.links {
     var id = both.character.chain_of[joint]
     if link.driver is not none {
@@ -91,9 +91,9 @@ test "each note has a badge in the picture, with a line to each of its chains" (
     for note in made.notes {
       targets =
         drawing.badges.filter(badge => badge.code == note.code).flat_map(badge => badge.targets)
-      expect targets.size == note.chains[index].size
-      for id in note.chains[index] {
-        expect body.chains[id].joints.any(joint => targets.has(drawing.dots[joint].place))
+      expect targets.size == note.parts[index].size
+      for stretch in note.parts[index] {
+        expect body.joints_in(stretch).any(joint => targets.has(drawing.dots[joint].place))
       }
     }
   }

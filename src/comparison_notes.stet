@@ -4,32 +4,34 @@ part of comparison
 // Each chain in a tie has a note that says that it's uncertain.
 spec fn Comparison.reports_ties(self, notes: [Note]) -> Bool {
   every contest in @matching.contests, tie in contest.ties, id in tie.rows {
-    mentions(notes, :uncertain, id)
+    any note in notes { note.kind is :uncertain and note.is_about(0, id) }
   }
 }
 
-// A chain has a callout of its own, or is a finger or the like on an undriven joint that has one.
-spec fn Comparison.is_called_out(self, notes: [Note], id: ChainId) -> Bool {
-  decreases id
-
-  mentions(notes, :undriven, id)
-    or @character.chains.get(id) is some(chain)
-      and chain.parent is some(owner)
-      and not @character.chains[owner].role.is_trunk
-      and @matching.links[@character.chains[owner].joints[chain.attached_at]].driver is none
-      and @is_called_out(notes, owner)
+spec fn Comparison.has_callout(self, notes: [Note], joint: Joint) -> Bool {
+  any note in notes {
+    note.kind is :undriven and note.parts.first() is some(parts) and @is_in_any(joint, parts)
+  }
 }
 
-// Every undriven joint is called out, and no chain is that's wholly driven.
+// A joint has a callout, or is in a finger or the like on an undriven joint that's called out.
+spec fn Comparison.is_called_out(self, notes: [Note], joint: Joint) -> Bool {
+  decreases @character.chain_of.get(joint) else 0
+
+  @has_callout(notes, joint)
+    or @character.chain_of.get(joint) is some(id)
+      and @character.chains[id].parent is some(owner)
+      and not @character.chains[owner].role.is_trunk
+      and @character.chains[owner].joints.get(@character.chains[id].attached_at) is some(mount)
+      and @matching.links[mount].driver is none
+      and @is_called_out(notes, mount)
+}
+
+// Every undriven joint is called out, and no driven one has a callout.
 spec fn Comparison.reports_undriven(self, notes: [Note]) -> Bool {
   every joint, link in @matching.links {
-    if link.driver is none { @is_called_out(notes, @character.chain_of[joint]) }
+    if link.driver is none { @is_called_out(notes, joint) } else { not @has_callout(notes, joint) }
   }
-    and every id, chain in @character.chains {
-      if mentions(notes, :undriven, id) {
-        any joint in chain.joints { @matching.links[joint].driver is none }
-      }
-    }
 }
 
 fn Comparison.notes(self) -> Notes {
@@ -42,7 +44,7 @@ fn Comparison.notes(self) -> Notes {
   @note_loose_pairings(edit notes)
   @note_undriven(edit notes)
   prove every joint, link in @matching.links {
-    if link.driver is none { @is_called_out(notes.items, @character.chain_of[joint]) }
+    if link.driver is none { @is_called_out(notes.items, joint) }
   } by {
     callouts_reach(self, notes.items, joint)
   }
@@ -62,7 +64,10 @@ fn Comparison.note_ties(self, edit notes: Notes) {
 
   for contest in @matching.contests {
     for tie in contest.ties {
-      notes.add(:uncertain, @explain(tie), [tie.rows, tie.columns])
+      notes.add(:uncertain, @explain(tie), [
+        @character.whole(tie.rows),
+        @performer.whole(tie.columns),
+      ])
     }
   }
 }
@@ -100,34 +105,75 @@ fn Comparison.note_loose_pairings(self, edit notes: Notes) {
   claim only_adds((old notes).items, notes.items, :uncertain)
 
   for id in @loosely_paired() {
-    notes.add(:uncertain, "In the character, {cuts.explain(@character, id)}", [[id], []])
+    notes.add(:uncertain, "In the character, {cuts.explain(@character, id)}", [
+      @character.whole([id]),
+      [],
+    ])
   }
 
   for driver, chains in @driven_by_loose_chains() {
     text = "In the performer, {cuts.explain(@performer, driver)}"
-    notes.add(:uncertain, text, [chains.keys(), [driver]])
+    notes.add(:uncertain, text, [@character.whole(chains.keys()), @performer.whole([driver])])
   }
 }
 
 fn Comparison.note_undriven(self, edit notes: Notes) {
   proved require every note in notes.items { note.kind is :uncertain }
   claim only_adds((old notes).items, notes.items, :undriven)
-  claim every id in 0..@character.chains.size {
-    mentions(notes.items, :undriven, id) == @is_owed_callout(id)
+  claim every joint, link in @matching.links {
+    if @is_owed_callout(joint) { @has_callout(notes.items, joint) }
+      and if @has_callout(notes.items, joint) { link.driver is none }
   }
 
-  by_role = @undriven_by_role()
-  for role, chains in by_role {
-    invariant every id, chain in @character.chains {
-      mentions(notes.items, :undriven, id) == (@is_owed_callout(id) and not _rest.has(chain.role))
+  has_driven = @has_driven_below()
+  owed = @undriven_parts()
+  by_role = owed.group_by(stretch => @character.chains[stretch.chain].role).values()
+  prove every stretch in owed {
+    any parts in by_role { parts.has(stretch) }
+  }
+
+  prove every parts in by_role, stretch in parts { owed.has(stretch) }
+  for done, parts in by_role {
+    invariant every joint in 0..@matching.links.size {
+      @has_callout(notes.items, joint)
+        == any called in by_role[..done] { @is_in_any(joint, called) }
     }
 
-    offshoots = chains.flat_map(id => @character.chains[id].offshoots)
-    has_more = offshoots.any(id => @is_covered_by_owner(id))
-    rest = if has_more { ", with what hangs from there" } else { "" }
-    text = "Undriven {role.name}: {first_names(@character, chains)}{rest}."
-    notes.add(:undriven, text, [chains, []])
+    notes.add(:undriven, @describe_undriven(parts, has_driven), [parts, []])
   }
+}
+
+// A whole chain goes by its first joint, as in the other notes.
+fn Comparison.describe_undriven(self, parts: [Stretch], has_driven: [Bool]) -> Text {
+  names = parts.sorted_by(stretch => @character.joints_in(stretch)[0]).map(stretch => {
+    joints = @character.joints_in(stretch)
+    is_whole = joints.size == @character.chains[stretch.chain].joints.size
+    @character.span(if is_whole { joints[..1] } else { joints })
+  })
+
+  joints = parts.flat_map(stretch => copy @character.joints_in(stretch))
+  has_more =
+    joints.any(joint => @character.skeleton.children[joint].any(child => @is_covered(child)))
+  rest = if not has_more {
+    ""
+  } else if joints.any(joint => has_driven[joint]) {
+    ", with some of what hangs from there"
+  } else {
+    ", with what hangs from there"
+  }
+
+  "Undriven {@character.chains[parts[0].chain].role.name}: {listed(names)}{rest}."
+}
+
+// Whether anything in each joint's branch is driven.
+fn Comparison.has_driven_below(self) -> List<Bool> {
+  var has_driven = @matching.links.map(link => link.driver is not none)
+  for joint in @character.skeleton.top_down.reversed() {
+    parent = @character.skeleton.parents[joint] else continue
+    if has_driven[joint] { has_driven[parent] = true }
+  }
+
+  has_driven
 }
 
 // No guess rests on a doubt once all its chains are paired, unless other limbs hang from them, or
@@ -178,60 +224,54 @@ fn Comparison.driven_by_loose_chains(self) -> Map<ChainId, Set<ChainId>> {
   driven
 }
 
-fn Comparison.undriven_by_role(self) -> Map<Role, List<ChainId>> {
-  claim every id, chain in @character.chains {
-    if @is_owed_callout(id) { result.get(chain.role) is some(chains) and chains.has(id) }
+// The stretches that need a callout, in the order of their chains.
+fn Comparison.undriven_parts(self) -> List<Stretch> {
+  claim every joint, link in @matching.links {
+    if @is_owed_callout(joint) { @is_in_any(joint, result) }
+      and if @is_in_any(joint, result) { link.driver is none }
   }
 
-  claim every role, chains in result {
-    every id in chains { @is_owed_callout(id) and @character.chains[id].role == role }
-  }
-
-  var by_role = Map<Role, List<ChainId>>()
-  for id, chain in @character.chains {
-    if @needs_callout(id) { by_role.get_or_insert(chain.role, []).push(id) }
-  }
-
-  by_role
+  @stretches().filter(stretch => @needs_callout(stretch)).sorted_by(stretch => stretch.chain)
 }
 
-spec fn Comparison.is_owed_callout(self, id: ChainId) -> Bool {
-  @character.chains.get(id) is some(chain)
-    and (any joint in chain.joints { @matching.links[joint].driver is none })
+// An undriven joint needs a callout, unless it's in a finger or the like on an undriven joint.
+spec fn Comparison.is_owed_callout(self, joint: Joint) -> Bool {
+  @matching.links.get(joint) is some(link)
+    and link.driver is none
+    and @character.chains.get(@character.chain_of[joint]) is some(chain)
     and not (chain.parent is some(owner)
       and not @character.chains[owner].role.is_trunk
-      and @matching.links[@character.chains[owner].joints[chain.attached_at]].driver is none
-      and @matching.links[chain.joints[0]].driver is none)
+      and @matching.links[@character.chains[owner].joints[chain.attached_at]].driver is none)
 }
 
-fn Comparison.needs_callout(self, id: ChainId) -> Bool {
-  claim result == @is_owed_callout(id)
-
-  @character.chains[id].joints.any(joint => @is_undriven(joint)) and not @is_covered_by_owner(id)
+fn Comparison.needs_callout(self, stretch: Stretch) -> Bool {
+  first = @character.joints_in(stretch)[0]
+  @is_undriven(first) and not @is_covered(first)
 }
 
-// The callout on an undriven wing stands for its undriven fingers too.
-fn Comparison.is_covered_by_owner(self, id: ChainId) -> Bool {
-  first = @character.chains[id].first()
-  parent = @character.skeleton.parents[first] else return false
-  @character.owner(id) is not none and @is_undriven(parent) and @is_undriven(first)
+// Whether a joint begins an undriven finger or the like, for which the callout on its limb stands.
+fn Comparison.is_covered(self, joint: Joint) -> Bool {
+  parent = @character.skeleton.parents[joint] else return false
+  @character.position_of[joint] == 0
+    and @character.owner(@character.chain_of[joint]) is not none
+    and @is_undriven(parent)
+    and @is_undriven(joint)
 }
 
 fn Comparison.is_undriven(self, joint: Joint) -> Bool { @matching.links[joint].driver is none }
 
-// It's enough to call out each chain with an undriven joint that its owner doesn't cover.
+// It's enough to call out each undriven joint that its owner doesn't cover.
 proof fn callouts_reach(both: Comparison, notes: [Note], joint: Joint) {
   require both.matching.links.get(joint) is some(link) and link.driver is none
-  require every id in 0..both.character.chains.size {
-    if both.is_owed_callout(id) { mentions(notes, :undriven, id) }
+  require every other in 0..both.matching.links.size {
+    if both.is_owed_callout(other) { both.has_callout(notes, other) }
   }
 
-  claim both.is_called_out(notes, both.character.chain_of[joint])
+  claim both.is_called_out(notes, joint)
   decreases both.character.chain_of[joint]
 
-  id = both.character.chain_of[joint]
-  chain = both.character.chains[id]
-  if not both.is_owed_callout(id) and chain.parent is some(owner) {
+  chain = both.character.chains[both.character.chain_of[joint]]
+  if not both.is_owed_callout(joint) and chain.parent is some(owner) {
     callouts_reach(both, notes, both.character.chains[owner].joints[chain.attached_at])
   }
 }

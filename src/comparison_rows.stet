@@ -1,9 +1,6 @@
 // The table of what drives what.
 part of comparison
 
-// The positions `from..to` in one of the character's chains, which share a row.
-data Stretch { chain: ChainId, from: Size, to: Size }
-
 // A stretch has at least one joint, and they all have one link.
 spec fn Comparison.is_even(self, stretch: Stretch) -> Bool {
   @character.chains.get(stretch.chain) is some(chain)
@@ -29,11 +26,7 @@ spec fn Comparison.shows(self, row: Row, stretch: Stretch, notes: [Note]) -> Boo
     }
     and is_said_of(said, link)
     and every note in notes {
-      if note.kind is :uncertain
-          and note.chains.first() is some(chains)
-          and chains.has(stretch.chain) {
-        remark.contains(note.code)
-      }
+      if note.kind is :uncertain and note.is_about(0, stretch.chain) { remark.contains(note.code) }
     }
 }
 
@@ -108,16 +101,16 @@ fn Comparison.character_rows(self, notes: Notes, stretches: [Stretch]) -> List<R
   claim result.size == stretches.size
   claim every at, stretch in stretches { @shows(result[at], stretch, notes.items) }
 
-  codes = notes.codes_by_chain(0, @character.chains.size)
-  driver_codes = notes.codes_by_chain(1, @performer.chains.size)
+  doubts_of = notes.codes(:uncertain, 0, @character.chains.size)
+  callouts_of = notes.codes(:undriven, 0, @character.chains.size)
+  doubts_of_driver = notes.codes(:uncertain, 1, @performer.chains.size)
   stretches.map(stretch => {
     id = stretch.chain
-    joints = @character.chains[id].joints[stretch.from..stretch.to]
+    joints = @character.joints_in(stretch)
     link = @matching.links[joints[0]]
     role = link.driver.map(driver => @performer.chains[driver].role.name) else "-"
     span = link.driver.map(driver => @performer.span(@performer.chains[driver].joints)) else "-"
-    remark =
-      @remark(id, link, codes[id], link.driver.map(driver => driver_codes[driver].text) else "")
+    remark = @remark(id, link, doubts_of[id], callouts_of[id], doubts_of_driver)
     cells: List<Text> = [
       @character.part_name(id),
       @character.span(joints),
@@ -131,11 +124,21 @@ fn Comparison.character_rows(self, notes: Notes, stretches: [Stretch]) -> List<R
 }
 
 // An uncertain chain with no note of its own points to where its doubt comes from.
-fn Comparison.remark(self, id: ChainId, link: Link, own: Codes, of_driver: Str) -> Text {
-  claim if own.has_doubt { result == own.text }
+fn Comparison.remark(
+  self,
+  id: ChainId,
+  link: Link,
+  own_doubts: [Text],
+  callouts: [Text],
+  doubts_of_driver: [List<Text>],
+) -> Text {
+  claim every code in own_doubts { result.contains(code) }
 
-  if not link.basis.is_uncertain or own.has_doubt { return own.text }
-  if not of_driver.is_empty() { return of_driver }
+  own = if link.driver is none { (own_doubts + callouts).join(" ") } else { own_doubts.join(" ") }
+  if not link.basis.is_uncertain or not own_doubts.is_empty() { return own }
+  if link.driver is some(driver) and not doubts_of_driver[driver].is_empty() {
+    return doubts_of_driver[driver].join(" ")
+  }
 
   cause: Text = match @character.skeleton.parents[@character.chains[id].first()] {
     some(parent) if @matching.links[parent].basis.is_uncertain =>
@@ -143,16 +146,23 @@ fn Comparison.remark(self, id: ChainId, link: Link, own: Codes, of_driver: Str) 
     else => "rests on a guess in the notes"
   }
 
-  "{own.text} ({cause})".trim()
+  "{own} ({cause})".trim()
 }
 
 fn Comparison.unused_rows(self, notes: Notes, uses: [Link]) -> List<Row> {
-  codes = notes.codes_by_chain(1, @performer.chains.size)
+  codes = notes.codes(:uncertain, 1, @performer.chains.size)
   @performer.reading_order().filter(id => uses[id].driver is none).map(id => {
     chain = @performer.chains[id]
     Row {
       paint: paint_for(uses[id]),
-      cells: ["-", "-", chain.role.name, @performer.span(chain.joints), "unused", codes[id].text],
+      cells: [
+        "-",
+        "-",
+        chain.role.name,
+        @performer.span(chain.joints),
+        "unused",
+        codes[id].join(" "),
+      ],
     }
   })
 }

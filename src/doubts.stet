@@ -1,5 +1,5 @@
 // Explains the guesses about a body that could have gone another way, and finds what rests on them.
-import ./anatomy { Anatomy, ChainId, Doubt, Role }
+import ./anatomy { Anatomy, Doubt, Role, Stretch }
 import ./skeleton { Joint }
 
 pub fn explain(body: Anatomy, doubt: Doubt) -> Text {
@@ -14,8 +14,8 @@ pub fn explain(body: Anatomy, doubt: Doubt) -> Text {
   }
 }
 
-pub fn chains_named(body: Anatomy, doubt: Doubt) -> List<ChainId> {
-  doubt.joints.map(joint => body.chain_of[joint])
+pub fn chains_named(body: Anatomy, doubt: Doubt) -> List<Stretch> {
+  body.whole(doubt.joints.map(joint => body.chain_of[joint]))
 }
 
 // Whether each chain's role rests on a doubt. One in the trunk passes to the limbs beyond it.

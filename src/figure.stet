@@ -1,7 +1,7 @@
 // Draws one skeleton as a creature, in a panel of a fixed size.
 import markup
 import vectors { vec2 }
-import ./anatomy { Anatomy, Chain, ChainId, Role }
+import ./anatomy { Anatomy, Chain, ChainId, Role, Stretch }
 import ./notes { Note }
 import ./paint { Paint, pixels }
 import ./pose { Point }
@@ -37,7 +37,7 @@ pub fn Figure.svg(self, notes: [Note], index: Size) -> Html {
 
   flesh = @body.chains.flat_map(chain => @flesh(chain, fitted))
   var placed = List<Html>()
-  callouts = notes.flat_map(note => @callouts(note, note.chains[index], fitted.points))
+  callouts = notes.flat_map(note => @callouts(note, note.parts[index], fitted.points))
   for tag in callouts + @labels(fitted.points) { placed.push(board.place(tag)) }
 
   """
@@ -48,38 +48,45 @@ pub fn Figure.svg(self, notes: [Note], index: Size) -> Html {
     """
 }
 
-spec fn Figure.points_at(self, targets: [Point], id: ChainId, points: [Point]) -> Bool {
-  @body.chains.get(id) is some(chain) and any joint in chain.joints, target in targets {
-    joint < points.size and identical(target, points[joint])
+spec fn Figure.points_at(self, targets: [Point], stretch: Stretch, points: [Point]) -> Bool {
+  @body.chains.get(stretch.chain) is some(chain) and any at, joint in chain.joints {
+    stretch.from <= at < stretch.to
+      and joint < points.size
+      and any target in targets { identical(target, points[joint]) }
   }
 }
 
 // Each large part gets a badge of its own, while the fingers of one hand share theirs.
-fn Figure.callouts(self, note: Note, chains: [ChainId], points: [Point]) -> List<Tag> {
-  // A badge with the note's code points at each of its chains.
-  claim every id in chains {
+fn Figure.callouts(self, note: Note, parts: [Stretch], points: [Point]) -> List<Tag> {
+  // A badge with the note's code points at a joint in each of its parts.
+  claim every stretch in parts {
     any tag in result {
-      tag.is_callout and tag.text == note.code and @points_at(tag.targets, id, points)
+      tag.is_callout and tag.text == note.code and @points_at(tag.targets, stretch, points)
     }
   }
 
-  clusters = chains.group_by(id => (@body.owner(id) is none, @body.owner(id) else id)).values()
-  prove every id in chains {
-    any cluster in clusters { cluster.has(id) }
+  clusters = parts.group_by(stretch => @cluster_of(stretch.chain)).values()
+  prove every stretch in parts {
+    any cluster in clusters { cluster.has(stretch) }
   }
 
   clusters.map(cluster => Tag {
     text: note.code,
     color: note.kind.color,
-    targets: cluster.map(id => points[target_of(@body.chains[id])]),
+    targets: cluster.map(stretch => points[@target_of(stretch)]),
     is_callout: true,
   })
 }
 
-fn target_of(chain: Chain) -> Joint {
-  claim chain.joints.has(result)
+fn Figure.cluster_of(self, id: ChainId) -> (Bool, ChainId) {
+  (@body.owner(id) is none, @body.owner(id) else id)
+}
 
-  if is_detail(chain.role) { chain.last() } else { chain.middle() }
+fn Figure.target_of(self, stretch: Stretch) -> Joint {
+  joints = @body.joints_in(stretch)
+  joints[
+    if is_detail(@body.chains[stretch.chain].role) { joints.size - 1 } else { joints.size / 2 }
+  ]
 }
 
 // Names each large part, with its first and last joints.

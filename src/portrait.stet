@@ -14,9 +14,8 @@ pub fn of(title: Str, take body: Anatomy) -> Sheet {
 
   is_doubted = doubts.doubted_chains(body)
   paints = body.chain_of.map(id => Paint { color: paint.color(id), is_dashed: is_doubted[id] })
-  codes = notes.codes_by_chain(0, body.chains.size)
-  rows =
-    body.reading_order().map(id => row(body, id, paints[body.chains[id].first()], codes[id].text))
+  codes = notes.codes(:uncertain, 0, body.chains.size)
+  rows = body.reading_order().map(id => row(body, id, paints[body.chains[id].first()], codes[id]))
   joints = body.skeleton.size().with_noun("joint", "joints")
   summary = "{joints} in {body.chains.size.with_noun("chain", "chains")}."
   Sheet {
@@ -29,7 +28,7 @@ pub fn of(title: Str, take body: Anatomy) -> Sheet {
   }
 }
 
-fn row(body: Anatomy, id: ChainId, take look: Paint, codes: Str) -> Row {
+fn row(body: Anatomy, id: ChainId, take look: Paint, codes: [Text]) -> Row {
   chain = body.chains[id]
   names = body.skeleton.names[..]
   partner: Text = if chain.pair is some(pair) {
@@ -46,7 +45,7 @@ fn row(body: Anatomy, id: ChainId, take look: Paint, codes: Str) -> Row {
     "{chain.joints.size}",
     parent,
     partner,
-    codes,
+    codes.join(" "),
   ]
   Row { paint: look, cells }
 }
