@@ -1,6 +1,6 @@
 import ./comparison { Comparison }
 import ./rigs {
-  Growth, Growths, grown, joint_named, outline, rig, trunk, wished, with_hands, with_limbs,
+  Growth, Growths, grown, hand, joint_named, outline, rig, trunk, wished, with_hands, with_limbs,
 }
 import ./pairings
 
@@ -133,4 +133,11 @@ fn expect_clear_body(body: Anatomy) {
       expect looks_mirrored(tree, points, pair.left, pair.right) == pair.is_mirrored
     }
   }
+}
+
+test "a lone arm that's paired with the performer's right arm is drawn on the right" {
+  tree = rig("{trunk}, arm 4 spine3, {hand("l", "arm4")}")
+  performer = rig(with_hands(trunk))
+  body = Comparison(tree, performer, pairings.parse("arm1 rArm1", tree, performer)).character
+  expect spread(body)[joint_named(tree, "arm4")].x > 0.0
 }
