@@ -1,6 +1,7 @@
 import ./comparison { Comparison }
 import ./rigs {
-  Growth, Growths, grown, hand, joint_named, outline, rig, trunk, wished, with_hands, with_limbs,
+  Growth, Growths, grown, hand, joint_named, outline, rig, trunk, wished, with_copies, with_hands,
+  with_limbs,
 }
 import ./pairings
 
@@ -140,4 +141,28 @@ test "a lone arm that's paired with the performer's right arm is drawn on the ri
   performer = rig(with_hands(trunk))
   body = Comparison(tree, performer, pairings.parse("arm1 rArm1", tree, performer)).character
   expect spread(body)[joint_named(tree, "arm4")].x > 0.0
+}
+
+test "any limb is drawn on the side of the driver that it's paired with, and mirrors no unlike one" (
+  steps: Growths,
+  arms_at: List<u8>,
+  choice: u8,
+  is_right: Bool,
+) {
+  var tree = grown(steps.first_items(6))
+  arm = rig("arm 3, {hand("a", "arm3")}")
+  for at in arms_at.first_items(3) { tree = with_copies(tree, arm, at, 1) }
+
+  limbs = Anatomy(tree).chains.filter(chain => chain.role is :arm | :leg)
+  if limbs.is_empty() { return }
+
+  joint = limbs[Int(choice) % limbs.size].first()
+  performer = rig(with_hands(trunk))
+  pairs = "j{joint} {if is_right { "rArm1" } else { "lArm1" }}"
+  body = Comparison(tree, performer, pairings.parse(pairs, tree, performer)).character
+  if body.chains[body.chain_of[joint]].role is :arm | :leg {
+    expect (bone(tree, spread(body), joint).x > 0.0) == is_right
+  }
+
+  expect_clear_body(body)
 }
