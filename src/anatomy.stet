@@ -284,7 +284,8 @@ fn Cutter.offshoots(self, chains: [Chain], id: ChainId, at: Size) -> List<Chain>
       role = @role_of_single(chain, at, single)
       found.push(
         if role is :arm {
-          Chain { role, joints: @limb(role, single), side: :left }
+          side: Side = if @survey.hints.lean(single) > 0 { :right } else { :left }
+          Chain { role, joints: @limb(role, single), side }
         } else {
           Chain { role, joints: @middle_run(role, single) }
         }

@@ -116,8 +116,8 @@ fn slot(from: F64, to: F64, index: Int, count: Int) -> F64 {
 // Limbs fan out in their order along the spine, from the hindmost to the foremost, so that they
 // move apart and don't cross. Where two pairs share a joint, the larger goes above, as wings do.
 fn Poser.aim_limbs(edit self) {
-  legs = @left_limbs(:leg)
-  arms = @left_limbs(:arm)
+  legs = @limbs_to_aim(:leg)
+  arms = @limbs_to_aim(:arm)
   has_tail = @body.chains.any(chain => chain.role is :tail)
   if legs.size == 1 {
     @aim_fan(legs, 0.0, if has_tail { 56.0 } else { 18.0 })
@@ -132,11 +132,12 @@ fn Poser.aim_limbs(edit self) {
   }
 }
 
-fn Poser.left_limbs(self, role: Role) -> List<ChainId> {
+// The left of each pair, and each limb that has no partner.
+fn Poser.limbs_to_aim(self, role: Role) -> List<ChainId> {
   chains = @body.chains[..]
   List
     .filled_by(chains.size, id => Size(id))
-    .filter(id => chains[id].role == role and chains[id].side is :left)
+    .filter(id => chains[id].role == role and (chains[id].side is :left or chains[id].pair is none))
     .sorted_by(id => (@distance_forward(chains[id]), @body.branches[chains[id].first()].size))
 }
 
@@ -146,17 +147,22 @@ fn Poser.distance_forward(self, limb: Chain) -> Int {
   if is_on_pelvis { -1 - limb.attached_at } else { anatomy.place_on_spine(@body.chains, limb, 0) }
 }
 
-fn Poser.aim_fan(edit self, lefts: [ChainId], from: F64, to: F64) {
-  for index, id in lefts {
-    @aim_pair(id, slot(from, to, index, lefts.size), (to - from) / F64(lefts.size))
+fn Poser.aim_fan(edit self, limbs: [ChainId], from: F64, to: F64) {
+  for index, id in limbs {
+    angle = slot(from, to, index, limbs.size)
+    if @body.chains[id].pair is none {
+      @headings[id] = sign_of(@body.chains[id]) * angle
+    } else {
+      @aim_pair(id, angle, (to - from) / F64(limbs.size))
+    }
   }
 }
 
 // The right of a lopsided pair is raised and shortened, so that nobody takes it for a mirror image.
 fn Poser.aim_pair(edit self, left: ChainId, angle: F64, room: F64) {
-  @headings[left] = -angle
-  pair = @body.chains[left].pair else return
+  pair = @body.chains[left].pair else panic("it's one of a pair")
   right = @body.chain_of[pair.right]
+  @headings[left] = -angle
   @headings[right] = angle
   if not pair.is_mirrored {
     @headings[right] += if room > 40.0 { room / 3.0 } else { min(room * 0.8, 26.0) }
