@@ -519,3 +519,11 @@ test "whatever a callout names or points at is undriven, and it misses no undriv
     }
   }
 }
+
+test "a head isn't certainly undriven if the performer may be upside down" {
+  upper = "hips 1, spine 3 hips1, neck 3 spine3, lArm 4 spine3, rArm 4 spine3"
+  performer = rig("{upper}, pelvis 1 hips1, lLeg 7 pelvis1, rLeg 7 pelvis1")
+  both = compared(person(), performer)
+  expect both.sheet("", "").text().contains("spine1 and pelvis1 could each lead to the head")
+  expect both.link("neck1") == Link { driver: none, basis: :uncertain }
+}
