@@ -527,3 +527,22 @@ test "a head isn't certainly undriven if the performer may be upside down" {
   expect both.sheet("", "").text().contains("spine1 and pelvis1 could each lead to the head")
   expect both.link("neck1") == Link { driver: none, basis: :uncertain }
 }
+
+test "what's certainly undriven has no driver, whichever way a close call for the performer's head goes" (
+  ours: Growths,
+  theirs: Growths,
+  is_person: Bool,
+) {
+  both = compared(if is_person { person() } else { grown(ours) }, grown(theirs))
+  tree = both.performer.skeleton
+  calls = both.performer.doubts.filter(doubt => doubt.kind is :way_to_head)
+  for rival in calls.flat_map(doubt => doubt.joints) {
+    var given = List<Hint?>.filled(tree.size(), none)
+    given[rival] = :ahead
+    performer = Anatomy.with_hints(tree, Hints(tree, given, Set()))
+    other = matching.match_up(both.character, performer, pairings.unpaired(both.character.skeleton))
+    for joint, link in both.matching.links {
+      if link == (Link { driver: none, basis: :best }) { expect other.links[joint].driver is none }
+    }
+  }
+}
