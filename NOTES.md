@@ -33,7 +33,7 @@
 - A scarf comes after the other arms, but before a spare leg, for a performer's arm that's left over.
 - A finger, a toe or a feature of the face is only guessed from the offshoots of its own part's driver, and is uncertain if that match is.
 - A guess never uses a chain of the performer's that a pairing names. It only uses one twice where pairings share a driver: if I give two arms one driver, both their thumbs are guessed from its thumb.
-- An undriven part is uncertain if a close call could have given it a driver.
+- An undriven part is uncertain if a tie for a driver, or a close call for either skeleton's head, could have given it one. If the spine itself could go another way, every guess at a large part is uncertain.
 - A pairing puts a limb on its driver's side of the picture, and can settle which branch is the neck or the tail. Two branches that are paired with a performer's two arms or legs are drawn as a pair.
 - A strand that's paired with a forked branch is hair, since a ponytail can pair up with a jaw. So two wings of which just one forks are features, if they hang two or more joints beyond the hands.
 - Pairing the neck also ends the spine if the legs and arms leave one joint, or are only two joints long.

@@ -528,21 +528,44 @@ test "a head isn't certainly undriven if the performer may be upside down" {
   expect both.link("neck1") == Link { driver: none, basis: :uncertain }
 }
 
-test "what's certainly undriven has no driver, whichever way a close call for the performer's head goes" (
-  ours: Growths,
-  theirs: Growths,
-  is_person: Bool,
-) {
-  both = compared(if is_person { person() } else { grown(ours) }, grown(theirs))
-  tree = both.performer.skeleton
-  calls = both.performer.doubts.filter(doubt => doubt.kind is :way_to_head)
-  for rival in calls.flat_map(doubt => doubt.joints) {
+// The body as it would be read if each rival in a close call for its head had won. If the rivals
+// match, the order of the lines chooses, and the tests of order cover that.
+fn other_readings(body: Anatomy) -> List<Anatomy> {
+  tree = body.skeleton
+  calls = body.doubts.filter(doubt => {
+    doubt.kind is :way_to_head
+      and Set.of(doubt.joints.map(joint => rigs.outline(tree, joint))).size > 1
+  })
+
+  calls.flat_map(doubt => doubt.joints).map(rival => {
     var given = List<Hint?>.filled(tree.size(), none)
     given[rival] = :ahead
-    performer = Anatomy.with_hints(tree, Hints(tree, given, Set()))
-    other = matching.match_up(both.character, performer, pairings.unpaired(both.character.skeleton))
+    Anatomy.with_hints(tree, Hints(tree, given, Set()))
+  })
+}
+
+test "what's certainly undriven has no driver, whichever way a close call for a head goes" (
+  ours: Growths?,
+  theirs: Growths?,
+) {
+  both = compared(
+    ours.map(steps => grown(steps)) else person(),
+    theirs.map(steps => grown(steps)) else person(),
+  )
+
+  unpaired = pairings.unpaired(both.character.skeleton)
+  others = other_readings(both.character)
+      .map(body => matching.match_up(body, both.performer, unpaired))
+    + other_readings(both.performer).map(body => matching.match_up(both.character, body, unpaired))
+  for other in others {
     for joint, link in both.matching.links {
       if link == (Link { driver: none, basis: :best }) { expect other.links[joint].driver is none }
     }
   }
+}
+
+test "a close call for the head leaves the parts that it can't reach certain" {
+  caped = rig("{with_hands(trunk)}, cape 5 spine3, pack 1 spine3, tail 7 hips1")
+  both = compared(caped, rig("{with_hands(trunk)}, cape 6 spine3"))
+  expect both.link(each("pack1", "tail1")) == Link { driver: none, basis: :best }
 }

@@ -74,6 +74,37 @@ pub fn open_roles(body: Anatomy, paired: [Joint]) -> Set<Role> {
   Set.of(body.chains.filter(chain => is_inside[chain.last()]).map(chain => chain.role))
 }
 
+// Whether the spine could as well have gone another way, which changes what every large part is.
+pub fn has_open_trunk(body: Anatomy) -> Bool {
+  body.doubts.any(doubt => {
+    doubt.kind is :way_to_head
+      and doubt.joints.any(joint => body.chains[body.chain_of[joint]].role.is_trunk)
+  })
+}
+
+// Chains compete if they're in one class. An extra only matches its own structure, and so its size.
+pub data Class { role: Role, size: Size? }
+
+pub fn class_of(body: Anatomy, first: Joint, role: Role) -> Class {
+  Class { role, size: if role is :extra { body.branches[first].size } else { none } }
+}
+
+// The classes in which unlike rivals for the head could swap places, unless they're all paired.
+pub fn swappable(body: Anatomy, paired: [Joint]) -> Set<Class> {
+  taken = Set.of(paired.map(joint => body.chain_of[joint]))
+  var classes = Set<Class>()
+  for doubt in body.doubts {
+    if doubt.kind is not :way_to_head or has_lookalikes(body, doubt) { continue }
+    if doubt.joints.all(joint => taken.has(body.chain_of[joint])) { continue }
+
+    for role in Set.of(doubt.joints.map(joint => body.chains[body.chain_of[joint]].role)) {
+      classes.extend(doubt.joints.map(joint => class_of(body, joint, role)))
+    }
+  }
+
+  classes
+}
+
 // One doubt's share of the open roles.
 pub fn roles_in_lookalikes(body: Anatomy, doubt: Doubt) -> Set<Role> {
   var roles = Set<Role>(), pending = List<Joint>()

@@ -190,9 +190,14 @@ fn doubted_in_character(
   }
 
   open = doubts.open_roles(character, ours).union(doubts.open_roles(performer, theirs))
+  has_open_trunk = doubts.has_open_trunk(character) or doubts.has_open_trunk(performer)
+  swappable = doubts.swappable(character, ours).union(doubts.swappable(performer, theirs))
   var is_doubted = doubts.doubted_chains(character)
   for id, chain in character.chains {
     if open.any(role => fit.kinship(chain.role, role) > 0) { is_doubted[id] = true }
+    is_at_stake =
+      has_open_trunk or swappable.has(doubts.class_of(character, chain.first(), chain.role))
+    if is_at_stake and character.owner(id) is none { is_doubted[id] = true }
   }
 
   is_doubted
