@@ -16,3 +16,7 @@ test "a pairing that can't be followed is refused, and never skipped" {
   expect refused("a b") == "1: the performer has no joint b"
   expect refused("a x\nb x\na y") == "3: a is already paired on line 1"
 }
+
+test "a comment doesn't swallow the pairings after it, if the lines end with CR" {
+  expect parse("# mine\ra y\r", skeleton.parse("a"), skeleton.parse("x\ny x")) == [:driven_by(1)]
+}
