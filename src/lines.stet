@@ -56,3 +56,15 @@ test "a bad line is refused with its number" {
   line = each("a b c", "a,b,c", ",a", "- a", "a\u{1b}[0m b")
   expect read("root\n{line}") fails BadLine { number: 2, .. }
 }
+
+type Sample = blank | comment | joint
+
+test "a file reads the same however its lines end" (samples: List<Sample>) {
+  texts = samples.map(sample => match sample {
+    :blank => ""
+    :comment => "# a comment"
+    :joint => "a b"
+  })
+
+  expect read(texts.join(each("\r\n", "\r", "\r\r\n"))) == read(texts.join("\n"))
+}
