@@ -39,6 +39,7 @@
 - Pairing the neck also ends the spine if the legs and arms leave one joint, or are only two joints long.
 - A pair of strands at the chest isn't taken for a neck and a cape if any strand there of that length is paired with a limb.
 - If the performer's head looks like another of its branches, a pairing with either can end the character's spine. So can a pairing in a branch of the character's that looks like the one that the spine runs into.
+- Lines may end with LF, CR LF or CR.
 - A pairing that names an unknown joint, or a joint of the character's that's already paired, is refused.
 - If matching branches of the character's are each paired beyond a fork, and the order of the lines chose between them, the pairings in them are uncertain apart from the joints that they name. If that choice could move the trunk, so is the whole body.
 - A doubt's note goes once its chains are all paired, unless a guess still rests on it.

@@ -9,8 +9,10 @@ const byte_order_mark = "\u{feff}"
 
 // Leaves out blank lines and comments.
 pub fn read(text: Str) -> List<Line> {
+  // A CR by itself ends a line too, but not one that's just before the end of a line.
+  all = text.trim_prefix(byte_order_mark).lines().flat_map(raw => raw.trim_end().split('\r').list())
   var lines = List<Line>()
-  for index, raw in text.trim_prefix(byte_order_mark).lines() {
+  for index, raw in all {
     line = raw.trim()
     if not line.is_empty() and not line.starts_with("#") { lines.push(read_line(index + 1, line)) }
   }
