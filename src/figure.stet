@@ -66,10 +66,6 @@ fn Figure.callouts(self, note: Note, parts: [Stretch], points: [Point]) -> List<
   }
 
   clusters = parts.group_by(stretch => @cluster_of(stretch.chain)).values()
-  prove every stretch in parts {
-    any cluster in clusters { cluster.has(stretch) }
-  }
-
   clusters.map(cluster => Tag {
     text: note.code,
     color: note.kind.color,

@@ -144,6 +144,7 @@ fn order_from_root(given: [Line], parents: [Joint?], children: [List<Joint>]) ->
 
   var order = List<Joint>()
   for joint, line in given {
+    // So far the order has only the root, if that's been found.
     invariant order.size <= 1
       and every root in order { root < parents.size and parents[root] is none }
 
