@@ -1,6 +1,10 @@
 # Notes
 
 ## Open questions about the spec
+- **Should a guess be uncertain when it wins by only a little?** It takes a tie today. So beside a hand, a hook of three joints and a neck of four make the hook the head, as a "best guess". The same goes for most places where README.md says that a rule stops. Marking them all would also mark many right guesses.
+- **Should pairings part two branches that match?** I say no. If a tail matches one leg and the other leg has a holster, the tail is drawn as a leg until it's paired with the performer's tail. Pairing both legs drives them, but leaves the picture as it was.
+- **Should a pairing on the base or a toe use up its driver?** It does, so pairing a root-motion bone with the performer's hips leaves the spine undriven, and called out, until that's paired too.
+- **Can a joint's name begin with `#`?** I say no. Its line is a comment, so a joint with no children is left out without a word.
 - **Does rule 5 cover what a part is called?** Among lookalikes that are cut alike, the order of the lines still says which is the tail and which are legs. I say no: a pairing there is certain, since the same joints drive the same joints.
 - **Should a pairing settle the performer's lookalikes?** The performer is read from its own structure, so a pairing whose driver depends on the order of its lines stays uncertain, whatever else is paired.
 - **Does rule 11 cover skirts that differ from one thigh to the other, or that have an odd strand as long as the shin?** The simple rule doesn't, so I say no. README.md lists where it stops.
@@ -34,7 +38,7 @@
 - A finger, a toe or a feature of the face is only guessed from the offshoots of its own part's driver, and is uncertain if that match is.
 - A guess never uses a chain of the performer's that a pairing names. It only uses one twice where pairings share a driver: if I give two arms one driver, both their thumbs are guessed from its thumb.
 - An undriven part is uncertain if a tie for a driver, or a close call for either skeleton's head, could have given it one. If the spine itself could go another way, every guess at a large part is uncertain.
-- A pairing puts a limb on its driver's side of the picture, and can settle which branch is the neck or the tail. Two branches that are paired with a performer's two arms or legs are drawn as a pair.
+- A pairing puts a limb on its driver's side of the picture, and can settle which branch is the neck or the tail. Two branches that are paired with a performer's two arms or legs are drawn as a pair, unless either is already mirrored with a third.
 - A strand that's paired with a forked branch is hair, since a ponytail can pair up with a jaw. So two wings of which just one forks are features, if they hang two or more joints beyond the hands.
 - Pairing the neck also ends the spine if the legs and arms leave one joint, or are only two joints long.
 - A pair of strands at the chest isn't taken for a neck and a cape if any strand there of that length is paired with a limb.

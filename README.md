@@ -12,7 +12,7 @@ Give it a character's joints and their parents, with names as bare as `bone47`. 
 Without `--out` it prints. `--text` gives just the table and the notes. It exits with 1 for a mistake in a list, and with 2 for a bad option or a file that it can't use.
 
 ## The files
-A **joint list** has a joint and its parent on each line, in any order. The one root has `-` or nothing for its parent. If names have spaces, put a comma between them. A line that begins with `#` is a comment.
+A **joint list** has a joint and its parent on each line, in any order. The one root has `-` or nothing for its parent. If names have spaces, put a comma between them. A line that begins with `#` is a comment, so no name can begin with one.
 
     bone1 -
     bone2 bone1
@@ -31,6 +31,8 @@ Each part has the color of the performer's chain that drives it. Hover over a jo
 
 Parents alone can't tell left from right, so limbs start out uncertain. Pair one arm and one leg, and the others follow.
 
+**"Best guess" only means that nothing scored as well.** Where one of the rules below stops, a wrong guess usually has no warning, so look over the figure.
+
 **A pairing can be uncertain too.** If three branches match, the order of the lines says which goes in the middle, and that one may be cut into other chains. Your pairing is still followed, but where it could then stand for other joints, its row says "your pairing, uncertain" and has a note.
 - In the character, the joint that you name stays certain. To settle the rest of its chain, pair each joint, or pair that branch with a limb and leave one of the three free for the middle.
 - In the performer, no pairing settles it, since that figure is read from its own structure. Check that the row names the joints that you meant.
@@ -47,7 +49,7 @@ Parents alone can't always tell hair from arms, so the rules are simple ones. A 
 
 It can also go too far, and read unforked wings two joints beyond the hands as features. Pair them with the performer's arms, and they're driven all the same.
 
-**Pairing the neck** helps where that rule stops. Pair a joint that would be on the spine with the performer's head, and if limbs leave at two or more joints before it, the spine ends at the last of those. The head begins at the next joint, and the rest is guessed from there. Of several such joints, the one nearest the root counts. Any joint of the neck or the head will do, but the neck's first is surest, since it also keeps the neck from being read as a limb. It doesn't help if only one pair of limbs comes before the neck, or if the performer's own head wasn't found. Then pair the hips with the performer's hips as well, which divides the chain.
+**Pairing the neck** helps where that rule stops. Pair a joint that would be on the spine with the performer's head, and if limbs leave at two or more joints before it, the spine ends at the last of those. The head begins at the next joint, and the rest is guessed from there. Of several such joints, the one nearest the root counts. Any joint of the neck or the head will do, but the neck's first is surest, since it also keeps the neck from being read as a limb. It doesn't help if only one pair of limbs comes before the neck, or if the performer's own head wasn't found. Then pair the hips and the chest with the performer's spine as well, which divides the chain.
 
 **A cape as long as the neck.** If either skeleton's spine ends at arms with hands, and nothing is left there for a head, the shortest pair of strands there, of two joints or more, is no pair. The one listed first is the head, and the other is an extra. They're uncertain, as is any other strand there of that length, until you pair the neck with the performer's. The rule stops at a body with no hands, a neck and a cape that fork alike, and a chest with anything else that could be a head, even a lone joint. Pairing the neck settles those too, unless the performer's own neck looks like another of its branches. Then it only says what drives the neck.
 
@@ -64,7 +66,7 @@ Pair one real arm with the performer's, and the other follows. To have the arms 
 **A skirt on the thighs.** In either skeleton, a leg that would end at its first joint goes on into the longest branch there that's two or more joints long and matches no other. The strands that it passes by are extras, or toes if the leg ends at its next joint. The rule stops at:
 - strands that match the shin, or two branches that tie for the longest. The leg ends at its thigh, so pair the thigh and the shin, on both sides
 - a skirt that hangs from a later joint of the leg, which can end the leg there. Pair both parts in the same way
-- a strand that matches no other and is longer than the shin, which can be taken for the shin. Pair the thigh and the shin, and then that strand with `-`
+- a strand that matches no other and is longer than the shin, which can be taken for the shin. On both sides, pair the thigh and the shin, and then that strand with `-`
 - skirts that differ so much that the legs don't look like a pair. Pair both thighs
 - a skirt that hangs from the hips, which can still take the performer's legs. Pair one real leg, and the other follows
 
