@@ -1,33 +1,30 @@
 # Notes
 
 ## Open questions about the spec
-- **Should a guess be uncertain when it wins by only a little?** It takes a tie today. So beside a hand, a hook of three joints and a neck of four make the hook the head, as a "best guess". The same goes for most places where README.md says that a rule stops. Marking them all would also mark many right guesses.
-- **Should pairings part two branches that match?** I say no. If a tail matches one leg and the other leg has a holster, the tail is drawn as a leg until it's paired with the performer's tail. Pairing both legs drives them, but leaves the picture as it was.
-- **Should a pairing on the base or a toe use up its driver?** It does, so pairing a root-motion bone with the performer's hips leaves the spine undriven, and called out, until that's paired too.
-- **Can a joint's name begin with `#`?** I say no. Its line is a comment, so a joint with no children is left out without a word.
-- **Does rule 5 cover what a part is called?** Among lookalikes that are cut alike, the order of the lines still says which is the tail and which are legs. I say no: a pairing there is certain, since the same joints drive the same joints.
-- **Should a pairing settle the performer's lookalikes?** The performer is read from its own structure, so a pairing whose driver depends on the order of its lines stays uncertain, whatever else is paired.
-- **Does rule 11 cover skirts that differ from one thigh to the other, or that have an odd strand as long as the shin?** The simple rule doesn't, so I say no. README.md lists where it stops.
-- **Does rule 10 cover hands on limbs that are read as legs?** They look just like feet with toes, so I say no. It does cover an arm with sleeves, though the rules for hair and capes don't see a hand beyond a long sleeve.
+- **Can pairings settle which of four or more matching limbs are mirror images?** I say no, since the order of the performer's lines decides which side a pairing is on. So the map takes it that any of those limbs could face any other, and a limb is uncertain if that could change what it borrows. With some mixes of pairings no order really would. Pairing one of the limb's own joints settles it.
 
 ## Rules that must always hold
 1. Every joint appears once, and stays attached to the parent that I gave it.
 2. Two branches are drawn as mirror images only when their structures match.
 3. My pairings always win over the program's guesses.
 4. When another match is just as good, I'm told that the match is uncertain.
-5. Names and the order of the lines never decide a match that's shown as certain.
+5. Names and the order of the lines never decide a match that's shown as certain. Among lookalikes that are cut alike, the order may still say what a part is called.
 6. Every part that nothing drives is called out.
 7. A list that isn't one tree is refused, with the line that's wrong, and my input files are never overwritten.
 8. A person with legs and hands, and no wings or other limbs beyond the arms, keeps the same spine, arms and neck, whatever strands of hair I add to a head two or more joints beyond the arms. That's unless they look like a hand, or make the neck look like the partner of another long branch at the chest.
 9. Pairing a joint beyond the legs and arms with the performer's head never makes that head drive the hips.
-10. With no pairings, a pair of strands never gets a performer's arm while an arm with a hand gets none.
-11. Two or more matching strands on each leg's first joint never cut short a leg of three or more joints, unless they match its shin. That's for legs that hang from the hips or from a pelvis of one joint, and that are read as legs without the strands.
+10. With no pairings, a pair of strands never gets a performer's arm while an arm with a hand gets none. That covers an arm with sleeves, but not a hand on a limb that's read as a leg.
+11. Two or more matching strands on each leg's first joint never cut short a leg of three or more joints, unless they match its shin. That's for legs that hang from the hips or from a pelvis of one joint, and that are read as legs without the strands. It doesn't cover skirts that differ from one thigh to the other, or that have an odd strand as long as the shin.
 12. A person with legs and hands keeps the two arms as a pair, wherever on one of them I hang a strand of up to seven joints.
+13. Along a run in the map, no guess goes against the driver's order, or uses one of its joints twice.
+14. The map has each of the character's joints once, and never gives it a driver outside the chain that the table gives it.
+15. Names and the order of the lines never decide the driver on a line of the map that isn't uncertain.
 
 ## Other rules
 - Left and right are equally good matches. Every mirrored pair is uncertain until I pair one of its sides, and so are fingers of one length. Ties go by the order of the lines.
 - If unlike branches could make a pair in two equally good ways, all of those that are still looking for a partner are uncertain, until I pair two as limbs or one as the tail or the neck.
-- A pairing joins two chains. The program doesn't say which joint in a chain follows which.
+- In the picture and the table, a pairing joins two chains. In the map, it also fixes its joint to exactly the joint that it names.
+- In the map, only limbs that are drawn as mirror images borrow, so a lopsided pair in either skeleton doesn't. If a limb's mirror image is divided, the pairings that it borrows are taken together, and have to be in order as a whole.
 - Pairings override the guesses about the character's body, but the performer's figure is always read from its own structure. If that's misread, pairings still say what drives what.
 - The root is taken to be at or before the hips. A rig that's rooted at the chest may be drawn upside down.
 - A chest one joint from the hips, with a skirt's strands on its shoulders, looks like a pelvis, and is read as it would be without them.
@@ -36,9 +33,9 @@
 - A guess only joins parts of one kind, except that spare arms and legs may drive each other, and so may fingers and toes. An extra is only matched with one of the same structure.
 - A scarf comes after the other arms, but before a spare leg, for a performer's arm that's left over.
 - A finger, a toe or a feature of the face is only guessed from the offshoots of its own part's driver, and is uncertain if that match is.
-- A guess never uses a chain of the performer's that a pairing names. It only uses one twice where pairings share a driver: if I give two arms one driver, both their thumbs are guessed from its thumb.
+- A guess never uses a chain of the performer's that a pairing names, even a pairing on the base or a toe. So pairing a root-motion bone with the performer's hips leaves the spine undriven until that's paired too. A guess only uses a chain twice where pairings share a driver: if I give two arms one driver, both their thumbs are guessed from its thumb.
 - An undriven part is uncertain if a tie for a driver, or a close call for either skeleton's head, could have given it one. If the spine itself could go another way, every guess at a large part is uncertain.
-- A pairing puts a limb on its driver's side of the picture, and can settle which branch is the neck or the tail. Two branches that are paired with a performer's two arms or legs are drawn as a pair, unless either is already mirrored with a third.
+- A pairing puts a limb on its driver's side of the picture, and can settle which branch is the neck or the tail. Two branches that are paired with a performer's two arms or legs are drawn as a pair, unless either is already mirrored with a third. So a tail that matches one leg, when the other has a holster, is drawn as a leg until it's paired with the performer's tail.
 - A strand that's paired with a forked branch is hair, since a ponytail can pair up with a jaw. So two wings of which just one forks are features, if they hang two or more joints beyond the hands.
 - Pairing the neck also ends the spine if the legs and arms leave one joint, or are only two joints long.
 - A pair of strands at the chest isn't taken for a neck and a cape if any strand there of that length is paired with a limb.
