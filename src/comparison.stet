@@ -19,6 +19,7 @@ import ./skeleton { Joint, Skeleton }
 pub type Comparison {
   pub readonly character: Anatomy,
   pub readonly performer: Anatomy,
+  pub readonly pairings: List<Pairing?>,  // For each of the character's joints.
   pub readonly matching: Matching,
 }
   claim follows_contests(@matching, @character)
@@ -40,7 +41,8 @@ pub fn Comparison.new(
   })
 
   character = Anatomy.with_hints(ours, Hints(ours, given, paired_with_head(performer, pairings)))
-  Comparison { matching: matching.match_up(character, performer, pairings), character, performer }
+  found = matching.match_up(character, performer, pairings)
+  Comparison { character, performer, pairings, matching: found }
 }
 
 fn hint_from(performer: Anatomy, joint: Joint) -> Hint? {

@@ -4,6 +4,7 @@ import io
 import system
 import ./anatomy { Anatomy }
 import ./comparison { Comparison }
+import ./joint_map
 import ./lines { BadLine }
 import ./pairings { Pairing }
 import ./portrait
@@ -17,8 +18,12 @@ data Options {
   performer: cli.File?,  // the same, for the skeleton to match it with
   pairs: cli.File?,      // your own pairings, with a joint of each skeleton on each line
   text: Bool,            // write the table and the notes as plain text, with no picture
+  map: Bool,             // write the joint that drives each joint as CSV, with no picture
   out: cli.File?,        // save to this file, in place of printing
-} where pairs is none or performer is not none, "--pairs needs a PERFORMER"
+}
+  where not map or performer is not none, "--map needs a PERFORMER",
+    not (map and text), "--map can't be used with --text",
+    pairs is none or performer is not none, "--pairs needs a PERFORMER"
 
 Options is cli.Cli {
   character as "CHARACTER",
@@ -69,13 +74,23 @@ fn refuse_to_overwrite(out: cli.File, input: cli.File) {
   }
 }
 
-fn make_sheet(options: Options) -> Sheet {
+fn make_output(options: Options) -> Text {
   character = read_skeleton(options.character)
   name = options.character.text()
-  performer_file = options.performer else return portrait.of(name, Anatomy(character))
+  performer_file =
+    options.performer else return printed(portrait.of(name, Anatomy(character)), options)
   performer = read_skeleton(performer_file)
   given = read_pairings(options.pairs, character, performer)
-  Comparison(character, performer, given).sheet(name, performer_file.text())
+  both = Comparison(character, performer, given)
+  if options.map {
+    joint_map.csv(both)
+  } else {
+    printed(both.sheet(name, performer_file.text()), options)
+  }
+}
+
+fn printed(made: Sheet, options: Options) -> Text {
+  if options.text { made.text() } else { made.svg() }
 }
 
 fn run(options: Options) {
@@ -99,8 +114,7 @@ fn run(options: Options) {
     if options.pairs is some(pairs) { refuse_to_overwrite(out, pairs) }
   }
 
-  made = make_sheet(options)
-  output = if options.text { made.text() } else { made.svg() }
+  output = make_output(options)
   io.save_or_print(options.out?.path(), add => add(output)) catch e { fail file_failure(e) }
 }
 

@@ -45,6 +45,25 @@ test "--pairs overrides a guess, and needs a performer that has its joints" with
   })
 }
 
+test "--map prints CSV, or saves it with --out" with scenarios {
+  with_tool(() => {
+    csv = "character,performer,match\na,a,best guess\nb,b,best guess\n"
+    expect run_command("worm worm --map") == CommandResult { stdout: csv }
+    expect run_command("worm worm --map --out worm.csv") == CommandResult {}
+    expect read_file("worm.csv") == csv
+    expect run_command("worm worm --map -p pairs").stdout.ends_with("b,-,your pairing\n")
+    expect run_command("worm worm --map -o worm") == refusal(2, "--out would overwrite worm")
+  })
+}
+
+test "--map needs a performer, and doesn't go with --text" with scenarios {
+  with_tool(() => {
+    refused = run_command(each("worm --map", "worm --map -p pairs", "worm worm --map --text"))
+    expect refused.exit_code == 2 and refused.stdout == ""
+    expect refused.stderr.starts_with("skeletons: --map ")
+  })
+}
+
 test "an input is never overwritten" with scenarios {
   with_tool(() => {
     expect run_command("worm --out ./worm") == refusal(2, "--out would overwrite worm")

@@ -1,0 +1,92 @@
+// The map, which says which of the performer's joints drives each of the character's.
+import ./anatomy { ChainId, Stretch }
+import ./comparison { Comparison }
+import ./lineup
+import ./skeleton { Joint }
+
+table Verdict | words: Str {
+  paired      | "your pairing"
+  uncertain   | "uncertain"
+  undriven    | "undriven"
+  spare       | "spare"
+  best        | "best guess"
+}
+
+// One line of the map. `driver` is a joint of the performer's.
+data Entry { driver: Joint?, verdict: Verdict }
+
+pub fn csv(both: Comparison) -> Text {
+  var text = "character,performer,match\n"
+  for joint, entry in entries(both) {
+    driver = entry.driver.map(theirs => cell(both.performer.skeleton.names[theirs])) else "-"
+    text.add("{cell(both.character.skeleton.names[joint])},{driver},{entry.verdict.words}\n")
+  }
+
+  text
+}
+
+// No name has a comma or a line break. The csv library would also quote a byte-order mark.
+fn cell(name: Str) -> Text {
+  if name.has('"') { "\"{name.replace("\"", "\"\"")}\"" } else { name }
+}
+
+// Returns an item for each of the character's joints.
+fn entries(both: Comparison) -> List<Entry> {
+  body = both.character
+  by_chain = List.filled_by(body.chains.size, id => chain_entries(both, id))
+  List.filled_by(
+    body.chain_of.size,
+    joint => by_chain[body.chain_of[joint]][body.position_of[joint]],
+  )
+}
+
+fn chain_entries(both: Comparison, id: ChainId) -> List<Entry> {
+  drivers = both.character.chains[id].joints.map(joint => both.matching.links[joint].driver)
+  var found = List<Entry>()
+  for at, driver in drivers {
+    if at + 1 < drivers.size and drivers[at + 1] == driver { continue }
+    found.append(run_entries(both, Stretch { chain: id, from: found.size, to: at + 1 }, driver))
+  }
+
+  found
+}
+
+fn run_entries(both: Comparison, run: Stretch, driven_by: ChainId?) -> List<Entry> {
+  joints = both.character.joints_in(run)
+  is_shaky = has_uncertain(both, joints)
+  id = driven_by else return joints.map(joint => {
+    Entry { driver: none, verdict: verdict(both.pairings[joint] is not none, is_shaky, :undriven) }
+  })
+
+  driver = both.performer.chains[id]
+  places = lineup.line_up(pins(both, joints, id), driver.joints.size, driver.role is :spine)
+  List.filled_by(joints.size, at => {
+    place = places[at]
+    Entry {
+      driver: place.driver.map(position => driver.joints[position]),
+      verdict: verdict(
+        both.pairings[joints[at]] is not none,
+        is_shaky or place.is_uncertain,
+        if place.driver is none { :spare } else { :best },
+      ),
+    }
+  })
+}
+
+fn verdict(is_paired: Bool, is_uncertain: Bool, otherwise: Verdict) -> Verdict {
+  if is_paired { :paired } else if is_uncertain { :uncertain } else { otherwise }
+}
+
+// Whether the table calls any of these joints uncertain.
+fn has_uncertain(both: Comparison, joints: [Joint]) -> Bool {
+  joints.any(joint => both.matching.links[joint].basis.is_uncertain)
+}
+
+// For each of these joints, the position in `driver` that its pairing names, if it names one.
+fn pins(both: Comparison, joints: [Joint], driver: ChainId) -> List<Size?> {
+  joints.map(joint => match both.pairings[joint] {
+    some(:driven_by(named)) if both.performer.chain_of[named] == driver =>
+      both.performer.position_of[named]
+    else => none
+  })
+}
