@@ -107,6 +107,14 @@ pub fn Anatomy.family(self, id: ChainId) -> Family? {
   Family { joint: try @skeleton.parents[pair.left], shape }
 }
 
+// The chain that's drawn as the mirror image of one that begins a pair of branches.
+pub fn Anatomy.mirror_image(self, id: ChainId) -> ChainId? {
+  pair = try @chains[id].pair
+  if not pair.is_mirrored { return none }
+
+  @chain_of[if @chains[id].side is :left { pair.right } else { pair.left }]
+}
+
 // Whether each chain is an arm that's more likely a scarf: one of a pair of strands, on a body
 // whose real arms show themselves by a hand. Unlike `ends_in_hand`, this looks past any sleeves,
 // since it already knows that the chain is an arm.

@@ -59,14 +59,15 @@ fn run_entries(both: Comparison, run: Stretch, driven_by: ChainId?) -> List<Entr
   })
 
   driver = both.performer.chains[id]
-  places = lineup.line_up(pins(both, joints, id), driver.joints.size, driver.role is :spine)
+  fixed = fixed_places(both, run, id)
+  places = lineup.line_up(fixed.pins, driver.joints.size, driver.role is :spine)
   List.filled_by(joints.size, at => {
     place = places[at]
     Entry {
       driver: place.driver.map(position => driver.joints[position]),
       verdict: verdict(
         both.pairings[joints[at]] is not none,
-        is_shaky or place.is_uncertain,
+        is_shaky or fixed.is_uncertain or place.is_uncertain,
         if place.driver is none { :spare } else { :best },
       ),
     }
@@ -80,6 +81,28 @@ fn verdict(is_paired: Bool, is_uncertain: Bool, otherwise: Verdict) -> Verdict {
 // Whether the table calls any of these joints uncertain.
 fn has_uncertain(both: Comparison, joints: [Joint]) -> Bool {
   joints.any(joint => both.matching.links[joint].basis.is_uncertain)
+}
+
+// `pins` has an item for each joint of a run. Only borrowed ones can be uncertain.
+data Fixed { pins: List<Size?>, is_uncertain: Bool = false }
+
+// A run is fixed by its own pairings. An arm or a leg that has none borrows its mirror image's.
+fn fixed_places(both: Comparison, run: Stretch, driver: ChainId) -> Fixed {
+  joints = both.character.joints_in(run)
+  own = Fixed { pins: pins(both, joints, driver) }
+  is_limb = both.character.chains[run.chain].role is :arm | :leg
+  if not is_limb or both.matching.links[joints[0]].basis.is_given { return own }
+
+  lender = both.character.mirror_image(run.chain) else return own
+  lenders_driver = both.performer.mirror_image(driver) else return own
+  borrowed = loan(both, lender, lenders_driver) else return own
+  Fixed { pins: borrowed, is_uncertain: has_uncertain(both, both.character.chains[lender].joints) }
+}
+
+// The pairings that join two chains, if there are some and they're in order.
+fn loan(both: Comparison, lender: ChainId, driver: ChainId) -> List<Size?>? {
+  lent = pins(both, both.character.chains[lender].joints, driver)
+  if lent.any(pin => pin is not none) and lineup.is_in_order(lent) { lent } else { none }
 }
 
 // For each of these joints, the position in `driver` that its pairing names, if it names one.

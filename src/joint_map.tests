@@ -1,4 +1,5 @@
 import ./pairings
+import ./rigs { rig, trunk, with_hands }
 import ./skeleton { Skeleton }
 
 fn compared(ours: Skeleton, theirs: Skeleton, pairs: Str = "") -> Comparison {
@@ -147,4 +148,148 @@ test "the lines are in the list's order, and only a name with a quote is quoted"
   character = skeleton.parse("Mid Tail, 6\" Base\nTip, Mid Tail\n6\" Base, -\n")
   expect csv(compared(character, skeleton.parse("low back, -\n\"top\", low back\n")))
     == "character,performer,match\nMid Tail,-,spare\nTip,\"\"\"top\"\"\",best guess\n\"6\"\" Base\",low back,best guess\n"
+}
+
+test "a limb borrows its mirror image's pairings, and is counted outward from them" {
+  character = tree([
+    "- Hips S1 S2 Chest Neck Head Top Tip",
+    "Hips LHip LThigh LShin LFoot LToe",
+    "Hips RHip RThigh RShin RFoot RToe",
+    "Chest LArm LForearm LHand",
+    "Chest RArm RForearm RHand",
+  ])
+
+  pairs = "LFoot lfoot\nLHand lhand\nHead head"
+  expect csv(compared(character, performer(), pairs)) == """
+    character,performer,match
+    Hips,hips,best guess
+    S1,spine1,best guess
+    S2,spine2,best guess
+    Chest,chest,best guess
+    Neck,neck,best guess
+    Head,head,your pairing
+    Top,-,spare
+    Tip,-,spare
+    LHip,-,uncertain
+    LThigh,lthigh,uncertain
+    LShin,lshin,uncertain
+    LFoot,lfoot,your pairing
+    LToe,-,spare
+    RHip,-,uncertain
+    RThigh,rthigh,uncertain
+    RShin,rshin,uncertain
+    RFoot,rfoot,best guess
+    RToe,-,spare
+    LArm,larm,uncertain
+    LForearm,lforearm,uncertain
+    LHand,lhand,your pairing
+    RArm,rarm,uncertain
+    RForearm,rforearm,uncertain
+    RHand,rhand,best guess\n
+    """
+}
+
+test "twist joints are spread between pairings, and a divided chain has a run for each driver" {
+  character = tree([
+    "- Hips S1 S2 Chest Neck Head",
+    "Hips LThigh LShin LFoot LToe",
+    "Hips RThigh RShin RFoot RToe",
+    "Chest LArm LTwist1 LForearm LTwist2 LTwist3 LHand",
+    "Chest RArm RTwist1 RForearm RTwist2 RTwist3 RHand",
+    "Hips Tail1 Tail2 Tail3 Tail4 Tail5 Tail6 Tail7",
+  ])
+
+  pairs = "LArm larm\nLHand lhand\nLThigh lthigh\nHips hips\nTail1 spine1\nTail6 -"
+  expect csv(compared(character, performer(), pairs)) == """
+    character,performer,match
+    Hips,hips,your pairing
+    S1,spine1,best guess
+    S2,spine2,best guess
+    Chest,chest,best guess
+    Neck,neck,best guess
+    Head,head,best guess
+    LThigh,lthigh,your pairing
+    LShin,lshin,uncertain
+    LFoot,lfoot,uncertain
+    LToe,-,uncertain
+    RThigh,rthigh,best guess
+    RShin,rshin,uncertain
+    RFoot,rfoot,uncertain
+    RToe,-,uncertain
+    LArm,larm,your pairing
+    LTwist1,-,uncertain
+    LForearm,lforearm,uncertain
+    LTwist2,-,uncertain
+    LTwist3,-,uncertain
+    LHand,lhand,your pairing
+    RArm,rarm,best guess
+    RTwist1,-,uncertain
+    RForearm,rforearm,uncertain
+    RTwist2,-,uncertain
+    RTwist3,-,uncertain
+    RHand,rhand,best guess
+    Tail1,spine1,your pairing
+    Tail2,-,uncertain
+    Tail3,spine2,uncertain
+    Tail4,-,uncertain
+    Tail5,chest,best guess
+    Tail6,-,your pairing
+    Tail7,-,undriven\n
+    """
+}
+
+// The map's lines for these joints, without their own names.
+fn lines_for(both: Comparison, names: Str) -> Text {
+  lines = csv(both).lines().map(line => line.cut(','))
+  names.words()
+    .map(name => {
+      line = lines.first_where(other => other.0 == name) else panic("each joint has a line")
+      "{line.1 else panic("a line has three cells")}"
+    })
+    .join("; ")
+}
+
+fn person() -> Skeleton { rig(with_hands(trunk)) }
+
+test "a lopsided pair in either skeleton has no mirror image to borrow from" {
+  cowboy = rig("{with_hands(trunk)}, holster 1 lLeg1")
+  (ours, theirs) = each((cowboy, person()), (person(), cowboy))
+  expect lines_for(compared(ours, theirs, "lLeg2 lLeg1"), "rLeg1 rLeg2")
+    == "rLeg1,uncertain; rLeg2,uncertain"
+}
+
+test "a limb with a pairing of its own borrows nothing" {
+  expect lines_for(compared(person(), person(), "lLeg2 lLeg1\nrLeg4 rLeg4"), "rLeg1 rLeg2")
+    == "rLeg1,best guess; rLeg2,best guess"
+}
+
+test "only arms and legs borrow" {
+  eared = rig("{with_hands(trunk)}, lEar 2 neck3, rEar 2 neck3")
+  expect lines_for(compared(eared, eared, "lEar2 lEar1"), "lEar1 rEar1 rEar2")
+    == "-,spare; rEar1,best guess; rEar2,best guess"
+}
+
+test "a limb only borrows the pairings with its driver's mirror image" {
+  both = compared(person(), person(), each("lLeg2 lLeg1\nlLeg3 -", "lLeg2 lLeg1\nlLeg3 neck3"))
+  expect lines_for(both, "rLeg1 rLeg2 rLeg3") == "-,spare; rLeg1,best guess; rLeg2,uncertain"
+}
+
+test "the pairings in a divided limb are borrowed together, or not at all" {
+  expect lines_for(compared(person(), person(), "lLeg2 lLeg1\nlLeg3 -\nlLeg4 lLeg4"), "rLeg2 rLeg4")
+    == "rLeg1,best guess; rLeg4,best guess"
+  expect lines_for(compared(person(), person(), "lLeg1 lLeg3\nlLeg2 -\nlLeg3 lLeg1"), "rLeg1 rLeg3")
+    == "rLeg1,best guess; rLeg3,best guess"
+}
+
+test "a limb is uncertain if the table says so of the limb that it borrows from" {
+  // The order of the lines decides which of three branches the chain with rump1 runs on into.
+  forks = ["a", "b", "c"].map(name => "* 1 rump1, *X 3 *1, *Y 3 *1".replace("*", name)).join(", ")
+  both = compared(
+    person(),
+    rig("{with_hands(trunk)}, rump 1 hips1, {forks}"),
+    "lLeg1 lLeg1\nlLeg4 rump1",
+  )
+  expect both.sheet("", "").rows
+    .any(row => row.cells[1] == "rLeg1..rLeg4" and row.cells[4] == "best guess")
+  expect lines_for(both, "rLeg1 rLeg4") == "rLeg1,uncertain; rLeg4,uncertain"
 }
