@@ -115,6 +115,15 @@ pub fn Anatomy.mirror_image(self, id: ChainId) -> ChainId? {
   @chain_of[if @chains[id].side is :left { pair.right } else { pair.left }]
 }
 
+// The chains that could be a chain's mirror image if the lines were in another order. Pairings
+// don't narrow this down, since the order of the performer's lines decides their sides.
+pub fn Anatomy.possible_mirror_images(self, id: ChainId) -> List<ChainId> {
+  family = @family(id) else return []
+  @skeleton.children[family.joint].map(child => @chain_of[child]).filter(other => {
+    other != id and @family(other) == family and @mirror_image(other) is not none
+  })
+}
+
 // Whether each chain is an arm that's more likely a scarf: one of a pair of strands, on a body
 // whose real arms show themselves by a hand. Unlike `ends_in_hand`, this looks past any sleeves,
 // since it already knows that the chain is an arm.

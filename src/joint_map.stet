@@ -83,20 +83,42 @@ fn has_uncertain(both: Comparison, joints: [Joint]) -> Bool {
   joints.any(joint => both.matching.links[joint].basis.is_uncertain)
 }
 
-// `pins` has an item for each joint of a run. Only borrowed ones can be uncertain.
+// `pins` has an item for each joint of a run. `is_uncertain` is about what the run borrows.
 data Fixed { pins: List<Size?>, is_uncertain: Bool = false }
 
 // A run is fixed by its own pairings. An arm or a leg that has none borrows its mirror image's.
 fn fixed_places(both: Comparison, run: Stretch, driver: ChainId) -> Fixed {
   joints = both.character.joints_in(run)
+  basis = both.matching.links[joints[0]].basis
   own = Fixed { pins: pins(both, joints, driver) }
-  is_limb = both.character.chains[run.chain].role is :arm | :leg
-  if not is_limb or both.matching.links[joints[0]].basis.is_given { return own }
+  if basis.is_given or both.character.chains[run.chain].role is not :arm | :leg { return own }
 
   lender = both.character.mirror_image(run.chain) else return own
   lenders_driver = both.performer.mirror_image(driver) else return own
-  borrowed = loan(both, lender, lenders_driver) else return own
-  Fixed { pins: borrowed, is_uncertain: has_uncertain(both, both.character.chains[lender].joints) }
+
+  // The search is slow among many matching limbs, and most of those are uncertain already.
+  is_open = basis.is_uncertain or could_borrow_otherwise(both, run.chain, driver)
+  borrowed = loan(both, lender, lenders_driver) else return Fixed { ..own, is_uncertain: is_open }
+  Fixed {
+    pins: borrowed,
+    is_uncertain: is_open or has_uncertain(both, both.character.chains[lender].joints),
+  }
+}
+
+// Whether the order of the lines could change what a limb borrows. It can't if all the mirror
+// images that the limb and its driver could have would lend it the same, or if none would lend
+// anything.
+fn could_borrow_otherwise(both: Comparison, limb: ChainId, driver: ChainId) -> Bool {
+  lenders = both.character.possible_mirror_images(limb)
+  drivers = Set.of(both.performer.possible_mirror_images(driver))
+  loans = lenders.flat_map(lender => {
+    used =
+      both.character.chains[lender].joints.filter_map(joint => both.matching.links[joint].driver)
+    Set.of(used.filter(id => drivers.has(id))).filter_map(id => loan(both, lender, id))
+  })
+
+  first = loans.first() else return false
+  loans.size < lenders.size * drivers.size or loans.any(other => other != first)
 }
 
 // The pairings that join two chains, if there are some and they're in order.

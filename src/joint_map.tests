@@ -1,5 +1,7 @@
 import ./pairings
-import ./rigs { rig, trunk, with_hands }
+import ./rigs {
+  Growth, grown, renamed, rig, shuffled, trunk, wished, with_copies, with_hands, with_limbs,
+}
 import ./skeleton { Skeleton }
 
 fn compared(ours: Skeleton, theirs: Skeleton, pairs: Str = "") -> Comparison {
@@ -292,4 +294,101 @@ test "a limb is uncertain if the table says so of the limb that it borrows from"
   expect both.sheet("", "").rows
     .any(row => row.cells[1] == "rLeg1..rLeg4" and row.cells[4] == "best guess")
   expect lines_for(both, "rLeg1 rLeg4") == "rLeg1,uncertain; rLeg4,uncertain"
+}
+
+// Each of its four legs matches the others.
+fn crab() -> Skeleton { rig("body 1, a 3 body1, b 3 body1, c 3 body1, d 3 body1") }
+
+fn biped() -> Skeleton { rig("body 1, a 3 body1, b 3 body1") }
+
+test "a limb is uncertain if the order of the character's lines decides its mirror image" {
+  both = compared(shuffled(crab(), u8(each(0..8))), biped(), "a2 a1\nc1 -\nd1 -")
+  expect lines_for(both, "b1 b2 b3").count("uncertain") == 3
+}
+
+test "a limb is uncertain if the order of the performer's lines decides its driver's mirror image" {
+  character = rig("body 1, a 3 body1, b 3 body1, e 5 body1, f 5 body1")
+  both = compared(character, shuffled(crab(), u8(each(0..8))), "a2 a1\ne1 c1\nf1 d1")
+  expect lines_for(both, "b1 b2 b3").count("uncertain") == 3
+}
+
+test "a limb is certain if it borrows the same, whichever matching limb is its mirror image" {
+  (pairs, expected) = each(
+    ("a2 a1\nc2 a1\nd2 a1", "-,spare; b1,best guess"),
+    // None of these would lend anything.
+    ("a1 a2\na2 a1\nc1 -\nd1 -", "b1,best guess; b2,best guess"),
+  )
+
+  expect lines_for(compared(shuffled(crab(), u8(each(0..8))), biped(), pairs), "b1 b2") == expected
+}
+
+type Copies = u8 where 2 <= it <= 5
+type FewGrowths = List<Growth> where it.size <= 3
+
+// A body with some matching limbs, which are listed last.
+data Brood { body: FewGrowths, chest: u8?, limb: FewGrowths, at: u8, copies: Copies }
+
+fn Brood.limb_tree(self) -> Skeleton { grown([:run(0, 2)] + @limb) }
+
+fn Brood.skeleton(self) -> Skeleton {
+  body = @chest.map(chest => with_limbs(grown(@body), chest)) else grown(@body)
+  with_copies(body, @limb_tree(), @at, @copies)
+}
+
+// A joint in one of the matching limbs.
+fn Brood.joint_in(self, whole: Skeleton, limb: Int, joint: u8) -> Joint {
+  size = @limb_tree().size()
+  whole.size() - (limb % @copies + 1) * size + Int(joint) % size
+}
+
+// A limb only borrows for certain when its rivals are all paired, which random pairings seldom do.
+// So `aimed` takes the character's matching limbs in turn, and leaves one of them out.
+data Casting { ours: Brood, theirs: Brood, aimed: [(u8, u8?); 6], more: u8, wish: (u8, u8?)? }
+
+fn Casting.compared(self, seed: u8) -> Comparison {
+  (character, performer) = (@ours.skeleton(), @theirs.skeleton())
+  var given = wished(character, performer, if @wish is some(wish) { [wish] } else { [] })
+  for number, (joint, driver) in @aimed[..@ours.copies - 1 + @more % 3] {
+    limb = number % (@ours.copies - 1)
+    given[@ours.joint_in(character, limb, joint)] = if driver is some(other) {
+      :driven_by(@theirs.joint_in(performer, limb % (@theirs.copies - 1), other))
+    } else {
+      :undriven
+    }
+  }
+
+  var pairs = ""
+  for joint, pairing in given {
+    if pairing is some(:undriven) { pairs.add("j{joint} -\n") }
+    if pairing is some(:driven_by(driver)) { pairs.add("j{joint} j{driver}\n") }
+  }
+
+  compared(shuffled(character, seed), shuffled(performer, seed), pairs)
+}
+
+fn sorted_rows(both: Comparison) -> List<List<Text>> {
+  rows: List<List<Text>> = csv(both).lines().map(line => line.split(',').map(word => "{word}"))
+  rows.sorted()
+}
+
+test "the order of the lines never decides the driver on a line that isn't uncertain" (
+  casting: Casting,
+  seed: u8,
+) {
+  lines = sorted_rows(casting.compared(seed))
+  for step in u8(1)..=3 {
+    again = sorted_rows(casting.compared(seed +% step))
+    for at, line in lines {
+      if line[2] != "uncertain" or again[at][2] != "uncertain" {
+        expect line[..2] == again[at][..2]
+      }
+    }
+  }
+}
+
+test "names decide nothing in the map" (casting: Casting, seed: u8) {
+  both = casting.compared(0)
+  (ours, theirs) =
+    (renamed(both.character.skeleton, seed), renamed(both.performer.skeleton, seed +% 1))
+  expect entries(Comparison(ours, theirs, both.pairings)) == entries(both)
 }
