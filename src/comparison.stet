@@ -8,7 +8,7 @@ import ./doubts { listed }
 import ./figure { Figure }
 import ./fit
 import ./hints { Hint, Hints, Limb }
-import ./matching { Link, Matching, follows_contests, follows_pairings }
+import ./matching { Link, Matching, follows_contests, follows_pairings, obeys }
 import ./notes { Note, NoteKind, Notes }
 import ./paint { Paint }
 import ./pairings { Pairing }
@@ -23,6 +23,8 @@ pub type Comparison {
   pub readonly matching: Matching,
 }
   claim follows_contests(@matching, @character)
+  claim follows_pairings(@matching.links, @pairings, @character, @performer)
+  claim every joint, pairing in @pairings { obeys(@matching.links[joint], pairing, @performer) }
 
 // The pairings guide how the character's body is read, as well as what drives it.
 pub fn Comparison.new(
@@ -31,6 +33,7 @@ pub fn Comparison.new(
   pairings: [Pairing?],
 ) -> Comparison {
   claim result.character.skeleton == ours and result.performer.skeleton == theirs
+  claim result.pairings == pairings
   claim follows_pairings(result.matching.links, pairings, result.character, result.performer)
 
   performer = Anatomy(theirs)

@@ -30,8 +30,50 @@ fn cell(name: Str) -> Text {
   if name.has('"') { "\"{name.replace("\"", "\"\"")}\"" } else { name }
 }
 
+// A joint's line agrees with its pairing, and with what the table says of it.
+spec fn is_faithful(both: Comparison, joint: Joint, entry: Entry) -> Bool {
+  both.matching.links.get(joint) is some(link)
+    and if entry.driver is some(theirs) {
+      link.driver is some(id) and both.performer.chain_of.get(theirs) == id
+    }
+    and match both.pairings[joint] {
+      some(:driven_by(named)) => entry.verdict is :paired and entry.driver == named
+      some(:undriven) => entry.verdict is :paired and entry.driver is none
+      none => entry.verdict is not :paired
+        and if link.basis.is_uncertain { entry.verdict is :uncertain }
+        and if entry.verdict is :best { entry.driver is not none }
+    }
+}
+
+// Whether the table gives one driver to all of `joints[first..=last]`.
+spec fn is_in_one_run(both: Comparison, joints: [Joint], first: Int, last: Int) -> Bool {
+  every at in first..last {
+    both.matching.links[joints[at]].driver == both.matching.links[joints[at + 1]].driver
+  }
+}
+
+// Along a run, no guess goes against the driver's order, or uses one of its joints twice. `found`
+// has an item for each of `joints`, which are consecutive in a chain.
+spec fn keeps_order(both: Comparison, joints: [Joint], found: [Entry]) -> Bool {
+  found.size == joints.size and every b in 0..found.size, a in 0..b {
+    has_guess = found[a].verdict is not :paired or found[b].verdict is not :paired
+    if has_guess
+        and is_in_one_run(both, joints, a, b)
+        and found[a].driver is some(earlier)
+        and found[b].driver is some(later) {
+      both.performer.position_of[earlier] < both.performer.position_of[later]
+    }
+  }
+}
+
 // Returns an item for each of the character's joints.
 fn entries(both: Comparison) -> List<Entry> {
+  claim result.size == both.character.skeleton.size()
+  claim every joint, entry in result { is_faithful(both, joint, entry) }
+  claim every chain in both.character.chains {
+    keeps_order(both, chain.joints, chain.joints.map(joint => result[joint]))
+  }
+
   body = both.character
   by_chain = List.filled_by(body.chains.size, id => chain_entries(both, id))
   List.filled_by(
@@ -41,9 +83,23 @@ fn entries(both: Comparison) -> List<Entry> {
 }
 
 fn chain_entries(both: Comparison, id: ChainId) -> List<Entry> {
+  require id < both.character.chains.size
+  spec joints = both.character.chains[id].joints
+  claim keeps_order(both, joints, result)
+  claim every at, entry in result { is_faithful(both, joints[at], entry) }
+
   drivers = both.character.chains[id].joints.map(joint => both.matching.links[joint].driver)
   var found = List<Entry>()
   for at, driver in drivers {
+    invariant found.size <= at and (at < drivers.size or found.size == at)
+    invariant every open in found.size..min(at + 1, drivers.size) {
+      drivers[open] == drivers[found.size]
+    }
+
+    invariant if 0 < found.size < drivers.size { drivers[found.size - 1] != drivers[found.size] }
+    invariant keeps_order(both, joints[..found.size], found)
+    invariant every done, entry in found { is_faithful(both, joints[done], entry) }
+
     if at + 1 < drivers.size and drivers[at + 1] == driver { continue }
     found.append(run_entries(both, Stretch { chain: id, from: found.size, to: at + 1 }, driver))
   }
@@ -51,7 +107,18 @@ fn chain_entries(both: Comparison, id: ChainId) -> List<Entry> {
   found
 }
 
+// The stretch has some joints, and the table gives them all this driver.
+spec fn is_driven_by(both: Comparison, run: Stretch, driver: ChainId?) -> Bool {
+  both.character.chains.get(run.chain) is some(chain)
+    and run.from < run.to <= chain.joints.size
+    and every at in run.from..run.to { both.matching.links[chain.joints[at]].driver == driver }
+}
+
 fn run_entries(both: Comparison, run: Stretch, driven_by: ChainId?) -> List<Entry> {
+  proved require is_driven_by(both, run, driven_by)
+  claim keeps_order(both, both.character.joints_in(run), result)
+  claim every at, entry in result { is_faithful(both, both.character.joints_in(run)[at], entry) }
+
   joints = both.character.joints_in(run)
   is_shaky = has_uncertain(both, joints)
   id = driven_by else return joints.map(joint => {
@@ -88,6 +155,15 @@ data Fixed { pins: List<Size?>, is_uncertain: Bool = false }
 
 // A run is fixed by its own pairings. An arm or a leg that has none borrows its mirror image's.
 fn fixed_places(both: Comparison, run: Stretch, driver: ChainId) -> Fixed {
+  proved require is_driven_by(both, run, driver)
+  claim every at, joint in both.character.joints_in(run) {
+    if both.pairings[joint] is some(pairing) {
+      pairing is :driven_by(named)
+        and result.pins.get(at) is some(some(pin))
+        and both.performer.chains[driver].joints.get(pin) == named
+    }
+  }
+
   joints = both.character.joints_in(run)
   basis = both.matching.links[joints[0]].basis
   own = Fixed { pins: pins(both, joints, driver) }

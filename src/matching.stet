@@ -28,7 +28,7 @@ pub data Matching { links: List<Link>, contests: List<Contest> }
 
 // A joint that the user paired is driven by the chain with the joint that they named, and one that
 // they left undriven is driven by nothing.
-spec fn obeys(link: Link, pairing: Pairing?, performer: Anatomy) -> Bool {
+pub spec fn obeys(link: Link, pairing: Pairing?, performer: Anatomy) -> Bool {
   match pairing {
     some(:driven_by(named)) => link.basis.is_given
       and link.driver == performer.chain_of.get(named)
