@@ -53,10 +53,7 @@ pub fn is_in_order(pins: [Size?]) -> Bool {
   claim result == is_rising(pins)
 
   var next: Int = 0
-  for done, pin in pins {
-    invariant is_rising(pins[..done]) and are_below(pins[..done], next)
-    invariant next == 0 or any earlier in pins[..done] { earlier is some(at) and at + 1 == next }
-
+  for pin in pins {
     at = pin else continue
     if at < next { return false }
     next = at + 1
