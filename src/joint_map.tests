@@ -1,6 +1,7 @@
 import ./pairings
 import ./rigs {
-  Growth, grown, renamed, rig, shuffled, trunk, wished, with_copies, with_hands, with_limbs,
+  Growth, grown, joint_named, renamed, rig, shuffled, trunk, wished, with_copies, with_hands,
+  with_limbs,
 }
 import ./skeleton { Skeleton }
 
@@ -391,4 +392,39 @@ test "names decide nothing in the map" (casting: Casting, seed: u8) {
   (ours, theirs) =
     (renamed(both.character.skeleton, seed), renamed(both.performer.skeleton, seed +% 1))
   expect entries(Comparison(ours, theirs, both.pairings)) == entries(both)
+}
+
+test "the CSV has each joint once, with its driver and its match" (casting: Casting, seed: u8) {
+  both = casting.compared(seed)
+  (ours, theirs) = (both.character.skeleton, both.performer.skeleton)
+  rows = csv(both).lines().map(line => line.split(',').list())
+  expect rows[1..].map(row => "{row[0]}") == ours.names
+  for joint, row in rows[1..] {
+    link = both.matching.links[joint]
+    if row[1] != "-" {
+      expect both.performer.chain_of[joint_named(theirs, row[1])] == link.driver
+    }
+
+    expect (row[2] == "your pairing") == (both.pairings[joint] is not none)
+    if row[2] is "your pairing" | "uncertain" { continue }
+
+    expect not link.basis.is_uncertain
+    expect (row[2] == "undriven") == (link.driver is none)
+    expect (row[2] == "best guess") == (row[1] != "-")
+  }
+}
+
+test "a skeleton that drives itself has no spare joint, and no wrong one that's certain" (
+  body: Brood,
+) {
+  both = compared(body.skeleton(), body.skeleton())
+  for joint, entry in entries(both) {
+    expect entry.verdict is not :spare
+    if entry.verdict is :best { expect entry.driver == joint }
+  }
+}
+
+test "a leg that's off by a joint is a best guess, until one of its joints is paired" {
+  expect lines_for(compared(person(), person(), "lLeg1 lLeg1"), "rLeg2") == "rLeg2,best guess"
+  expect lines_for(compared(person(), person(), "lLeg2 lLeg1"), "rLeg2") == "rLeg1,best guess"
 }

@@ -1,5 +1,8 @@
 #!/usr/bin/env python3
-# Matches large and oddly shaped skeletons with themselves, and reads each picture back as XML.
+# Matches large and oddly shaped skeletons with themselves, and reads each picture back as XML,
+# and each map as CSV.
+import csv
+import io
 import os
 import random
 import subprocess
@@ -33,6 +36,12 @@ for shape, parents in shapes.items():
         ]
         given = [(places[parents[joint]], places[joint]) for joint in range(1, len(parents))]
         assert bones == given, shape
+
+    command = [os.environ["PROGRAM"], "joints", "joints", "--map"]
+    mapped = subprocess.run(command, check=True, capture_output=True, encoding="utf-8").stdout
+    rows = list(csv.reader(io.StringIO(mapped)))[1:]
+    assert [row[0] for row in rows] == names, shape
+    assert all(row[2] == "uncertain" or row[1:] == [row[0], "best guess"] for row in rows), shape
 
 # Every branch of a wide fan is paired, with a joint in one of three lookalikes.
 with open("fan", "w") as fan, open("pairs", "w") as pairs:
