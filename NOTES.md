@@ -23,7 +23,6 @@
 ## Other rules
 - Left and right are equally good matches. Every mirrored pair is uncertain until I pair one of its sides, and so are fingers of one length. Ties go by the order of the lines.
 - If unlike branches could make a pair in two equally good ways, all of those that are still looking for a partner are uncertain, until I pair two as limbs or one as the tail or the neck.
-- In the picture and the table, a pairing joins two chains. In the map, it also fixes its joint to exactly the joint that it names.
 - In the map, only limbs that are drawn as mirror images borrow, so a lopsided pair in either skeleton doesn't. If a limb's mirror image is divided, the pairings that it borrows are taken together, and have to be in order as a whole.
 - Pairings override the guesses about the character's body, but the performer's figure is always read from its own structure. If that's misread, pairings still say what drives what.
 - The root is taken to be at or before the hips. A rig that's rooted at the chest may be drawn upside down.

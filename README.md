@@ -1,6 +1,6 @@
 # Skeletons
 
-Give it a character's joints and their parents, with names as bare as `bone47`. It finds the spine, limbs, fingers and tails, draws the creature as SVG, and pairs its chains with a performer's.
+Give it a character's joints and their parents, with names as bare as `bone47`. It finds the spine, limbs, fingers and tails, draws the creature as SVG, and pairs its chains with a performer's. It can also say which joint follows which.
 
 `stet build` builds it as tmp/main.
 
@@ -8,8 +8,9 @@ Give it a character's joints and their parents, with names as bare as `bone47`. 
     tmp/main examples/dragon.txt examples/performer.txt --out tmp/guessed.svg
     tmp/main examples/dragon.txt examples/performer.txt --pairs examples/dragon-pairs.txt --out tmp/paired.svg
     tmp/main examples/pirate.txt examples/performer.txt --text
+    tmp/main examples/dragon.txt examples/performer.txt --map --out tmp/dragon.csv
 
-Without `--out` it prints. `--text` gives just the table and the notes. It exits with 1 for a mistake in a list, and with 2 for a bad option or a file that it can't use.
+Without `--out` it prints. `--text` gives just the table and the notes. `--map` gives just the map, so it needs a performer and doesn't go with `--text`. The command exits with 1 for a mistake in a list, and with 2 for a bad option or a file that it can't use.
 
 ## The files
 A **joint list** has a joint and its parent on each line, in any order. The one root has `-` or nothing for its parent. If names have spaces, put a comma between them. A line that begins with `#` is a comment, so no name can begin with one.
@@ -18,7 +19,7 @@ A **joint list** has a joint and its parent on each line, in any order. The one 
     bone2 bone1
     Left Thigh, bone1
 
-A **pairings file** has the same form, with a joint of the character's and then the performer's joint that should drive it, or `-` for none. Each joint stands for its whole chain. Two pairings in one chain divide it.
+A **pairings file** has the same form, with a joint of the character's and then the performer's joint that should drive it, or `-` for none. In the picture and the table, each joint stands for its whole chain, and pairings with different drivers divide a chain. In the map, a pairing also joins exactly those two joints.
 
 ## The picture
 Each part has the color of the performer's chain that drives it. Hover over a joint to see its name.
@@ -36,6 +37,50 @@ Parents alone can't tell left from right, so limbs start out uncertain. Pair one
 **A pairing can be uncertain too.** If three branches match, the order of the lines says which goes in the middle, and that one may be cut into other chains. Your pairing is still followed, but where it could then stand for other joints, its row says "your pairing, uncertain" and has a note.
 - In the character, the joint that you name stays certain. To settle the rest of its chain, pair each joint, or pair that branch with a limb and leave one of the three free for the middle.
 - In the performer, no pairing settles it, since that figure is read from its own structure. Check that the row names the joints that you meant.
+
+## The map
+`--map` writes CSV, with a line for each of the character's joints, in its list's order. Only a name with a `"` is quoted. A joint with `-` has no driver, and rides along with its parent.
+
+    character,performer,match
+    bone1,-,undriven
+    bone2,Hips,best guess
+    bone3,Spine,uncertain
+
+| Match, the first that applies | Meaning |
+|-|-|
+| `your pairing` | Your pairings name this joint. |
+| `uncertain` | It needs a pairing, here or nearby. The steps below say where. |
+| `undriven` | The table gives it no driver. |
+| `spare` | Its chain is driven, but it's left over. |
+| `best guess` | Anything else. |
+
+A *run* is the consecutive joints of one chain that the table gives one driver. It's lined up against that whole driver:
+1. Your pairings fix their joints. If they go against the driver's order, or name one joint twice, they're kept, and the run's other joints get `-` and are uncertain.
+2. An arm or a leg with no pairing borrows those that join its mirror image to its driver's mirror image, unless they're out of order in that way. It doesn't borrow a `-`.
+3. If the driver is the performer's spine, the two first joints are fixed together, and then the two last, where both are still free.
+4. Beyond the fixed joints, the rest go one for one, counting outward. With nothing fixed, they're counted from the first joints.
+5. Between two fixed joints, they're spread evenly. If one side has s joints there and the other has more, n, the k-th of the s goes with number k(n+1)/(s+1), rounded to the nearest with halves down.
+
+**Parents can't tell a knee from a hip.** So chains of equal length can be off by a joint, as a "best guess", until one of their joints is paired. A leg of hip, thigh, shin and foot is as long as one of thigh, shin, foot and toe. Pair a joint that you know in each limb, such as the foot or the hand.
+
+### From a first map to one with nothing uncertain
+Start with no pairings, and keep the picture beside you to see which joint is which. The dragon's first map has 52 uncertain lines.
+
+    tmp/main examples/dragon.txt examples/performer.txt --map
+
+Then add to a pairings file in this order, and run it again with `--pairs` after each step.
+1. **Settle the sides.** Pair a joint of one leg and one arm, as in `bone35 LeftUpLeg` and `bone55 LeftShoulder`. Their mirror images follow, and borrow those places. If a pair's structures differ, pair both sides. That leaves 24.
+2. **Settle the rest of the table.** Run it with `--text` in place of `--map`, and pair a joint in each row that's still uncertain, or pair it with `-` if nothing should drive it. Its note says what's in doubt. For the dragon that's the claws, as in `bone59 LeftThumb1`. Fingers don't borrow, so do both hands. That leaves 10.
+3. **Close the gaps.** Joints are uncertain where the run and its driver both have some to line up, but not equally many. Pair the ones that should be driven, until each gap is even or one side of it is empty. The spine has three joints for the performer's two, so `bone3 Spine` and `bone5 Spine1` leave bone4 spare. The neck and the short claws go the same way, and that leaves none.
+
+examples/dragon-map-pairs.txt has all three steps:
+
+    tmp/main examples/dragon.txt examples/performer.txt --map --pairs examples/dragon-map-pairs.txt
+
+Don't pair a spare joint with `-`. That divides its chain, and leaves it undriven from there to the next pairing. If a line is still uncertain:
+- Its run's pairings may be out of order, or name one joint twice. Mend them, or pair the run's other joints too.
+- It may be in a limb that borrows from an uncertain one. Or four or more limbs may match, in either skeleton, so that the order of the lines says which is its mirror image. Give the limb pairings of its own.
+- Its row in the table may say "your pairing, uncertain". Pair each joint of that row, using `-` for those with no driver.
 
 ## Hair, capes and necks
 Parents alone can't always tell hair from arms, so the rules are simple ones. A *strand* is a branch with no fork, and a *hand* is a fan of four or five fingers. A pair counts as limbs if it's three or more joints long, or two in a body with no longer pair.
@@ -91,11 +136,14 @@ The numbers are those of the rules in NOTES.md. Each proof is about a run that f
 | 6. Undriven parts | Every undriven joint is covered by an `x` note, or is in a finger or the like that hangs from an undriven joint that's called out. No driven joint is covered by one. The badges for a note point at a joint in each part that it covers. | What the note says, which rows have its code, and drawing the badges. |
 | 7. Lists and files | A list that's accepted is one tree. No file but `--out` is written, and only after it's been found to be none of the inputs. | That every tree is accepted, and that a refusal names a line that's wrong. |
 | 8 to 12. Hair, clothes and props | Nothing. | All of it, as with every guess about spines and limbs. |
+| 13. Order in the map | Along a run, any two joints that have drivers follow the driver's order and have different joints of it, unless you paired them both. | Which joint a guess gets, which are spare, what's borrowed, and which gaps and borrowed places are uncertain. |
+| 14. Joints in the map | Each joint has one entry, whose driver is none or is in the chain that the table gives it. A joint that you paired gets exactly what you named, and only those say "your pairing". Any other joint that the table calls uncertain is uncertain in the map, and a "best guess" has a driver. | Writing the entries as CSV. |
+| 15. Names and order in the map | Nothing. | All of it. |
 
 The proofs about rows, notes and dashes stop at the sheet. Printing it as text or SVG is only tested, and so are the colors, the counts in its first line, and the table for a skeleton by itself.
 
 These are checked on every run, and the program stops if one fails. It's proved that whatever passes has these properties. That every skeleton passes is only tested.
-- Each joint is in just one chain, where it follows its parent. The proofs of rules 3, 4 and 6 rest on this.
+- Each joint is in just one chain, where it follows its parent. The proofs of rules 3, 4, 6, 13 and 14 rest on this.
 - Twins have branches that match joint for joint, and just one of each two is on the right. The proof of rule 2 rests on this.
 
 Two random skeletons of 10,000 joints take under a second, and of 50,000 about ten seconds. Time and memory grow with the square of the number of chains that compete.

@@ -16,6 +16,15 @@ expect_line '^arm +bone79\.\.bone84 +- +- +undriven'
 expect_line '^arm +bone79\.\.bone84 +arm +LeftShoulder\.\.LeftHand +your pairing'
 expect_line '^arm +bone100\.\.bone105 +arm +RightShoulder\.\.RightHand +best guess'
 
+# README.md's way to a map with nothing uncertain. Each stage has the pairings before a heading.
+for stage in 1:52 2:24 3:10 4:0; do
+  sed "/^# ${stage%:*}\./,\$d" "$examples/dragon-map-pairs.txt" > pairs
+  "$PROGRAM" "$examples/dragon.txt" "$examples/performer.txt" --map --pairs pairs > report
+  [ "$(grep -c ',uncertain$' report)" = "${stage#*:}" ] || { echo "at $stage:"; cat report; exit 1; }
+done
+expect_line '^bone4,-,spare$'
+expect_line '^bone45,RightUpLeg,best guess$'
+
 "$PROGRAM" "$examples/pirate.txt" --text > report
 expect_line 'bone8 and bone12 look like a pair'
 
