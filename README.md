@@ -77,7 +77,7 @@ examples/dragon-map-pairs.txt has all three steps:
 
     tmp/main examples/dragon.txt examples/performer.txt --map --pairs examples/dragon-map-pairs.txt
 
-Don't pair a spare joint with `-`. That divides its chain, and leaves it undriven from there to the next pairing. If a line is still uncertain:
+Don't pair a spare joint with `-`. That leaves its chain undriven from there to the next pairing, and back to the chain's start if no pairing comes before it. If a line is still uncertain:
 - Its run's pairings may be out of order, or name one joint twice. Mend them, or pair the run's other joints too.
 - It may be in a limb that borrows from an uncertain one. Or four or more limbs may match, in either skeleton, so that the order of the lines says which is its mirror image. Give the limb pairings of its own.
 - Its row in the table may say "your pairing, uncertain". Pair each joint of that row, using `-` for those with no driver.
