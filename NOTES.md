@@ -1,7 +1,7 @@
 # Notes
 
 ## Open questions about the spec
-- **Can pairings settle which of four or more matching limbs are mirror images?** I say no, since the order of the performer's lines decides which side a pairing is on. So the map takes it that any of those limbs could face any other, and a limb is uncertain if that could change what it borrows. With some mixes of pairings no order really would. Pairing one of the limb's own joints settles it.
+- **What does a name find if two joints differ only in their prefixes, as `Ben:Root` and `prop:Root` do?** The ticket speaks of just one such joint. I say that a name that's exactly as the list has it finds that joint, as it always did, so `Root` finds a plain `Root` beside `prop:Root`. Any other spelling is refused, since taking the first would let the order of the lines decide a certain match (rules 5 and 15). So in such a list, a line for one of those joints has to be edited when its prefix changes.
 
 ## Rules that must always hold
 1. Every joint appears once, and stays attached to the parent that I gave it.
@@ -19,11 +19,14 @@
 13. Along a run in the map, no guess goes against the driver's order, or uses one of its joints twice.
 14. The map has each of the character's joints once, and never gives it a driver outside the chain that the table gives it.
 15. Names and the order of the lines never decide the driver on a line of the map that isn't uncertain.
+16. If all of a skeleton's names have the same prefix, my pairings give the same matches whatever that prefix is.
+17. The picture, the table and the map name joints as their own lists do, prefix and all.
 
 ## Other rules
 - Left and right are equally good matches. Every mirrored pair is uncertain until I pair one of its sides, and so are fingers of one length. Ties go by the order of the lines.
 - If unlike branches could make a pair in two equally good ways, all of those that are still looking for a partner are uncertain, until I pair two as limbs or one as the tail or the neck.
 - In the map, only limbs that are drawn as mirror images borrow, so a lopsided pair in either skeleton doesn't. If a limb's mirror image is divided, the pairings that it borrows are taken together, and have to be in order as a whole.
+- Pairings don't settle which of four or more matching limbs are mirror images. The map takes it that any of them could face any other, so a limb is uncertain if that could change what it borrows, until I pair one of its own joints.
 - Pairings override the guesses about the character's body, but the performer's figure is always read from its own structure. If that's misread, pairings still say what drives what.
 - The root is taken to be at or before the hips. A rig that's rooted at the chest may be drawn upside down.
 - A chest one joint from the hips, with a skirt's strands on its shoulders, looks like a pelvis, and is read as it would be without them.
@@ -40,7 +43,7 @@
 - A pair of strands at the chest isn't taken for a neck and a cape if any strand there of that length is paired with a limb.
 - If the performer's head looks like another of its branches, a pairing with either can end the character's spine. So can a pairing in a branch of the character's that looks like the one that the spine runs into.
 - Lines may end with LF, CR LF or CR.
-- A pairing that names an unknown joint, or a joint of the character's that's already paired, is refused.
+- A pairing is refused if a name finds no joint or could mean several, or if the character's joint is already paired, however each line spells it. The refusal has the line, and the name as I wrote it.
 - If matching branches of the character's are each paired beyond a fork, and the order of the lines chose between them, the pairings in them are uncertain apart from the joints that they name. If that choice could move the trunk, so is the whole body.
 - A doubt's note goes once its chains are all paired, unless a guess still rests on it.
 - A note names a whole chain by its first joint. If pairings divide a chain, its `x` note is about just the undriven joints, and names them as a span.
