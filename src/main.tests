@@ -1,5 +1,5 @@
 // These tests run the real main on a simulated machine.
-import server/scenarios { CommandResult, read_file, run_command }
+import server/scenarios { CommandResult, read_file, run_command, write_file }
 
 fn with_tool(scene: fn()) {
   scenarios.run(
@@ -79,4 +79,163 @@ test "a bad list exits with 1, and a missing file with 2" with scenarios {
     expect run_command("empty") == refusal(1, "empty: it has no joints")
     expect run_command("x") == refusal(2, "x: no such file or folder")
   })
+}
+
+// A joint list with a prefix on every name. In each path, a name is the parent of the next.
+fn listed(prefix: Str, paths: [Text]) -> Text {
+  between = if prefix.has(' ') { ", " } else { " " }
+  var text = "{prefix}{paths[0].cut(' ').0}{between}-\n"
+  for path in paths {
+    names = path.words().map(name => "{prefix}{name}")
+    for at in 1..names.size { text.add("{names[at]}{between}{names[at - 1]}\n") }
+  }
+
+  text
+}
+
+fn character(prefix: Str) -> Text {
+  listed(prefix, [
+    "b1 b2 b3 b4 b5", "b1 b6 b7 b8", "b1 b9 b10 b11", "b3 b12 b13 b14", "b3 b15 b16 b17",
+  ])
+}
+
+fn performer(prefix: Str) -> Text {
+  listed(prefix, [
+    "Hips Spine Chest Neck Head",
+    "Hips LeftThigh LeftShin LeftFoot",
+    "Hips RightThigh RightShin RightFoot",
+    "Chest LeftArm LeftForearm LeftHand",
+    "Chest RightArm RightForearm RightHand",
+  ])
+}
+
+fn expect_paired(ours: Str, theirs: Str, pairs: Str, option: Str, expected: CommandResult) {
+  with_tool(() => {
+    write_file("c.txt", ours)
+    write_file("p.txt", theirs)
+    write_file("pairs.txt", pairs)
+    expect run_command("c.txt p.txt --pairs pairs.txt {option}") == expected
+  })
+}
+
+test "pairings with no prefix find a performer's joints that have one" with scenarios {
+  stdout = """
+    character,performer,match
+    b1,Anna:Hips,best guess
+    b2,Anna:Spine,best guess
+    b3,Anna:Chest,best guess
+    b4,Anna:Neck,best guess
+    b5,Anna:Head,best guess
+    b6,Anna:RightThigh,best guess
+    b7,Anna:RightShin,best guess
+    b8,Anna:RightFoot,best guess
+    b9,Anna:LeftThigh,best guess
+    b10,Anna:LeftShin,best guess
+    b11,Anna:LeftFoot,your pairing
+    b12,Anna:RightArm,best guess
+    b13,Anna:RightForearm,best guess
+    b14,Anna:RightHand,best guess
+    b15,Anna:LeftArm,best guess
+    b16,Anna:LeftForearm,best guess
+    b17,Anna:LeftHand,your pairing\n
+    """
+
+  pairs = "b11 LeftFoot\nb17 LeftHand\n"
+  expect_paired(character(""), performer("Anna:"), pairs, "--map", CommandResult { stdout })
+}
+
+test "one performer's pairings serve another, and the table has that one's names" with scenarios {
+  stdout = """
+    17 joints: 17 driven, 0 undriven. 0 uncertain.
+
+    Part   Character  Driven by  Performer                      Match         Notes
+    spine  b1..b3     spine      Ben:Hips..Ben:Chest            best guess
+    leg    b9..b11    leg        Ben:LeftThigh..Ben:LeftFoot    your pairing
+    leg    b6..b8     leg        Ben:RightThigh..Ben:RightFoot  best guess
+    arm    b15..b17   arm        Ben:LeftArm..Ben:LeftHand      your pairing
+    arm    b12..b14   arm        Ben:RightArm..Ben:RightHand    best guess
+    head   b4..b5     head       Ben:Neck..Ben:Head             best guess\n
+    """
+
+  pairs = "b11 Anna:LeftFoot\nb17 Anna:LeftHand\n"
+  expect_paired(character(""), performer("Ben:"), pairs, "--text", CommandResult { stdout })
+}
+
+test "a prefix may have spaces and several colons, in either column" with scenarios {
+  stdout = """
+    character,performer,match
+    imp 2:b1,take3:Ben Ode:Hips,best guess
+    imp 2:b2,take3:Ben Ode:Spine,best guess
+    imp 2:b3,take3:Ben Ode:Chest,best guess
+    imp 2:b4,-,your pairing
+    imp 2:b5,-,undriven
+    imp 2:b6,take3:Ben Ode:RightThigh,best guess
+    imp 2:b7,take3:Ben Ode:RightShin,best guess
+    imp 2:b8,take3:Ben Ode:RightFoot,your pairing
+    imp 2:b9,take3:Ben Ode:LeftThigh,best guess
+    imp 2:b10,take3:Ben Ode:LeftShin,best guess
+    imp 2:b11,take3:Ben Ode:LeftFoot,best guess
+    imp 2:b12,take3:Ben Ode:LeftArm,best guess
+    imp 2:b13,take3:Ben Ode:LeftForearm,best guess
+    imp 2:b14,take3:Ben Ode:LeftHand,your pairing
+    imp 2:b15,take3:Ben Ode:RightArm,best guess
+    imp 2:b16,take3:Ben Ode:RightForearm,best guess
+    imp 2:b17,take3:Ben Ode:RightHand,best guess\n
+    """
+
+  pairs = "imp:b8, Anna:RightFoot\nb14, take1:Anna:LeftHand\nimp 1:b4, -\n"
+  expect_paired(character("imp 2:"), performer("take3:Ben Ode:"), pairs, "--map", CommandResult {
+    stdout,
+  })
+}
+
+test "pairings with prefixes find joints that have none" with scenarios {
+  stdout = """
+    character,performer,match
+    b1,Hips,best guess
+    b2,Spine,best guess
+    b3,Chest,best guess
+    b4,Neck,best guess
+    b5,Head,best guess
+    b6,LeftShin,uncertain
+    b7,LeftFoot,your pairing
+    b8,-,spare
+    b9,RightShin,uncertain
+    b10,RightFoot,best guess
+    b11,-,spare
+    b12,LeftArm,best guess
+    b13,LeftForearm,best guess
+    b14,LeftHand,your pairing
+    b15,RightArm,best guess
+    b16,RightForearm,best guess
+    b17,RightHand,best guess\n
+    """
+
+  pairs = "imp:b7 Anna:LeftFoot\nimp:b14 LeftHand\n"
+  expect_paired(character(""), performer(""), pairs, "--map", CommandResult { stdout })
+}
+
+test "a name that finds no joint is refused, and so is a second spelling of a joint"
+    with scenarios {
+  (pairs, message) = each(
+    ("b8 LeftFoot\nb14 Anna_LeftHand\n", "pairs.txt:2: the performer has no joint Anna_LeftHand"),
+    ("b8 LeftFoot\nb14 LeftHand\nb4 Anna:-\n", "pairs.txt:3: the performer has no joint Anna:-"),
+    (
+      "b8 LeftFoot\nb14 LeftHand\nold:b8 RightFoot\n",
+      "pairs.txt:3: old:b8 is already paired on line 1",
+    ),
+  )
+
+  expect_paired(character("imp:"), performer("Ben:"), pairs, "--map", refusal(1, message))
+}
+
+test "a joint list still names a parent in full" with scenarios {
+  refused = refusal(1, "c.txt:3: the parent b2 isn't listed")
+  expect_paired(
+    "imp:b1 -\nimp:b2 imp:b1\nimp:b3 b2\n",
+    performer("Ben:"),
+    "b1 Hips\n",
+    "--map",
+    refused,
+  )
 }
