@@ -137,6 +137,19 @@ pub fn renamed(original: Skeleton, seed: u8) -> Skeleton {
   skeleton.from_lines(given) catch _ { panic("renaming keeps it a tree") }
 }
 
+// The same lines in the same order, with `prefix` before every name.
+pub fn prefixed(original: Skeleton, prefix: Str) -> Skeleton {
+  given = List.filled_by(original.size(), joint => {
+    Line {
+      number: joint + 1,
+      first: "{prefix}{original.names[joint]}",
+      second: original.parents[joint].map(parent => "{prefix}{original.names[parent]}"),
+    }
+  })
+
+  skeleton.from_lines(given) catch _ { panic("a prefix keeps it a tree") }
+}
+
 // Turns generated numbers into pairings.
 pub fn wished(character: Skeleton, performer: Skeleton, wishes: [(u8, u8?)]) -> List<Pairing?> {
   var given = pairings.unpaired(character)

@@ -58,3 +58,16 @@ with open("three", "w") as file:
 command = [os.environ["PROGRAM"], "fan", "three", "--pairs", "pairs", "--text"]
 report = subprocess.run(command, check=True, capture_output=True, text=True).stdout
 assert report.count("your pairing, uncertain") == 40_001
+
+# Every joint of a long chain is paired. First the pairings have another prefix than the list's, and
+# then the list's names differ in nothing but their prefixes.
+for listed, written in [("take3:Ben:j{}", "Anna:j{}"), ("part{}:j", "part{}:j")]:
+    names = [listed.format(joint) for joint in range(200_000)]
+    with open("chain", "w") as chain, open("pairs", "w") as pairs:
+        for joint, name in enumerate(names):
+            chain.write(f"{name} {names[joint - 1] if joint else '-'}\n")
+            pairs.write(f"{written.format(joint)} {written.format(joint)}\n")
+
+    command = [os.environ["PROGRAM"], "chain", "chain", "--pairs", "pairs", "--map"]
+    mapped = subprocess.run(command, check=True, capture_output=True, text=True).stdout
+    assert mapped.splitlines()[1:] == [f"{name},{name},your pairing" for name in names], listed
