@@ -15,6 +15,8 @@ pub type Skeleton {
     if parent is some(joint) { joint < @names.size }
   }
   claim @parents.size == @names.size and is_one_tree(@parents, @top_down)
+  claim every name, joint in @by_name { joint < @names.size and @names[joint] == name }
+  claim every joint, name in @names { @by_name.get(name) == joint }
 
 // The order has each joint once. Only its first has no parent, and any other comes after its
 // parent, so there's one root and no loop.
