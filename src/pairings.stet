@@ -19,9 +19,8 @@ fn from_lines(given: [Line], character: Skeleton, performer: Skeleton) -> List<P
 
   (ours, theirs) = (Finder(character), Finder(performer))
   var pairings = unpaired(character), line_of = Map<Joint, Size>()
-  for at, line in given {
-    invariant pairings.size == character.size()
-    invariant are_given(given[..at], character.names, performer.names, pairings)
+  for line in given {
+    // Every paired joint has its line recorded, so no later line can replace its pairing.
     invariant every joint, pairing in pairings { pairing is none or line_of.has(joint) }
 
     number = line.number

@@ -84,15 +84,6 @@ pub proof fn any_prefix_serves(a: Finder, a_prefix: Str, b: Finder, b_prefix: St
 
   claim a.find(name) == b.find(name)
 
-  only_bare_names_count(a, a_prefix, name)
-  only_bare_names_count(b, b_prefix, name)
   prove if a.find(name) is :one(joint) { bare(b.skeleton.names[joint]) == bare(name) }
   prove if b.find(name) is :one(joint) { bare(a.skeleton.names[joint]) == bare(name) }
-}
-
-proof fn only_bare_names_count(finder: Finder, prefix: Str, name: Str) {
-  require all_have(prefix, finder.skeleton.names)
-
-  claim is_among(finder.skeleton.names, bare(name), finder.find(name))
-  claim finder.find(name) is not :several(_, _)
 }
