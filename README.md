@@ -21,6 +21,18 @@ A **joint list** has a joint and its parent on each line, in any order. The one 
 
 A **pairings file** has the same form, with a joint of the character's and then the performer's joint that should drive it, or `-` for none. In the picture and the table, each joint stands for its whole chain, and pairings with different drivers divide a chain. In the map, a pairing also joins exactly those two joints.
 
+### One pairings file for every performer
+Pairings ignore prefixes, in both columns and in both lists. A name's *prefix* is everything up to and including its last colon, so `take3:Ben:Hips` has `take3:Ben:`. A name with no colon, or that ends in one, has none. So `LeftHand` and `Anna:LeftHand` both find `Ben:LeftHand`, and both find a plain `LeftHand`. Here the dragon's pairings serve Ben as they are:
+
+    sed -E '/^#/d; s/[A-Za-z][A-Za-z0-9]*/Ben:&/g' examples/performer.txt > tmp/ben.txt
+    tmp/main examples/dragon.txt tmp/ben.txt --map --pairs examples/dragon-map-pairs.txt
+
+The picture, the table and the map name joints as their own lists do, so the line `bone11 Head` gives `bone11,Ben:Head,your pairing`.
+- **Only a colon makes a prefix.** `Anna_LeftHand` has none, so `LeftHand` doesn't find it.
+- The rest of the name must match exactly, capitals included. Only a `-` by itself means no driver, and `Anna:-` is a name.
+- If joints differ only in their prefixes, as `Ben:Root` and `prop:Root` do, write the one that you mean just as its list does. Any other spelling is refused.
+- A joint list still names each parent in full.
+
 ## The picture
 Each part has the color of the performer's chain that drives it. Hover over a joint to see its name.
 
@@ -61,7 +73,7 @@ A *run* is the consecutive joints of one chain that the table gives one driver. 
 4. Beyond the fixed joints, the rest go one for one, counting outward. With nothing fixed, they're counted from the first joints.
 5. Between two fixed joints, they're spread evenly. If one side has s joints there and the other has more, n, the k-th of the s goes with number k(n+1)/(s+1), rounded to the nearest with halves down.
 
-**Parents can't tell a knee from a hip.** So chains of equal length can be off by a joint, as a "best guess", until one of their joints is paired. A leg of hip, thigh, shin and foot is as long as one of thigh, shin, foot and toe. Pair a joint that you know in each limb, such as the foot or the hand.
+**Parents can't tell a knee from a hip.** So chains of equal length can be off by a joint, as a "best guess", until one of their joints is paired. A leg of hip, thigh, shin and foot is as long as one of thigh, shin, foot and toe. Pair a joint that you know in each limb, such as the foot or the hand. Pair the head too, since a neck is often off by a joint.
 
 ### From a first map to one with nothing uncertain
 Start with no pairings, and keep the picture beside you to see which joint is which. The dragon's first map has 52 uncertain lines.
@@ -130,7 +142,7 @@ The numbers are those of the rules in NOTES.md. Each proof is about a run that f
 |-|-|-|
 | 1. Joints | Once the lines are split into names, each becomes one joint with the parent that it names, and no name stands for two. A figure has a mark for each joint, whose bone starts at its parent's mark. | Splitting the lines, and writing the marks as SVG. |
 | 2. Mirrors | The pose gives two twins bones that reflect each other, leaves any other joint the bone that was laid out for it, and puts each joint one bone from its parent. | That matching pairs are made twins, that unlike branches never face each other by chance, and scaling the pose to the page. |
-| 3. Pairings | A pairing holds from its joint to the next pairing in its chain, and the first also holds back to the chain's start. Those joints get the chain that has the performer's joint, or none for `-`. No guess is shown as a pairing. Every joint has a row, which names its driver and says whether it's your pairing. | Reading your file, where the chains begin and end, the wording of a span such as `a1..a3`, and that no joint has two rows. |
+| 3. Pairings | Once your file is split into names and accepted, each line pairs the joints that its names find, and nothing else is paired. A pairing holds from its joint to the next pairing in its chain, and the first also holds back to the chain's start. Those joints get the chain that has the performer's joint, or none for `-`. No guess is shown as a pairing. Every joint has a row, which names its driver and says whether it's your pairing. | Splitting your file into names, that a good file is accepted, what a refusal says, where the chains begin and end, the wording of a span such as `a1..a3`, and that no joint has two rows. |
 | 4. Ties | Every match that isn't a pairing comes from a contest, in which no chain is picked twice. It's only certain if every rival that scores as well has a sure, better match. If one hasn't, or an undriven chain scored as well as a winner, it's uncertain, a `?` note points to its chain, and its row has that note's code. A row says "uncertain", and a joint of the character's is given dashes, just when its match is uncertain. | The scores, which chains compete, that the best scores are picked first, and that a clear winner is certain. Also the doubts about how a body is read, their notes, and what any note says. |
 | 5. Names and order | Nothing. | All of it, including which pairings are uncertain. |
 | 6. Undriven parts | Every undriven joint is covered by an `x` note, or is in a finger or the like that hangs from an undriven joint that's called out. No driven joint is covered by one. The badges for a note point at a joint in each part that it covers. | What the note says, which rows have its code, and drawing the badges. |
@@ -139,6 +151,8 @@ The numbers are those of the rules in NOTES.md. Each proof is about a run that f
 | 13. Order in the map | Along a run, any two joints that have drivers follow the driver's order and have different joints of it, unless you paired them both. | Which joint a guess gets, which are spare, what's borrowed, and which gaps and borrowed places are uncertain. |
 | 14. Joints in the map | Each joint has one entry, whose driver is none or is in the chain that the table gives it. A joint that you paired gets exactly what you named, and only those say "your pairing". Any other joint that the table calls uncertain is uncertain in the map, and a "best guess" has a driver. | Writing the entries as CSV. |
 | 15. Names and order in the map | Nothing. | All of it. |
+| 16. Prefixes | A name finds the joint that has exactly that name, or else the only one that's the same without prefixes. Otherwise it finds none. If all of a list's names have one prefix, a name finds the same joint whatever that prefix is. | That the guesses about the other joints stay the same too. |
+| 17. Names in full | A figure's mark for a joint has the name that its list gives it. | The names in the labels, the notes, the table and the map, and writing the marks as SVG. |
 
 The proofs about rows, notes and dashes stop at the sheet. Printing it as text or SVG is only tested, and so are the colors, the counts in its first line, and the table for a skeleton by itself.
 

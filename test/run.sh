@@ -25,6 +25,13 @@ done
 expect_line '^bone4,-,spare$'
 expect_line '^bone45,RightUpLeg,best guess$'
 
+# README.md's performer with a prefix gets the same map from the same pairings.
+mv report plain
+sed -E '/^#/d; s/[A-Za-z][A-Za-z0-9]*/Ben:&/g' "$examples/performer.txt" > ben.txt
+"$PROGRAM" "$examples/dragon.txt" ben.txt --map --pairs "$examples/dragon-map-pairs.txt" > report
+expect_line '^bone11,Ben:Head,your pairing$'
+sed 's/,Ben:/,/' report | cmp - plain
+
 "$PROGRAM" "$examples/pirate.txt" --text > report
 expect_line 'bone8 and bone12 look like a pair'
 
