@@ -138,26 +138,30 @@ An arm with a hand pairs with any branch at its joint that's much like it, so a 
 ## What's proved, and what's tested
 The numbers are those of the rules in NOTES.md. Each proof is about a run that finishes.
 
+The proofs cover the work between reading and printing. For every rule, these are only tested:
+- reading the command line, splitting your files into names, and passing each file on to the proved code
+- that a good file is accepted, and which line a refusal names and what it says
+- printing the results as text, SVG or CSV, which includes the colors, the counts in the first line, and the wording of the notes and of a span such as `a1..a3`
+- the table and the notes for a skeleton by itself
+
 | Rule | Proved | Only tested |
 |-|-|-|
-| 1. Joints | Once the lines are split into names, each becomes one joint with the parent that it names, and no name stands for two. A figure has a mark for each joint, whose bone starts at its parent's mark. | Splitting the lines, and writing the marks as SVG. |
-| 2. Mirrors | The pose gives two twins bones that reflect each other, leaves any other joint the bone that was laid out for it, and puts each joint one bone from its parent. | That matching pairs are made twins, that unlike branches never face each other by chance, and scaling the pose to the page. |
-| 3. Pairings | Once your file is split into names and accepted, each line pairs the joints that its names find, and nothing else is paired. A pairing holds from its joint to the next pairing in its chain, and the first also holds back to the chain's start. Those joints get the chain that has the performer's joint, or none for `-`. No guess is shown as a pairing. Every joint has a row, which names its driver and says whether it's your pairing. | Splitting your file into names, that a good file is accepted, what a refusal says, where the chains begin and end, the wording of a span such as `a1..a3`, and that no joint has two rows. |
-| 4. Ties | Every match that isn't a pairing comes from a contest, in which no chain is picked twice. It's only certain if every rival that scores as well has a sure, better match. If one hasn't, or an undriven chain scored as well as a winner, it's uncertain, a `?` note points to its chain, and its row has that note's code. A row says "uncertain", and a joint of the character's is given dashes, just when its match is uncertain. | The scores, which chains compete, that the best scores are picked first, and that a clear winner is certain. Also the doubts about how a body is read, their notes, and what any note says. |
+| 1. Joints | Each line of a list becomes one joint with the parent that it names, and no name stands for two. A figure has a dot for each joint, whose bone starts at its parent's dot. | |
+| 2. Mirrors | Two joints that are chosen as mirror images get bones that reflect each other. No other bone is copied from the other side. | That matching branches are chosen as mirror images, that unlike ones never face each other by chance, and scaling the figure to the page. |
+| 3. Pairings | Each line pairs the joints that its names find, and nothing else is paired. A pairing holds from its joint to the next pairing in its chain, and the first also holds back to the chain's start. Those joints get the chain that has the performer's joint, or none for `-`. No guess is shown as a pairing. Every joint has a row, which names its driver and says whether it's your pairing. | Where the chains begin and end, and so which joints a pairing reaches. That no joint has two rows. |
+| 4. Ties | Guesses are made by scoring the chains that compete for the same drivers. A guess is uncertain if another match for its chain or its driver scores as well, unless that rival is certain of a better one. So is an undriven chain that scored as well as a winner. Both get a `?` note, whose code is in their rows. A row says "uncertain", and a joint of the character's is dashed, exactly when its match is uncertain. | The scores, which chains compete, that the best scores win, and that a clear winner is certain. Also the doubts about how a body is read, and their notes. |
 | 5. Names and order | Nothing. | All of it, including which pairings are uncertain. |
-| 6. Undriven parts | Every undriven joint is covered by an `x` note, or is in a finger or the like that hangs from an undriven joint that's called out. No driven joint is covered by one. The badges for a note point at a joint in each part that it covers. | What the note says, which rows have its code, and drawing the badges. |
-| 7. Lists and files | A list that's accepted is one tree. No file but `--out` is written, and only after it's been found to be none of the inputs. | That every tree is accepted, and that a refusal names a line that's wrong. |
-| 8 to 12. Hair, clothes and props | Nothing. | All of it, as with every guess about spines and limbs. |
+| 6. Undriven parts | Every undriven joint has an `x` note, or is in a finger or the like that hangs from an undriven joint that's called out. No driven joint has one. A note's badges point at a joint in each part that it covers. | Which rows have the note's code, and that its badges are drawn. |
+| 7. Lists and files | A list that's accepted is one tree. No file but `--out` is written, and only once it's been found to be none of the files that the command reads. If you give `--pairs` twice, only the last is read, and `--out` can overwrite the first. | |
+| 8 to 12. Hair, clothes and props | Nothing. | All of it, as with every guess about spines and limbs. REVIEWS.md has bodies that break rules 8, 9, 10 and 12. |
 | 13. Order in the map | Along a run, any two joints that have drivers follow the driver's order and have different joints of it, unless you paired them both. | Which joint a guess gets, which are spare, what's borrowed, and which gaps and borrowed places are uncertain. |
-| 14. Joints in the map | Each joint has one entry, whose driver is none or is in the chain that the table gives it. A joint that you paired gets exactly what you named, and only those say "your pairing". Any other joint that the table calls uncertain is uncertain in the map, and a "best guess" has a driver. | Writing the entries as CSV. |
+| 14. Joints in the map | Each joint has one line, whose driver is none or is in the chain that the table gives it. A joint that you paired gets exactly what you named, and only those say "your pairing". Any other joint that the table calls uncertain is uncertain in the map, and a "best guess" has a driver. | |
 | 15. Names and order in the map | Nothing. | All of it. |
 | 16. Prefixes | A name finds the joint that has exactly that name, or else the only one that's the same without prefixes. Otherwise it finds none. If all of a list's names have one prefix, a name finds the same joint whatever that prefix is. | That the guesses about the other joints stay the same too. |
-| 17. Names in full | A figure's mark for a joint has the name that its list gives it. | The names in the labels, the notes, the table and the map, and writing the marks as SVG. |
+| 17. Names in full | Each joint's dot has the name that its list gives it. | The names in the labels, the notes, the table and the map. |
 
-The proofs about rows, notes and dashes stop at the sheet. Printing it as text or SVG is only tested, and so are the colors, the counts in its first line, and the table for a skeleton by itself.
-
-These are checked on every run, and the program stops if one fails. It's proved that whatever passes has these properties. That every skeleton passes is only tested.
-- Each joint is in just one chain, where it follows its parent. The proofs of rules 3, 4, 6, 13 and 14 rest on this.
-- Twins have branches that match joint for joint, and just one of each two is on the right. The proof of rule 2 rests on this.
+Two things are checked as the program runs, and it stops if one fails. The checks are proved right, but that every skeleton passes them is only tested.
+- **On every run:** each joint is in just one chain, where it follows its parent. The proofs of rules 3, 4, 6, 13 and 14 rest on this.
+- **When a picture is drawn,** so not with `--text` or `--map`: mirror images match joint for joint, and just one of each two is on the right. The proof of rule 2 rests on this.
 
 Two random skeletons of 10,000 joints take under a second, and of 50,000 about ten seconds. Time and memory grow with the square of the number of chains that compete.
