@@ -56,3 +56,68 @@ README.md or NOTES.md names each of these. I tried them, and they could hurt a u
 - **Some rigs are read upside down.** One that's rooted at the chest is, with its spine as a "best guess". So is one with a pelvis, toes and a skirt on its thighs, which is marked uncertain. Pairing a joint above its hips with the spine settles that one, but pairing the hips doesn't, nor a foot, a hand and the head.
 - **Pairing a root-motion bone with `Hips` leaves the whole spine undriven,** with no doubt shown.
 - **A line of pairings with one name means "undriven".** So a line that's left half written is accepted, and shown as "undriven, as you asked".
+
+## 2027-01-09, a second look, at 365424b
+I looked where the first review didn't: animals and other bodies with no fingers, pairings for the parts that are called out as undriven, rule 11, and the picture. I tried 26 rigs of people and animals, 20,000 dressed people with the pairings that README.md advises, and 14,000 skirts.
+
+In 30,000 random pictures, each joint had its driver's color, every note had a badge that no other hid, and no unlike siblings faced each other. Shuffling their lists never changed a certain driver in the table. Pipes, a full disk and odd file names did no harm, the map is refused as an input, and nothing panicked.
+
+The inputs below use `P` and `strand` from above, and these. The numbers go on from the first review's.
+
+    no_fingers() { grep -vE 'Thumb|Index|Middle|Ring|Pinky' $P; }
+    with_pelvis() { sed 's/UpLeg Hips/UpLeg Pelvis/'; echo 'Pelvis Hips'; }
+
+### Bugs
+**5. Pairing a pelvis with the performer's hips turns the character upside down.**
+
+    with_pelvis < $P > tmp/c.txt
+    echo 'Pelvis Hips' > tmp/pairs.txt
+    tmp/main tmp/c.txt $P --pairs tmp/pairs.txt --text
+
+- Right: the arms, legs and head keep the drivers that they have with no pairings. The body is then read correctly, and its only callout is "Undriven pelvis: Pelvis", so this line is the natural answer to it.
+- Seen: the performer's legs drive the arms, and the arms drive the legs. The neck is an undriven tail, and `Spine..Spine2` an undriven pelvis. The only doubts shown are the usual ties between left and right.
+- Rigs built like Daz's and Character Creator's go the same way. Pairing a foot, a hand and the head too leaves `Spine` to `Spine2` undriven in the map. Adding `Hips Hips` doesn't help, but `Spine Spine` does.
+
+**6. With no fingers, wings or a cape can make the whole upper body one arm, and the tail the head.**
+
+    { no_fingers; strand WingL Spine2 4; strand WingR Spine2 4; strand Tail Hips 6; } > tmp/c.txt
+    tmp/main tmp/c.txt $P --text
+
+- Right: a spine of `Hips..Spine2`, with two pairs of arms, a head and a tail, as with a tail of five joints. It's a plain winged horse, and NOTES.md says that wings and forelegs are arms.
+- Seen: the spine is `Hips` alone, and the performer's head drives the tail, both as a "best guess". `Spine..Spine2` is an arm, whose fingers are the neck, the forelegs and the wings.
+- A cape of four joints in place of the wings, with a tail of three, does it too.
+- Pairings don't mend the reading. With `LeftFoot`, `LeftHand` and `Head` paired, the performer's right arm drives the back as a "best guess". Adding `Spine Spine` leaves the hips and the right foreleg undriven, with nothing uncertain.
+
+**7. Pairing a backpack with the performer's chest makes it the head, and the real head loses its driver.**
+
+    { cat $P; echo 'Pack Spine2'; } > tmp/c.txt
+    printf 'Hips Hips\nPack Spine2\n' > tmp/pairs.txt
+    tmp/main tmp/c.txt $P --pairs tmp/pairs.txt --text
+
+- Right: the performer's head drives `Neck..HeadTop`, as it does with no pairings. Neither line names a head, and the spine has its own pairing.
+- Seen: `Pack` is the head, `Neck..HeadTop` is an undriven extra, and the performer's head is unused. None of that is uncertain. A cape does it too. Pairing the head as well settles it.
+
+**8. Two helper bones on the neck leave the head undriven.**
+
+    { cat $P; echo 'CollarL Neck'; echo 'CollarR Neck'; } > tmp/c.txt
+    tmp/main tmp/c.txt $P --text
+
+- Right: the head is `Neck..HeadTop`. Two lone joints are no reason to end it at the neck's first joint, and README.md names no such limit.
+- Seen: the head is `Neck` alone, as a "best guess". `Head..HeadTop` is an undriven feature, with no doubt, and the map gives `Head` no driver. Pairing `Head Head`, as README.md advises, then takes the driver from `Neck`.
+
+**9. With a knife on one leg, a matching skirt cuts the other leg short.**
+
+    { no_fingers | with_pelvis; echo 'Knife RightLeg'
+      for s in A B C; do strand L$s LeftUpLeg 2; strand R$s RightUpLeg 2; done; } > tmp/c.txt
+    tmp/main tmp/c.txt $P --text
+
+- Right: both legs run from the thigh to the toe, by rule 11. They hang from a pelvis of one joint, they're legs without the skirt, and its strands are the same on both thighs and shorter than the shin.
+- Seen: the left leg ends at `LeftUpLeg`. Both legs are arms, and the figure is upside down, with its spine as a "best guess".
+- It happens with no pelvis too, given a lone joint on one thigh, and seven strands of four joints on each. That one is marked uncertain.
+
+### Gaps for the owner to decide
+README.md or NOTES.md names the first two, and comes near the others.
+- **Pairing a small part takes the driver from the part that it hangs on.** A sword that's paired with `RightHand` leaves the right arm undriven, and a twist bone does the same to its leg. A jaw that's paired with `Head` leaves the head undriven, with no doubt shown. A tail that's paired with `Hips` does that to the spine.
+- **A dog's ears get the performer's arms.** Add two ears of three joints and a jaw of two to `Head` in `no_fingers`. The forelegs are then undriven legs, and the jaw is the head, with no doubt about either. Pairing the head settles it.
+- **A peg leg makes both legs tails.** Take `RightFoot` and `RightToe` from the performer's list. Both legs are undriven, with no doubt shown, and pairing the left foot doesn't bring the other.
+- **Time grows with the cube of the siblings that are paired with the head.** With 12,000 lone joints on `Head`, each paired with `Head`, the map takes 80 seconds, against 0.02 with no pairings. With 2,000 it's under a second, so I don't count it as a bug.
