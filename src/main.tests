@@ -73,6 +73,16 @@ test "an input is never overwritten" with scenarios {
   })
 }
 
+test "a second --pairs is refused, whatever file it names, and nothing is written" with scenarios {
+  with_tool(() => {
+    write_file("more", "a a\n")
+    second = each("--pairs more", "-p more", "-ppairs", "--pairs=missing")
+    refused = run_command("worm worm --pairs pairs {second} --map --out {each("pairs", "new")}")
+    expect refused.exit_code == 2 and refused.stdout == "" and refused.stderr.contains("--pairs")
+    expect read_file("pairs") == "b -\n" and read_file("new") is none
+  })
+}
+
 test "a bad list exits with 1, and a missing file with 2" with scenarios {
   with_tool(() => {
     expect run_command("orphan") == refusal(1, "orphan:2: the parent c isn't listed")
