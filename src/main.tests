@@ -83,6 +83,33 @@ test "a second --pairs is refused, whatever file it names, and nothing is writte
   })
 }
 
+type PairsFile = pairs | more
+type Spelling = long | short | joined
+type Inputs = List<(Spelling, PairsFile)> where it.size <= 3
+
+test "no file that the command line names as an input is ever changed" (
+  inputs: Inputs,
+  out: u8,
+  is_out_first: Bool,
+) with scenarios {
+  with_tool(() => {
+    write_file("twin", "a\nb a\n")
+    write_file("more", "a a\n")
+    options = inputs.map(((spelling, file)) => match spelling {
+      :long => "--pairs {file.name}"
+      :short => "-p {file.name}"
+      :joined => "--pairs={file.name}"
+    })
+
+    named = inputs.map(input => "{input.1.name}") + ["worm", "twin"]
+    before = named.map(name => read_file(name))
+    saving: List<Text> = ["--out ./{named[Int(out) % named.size]}"]
+    words = if is_out_first { saving + options } else { options + saving }
+    expect run_command("worm twin {words.join(" ")}").exit_code == 2
+    expect named.map(name => read_file(name)) == before
+  })
+}
+
 test "a bad list exits with 1, and a missing file with 2" with scenarios {
   with_tool(() => {
     expect run_command("orphan") == refusal(1, "orphan:2: the parent c isn't listed")
