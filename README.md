@@ -10,7 +10,7 @@ Give it a character's joints and their parents, with names as bare as `bone47`. 
     tmp/main examples/pirate.txt examples/performer.txt --text
     tmp/main examples/dragon.txt examples/performer.txt --map --out tmp/dragon.csv
 
-Without `--out` it prints. `--text` gives just the table and the notes. `--map` gives just the map, so it needs a performer and doesn't go with `--text`. The command exits with 1 for a mistake in a list, and with 2 for a bad option or a file that it can't use.
+Without `--out` it prints. `--text` gives just the table and the notes. `--map` gives just the map, so it needs a performer and doesn't go with `--text`. `--pairs` can only be given once. The command exits with 1 for a mistake in a list, and with 2 for a bad option or a file that it can't use.
 
 ## The files
 A **joint list** has a joint and its parent on each line, in any order. The one root has `-` or nothing for its parent. If names have spaces, put a comma between them. A line that begins with `#` is a comment, so no name can begin with one.
@@ -152,7 +152,7 @@ The proofs cover the work between reading and printing. For every rule, these ar
 | 4. Ties | Guesses are made by scoring the chains that compete for the same drivers. A guess is uncertain if another match for its chain or its driver scores as well, unless that rival is certain of a better one. So is an undriven chain that scored as well as a winner. Both get a `?` note, whose code is in their rows. A row says "uncertain", and a joint of the character's is dashed, exactly when its match is uncertain. | The scores, which chains compete, that the best scores win, and that a clear winner is certain. Also the doubts about how a body is read, and their notes. |
 | 5. Names and order | Nothing. | All of it, including which pairings are uncertain. |
 | 6. Undriven parts | Every undriven joint has an `x` note, or is in a finger or the like that hangs from an undriven joint that's called out. No driven joint has one. A note's badges point at a joint in each part that it covers. | Which rows have the note's code, and that its badges are drawn. |
-| 7. Lists and files | A list that's accepted is one tree. No file but `--out` is written, and only once it's been found to be none of the files that the command reads. If you give `--pairs` twice, only the last is read, and `--out` can overwrite the first. | |
+| 7. Lists and files | A list that's accepted is one tree. No file but `--out` is written, and only once it's been found to be none of the input files. | That a second `--pairs` is refused. |
 | 8 to 12. Hair, clothes and props | Nothing. | All of it, as with every guess about spines and limbs. REVIEWS.md has bodies that break rules 8, 9, 10 and 12. |
 | 13. Order in the map | Along a run, any two joints that have drivers follow the driver's order and have different joints of it, unless you paired them both. | Which joint a guess gets, which are spare, what's borrowed, and which gaps and borrowed places are uncertain. |
 | 14. Joints in the map | Each joint has one line, whose driver is none or is in the chain that the table gives it. A joint that you paired gets exactly what you named, and only those say "your pairing". Any other joint that the table calls uncertain is uncertain in the map, and a "best guess" has a driver. | |

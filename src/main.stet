@@ -16,14 +16,18 @@ import ./skeleton { NoJoints, Skeleton }
 data Options {
   character: cli.File,   // a joint and its parent on each line
   performer: cli.File?,  // the same, for the skeleton to match it with
-  pairs: cli.File?,      // your own pairings, with a joint of each skeleton on each line
+  pairs: PairsFiles,     // your own pairings, with a joint of each skeleton on each line
   text: Bool,            // write the table and the notes as plain text, with no picture
   map: Bool,             // write the joint that drives each joint as CSV, with no picture
   out: cli.File?,        // save to this file, in place of printing
 }
   where not map or performer is not none, "--map needs a PERFORMER",
     not (map and text), "--map can't be used with --text",
-    pairs is none or performer is not none, "--pairs needs a PERFORMER"
+    pairs.is_empty() or performer is not none, "--pairs needs a PERFORMER"
+
+// If this weren't a list, a second --pairs would silently replace the first. `reject_repeats` would
+// stop that too, but it also refuses any other option that's repeated.
+type PairsFiles = List<cli.File> where it.size <= 1, "it can only be given once"
 
 Options is cli.Cli {
   character as "CHARACTER",
@@ -80,7 +84,7 @@ fn make_output(options: Options) -> Text {
   performer_file =
     options.performer else return printed(portrait.of(name, Anatomy(character)), options)
   performer = read_skeleton(performer_file)
-  given = read_pairings(options.pairs, character, performer)
+  given = read_pairings(options.pairs.first(), character, performer)
   both = Comparison(character, performer, given)
   if options.map {
     joint_map.csv(both)
@@ -104,24 +108,32 @@ fn run(options: Options) {
         and if options.performer is some(performer) {
           refuse_to_overwrite(out, performer) returned _
         }
-        and if options.pairs is some(pairs) { refuse_to_overwrite(out, pairs) returned _ }
+        and every pairs in options.pairs { refuse_to_overwrite(out, pairs) returned _ }
     }
   }
 
   if options.out is some(out) {
     refuse_to_overwrite(out, options.character)
     if options.performer is some(performer) { refuse_to_overwrite(out, performer) }
-    if options.pairs is some(pairs) { refuse_to_overwrite(out, pairs) }
+    for pairs in options.pairs { refuse_to_overwrite(out, pairs) }
   }
 
   output = make_output(options)
   io.save_or_print(options.out?.path(), add => add(output)) catch e { fail file_failure(e) }
 }
 
+// The library's help says that any list can be repeated, which isn't so of --pairs.
+fn report_usage(error: cli.Error) -> u8 {
+  if error.reason is not :help { return cli.report(error) }
+
+  for line in error.help { Console.print("{line}".trim_suffix(" (can be repeated)")) }
+  0
+}
+
 fn main() -> u8 {
   claim never uses files except [run]
 
-  options = cli.read<Options>("skeletons") catch e { return cli.report(e) }
+  options = cli.read<Options>("skeletons", prints_help: false) catch e { return report_usage(e) }
   run(options) catch failure {
     return io.report(failure.exit_code, "skeletons: {system.unquoted_line(failure.message)}")
   }

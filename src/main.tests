@@ -83,6 +83,15 @@ test "a second --pairs is refused, whatever file it names, and nothing is writte
   })
 }
 
+test "the help doesn't offer a second --pairs, and other options can be repeated" with scenarios {
+  with_tool(() => {
+    help = run_command("--help")
+    expect help.exit_code == 0 and help.stdout.contains("of each skeleton on each line\n")
+    expect run_command("worm worm --map --map -o first -o last") == CommandResult {}
+    expect read_file("first") is none and read_file("last") is not none
+  })
+}
+
 type PairsFile = pairs | more
 type Spelling = long | short | joined
 type Inputs = List<(Spelling, PairsFile)> where it.size <= 3
