@@ -21,6 +21,7 @@
 15. Names and the order of the lines never decide the driver on a line of the map that isn't uncertain.
 16. If all of a skeleton's names have the same prefix, my pairings give the same matches whatever that prefix is.
 17. The picture, the table and the map name joints as their own lists do, prefix and all.
+18. A part never loses its driver because I paired a strand that hangs from it with that driver.
 
 ## Other rules
 - Left and right are equally good matches. Every mirrored pair is uncertain until I pair one of its sides, and so are fingers of one length. Ties go by the order of the lines.
@@ -35,7 +36,8 @@
 - A guess only joins parts of one kind, except that spare arms and legs may drive each other, and so may fingers and toes. An extra is only matched with one of the same structure.
 - A scarf comes after the other arms, but before a spare leg, for a performer's arm that's left over.
 - A finger, a toe or a feature of the face is only guessed from the offshoots of its own part's driver, and is uncertain if that match is.
-- A guess never uses a chain of the performer's that a pairing names, even a pairing on the base or a toe. So pairing a root-motion bone with the performer's hips leaves the spine undriven until that's paired too. A guess only uses a chain twice where pairings share a driver: if I give two arms one driver, both their thumbs are guessed from its thumb.
+- A first choice outweighs a paired finger's word on its arm. It only needs the kinds to suit, so it can give a finger a driver on another hand, or an extra one of another structure. Parts that hang from each other can all have it, but others compete for it.
+- Otherwise a guess only uses a chain twice where parts share a driver: if I give two arms one driver, both their thumbs are guessed from its thumb.
 - An undriven part is uncertain if a tie for a driver, or a close call for either skeleton's head, could have given it one. If the spine itself could go another way, every guess at a large part is uncertain.
 - A pairing puts a limb on its driver's side of the picture, and can settle which branch is the neck or the tail. Two branches that are paired with a performer's two arms or legs are drawn as a pair, unless either is already mirrored with a third. So a tail that matches one leg, when the other has a holster, is drawn as a leg until it's paired with the performer's tail.
 - A strand that's paired with a forked branch is hair, since a ponytail can pair up with a jaw. So two wings of which just one forks are features, if they hang two or more joints beyond the hands.

@@ -21,6 +21,12 @@ A **joint list** has a joint and its parent on each line, in any order. The one 
 
 A **pairings file** has the same form, with a joint of the character's and then the performer's joint that should drive it, or `-` for none. In the picture and the table, each joint stands for its whole chain, and pairings with different drivers divide a chain. In the map, a pairing also joins exactly those two joints.
 
+### Pairing a small part
+Pair a sword with `RightHand`, and the right arm stays driven too. The chain that a pairing names is the *first choice* of each unpaired part that the paired part hangs from, directly or not, if a guess could join those two kinds. For this, the base counts as hanging from the spine, so a root-motion bone can share the hips. No other guess gets that chain.
+- This settles a limb's side, as pairing a finger does, and its mirror image follows.
+- The match is still a guess, so ties are uncertain, and so are arms whose structures differ.
+- In the map, the pairing fixes no joint outside its own run.
+
 ### One pairings file for every performer
 Pairings ignore prefixes, in both columns and in both lists. A name's *prefix* is everything up to and including its last colon, so `take3:Ben:Hips` has `take3:Ben:`. A name with no colon, or that ends in one, has none. So `LeftHand` and `Anna:LeftHand` both find `Ben:LeftHand`, and both find a plain `LeftHand`. Here the dragon's pairings serve Ben as they are:
 

@@ -101,6 +101,18 @@ pub fn Anatomy.owner(self, id: ChainId) -> ChainId? {
   if @chains[parent].role.is_trunk { none } else { parent }
 }
 
+// The chains that a chain hangs from, directly or not. The base counts as hanging from the spine.
+pub fn Anatomy.supports(self, id: ChainId) -> List<ChainId> {
+  var found = List<ChainId>(), below = id
+  while @chains[below].parent is some(above) {
+    found.push(above)
+    below = above
+  }
+
+  found.push_unique(@chain_of[@spine().first()])
+  found
+}
+
 pub fn Anatomy.family(self, id: ChainId) -> Family? {
   pair = try @chains[id].pair
   shape = min(@branches[pair.left].shape, @branches[pair.right].shape)

@@ -341,7 +341,7 @@ test "the order of the lines decides nothing certain, with pairings inside looka
 
 test "a doubt keeps its note while a guess rests on it, though its own chains are all paired" {
   made = compared(numbered("0 0 0"), numbered(""), "j1 j0\nj3 j0").sheet("", "")
-  expect made.rows[3].cells[4..] == ["undriven, uncertain", "x2 (rests on a guess in the notes)"]
+  expect made.rows[3].cells[4..] == ["undriven, uncertain", "x1 (rests on a guess in the notes)"]
   expect made.notes[0].text == "In the character, j1 and j3 could each lead to the head."
 }
 

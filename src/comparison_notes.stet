@@ -76,7 +76,8 @@ fn Comparison.note_doubts(self, edit notes: Notes) {
   claim only_adds((old notes).items, notes.items, :uncertain)
 
   given = @matching.links.filter(link => link.basis.is_given)
-  reserved = Set.of(given.filter_map(link => link.driver))
+  shared = Set.of(@matching.links.filter(link => not link.basis.is_given).map(link => link.driver))
+  reserved = Set.of(given.filter_map(link => link.driver).filter(id => not shared.has(id)))
   guessed = Set.of(
     @character.chains
       .filter(chain => not @matching.links[chain.first()].basis.is_given)

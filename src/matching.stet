@@ -99,11 +99,12 @@ pub fn match_up(character: Anatomy, performer: Anatomy, pairings: [Pairing?]) ->
     doubted_driven: doubted_in_character(character, performer, pairings),
     doubted_drivers: doubts.doubted_chains(performer),
     given,
+    first_choices: List.filled(character.chains.size, Set<ChainId>()),
     results: Results { seats: List.filled(character.chains.size, none) },
   }
 
   matcher.learn_from_pairings()
-  matcher.match_among(large_parts(character), large_parts(performer), is_shaky: false)
+  matcher.match_large_parts()
   for id, chain in character.chains {
     if not chain.role.is_trunk { matcher.match_offshoots(id) }
   }
@@ -213,7 +214,8 @@ type Matcher {
   is_scarf_end: List<Bool>,  // For each of the character's chains.
   doubted_driven: List<Bool>,
   doubted_drivers: List<Bool>,
-  given: [Link?],  // For each joint.
+  given: [Link?],                     // For each joint.
+  first_choices: List<Set<ChainId>>,  // For each of the character's chains.
   results: Results,
   reserved: Set<ChainId> = Set(),  // The performer's chains that the user has paired.
   // Pairs of the character's and the performer's chains, or families, that a pairing speaks for.
@@ -236,30 +238,64 @@ fn Matcher.link(self, joint: Joint) -> Link {
   @given[joint] else @results.link(@character.chain_of[joint])
 }
 
-// Pairing one arm speaks for the other arm, and pairing a finger speaks for its hand.
-fn Matcher.learn_from_pairings(edit self) {
-  for joint in 0..@given.size {
-    var theirs = @given[joint]?.driver else continue
-    var ours = @character.chain_of[joint]
-    @reserved.add(theirs)
-    loop {
-      @backed_chains.add((ours, theirs))
-      if @families(ours, theirs) is some(both) { @backed_families.add(both) }
+fn Matcher.is_unpaired(self, id: ChainId) -> Bool { @given[@character.chains[id].first()] is none }
 
-      ours = @character.owner(ours) else break
-      theirs = @performer.owner(theirs) else break
+// Pairing a sword with a hand also says what should drive the arm that holds it.
+fn Matcher.learn_from_pairings(edit self) {
+  var paired = Set<(ChainId, ChainId)>()
+  for joint, link in @given {
+    if link?.driver is some(theirs) { paired.add((@character.chain_of[joint], theirs)) }
+  }
+
+  for (ours, theirs) in paired {
+    @reserved.add(theirs)
+    @back(ours, theirs)
+    for support in @character.supports(ours) {
+      kinship = fit.kinship(@character.chains[support].role, @performer.chains[theirs].role)
+      if kinship > 0 and @is_unpaired(support) {
+        @first_choices[support].add(theirs)
+        @back(support, theirs)
+      }
     }
+  }
+}
+
+// A match for one arm speaks for the other arm, and one for a finger speaks for its hand.
+fn Matcher.back(edit self, driven: ChainId, driver: ChainId) {
+  var ours = driven, theirs = driver
+  while @backed_chains.add((ours, theirs)) {
+    if @families(ours, theirs) is some(both) { @backed_families.add(both) }
+
+    ours = @character.owner(ours) else break
+    theirs = @performer.owner(theirs) else break
   }
 }
 
 // What the user says outweighs anything that the structures do.
 fn Matcher.score(self, ours: ChainId, theirs: ChainId) -> Score {
   score = fit.score(@character, ours, @is_scarf_end[ours], @performer, theirs)
-  if score == 0 { return 0 }
+  if @first_choices[ours].has(theirs) { return score + 3 * fit.above_all }
+  if score == 0 or @reserved.has(theirs) { return 0 }
   if @backed_chains.has((ours, theirs)) { return score + 2 * fit.above_all }
 
   is_backed = @families(ours, theirs) is some(both) and @backed_families.has(both)
   if is_backed { score + fit.above_all } else { score }
+}
+
+// A girdle shares its first choices with any girdle that it hangs from, so the two mustn't compete.
+fn Matcher.match_large_parts(edit self) {
+  var rivals = List<ChainId>()
+  for id in large_parts(@character) {
+    chain = @character.chains[id]
+    is_nested = chain.parent is some(above) and @character.chains[above].role == chain.role
+    if is_nested and not @first_choices[id].is_empty() {
+      @match_among([id], [], is_shaky: false)
+    } else {
+      rivals.push(id)
+    }
+  }
+
+  @match_among(rivals, large_parts(@performer), is_shaky: false)
 }
 
 fn Matcher.match_offshoots(edit self, id: ChainId) {
@@ -283,10 +319,13 @@ fn Matcher.match_offshoots(edit self, id: ChainId) {
   }
 }
 
-// `is_shaky` says that these chains only meet because of an uncertain match.
+// A first choice takes part even if it isn't one of `theirs`. `is_shaky` says that these chains
+// only meet because of an uncertain match.
 fn Matcher.match_among(edit self, ours: [ChainId], theirs: [ChainId], is_shaky: Bool) {
-  driven = ours.filter(id => @given[@character.chains[id].first()] is none)
-  drivers = theirs.filter(id => not @reserved.has(id))
+  driven = ours.filter(id => @is_unpaired(id))
+  wanted = Set.of(driven.flat_map(id => @first_choices[id].keys()))
+  drivers =
+    Set.of(theirs.filter(id => wanted.has(id) or not @reserved.has(id))).union(wanted).keys()
   scores = driven.map(id => drivers.map(driver => @score(id, driver)))
   contest = Contest(
     Team { chains: driven, is_doubted: @doubted_driven },

@@ -107,7 +107,7 @@ test "two pairings in one chain divide it" {
     == "hips1 hips1 neck1 neck1 -"
 }
 
-test "every pairing is followed, and no guess takes a driver that the user has paired" (
+test "every pairing is followed, and only what it hangs from is guessed to share its driver" (
   ours: Growths,
   theirs: Growths,
   wishes: List<(u8, u8?)>,
@@ -119,8 +119,25 @@ test "every pairing is followed, and no guess takes a driver that the user has p
   for joint, pairing in given {
     if pairing is some(:undriven) { expect links[joint] == Link { driver: none, basis: :given } }
     some(:driven_by(named)) = pairing else continue
-    expect links[joint].driver is some(driver) and performer.chains[driver].joints.has(named)
-    expect links.all(link => link.driver != links[joint].driver or link.basis.is_given)
+    driver = links[joint].driver else panic("a paired joint has a driver")
+    expect performer.chains[driver].joints.has(named)
+    sharers = Set.of(character.chains.flat_map(chain => {
+      is_paired =
+        chain.joints.any(other => links[other].basis.is_given and links[other].driver == driver)
+      if is_paired {
+        supports(character, character.chain_of[chain.first()]).keys()
+      } else {
+        []
+      }
+    }))
+
+    for other, link in links {
+      if link.driver == driver and not link.basis.is_given {
+        id = character.chain_of[other]
+        expect sharers.has(id)
+        expect fit.kinship(character.chains[id].role, performer.chains[driver].role) > 0
+      }
+    }
   }
 }
 

@@ -141,7 +141,7 @@ test "a first choice comes before a finger's word, and ties for one are uncertai
   (pairs, expected) = each(
     ("lTwist1 rArm2, lThumb1 lThumb1", "rArm1 lArm1"),
     ("lTwist1 rArm2, rTwist1 rArm2", "lArm1? rArm1?"),
-    ("lTwist1 rArm2, lThumb1 lArm4", "lArm1? rArm1?"),
+    ("lTwist1 rArm2, lThumb1 lArm4", "lArm1? -"),
     ("lTwist1 rArm2, rTwist1 lArm2", "rArm1 lArm1"),
     // A guess could join an arm with a leg, but not with a head.
     ("lTwist1 rLeg2", "rLeg1 lLeg1"),
