@@ -171,3 +171,83 @@ test "a doubt about the performer keeps its note while a first choice rests on i
   expect both.drivers("lArm1 rArm1") == "lArm1? rArm1?"
   expect both.sheet("", "").text().contains("In the performer, lArm1 and rArm1 look like a pair")
 }
+
+fn on_pelvis() -> Text {
+  "- {torso}, {legs.replace("Hips", "Pelvis")}, {arms}, Hips Pelvis"
+}
+
+test "pairing a pelvis with the hips leaves the figure upright" {
+  expect map_of(on_pelvis(), "LLeg1 lleg1, LArm1 larm1, Pelvis hips") == """
+    character,performer,match
+    Hips,hips,best guess
+    Spine,spine,best guess
+    Chest,chest,best guess
+    Neck,neck,best guess
+    Head,head,best guess
+    LLeg1,lleg1,your pairing
+    LLeg2,lleg2,best guess
+    LLeg3,lleg3,best guess
+    RLeg1,rleg1,best guess
+    RLeg2,rleg2,best guess
+    RLeg3,rleg3,best guess
+    LArm1,larm1,your pairing
+    LArm2,larm2,best guess
+    LArm3,larm3,best guess
+    LArm4,larm4,best guess
+    RArm1,rarm1,best guess
+    RArm2,rarm2,best guess
+    RArm3,rarm3,best guess
+    RArm4,rarm4,best guess
+    Pelvis,hips,your pairing\n
+    """
+}
+
+const toes = "LLeg3 LToeA1 LToeA2, LLeg3 LToeB1 LToeB2, RLeg3 RToeA1 RToeA2, RLeg3 RToeB1 RToeB2"
+
+test "a later joint of the spine still rights a figure whose toes turned it over" {
+  expect map_of("{on_pelvis()}, {toes}", "LLeg1 lleg1, LArm1 larm1, Pelvis hips, Spine spine")
+    == """
+      character,performer,match
+      Hips,hips,best guess
+      Spine,spine,your pairing
+      Chest,chest,best guess
+      Neck,neck,best guess
+      Head,head,best guess
+      LLeg1,lleg1,your pairing
+      LLeg2,lleg2,best guess
+      LLeg3,lleg3,best guess
+      RLeg1,rleg1,best guess
+      RLeg2,rleg2,best guess
+      RLeg3,rleg3,best guess
+      LArm1,larm1,your pairing
+      LArm2,larm2,best guess
+      LArm3,larm3,best guess
+      LArm4,larm4,best guess
+      RArm1,rarm1,best guess
+      RArm2,rarm2,best guess
+      RArm3,rarm3,best guess
+      RArm4,rarm4,best guess
+      Pelvis,hips,your pairing
+      LToeA1,-,undriven
+      LToeA2,-,undriven
+      LToeB1,-,undriven
+      LToeB2,-,undriven
+      RToeA1,-,undriven
+      RToeA2,-,undriven
+      RToeB1,-,undriven
+      RToeB2,-,undriven\n
+      """
+}
+
+test "a later joint of the spine counts though the joint before it is paired with the hips" {
+  expect in_suit("{on_pelvis()}, {toes}", "Spine hips").drivers("LArm1") == "lleg1?"
+  expect in_suit("{on_pelvis()}, {toes}", "Spine hips, Chest chest").drivers("LArm1") == "larm1?"
+}
+
+test "pairing the hips still leads the spine into a branch with more than one pair of limbs" {
+  body =
+    "- Root {torso}, {legs}, {arms}, Root Cart, Cart L1 L2 L3 L4 L5 L6 L7 L8 L9 L10 L11 L12 L13"
+      + ", Cart R1 R2 R3 R4 R5 R6 R7 R8 R9 R10 R11 R12 R13"
+  expect in_suit(body, "").drivers("Chest") == "-"
+  expect in_suit(body, "Hips hips").drivers("Chest Neck") == "hips neck"
+}
