@@ -2,7 +2,7 @@
 import ./comparison { Comparison }
 import ./joint_map
 import ./pairings
-import ./rigs { hand, joint_named, rig, trunk, with_hands }
+import ./rigs { RunLength, shuffled, hand, joint_named, rig, trunk, with_hands }
 import ./skeleton { Skeleton }
 
 // In each path, a name is the parent of the next. Commas separate the paths.
@@ -250,4 +250,58 @@ test "pairing the hips still leads the spine into a branch with more than one pa
       + ", Cart R1 R2 R3 R4 R5 R6 R7 R8 R9 R10 R11 R12 R13"
   expect in_suit(body, "").drivers("Chest") == "-"
   expect in_suit(body, "Hips hips").drivers("Chest Neck") == "hips neck"
+}
+
+type LimbLength = u8 where 2 <= it <= 6
+type PelvisLength = u8 where it <= 2
+type Copies = u8 where 1 <= it <= 3
+data Strands { at: u8, length: RunLength, copies: Copies }
+type Outfit = List<Strands> where it.size <= 4
+
+data Build {
+  has_base: Bool,
+  has_hands: Bool,
+  pelvis: PelvisLength,
+  leg: LimbLength,
+  arm: LimbLength,
+  neck: RunLength,
+}
+
+// A person whose chest is spine3. Each of the outfit's strands hangs from one of `mounts`.
+fn Build.runs(self, outfit: [Strands], mounts: Str) -> Text {
+  var runs: Text = if @has_base { "root 1, hips 1 root1" } else { "hips 1" }
+  runs += ", spine 3 hips1, neck {@neck} spine3, head 1 neck{@neck}"
+  if @pelvis > 0 { runs += ", pelvis {@pelvis} hips1" }
+  seat: Text = if @pelvis > 0 { "pelvis{@pelvis}" } else { "hips1" }
+  for side in ["l", "r"] {
+    runs += ", {side}Leg {@leg} {seat}, {side}Arm {@arm} spine3"
+    if @has_hands { runs += ", {hand(side, "{side}Arm{@arm}")}" }
+  }
+
+  places = mounts.words().list()
+  for number, strands in outfit {
+    for each_copy in 0..strands.copies {
+      runs += ", s{number}{each_copy}_ {strands.length} {places[Int(strands.at) % places.size]}"
+    }
+  }
+
+  runs
+}
+
+test "pairing a pelvis with the hips changes no other part's driver" (
+  build: Build,
+  outfit: Outfit,
+  seed: u8,
+) {
+  seated = Build { ..build, pelvis: max(build.pelvis, 1) }
+  ours = shuffled(rig(seated.runs(outfit, "spine1 spine3 head1 lArm2")), seed)
+  before = compared(ours, rig(person()), "")
+  if before.character.chains.all(chain => chain.role is not :pelvis) { return }
+
+  after = compared(ours, rig(person()), "pelvis{seated.pelvis} hips1")
+  for joint, name in ours.names {
+    if not name.starts_with("pelvis") {
+      expect after.matching.links[joint].driver == before.matching.links[joint].driver
+    }
+  }
 }
