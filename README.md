@@ -133,7 +133,9 @@ Pair one real arm with the performer's, and the other follows. To have the arms 
 - skirts that differ so much that the legs don't look like a pair. Pair both thighs
 - a skirt that hangs from the hips, which can still take the performer's legs. Pair one real leg, and the other follows
 
-Legs on a pelvis beside the spine can be taken for arms if they're larger than the arms, and the figure is then upside down. A skirt that would end them at the thighs doesn't count toward that if the pelvis is one joint long, but it can make the spine uncertain. Toes, short skirts and any skirt on a longer pelvis do count. Pair the spine with the performer's to settle it.
+Legs on a pelvis beside the spine can be taken for arms if they're larger than the arms, and the figure is then upside down. A skirt that would end them at the thighs doesn't count toward that if the pelvis is one joint long, but it can make the spine uncertain. Toes, short skirts and any skirt on a longer pelvis do count. Pair a joint above the hips with a later joint of the performer's spine than its first, as in `Spine Spine`, to settle it.
+
+**Pairing a pelvis** with the first joint of the performer's spine is no reason to lead the spine into it, if it carries just one pair of limbs. If it carries more, as it does with a skirt of long strands beside the legs, that pairing turns the figure over until you pair the spine too.
 
 ## Props
 An arm with a hand pairs with any branch at its joint that's much like it, so a sword or a ring on the other arm doesn't part them. The rule stops at:

@@ -56,6 +56,7 @@ fn hint_from(performer: Anatomy, joint: Joint) -> Hint? {
       lean = if chain.side is :left { -1 } else { 1 }
       :aside(Limb { lean, first: chain.first(), family: performer.family(id) })
     }
+    (_, :spine) if joint == chain.first() => :hips
     (_, :spine | :head) => :ahead
     (_, :pelvis | :tail) => :behind
     else => none

@@ -2,8 +2,9 @@
 import ./branches { Family }
 import ./skeleton { Joint, Skeleton }
 
-// Where the performer's joint is that a joint is paired with.
-pub type Hint = ahead | behind | aside(Limb)
+// Where the performer's joint is that a joint is paired with. `hips` is the first joint of the
+// spine, and `ahead` is the rest of it, or the head.
+pub type Hint = hips | ahead | behind | aside(Limb)
 
 // `lean` is -1 on the left and 1 on the right. `first` is the first joint of the performer's chain.
 pub data Limb { lean: Int, first: Joint, family: Family? }
@@ -22,16 +23,23 @@ pub fn Hints.new(skeleton: Skeleton, given: [Hint?], take heads: Set<Joint>) -> 
   var of_run = copy given
   var leans: List<Int?> = given.map(hint => match try hint {
     :aside(limb) => limb.lean
-    :ahead | :behind => 0
+    :hips | :ahead | :behind => 0
   })
 
   for joint in skeleton.top_down.reversed() {
     parent = skeleton.parents[joint] else continue
     if leans[joint] is some(lean) { leans[parent] = (leans[parent] else 0) + lean }
-    if skeleton.children[parent].size == 1 { of_run[parent] = of_run[parent] else of_run[joint] }
+    if skeleton.children[parent].size == 1 {
+      of_run[parent] = stronger(of_run[parent], of_run[joint])
+    }
   }
 
   Hints { of_run, leans, heads }
+}
+
+// A run goes by its first hint, unless that says less than a later one.
+fn stronger(first: Hint?, later: Hint?) -> Hint? {
+  if first is some(:hips) and later is some(:ahead) { later } else { first else later }
 }
 
 pub fn Hints.empty(skeleton: Skeleton) -> Hints {
@@ -39,6 +47,7 @@ pub fn Hints.empty(skeleton: Skeleton) -> Hints {
 }
 
 pub fn Hints.lean(self, joint: Joint) -> Int { @leans[joint] else 0 }
+pub fn Hints.is_hips(self, joint: Joint) -> Bool { @of_run[joint] is some(:hips) }
 pub fn Hints.is_hinted(self, joint: Joint) -> Bool { @leans[joint] is not none }
 
 // Whether two branches are paired with the two sides of one of the performer's pairs.
@@ -53,14 +62,8 @@ pub fn Hints.are_partners(self, a: Joint, b: Joint) -> Bool {
 // 1 if a branch is paired with the spine or the head, -1 if with the tail, and otherwise 0.
 pub fn Hints.forward(self, joint: Joint) -> Int {
   match @of_run[joint] {
-    some(:ahead) => 1
+    some(:hips | :ahead) => 1
     some(:behind) => -1
     some(:aside(_)) | none => 0
   }
-}
-
-// Those of some branches that the pairings put furthest forward.
-pub fn Hints.foremost(self, joints: [Joint]) -> List<Joint> {
-  most = joints.map(joint => @forward(joint)).max()
-  joints.filter(joint => @forward(joint) == most)
 }

@@ -62,12 +62,13 @@ fn follow_limbs(survey: Survey, root: Joint, edit close_calls: List<List<Joint>>
   var path: List<Joint> = [root], is_past_hips = false
   loop {
     joint = path[path.size - 1]
-    carriers = survey.hints.foremost(survey.carriers(joint))
+    carriers = foremost_carriers(survey, joint)
 
     // Skirts mustn't lead the spine into a pelvis, though they do make it a close call.
     best = carriers.max_by(carrier => {
       pull = survey.pulls[carrier]
-      (if is_past_hips { pull } else { survey.pull_without_skirts(carrier) }, pull)
+      is_free = not survey.hints.is_hips(carrier)
+      (if is_past_hips { pull } else { survey.pull_without_skirts(carrier) }, pull, is_free)
     }) else return path
 
     rivals = carriers.filter(carrier => 5 * survey.pulls[carrier] >= 4 * survey.pulls[best])
@@ -75,6 +76,23 @@ fn follow_limbs(survey: Survey, root: Joint, edit close_calls: List<List<Joint>>
     if survey.carriers(joint).size > 1 or not survey.limbs(joint).is_empty() { is_past_hips = true }
     path.push(best)
   }
+}
+
+// Those of a joint's carriers that the pairings put furthest forward. One that's paired with the
+// hips may be a pelvis, if it has just one pair of limbs.
+fn foremost_carriers(survey: Survey, joint: Joint) -> List<Joint> {
+  carriers = survey.carriers(joint)
+  if carriers.size < 2 { return carriers }
+
+  foremost(carriers, carrier => {
+    may_be_pelvis = survey.hints.is_hips(carrier) and survey.limb_count(carrier) == 2
+    if may_be_pelvis { 0 } else { survey.hints.forward(carrier) }
+  })
+}
+
+fn foremost(joints: [Joint], lead: fn(Joint) -> Int) -> List<Joint> {
+  most = joints.map(joint => lead(joint)).max()
+  joints.filter(joint => lead(joint) == most)
 }
 
 fn follow_trunk(survey: Survey, root: Joint) -> List<Joint> {
@@ -187,7 +205,7 @@ fn likeliest_neck(survey: Survey, path: [Joint], edit close_calls: List<List<Joi
       and survey.hints.forward(single) >= 0
   })
 
-  options = survey.hints.foremost(possible)
+  options = foremost(possible, option => survey.hints.forward(option))
   best = try options.map(option => neck_evidence(survey, option)).max()
   rivals = options.filter(option => neck_evidence(survey, option) == best)
   if rivals.size > 1 { close_calls.push(rivals) }

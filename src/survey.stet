@@ -81,6 +81,11 @@ pub fn Survey.trunk_from(self, top: Joint) -> List<Joint> {
   joints
 }
 
+// How many limbs a branch carries.
+pub fn Survey.limb_count(self, top: Joint) -> Int {
+  @trunk_from(top).sum(joint => 2 * @limbs(joint).size + @lone_arms(joint).size)
+}
+
 pub fn Survey.ends_in_hand(self, joint: Joint) -> Bool { forks.ends_in_hand(@branches, joint) }
 
 pub fn Survey.has_hand(self, pair: Pair) -> Bool {
