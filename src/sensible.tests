@@ -1,4 +1,5 @@
 // Whether a sensible pairing leaves the rest of the body as it was.
+import ./anatomy { Role }
 import ./comparison { Comparison }
 import ./joint_map
 import ./pairings
@@ -41,6 +42,10 @@ fn Comparison.drivers(self, names: Str) -> Text {
       "{first else "-"}{if link.basis.is_uncertain { "?" } else { "" }}"
     })
     .join(" ")
+}
+
+fn Comparison.role(self, name: Str) -> Role {
+  @character.chains[@character.chain_of[joint_named(@character.skeleton, name)]].role
 }
 
 fn person() -> Text { with_hands(trunk) }
@@ -250,6 +255,63 @@ test "pairing the hips still leads the spine into a branch with more than one pa
       + ", Cart R1 R2 R3 R4 R5 R6 R7 R8 R9 R10 R11 R12 R13"
   expect in_suit(body, "").drivers("Chest") == "-"
   expect in_suit(body, "Hips hips").drivers("Chest Neck") == "hips neck"
+}
+
+test "pairing a backpack with the chest leaves the head driven" {
+  expect map_of("{plain()}, Chest Pack", "LLeg1 lleg1, LArm1 larm1, Pack chest") == """
+    character,performer,match
+    Hips,hips,best guess
+    Spine,spine,best guess
+    Chest,chest,best guess
+    Neck,neck,best guess
+    Head,head,best guess
+    LLeg1,lleg1,your pairing
+    LLeg2,lleg2,best guess
+    LLeg3,lleg3,best guess
+    RLeg1,rleg1,best guess
+    RLeg2,rleg2,best guess
+    RLeg3,rleg3,best guess
+    LArm1,larm1,your pairing
+    LArm2,larm2,best guess
+    LArm3,larm3,best guess
+    LArm4,larm4,best guess
+    RArm1,rarm1,best guess
+    RArm2,rarm2,best guess
+    RArm3,rarm3,best guess
+    RArm4,rarm4,best guess
+    Pack,chest,your pairing\n
+    """
+}
+
+test "a pairing with the spine doesn't choose the head" {
+  (worn, pairs, expected) = each(
+    ("pack 1 spine3", "hips1 hips1, pack1 spine3", "neck1"),
+    ("pack 1 spine3", "pack1 hips1", "neck1"),
+    ("pack 1 spine3", "neck1 spine3", "hips1"),
+    // A cape is as close a call as it is with no pairings.
+    ("cape 5 spine3", "cape1 spine3", "neck1?"),
+    ("cape 3 spine3", "cape1 spine3", "neck1?"),
+    ("cape 4 spine3, pack 2 spine3", "cape1 spine3, pack1 spine3", "neck1?"),
+    // The pairings would take these out of their pairs, and so make rivals of them.
+    ("lWing 4 spine3, rWing 4 spine3", "lWing1 spine3", "neck1"),
+    ("lWing 4 spine3, rWing 5 spine3", "lWing1 spine3, rWing1 spine3", "neck1"),
+    ("pack 1 spine3, l 3 pack1, r 3 pack1", "pack1 spine3, l1 spine3, r1 spine3", "neck1"),
+  )
+
+  both = compared(rig("{person()}, {worn}"), rig(person()), pairs)
+  expect both.drivers("neck1") == expected
+  expect both.role("neck1") == :head
+}
+
+test "a pairing with the head counts though the joint before it is paired with the spine" {
+  both = in_suit("{plain()}, Chest Cape1 Cape2 Cape3", "Neck chest, Head head")
+  expect both.role("Neck") == :head and both.drivers("Cape1") == "-"
+}
+
+test "a pairing with the spine still says which of three lookalikes is in the middle" {
+  body = "- {torso}, Hips Tail1 Tail2 Tail3, {legs}, {arms}, Chest Pack"
+  both = in_suit(body, "Tail1 hips, Pack chest, LLeg1 lleg1")
+  expect both.role("Tail1") == :tail and both.drivers("Hips RLeg1 Neck") == "hips rleg1 neck"
 }
 
 type LimbLength = u8 where 2 <= it <= 6
