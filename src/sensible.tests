@@ -367,3 +367,25 @@ test "pairing a pelvis with the hips changes no other part's driver" (
     }
   }
 }
+
+test "pairing strands on the upper body with the spine never makes one of them the head" (
+  build: Build,
+  outfit: Outfit,
+  chosen: List<u8>,
+  seed: u8,
+) {
+  ours = shuffled(rig(build.runs(outfit, "spine3 spine3 spine2")), seed)
+  strands = ours.names.filter(name => name.starts_with("s") and name.ends_with("_1")).sorted()
+  if strands.is_empty() { return }
+
+  paired = Set.of(chosen.map(choice => strands[Int(choice) % strands.size]))
+  before = compared(ours, rig(person()), "")
+  after = compared(ours, rig(person()), paired.map(name => "{name} spine3").join(", "))
+  for name in paired {
+    if after.role(name) is :head {
+      expect before.role(name) is :head or before.drivers(name).ends_with("?")
+    }
+  }
+
+  if before.drivers("head1") == "neck1" { expect after.drivers("head1") == "neck1" }
+}
