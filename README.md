@@ -116,6 +116,8 @@ It can also go too far, and read unforked wings two joints beyond the hands as f
 
 **A cape as long as the neck.** If either skeleton's spine ends at arms with hands, and nothing is left there for a head, the shortest pair of strands there, of two joints or more, is no pair. The one listed first is the head, and the other is an extra. They're uncertain, as is any other strand there of that length, until you pair the neck with the performer's. The rule stops at a body with no hands, a neck and a cape that fork alike, and a chest with anything else that could be a head, even a lone joint. Pairing the neck settles those too, unless the performer's own neck looks like another of its branches. Then it only says what drives the neck.
 
+**A backpack.** If a branch carries no limbs, pairing it with the performer's spine is no reason to take it for the head. It's no reason against, either, so a cape that's a close call for the head stays one until you pair the neck.
+
 ## Scarves and skirts
 Parents alone can't always tell clothes from limbs either.
 

@@ -80,6 +80,8 @@ pub fn Anatomy.spine(self) -> read Chain {
   @chains[if @chains[0].role is :base { 1 } else { 0 }]
 }
 
+pub fn Anatomy.chain_at(self, joint: Joint) -> read Chain { @chains[@chain_of[joint]] }
+
 // A stretch for the whole of each of these chains.
 pub fn Anatomy.whole(self, ids: [ChainId]) -> List<Stretch> {
   ids.map(id => Stretch { chain: id, from: 0, to: @chains[id].joints.size })

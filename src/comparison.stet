@@ -7,12 +7,13 @@ import ./cuts
 import ./doubts { listed }
 import ./figure { Figure }
 import ./fit
-import ./hints { Hint, Hints, Limb }
+import ./hints { Hint, Limb }
 import ./matching { Link, Matching, follows_contests, follows_pairings, obeys }
 import ./notes { Note, NoteKind, Notes }
 import ./paint { Paint }
 import ./pairings { Pairing }
 import ./picks { Tie }
+import ./riders
 import ./sheet { Row, Sheet }
 import ./skeleton { Joint, Skeleton }
 
@@ -43,7 +44,7 @@ pub fn Comparison.new(
     else => none
   })
 
-  character = Anatomy.with_hints(ours, Hints(ours, given, paired_with_head(performer, pairings)))
+  character = riders.read_body(ours, given, paired_with_head(performer, pairings))
   found = matching.match_up(character, performer, pairings)
   Comparison { character, performer, pairings, matching: found }
 }
@@ -57,7 +58,8 @@ fn hint_from(performer: Anatomy, joint: Joint) -> Hint? {
       :aside(Limb { lean, first: chain.first(), family: performer.family(id) })
     }
     (_, :spine) if joint == chain.first() => :hips
-    (_, :spine | :head) => :ahead
+    (_, :spine) => :spine
+    (_, :head) => :head
     (_, :pelvis | :tail) => :behind
     else => none
   }

@@ -1,4 +1,5 @@
 import ./drawings { read_back, without_tags }
+import ./hints { Hints }
 import ./pairings
 import ./rigs {
   Growth, Growths, grown, joint_named, numbered, renamed, rig, shuffled, trunk, wished, with_copies,
@@ -340,7 +341,7 @@ test "the order of the lines decides nothing certain, with pairings inside looka
 }
 
 test "a doubt keeps its note while a guess rests on it, though its own chains are all paired" {
-  made = compared(numbered("0 0 0"), numbered(""), "j1 j0\nj3 j0").sheet("", "")
+  made = compared(numbered("0 0 0"), person(), "j1 neck1\nj3 neck1").sheet("", "")
   expect made.rows[3].cells[4..] == ["undriven, uncertain", "x1 (rests on a guess in the notes)"]
   expect made.notes[0].text == "In the character, j1 and j3 could each lead to the head."
 }
@@ -539,7 +540,7 @@ fn other_readings(body: Anatomy) -> List<Anatomy> {
 
   calls.flat_map(doubt => doubt.joints).map(rival => {
     var given = List<Hint?>.filled(tree.size(), none)
-    given[rival] = :ahead
+    given[rival] = :head
     Anatomy.with_hints(tree, Hints(tree, given, Set()))
   })
 }

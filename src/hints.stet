@@ -3,8 +3,8 @@ import ./branches { Family }
 import ./skeleton { Joint, Skeleton }
 
 // Where the performer's joint is that a joint is paired with. `hips` is the first joint of the
-// spine, and `ahead` is the rest of it, or the head.
-pub type Hint = hips | ahead | behind | aside(Limb)
+// spine, and `spine` is any later one.
+pub type Hint = hips | spine | head | behind | aside(Limb)
 
 // `lean` is -1 on the left and 1 on the right. `first` is the first joint of the performer's chain.
 pub data Limb { lean: Int, first: Joint, family: Family? }
@@ -23,7 +23,7 @@ pub fn Hints.new(skeleton: Skeleton, given: [Hint?], take heads: Set<Joint>) -> 
   var of_run = copy given
   var leans: List<Int?> = given.map(hint => match try hint {
     :aside(limb) => limb.lean
-    :hips | :ahead | :behind => 0
+    :hips | :spine | :head | :behind => 0
   })
 
   for joint in skeleton.top_down.reversed() {
@@ -39,7 +39,10 @@ pub fn Hints.new(skeleton: Skeleton, given: [Hint?], take heads: Set<Joint>) -> 
 
 // A run goes by its first hint, unless that says less than a later one.
 fn stronger(first: Hint?, later: Hint?) -> Hint? {
-  if first is some(:hips) and later is some(:ahead) { later } else { first else later }
+  match (first, later) {
+    (none, _) | (some(:hips), some(:spine)) | (some(:hips | :spine), some(:head)) => later
+    else => first
+  }
 }
 
 pub fn Hints.empty(skeleton: Skeleton) -> Hints {
@@ -48,6 +51,7 @@ pub fn Hints.empty(skeleton: Skeleton) -> Hints {
 
 pub fn Hints.lean(self, joint: Joint) -> Int { @leans[joint] else 0 }
 pub fn Hints.is_hips(self, joint: Joint) -> Bool { @of_run[joint] is some(:hips) }
+pub fn Hints.is_head(self, joint: Joint) -> Bool { @of_run[joint] is some(:head) }
 pub fn Hints.is_hinted(self, joint: Joint) -> Bool { @leans[joint] is not none }
 
 // Whether two branches are paired with the two sides of one of the performer's pairs.
@@ -62,7 +66,7 @@ pub fn Hints.are_partners(self, a: Joint, b: Joint) -> Bool {
 // 1 if a branch is paired with the spine or the head, -1 if with the tail, and otherwise 0.
 pub fn Hints.forward(self, joint: Joint) -> Int {
   match @of_run[joint] {
-    some(:hips | :ahead) => 1
+    some(:hips | :spine | :head) => 1
     some(:behind) => -1
     some(:aside(_)) | none => 0
   }

@@ -78,21 +78,19 @@ fn follow_limbs(survey: Survey, root: Joint, edit close_calls: List<List<Joint>>
   }
 }
 
-// Those of a joint's carriers that the pairings put furthest forward. One that's paired with the
-// hips may be a pelvis, if it has just one pair of limbs.
+// Those of a joint's carriers that the pairings put furthest forward.
 fn foremost_carriers(survey: Survey, joint: Joint) -> List<Joint> {
   carriers = survey.carriers(joint)
   if carriers.size < 2 { return carriers }
 
-  foremost(carriers, carrier => {
-    may_be_pelvis = survey.hints.is_hips(carrier) and survey.limb_count(carrier) == 2
-    if may_be_pelvis { 0 } else { survey.hints.forward(carrier) }
-  })
+  most = carriers.map(carrier => lead(survey, carrier)).max()
+  carriers.filter(carrier => lead(survey, carrier) == most)
 }
 
-fn foremost(joints: [Joint], lead: fn(Joint) -> Int) -> List<Joint> {
-  most = joints.map(joint => lead(joint)).max()
-  joints.filter(joint => lead(joint) == most)
+// A carrier that's paired with the hips may be a pelvis, if it has just one pair of limbs.
+fn lead(survey: Survey, carrier: Joint) -> Int {
+  may_be_pelvis = survey.hints.is_hips(carrier) and survey.limb_count(carrier) == 2
+  if may_be_pelvis { 0 } else { survey.hints.forward(carrier) }
 }
 
 fn follow_trunk(survey: Survey, root: Joint) -> List<Joint> {
@@ -205,11 +203,17 @@ fn likeliest_neck(survey: Survey, path: [Joint], edit close_calls: List<List<Joi
       and survey.hints.forward(single) >= 0
   })
 
-  options = foremost(possible, option => survey.hints.forward(option))
+  paired = possible.filter(single => survey.hints.is_head(single))
+  options = if paired.is_empty() { possible } else { paired }
   best = try options.map(option => neck_evidence(survey, option)).max()
   rivals = options.filter(option => neck_evidence(survey, option) == best)
   if rivals.size > 1 { close_calls.push(rivals) }
-  try rivals.min_by(rival => (survey.branches[rival].reach - usual_neck_reach).abs())
+
+  // Of two that match, one that's paired with the spine comes last.
+  try rivals.min_by(rival => {
+    branch = survey.branches[rival]
+    ((branch.reach - usual_neck_reach).abs(), -branch.shape, survey.hints.forward(rival))
+  })
 }
 
 // A branch that forks may have a face, and a lone joint is more likely to hold a prop.
