@@ -314,6 +314,23 @@ test "a pairing with the spine still says which of three lookalikes is in the mi
   expect both.role("Tail1") == :tail and both.drivers("Hips RLeg1 Neck") == "hips rleg1 neck"
 }
 
+test "a part keeps its driver though the strand that's paired with it was one of a pair" {
+  hair = "Head LEar1 LEar2 LEar3, Head REar1 REar2 REar3"
+  (body, pairs, part, driver) = each(
+    // The wings are all that shows where a bird's chest is.
+    (plain(), "LArm1 chest, RArm1 chest", "Chest", "hips"),
+    // Once one is paired, the pigtails would make the skull look like a chest.
+    ("{plain()}, {hair}, Head A1 A2 A3 A4, Head B1 B2 B3 B4", "A1 head", "Neck", "neck"),
+    // Without its ears, the neck is no likelier a head than the forked cape.
+    ("{plain()}, {hair}, Chest Cape Fold1 Fold2, Cape Hem", "LEar1 head", "Neck", "neck"),
+  )
+
+  expect in_suit(body, "").drivers(part) == driver
+  expect in_suit(body, pairs).drivers(part) == driver
+  expect compared(tree(on_pelvis()), tree(on_pelvis()), "LLeg1 Pelvis").drivers("Pelvis")
+    == "Pelvis"
+}
+
 type LimbLength = u8 where 2 <= it <= 6
 type PelvisLength = u8 where it <= 2
 type Copies = u8 where 1 <= it <= 3
