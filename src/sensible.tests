@@ -3,7 +3,9 @@ import ./anatomy { Role }
 import ./comparison { Comparison }
 import ./joint_map
 import ./pairings
-import ./rigs { RunLength, shuffled, hand, joint_named, rig, trunk, with_hands }
+import ./rigs {
+  Growths, grown, outline, RunLength, shuffled, hand, joint_named, rig, trunk, with_hands,
+}
 import ./skeleton { Skeleton }
 
 // In each path, a name is the parent of the next. Commas separate the paths.
@@ -405,4 +407,35 @@ test "pairing strands on the upper body with the spine never makes one of them t
   }
 
   if before.drivers("head1") == "neck1" { expect after.drivers("head1") == "neck1" }
+}
+
+// Pairs each strand in turn with the driver of the part that it hangs from.
+fn expect_parts_keep_drivers(ours: Skeleton, theirs: Skeleton, choice: u8) {
+  before = compared(ours, theirs, "")
+  for strand in before.character.chains {
+    part = before.character.chains[strand.parent else continue]
+    driver = before.matching.links[part.first()].driver else continue
+    if outline(ours, strand.first()).contains(")(") { continue }
+
+    joints = before.performer.chains[driver].joints[..]
+    name = ours.names[strand.joints[Int(choice) % strand.joints.size]]
+    after = compared(ours, theirs, "{name} {theirs.names[joints[Int(choice) % joints.size]]}")
+    expect part.joints.all(joint => after.matching.links[joint].driver == driver)
+  }
+}
+
+test "no part of a person loses its driver because a strand on it is paired with that driver" (
+  build: Build,
+  outfit: Outfit,
+  choice: u8,
+) {
+  runs = build.runs(outfit, "hips1 spine3 neck1 head1 lArm2 rLeg1")
+  expect_parts_keep_drivers(shuffled(rig(runs), choice), rig(build.runs([], "")), choice)
+}
+
+test "no part of any body loses its driver because a strand on it is paired with that driver" (
+  steps: Growths,
+  choice: u8,
+) {
+  expect_parts_keep_drivers(shuffled(grown(steps), choice), grown(steps), choice)
 }
