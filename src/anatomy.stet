@@ -59,6 +59,7 @@ pub type Anatomy {
   pub readonly skeleton: Skeleton,
   pub readonly branches: List<Branch>,
   pub readonly hints: Hints,
+  pub readonly pulls: List<Size>,    // As in `Survey`.
   pub readonly chains: List<Chain>,  // Each one comes after its parent.
   pub readonly chain_of: List<ChainId>,
   pub readonly position_of: List<Size>,  // Where each joint is in its chain.
@@ -226,6 +227,7 @@ pub fn Anatomy.with_hints(take skeleton: Skeleton, take hints: Hints) -> Anatomy
     skeleton,
     branches: survey.branches,
     hints: survey.hints,
+    pulls: survey.pulls,
     chains,
     chain_of,
     position_of,

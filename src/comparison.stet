@@ -44,7 +44,7 @@ pub fn Comparison.new(
     else => none
   })
 
-  character = riders.read_body(ours, given, paired_with_head(performer, pairings))
+  character = riders.read_body(ours, pairings, given, paired_with_head(performer, pairings))
   found = matching.match_up(character, performer, pairings)
   Comparison { character, performer, pairings, matching: found }
 }
@@ -60,7 +60,8 @@ fn hint_from(performer: Anatomy, joint: Joint) -> Hint? {
     (_, :spine) if joint == chain.first() => :hips
     (_, :spine) => :spine
     (_, :head) => :head
-    (_, :pelvis | :tail) => :behind
+    (_, :pelvis) => :pelvis
+    (_, :tail) => :tail
     else => none
   }
 }

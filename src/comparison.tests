@@ -287,6 +287,12 @@ test "the order of the lines decides nothing certain among lookalikes that are a
       "",
       "j10 j0, j9 j0, j18 j0",
     ),
+    // Either of two could be the head, and one of them is paired with the spine.
+    (
+      "0 1 2 0 4 5 0 7 8 9 10 7 12 13 14 7 16 17 18 19 17 21 22 7 24 25 26 27 25 29 30 7 32 33 34 35 33 37 38",
+      "0 1 2 0 4 5 0 7 8 8 10 11 8 13 14",
+      "j16 j9, j24 j7",
+    ),
     // What hangs from the one that a pelvis runs on into gets the tail.
     (
       "0 0 1 3 4 5 6 5 8 5 10 5 12 2 0 8 16 8 18 1 20 21 22 23 22 25 22 27 22 29 25 31 25 33 14 35 36 35 38 37 40 41 37 43 44 38 38 40 14 49 50 49 52 51 54 55 51 57 58 52 52 54",

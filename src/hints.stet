@@ -4,7 +4,7 @@ import ./skeleton { Joint, Skeleton }
 
 // Where the performer's joint is that a joint is paired with. `hips` is the first joint of the
 // spine, and `spine` is any later one.
-pub type Hint = hips | spine | head | behind | aside(Limb)
+pub type Hint = hips | spine | head | pelvis | tail | aside(Limb)
 
 // `lean` is -1 on the left and 1 on the right. `first` is the first joint of the performer's chain.
 pub data Limb { lean: Int, first: Joint, family: Family? }
@@ -23,7 +23,7 @@ pub fn Hints.new(skeleton: Skeleton, given: [Hint?], take heads: Set<Joint>) -> 
   var of_run = copy given
   var leans: List<Int?> = given.map(hint => match try hint {
     :aside(limb) => limb.lean
-    :hips | :spine | :head | :behind => 0
+    :hips | :spine | :head | :pelvis | :tail => 0
   })
 
   for joint in skeleton.top_down.reversed() {
@@ -67,7 +67,7 @@ pub fn Hints.are_partners(self, a: Joint, b: Joint) -> Bool {
 pub fn Hints.forward(self, joint: Joint) -> Int {
   match @of_run[joint] {
     some(:hips | :spine | :head) => 1
-    some(:behind) => -1
+    some(:pelvis | :tail) => -1
     some(:aside(_)) | none => 0
   }
 }

@@ -1,28 +1,89 @@
 // Keeps a pairing on a small part from spoiling how the rest of the body is read.
 //
-// A *rider* is a joint that carries no limbs, and is paired with the middle of the performer's
-// body. That takes its branch out of any pair, which is how a tail is told from two legs. But it
-// can also make a wing a rival for the head, so the body is read both with the riders' hints and
-// without.
-import ./anatomy { Anatomy }
+// A pairing with the middle of the performer's body takes a branch out of any pair, which is how a
+// tail is told from two legs. But that can also make a wing a rival for the head, or hide where the
+// chest is. So the body is read both with and without the hints on such small parts, or *riders*.
+import ./anatomy { Anatomy, Role }
 import ./hints { Hint, Hints }
+import ./pairings { Pairing }
 import ./skeleton { Joint, Skeleton }
 
-// `given` has an item for each joint, and `heads` is as in `Hints`.
-pub fn read_body(skeleton: Skeleton, given: [Hint?], heads: Set<Joint>) -> Anatomy {
+// `pairings` and `given` have an item for each joint, and `heads` is as in `Hints`.
+pub fn read_body(
+  skeleton: Skeleton,
+  pairings: [Pairing?],
+  given: [Hint?],
+  heads: Set<Joint>,
+) -> Anatomy {
   claim result.skeleton == skeleton
 
-  body = Anatomy.with_hints(skeleton, Hints(skeleton, given, heads))
-  riders = Set.of(skeleton.top_down.filter(joint => {
-    given[joint] is some(:hips | :spine) and not body.chain_at(joint).role.is_trunk
-  }))
+  var kept = copy given
+  var body = Anatomy.with_hints(skeleton, Hints(skeleton, kept, heads))
+  for role in [Role.spine, Role.head, Role.pelvis] {
+    riders = Set.of(skeleton.top_down.filter(joint => is_rider(body, joint, kept[joint], role)))
+    if riders.is_empty() { continue }
 
-  if riders.is_empty() { return body }
+    var others = copy kept
+    for rider in riders { others[rider] = none }
+    plain = Anatomy.with_hints(skeleton, Hints(skeleton, others, heads))
+    if spoils_part(plain, body, pairings, riders, role)
+        or role is :spine and spoils_head(plain, body, riders) {
+      body = plain
+      kept = others
+    }
+  }
 
-  others: List<Hint?> =
-    List.filled_by(given.size, joint => if riders.has(joint) { none } else { given[joint] })
-  plain = Anatomy.with_hints(skeleton, Hints(skeleton, others, heads))
-  if spoils_head(plain, body, riders) { plain } else { body }
+  body
+}
+
+// A rider carries no limbs. A forked branch that's paired with the head or the pelvis is more
+// likely that part itself.
+fn is_rider(body: Anatomy, joint: Joint, hint: Hint?, role: Role) -> Bool {
+  body.pulls[joint] == 0 and match (role, hint) {
+    (:spine, some(:hips | :spine)) => true
+    (:head, some(:head)) | (:pelvis, some(:pelvis)) => body.branches[joint].is_strand()
+    else => false
+  }
+}
+
+// Whether the riders hang from a part with this role, and could cost it its driver. They may divide
+// it, take joints from it, or run it on into a joint whose own pairing would then cover it.
+fn spoils_part(
+  plain: Anatomy,
+  body: Anatomy,
+  pairings: [Pairing?],
+  riders: Set<Joint>,
+  role: Role,
+) -> Bool {
+  (before, after) = (parts(plain, role), parts(body, role))
+  part = Set.of(shapes(plain, before.flat_map(joints => joints)))
+  mounts = above(body.skeleton, riders).filter(joint => {
+    not body.branches[joint].is_strand() and part.has(body.branches[joint].shape)
+  })
+
+  if mounts.is_empty() { return false }
+
+  joints = after.flat_map(chain => chain)
+  before.size != after.size
+    or mounts.any(joint => body.chain_at(joint).role != role)
+    or not Set.of(shapes(body, joints)).has_all(part)
+    or joints.any(joint => pairings[joint] is not none and not part.has(body.branches[joint].shape))
+}
+
+// The joints of each chain with this role.
+fn parts(body: Anatomy, role: Role) -> List<List<Joint>> {
+  body.chains.filter(chain => chain.role == role).map(chain => chain.joints)
+}
+
+// Every joint that any of these hangs from, directly or not.
+fn above(skeleton: Skeleton, joints: Set<Joint>) -> List<Joint> {
+  var found = Set<Joint>()
+  for joint in joints {
+    var below = joint
+    while skeleton.parents[below] is some(parent) and found.add(parent) { below = parent }
+  }
+
+  found.keys()
 }
 
 // Whether the riders change what could be the head. They may free one where there was none, or

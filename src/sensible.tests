@@ -333,6 +333,11 @@ test "a part keeps its driver though the strand that's paired with it was one of
     == "Pelvis"
 }
 
+test "pairing the eyes doesn't run the head on into a ponytail that's left undriven" {
+  body = "{plain()}, Head LEye, Head REye, Head Pony1 Pony2 Pony3"
+  expect in_suit(body, "Pony1 -, LEye head, REye head").drivers("Neck Head Pony3") == "neck neck -"
+}
+
 type LimbLength = u8 where 2 <= it <= 6
 type PelvisLength = u8 where it <= 2
 type Copies = u8 where 1 <= it <= 3
