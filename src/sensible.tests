@@ -338,6 +338,70 @@ test "pairing the eyes doesn't run the head on into a ponytail that's left undri
   expect in_suit(body, "Pony1 -, LEye head, REye head").drivers("Neck Head Pony3") == "neck neck -"
 }
 
+const pigtails = "Head LPig1 LPig2 LPig3 LPig4, Head RPig1 RPig2 RPig3 RPig4"
+
+test "pairing the head ends the spine at the chest, though a skirt hides the legs" {
+  skirt = "LLeg3 LLeg4, RLeg3 RLeg4, RLeg1 SkirtA1 SkirtA2, RLeg1 SkirtB1 SkirtB2"
+  body = "{plain()}, {skirt}, {pigtails}"
+  expect map_of(body, "Head head, LArm1 larm1") == """
+    character,performer,match
+    Hips,hips,best guess
+    Spine,spine,best guess
+    Chest,chest,best guess
+    Neck,neck,best guess
+    Head,head,your pairing
+    LLeg1,-,undriven
+    LLeg2,-,undriven
+    LLeg3,-,undriven
+    RLeg1,-,undriven
+    RLeg2,-,undriven
+    RLeg3,-,undriven
+    LArm1,larm1,your pairing
+    LArm2,larm2,best guess
+    LArm3,larm3,best guess
+    LArm4,larm4,best guess
+    RArm1,rarm1,best guess
+    RArm2,rarm2,best guess
+    RArm3,rarm3,best guess
+    RArm4,rarm4,best guess
+    LLeg4,-,undriven
+    RLeg4,-,undriven
+    SkirtA1,-,undriven
+    SkirtA2,-,undriven
+    SkirtB1,-,undriven
+    SkirtB2,-,undriven
+    LPig1,-,undriven
+    LPig2,-,undriven
+    LPig3,-,undriven
+    LPig4,-,undriven
+    RPig1,-,undriven
+    RPig2,-,undriven
+    RPig3,-,undriven
+    RPig4,-,undriven\n
+    """
+
+  expect in_suit(body, "Head head").role(each("LLeg1", "RLeg1")) == :tail
+}
+
+test "the head doesn't drive the hips, whichever pair of limbs is hidden" {
+  whip = "LArm4 W1 W2 W3 W4 W5"
+  boot = "RLeg3 B1 B2 B3 B4 B5 B6"
+  body = each(
+    "{plain()}, {whip}",
+    "{plain()}, {whip}, {boot}",
+    "{on_pelvis()}, {boot}",
+    "- {torso}, Hips Leg1 Leg2 Leg3 Leg4, Hips Peg1 Peg2, {arms}",
+  )
+
+  both = in_suit("{body}, {pigtails}", "{each("Neck", "Head")} head")
+  expect both.drivers("Hips Chest Neck") == "hips hips neck"
+}
+
+test "unlike branches don't move the end of the spine if two pairs are found" {
+  both = in_suit("{plain()}, {pigtails}, Neck A1 A2 A3, Neck B1 B2 B3 B4 B5 B6 B7 B8", "Head head")
+  expect both.role("Neck") == :head
+}
+
 type LimbLength = u8 where 2 <= it <= 6
 type PelvisLength = u8 where it <= 2
 type Copies = u8 where 1 <= it <= 3
