@@ -508,3 +508,15 @@ test "no part of any body loses its driver because a strand on it is paired with
 ) {
   expect_parts_keep_drivers(shuffled(grown(steps), choice), grown(steps), choice)
 }
+
+test "pairing the head never makes it drive the hips, however unlike the limbs are" (
+  build: Build,
+  on_limbs: Outfit,
+  hair: RunLength,
+  seed: u8,
+) {
+  mounts = "rLeg1 lLeg2 rLeg{build.leg} lArm1 rArm2 lArm{build.arm} hips1"
+  runs = "{build.runs(on_limbs, mounts)}, pig {hair + 2} head1, tig {hair + 2} head1"
+  both = compared(shuffled(rig(runs), seed), rig(person()), "{each("neck1", "head1")} neck2")
+  expect not both.drivers("hips1").starts_with("neck1")
+}
