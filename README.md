@@ -112,7 +112,11 @@ Parents alone can't always tell hair from arms, so the rules are simple ones. A 
 
 It can also go too far, and read unforked wings two joints beyond the hands as features. Pair them with the performer's arms, and they're driven all the same.
 
-**Pairing the neck** helps where that rule stops. Pair a joint that would be on the spine with the performer's head, and if limbs leave at two or more joints before it, the spine ends at the last of those. The head begins at the next joint, and the rest is guessed from there. Of several such joints, the one nearest the root counts. Any joint of the neck or the head will do, but the neck's first is surest, since it also keeps the neck from being read as a limb. It doesn't help if only one pair of limbs comes before the neck, or if the performer's own head wasn't found. Then pair the hips and the chest with the performer's spine as well, which divides the chain.
+**Pairing the neck** helps where that rule stops. Pair a joint that would be on the spine with the performer's head, and if limbs leave at two or more joints before it, the spine ends at the last of those. The head begins at the next joint, and the rest is guessed from there. Of several such joints, the one nearest the root counts. Any joint of the neck or the head will do, but the neck's first is surest, since it also keeps the neck from being read as a limb.
+
+Where fewer than two pairs are found before that joint, a joint with no pair counts as having one if two side branches of three or more joints leave it, however unlike. So does one that they hang from by a pelvis. If that's still too few, any two side branches of two or more joints count, so a peg leg does. The rule stops at:
+- saying where the spine ends. Unlike legs are still read as tails, and on a body with no hands, the hips may be in the base. Pair both thighs
+- a body with only legs or only arms before the neck, where a stump of one joint is no limb, or a performer whose own head wasn't found. Pair the hips and the chest with the performer's spine as well, which divides the chain
 
 **A cape as long as the neck.** If either skeleton's spine ends at arms with hands, and nothing is left there for a head, the shortest pair of strands there, of two joints or more, is no pair. The one listed first is the head, and the other is an extra. They're uncertain, as is any other strand there of that length, until you pair the neck with the performer's. The rule stops at a body with no hands, a neck and a cape that fork alike, and a chest with anything else that could be a head, even a lone joint. Pairing the neck settles those too, unless the performer's own neck looks like another of its branches. Then it only says what drives the neck.
 

@@ -386,15 +386,16 @@ test "pairing the head ends the spine at the chest, though a skirt hides the leg
 test "the head doesn't drive the hips, whichever pair of limbs is hidden" {
   whip = "LArm4 W1 W2 W3 W4 W5"
   boot = "RLeg3 B1 B2 B3 B4 B5 B6"
-  body = each(
-    "{plain()}, {whip}",
-    "{plain()}, {whip}, {boot}",
-    "{on_pelvis()}, {boot}",
-    "- {torso}, Hips Leg1 Leg2 Leg3 Leg4, Hips Peg1 Peg2, {arms}",
+  (body, hips) = each(
+    ("{plain()}, {whip}", "hips"),
+    ("{plain()}, {whip}, {boot}", "hips"),
+    ("- {torso}, Hips Leg1 Leg2 Leg3 Leg4, Hips Peg1 Peg2, {arms}", "hips"),
+    // Unlike legs don't say where the spine begins, so here the hips are in the base.
+    ("{on_pelvis()}, {boot}", "-"),
   )
 
   both = in_suit("{body}, {pigtails}", "{each("Neck", "Head")} head")
-  expect both.drivers("Hips Chest Neck") == "hips hips neck"
+  expect both.drivers("Hips Chest Neck") == "{hips} hips neck"
 }
 
 test "unlike branches don't move the end of the spine if two pairs are found" {

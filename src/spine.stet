@@ -128,22 +128,59 @@ fn leads_only_to_hair(survey: Survey, neck: Joint) -> Bool {
 // Where along a path the last limbs are before the first joint that's beyond the legs and arms and
 // is paired with the head. If the path had its pick of lookalikes, a pairing in any of them counts.
 fn chest_as_paired(survey: Survey, path: [Joint]) -> Size? {
-  arms = try second_limbs(survey, path)
-  beyond = branches.stand_ins(survey.branches, path).split_off(arms + 1)
-  paired = try beyond.find_where(joints => joints.any(joint => survey.hints.heads.has(joint)))
-  stations(survey, path).last_where(at => arms <= at <= arms + paired) else arms
+  if survey.hints.heads.is_empty() { return none }
+
+  is_paired = branches.stand_ins(survey.branches, path)
+    .map(joints => joints.any(joint => survey.hints.heads.has(joint)))
+  found = Set.of(stations(survey, path))
+  ends = Search.all.filter_map(search => {
+    unlike = List.filled_by(path.size, at => unlike_pairs(survey, path, at, search))
+    arms = try second_limbs(survey, path, found, unlike)
+    paired = arms + 1 + try is_paired[arms + 1..].find(true)
+    var chest = arms
+    for at in arms..paired {
+      if found.has(at) or unlike[at] > 0 { chest = at }
+    }
+
+    (paired, chest)
+  })
+
+  ends.min_by(end => end.0)?.1
+}
+
+// How hard to look for the legs and arms. Each is only used if those before it find too few.
+type Search = pairs_only | long_branches | any_branches
+
+// How many pairs the side branches at one place along a path count as, however unlike they are.
+fn unlike_pairs(survey: Survey, path: [Joint], at: Size, search: Search) -> Size {
+  all = survey.branches[..]
+  shortest = match search {
+    :pairs_only => return 0
+    :long_branches => limb_reach
+    :any_branches => 2  // A peg leg mustn't let the head drive the hips either.
+  }
+
+  var sides = all[path[at]].children.filter(
+    child => path.get(at + 1) != child and all[child].size >= shortest
+  )
+
+  // They may hang from a pelvis.
+  while sides is [only] {
+    sides = all[only].children.filter(child => all[child].size >= shortest)
+  }
+
+  if search is :long_branches { min(sides.size / 2, 1) } else { sides.size / 2 }
 }
 
 // The first place along a path by which both legs and arms have left it. They may leave one joint,
 // and a stick figure's may be too short to count as limbs beside its hair.
-fn second_limbs(survey: Survey, path: [Joint]) -> Size? {
-  found = Set.of(stations(survey, path))
-  var has_legs = false
+fn second_limbs(survey: Survey, path: [Joint], found: Set<Size>, unlike: [Size]) -> Size? {
+  var count = 0
   for at, joint in path {
-    pairs = survey.forks[joint].pairs
-    if not found.has(at) and pairs.all(pair => pair.reach(survey.branches) < 2) { continue }
-    if has_legs or survey.limbs(joint).size > 1 { return at }
-    has_legs = true
+    has_pair =
+      found.has(at) or survey.forks[joint].pairs.any(pair => pair.reach(survey.branches) >= 2)
+    count += max(unlike[at], if has_pair { max(survey.limbs(joint).size, 1) } else { 0 })
+    if count >= 2 { return at }
   }
 
   none
