@@ -36,10 +36,11 @@ pub fn read_body(
   body
 }
 
-// A rider carries no limbs. A forked branch that's paired with the head or the pelvis is more
-// likely that part itself.
+// A rider is off the spine, and carries no limbs. A forked branch that's paired with the head or
+// the pelvis is more likely that part itself.
 fn is_rider(body: Anatomy, joint: Joint, hint: Hint?, role: Role) -> Bool {
-  body.pulls[joint] == 0 and match (role, hint) {
+  is_small = body.pulls[joint] == 0 and body.chain_at(joint).role is not :spine
+  is_small and match (role, hint) {
     (:spine, some(:hips | :spine)) => true
     (:head, some(:head)) | (:pelvis, some(:pelvis)) => body.branches[joint].is_strand()
     else => false

@@ -71,3 +71,16 @@ for listed, written in [("take3:Ben:j{}", "Anna:j{}"), ("part{}:j", "part{}:j")]
     command = [os.environ["PROGRAM"], "chain", "chain", "--pairs", "pairs", "--map"]
     mapped = subprocess.run(command, check=True, capture_output=True, text=True).stdout
     assert mapped.splitlines()[1:] == [f"{name},{name},your pairing" for name in names], listed
+
+# Every one of many props is paired with the limb that it hangs from, or with the spine or the head.
+performer = os.path.join(os.path.dirname(__file__), "..", "examples", "performer.txt")
+mounts = ["LeftArm", "RightArm"] * 20_000 + ["Spine2", "Head"] * 500
+props = "".join(f"prop{number} {mount}\n" for number, mount in enumerate(mounts))
+with open(performer) as bare, open("laden", "w") as laden, open("pairs", "w") as pairs:
+    laden.write(bare.read() + props)
+    pairs.write(props)
+
+command = [os.environ["PROGRAM"], "laden", performer, "--pairs", "pairs", "--map"]
+mapped = subprocess.run(command, check=True, capture_output=True, text=True).stdout
+drivers = {row[0]: row[1] for row in csv.reader(io.StringIO(mapped))}
+assert all(drivers[name] == name for name in ["Hips", "Spine2", "Head", "LeftHand", "RightHand"])
