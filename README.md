@@ -19,13 +19,16 @@ A **joint list** has a joint and its parent on each line, in any order. The one 
     bone2 bone1
     Left Thigh, bone1
 
-A **pairings file** has the same form, with a joint of the character's and then the performer's joint that should drive it, or `-` for none. In the picture and the table, each joint stands for its whole chain, and pairings with different drivers divide a chain. In the map, a pairing also joins exactly those two joints.
+A **pairings file** has the same form, with a joint of the character's and then the performer's joint that should drive it, or `-` for none. In the picture and the table, each joint stands for its whole chain, and pairings with different drivers divide a chain. In the map, a pairing also joins exactly those two joints. A line with one name means `-` too, so one that's left half written is accepted, and shown as "undriven, as you asked".
 
 ### Pairing a small part
 Pair a sword with `RightHand`, and the right arm stays driven too. The chain that a pairing names is the *first choice* of each unpaired part that the paired part hangs from, directly or not, if a guess could join those two kinds. For this, the base counts as hanging from the spine, so a root-motion bone can share the hips. No other guess gets that chain.
 - This settles a limb's side, as pairing a finger does, and its mirror image follows.
 - The match is still a guess, so ties are uncertain, and so are arms whose structures differ.
 - In the map, the pairing fixes no joint outside its own run.
+- A strand's pairing can take it out of a pair, as it does a tail that's as long as the legs. If that would cost the spine, the head or the pelvis its driver, the body is read as it would be without that pairing.
+
+That last safeguard can fail if your other pairings already join a limb with the performer's spine, or the spine with some other part. Pair the part itself as well.
 
 ### One pairings file for every performer
 Pairings ignore prefixes, in both columns and in both lists. A name's *prefix* is everything up to and including its last colon, so `take3:Ben:Hips` has `take3:Ben:`. A name with no colon, or that ends in one, has none. So `LeftHand` and `Anna:LeftHand` both find `Ben:LeftHand`, and both find a plain `LeftHand`. Here the dragon's pairings serve Ben as they are:
@@ -36,7 +39,7 @@ Pairings ignore prefixes, in both columns and in both lists. A name's *prefix* i
 The picture, the table and the map name joints as their own lists do, so the line `bone11 Head` gives `bone11,Ben:Head,your pairing`.
 - **Only a colon makes a prefix.** `Anna_LeftHand` has none, so `LeftHand` doesn't find it.
 - The rest of the name must match exactly, capitals included. Only a `-` by itself means no driver, and `Anna:-` is a name.
-- If joints differ only in their prefixes, as `Ben:Root` and `prop:Root` do, write the one that you mean just as its list does. Any other spelling is refused.
+- If joints differ only in their prefixes, as `Ben:Root` and `prop:Root` do, write the one that you mean just as its list does. Any other spelling is refused, so that line has to be edited when its joint's prefix changes.
 - A joint list still names each parent in full.
 
 ## The picture
@@ -104,11 +107,13 @@ Don't pair a spare joint with `-`. That leaves its chain undriven from there to 
 Parents alone can't always tell hair from arms, so the rules are simple ones. A *strand* is a branch with no fork, and a *hand* is a fan of four or five fingers. A pair counts as limbs if it's three or more joints long, or two in a body with no longer pair.
 
 **Hair.** In either skeleton, the spine ends at the last pair of limbs with hands, if every pair of limbs beyond it is strands that hang two or more joints further on. The head begins at the next joint, and its strands are features. The rule stops at:
-- a body with no hands or no legs, or whose hands are on its hindmost limbs, since feet with toes look the same
+- a body with no hands or no legs, or whose hands are on its hindmost limbs, since feet with toes look the same. So a dog's long ears can get the performer's arms. Pair the head
+- legs or arms that aren't read as a pair, as with a skirt on one thigh. Pair the head
+- hands that aren't found, because each has a prop that forks or lengthens a finger, or a strand of three or more joints above the wrist. Pair the head
 - limbs just one joint beyond the hands, as wings on a mount are, or forked ones further on, such as wings or antlers. They're read as arms, and hair on that body may be too
-- hair that looks like a hand, which is four or five strands of about one length, three or more joints from the chest
-- a neck with hair that looks like the partner of another long branch at the chest, such as a hook
-- a lone strand at the tip of the head, which looks like a longer neck
+- hair or a face that looks like a hand, which is four or five strands of about one length, three or more joints from the chest. The neck is then an undriven arm. Pair the head, and it's driven, though it's still called an arm
+- a neck with hair that looks like the partner of another long branch at the chest or on the neck, such as a hook
+- a lone strand at the tip of the head, which looks like a longer neck, and so can tip a close call with a cape
 
 It can also go too far, and read unforked wings two joints beyond the hands as features. Pair them with the performer's arms, and they're driven all the same.
 
@@ -122,11 +127,16 @@ Where fewer than two pairs are found before that joint, a joint with no pair cou
 
 **A backpack.** If a branch carries no limbs, pairing it with the performer's spine is no reason to take it for the head. It's no reason against, either, so a cape that's a close call for the head stays one until you pair the neck.
 
+**Helper bones on the neck.** The head's chain ends at the first joint that has a pair, even two lone joints. What's beyond is an undriven feature, with no doubt shown. Pair the head, and the neck stays driven too.
+
+**An upper body that looks like a hand.** With no fingers, the arms, the neck and two wings or a cape can pass for a hand, as on a winged horse. The back is then an arm, and the tail may be the head. No pairing mends that reading, but you can get the right drivers: pair the back's first joint with the spine, then the head and both hands, and the tail with `-`.
+
 ## Scarves and skirts
 Parents alone can't always tell clothes from limbs either.
 
 **A scarf.** If any of the character's arms has a hand, a pair of its arms that are both strands comes after every other arm when the performer's arms are guessed. They're still called arms, and they still take a driver that's left over. A hook that's paired with a hand isn't such a pair. The rule stops at:
 - a character with no hands. An arm has one if it's three or more joints long, and ends in four or five strands of about one length, each of two joints or more
+- sleeves that end both arms before their hands, or that differ so much that the arms aren't a pair. A sleeve can then get an arm's driver. Pair both shoulders, and the hands too if the arms end short of them
 - forked wings, which can still take the arms. So can a scarf whose ends fork, or two that hang from mounts that look like a pair
 - hands on limbs that are read as legs, as they are if they're the hindmost, or if strands far up the neck leave them on the lower half of the spine
 
@@ -134,18 +144,22 @@ Pair one real arm with the performer's, and the other follows. To have the arms 
 
 **A skirt on the thighs.** In either skeleton, a leg that would end at its first joint goes on into the longest branch there that's two or more joints long and matches no other. The strands that it passes by are extras, or toes if the leg ends at its next joint. The rule stops at:
 - strands that match the shin, or two branches that tie for the longest. The leg ends at its thigh, so pair the thigh and the shin, on both sides
-- a skirt that hangs from a later joint of the leg, which can end the leg there. Pair both parts in the same way
+- a skirt or helper bones on a later joint of the leg, which can end the leg there, so that the foot is an undriven toe. Pair both feet
 - a strand that matches no other and is longer than the shin, which can be taken for the shin. On both sides, pair the thigh and the shin, and then that strand with `-`
-- skirts that differ so much that the legs don't look like a pair. Pair both thighs
+- skirts that differ so much that the legs don't look like a pair, as with a skirt on one thigh. Both legs are then undriven tails, with no doubt shown, and a peg leg does the same. Pair both thighs
+- legs that differ, as with a knife on one, where even matching skirts can part them or turn the figure over. Pair both thighs, and if they hang from a pelvis, the spine
 - a skirt that hangs from the hips, which can still take the performer's legs. Pair one real leg, and the other follows
 
 Legs on a pelvis beside the spine can be taken for arms if they're larger than the arms, and the figure is then upside down. A skirt that would end them at the thighs doesn't count toward that if the pelvis is one joint long, but it can make the spine uncertain. Toes, short skirts and any skirt on a longer pelvis do count. Pair a joint above the hips with a later joint of the performer's spine than its first, as in `Spine Spine`, to settle it.
 
 **Pairing a pelvis** with the first joint of the performer's spine is no reason to lead the spine into it, if it carries just one pair of limbs. If it carries more, as it does with a skirt of long strands beside the legs, that pairing turns the figure over until you pair the spine too.
 
+**A rig that's rooted at the chest** is read upside down, with no doubt shown, and no pairing rights it. Pair a hand, a foot and the head to give them their drivers, and each joint of the spine, which runs the wrong way.
+
 ## Props
 An arm with a hand pairs with any branch at its joint that's much like it, so a sword or a ring on the other arm doesn't part them. The rule stops at:
 - a prop with about as many joints as the arm. That arm can be taken for the head, so pair both arms
+- a neck with a large face or much hair, which can be more like one arm than the other arm is with its prop. That other arm is then the head. Pair the head, or both arms
 - a strand in the hand that's twice as long as the fingers. The arm runs on into it, and the fingers are extras, so pair each one
 - a hook, which is like neither arm nor neck. The hand takes whichever is nearer its own shape, and the other is the head. If that's wrong, pair the neck
 
@@ -167,15 +181,16 @@ The proofs cover the work between reading and printing. For every rule, these ar
 | 5. Names and order | Nothing. | All of it, including which pairings are uncertain. |
 | 6. Undriven parts | Every undriven joint has an `x` note, or is in a finger or the like that hangs from an undriven joint that's called out. No driven joint has one. A note's badges point at a joint in each part that it covers. | Which rows have the note's code, and that its badges are drawn. |
 | 7. Lists and files | A list that's accepted is one tree. No file but `--out` is written, and only once it's been found to be none of the input files. | That a second `--pairs` is refused. |
-| 8 to 12. Hair, clothes and props | Nothing. | All of it, as with every guess about spines and limbs. REVIEWS.md has bodies that break rules 8, 9, 10 and 12. |
+| 8 to 12. Hair, clothes and props | Nothing. | All of it, as with every guess about spines and limbs. |
 | 13. Order in the map | Along a run, any two joints that have drivers follow the driver's order and have different joints of it, unless you paired them both. | Which joint a guess gets, which are spare, what's borrowed, and which gaps and borrowed places are uncertain. |
 | 14. Joints in the map | Each joint has one line, whose driver is none or is in the chain that the table gives it. A joint that you paired gets exactly what you named, and only those say "your pairing". Any other joint that the table calls uncertain is uncertain in the map, and a "best guess" has a driver. | |
 | 15. Names and order in the map | Nothing. | All of it. |
 | 16. Prefixes | A name finds the joint that has exactly that name, or else the only one that's the same without prefixes. Otherwise it finds none. If all of a list's names have one prefix, a name finds the same joint whatever that prefix is. | That the guesses about the other joints stay the same too. |
 | 17. Names in full | Each joint's dot has the name that its list gives it. | The names in the labels, the notes, the table and the map. |
+| 18. Pairing a strand | Nothing. | All of it, and which parts get a first choice. |
 
 Two things are checked as the program runs, and it stops if one fails. The checks are proved right, but that every skeleton passes them is only tested.
 - **On every run:** each joint is in just one chain, where it follows its parent. The proofs of rules 3, 4, 6, 13 and 14 rest on this.
 - **When a picture is drawn,** so not with `--text` or `--map`: mirror images match joint for joint, and just one of each two is on the right. The proof of rule 2 rests on this.
 
-Two random skeletons of 10,000 joints take under a second, and of 50,000 about ten seconds. Time and memory grow with the square of the number of chains that compete.
+Two random skeletons of 10,000 joints take under a second, and of 50,000 about ten seconds. Time and memory grow with the square of the number of chains that compete. Time grows with the cube of the number of siblings that are paired with the spine or the head: 4,000 take three seconds, and 12,000 over a minute.
