@@ -293,6 +293,12 @@ test "the order of the lines decides nothing certain among lookalikes that are a
       "0 1 2 0 4 5 0 7 8 8 10 11 8 13 14",
       "j16 j9, j24 j7",
     ),
+    // Whichever of three goes in the middle, just one of them would make a head.
+    (
+      "0 1 2 0 4 5 0 7 8 1 10 11 12 10 14 15 1 17 18 19 17 21 22 1 24 25 26 24 28 29",
+      "0 1 2 0 4 5 0 7 8 8 10 11 8 13 14",
+      "j16 j1, j23 j0, j30 j1, j29 j0",
+    ),
     // What hangs from the one that a pelvis runs on into gets the tail.
     (
       "0 0 1 3 4 5 6 5 8 5 10 5 12 2 0 8 16 8 18 1 20 21 22 23 22 25 22 27 22 29 25 31 25 33 14 35 36 35 38 37 40 41 37 43 44 38 38 40 14 49 50 49 52 51 54 55 51 57 58 52 52 54",

@@ -26,6 +26,10 @@ pub fn read_body(
     var others = copy kept
     for rider in riders { others[rider] = none }
     plain = Anatomy.with_hints(skeleton, Hints(skeleton, others, heads))
+
+    // If the order of the lines sways either reading, it mustn't choose between them as well.
+    if is_arbitrary(body) or is_arbitrary(plain) { continue }
+
     if spoils_part(plain, body, pairings, riders, role)
         or role is :spine and spoils_head(plain, body, riders) {
       body = plain
@@ -35,6 +39,8 @@ pub fn read_body(
 
   body
 }
+
+fn is_arbitrary(body: Anatomy) -> Bool { body.doubts.any(doubt => doubt.sways_all()) }
 
 // A rider is off the spine, and carries no limbs. A forked branch that's paired with the head or
 // the pelvis is more likely that part itself.
