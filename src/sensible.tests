@@ -1,6 +1,7 @@
 // Whether a sensible pairing leaves the rest of the body as it was.
 import ./anatomy { Role }
 import ./comparison { Comparison }
+import ./doubts
 import ./joint_map
 import ./pairings
 import ./rigs {
@@ -207,6 +208,12 @@ test "pairing a pelvis with the hips leaves the figure upright" {
     RArm4,rarm4,best guess
     Pelvis,hips,your pairing\n
     """
+}
+
+test "pairing a pelvis with the hips doesn't break a tie for the spine, either way" {
+  upper = "hips 1, spine 3 hips1, neck 2 spine3, lArm 3 spine3, rArm 3 spine3"
+  tied = rig("{upper}, pelvis 1 hips1, lLeg 6 pelvis1, rLeg 6 pelvis1")
+  expect compared(tied, rig(person()), each("", "pelvis1 hips1")).drivers("lArm1") == "lLeg1?"
 }
 
 const toes = "LLeg3 LToeA1 LToeA2, LLeg3 LToeB1 LToeB2, RLeg3 RToeA1 RToeA2, RLeg3 RToeB1 RToeB2"
@@ -476,7 +483,11 @@ test "pairing strands on the upper body with the spine never makes one of them t
     }
   }
 
-  if before.drivers("head1") == "neck1" { expect after.drivers("head1") == "neck1" }
+  if before.drivers("head1") == "neck1" {
+    // With fewer limbs above it, a pelvis can become a close call for the spine.
+    is_close = build.pelvis > 0 and doubts.has_open_trunk(after.character)
+    expect after.drivers("head1") == if is_close { "neck1?" } else { "neck1" }
+  }
 }
 
 // Pairs each strand in turn with the driver of the part that it hangs from.

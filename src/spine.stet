@@ -67,8 +67,10 @@ fn follow_limbs(survey: Survey, root: Joint, edit close_calls: List<List<Joint>>
     // Skirts mustn't lead the spine into a pelvis, though they do make it a close call.
     best = carriers.max_by(carrier => {
       pull = survey.pulls[carrier]
-      is_free = not survey.hints.is_hips(carrier)
-      (if is_past_hips { pull } else { survey.pull_without_skirts(carrier) }, pull, is_free)
+      bare_pull = if is_past_hips { pull } else { survey.pull_without_skirts(carrier) }
+
+      // Of two that match, one that's paired with the hips comes last.
+      (bare_pull, pull, survey.branches[carrier].shape, not survey.hints.is_hips(carrier))
     }) else return path
 
     rivals = carriers.filter(carrier => 5 * survey.pulls[carrier] >= 4 * survey.pulls[best])
