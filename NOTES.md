@@ -2,7 +2,7 @@
 
 ## Open questions about the spec
 - **Should a peg leg count when I pair the head?** The ticket counts unlike side branches of three or more joints, but rule 9 says that the head never drives the hips. I say that rule 9 wins, so where the ticket's rule finds too few pairs, side branches of two joints count too, and so do unlike legs on a pelvis. A stump of one joint is no leg.
-- **Does rule 18 have to hold beside pairings that contradict the body?** With one leg paired with the performer's spine, pairing the other with the performer's pelvis can leave the pelvis undriven. I say that the rule isn't for a body whose other pairings join a limb with the spine, or the spine with some other part, and README.md gives that as a limit.
+- **Does rule 18 have to hold beside pairings that contradict the body?** With one leg paired with the performer's spine, pairing the other with the performer's pelvis can leave the pelvis undriven. I say that the rule isn't for a body whose other pairings join a limb with the spine, or the spine with some other part. It also gives way to rule 5 among lookalikes that are all paired. README.md gives these as limits.
 
 ## Rules that must always hold
 1. Every joint appears once, and stays attached to the parent that I gave it.

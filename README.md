@@ -26,9 +26,9 @@ Pair a sword with `RightHand`, and the right arm stays driven too. The chain tha
 - This settles a limb's side, as pairing a finger does, and its mirror image follows.
 - The match is still a guess, so ties are uncertain, and so are arms whose structures differ.
 - In the map, the pairing fixes no joint outside its own run.
-- A strand's pairing can take it out of a pair, as it does a tail that's as long as the legs. If that would cost the spine, the head or the pelvis its driver, the body is read as it would be without that pairing.
+- A strand's pairing can take it out of a pair, as it does a tail that's as long as the legs. If that would shorten the spine or move the hips, or change the head or the pelvis that it hangs from, the body is read as it would be without that pairing.
 
-That last safeguard can fail if your other pairings already join a limb with the performer's spine, or the spine with some other part. Pair the part itself as well.
+That last safeguard can fail if your other pairings already join a limb with the performer's spine, or the spine with some other part, or are in each of three matching branches. Pair the part itself as well.
 
 ### One pairings file for every performer
 Pairings ignore prefixes, in both columns and in both lists. A name's *prefix* is everything up to and including its last colon, so `take3:Ben:Hips` has `take3:Ben:`. A name with no colon, or that ends in one, has none. So `LeftHand` and `Anna:LeftHand` both find `Ben:LeftHand`, and both find a plain `LeftHand`. Here the dragon's pairings serve Ben as they are:

@@ -44,7 +44,7 @@ pub fn Comparison.new(
     else => none
   })
 
-  character = riders.read_body(ours, pairings, given, paired_with_head(performer, pairings))
+  character = riders.read_body(ours, given, paired_with_head(performer, pairings))
   found = matching.match_up(character, performer, pairings)
   Comparison { character, performer, pairings, matching: found }
 }

@@ -299,6 +299,12 @@ test "the order of the lines decides nothing certain among lookalikes that are a
       "0 1 2 0 4 5 0 7 8 8 10 11 8 13 14",
       "j16 j1, j23 j0, j30 j1, j29 j0",
     ),
+    // A strand's pairing frees the spine to run on into either of two, and just one is paired.
+    (
+      "0 1 2 3 4 2 6 7 0 9 10 11 12 10 14 15 0 17 18 19 20 18 22 23 0 25 26 27 28 26 30 31",
+      "0 1 2 0 4 5 0 7 8 8 10 11 8 13 14",
+      "j4 j10, j17 j0, j23 j9, j10 -",
+    ),
     // What hangs from the one that a pelvis runs on into gets the tail.
     (
       "0 0 1 3 4 5 6 5 8 5 10 5 12 2 0 8 16 8 18 1 20 21 22 23 22 25 22 27 22 29 25 31 25 33 14 35 36 35 38 37 40 41 37 43 44 38 38 40 14 49 50 49 52 51 54 55 51 57 58 52 52 54",

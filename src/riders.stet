@@ -5,16 +5,10 @@
 // chest is. So the body is read both with and without the hints on such small parts, or *riders*.
 import ./anatomy { Anatomy, Role }
 import ./hints { Hint, Hints }
-import ./pairings { Pairing }
 import ./skeleton { Joint, Skeleton }
 
-// `pairings` and `given` have an item for each joint, and `heads` is as in `Hints`.
-pub fn read_body(
-  skeleton: Skeleton,
-  pairings: [Pairing?],
-  given: [Hint?],
-  heads: Set<Joint>,
-) -> Anatomy {
+// `given` has an item for each joint, and `heads` is as in `Hints`.
+pub fn read_body(skeleton: Skeleton, given: [Hint?], heads: Set<Joint>) -> Anatomy {
   claim result.skeleton == skeleton
 
   var kept = copy given
@@ -30,7 +24,7 @@ pub fn read_body(
     // If the order of the lines sways either reading, it mustn't choose between them as well.
     if is_arbitrary(body) or is_arbitrary(plain) { continue }
 
-    if spoils_part(plain, body, pairings, riders, role)
+    if spoils_part(plain, body, riders, role)
         or role is :spine and spoils_head(plain, body, riders) {
       body = plain
       kept = others
@@ -53,33 +47,33 @@ fn is_rider(body: Anatomy, joint: Joint, hint: Hint?, role: Role) -> Bool {
   }
 }
 
-// Whether the riders hang from a part with this role, and could cost it its driver. They may divide
-// it, take joints from it, or run it on into a joint whose own pairing would then cover it.
-fn spoils_part(
-  plain: Anatomy,
-  body: Anatomy,
-  pairings: [Pairing?],
-  riders: Set<Joint>,
-  role: Role,
-) -> Bool {
+// Whether the riders hang from a part with this role, and change it. A head that runs on could meet
+// another pairing, which would then cover it. But they may let the spine run on, as a tail does
+// if it passed for the upper body's partner.
+fn spoils_part(plain: Anatomy, body: Anatomy, riders: Set<Joint>, role: Role) -> Bool {
   (before, after) = (parts(plain, role), parts(body, role))
-  part = Set.of(shapes(plain, before.flat_map(joints => joints)))
+  part = Set.of(before.flat_map(chain => chain))
   mounts = above(body.skeleton, riders).filter(joint => {
     not body.branches[joint].is_strand() and part.has(body.branches[joint].shape)
   })
 
   if mounts.is_empty() { return false }
 
-  joints = after.flat_map(chain => chain)
-  before.size != after.size
-    or mounts.any(joint => body.chain_at(joint).role != role)
-    or not Set.of(shapes(body, joints)).has_all(part)
-    or joints.any(joint => pairings[joint] is not none and not part.has(body.branches[joint].shape))
+  is_kept = if role is :spine {
+    after[0].first_items(part.size) == before[0]
+  } else {
+    before == after
+  }
+
+  not is_kept or mounts.any(joint => body.chain_at(joint).role != role)
 }
 
-// The joints of each chain with this role.
-fn parts(body: Anatomy, role: Role) -> List<List<Joint>> {
-  body.chains.filter(chain => chain.role == role).map(chain => chain.joints)
+// The shapes along each chain with this role.
+fn parts(body: Anatomy, role: Role) -> List<List<Size>> {
+  body.chains
+    .filter(chain => chain.role == role)
+    .map(chain => chain.joints.map(joint => body.branches[joint].shape))
+    .sorted()
 }
 
 // Every joint that any of these hangs from, directly or not.

@@ -345,6 +345,10 @@ test "pairing the eyes doesn't run the head on into a ponytail that's left undri
   expect in_suit(body, "Pony1 -, LEye head, REye head").drivers("Neck Head Pony3") == "neck neck -"
 }
 
+test "pairing a strand doesn't run the spine back into a base that's left undriven" {
+  expect in_suit("- Root Hips A1 A2, Hips B1 B2", "Root -, A1 hips").drivers("Hips") == "hips"
+}
+
 const pigtails = "Head LPig1 LPig2 LPig3 LPig4, Head RPig1 RPig2 RPig3 RPig4"
 
 test "pairing the head ends the spine at the chest, though a skirt hides the legs" {
