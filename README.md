@@ -174,20 +174,18 @@ The proofs cover the work between reading and printing. For every rule, these ar
 
 | Rule | Proved | Only tested |
 |-|-|-|
-| 1. Joints | Each line of a list becomes one joint with the parent that it names, and no name stands for two. A figure has a dot for each joint, whose bone starts at its parent's dot. | |
+| 1. Joints | Each line of a list becomes one joint with the parent that it names, and no name stands for two. A figure has a dot for each joint, whose bone starts at its parent's dot. Each joint has a row in the table, and one line in the map. | That no joint has two rows. |
 | 2. Mirrors | Two joints that are chosen as mirror images get bones that reflect each other. No other bone is copied from the other side. | That matching branches are chosen as mirror images, that unlike ones never face each other by chance, and scaling the figure to the page. |
-| 3. Pairings | Each line pairs the joints that its names find, and nothing else is paired. A pairing holds from its joint to the next pairing in its chain, and the first also holds back to the chain's start. Those joints get the chain that has the performer's joint, or none for `-`. No guess is shown as a pairing. Every joint has a row, which names its driver and says whether it's your pairing. | Where the chains begin and end, and so which joints a pairing reaches. That no joint has two rows. |
+| 3. Pairings | Each line pairs the joints that its names find, and nothing else is paired. A pairing holds from its joint to the next pairing in its chain, and the first also holds back to the chain's start. Those joints get the chain that has the performer's joint, or none for `-`. No guess is shown as a pairing. A joint's row names its driver and says whether it's your pairing. | Where the chains begin and end, and so which joints a pairing reaches. |
 | 4. Ties | Guesses are made by scoring the chains that compete for the same drivers. A guess is uncertain if another match for its chain or its driver scores as well, unless that rival is certain of a better one. So is an undriven chain that scored as well as a winner. Both get a `?` note, whose code is in their rows. A row says "uncertain", and a joint of the character's is dashed, exactly when its match is uncertain. | The scores, which chains compete, that the best scores win, and that a clear winner is certain. Also the doubts about how a body is read, and their notes. |
-| 5. Names and order | Nothing. | All of it, including which pairings are uncertain. |
+| 5. Names and order | Nothing. | All of it, in the table and the map, including which pairings are uncertain. |
 | 6. Undriven parts | Every undriven joint has an `x` note, or is in a finger or the like that hangs from an undriven joint that's called out. No driven joint has one. A note's badges point at a joint in each part that it covers. | Which rows have the note's code, and that its badges are drawn. |
 | 7. Lists and files | A list that's accepted is one tree. No file but `--out` is written, and only once it's been found to be none of the input files. | That a second `--pairs` is refused. |
 | 8 to 12. Hair, clothes and props | Nothing. | All of it, as with every guess about spines and limbs. |
 | 13. Order in the map | Along a run, any two joints that have drivers follow the driver's order and have different joints of it, unless you paired them both. | Which joint a guess gets, which are spare, what's borrowed, and which gaps and borrowed places are uncertain. |
-| 14. Joints in the map | Each joint has one line, whose driver is none or is in the chain that the table gives it. A joint that you paired gets exactly what you named, and only those say "your pairing". Any other joint that the table calls uncertain is uncertain in the map, and a "best guess" has a driver. | |
-| 15. Names and order in the map | Nothing. | All of it. |
-| 16. Prefixes | A name finds the joint that has exactly that name, or else the only one that's the same without prefixes. Otherwise it finds none. If all of a list's names have one prefix, a name finds the same joint whatever that prefix is. | That the guesses about the other joints stay the same too. |
-| 17. Names in full | Each joint's dot has the name that its list gives it. | The names in the labels, the notes, the table and the map. |
-| 18. Pairing a strand | Nothing. | All of it, and which parts get a first choice. |
+| 14. Drivers in the map | Each joint's driver is none, or is in the chain that the table gives it. A joint that you paired gets exactly what you named, and only those say "your pairing". Any other joint that the table calls uncertain is uncertain in the map, and a "best guess" has a driver. | |
+| 15. Prefixes | A name finds the joint that has exactly that name, or else the only one that's the same without prefixes. Otherwise it finds none. If all of a list's names have one prefix, a name finds the same joint whatever that prefix is. Each joint's dot has the name that its list gives it. | That the guesses about the other joints stay the same too. Also the names in the labels, the notes, the table and the map. |
+| 16. Pairing a strand | Nothing. | All of it, and which parts get a first choice. |
 
 Two things are checked as the program runs, and it stops if one fails. The checks are proved right, but that every skeleton passes them is only tested.
 - **On every run:** each joint is in just one chain, where it follows its parent. The proofs of rules 3, 4, 6, 13 and 14 rest on this.
