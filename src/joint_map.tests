@@ -1,7 +1,7 @@
 import ./pairings
 import ./rigs {
-  Growth, grown, joint_named, renamed, rig, shuffled, trunk, wished, with_copies, with_hands,
-  with_limbs,
+  Growth, from_paths, grown, joint_named, renamed, rig, shuffled, trunk, wished, with_copies,
+  with_hands, with_limbs,
 }
 import ./skeleton { Skeleton }
 
@@ -9,35 +9,24 @@ fn compared(ours: Skeleton, theirs: Skeleton, pairs: Str = "") -> Comparison {
   Comparison(ours, theirs, pairings.parse(pairs, ours, theirs))
 }
 
-// In each path, a name is the parent of the next.
-fn tree(paths: [Text]) -> Skeleton {
-  var text = ""
-  for path in paths {
-    names = path.words().list()
-    for at in 1..names.size { text.add("{names[at]} {names[at - 1]}\n") }
-  }
-
-  skeleton.parse(text)
-}
-
 fn performer() -> Skeleton {
-  tree([
-    "- hips spine1 spine2 chest neck head",
-    "hips lthigh lshin lfoot",
-    "hips rthigh rshin rfoot",
-    "chest lcollar larm lforearm lhand",
-    "chest rcollar rarm rforearm rhand",
-  ])
+  from_paths("""
+    - hips spine1 spine2 chest neck head,
+    hips lthigh lshin lfoot,
+    hips rthigh rshin rfoot,
+    chest lcollar larm lforearm lhand,
+    chest rcollar rarm rforearm rhand
+    """)
 }
 
 test "a first map spreads the spine, and counts the other chains from their first joints" {
-  character = tree([
-    "- Root Hips S1 S2 S3 S4 Chest Neck Head Top",
-    "Hips LThigh LShin LFoot",
-    "Hips RThigh RShin RFoot",
-    "Chest LCollar LArm LForearm LHand",
-    "Chest RCollar RArm RForearm RHand",
-  ])
+  character = from_paths("""
+    - Root Hips S1 S2 S3 S4 Chest Neck Head Top,
+    Hips LThigh LShin LFoot,
+    Hips RThigh RShin RFoot,
+    Chest LCollar LArm LForearm LHand,
+    Chest RCollar RArm RForearm RHand
+    """)
 
   expect csv(compared(character, performer())) == """
     character,performer,match
@@ -69,21 +58,21 @@ test "a first map spreads the spine, and counts the other chains from their firs
 }
 
 test "a pairing in the spine divides the spread" {
-  character = tree([
-    "- Hips S1 S2 S3 Chest Neck Head",
-    "Hips LThigh LShin LFoot",
-    "Hips RThigh RShin RFoot",
-    "Chest LCollar LArm LForearm LHand",
-    "Chest RCollar RArm RForearm RHand",
-  ])
+  character = from_paths("""
+    - Hips S1 S2 S3 Chest Neck Head,
+    Hips LThigh LShin LFoot,
+    Hips RThigh RShin RFoot,
+    Chest LCollar LArm LForearm LHand,
+    Chest RCollar RArm RForearm RHand
+    """)
 
-  tall = tree([
-    "- hips spine1 spine2 spine3 spine4 spine5 chest neck head",
-    "hips lthigh lshin lfoot",
-    "hips rthigh rshin rfoot",
-    "chest lcollar larm lforearm lhand",
-    "chest rcollar rarm rforearm rhand",
-  ])
+  tall = from_paths("""
+    - hips spine1 spine2 spine3 spine4 spine5 chest neck head,
+    hips lthigh lshin lfoot,
+    hips rthigh rshin rfoot,
+    chest lcollar larm lforearm lhand,
+    chest rcollar rarm rforearm rhand
+    """)
 
   pairs = "S2 spine2\nRThigh lthigh"
   expect csv(compared(character, tall, pairs)) == """
@@ -113,13 +102,13 @@ test "a pairing in the spine divides the spread" {
 }
 
 test "pairings that are out of order, or name a joint twice, are kept and not borrowed" {
-  character = tree([
-    "- Hips S1 S2 Chest Neck Head",
-    "Hips LThigh LShin LFoot",
-    "Hips RThigh RShin RFoot",
-    "Chest LCollar LArm LForearm LHand",
-    "Chest RCollar RArm RForearm RHand",
-  ])
+  character = from_paths("""
+    - Hips S1 S2 Chest Neck Head,
+    Hips LThigh LShin LFoot,
+    Hips RThigh RShin RFoot,
+    Chest LCollar LArm LForearm LHand,
+    Chest RCollar RArm RForearm RHand
+    """)
 
   pairs = "LArm lhand\nLHand larm\nLThigh lthigh\nLShin lthigh"
   expect csv(compared(character, performer(), pairs)) == """
@@ -154,13 +143,13 @@ test "the lines are in the list's order, and only a name with a quote is quoted"
 }
 
 test "a limb borrows its mirror image's pairings, and is counted outward from them" {
-  character = tree([
-    "- Hips S1 S2 Chest Neck Head Top Tip",
-    "Hips LHip LThigh LShin LFoot LToe",
-    "Hips RHip RThigh RShin RFoot RToe",
-    "Chest LArm LForearm LHand",
-    "Chest RArm RForearm RHand",
-  ])
+  character = from_paths("""
+    - Hips S1 S2 Chest Neck Head Top Tip,
+    Hips LHip LThigh LShin LFoot LToe,
+    Hips RHip RThigh RShin RFoot RToe,
+    Chest LArm LForearm LHand,
+    Chest RArm RForearm RHand
+    """)
 
   pairs = "LFoot lfoot\nLHand lhand\nHead head"
   expect csv(compared(character, performer(), pairs)) == """
@@ -193,14 +182,14 @@ test "a limb borrows its mirror image's pairings, and is counted outward from th
 }
 
 test "twist joints are spread between pairings, and a divided chain has a run for each driver" {
-  character = tree([
-    "- Hips S1 S2 Chest Neck Head",
-    "Hips LThigh LShin LFoot LToe",
-    "Hips RThigh RShin RFoot RToe",
-    "Chest LArm LTwist1 LForearm LTwist2 LTwist3 LHand",
-    "Chest RArm RTwist1 RForearm RTwist2 RTwist3 RHand",
-    "Hips Tail1 Tail2 Tail3 Tail4 Tail5 Tail6 Tail7",
-  ])
+  character = from_paths("""
+    - Hips S1 S2 Chest Neck Head,
+    Hips LThigh LShin LFoot LToe,
+    Hips RThigh RShin RFoot RToe,
+    Chest LArm LTwist1 LForearm LTwist2 LTwist3 LHand,
+    Chest RArm RTwist1 RForearm RTwist2 RTwist3 RHand,
+    Hips Tail1 Tail2 Tail3 Tail4 Tail5 Tail6 Tail7
+    """)
 
   pairs = "LArm larm\nLHand lhand\nLThigh lthigh\nHips hips\nTail1 spine1\nTail6 -"
   expect csv(compared(character, performer(), pairs)) == """

@@ -1,5 +1,6 @@
 // These tests run the real main on a simulated machine.
 import server/scenarios { CommandResult, read_file, run_command, write_file }
+import ./rigs { joint_list }
 
 fn with_tool(scene: fn()) {
   scenarios.run(
@@ -127,32 +128,20 @@ test "a bad list exits with 1, and a missing file with 2" with scenarios {
   })
 }
 
-// A joint list with a prefix on every name. In each path, a name is the parent of the next.
-fn listed(prefix: Str, paths: [Text]) -> Text {
-  between = if prefix.has(' ') { ", " } else { " " }
-  var text = "{prefix}{paths[0].cut(' ').0}{between}-\n"
-  for path in paths {
-    names = path.words().map(name => "{prefix}{name}")
-    for at in 1..names.size { text.add("{names[at]}{between}{names[at - 1]}\n") }
-  }
-
-  text
+fn numbered_list(prefix: Str) -> Text {
+  joint_list("- b1 b2 b3 b4 b5, b1 b6 b7 b8, b1 b9 b10 b11, b3 b12 b13 b14, b3 b15 b16 b17", prefix)
 }
 
-fn character(prefix: Str) -> Text {
-  listed(prefix, [
-    "b1 b2 b3 b4 b5", "b1 b6 b7 b8", "b1 b9 b10 b11", "b3 b12 b13 b14", "b3 b15 b16 b17",
-  ])
-}
+fn named_list(prefix: Str) -> Text {
+  paths = """
+    - Hips Spine Chest Neck Head,
+    Hips LeftThigh LeftShin LeftFoot,
+    Hips RightThigh RightShin RightFoot,
+    Chest LeftArm LeftForearm LeftHand,
+    Chest RightArm RightForearm RightHand
+    """
 
-fn performer(prefix: Str) -> Text {
-  listed(prefix, [
-    "Hips Spine Chest Neck Head",
-    "Hips LeftThigh LeftShin LeftFoot",
-    "Hips RightThigh RightShin RightFoot",
-    "Chest LeftArm LeftForearm LeftHand",
-    "Chest RightArm RightForearm RightHand",
-  ])
+  joint_list(paths, prefix)
 }
 
 fn expect_paired(ours: Str, theirs: Str, pairs: Str, option: Str, expected: CommandResult) {
@@ -187,7 +176,7 @@ test "pairings with no prefix find a performer's joints that have one" with scen
     """
 
   pairs = "b11 LeftFoot\nb17 LeftHand\n"
-  expect_paired(character(""), performer("Anna:"), pairs, "--map", CommandResult { stdout })
+  expect_paired(numbered_list(""), named_list("Anna:"), pairs, "--map", CommandResult { stdout })
 }
 
 test "one performer's pairings serve another, and the table has that one's names" with scenarios {
@@ -204,7 +193,7 @@ test "one performer's pairings serve another, and the table has that one's names
     """
 
   pairs = "b11 Anna:LeftFoot\nb17 Anna:LeftHand\n"
-  expect_paired(character(""), performer("Ben:"), pairs, "--text", CommandResult { stdout })
+  expect_paired(numbered_list(""), named_list("Ben:"), pairs, "--text", CommandResult { stdout })
 }
 
 test "a prefix may have spaces and several colons, in either column" with scenarios {
@@ -230,9 +219,13 @@ test "a prefix may have spaces and several colons, in either column" with scenar
     """
 
   pairs = "imp:b8, Anna:RightFoot\nb14, take1:Anna:LeftHand\nimp 1:b4, -\n"
-  expect_paired(character("imp 2:"), performer("take3:Ben Ode:"), pairs, "--map", CommandResult {
-    stdout,
-  })
+  expect_paired(
+    numbered_list("imp 2:"),
+    named_list("take3:Ben Ode:"),
+    pairs,
+    "--map",
+    CommandResult { stdout },
+  )
 }
 
 test "pairings with prefixes find joints that have none" with scenarios {
@@ -258,7 +251,7 @@ test "pairings with prefixes find joints that have none" with scenarios {
     """
 
   pairs = "imp:b7 Anna:LeftFoot\nimp:b14 LeftHand\n"
-  expect_paired(character(""), performer(""), pairs, "--map", CommandResult { stdout })
+  expect_paired(numbered_list(""), named_list(""), pairs, "--map", CommandResult { stdout })
 }
 
 test "a name that finds no joint is refused, and so is a second spelling of a joint"
@@ -272,14 +265,14 @@ test "a name that finds no joint is refused, and so is a second spelling of a jo
     ),
   )
 
-  expect_paired(character("imp:"), performer("Ben:"), pairs, "--map", refusal(1, message))
+  expect_paired(numbered_list("imp:"), named_list("Ben:"), pairs, "--map", refusal(1, message))
 }
 
 test "a joint list still names a parent in full" with scenarios {
   refused = refusal(1, "c.txt:3: the parent b2 isn't listed")
   expect_paired(
     "imp:b1 -\nimp:b2 imp:b1\nimp:b3 b2\n",
-    performer("Ben:"),
+    named_list("Ben:"),
     "b1 Hips\n",
     "--map",
     refused,

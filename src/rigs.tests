@@ -20,6 +20,22 @@ pub fn rig(runs: Str, listed: Str = "") -> Skeleton {
   skeleton.parse(text) catch e { panic("the runs make a tree") }
 }
 
+// The text of a joint list, with `prefix` before every name. Commas separate the paths, and in each
+// one a name is the parent of the next. The root's parent is a dash, as in "- hips chest, hips
+// tail".
+pub fn joint_list(paths: Str, prefix: Str = "") -> Text {
+  between = if prefix.has(' ') { ", " } else { " " }
+  var text = ""
+  for path in paths.split(',') {
+    names = path.words().map(name => "{if name == "-" { "" } else { prefix }}{name}")
+    for at in 1..names.size { text.add("{names[at]}{between}{names[at - 1]}\n") }
+  }
+
+  text
+}
+
+pub fn from_paths(paths: Str) -> Skeleton { skeleton.parse(joint_list(paths)) }
+
 pub fn joint_named(rigged: Skeleton, name: Str) -> Joint {
   rigged.find(name) else panic("the rig has that joint")
 }

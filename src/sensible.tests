@@ -5,20 +5,10 @@ import ./doubts
 import ./joint_map
 import ./pairings
 import ./rigs {
-  Growths, grown, outline, RunLength, shuffled, hand, joint_named, rig, trunk, with_hands,
+  Growths, from_paths, grown, outline, RunLength, shuffled, hand, joint_named, rig, trunk,
+  with_hands,
 }
 import ./skeleton { Skeleton }
-
-// In each path, a name is the parent of the next. Commas separate the paths.
-fn tree(paths: Str) -> Skeleton {
-  var text = ""
-  for path in paths.split(',') {
-    names = path.words().list()
-    for at in 1..names.size { text.add("{names[at]} {names[at - 1]}\n") }
-  }
-
-  skeleton.parse(text)
-}
 
 const torso = "Hips Spine Chest Neck Head"
 const legs = "Hips LLeg1 LLeg2 LLeg3, Hips RLeg1 RLeg2 RLeg3"
@@ -31,7 +21,7 @@ fn compared(ours: Skeleton, theirs: Skeleton, pairs: Str) -> Comparison {
 }
 
 fn in_suit(paths: Str, pairs: Str) -> Comparison {
-  compared(tree(paths), tree(plain().lower_ascii()), pairs)
+  compared(from_paths(paths), from_paths(plain().lower_ascii()), pairs)
 }
 
 fn map_of(paths: Str, pairs: Str) -> Text { joint_map.csv(in_suit(paths, pairs)) }
@@ -336,7 +326,8 @@ test "a part keeps its driver though the strand that's paired with it was one of
 
   expect in_suit(body, "").drivers(part) == driver
   expect in_suit(body, pairs).drivers(part) == driver
-  expect compared(tree(on_pelvis()), tree(on_pelvis()), "LLeg1 Pelvis").drivers("Pelvis")
+  expect compared(from_paths(on_pelvis()), from_paths(on_pelvis()), "LLeg1 Pelvis")
+      .drivers("Pelvis")
     == "Pelvis"
 }
 
