@@ -1,8 +1,7 @@
 // Whether a character keeps its arms and its shins, whatever it wears.
-import ./anatomy { Anatomy, Chain }
-import ./comparison { Comparison }
-import ./pairings
+import ./anatomy { Anatomy }
 import ./portrait
+import ./readings { chain_named, compared, driver_role, drivers, report }
 import ./rigs { Growths, grown, hand, joint_named, outline, rig, shuffled, with_limbs }
 import ./skeleton { Joint, Skeleton }
 
@@ -18,12 +17,6 @@ fn performer() -> Skeleton {
   rig("lleg 3 hips, rleg 3 hips, larm 4 chest, rarm 4 chest", torso.lower_ascii())
 }
 
-fn compared(ours: Skeleton, pairs: Str = "", theirs: Skeleton = performer()) -> Comparison {
-  Comparison(ours, theirs, pairings.parse(pairs, ours, theirs))
-}
-
-fn report(ours: Skeleton, pairs: Str = "") -> Text { compared(ours, pairs).sheet("", "").text() }
-
 const arm_with_hand = "*Arm 3 Chest, *A 2 *Arm3, *B 2 *Arm3, *C 2 *Arm3, *D 2 *Arm3"
 
 fn in_scarf() -> Skeleton { person("*Leg 3 Hips, {arm_with_hand}, *Tie 4 Chest") }
@@ -34,7 +27,7 @@ fn with_hook(length: Int) -> Skeleton {
 }
 
 test "the performer's arms drive the arms, and not the scarf" {
-  expect report(in_scarf()) == """
+  expect report(compared(in_scarf(), performer())) == """
     41 joints: 17 driven, 24 undriven. 28 uncertain.
 
     Part      Character     Driven by  Performer     Match                Notes
@@ -63,7 +56,7 @@ test "the performer's arms drive the arms, and not the scarf" {
 }
 
 test "a hook that's paired with a hand comes before the scarf too" {
-  expect report(with_hook(7)) == """
+  expect report(compared(with_hook(7), performer())) == """
     37 joints: 21 driven, 16 undriven. 24 uncertain.
 
     Part      Character     Driven by  Performer     Match                Notes
@@ -89,7 +82,7 @@ test "a hook that's paired with a hand comes before the scarf too" {
 }
 
 test "a strand follows its partner, once that's paired with an arm" {
-  expect report(in_scarf(), "LTie1 larm1") == """
+  expect report(compared(in_scarf(), performer(), "LTie1 larm1")) == """
     41 joints: 19 driven, 22 undriven. 6 uncertain.
 
     Part      Character     Driven by  Performer     Match         Notes
@@ -116,7 +109,7 @@ test "a strand follows its partner, once that's paired with an arm" {
 }
 
 test "with no hands, the strands that fit best are driven" {
-  expect report(person("*Leg 3 Hips, *Arm 3 Chest, *Tie 4 Chest")) == """
+  expect report(compared(person("*Leg 3 Hips, *Arm 3 Chest, *Tie 4 Chest"), performer())) == """
     25 joints: 19 driven, 6 undriven. 14 uncertain.
 
     Part   Character     Driven by  Performer     Match       Notes
@@ -133,10 +126,6 @@ test "with no hands, the strands that fit best are driven" {
     ?2  Too close to call: LTie1 and RTie1 could go with larm1 and rarm1 in more than one way.
     x1  Undriven arm: LArm1 and RArm1.\n
     """
-}
-
-fn Comparison.driver_of(self, joint: Joint) -> read Chain? {
-  @performer.chains[try @matching.links[joint].driver]
 }
 
 type Length = u8 where 3 <= it <= 7
@@ -170,8 +159,8 @@ test "arms with hands are driven by the arms, whatever strands hang near them" (
 
   fingers: Text = if has_fingers { ", {hand("*", "*Arm{arm}")}" } else { "" }
   ours = shuffled(rig(runs, torso), seed)
-  both = compared(ours, theirs: person("*Leg 3 Hips, *Arm {arm} Chest{fingers}"))
-  expect both.driver_of(joint_named(ours, each("LArm1", "RArm1")))?.role == :arm
+  both = compared(ours, person("*Leg 3 Hips, *Arm {arm} Chest{fingers}"))
+  expect driver_role(both, each("LArm1", "RArm1")) == :arm
 }
 
 fn is_strand(tree: Skeleton, top: Joint) -> Bool { not outline(tree, top).contains(")(") }
@@ -185,11 +174,11 @@ test "on any body with hands, pairs of strands get just the arms that are left o
   tree = grown(steps)
   ours = with_limbs(tree, chest)
   more: Text = if has_four_arms { ", *Low 4 Chest" } else { "" }
-  both = compared(ours, theirs: person("*Leg 3 Hips, *Arm {arm} Chest{more}"))
+  both = compared(ours, person("*Leg 3 Hips, *Arm {arm} Chest{more}"))
   var has_hand = false, is_other_arm_left_out = false, is_strand_driven = false, driven = 0
   arms = both.character.chains.filter(chain => chain.role is :arm)
   for chain in arms {
-    is_driven = both.driver_of(chain.first())?.role == :arm
+    is_driven = driver_role(both, ours.names[chain.first()]) == :arm
     if is_driven { driven += 1 }
     if chain.first() >= tree.size() and outline(ours, chain.last()) == "({"(())".repeat(4)})" {
       has_hand = true
@@ -206,48 +195,39 @@ test "on any body with hands, pairs of strands get just the arms that are left o
   expect driven == min(arms.size, both.performer.chains.count(chain => chain.role is :arm))
 }
 
-// The first joint of what drives each of these joints, or "-".
-fn Comparison.drivers(self, names: Str) -> Text {
-  names.words()
-    .map(name => {
-      driver = @driver_of(joint_named(@character.skeleton, name))
-      driver.map(chain => @performer.skeleton.names[chain.first()]) else "-"
-    })
-    .join(" ")
-}
-
 test "two strands are a scarf even if their lengths differ" {
   runs = "{on_both_sides("*Leg 3 Hips, {arm_with_hand}")}, LTie 4 Chest, RTie 5 Chest"
-  expect compared(rig(runs, torso)).drivers("LArm1 RArm1 LTie1 RTie1") == "larm1 rarm1 - -"
+  expect drivers(compared(rig(runs, torso), performer()), "LArm1 RArm1 LTie1 RTie1")
+    == "larm1? rarm1? -? -?"
 }
 
 test "a scarf takes a driver that's left over, ahead of a spare leg" {
   four_arms = person("*Leg 3 Hips, *Arm 4 Chest, *Low 7 Chest")
   centaur = person("*Leg 3 Hips, *Fore 7 Spine, {arm_with_hand}, *Tie 4 Chest")
-  expect compared(centaur, theirs: four_arms).drivers("LArm1 LTie1 LFore1") == "LArm1 LLow1 -"
+  expect drivers(compared(centaur, four_arms), "LArm1 LTie1 LFore1") == "LArm1? LLow1? -"
   mermaid = person("{arm_with_hand}, *Tie 4 Chest")
-  expect compared(mermaid).drivers("LArm1 LTie1") == "larm1 lleg1"
+  expect drivers(compared(mermaid, performer()), "LArm1 LTie1") == "larm1? lleg1?"
 }
 
 test "a hook as long as the scarf follows the hand, and the scarf's end follows the other end" {
   (paired, follower) = each(("LArm1", "RTie1"), ("LTie1", "RArm1"))
-  both = compared(with_hook(4), "{paired} larm1")
+  both = compared(with_hook(4), performer(), "{paired} larm1")
   body = both.character
-  pair = body.chains[body.chain_of[joint_named(body.skeleton, paired)]].pair
+  pair = chain_named(body, paired).pair
   expect pair?.right == joint_named(body.skeleton, follower)
-  expect both.drivers(follower) == "rarm1"
+  expect drivers(both, follower) == "rarm1?"
 }
 
 test "forked wings can still take the arms, until one arm is paired" {
   winged = person("*Leg 3 Hips, {arm_with_hand}, *Wing 4 Chest, *Rib 1 *Wing4, *Tip 1 *Wing4")
-  expect compared(winged).drivers("LArm1 LWing1") == "- larm1"
-  expect compared(winged, "RArm1 rarm1").drivers("LArm1 LWing1") == "larm1 -"
+  expect drivers(compared(winged, performer()), "LArm1 LWing1") == "- larm1?"
+  expect drivers(compared(winged, performer(), "RArm1 rarm1"), "LArm1 LWing1") == "larm1 -"
 }
 
 test "hands that are read as legs get the arms once one is paired" {
   ours = person("{arm_with_hand.replace("Chest", "Spine")}, *Tie 4 Chest")
-  expect compared(ours).drivers("LArm1 LTie1") == "lleg1 larm1"
-  expect compared(ours, "RArm1 rarm1").drivers("LArm1") == "larm1"
+  expect drivers(compared(ours, performer()), "LArm1 LTie1") == "lleg1? larm1?"
+  expect drivers(compared(ours, performer(), "RArm1 rarm1"), "LArm1") == "larm1"
 }
 
 fn in_skirt(length: Int) -> Skeleton {
@@ -273,7 +253,7 @@ test "a leg goes on past a skirt on its thigh" {
 }
 
 test "pairing a shin under a skirt drives the whole leg, and the other follows" {
-  expect report(in_skirt(4), "LLeg2 lleg2") == """
+  expect report(compared(in_skirt(4), performer(), "LLeg2 lleg2")) == """
     35 joints: 19 driven, 16 undriven. 6 uncertain.
 
     Part     Character         Driven by  Performer     Match         Notes
@@ -294,7 +274,7 @@ test "pairing a shin under a skirt drives the whole leg, and the other follows" 
 }
 
 test "a skirt that matches the shin ends the leg, and pairings drive both parts" {
-  expect report(in_skirt(3), "LLeg1 lleg1\nLLeg2 lleg2") == """
+  expect report(compared(in_skirt(3), performer(), "LLeg1 lleg1\nLLeg2 lleg2")) == """
     31 joints: 16 driven, 15 undriven. 6 uncertain.
 
     Part   Character         Driven by  Performer     Match         Notes
@@ -318,7 +298,7 @@ test "a skirt that matches the shin ends the leg, and pairings drive both parts"
 
 // The chain that a joint is in, as in "leg LLeg1..LLeg4".
 fn part(body: Anatomy, name: Str) -> Text {
-  chain = body.chains[body.chain_of[joint_named(body.skeleton, name)]]
+  chain = chain_named(body, name)
   "{chain.role.name} {body.span(chain.joints)}"
 }
 
@@ -356,7 +336,7 @@ test "matching strands on the thighs never cut a leg short, unless they match it
   arm = if has_hands { arm_with_hand } else { "*Arm 4 Chest" }
   dressed = shuffled(person("{leg.runs("Hips")}, {arm}"), seed)
   side = each("L", "R")
-  for body in [compared(dressed).character, compared(performer(), theirs: dressed).performer] {
+  for body in [compared(dressed, performer()).character, compared(performer(), dressed).performer] {
     if leg.has_shin_like_skirt() {
       expect part(body, "{side}Leg1") == "leg {side}Leg1"
     } else {
@@ -391,15 +371,15 @@ test "strands still end an arm at its first joint, and a leg at a later one" {
 
 test "a skirt on the hips can still take the legs, until one leg is paired" {
   ours = person("*Leg 4 Hips, *Skirt 3 Hips, *Arm 3 Chest")
-  expect compared(ours).drivers("LLeg1 LSkirt1") == "- lleg1"
-  expect compared(ours, "RLeg1 rleg1").drivers("LLeg1 LSkirt1") == "lleg1 -"
+  expect drivers(compared(ours, performer()), "LLeg1 LSkirt1") == "- lleg1?"
+  expect drivers(compared(ours, performer(), "RLeg1 rleg1"), "LLeg1 LSkirt1") == "lleg1 -"
 }
 
 test "legs whose skirts differ too much are a pair once both thighs are paired" {
   skirts = "LX 2 LLeg1, LY 2 LLeg1, RX 7 RLeg1, RY 7 RLeg1, RZ 7 RLeg1, RW 7 RLeg1"
   ours = rig("{on_both_sides("*Leg 4 Hips, *Arm 3 Chest")}, {skirts}", torso)
   expect not part(Anatomy(ours), "LLeg1").starts_with("leg")
-  body = compared(ours, "LLeg1 lleg1\nRLeg1 rleg1").character
+  body = compared(ours, performer(), "LLeg1 lleg1\nRLeg1 rleg1").character
   expect part(body, "LLeg1") == "leg LLeg1..LLeg4" and part(body, "RLeg1") == "leg RLeg1..RLeg4"
 }
 
@@ -410,15 +390,16 @@ test "a skirt doesn't lead the spine into a pelvis" {
   body = Anatomy(ours)
   expect part(body, "Hips") == "spine Hips..Chest"
   expect part(body, "LLeg1") == "leg LLeg1..LLeg4"
-  expect report(ours).contains("could each lead to the head")
-  expect not report(ours, "Spine spine").contains("could each lead to the head")
+  expect report(compared(ours, performer())).contains("could each lead to the head")
+  expect not report(compared(ours, performer(), "Spine spine"))
+    .contains("could each lead to the head")
 }
 
 test "if a short skirt or toes lead the spine into a pelvis, pairing the spine brings it back" {
   more = each("*Front 1 *Leg1, *Back 1 *Leg1", "*Big 1 *Leg4, *Little 1 *Leg4")
   ours = on_pelvis("*Leg 4 Pelvis1, {more}, *Arm 4 Chest")
   expect part(Anatomy(ours), "LLeg1") == "arm LLeg1..LLeg4"
-  expect part(compared(ours, "Spine spine").character, "LLeg1") == "leg LLeg1..LLeg4"
+  expect part(compared(ours, performer(), "Spine spine").character, "LLeg1") == "leg LLeg1..LLeg4"
 }
 
 test "beyond the hips, strands on the shoulders still draw the spine" {
@@ -446,7 +427,7 @@ test "on a longer pelvis, a skirt can turn the figure over until the spine is pa
   limbs = "*Leg 4 Pelvis2, *A 2 *Leg1, *B 2 *Leg1, *C 2 *Leg1, *Arm 4 Chest"
   ours = rig("Pelvis 2 Hips, {on_both_sides(limbs)}", torso)
   expect part(Anatomy(ours), "LLeg1") == "arm LLeg1"
-  expect part(compared(ours, "Spine spine").character, "LLeg1") == "leg LLeg1..LLeg4"
+  expect part(compared(ours, performer(), "Spine spine").character, "LLeg1") == "leg LLeg1..LLeg4"
 
   shorter = rig("Pelvis 1 Hips, {on_both_sides(limbs.replace("Pelvis2", "Pelvis1"))}", torso)
   expect part(Anatomy(shorter), "LLeg1") == "leg LLeg1..LLeg4"

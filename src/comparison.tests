@@ -1,17 +1,13 @@
 import ./drawings { read_back, without_tags }
 import ./hints { Hints }
-import ./pairings
+import ./readings { chain_named, compared, driver_span, link_of, report }
 import ./rigs {
   Growth, Growths, grown, joint_named, numbered, renamed, rig, shuffled, trunk, wished, with_copies,
   with_hands, with_limbs,
 }
 
-fn compared(ours: Skeleton, theirs: Skeleton, pairs: Str = "") -> Comparison {
-  Comparison(ours, theirs, pairings.parse(pairs, ours, theirs))
-}
-
-fn Comparison.part(self, name: Str) -> Text {
-  chain = @character.chains[@character.chain_of[joint_named(@character.skeleton, name)]]
+fn side_and_role(both: Comparison, name: Str) -> Text {
+  chain = chain_named(both.character, name)
   "{chain.side.name} {chain.role.name}"
 }
 
@@ -20,7 +16,7 @@ fn person() -> Skeleton { rig("{with_hands(trunk)}, tail 7 hips1") }
 test "the report has every chain, and a note for each tie and undriven part" {
   bird = rig("body 1, a 3 body1, b 3 body1, spur 1 a1, barb 1 b1, beak 2 body1, tail 6 body1")
   both = compared(bird, rig("{trunk}, l 4 spine3, r 4 spine3"))
-  expect both.sheet("", "").text() == """
+  expect report(both) == """
     17 joints: 9 driven, 8 undriven. 16 uncertain.
 
     Part     Character     Driven by  Performer      Match                Notes
@@ -102,31 +98,33 @@ test "each note has a badge in the picture, with a line to each of its chains" (
 
 test "a paired limb is drawn on its driver's side" {
   both = compared(person(), person(), "lLeg2 rLeg1\nlThumb3 rThumb1")
-  expect both.part("lLeg1") == "right leg" and both.part("rLeg1") == "left leg"
-  expect both.part("lArm1") == "right arm"
+  expect side_and_role(both, "lLeg1") == "right leg" and side_and_role(both, "rLeg1") == "left leg"
+  expect side_and_role(both, "lArm1") == "right arm"
 }
 
 test "a pairing says which of three lookalikes is the tail" {
   both = compared(rig("{with_hands(trunk)}, third 4 hips1"), person(), "lLeg4 tail1")
-  expect both.part("lLeg1") == "middle tail" and both.part("third1") == "right leg"
+  expect side_and_role(both, "lLeg1") == "middle tail"
+    and side_and_role(both, "third1") == "right leg"
   expect both.character.doubts.is_empty()
 }
 
 test "a pairing says which branch is the neck" {
   both = compared(rig("{with_hands(trunk)}, cape 5 spine3"), person(), "cape5 neck3")
-  expect both.part("cape1") == "middle head" and both.part("neck1") == "middle extra"
+  expect side_and_role(both, "cape1") == "middle head"
+    and side_and_role(both, "neck1") == "middle extra"
   expect both.character.doubts.is_empty()
 }
 
 test "pairings make legs of branches that aren't alike, but don't mirror them" {
   pegged = rig(with_hands("hips 1, leg 6 hips1, peg 2 hips1, spine 3 hips1, neck 3 spine3"))
-  expect compared(pegged, person()).part("leg1") == "middle tail"
+  expect side_and_role(compared(pegged, person()), "leg1") == "middle tail"
   both = compared(pegged, person(), "peg1 lLeg1\nleg1 rLeg1")
-  expect both.part("peg1") == "left leg" and both.part("leg1") == "right leg"
+  expect side_and_role(both, "peg1") == "left leg" and side_and_role(both, "leg1") == "right leg"
   expect both.character.chains.all(
     chain => chain.role is not :leg or chain.pair?.is_mirrored == false
   )
-  expect not both.sheet("", "").text().contains("look like a pair")
+  expect not report(both).contains("look like a pair")
 }
 
 test "with any pairings, the figure is whole, and the order of the lines decides nothing certain" (
@@ -198,7 +196,7 @@ test "if three lookalikes are all paired as legs, each is driven, and the rest i
   both = compared(tripod, person(), "lLeg1 lLeg1\nrLeg1 rLeg1\nthird1 lLeg1")
   expect both.matching.links.count(link => link.basis is :given) == 12
   expect both.matching.links.all(link => link.basis is not :best)
-  expect both.sheet("", "").text().contains("one has to go in the middle")
+  expect report(both).contains("one has to go in the middle")
 }
 
 // A root with a branch for each of these names, all alike, and in this order.
@@ -246,15 +244,15 @@ test "pairing two matching heads leaves the other pairings certain" {
   heads = "neck 3 spine3, lEye 1 neck3, rEye 1 neck3, twin 3 spine3, lOrb 1 twin3, rOrb 1 twin3"
   giant = rig(with_hands(trunk).replace("neck 3 spine3", heads))
   both = compared(giant, person(), "neck1 neck1\ntwin1 neck1\nlEye1 neck1\nlArm1 lArm1")
-  expect both.link("lArm4").basis is :given and both.link("hips1").basis is :best
+  expect link_of(both, "lArm4").basis is :given and link_of(both, "hips1").basis is :best
 }
 
 test "the fingers along a loose chain don't take one driver twice" {
   branch = "* 6 root1, *X 1 *1, *Y 1 *1, *Thumb 2 *5, *Ring 2 *6, *Pinky 2 *6"
   ours = rig("root 1, {["a", "b", "c"].map(name => branch.replace("*", name)).join(", ")}")
   both = compared(ours, person(), "a6 lArm1\nb6 rArm1\nc6 lLeg1")
-  expect both.link("a5").basis is :loosely_given and both.link("a6").basis is :given
-  drivers = ["aThumb1", "aRing1", "aPinky1"].filter_map(name => both.link(name).driver)
+  expect link_of(both, "a5").basis is :loosely_given and link_of(both, "a6").basis is :given
+  drivers = ["aThumb1", "aRing1", "aPinky1"].filter_map(name => link_of(both, name).driver)
   expect Set.of(drivers).size == 3
 }
 
@@ -366,10 +364,7 @@ test "a doubt keeps its note while a guess rests on it, though its own chains ar
 
 test "once nothing rests on a doubt, its note goes" {
   caped = rig("{with_hands(trunk)}, cape 3 spine3")
-  expect not compared(caped, person(), "neck1 neck1\ncape1 -")
-    .sheet("", "")
-    .text()
-    .contains("In the")
+  expect not report(compared(caped, person(), "neck1 neck1\ncape1 -")).contains("In the")
 }
 
 test "the table has each joint in just one row, with its driver and how sure that is" (
@@ -384,8 +379,8 @@ test "the table has each joint in just one row, with its driver and how sure tha
     loop {
       name = tree.names[joint]
       seen.push(name)
-      expect row.cells[3] == both.driver_span(name)
-      expect row.cells[4].contains("uncertain") == both.link(name).basis.is_uncertain
+      expect row.cells[3] == driver_span(both, name)
+      expect row.cells[4].contains("uncertain") == link_of(both, name).basis.is_uncertain
       if name == first { break }
       joint = tree.parents[joint] else panic("a span runs down one path")
     }
@@ -455,29 +450,21 @@ fn expect_order_is_ignored(
 
 fn expect_same_where_certain(one: Comparison, other: Comparison) {
   for name in one.character.skeleton.names {
-    if not one.link(name).basis.is_uncertain or not other.link(name).basis.is_uncertain {
-      expect one.driver_span(name) == other.driver_span(name)
+    if not link_of(one, name).basis.is_uncertain or not link_of(other, name).basis.is_uncertain {
+      expect driver_span(one, name) == driver_span(other, name)
     }
   }
-}
-
-fn Comparison.link(self, name: Str) -> Link {
-  @matching.links[joint_named(@character.skeleton, name)]
-}
-
-fn Comparison.driver_span(self, name: Str) -> Text {
-  @link(name).driver.map(id => @performer.span(@performer.chains[id].joints)) else "-"
 }
 
 test "a leg with a holster isn't certainly the tail, if the tail suits the other leg no better" {
   cowboy = rig("{with_hands(trunk)}, holster 1 lLeg1, tail 5 hips1")
   both = compared(cowboy, person())
-  expect both.link("lLeg1").basis is :uncertain
-  expect both.sheet("", "").text().contains("lLeg1, rLeg1 and tail1 could pair up in more than one")
+  expect link_of(both, "lLeg1").basis is :uncertain
+  expect report(both).contains("lLeg1, rLeg1 and tail1 could pair up in more than one")
 
   settled = compared(cowboy, person(), each("lLeg1 lLeg1\nrLeg1 rLeg1", "tail1 tail1"))
-  expect settled.part("tail1") == "middle tail"
-  expect not settled.sheet("", "").text().contains("could pair up")
+  expect side_and_role(settled, "tail1") == "middle tail"
+  expect not report(settled).contains("could pair up")
 }
 
 test "a callout on a divided chain names its undriven joints, and is only on their row" {
@@ -543,8 +530,8 @@ test "a head isn't certainly undriven if the performer may be upside down" {
   upper = "hips 1, spine 3 hips1, neck 3 spine3, lArm 4 spine3, rArm 4 spine3"
   performer = rig("{upper}, pelvis 1 hips1, lLeg 7 pelvis1, rLeg 7 pelvis1")
   both = compared(person(), performer)
-  expect both.sheet("", "").text().contains("spine1 and pelvis1 could each lead to the head")
-  expect both.link("neck1") == Link { driver: none, basis: :uncertain }
+  expect report(both).contains("spine1 and pelvis1 could each lead to the head")
+  expect link_of(both, "neck1") == Link { driver: none, basis: :uncertain }
 }
 
 // The body as it would be read if each rival in a close call for its head had won. If the rivals
@@ -586,5 +573,5 @@ test "what's certainly undriven has no driver, whichever way a close call for a 
 test "a close call for the head leaves the parts that it can't reach certain" {
   caped = rig("{with_hands(trunk)}, cape 5 spine3, pack 1 spine3, tail 7 hips1")
   both = compared(caped, rig("{with_hands(trunk)}, cape 6 spine3"))
-  expect both.link(each("pack1", "tail1")) == Link { driver: none, basis: :best }
+  expect link_of(both, each("pack1", "tail1")) == Link { driver: none, basis: :best }
 }

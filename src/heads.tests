@@ -1,10 +1,9 @@
 // Whether a character keeps its head, whatever hair or clothes it has.
 import ./anatomy { Anatomy }
 import ./branches
-import ./comparison { Comparison }
 import ./forks
-import ./pairings
 import ./portrait
+import ./readings { chain_named, compared, link_of, report }
 import ./rigs { RunLength, joint_named, rig, shuffled }
 
 const torso = "hips 1, spine 1 hips1, chest 1 spine1, neck 1 chest1, head 1 neck1"
@@ -23,11 +22,6 @@ fn arms_with_hands(chest: Str) -> Text {
 fn person() -> Text { "{torso}, {legs}, {arms_with_hands("chest1")}" }
 fn performer() -> Text { "{torso}, {legs}, lArm 5 chest1, rArm 5 chest1" }
 
-fn compared(ours: Str, pairs: Str = "", theirs: Str = performer()) -> Comparison {
-  Comparison(rig(ours), rig(theirs), pairings.parse(pairs, rig(ours), rig(theirs)))
-}
-
-fn report(ours: Str, pairs: Str = "") -> Text { compared(ours, pairs).sheet("", "").text() }
 fn parts(runs: Str) -> Text { portrait.of("", Anatomy(rig(runs))).text() }
 
 test "pigtails and a bun are features of the head" {
@@ -56,7 +50,7 @@ test "pigtails and a bun are features of the head" {
 }
 
 test "the performer's arms drive the arms, and not the pigtails" {
-  expect report("{person()}, {pigtails_and_bun}") == """
+  expect report(compared(rig("{person()}, {pigtails_and_bun}"), rig(performer()))) == """
     46 joints: 17 driven, 29 undriven. 28 uncertain.
 
     Part       Character      Driven by  Performer      Match                Notes
@@ -88,7 +82,8 @@ test "the performer's arms drive the arms, and not the pigtails" {
 test "a centaur with no hands keeps its upper body" {
   back = "hips 1, back 1 hips1, withers 1 back1, waist 1 withers1, chest 1 waist1"
   limbs = "lHind 4 hips1, rHind 4 hips1, lFore 4 withers1, rFore 4 withers1"
-  expect report("{back}, neck 1 chest1, head 1 neck1, {limbs}, lArm 3 chest1, rArm 3 chest1") == """
+  centaur = "{back}, neck 1 chest1, head 1 neck1, {limbs}, lArm 3 chest1, rArm 3 chest1"
+  expect report(compared(rig(centaur), rig(performer()))) == """
     29 joints: 21 driven, 8 undriven. 14 uncertain.
 
     Part   Character       Driven by  Performer      Match       Notes
@@ -239,7 +234,7 @@ const bare_arms = "lArm 4 chest1, rArm 4 chest1"
 fn fingerless() -> Text { "{torso}, {legs}, {bare_arms}, {pigtails_and_bun}" }
 
 test "pairing the neck ends the spine at the arms" {
-  expect report(fingerless(), "neck1 neck1") == """
+  expect report(compared(rig(fingerless()), rig(performer()), "neck1 neck1")) == """
     32 joints: 19 driven, 13 undriven. 14 uncertain.
 
     Part       Character      Driven by  Performer      Match         Notes
@@ -260,7 +255,9 @@ test "pairing the neck ends the spine at the arms" {
 }
 
 test "pairing the head does as well as pairing the neck" {
-  expect report(fingerless(), "head1 head1\nlArm1 lArm1\nlLeg1 lLeg1") == """
+  expect report(
+    compared(rig(fingerless()), rig(performer()), "head1 head1\nlArm1 lArm1\nlLeg1 lLeg1")
+  ) == """
     32 joints: 19 driven, 13 undriven. 0 uncertain.
 
     Part       Character      Driven by  Performer      Match         Notes
@@ -304,9 +301,8 @@ test "a pairing beyond the arms never makes the head drive the hips" (
   beyond = ours.names.filter(name => name.starts_with("neck") or name.starts_with("hair")).sorted()
   paired = Set.of(chosen.map(choice => beyond.reversed()[Int(choice) % beyond.size]))
   pairs = paired.map(name => "{name} head1").join("\n")
-  both = Comparison(ours, theirs, pairings.parse(pairs, ours, theirs))
-  expect both.matching.links[joint_named(ours, "hips1")].driver
-    == both.performer.chain_of[joint_named(theirs, "hips1")]
+  both = compared(ours, theirs, pairs)
+  expect link_of(both, "hips1").driver == both.performer.chain_of[joint_named(theirs, "hips1")]
 }
 
 test "the head begins after the last limbs before the first joint that's paired with it" {
@@ -314,36 +310,48 @@ test "the head begins after the last limbs before the first joint that's paired 
   centaur = "{back}, {legs}, {bare_arms}, lEar 3 neck2, rEar 3 neck2, pig 5 neck3, tig 5 neck3"
   spine_with =
     each(("neck1", "chest1"), ("neck2", "chest1"), ("neck3", "neck2"), ("chest1", "back1"))
-  body = compared("{centaur}, bun 3 neck3", "{spine_with.0} head1").character
+  body = compared(rig("{centaur}, bun 3 neck3"), rig(performer()), "{spine_with.0} head1").character
   expect body.span(body.spine().joints) == "hips1..{spine_with.1}"
-  both = compared("{centaur}, bun 3 neck3", "neck3 head1\nneck1 neck1\nhips1 head1").character
+  both = compared(
+    rig("{centaur}, bun 3 neck3"),
+    rig(performer()),
+    "neck3 head1\nneck1 neck1\nhips1 head1",
+  ).character
   expect both.span(both.spine().joints) == "hips1..chest1"
 }
 
 test "legs and arms may leave one joint" {
   body =
     "hips 1, neck 1 hips1, head 1 neck1, {legs}, {arms_with_hands("hips1")}, {pigtails_and_bun}"
-  expect frame(compared(body, "head1 head1").character) == upright.replace("..chest1", "")
+  expect frame(compared(rig(body), rig(performer()), "head1 head1").character)
+    == upright.replace("..chest1", "")
 }
 
 test "the head doesn't drive the hips of a stick figure whose hair is longer than its limbs" {
   (leg, arm) = each((2, 2), (2, 4), (4, 2))
   limbs = "lLeg {leg} hips1, rLeg {leg} hips1, lArm {arm} chest1, rArm {arm} chest1"
-  both = compared("{torso}, {limbs}, {pigtails_and_bun}", "{each("neck1", "head1")} head1")
+  both = compared(
+    rig("{torso}, {limbs}, {pigtails_and_bun}"),
+    rig(performer()),
+    "{each("neck1", "head1")} head1",
+  )
   body = both.character
-  expect body.span(body.chains[body.chain_of[joint_named(body.skeleton, "head1")]].joints)
-    == "neck1..head1"
+  expect body.span(chain_named(body, "head1").joints) == "neck1..head1"
 }
 
 test "pairing a joint before the arms with the head leaves the spine as it was" {
-  body = compared(fingerless(), "{each("hips1", "spine1", "chest1")} head1").character
+  body = compared(
+    rig(fingerless()),
+    rig(performer()),
+    "{each("hips1", "spine1", "chest1")} head1",
+  ).character
   expect body.span(body.spine().joints) == "hips1..head1"
 }
 
 fn caped() -> Text { "{person()}, top 1 head1, cape 3 chest1" }
 
 test "a cape as long as the neck is an extra, and both are uncertain" {
-  expect report(caped()) == """
+  expect report(compared(rig(caped()), rig(performer()))) == """
     37 joints: 18 driven, 19 undriven. 34 uncertain.
 
     Part      Character      Driven by  Performer      Match                Notes
@@ -400,14 +408,14 @@ test "the shortest strands at the chest could each be the head, until a pairing 
     .sorted()
   body = Anatomy(ours)
   expect body.chains.filter(chain => chain.role is :head).map(chain => chain.first()) == [rivals[0]]
-  expect rivals.count(rival => body.chains[body.chain_of[rival]].role is :extra) >= 1
+  expect rivals.count(rival => body.chain_at(rival).role is :extra) >= 1
   expect body.doubts.any(doubt => doubt.kind is :way_to_head and doubt.joints.sorted() == rivals)
 
   theirs = rig(performer())
-  links = Comparison(ours, theirs, pairings.unpaired(ours)).matching.links
+  links = compared(ours, theirs).matching.links
   expect rivals.all(rival => links[rival].basis is :uncertain)
 
-  settled = Comparison(ours, theirs, pairings.parse("neck2 head1", ours, theirs)).character
+  settled = compared(ours, theirs, "neck2 head1").character
   expect frame(settled).ends_with("/ neck1")
   expect settled.doubts.all(doubt => doubt.kind is not :way_to_head)
 }
@@ -426,18 +434,18 @@ test "two hands pair up beside a neck and a cape, however unlike their arms are"
 }
 
 test "a performer's cape doesn't cost it its head either" {
-  expect frame(compared(person(), theirs: caped()).performer) == upright
+  expect frame(compared(rig(person()), rig(caped())).performer) == upright
 }
 
 test "two strands that are paired with the performer's arms stay a pair" {
-  body = compared(caped(), "neck1 lArm1\ncape1 rArm1").character
+  body = compared(rig(caped()), rig(performer()), "neck1 lArm1\ncape1 rArm1").character
   expect frame(body) == "hips1..chest1 / cape1..cape3 lArm1..lArm3 neck1..top1 rArm1..rArm3 / "
 }
 
 test "which sides the performer's limbs are on doesn't decide whether there's a head" {
   ours = "{caped()}, a 3 chest1, b 3 chest1"
   drivers = each("lArm1 lLeg1", "lArm1 rLeg1").words().list()
-  body = compared(ours, "a1 {drivers[0]}\nb1 {drivers[1]}").character
+  body = compared(rig(ours), rig(performer()), "a1 {drivers[0]}\nb1 {drivers[1]}").character
   expect body.chains.all(chain => chain.role is not :head)
 }
 
@@ -461,8 +469,8 @@ test "whatever strand hangs from one arm, the arms are a pair and the spine ends
   if cape is some(length) { runs += ", cape {length} chest1" }
 
   body = Anatomy(shuffled(rig(runs), seed))
-  left = body.chains[body.chain_of[joint_named(body.skeleton, "lArm1")]]
-  right = body.chains[body.chain_of[joint_named(body.skeleton, "rArm1")]]
+  left = chain_named(body, "lArm1")
+  right = chain_named(body, "rArm1")
   expect left.role is :arm and left.pair is not none and left.pair == right.pair
   expect body.span(body.spine().joints) == "hips1..chest1"
 }

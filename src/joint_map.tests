@@ -1,13 +1,9 @@
-import ./pairings
+import ./readings { compared }
 import ./rigs {
   Growth, from_paths, grown, joint_named, renamed, rig, shuffled, trunk, wished, with_copies,
   with_hands, with_limbs,
 }
 import ./skeleton { Skeleton }
-
-fn compared(ours: Skeleton, theirs: Skeleton, pairs: Str = "") -> Comparison {
-  Comparison(ours, theirs, pairings.parse(pairs, ours, theirs))
-}
 
 fn performer() -> Skeleton {
   from_paths("""

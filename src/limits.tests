@@ -1,7 +1,6 @@
 // The bodies that README.md says are misread, and the pairings that it says mend them.
-import ./comparison { Comparison }
-import ./pairings
-import ./rigs { joint_named, rig, trunk, with_hands }
+import ./readings { chain_named, compared, driver_role }
+import ./rigs { rig, trunk, with_hands }
 
 fn fingerless() -> Text { "{trunk}, lArm 4 spine3, rArm 4 spine3" }
 fn person() -> Text { with_hands(trunk) }
@@ -18,13 +17,8 @@ fn expect_mended(runs: Str, pairs: Str, names: Str) {
 }
 
 fn has_right_drivers(runs: Str, pairs: Str, names: Str) -> Bool {
-  (ours, theirs) = (rig(runs), rig(person()))
-  both = Comparison(ours, theirs, pairings.parse(pairs.replace(", ", "\n"), ours, theirs))
-  names.words().all(name => {
-    driver = both.matching.links[joint_named(ours, name)].driver
-    driver.map(id => both.performer.chains[id].role)
-      == both.performer.chain_at(joint_named(theirs, name)).role
-  })
+  both = compared(rig(runs), rig(person()), pairs)
+  names.words().all(name => driver_role(both, name) == chain_named(both.performer, name).role)
 }
 
 const whole_body = "hips1 spine3 neck1 neck3 lArm1 lArm4 rArm1 rArm4 lLeg1 lLeg4 rLeg1"

@@ -1,48 +1,43 @@
-import ./rigs { Growth, Growths, grown, joint_named, rig, shuffled, trunk, wished, with_hands }
-
-// The first joint of what drives a joint, or "-", with a "?" after it if it's uncertain.
-fn outcome(character: Anatomy, performer: Anatomy, found: Matching, name: Str) -> Text {
-  link = found.links[joint_named(character.skeleton, name)]
-  driver = link.driver.map(id => performer.skeleton.names[performer.chains[id].first()]) else "-"
-  "{driver}{if link.basis.is_uncertain { "?" } else { "" }}"
-}
+import ./readings { drivers_in }
+import ./rigs { Growth, Growths, grown, rig, shuffled, trunk, wished, with_hands }
 
 fn guessed(character: Anatomy, performer: Anatomy) -> Matching {
   match_up(character, performer, pairings.unpaired(character.skeleton))
 }
 
-// What drives each of these joints, when the performer is a plain person.
-fn drivers(runs: Str, names: Str, pairs: Str = "") -> Text {
+// What drives each of these joints, when the performer is a plain person. Unlike `compared`, this
+// gives the pairings to the matcher alone, so they don't change how the body is read.
+fn matched(runs: Str, names: Str, pairs: Str = "") -> Text {
   character = Anatomy(rig(runs))
   performer = Anatomy(rig(with_hands(trunk)))
   given = pairings.parse(pairs, character.skeleton, performer.skeleton)
   found = match_up(character, performer, given)
-  names.words().map(name => outcome(character, performer, found, name)).join(" ")
+  drivers_in(found, character, performer, names)
 }
 
 test "a person matches a person, but the sides and the fingers are uncertain" {
-  expect drivers(with_hands(trunk), "spine2 neck1 lLeg2 rLeg2 lArm1 rArm4 lThumb1 rPinky3")
+  expect matched(with_hands(trunk), "spine2 neck1 lLeg2 rLeg2 lArm1 rArm4 lThumb1 rPinky3")
     == "hips1 neck1 lLeg1? rLeg1? lArm1? rArm1? lThumb1? rPinky1?"
 }
 
 test "a tail and wings are left undriven" {
   angel = "{with_hands(trunk)}, tail 6 hips1, lWing 7 spine3, rWing 7 spine3"
-  expect drivers(angel, "tail1 lWing1 rWing1 lArm1") == "- - - lArm1?"
+  expect matched(angel, "tail1 lWing1 rWing1 lArm1") == "- - - lArm1?"
 }
 
 test "a centaur's hind legs are driven, as they're where the performer's are" {
   centaur = "{with_hands(trunk)}, lFore 4 spine1, rFore 4 spine1"
-  expect drivers(centaur, "lLeg1 rLeg1 lFore1 rFore1") == "lLeg1? rLeg1? - -"
+  expect matched(centaur, "lLeg1 rLeg1 lFore1 rFore1") == "lLeg1? rLeg1? - -"
 }
 
 test "arms drive a spider's spare legs, and any leg could have been chosen" {
   legs = ["a", "b", "c", "d", "e", "f"].map(name => "{name} 4 body1").join(", ")
-  expect drivers("body 1, head 2 body1, {legs}", "a1 d1 b1 e1 c1 f1")
+  expect matched("body 1, head 2 body1, {legs}", "a1 d1 b1 e1 c1 f1")
     == "lLeg1? rLeg1? lArm1? rArm1? -? -?"
 }
 
 test "a match that rests on a doubt is uncertain" {
-  expect drivers("{with_hands(trunk)}, cape 5 spine3", "neck1 cape1 hips1") == "neck1? -? hips1"
+  expect matched("{with_hands(trunk)}, cape 5 spine3", "neck1 cape1 hips1") == "neck1? -? hips1"
 }
 
 test "no chain of the performer's is guessed twice" (ours: Growths, theirs: Growths) {
@@ -75,35 +70,35 @@ fn expect_order_is_ignored(ours: [Growth], theirs: [Growth], seed: u8) {
   found = guessed(character, performer)
   again = guessed(other_character, other_performer)
   for name in character.skeleton.names {
-    before = outcome(character, performer, found, name)
+    before = drivers_in(found, character, performer, name)
     if not before.ends_with("?") {
-      expect outcome(other_character, other_performer, again, name) == before
+      expect drivers_in(again, other_character, other_performer, name) == before
     }
   }
 }
 
 test "pairing one limb settles the other, even against the order of the lines" {
-  expect drivers(with_hands(trunk), "lLeg1 rLeg1 lArm1 rArm1 lThumb1", "lLeg3 rLeg2\nrArm1 lArm1")
+  expect matched(with_hands(trunk), "lLeg1 rLeg1 lArm1 rArm1 lThumb1", "lLeg3 rLeg2\nrArm1 lArm1")
     == "rLeg1 lLeg1 rArm1 lArm1 rThumb1?"
   centaur = "{with_hands(trunk)}, lFore 4 spine1, rFore 4 spine1"
-  expect drivers(centaur, "lLeg1 rLeg1 lFore1 rFore1", "lFore1 lLeg1") == "- - lLeg1 rLeg1"
+  expect matched(centaur, "lLeg1 rLeg1 lFore1 rFore1", "lFore1 lLeg1") == "- - lLeg1 rLeg1"
 }
 
 test "pairing a finger settles its arm" {
-  expect drivers(with_hands(trunk), "lThumb1 lArm1 rArm1", "lThumb2 rPinky1")
+  expect matched(with_hands(trunk), "lThumb1 lArm1 rArm1", "lThumb2 rPinky1")
     == "rPinky1 rArm1 lArm1"
 }
 
 test "a pairing may join any two parts, share a driver, or leave a part undriven" {
   body = "{with_hands(trunk)}, tail 6 hips1"
-  expect drivers(body, "tail1 neck1", "tail4 neck2") == "neck1 -"
-  expect drivers(body, "lArm1 rArm1 lThumb1 rThumb1", "lArm1 lArm1\nrArm1 lArm1")
+  expect matched(body, "tail1 neck1", "tail4 neck2") == "neck1 -"
+  expect matched(body, "lArm1 rArm1 lThumb1 rThumb1", "lArm1 lArm1\nrArm1 lArm1")
     == "lArm1 lArm1 lThumb1? lThumb1?"
-  expect drivers(body, "lArm1 lThumb1 rArm1", "lArm2 -") == "- - rArm1?"
+  expect matched(body, "lArm1 lThumb1 rArm1", "lArm2 -") == "- - rArm1?"
 }
 
 test "two pairings in one chain divide it" {
-  expect drivers("worm 6", "worm1 worm3 worm4 worm5 worm6", "worm2 hips1\nworm4 neck1\nworm6 -")
+  expect matched("worm 6", "worm1 worm3 worm4 worm5 worm6", "worm2 hips1\nworm4 neck1\nworm6 -")
     == "hips1 hips1 neck1 neck1 -"
 }
 

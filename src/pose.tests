@@ -1,9 +1,9 @@
 import ./comparison { Comparison }
+import ./readings { compared }
 import ./rigs {
   Growth, Growths, grown, hand, joint_named, outline, rig, trunk, wished, with_copies, with_hands,
   with_limbs,
 }
-import ./pairings
 
 fn bone(tree: Skeleton, points: [Point], joint: Joint) -> Point {
   points[joint] - points[tree.parents[joint] else joint]
@@ -107,9 +107,7 @@ test "two unlike branches that are paired with the legs aren't mirrored" {
   tree = rig(
     "hips 1, leg 6 hips1, peg 2 hips1, spine 3 hips1, neck 3 spine3, lArm 4 spine3, rArm 4 spine3"
   )
-  performer = rig(with_hands(trunk))
-  given = pairings.parse("peg1 lLeg1\nleg1 rLeg1", tree, performer)
-  expect_clear_body(Comparison(tree, performer, given).character)
+  expect_clear_body(compared(tree, rig(with_hands(trunk)), "peg1 lLeg1, leg1 rLeg1").character)
 }
 
 fn expect_clear_pose(tree: Skeleton) { expect_clear_body(Anatomy(tree)) }
@@ -139,7 +137,7 @@ fn expect_clear_body(body: Anatomy) {
 test "a lone arm that's paired with the performer's right arm is drawn on the right" {
   tree = rig("{trunk}, arm 4 spine3, {hand("l", "arm4")}")
   performer = rig(with_hands(trunk))
-  body = Comparison(tree, performer, pairings.parse("arm1 rArm1", tree, performer)).character
+  body = compared(tree, performer, "arm1 rArm1").character
   expect spread(body)[joint_named(tree, "arm4")].x > 0.0
 }
 
@@ -159,8 +157,8 @@ test "any limb is drawn on the side of the driver that it's paired with, and mir
   joint = limbs[Int(choice) % limbs.size].first()
   performer = rig(with_hands(trunk))
   pairs = "j{joint} {if is_right { "rArm1" } else { "lArm1" }}"
-  body = Comparison(tree, performer, pairings.parse(pairs, tree, performer)).character
-  if body.chains[body.chain_of[joint]].role is :arm | :leg {
+  body = compared(tree, performer, pairs).character
+  if body.chain_at(joint).role is :arm | :leg {
     expect (bone(tree, spread(body), joint).x > 0.0) == is_right
   }
 

@@ -1,12 +1,10 @@
 // Whether a sensible pairing leaves the rest of the body as it was.
-import ./anatomy { Role }
 import ./comparison { Comparison }
 import ./doubts
 import ./joint_map
-import ./pairings
+import ./readings { compared, drivers, report, role_of }
 import ./rigs {
-  Growths, from_paths, grown, outline, RunLength, shuffled, hand, joint_named, rig, trunk,
-  with_hands,
+  Growths, RunLength, from_paths, grown, hand, outline, rig, shuffled, trunk, with_hands,
 }
 import ./skeleton { Skeleton }
 
@@ -16,30 +14,11 @@ const arms = "Chest LArm1 LArm2 LArm3 LArm4, Chest RArm1 RArm2 RArm3 RArm4"
 
 fn plain() -> Text { "- {torso}, {legs}, {arms}" }
 
-fn compared(ours: Skeleton, theirs: Skeleton, pairs: Str) -> Comparison {
-  Comparison(ours, theirs, pairings.parse(pairs.replace(", ", "\n"), ours, theirs))
-}
-
 fn in_suit(paths: Str, pairs: Str) -> Comparison {
   compared(from_paths(paths), from_paths(plain().lower_ascii()), pairs)
 }
 
 fn map_of(paths: Str, pairs: Str) -> Text { joint_map.csv(in_suit(paths, pairs)) }
-
-// The first joint of what drives each of these joints, or "-", with a "?" if it's uncertain.
-fn Comparison.drivers(self, names: Str) -> Text {
-  names.words()
-    .map(name => {
-      link = @matching.links[joint_named(@character.skeleton, name)]
-      first = link.driver.map(id => @performer.skeleton.names[@performer.chains[id].first()])
-      "{first else "-"}{if link.basis.is_uncertain { "?" } else { "" }}"
-    })
-    .join(" ")
-}
-
-fn Comparison.role(self, name: Str) -> Role {
-  @character.chains[@character.chain_of[joint_named(@character.skeleton, name)]].role
-}
 
 fn person() -> Text { with_hands(trunk) }
 
@@ -106,7 +85,7 @@ test "pairing a root-motion bone and a jaw leaves the spine and the head driven"
 
 test "pairing a tail with the hips leaves the spine driven" {
   body = "{plain()}, Hips Tail1 Tail2 Tail3 Tail4 Tail5"
-  expect in_suit(body, "LLeg1 lleg1, LArm1 larm1, Tail1 hips").sheet("", "").text() == """
+  expect report(in_suit(body, "LLeg1 lleg1, LArm1 larm1, Tail1 hips")) == """
     24 joints: 24 driven, 0 undriven. 0 uncertain.
 
     Part   Character     Driven by  Performer     Match         Notes
@@ -123,14 +102,14 @@ test "pairing a tail with the hips leaves the spine driven" {
 test "a sword settles its arm's side just as a finger does" {
   armed = rig("{person()}, sword 1 {each("rArm4", "rIndex2")}")
   side = each("l", "r")
-  found = compared(armed, rig(person()), "sword1 {side}Arm4").drivers("rArm1 lArm1")
+  found = drivers(compared(armed, rig(person()), "sword1 {side}Arm4"), "rArm1 lArm1")
   expect found.starts_with("{side}Arm1")
-  expect found == compared(armed, rig(person()), "rThumb1 {side}Thumb1").drivers("rArm1 lArm1")
+  expect found == drivers(compared(armed, rig(person()), "rThumb1 {side}Thumb1"), "rArm1 lArm1")
 }
 
 test "a ring settles its finger, and the finger its arm" {
   ringed = rig("{person()}, lBand 1 lIndex1, rBand 1 rIndex1")
-  expect compared(ringed, rig(person()), "lBand1 rPinky2").drivers("lIndex1 lArm1 rArm1")
+  expect drivers(compared(ringed, rig(person()), "lBand1 rPinky2"), "lIndex1 lArm1 rArm1")
     == "rPinky1 rArm1 lArm1"
 }
 
@@ -148,26 +127,26 @@ test "a first choice comes before a finger's word, and ties for one are uncertai
     ("lTwist1 rArm2, lArm1 lArm1", "lArm1 -"),
   )
 
-  expect compared(twisted, rig(person()), pairs).drivers("lArm1 rArm1") == expected
+  expect drivers(compared(twisted, rig(person()), pairs), "lArm1 rArm1") == expected
 }
 
 test "a bone on the base counts as hanging from the spine" {
   body = "- Root {torso}, {legs}, {arms}, Root Camera"
-  expect in_suit(body, "Camera hips").drivers("Root Hips") == "- hips"
+  expect drivers(in_suit(body, "Camera hips"), "Root Hips") == "- hips"
 }
 
 test "girdles that hang from each other both get their first choice" {
   mounts = "yoke 1 spine1, a 1 yoke1, b 2 yoke1, aL 3 a1, aR 3 a1, bL 8 b2, bR 8 b2, bell 1 a1"
   theirs = rig("{person()}, mount 1 spine1, lWing 3 mount1, rWing 3 mount1")
-  expect compared(rig("{person()}, {mounts}"), theirs, "bell1 mount1").drivers("yoke1 a1 b1")
+  expect drivers(compared(rig("{person()}, {mounts}"), theirs, "bell1 mount1"), "yoke1 a1 b1")
     == "mount1 mount1 mount1"
 }
 
 test "a doubt about the performer keeps its note while a first choice rests on it" {
   twisted = rig("{person()}, lTwist 1 lArm2, rTwist 1 rArm2")
   both = compared(twisted, rig("{person()}, glove 1 rArm4"), "lTwist1 lArm2, rTwist1 rArm2")
-  expect both.drivers("lArm1 rArm1") == "lArm1? rArm1?"
-  expect both.sheet("", "").text().contains("In the performer, lArm1 and rArm1 look like a pair")
+  expect drivers(both, "lArm1 rArm1") == "lArm1? rArm1?"
+  expect report(both).contains("In the performer, lArm1 and rArm1 look like a pair")
 }
 
 fn on_pelvis() -> Text {
@@ -203,7 +182,7 @@ test "pairing a pelvis with the hips leaves the figure upright" {
 test "pairing a pelvis with the hips doesn't break a tie for the spine, either way" {
   upper = "hips 1, spine 3 hips1, neck 2 spine3, lArm 3 spine3, rArm 3 spine3"
   tied = rig("{upper}, pelvis 1 hips1, lLeg 6 pelvis1, rLeg 6 pelvis1")
-  expect compared(tied, rig(person()), each("", "pelvis1 hips1")).drivers("lArm1") == "lLeg1?"
+  expect drivers(compared(tied, rig(person()), each("", "pelvis1 hips1")), "lArm1") == "lLeg1?"
 }
 
 const toes = "LLeg3 LToeA1 LToeA2, LLeg3 LToeB1 LToeB2, RLeg3 RToeA1 RToeA2, RLeg3 RToeB1 RToeB2"
@@ -244,16 +223,16 @@ test "a later joint of the spine still rights a figure whose toes turned it over
 }
 
 test "a later joint of the spine counts though the joint before it is paired with the hips" {
-  expect in_suit("{on_pelvis()}, {toes}", "Spine hips").drivers("LArm1") == "lleg1?"
-  expect in_suit("{on_pelvis()}, {toes}", "Spine hips, Chest chest").drivers("LArm1") == "larm1?"
+  expect drivers(in_suit("{on_pelvis()}, {toes}", "Spine hips"), "LArm1") == "lleg1?"
+  expect drivers(in_suit("{on_pelvis()}, {toes}", "Spine hips, Chest chest"), "LArm1") == "larm1?"
 }
 
 test "pairing the hips still leads the spine into a branch with more than one pair of limbs" {
   body =
     "- Root {torso}, {legs}, {arms}, Root Cart, Cart L1 L2 L3 L4 L5 L6 L7 L8 L9 L10 L11 L12 L13"
       + ", Cart R1 R2 R3 R4 R5 R6 R7 R8 R9 R10 R11 R12 R13"
-  expect in_suit(body, "").drivers("Chest") == "-"
-  expect in_suit(body, "Hips hips").drivers("Chest Neck") == "hips neck"
+  expect drivers(in_suit(body, ""), "Chest") == "-"
+  expect drivers(in_suit(body, "Hips hips"), "Chest Neck") == "hips neck"
 }
 
 test "pairing a backpack with the chest leaves the head driven" {
@@ -298,19 +277,19 @@ test "a pairing with the spine doesn't choose the head" {
   )
 
   both = compared(rig("{person()}, {worn}"), rig(person()), pairs)
-  expect both.drivers("neck1") == expected
-  expect both.role("neck1") == :head
+  expect drivers(both, "neck1") == expected
+  expect role_of(both, "neck1") == :head
 }
 
 test "a pairing with the head counts though the joint before it is paired with the spine" {
   both = in_suit("{plain()}, Chest Cape1 Cape2 Cape3", "Neck chest, Head head")
-  expect both.role("Neck") == :head and both.drivers("Cape1") == "-"
+  expect role_of(both, "Neck") == :head and drivers(both, "Cape1") == "-"
 }
 
 test "a pairing with the spine still says which of three lookalikes is in the middle" {
   body = "- {torso}, Hips Tail1 Tail2 Tail3, {legs}, {arms}, Chest Pack"
   both = in_suit(body, "Tail1 hips, Pack chest, LLeg1 lleg1")
-  expect both.role("Tail1") == :tail and both.drivers("Hips RLeg1 Neck") == "hips rleg1 neck"
+  expect role_of(both, "Tail1") == :tail and drivers(both, "Hips RLeg1 Neck") == "hips rleg1 neck"
 }
 
 test "a part keeps its driver though the strand that's paired with it was one of a pair" {
@@ -324,20 +303,19 @@ test "a part keeps its driver though the strand that's paired with it was one of
     ("{plain()}, {hair}, Chest Cape Fold1 Fold2, Cape Hem", "LEar1 head", "Neck", "neck"),
   )
 
-  expect in_suit(body, "").drivers(part) == driver
-  expect in_suit(body, pairs).drivers(part) == driver
-  expect compared(from_paths(on_pelvis()), from_paths(on_pelvis()), "LLeg1 Pelvis")
-      .drivers("Pelvis")
-    == "Pelvis"
+  expect drivers(in_suit(body, ""), part) == driver
+  expect drivers(in_suit(body, pairs), part) == driver
+  seated = from_paths(on_pelvis())
+  expect drivers(compared(seated, seated, "LLeg1 Pelvis"), "Pelvis") == "Pelvis"
 }
 
 test "pairing the eyes doesn't run the head on into a ponytail that's left undriven" {
   body = "{plain()}, Head LEye, Head REye, Head Pony1 Pony2 Pony3"
-  expect in_suit(body, "Pony1 -, LEye head, REye head").drivers("Neck Head Pony3") == "neck neck -"
+  expect drivers(in_suit(body, "Pony1 -, LEye head, REye head"), "Neck Head Pony3") == "neck neck -"
 }
 
 test "pairing a strand doesn't run the spine back into a base that's left undriven" {
-  expect in_suit("- Root Hips A1 A2, Hips B1 B2", "Root -, A1 hips").drivers("Hips") == "hips"
+  expect drivers(in_suit("- Root Hips A1 A2, Hips B1 B2", "Root -, A1 hips"), "Hips") == "hips"
 }
 
 const pigtails = "Head LPig1 LPig2 LPig3 LPig4, Head RPig1 RPig2 RPig3 RPig4"
@@ -382,7 +360,7 @@ test "pairing the head ends the spine at the chest, though a skirt hides the leg
     RPig4,-,undriven\n
     """
 
-  expect in_suit(body, "Head head").role(each("LLeg1", "RLeg1")) == :tail
+  expect role_of(in_suit(body, "Head head"), each("LLeg1", "RLeg1")) == :tail
 }
 
 test "the head doesn't drive the hips, whichever pair of limbs is hidden" {
@@ -397,12 +375,12 @@ test "the head doesn't drive the hips, whichever pair of limbs is hidden" {
   )
 
   both = in_suit("{body}, {pigtails}", "{each("Neck", "Head")} head")
-  expect both.drivers("Hips Chest Neck") == "{hips} hips neck"
+  expect drivers(both, "Hips Chest Neck") == "{hips} hips neck"
 }
 
 test "unlike branches don't move the end of the spine if two pairs are found" {
   both = in_suit("{plain()}, {pigtails}, Neck A1 A2 A3, Neck B1 B2 B3 B4 B5 B6 B7 B8", "Head head")
-  expect both.role("Neck") == :head
+  expect role_of(both, "Neck") == :head
 }
 
 type LimbLength = u8 where 2 <= it <= 6
@@ -448,7 +426,7 @@ test "pairing a pelvis with the hips changes no other part's driver" (
 ) {
   seated = Build { ..build, pelvis: max(build.pelvis, 1) }
   ours = shuffled(rig(seated.runs(outfit, "spine1 spine3 head1 lArm2")), seed)
-  before = compared(ours, rig(person()), "")
+  before = compared(ours, rig(person()))
   if before.character.chains.all(chain => chain.role is not :pelvis) { return }
 
   after = compared(ours, rig(person()), "pelvis{seated.pelvis} hips1")
@@ -470,24 +448,24 @@ test "pairing strands on the upper body with the spine never makes one of them t
   if strands.is_empty() { return }
 
   paired = Set.of(chosen.map(choice => strands[Int(choice) % strands.size]))
-  before = compared(ours, rig(person()), "")
+  before = compared(ours, rig(person()))
   after = compared(ours, rig(person()), paired.map(name => "{name} spine3").join(", "))
   for name in paired {
-    if after.role(name) is :head {
-      expect before.role(name) is :head or before.drivers(name).ends_with("?")
+    if role_of(after, name) is :head {
+      expect role_of(before, name) is :head or drivers(before, name).ends_with("?")
     }
   }
 
-  if before.drivers("head1") == "neck1" {
+  if drivers(before, "head1") == "neck1" {
     // With fewer limbs above it, a pelvis can become a close call for the spine.
     is_close = build.pelvis > 0 and doubts.has_open_trunk(after.character)
-    expect after.drivers("head1") == if is_close { "neck1?" } else { "neck1" }
+    expect drivers(after, "head1") == if is_close { "neck1?" } else { "neck1" }
   }
 }
 
 // Pairs each strand in turn with the driver of the part that it hangs from.
 fn expect_parts_keep_drivers(ours: Skeleton, theirs: Skeleton, choice: u8) {
-  before = compared(ours, theirs, "")
+  before = compared(ours, theirs)
   for strand in before.character.chains {
     part = before.character.chains[strand.parent else continue]
     driver = before.matching.links[part.first()].driver else continue
@@ -525,5 +503,5 @@ test "pairing the head never makes it drive the hips, however unlike the limbs a
   mounts = "rLeg1 lLeg2 rLeg{build.leg} lArm1 rArm2 lArm{build.arm} hips1"
   runs = "{build.runs(on_limbs, mounts)}, pig {hair + 2} head1, tig {hair + 2} head1"
   both = compared(shuffled(rig(runs), seed), rig(person()), "{each("neck1", "head1")} neck2")
-  expect not both.drivers("hips1").starts_with("neck1")
+  expect not drivers(both, "hips1").starts_with("neck1")
 }
