@@ -1,4 +1,5 @@
-import ./rigs { Growths, grown, hand, rig, trunk, with_hands }
+import ./bodies { hand, person, trunk, with_hands }
+import ./rigs { Growths, grown, rig }
 
 // The first joints of the chains that have this role.
 fn having(runs: Str, role: Role) -> Text {
@@ -8,19 +9,19 @@ fn having(runs: Str, role: Role) -> Text {
 }
 
 test "a person has legs, arms, fingers, a face and perhaps a tail" {
-  person = "{with_hands(trunk)}, lEye 1 neck3, rEye 1 neck3, jaw 2 neck3, tail 6 hips1"
-  expect having(person, :leg) == "lLeg1 rLeg1"
-  expect having(person, :arm) == "lArm1 rArm1"
-  expect having(person, :finger)
+  body = "{person()}, lEye 1 neck3, rEye 1 neck3, jaw 2 neck3, tail 6 hips1"
+  expect having(body, :leg) == "lLeg1 rLeg1"
+  expect having(body, :arm) == "lArm1 rArm1"
+  expect having(body, :finger)
     == "lThumb1 lIndex1 lMiddle1 lRing1 lPinky1 rThumb1 rIndex1 rMiddle1 rRing1 rPinky1"
-  expect having(person, :head) == "neck1"
-  expect having(person, :feature) == "lEye1 rEye1 jaw1"
-  expect having(person, :tail) == "tail1"
-  expect having(person, :extra) == ""
+  expect having(body, :head) == "neck1"
+  expect having(body, :feature) == "lEye1 rEye1 jaw1"
+  expect having(body, :tail) == "tail1"
+  expect having(body, :extra) == ""
 }
 
 test "a twist bone doesn't end an arm" {
-  twisted = "{with_hands(trunk)}, lTwist 1 lArm2, rTwist 1 rArm2"
+  twisted = "{person()}, lTwist 1 lArm2, rTwist 1 rArm2"
   expect having(twisted, :extra) == "lTwist1 rTwist1"
   expect Anatomy(rig(twisted)).chains.all(chain => chain.role is not :arm or chain.joints.size == 4)
 }

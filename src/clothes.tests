@@ -1,33 +1,20 @@
 // Whether a character keeps its arms and its shins, whatever it wears.
 import ./anatomy { Anatomy }
+import ./bodies { arm_with_hand, hand, on_both_sides, on_torso, suit, symmetrical }
 import ./portrait
 import ./readings { chain_named, compared, driver_role, drivers, report }
-import ./rigs { Growths, grown, hand, joint_named, outline, rig, shuffled, with_limbs }
+import ./rigs { Growths, grown, joint_named, outline, shuffled, with_limbs }
 import ./skeleton { Joint, Skeleton }
 
-const torso = "Hips -\nSpine Hips\nChest Spine\nNeck Chest\nHead Neck\n"
-
-fn on_both_sides(runs: Str) -> Text { "{runs.replace("*", "L")}, {runs.replace("*", "R")}" }
-
-// A torso with these runs on each side. A * stands for L or R.
-fn person(runs: Str) -> Skeleton { rig(on_both_sides(runs), torso) }
-
-// It has no fingers, as in most suits.
-fn performer() -> Skeleton {
-  rig("lleg 3 hips, rleg 3 hips, larm 4 chest, rarm 4 chest", torso.lower_ascii())
-}
-
-const arm_with_hand = "*Arm 3 Chest, *A 2 *Arm3, *B 2 *Arm3, *C 2 *Arm3, *D 2 *Arm3"
-
-fn in_scarf() -> Skeleton { person("*Leg 3 Hips, {arm_with_hand}, *Tie 4 Chest") }
+fn in_scarf() -> Skeleton { symmetrical("*Leg 3 Hips, {arm_with_hand}, *Tie 4 Chest") }
 
 fn with_hook(length: Int) -> Skeleton {
   arms = "{arm_with_hand.replace("*", "L")}, RArm {length} Chest"
-  rig("{on_both_sides("*Leg 3 Hips")}, {arms}, {on_both_sides("*Tie 4 Chest")}", torso)
+  on_torso("{on_both_sides("*Leg 3 Hips")}, {arms}, {on_both_sides("*Tie 4 Chest")}")
 }
 
 test "the performer's arms drive the arms, and not the scarf" {
-  expect report(compared(in_scarf(), performer())) == """
+  expect report(compared(in_scarf(), suit())) == """
     41 joints: 17 driven, 24 undriven. 28 uncertain.
 
     Part      Character     Driven by  Performer     Match                Notes
@@ -56,7 +43,7 @@ test "the performer's arms drive the arms, and not the scarf" {
 }
 
 test "a hook that's paired with a hand comes before the scarf too" {
-  expect report(compared(with_hook(7), performer())) == """
+  expect report(compared(with_hook(7), suit())) == """
     37 joints: 21 driven, 16 undriven. 24 uncertain.
 
     Part      Character     Driven by  Performer     Match                Notes
@@ -82,7 +69,7 @@ test "a hook that's paired with a hand comes before the scarf too" {
 }
 
 test "a strand follows its partner, once that's paired with an arm" {
-  expect report(compared(in_scarf(), performer(), "LTie1 larm1")) == """
+  expect report(compared(in_scarf(), suit(), "LTie1 larm1")) == """
     41 joints: 19 driven, 22 undriven. 6 uncertain.
 
     Part      Character     Driven by  Performer     Match         Notes
@@ -109,7 +96,7 @@ test "a strand follows its partner, once that's paired with an arm" {
 }
 
 test "with no hands, the strands that fit best are driven" {
-  expect report(compared(person("*Leg 3 Hips, *Arm 3 Chest, *Tie 4 Chest"), performer())) == """
+  expect report(compared(symmetrical("*Leg 3 Hips, *Arm 3 Chest, *Tie 4 Chest"), suit())) == """
     25 joints: 19 driven, 6 undriven. 14 uncertain.
 
     Part   Character     Driven by  Performer     Match       Notes
@@ -158,8 +145,8 @@ test "arms with hands are driven by the arms, whatever strands hang near them" (
   }
 
   fingers: Text = if has_fingers { ", {hand("*", "*Arm{arm}")}" } else { "" }
-  ours = shuffled(rig(runs, torso), seed)
-  both = compared(ours, person("*Leg 3 Hips, *Arm {arm} Chest{fingers}"))
+  ours = shuffled(on_torso(runs), seed)
+  both = compared(ours, symmetrical("*Leg 3 Hips, *Arm {arm} Chest{fingers}"))
   expect driver_role(both, each("LArm1", "RArm1")) == :arm
 }
 
@@ -174,7 +161,7 @@ test "on any body with hands, pairs of strands get just the arms that are left o
   tree = grown(steps)
   ours = with_limbs(tree, chest)
   more: Text = if has_four_arms { ", *Low 4 Chest" } else { "" }
-  both = compared(ours, person("*Leg 3 Hips, *Arm {arm} Chest{more}"))
+  both = compared(ours, symmetrical("*Leg 3 Hips, *Arm {arm} Chest{more}"))
   var has_hand = false, is_other_arm_left_out = false, is_strand_driven = false, driven = 0
   arms = both.character.chains.filter(chain => chain.role is :arm)
   for chain in arms {
@@ -197,21 +184,21 @@ test "on any body with hands, pairs of strands get just the arms that are left o
 
 test "two strands are a scarf even if their lengths differ" {
   runs = "{on_both_sides("*Leg 3 Hips, {arm_with_hand}")}, LTie 4 Chest, RTie 5 Chest"
-  expect drivers(compared(rig(runs, torso), performer()), "LArm1 RArm1 LTie1 RTie1")
+  expect drivers(compared(on_torso(runs), suit()), "LArm1 RArm1 LTie1 RTie1")
     == "larm1? rarm1? -? -?"
 }
 
 test "a scarf takes a driver that's left over, ahead of a spare leg" {
-  four_arms = person("*Leg 3 Hips, *Arm 4 Chest, *Low 7 Chest")
-  centaur = person("*Leg 3 Hips, *Fore 7 Spine, {arm_with_hand}, *Tie 4 Chest")
+  four_arms = symmetrical("*Leg 3 Hips, *Arm 4 Chest, *Low 7 Chest")
+  centaur = symmetrical("*Leg 3 Hips, *Fore 7 Spine, {arm_with_hand}, *Tie 4 Chest")
   expect drivers(compared(centaur, four_arms), "LArm1 LTie1 LFore1") == "LArm1? LLow1? -"
-  mermaid = person("{arm_with_hand}, *Tie 4 Chest")
-  expect drivers(compared(mermaid, performer()), "LArm1 LTie1") == "larm1? lleg1?"
+  mermaid = symmetrical("{arm_with_hand}, *Tie 4 Chest")
+  expect drivers(compared(mermaid, suit()), "LArm1 LTie1") == "larm1? lleg1?"
 }
 
 test "a hook as long as the scarf follows the hand, and the scarf's end follows the other end" {
   (paired, follower) = each(("LArm1", "RTie1"), ("LTie1", "RArm1"))
-  both = compared(with_hook(4), performer(), "{paired} larm1")
+  both = compared(with_hook(4), suit(), "{paired} larm1")
   body = both.character
   pair = chain_named(body, paired).pair
   expect pair?.right == joint_named(body.skeleton, follower)
@@ -219,19 +206,19 @@ test "a hook as long as the scarf follows the hand, and the scarf's end follows 
 }
 
 test "forked wings can still take the arms, until one arm is paired" {
-  winged = person("*Leg 3 Hips, {arm_with_hand}, *Wing 4 Chest, *Rib 1 *Wing4, *Tip 1 *Wing4")
-  expect drivers(compared(winged, performer()), "LArm1 LWing1") == "- larm1?"
-  expect drivers(compared(winged, performer(), "RArm1 rarm1"), "LArm1 LWing1") == "larm1 -"
+  winged = symmetrical("*Leg 3 Hips, {arm_with_hand}, *Wing 4 Chest, *Rib 1 *Wing4, *Tip 1 *Wing4")
+  expect drivers(compared(winged, suit()), "LArm1 LWing1") == "- larm1?"
+  expect drivers(compared(winged, suit(), "RArm1 rarm1"), "LArm1 LWing1") == "larm1 -"
 }
 
 test "hands that are read as legs get the arms once one is paired" {
-  ours = person("{arm_with_hand.replace("Chest", "Spine")}, *Tie 4 Chest")
-  expect drivers(compared(ours, performer()), "LArm1 LTie1") == "lleg1? larm1?"
-  expect drivers(compared(ours, performer(), "RArm1 rarm1"), "LArm1") == "larm1"
+  ours = symmetrical("{arm_with_hand.replace("Chest", "Spine")}, *Tie 4 Chest")
+  expect drivers(compared(ours, suit()), "LArm1 LTie1") == "lleg1? larm1?"
+  expect drivers(compared(ours, suit(), "RArm1 rarm1"), "LArm1") == "larm1"
 }
 
 fn in_skirt(length: Int) -> Skeleton {
-  person("*Leg 4 Hips, *Front {length} *Leg1, *Back {length} *Leg1, *Arm 3 Chest")
+  symmetrical("*Leg 4 Hips, *Front {length} *Leg1, *Back {length} *Leg1, *Arm 3 Chest")
 }
 
 test "a leg goes on past a skirt on its thigh" {
@@ -253,7 +240,7 @@ test "a leg goes on past a skirt on its thigh" {
 }
 
 test "pairing a shin under a skirt drives the whole leg, and the other follows" {
-  expect report(compared(in_skirt(4), performer(), "LLeg2 lleg2")) == """
+  expect report(compared(in_skirt(4), suit(), "LLeg2 lleg2")) == """
     35 joints: 19 driven, 16 undriven. 6 uncertain.
 
     Part     Character         Driven by  Performer     Match         Notes
@@ -274,7 +261,7 @@ test "pairing a shin under a skirt drives the whole leg, and the other follows" 
 }
 
 test "a skirt that matches the shin ends the leg, and pairings drive both parts" {
-  expect report(compared(in_skirt(3), performer(), "LLeg1 lleg1\nLLeg2 lleg2")) == """
+  expect report(compared(in_skirt(3), suit(), "LLeg1 lleg1\nLLeg2 lleg2")) == """
     31 joints: 16 driven, 15 undriven. 6 uncertain.
 
     Part   Character         Driven by  Performer     Match         Notes
@@ -297,7 +284,7 @@ test "a skirt that matches the shin ends the leg, and pairings drive both parts"
 }
 
 // The chain that a joint is in, as in "leg LLeg1..LLeg4".
-fn part(body: Anatomy, name: Str) -> Text {
+fn role_and_span(body: Anatomy, name: Str) -> Text {
   chain = chain_named(body, name)
   "{chain.role.name} {body.span(chain.joints)}"
 }
@@ -334,14 +321,14 @@ test "matching strands on the thighs never cut a leg short, unless they match it
   seed: u8,
 ) {
   arm = if has_hands { arm_with_hand } else { "*Arm 4 Chest" }
-  dressed = shuffled(person("{leg.runs("Hips")}, {arm}"), seed)
+  dressed = shuffled(symmetrical("{leg.runs("Hips")}, {arm}"), seed)
   side = each("L", "R")
-  for body in [compared(dressed, performer()).character, compared(performer(), dressed).performer] {
+  for body in [compared(dressed, suit()).character, compared(suit(), dressed).performer] {
     if leg.has_shin_like_skirt() {
-      expect part(body, "{side}Leg1") == "leg {side}Leg1"
+      expect role_and_span(body, "{side}Leg1") == "leg {side}Leg1"
     } else {
-      expect part(body, "{side}Leg1") == "leg {side}Leg1..{side}Leg{leg.length}"
-      expect part(body, "{side}Skirt00_1").starts_with("extra")
+      expect role_and_span(body, "{side}Leg1") == "leg {side}Leg1..{side}Leg{leg.length}"
+      expect role_and_span(body, "{side}Skirt00_1").starts_with("extra")
     }
   }
 }
@@ -360,52 +347,55 @@ test "a leg goes on into the longest branch that matches no other, if there's ju
     ),
   )
 
-  expect part(Anatomy(person("*Leg 1 Hips, {on_thigh}, *Arm 4 Chest")), "LLeg1") == "leg {leg}"
+  expect role_and_span(Anatomy(symmetrical("*Leg 1 Hips, {on_thigh}, *Arm 4 Chest")), "LLeg1")
+    == "leg {leg}"
 }
 
 test "strands still end an arm at its first joint, and a leg at a later one" {
   skirt = "*Leg 5 Hips, *Front 2 *Leg2, *Back 2 *Leg2"
-  body = Anatomy(person("{skirt}, *Arm 4 Chest, *X 2 *Arm1, *Y 2 *Arm1"))
-  expect part(body, "LArm1") == "arm LArm1" and part(body, "LLeg1") == "leg LLeg1..LLeg2"
+  body = Anatomy(symmetrical("{skirt}, *Arm 4 Chest, *X 2 *Arm1, *Y 2 *Arm1"))
+  expect role_and_span(body, "LArm1") == "arm LArm1"
+    and role_and_span(body, "LLeg1") == "leg LLeg1..LLeg2"
 }
 
 test "a skirt on the hips can still take the legs, until one leg is paired" {
-  ours = person("*Leg 4 Hips, *Skirt 3 Hips, *Arm 3 Chest")
-  expect drivers(compared(ours, performer()), "LLeg1 LSkirt1") == "- lleg1?"
-  expect drivers(compared(ours, performer(), "RLeg1 rleg1"), "LLeg1 LSkirt1") == "lleg1 -"
+  ours = symmetrical("*Leg 4 Hips, *Skirt 3 Hips, *Arm 3 Chest")
+  expect drivers(compared(ours, suit()), "LLeg1 LSkirt1") == "- lleg1?"
+  expect drivers(compared(ours, suit(), "RLeg1 rleg1"), "LLeg1 LSkirt1") == "lleg1 -"
 }
 
 test "legs whose skirts differ too much are a pair once both thighs are paired" {
   skirts = "LX 2 LLeg1, LY 2 LLeg1, RX 7 RLeg1, RY 7 RLeg1, RZ 7 RLeg1, RW 7 RLeg1"
-  ours = rig("{on_both_sides("*Leg 4 Hips, *Arm 3 Chest")}, {skirts}", torso)
-  expect not part(Anatomy(ours), "LLeg1").starts_with("leg")
-  body = compared(ours, performer(), "LLeg1 lleg1\nRLeg1 rleg1").character
-  expect part(body, "LLeg1") == "leg LLeg1..LLeg4" and part(body, "RLeg1") == "leg RLeg1..RLeg4"
+  ours = on_torso("{on_both_sides("*Leg 4 Hips, *Arm 3 Chest")}, {skirts}")
+  expect not role_and_span(Anatomy(ours), "LLeg1").starts_with("leg")
+  body = compared(ours, suit(), "LLeg1 lleg1\nRLeg1 rleg1").character
+  expect role_and_span(body, "LLeg1") == "leg LLeg1..LLeg4"
+    and role_and_span(body, "RLeg1") == "leg RLeg1..RLeg4"
 }
 
-fn on_pelvis(runs: Str) -> Skeleton { rig("Pelvis 1 Hips, {on_both_sides(runs)}", torso) }
+fn with_pelvis(runs: Str) -> Skeleton { on_torso("Pelvis 1 Hips, {on_both_sides(runs)}") }
 
 test "a skirt doesn't lead the spine into a pelvis" {
-  ours = on_pelvis("*Leg 4 Pelvis1, *Front 4 *Leg1, *Back 4 *Leg1, *Arm 4 Chest")
+  ours = with_pelvis("*Leg 4 Pelvis1, *Front 4 *Leg1, *Back 4 *Leg1, *Arm 4 Chest")
   body = Anatomy(ours)
-  expect part(body, "Hips") == "spine Hips..Chest"
-  expect part(body, "LLeg1") == "leg LLeg1..LLeg4"
-  expect report(compared(ours, performer())).contains("could each lead to the head")
-  expect not report(compared(ours, performer(), "Spine spine"))
-    .contains("could each lead to the head")
+  expect role_and_span(body, "Hips") == "spine Hips..Chest"
+  expect role_and_span(body, "LLeg1") == "leg LLeg1..LLeg4"
+  expect report(compared(ours, suit())).contains("could each lead to the head")
+  expect not report(compared(ours, suit(), "Spine spine")).contains("could each lead to the head")
 }
 
 test "if a short skirt or toes lead the spine into a pelvis, pairing the spine brings it back" {
   more = each("*Front 1 *Leg1, *Back 1 *Leg1", "*Big 1 *Leg4, *Little 1 *Leg4")
-  ours = on_pelvis("*Leg 4 Pelvis1, {more}, *Arm 4 Chest")
-  expect part(Anatomy(ours), "LLeg1") == "arm LLeg1..LLeg4"
-  expect part(compared(ours, performer(), "Spine spine").character, "LLeg1") == "leg LLeg1..LLeg4"
+  ours = with_pelvis("*Leg 4 Pelvis1, {more}, *Arm 4 Chest")
+  expect role_and_span(Anatomy(ours), "LLeg1") == "arm LLeg1..LLeg4"
+  expect role_and_span(compared(ours, suit(), "Spine spine").character, "LLeg1")
+    == "leg LLeg1..LLeg4"
 }
 
 test "beyond the hips, strands on the shoulders still draw the spine" {
   limbs = "*Leg 4 Hips, *Fore 6 Yoke1, *Arm 4 Chest, *Front 4 *Arm1, *Back 4 *Arm1"
-  body = Anatomy(rig("Yoke 1 Spine, {on_both_sides(limbs)}", torso))
-  expect part(body, "Hips") == "spine Hips..Chest"
+  body = Anatomy(on_torso("Yoke 1 Spine, {on_both_sides(limbs)}"))
+  expect role_and_span(body, "Hips") == "spine Hips..Chest"
 }
 
 test "matching strands never cut short a leg that hangs from a pelvis" (
@@ -416,19 +406,21 @@ test "matching strands never cut short a leg that hangs from a pelvis" (
 ) {
   arm = if has_hands { arm_with_hand } else { "*Arm 4 Chest" }
   trunk: Text = if has_tail { "Pelvis 1 Hips, Tail 6 Pelvis1" } else { "Pelvis 1 Hips" }
-  dressed = rig("{trunk}, {on_both_sides("{leg.runs("Pelvis1")}, {arm}")}", torso)
-  bare = rig("{trunk}, {on_both_sides("{leg.bare_runs("Pelvis1")}, {arm}")}", torso)
-  if part(Anatomy(bare), "LLeg1").starts_with("leg") and not leg.has_shin_like_skirt() {
-    expect part(Anatomy(shuffled(dressed, seed)), "LLeg1").ends_with(" LLeg1..LLeg{leg.length}")
+  dressed = on_torso("{trunk}, {on_both_sides("{leg.runs("Pelvis1")}, {arm}")}")
+  bare = on_torso("{trunk}, {on_both_sides("{leg.bare_runs("Pelvis1")}, {arm}")}")
+  if role_and_span(Anatomy(bare), "LLeg1").starts_with("leg") and not leg.has_shin_like_skirt() {
+    expect role_and_span(Anatomy(shuffled(dressed, seed)), "LLeg1")
+      .ends_with(" LLeg1..LLeg{leg.length}")
   }
 }
 
 test "on a longer pelvis, a skirt can turn the figure over until the spine is paired" {
   limbs = "*Leg 4 Pelvis2, *A 2 *Leg1, *B 2 *Leg1, *C 2 *Leg1, *Arm 4 Chest"
-  ours = rig("Pelvis 2 Hips, {on_both_sides(limbs)}", torso)
-  expect part(Anatomy(ours), "LLeg1") == "arm LLeg1"
-  expect part(compared(ours, performer(), "Spine spine").character, "LLeg1") == "leg LLeg1..LLeg4"
+  ours = on_torso("Pelvis 2 Hips, {on_both_sides(limbs)}")
+  expect role_and_span(Anatomy(ours), "LLeg1") == "arm LLeg1"
+  expect role_and_span(compared(ours, suit(), "Spine spine").character, "LLeg1")
+    == "leg LLeg1..LLeg4"
 
-  shorter = rig("Pelvis 1 Hips, {on_both_sides(limbs.replace("Pelvis2", "Pelvis1"))}", torso)
-  expect part(Anatomy(shorter), "LLeg1") == "leg LLeg1..LLeg4"
+  shorter = on_torso("Pelvis 1 Hips, {on_both_sides(limbs.replace("Pelvis2", "Pelvis1"))}")
+  expect role_and_span(Anatomy(shorter), "LLeg1") == "leg LLeg1..LLeg4"
 }

@@ -1,17 +1,16 @@
+import ./bodies { monkey, person, trunk, with_hands }
 import ./drawings { read_back, without_tags }
 import ./hints { Hints }
 import ./readings { chain_named, compared, driver_span, link_of, report }
 import ./rigs {
-  Growth, Growths, grown, joint_named, numbered, renamed, rig, shuffled, trunk, wished, with_copies,
-  with_hands, with_limbs,
+  Growth, Growths, grown, joint_named, numbered, renamed, rig, shuffled, wished, with_copies,
+  with_limbs,
 }
 
 fn side_and_role(both: Comparison, name: Str) -> Text {
   chain = chain_named(both.character, name)
   "{chain.side.name} {chain.role.name}"
 }
-
-fn person() -> Skeleton { rig("{with_hands(trunk)}, tail 7 hips1") }
 
 test "the report has every chain, and a note for each tie and undriven part" {
   bird = rig("body 1, a 3 body1, b 3 body1, spur 1 a1, barb 1 b1, beak 2 body1, tail 6 body1")
@@ -97,20 +96,20 @@ test "each note has a badge in the picture, with a line to each of its chains" (
 }
 
 test "a paired limb is drawn on its driver's side" {
-  both = compared(person(), person(), "lLeg2 rLeg1\nlThumb3 rThumb1")
+  both = compared(monkey(), monkey(), "lLeg2 rLeg1\nlThumb3 rThumb1")
   expect side_and_role(both, "lLeg1") == "right leg" and side_and_role(both, "rLeg1") == "left leg"
   expect side_and_role(both, "lArm1") == "right arm"
 }
 
 test "a pairing says which of three lookalikes is the tail" {
-  both = compared(rig("{with_hands(trunk)}, third 4 hips1"), person(), "lLeg4 tail1")
+  both = compared(rig("{person()}, third 4 hips1"), monkey(), "lLeg4 tail1")
   expect side_and_role(both, "lLeg1") == "middle tail"
     and side_and_role(both, "third1") == "right leg"
   expect both.character.doubts.is_empty()
 }
 
 test "a pairing says which branch is the neck" {
-  both = compared(rig("{with_hands(trunk)}, cape 5 spine3"), person(), "cape5 neck3")
+  both = compared(rig("{person()}, cape 5 spine3"), monkey(), "cape5 neck3")
   expect side_and_role(both, "cape1") == "middle head"
     and side_and_role(both, "neck1") == "middle extra"
   expect both.character.doubts.is_empty()
@@ -118,8 +117,8 @@ test "a pairing says which branch is the neck" {
 
 test "pairings make legs of branches that aren't alike, but don't mirror them" {
   pegged = rig(with_hands("hips 1, leg 6 hips1, peg 2 hips1, spine 3 hips1, neck 3 spine3"))
-  expect side_and_role(compared(pegged, person()), "leg1") == "middle tail"
-  both = compared(pegged, person(), "peg1 lLeg1\nleg1 rLeg1")
+  expect side_and_role(compared(pegged, monkey()), "leg1") == "middle tail"
+  both = compared(pegged, monkey(), "peg1 lLeg1\nleg1 rLeg1")
   expect side_and_role(both, "peg1") == "left leg" and side_and_role(both, "leg1") == "right leg"
   expect both.character.chains.all(
     chain => chain.role is not :leg or chain.pair?.is_mirrored == false
@@ -192,8 +191,8 @@ test "a lopsided pair is as long whichever side is the left" {
 }
 
 test "if three lookalikes are all paired as legs, each is driven, and the rest is in doubt" {
-  tripod = rig("{with_hands(trunk)}, third 4 hips1")
-  both = compared(tripod, person(), "lLeg1 lLeg1\nrLeg1 rLeg1\nthird1 lLeg1")
+  tripod = rig("{person()}, third 4 hips1")
+  both = compared(tripod, monkey(), "lLeg1 lLeg1\nrLeg1 rLeg1\nthird1 lLeg1")
   expect both.matching.links.count(link => link.basis is :given) == 12
   expect both.matching.links.all(link => link.basis is not :best)
   expect report(both).contains("one has to go in the middle")
@@ -236,21 +235,21 @@ test "in the character's lookalikes, only the joint that a pairing names is cert
 }
 
 test "a lookalike that a pairing puts on one side is certain along its whole chain" {
-  made = compared(lookalikes(each("a b c", "b c a")), person(), "a3 lLeg1").sheet("", "")
+  made = compared(lookalikes(each("a b c", "b c a")), monkey(), "a3 lLeg1").sheet("", "")
   expect made.rows.any(row => row.cells[1..5] == ["a1..a3", "leg", "lLeg1..lLeg4", "your pairing"])
 }
 
 test "pairing two matching heads leaves the other pairings certain" {
   heads = "neck 3 spine3, lEye 1 neck3, rEye 1 neck3, twin 3 spine3, lOrb 1 twin3, rOrb 1 twin3"
-  giant = rig(with_hands(trunk).replace("neck 3 spine3", heads))
-  both = compared(giant, person(), "neck1 neck1\ntwin1 neck1\nlEye1 neck1\nlArm1 lArm1")
+  giant = rig(person().replace("neck 3 spine3", heads))
+  both = compared(giant, monkey(), "neck1 neck1\ntwin1 neck1\nlEye1 neck1\nlArm1 lArm1")
   expect link_of(both, "lArm4").basis is :given and link_of(both, "hips1").basis is :best
 }
 
 test "the fingers along a loose chain don't take one driver twice" {
   branch = "* 6 root1, *X 1 *1, *Y 1 *1, *Thumb 2 *5, *Ring 2 *6, *Pinky 2 *6"
   ours = rig("root 1, {["a", "b", "c"].map(name => branch.replace("*", name)).join(", ")}")
-  both = compared(ours, person(), "a6 lArm1\nb6 rArm1\nc6 lLeg1")
+  both = compared(ours, monkey(), "a6 lArm1\nb6 rArm1\nc6 lLeg1")
   expect link_of(both, "a5").basis is :loosely_given and link_of(both, "a6").basis is :given
   drivers = ["aThumb1", "aRing1", "aPinky1"].filter_map(name => link_of(both, name).driver)
   expect Set.of(drivers).size == 3
@@ -333,7 +332,7 @@ data Casting { ours: Brood, theirs: Brood, is_performer_plain: Bool, wishes: Lis
 
 fn Casting.compared(self, seed: u8) -> Comparison {
   character = @ours.skeleton()
-  performer = if @is_performer_plain { person() } else { @theirs.skeleton() }
+  performer = if @is_performer_plain { monkey() } else { @theirs.skeleton() }
   branch_size = grown(@ours.branch).size()
   var aimed = Map<Text, Text>()
   for number, (joint, driver) in @wishes.first_items(6) {
@@ -357,14 +356,14 @@ test "the order of the lines decides nothing certain, with pairings inside looka
 }
 
 test "a doubt keeps its note while a guess rests on it, though its own chains are all paired" {
-  made = compared(numbered("0 0 0"), person(), "j1 neck1\nj3 neck1").sheet("", "")
+  made = compared(numbered("0 0 0"), monkey(), "j1 neck1\nj3 neck1").sheet("", "")
   expect made.rows[3].cells[4..] == ["undriven, uncertain", "x1 (rests on a guess in the notes)"]
   expect made.notes[0].text == "In the character, j1 and j3 could each lead to the head."
 }
 
 test "once nothing rests on a doubt, its note goes" {
-  caped = rig("{with_hands(trunk)}, cape 3 spine3")
-  expect not report(compared(caped, person(), "neck1 neck1\ncape1 -")).contains("In the")
+  caped = rig("{person()}, cape 3 spine3")
+  expect not report(compared(caped, monkey(), "neck1 neck1\ncape1 -")).contains("In the")
 }
 
 test "the table has each joint in just one row, with its driver and how sure that is" (
@@ -457,24 +456,24 @@ fn expect_same_where_certain(one: Comparison, other: Comparison) {
 }
 
 test "a leg with a holster isn't certainly the tail, if the tail suits the other leg no better" {
-  cowboy = rig("{with_hands(trunk)}, holster 1 lLeg1, tail 5 hips1")
-  both = compared(cowboy, person())
+  cowboy = rig("{person()}, holster 1 lLeg1, tail 5 hips1")
+  both = compared(cowboy, monkey())
   expect link_of(both, "lLeg1").basis is :uncertain
   expect report(both).contains("lLeg1, rLeg1 and tail1 could pair up in more than one")
 
-  settled = compared(cowboy, person(), each("lLeg1 lLeg1\nrLeg1 rLeg1", "tail1 tail1"))
+  settled = compared(cowboy, monkey(), each("lLeg1 lLeg1\nrLeg1 rLeg1", "tail1 tail1"))
   expect side_and_role(settled, "tail1") == "middle tail"
   expect not report(settled).contains("could pair up")
 }
 
 test "a callout on a divided chain names its undriven joints, and is only on their row" {
-  made = compared(person(), person(), "tail1 tail1\ntail6 -").sheet("", "")
+  made = compared(monkey(), monkey(), "tail1 tail1\ntail6 -").sheet("", "")
   expect made.notes.last()?.text == "Undriven tail: tail6..tail7."
   expect made.rows.filter(row => row.cells[5] == "x1").map(row => row.cells[1]) == ["tail6..tail7"]
 }
 
 test "a callout on an arm doesn't speak for a finger that's driven" {
-  made = compared(person(), person(), "lArm1 -\nlThumb1 lThumb1").sheet("", "")
+  made = compared(monkey(), monkey(), "lArm1 -\nlThumb1 lThumb1").sheet("", "")
   expect made.notes.last()?.text == "Undriven arm: lArm1, with some of what hangs from there."
 }
 
@@ -495,7 +494,7 @@ test "whatever a callout names or points at is undriven, and it misses no undriv
   wishes: List<(u8, u8?)>,
 ) {
   tree = with_limbs(grown(ours.first_items(4)), chest)
-  both = Comparison(tree, person(), wished(tree, person(), wishes))
+  both = Comparison(tree, monkey(), wished(tree, monkey(), wishes))
   made = both.sheet("", "")
   drawing = read_back(made.svg())[0]
   callouts = made.notes.filter(note => note.kind is :undriven)
@@ -529,7 +528,7 @@ test "whatever a callout names or points at is undriven, and it misses no undriv
 test "a head isn't certainly undriven if the performer may be upside down" {
   upper = "hips 1, spine 3 hips1, neck 3 spine3, lArm 4 spine3, rArm 4 spine3"
   performer = rig("{upper}, pelvis 1 hips1, lLeg 7 pelvis1, rLeg 7 pelvis1")
-  both = compared(person(), performer)
+  both = compared(monkey(), performer)
   expect report(both).contains("spine1 and pelvis1 could each lead to the head")
   expect link_of(both, "neck1") == Link { driver: none, basis: :uncertain }
 }
@@ -555,8 +554,8 @@ test "what's certainly undriven has no driver, whichever way a close call for a 
   theirs: Growths?,
 ) {
   both = compared(
-    ours.map(steps => grown(steps)) else person(),
-    theirs.map(steps => grown(steps)) else person(),
+    ours.map(steps => grown(steps)) else monkey(),
+    theirs.map(steps => grown(steps)) else monkey(),
   )
 
   unpaired = pairings.unpaired(both.character.skeleton)
@@ -571,7 +570,7 @@ test "what's certainly undriven has no driver, whichever way a close call for a 
 }
 
 test "a close call for the head leaves the parts that it can't reach certain" {
-  caped = rig("{with_hands(trunk)}, cape 5 spine3, pack 1 spine3, tail 7 hips1")
-  both = compared(caped, rig("{with_hands(trunk)}, cape 6 spine3"))
+  caped = rig("{person()}, cape 5 spine3, pack 1 spine3, tail 7 hips1")
+  both = compared(caped, rig("{person()}, cape 6 spine3"))
   expect link_of(both, each("pack1", "tail1")) == Link { driver: none, basis: :best }
 }

@@ -1,4 +1,5 @@
-import ./rigs { rig, trunk, with_hands }
+import ./bodies { person }
+import ./rigs { rig }
 
 fn loose(runs: Str) -> Text {
   body = Anatomy(rig(runs))
@@ -13,7 +14,7 @@ fn three_of(runs: Str) -> Text {
 }
 
 test "pairs, and lookalikes that are cut alike, aren't loose" {
-  expect loose(with_hands(trunk)) == ""
+  expect loose(person()) == ""
   expect loose(three_of("* 4 root1")) == ""
   expect loose(three_of("* 4 root1, *Big 1 *4, *Little 1 *4")) == ""
 }

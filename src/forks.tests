@@ -1,4 +1,5 @@
-import ./rigs { Growths, grown, hand, joint_named, outline, rig, trunk, with_hands }
+import ./bodies { hand, person, trunk }
+import ./rigs { Growths, grown, joint_named, outline, rig }
 
 // Mirrored pairs are written a=b, lopsided ones a~b, and lookalikes in brackets.
 fn described(runs: Str, at: Str) -> Text {
@@ -13,21 +14,21 @@ fn described(runs: Str, at: Str) -> Text {
 }
 
 test "matching branches pair up, and an odd one is noted" {
-  expect described(with_hands(trunk), "hips1") == "lLeg1=rLeg1 spine1"
+  expect described(person(), "hips1") == "lLeg1=rLeg1 spine1"
   expect described("{trunk}, tail 4 hips1", "hips1")
     == "lLeg1=rLeg1 spine1 tail1 [lLeg1 rLeg1 tail1]"
 }
 
 test "an arm with a sword or a hook still pairs with the other arm" {
-  expect described("{with_hands(trunk)}, sword 1 rArm4", "spine3") == "lArm1~rArm1 neck1"
+  expect described("{person()}, sword 1 rArm4", "spine3") == "lArm1~rArm1 neck1"
   pirate = "{trunk}, lArm 4 spine3, {hand("l", "lArm4")}, hook 5 spine3"
   expect described(pirate, "spine3") == "lArm1~hook1 neck1"
-  expect described("{with_hands(trunk)}, holster 1 lLeg1", "hips1") == "lLeg1~rLeg1 spine1"
+  expect described("{person()}, holster 1 lLeg1", "hips1") == "lLeg1~rLeg1 spine1"
 }
 
 test "the front and back of a body aren't a pair" {
   expect described("middle 1, front 6 middle1, back 7 middle1", "middle1") == "back1 front1"
-  expect described("{with_hands(trunk)}, cape 4 spine3", "spine3") == "lArm1=rArm1 cape1 neck1"
+  expect described("{person()}, cape 4 spine3", "spine3") == "lArm1=rArm1 cape1 neck1"
   one_armed = "{trunk}, lArm 4 spine3, {hand("l", "lArm4")}"
   expect described(one_armed, "spine3") == "lArm1 neck1"
 }

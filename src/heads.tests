@@ -1,31 +1,16 @@
 // Whether a character keeps its head, whatever hair or clothes it has.
 import ./anatomy { Anatomy }
+import ./bodies { doll, doll_arms, doll_legs, doll_suit, doll_torso, pigtails_and_bun }
 import ./branches
 import ./forks
 import ./portrait
-import ./readings { chain_named, compared, link_of, report }
+import ./readings { chain_named, compared, in_doll_suit, link_of, report }
 import ./rigs { RunLength, joint_named, rig, shuffled }
 
-const torso = "hips 1, spine 1 hips1, chest 1 spine1, neck 1 chest1, head 1 neck1"
-const legs = "lLeg 3 hips1, rLeg 3 hips1"
-const pigtails_and_bun = "pig 5 head1, tig 5 head1, bun 3 head1"
-
-fn arms_with_hands(chest: Str) -> Text {
-  ["l", "r"]
-    .map(side => {
-      fingers = ["A", "B", "C", "D"].map(name => "{side}{name} 2 {side}Arm3")
-      "{side}Arm 3 {chest}, {fingers.join(", ")}"
-    })
-    .join(", ")
-}
-
-fn person() -> Text { "{torso}, {legs}, {arms_with_hands("chest1")}" }
-fn performer() -> Text { "{torso}, {legs}, lArm 5 chest1, rArm 5 chest1" }
-
-fn parts(runs: Str) -> Text { portrait.of("", Anatomy(rig(runs))).text() }
+fn portrait_text(runs: Str) -> Text { portrait.of("", Anatomy(rig(runs))).text() }
 
 test "pigtails and a bun are features of the head" {
-  expect parts("{person()}, {pigtails_and_bun}") == """
+  expect portrait_text("{doll()}, {pigtails_and_bun}") == """
     46 joints in 17 chains.
 
     Part       Chain          Joints  Hangs from  Pairs with  Notes
@@ -50,7 +35,7 @@ test "pigtails and a bun are features of the head" {
 }
 
 test "the performer's arms drive the arms, and not the pigtails" {
-  expect report(compared(rig("{person()}, {pigtails_and_bun}"), rig(performer()))) == """
+  expect report(in_doll_suit("{doll()}, {pigtails_and_bun}")) == """
     46 joints: 17 driven, 29 undriven. 28 uncertain.
 
     Part       Character      Driven by  Performer      Match                Notes
@@ -83,7 +68,7 @@ test "a centaur with no hands keeps its upper body" {
   back = "hips 1, back 1 hips1, withers 1 back1, waist 1 withers1, chest 1 waist1"
   limbs = "lHind 4 hips1, rHind 4 hips1, lFore 4 withers1, rFore 4 withers1"
   centaur = "{back}, neck 1 chest1, head 1 neck1, {limbs}, lArm 3 chest1, rArm 3 chest1"
-  expect report(compared(rig(centaur), rig(performer()))) == """
+  expect report(in_doll_suit(centaur)) == """
     29 joints: 21 driven, 8 undriven. 14 uncertain.
 
     Part   Character       Driven by  Performer      Match       Notes
@@ -108,7 +93,7 @@ test "forked wings beyond the hands are arms" {
     "{side}Wing 3 back2, {side}Rib 3 {side}Wing3, {side}Tip 3 {side}Wing3"
   })
 
-  expect parts("{back}, {legs}, {arms_with_hands("chest1")}, {wings.join(", ")}") == """
+  expect portrait_text("{back}, {doll_legs}, {doll_arms("chest1")}, {wings.join(", ")}") == """
     54 joints in 20 chains.
 
     Part      Chain           Joints  Hangs from  Pairs with  Notes
@@ -145,9 +130,9 @@ fn Build.runs(self) -> Text {
   hips = if has.has(:base) { "root 2, hips 1 root2" } else { "hips 1" }
   var runs = "{hips}, spine {@spine} hips1, chest 1 spine{@spine}, neck {@neck} chest1"
   runs += if has.has(:pelvis) {
-    ", pelvis 1 hips1, {legs.replace("hips", "pelvis")}"
+    ", pelvis 1 hips1, {doll_legs.replace("hips", "pelvis")}"
   } else {
-    ", {legs}"
+    ", {doll_legs}"
   }
 
   if has.has(:tail) { runs += ", tail 8 hips1" }
@@ -158,7 +143,7 @@ fn Build.runs(self) -> Text {
 }
 
 fn Build.with_hands(self) -> Text {
-  "{@runs()}, {arms_with_hands("chest1")}{if @accessories.has(:sword) { ", sword 1 rArm3" } else { "" }}"
+  "{@runs()}, {doll_arms("chest1")}{if @accessories.has(:sword) { ", sword 1 rArm3" } else { "" }}"
 }
 
 type StrandLength = u8 where 1 <= it <= 7
@@ -200,41 +185,42 @@ test "a person with hands keeps the spine, the arms and the neck under any hair"
 
 test "a strand that pairs up with a forked jaw is still hair" {
   face = "jaw 1 head1, tongue 2 jaw1, teeth 1 jaw1, ponytail 4 head1"
-  expect frame(Anatomy(rig("{person()}, {face}"))) == upright
+  expect frame(Anatomy(rig("{doll()}, {face}"))) == upright
 }
 
 test "the head doesn't run on down its longest strand" {
-  body = Anatomy(rig("{person()}, braid 20 head1, crown 1 head1, pig 3 crown1, tig 3 crown1"))
+  body = Anatomy(rig("{doll()}, braid 20 head1, crown 1 head1, pig 3 crown1, tig 3 crown1"))
   expect body.chains.filter(chain => chain.role is :head).map(chain => body.span(chain.joints))
     == ["neck1..head1"]
 }
 
 test "two bunches of hair aren't a close call for the spine" {
   bunches = "front 1 head1, a 4 front1, b 4 front1, back 2 head1, c 3 back2, d 3 back2, bun 2 head1"
-  body = Anatomy(rig("{person()}, {bunches}, lEar 3 head1, rEar 3 head1"))
+  body = Anatomy(rig("{doll()}, {bunches}, lEar 3 head1, rEar 3 head1"))
   expect frame(body) == upright and body.doubts.all(doubt => doubt.kind is not :way_to_head)
 }
 
 test "hands count when their arms hang from a girdle" {
   hair = "pig 15 head1, tig 15 head1, bun 3 head1"
-  expect frame(Anatomy(rig("{torso}, {legs}, yoke 1 chest1, {arms_with_hands("yoke1")}, {hair}")))
-    == upright
+  expect frame(
+    Anatomy(rig("{doll_torso}, {doll_legs}, yoke 1 chest1, {doll_arms("yoke1")}, {hair}"))
+  ) == upright
 }
 
 test "strands one joint beyond the hands, or beyond feet with toes, are limbs" {
-  winged = Anatomy(rig("{person()}, lWing 5 neck1, rWing 5 neck1, top 1 head1"))
+  winged = Anatomy(rig("{doll()}, lWing 5 neck1, rWing 5 neck1, top 1 head1"))
   expect frame(winged)
     == "hips1..neck1 / lArm1..lArm3 lWing1..lWing5 rArm1..rArm3 rWing1..rWing5 / head1"
-  bird = Anatomy(rig("{torso}, {arms_with_hands("hips1")}, lWing 5 chest1, rWing 5 chest1"))
+  bird = Anatomy(rig("{doll_torso}, {doll_arms("hips1")}, lWing 5 chest1, rWing 5 chest1"))
   expect frame(bird) == "hips1..chest1 / lWing1..lWing5 rWing1..rWing5 / neck1"
 }
 
 const bare_arms = "lArm 4 chest1, rArm 4 chest1"
 
-fn fingerless() -> Text { "{torso}, {legs}, {bare_arms}, {pigtails_and_bun}" }
+fn hairy_without_hands() -> Text { "{doll_torso}, {doll_legs}, {bare_arms}, {pigtails_and_bun}" }
 
 test "pairing the neck ends the spine at the arms" {
-  expect report(compared(rig(fingerless()), rig(performer()), "neck1 neck1")) == """
+  expect report(in_doll_suit(hairy_without_hands(), "neck1 neck1")) == """
     32 joints: 19 driven, 13 undriven. 14 uncertain.
 
     Part       Character      Driven by  Performer      Match         Notes
@@ -255,9 +241,7 @@ test "pairing the neck ends the spine at the arms" {
 }
 
 test "pairing the head does as well as pairing the neck" {
-  expect report(
-    compared(rig(fingerless()), rig(performer()), "head1 head1\nlArm1 lArm1\nlLeg1 lLeg1")
-  ) == """
+  expect report(in_doll_suit(hairy_without_hands(), "head1 head1\nlArm1 lArm1\nlLeg1 lLeg1")) == """
     32 joints: 19 driven, 13 undriven. 0 uncertain.
 
     Part       Character      Driven by  Performer      Match         Notes
@@ -279,9 +263,9 @@ type Performer = plain | neck_like_arms | neck_like_cape
 
 fn Performer.runs(self) -> Text {
   match self {
-    :plain => performer()
-    :neck_like_arms => "{torso}, top 1 head1, {legs}, lArm 3 chest1, rArm 3 chest1"
-    :neck_like_cape => "{person()}, cape 2 chest1"
+    :plain => doll_suit()
+    :neck_like_arms => "{doll_torso}, top 1 head1, {doll_legs}, lArm 3 chest1, rArm 3 chest1"
+    :neck_like_cape => "{doll()}, cape 2 chest1"
   }
 }
 
@@ -307,51 +291,37 @@ test "a pairing beyond the arms never makes the head drive the hips" (
 
 test "the head begins after the last limbs before the first joint that's paired with it" {
   back = "hips 1, back 2 hips1, chest 1 back2, neck 3 chest1, lFore 4 back1, rFore 4 back1"
-  centaur = "{back}, {legs}, {bare_arms}, lEar 3 neck2, rEar 3 neck2, pig 5 neck3, tig 5 neck3"
+  centaur = "{back}, {doll_legs}, {bare_arms}, lEar 3 neck2, rEar 3 neck2, pig 5 neck3, tig 5 neck3"
   spine_with =
     each(("neck1", "chest1"), ("neck2", "chest1"), ("neck3", "neck2"), ("chest1", "back1"))
-  body = compared(rig("{centaur}, bun 3 neck3"), rig(performer()), "{spine_with.0} head1").character
+  body = in_doll_suit("{centaur}, bun 3 neck3", "{spine_with.0} head1").character
   expect body.span(body.spine().joints) == "hips1..{spine_with.1}"
-  both = compared(
-    rig("{centaur}, bun 3 neck3"),
-    rig(performer()),
-    "neck3 head1\nneck1 neck1\nhips1 head1",
-  ).character
+  both = in_doll_suit("{centaur}, bun 3 neck3", "neck3 head1\nneck1 neck1\nhips1 head1").character
   expect both.span(both.spine().joints) == "hips1..chest1"
 }
 
 test "legs and arms may leave one joint" {
-  body =
-    "hips 1, neck 1 hips1, head 1 neck1, {legs}, {arms_with_hands("hips1")}, {pigtails_and_bun}"
-  expect frame(compared(rig(body), rig(performer()), "head1 head1").character)
-    == upright.replace("..chest1", "")
+  body = "hips 1, neck 1 hips1, head 1 neck1, {doll_legs}, {doll_arms("hips1")}, {pigtails_and_bun}"
+  expect frame(in_doll_suit(body, "head1 head1").character) == upright.replace("..chest1", "")
 }
 
 test "the head doesn't drive the hips of a stick figure whose hair is longer than its limbs" {
   (leg, arm) = each((2, 2), (2, 4), (4, 2))
   limbs = "lLeg {leg} hips1, rLeg {leg} hips1, lArm {arm} chest1, rArm {arm} chest1"
-  both = compared(
-    rig("{torso}, {limbs}, {pigtails_and_bun}"),
-    rig(performer()),
-    "{each("neck1", "head1")} head1",
-  )
+  both = in_doll_suit("{doll_torso}, {limbs}, {pigtails_and_bun}", "{each("neck1", "head1")} head1")
   body = both.character
   expect body.span(chain_named(body, "head1").joints) == "neck1..head1"
 }
 
 test "pairing a joint before the arms with the head leaves the spine as it was" {
-  body = compared(
-    rig(fingerless()),
-    rig(performer()),
-    "{each("hips1", "spine1", "chest1")} head1",
-  ).character
+  body = in_doll_suit(hairy_without_hands(), "{each("hips1", "spine1", "chest1")} head1").character
   expect body.span(body.spine().joints) == "hips1..head1"
 }
 
-fn caped() -> Text { "{person()}, top 1 head1, cape 3 chest1" }
+fn caped() -> Text { "{doll()}, top 1 head1, cape 3 chest1" }
 
 test "a cape as long as the neck is an extra, and both are uncertain" {
-  expect report(compared(rig(caped()), rig(performer()))) == """
+  expect report(in_doll_suit(caped())) == """
     37 joints: 18 driven, 19 undriven. 34 uncertain.
 
     Part      Character      Driven by  Performer      Match                Notes
@@ -411,7 +381,7 @@ test "the shortest strands at the chest could each be the head, until a pairing 
   expect rivals.count(rival => body.chain_at(rival).role is :extra) >= 1
   expect body.doubts.any(doubt => doubt.kind is :way_to_head and doubt.joints.sorted() == rivals)
 
-  theirs = rig(performer())
+  theirs = rig(doll_suit())
   links = compared(ours, theirs).matching.links
   expect rivals.all(rival => links[rival].basis is :uncertain)
 
@@ -434,23 +404,23 @@ test "two hands pair up beside a neck and a cape, however unlike their arms are"
 }
 
 test "a performer's cape doesn't cost it its head either" {
-  expect frame(compared(rig(person()), rig(caped())).performer) == upright
+  expect frame(compared(rig(doll()), rig(caped())).performer) == upright
 }
 
 test "two strands that are paired with the performer's arms stay a pair" {
-  body = compared(rig(caped()), rig(performer()), "neck1 lArm1\ncape1 rArm1").character
+  body = in_doll_suit(caped(), "neck1 lArm1\ncape1 rArm1").character
   expect frame(body) == "hips1..chest1 / cape1..cape3 lArm1..lArm3 neck1..top1 rArm1..rArm3 / "
 }
 
 test "which sides the performer's limbs are on doesn't decide whether there's a head" {
   ours = "{caped()}, a 3 chest1, b 3 chest1"
   drivers = each("lArm1 lLeg1", "lArm1 rLeg1").words().list()
-  body = compared(rig(ours), rig(performer()), "a1 {drivers[0]}\nb1 {drivers[1]}").character
+  body = in_doll_suit(ours, "a1 {drivers[0]}\nb1 {drivers[1]}").character
   expect body.chains.all(chain => chain.role is not :head)
 }
 
 test "an arm that holds a sword of several joints isn't the head" {
-  body = "{person()}, top 1 head1"
+  body = "{doll()}, top 1 head1"
   expect frame(Anatomy(rig("{body}, lE 2 lArm3, rE 2 rArm3, sword 2 rArm3"))) == upright
 
   // A sword twice as long as the fingers looks just like a forearm that comes out of a sleeve.

@@ -1,11 +1,11 @@
+import ./bodies { person }
 import ./readings { compared }
 import ./rigs {
-  Growth, from_paths, grown, joint_named, renamed, rig, shuffled, trunk, wished, with_copies,
-  with_hands, with_limbs,
+  Growth, from_paths, grown, joint_named, renamed, rig, shuffled, wished, with_copies, with_limbs,
 }
 import ./skeleton { Skeleton }
 
-fn performer() -> Skeleton {
+fn collared_suit() -> Skeleton {
   from_paths("""
     - hips spine1 spine2 chest neck head,
     hips lthigh lshin lfoot,
@@ -24,7 +24,7 @@ test "a first map spreads the spine, and counts the other chains from their firs
     Chest RCollar RArm RForearm RHand
     """)
 
-  expect csv(compared(character, performer())) == """
+  expect csv(compared(character, collared_suit())) == """
     character,performer,match
     Root,-,undriven
     Hips,hips,best guess
@@ -107,7 +107,7 @@ test "pairings that are out of order, or name a joint twice, are kept and not bo
     """)
 
   pairs = "LArm lhand\nLHand larm\nLThigh lthigh\nLShin lthigh"
-  expect csv(compared(character, performer(), pairs)) == """
+  expect csv(compared(character, collared_suit(), pairs)) == """
     character,performer,match
     Hips,hips,best guess
     S1,spine1,best guess
@@ -148,7 +148,7 @@ test "a limb borrows its mirror image's pairings, and is counted outward from th
     """)
 
   pairs = "LFoot lfoot\nLHand lhand\nHead head"
-  expect csv(compared(character, performer(), pairs)) == """
+  expect csv(compared(character, collared_suit(), pairs)) == """
     character,performer,match
     Hips,hips,best guess
     S1,spine1,best guess
@@ -188,7 +188,7 @@ test "twist joints are spread between pairings, and a divided chain has a run fo
     """)
 
   pairs = "LArm larm\nLHand lhand\nLThigh lthigh\nHips hips\nTail1 spine1\nTail6 -"
-  expect csv(compared(character, performer(), pairs)) == """
+  expect csv(compared(character, collared_suit(), pairs)) == """
     character,performer,match
     Hips,hips,your pairing
     S1,spine1,best guess
@@ -237,46 +237,48 @@ fn lines_for(both: Comparison, names: Str) -> Text {
     .join("; ")
 }
 
-fn person() -> Skeleton { rig(with_hands(trunk)) }
-
 test "a lopsided pair in either skeleton has no mirror image to borrow from" {
-  cowboy = rig("{with_hands(trunk)}, holster 1 lLeg1")
-  (ours, theirs) = each((cowboy, person()), (person(), cowboy))
+  cowboy = rig("{person()}, holster 1 lLeg1")
+  (ours, theirs) = each((cowboy, rig(person())), (rig(person()), cowboy))
   expect lines_for(compared(ours, theirs, "lLeg2 lLeg1"), "rLeg1 rLeg2")
     == "rLeg1,uncertain; rLeg2,uncertain"
 }
 
 test "a limb with a pairing of its own borrows nothing" {
-  expect lines_for(compared(person(), person(), "lLeg2 lLeg1\nrLeg4 rLeg4"), "rLeg1 rLeg2")
-    == "rLeg1,best guess; rLeg2,best guess"
+  expect lines_for(
+    compared(rig(person()), rig(person()), "lLeg2 lLeg1\nrLeg4 rLeg4"),
+    "rLeg1 rLeg2",
+  ) == "rLeg1,best guess; rLeg2,best guess"
 }
 
 test "only arms and legs borrow" {
-  eared = rig("{with_hands(trunk)}, lEar 2 neck3, rEar 2 neck3")
+  eared = rig("{person()}, lEar 2 neck3, rEar 2 neck3")
   expect lines_for(compared(eared, eared, "lEar2 lEar1"), "lEar1 rEar1 rEar2")
     == "-,spare; rEar1,best guess; rEar2,best guess"
 }
 
 test "a limb only borrows the pairings with its driver's mirror image" {
-  both = compared(person(), person(), each("lLeg2 lLeg1\nlLeg3 -", "lLeg2 lLeg1\nlLeg3 neck3"))
+  both =
+    compared(rig(person()), rig(person()), each("lLeg2 lLeg1\nlLeg3 -", "lLeg2 lLeg1\nlLeg3 neck3"))
   expect lines_for(both, "rLeg1 rLeg2 rLeg3") == "-,spare; rLeg1,best guess; rLeg2,uncertain"
 }
 
 test "the pairings in a divided limb are borrowed together, or not at all" {
-  expect lines_for(compared(person(), person(), "lLeg2 lLeg1\nlLeg3 -\nlLeg4 lLeg4"), "rLeg2 rLeg4")
-    == "rLeg1,best guess; rLeg4,best guess"
-  expect lines_for(compared(person(), person(), "lLeg1 lLeg3\nlLeg2 -\nlLeg3 lLeg1"), "rLeg1 rLeg3")
-    == "rLeg1,best guess; rLeg3,best guess"
+  expect lines_for(
+    compared(rig(person()), rig(person()), "lLeg2 lLeg1\nlLeg3 -\nlLeg4 lLeg4"),
+    "rLeg2 rLeg4",
+  ) == "rLeg1,best guess; rLeg4,best guess"
+  expect lines_for(
+    compared(rig(person()), rig(person()), "lLeg1 lLeg3\nlLeg2 -\nlLeg3 lLeg1"),
+    "rLeg1 rLeg3",
+  ) == "rLeg1,best guess; rLeg3,best guess"
 }
 
 test "a limb is uncertain if the table says so of the limb that it borrows from" {
   // The order of the lines decides which of three branches the chain with rump1 runs on into.
   forks = ["a", "b", "c"].map(name => "* 1 rump1, *X 3 *1, *Y 3 *1".replace("*", name)).join(", ")
-  both = compared(
-    person(),
-    rig("{with_hands(trunk)}, rump 1 hips1, {forks}"),
-    "lLeg1 lLeg1\nlLeg4 rump1",
-  )
+  both =
+    compared(rig(person()), rig("{person()}, rump 1 hips1, {forks}"), "lLeg1 lLeg1\nlLeg4 rump1")
   expect both.sheet("", "").rows
     .any(row => row.cells[1] == "rLeg1..rLeg4" and row.cells[4] == "best guess")
   expect lines_for(both, "rLeg1 rLeg4") == "rLeg1,uncertain; rLeg4,uncertain"
@@ -410,6 +412,8 @@ test "a skeleton that drives itself has no spare joint, and no wrong one that's 
 }
 
 test "a leg that's off by a joint is a best guess, until one of its joints is paired" {
-  expect lines_for(compared(person(), person(), "lLeg1 lLeg1"), "rLeg2") == "rLeg2,best guess"
-  expect lines_for(compared(person(), person(), "lLeg2 lLeg1"), "rLeg2") == "rLeg1,best guess"
+  expect lines_for(compared(rig(person()), rig(person()), "lLeg1 lLeg1"), "rLeg2")
+    == "rLeg2,best guess"
+  expect lines_for(compared(rig(person()), rig(person()), "lLeg2 lLeg1"), "rLeg2")
+    == "rLeg1,best guess"
 }

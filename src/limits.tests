@@ -1,9 +1,7 @@
 // The bodies that README.md says are misread, and the pairings that it says mend them.
+import ./bodies { fingerless_person, person }
 import ./readings { chain_named, compared, driver_role }
-import ./rigs { rig, trunk, with_hands }
-
-fn fingerless() -> Text { "{trunk}, lArm 4 spine3, rArm 4 spine3" }
-fn person() -> Text { with_hands(trunk) }
+import ./rigs { rig }
 
 // Strands of one length on a joint, with a letter of `names` for each.
 fn strands(names: Str, length: Int, parent: Str) -> Text {
@@ -29,7 +27,7 @@ test "pairing the head mends a wand, a face like a hand, helpers on the neck and
     "{person()}, {crown}, wand 6 lRing2",
     "{person()}, {strands("ABCD", 2, "neck3")}",
     "{person()}, {strands("AB", 1, "neck1")}",
-    "{fingerless()}, {strands("AB", 3, "neck2")}, jaw 2 neck2",
+    "{fingerless_person()}, {strands("AB", 3, "neck2")}, jaw 2 neck2",
   )
 
   expect_mended(runs, "neck2 neck2", whole_body.replace(" neck3", " neck2"))
@@ -45,14 +43,14 @@ test "pairing both thighs mends a skirt on one thigh, a peg leg, and a knife und
   runs = each(
     "{person()}, {strands("AB", 2, "rLeg1")}",
     person().replace("rLeg 4", "rLeg 2"),
-    "{fingerless()}, knife 1 rLeg1, {skirt}",
+    "{fingerless_person()}, knife 1 rLeg1, {skirt}",
   )
 
   expect_mended(runs, "lLeg1 lLeg1, rLeg1 rLeg1", whole_body)
 }
 
 test "pairing the spine mends a knife under a skirt on a pelvis" {
-  seated = "{fingerless().replace("Leg 4 hips1", "Leg 4 pelvis1")}, pelvis 1 hips1"
+  seated = "{fingerless_person().replace("Leg 4 hips1", "Leg 4 pelvis1")}, pelvis 1 hips1"
   skirt = "{strands("ABC", 2, "lLeg1")}, {strands("DEF", 2, "rLeg1")}"
   expect_mended("{seated}, knife 1 rLeg2, {skirt}", "spine1 spine1", whole_body)
 }
@@ -62,7 +60,7 @@ test "pairing both feet mends helpers at the knees" {
 }
 
 test "an upper body that looks like a hand is driven once each of its parts is paired" {
-  horse = "{fingerless()}, {strands("AB", 4, "spine3")}, tail 6 hips1"
+  horse = "{fingerless_person()}, {strands("AB", 4, "spine3")}, tail 6 hips1"
   pairs = "spine1 spine1, neck2 neck2, lArm4 lArm4, rArm4 rArm4, tail1 -"
   expect_mended(horse, pairs, whole_body)
 }

@@ -1,5 +1,6 @@
+import ./bodies { person }
 import ./readings { drivers_in }
-import ./rigs { Growth, Growths, grown, rig, shuffled, trunk, wished, with_hands }
+import ./rigs { Growth, Growths, grown, rig, shuffled, wished }
 
 fn guessed(character: Anatomy, performer: Anatomy) -> Matching {
   match_up(character, performer, pairings.unpaired(character.skeleton))
@@ -9,24 +10,24 @@ fn guessed(character: Anatomy, performer: Anatomy) -> Matching {
 // gives the pairings to the matcher alone, so they don't change how the body is read.
 fn matched(runs: Str, names: Str, pairs: Str = "") -> Text {
   character = Anatomy(rig(runs))
-  performer = Anatomy(rig(with_hands(trunk)))
+  performer = Anatomy(rig(person()))
   given = pairings.parse(pairs, character.skeleton, performer.skeleton)
   found = match_up(character, performer, given)
   drivers_in(found, character, performer, names)
 }
 
 test "a person matches a person, but the sides and the fingers are uncertain" {
-  expect matched(with_hands(trunk), "spine2 neck1 lLeg2 rLeg2 lArm1 rArm4 lThumb1 rPinky3")
+  expect matched(person(), "spine2 neck1 lLeg2 rLeg2 lArm1 rArm4 lThumb1 rPinky3")
     == "hips1 neck1 lLeg1? rLeg1? lArm1? rArm1? lThumb1? rPinky1?"
 }
 
 test "a tail and wings are left undriven" {
-  angel = "{with_hands(trunk)}, tail 6 hips1, lWing 7 spine3, rWing 7 spine3"
+  angel = "{person()}, tail 6 hips1, lWing 7 spine3, rWing 7 spine3"
   expect matched(angel, "tail1 lWing1 rWing1 lArm1") == "- - - lArm1?"
 }
 
 test "a centaur's hind legs are driven, as they're where the performer's are" {
-  centaur = "{with_hands(trunk)}, lFore 4 spine1, rFore 4 spine1"
+  centaur = "{person()}, lFore 4 spine1, rFore 4 spine1"
   expect matched(centaur, "lLeg1 rLeg1 lFore1 rFore1") == "lLeg1? rLeg1? - -"
 }
 
@@ -37,7 +38,7 @@ test "arms drive a spider's spare legs, and any leg could have been chosen" {
 }
 
 test "a match that rests on a doubt is uncertain" {
-  expect matched("{with_hands(trunk)}, cape 5 spine3", "neck1 cape1 hips1") == "neck1? -? hips1"
+  expect matched("{person()}, cape 5 spine3", "neck1 cape1 hips1") == "neck1? -? hips1"
 }
 
 test "no chain of the performer's is guessed twice" (ours: Growths, theirs: Growths) {
@@ -78,19 +79,18 @@ fn expect_order_is_ignored(ours: [Growth], theirs: [Growth], seed: u8) {
 }
 
 test "pairing one limb settles the other, even against the order of the lines" {
-  expect matched(with_hands(trunk), "lLeg1 rLeg1 lArm1 rArm1 lThumb1", "lLeg3 rLeg2\nrArm1 lArm1")
+  expect matched(person(), "lLeg1 rLeg1 lArm1 rArm1 lThumb1", "lLeg3 rLeg2\nrArm1 lArm1")
     == "rLeg1 lLeg1 rArm1 lArm1 rThumb1?"
-  centaur = "{with_hands(trunk)}, lFore 4 spine1, rFore 4 spine1"
+  centaur = "{person()}, lFore 4 spine1, rFore 4 spine1"
   expect matched(centaur, "lLeg1 rLeg1 lFore1 rFore1", "lFore1 lLeg1") == "- - lLeg1 rLeg1"
 }
 
 test "pairing a finger settles its arm" {
-  expect matched(with_hands(trunk), "lThumb1 lArm1 rArm1", "lThumb2 rPinky1")
-    == "rPinky1 rArm1 lArm1"
+  expect matched(person(), "lThumb1 lArm1 rArm1", "lThumb2 rPinky1") == "rPinky1 rArm1 lArm1"
 }
 
 test "a pairing may join any two parts, share a driver, or leave a part undriven" {
-  body = "{with_hands(trunk)}, tail 6 hips1"
+  body = "{person()}, tail 6 hips1"
   expect matched(body, "tail1 neck1", "tail4 neck2") == "neck1 -"
   expect matched(body, "lArm1 rArm1 lThumb1 rThumb1", "lArm1 lArm1\nrArm1 lArm1")
     == "lArm1 lArm1 lThumb1? lThumb1?"

@@ -1,4 +1,5 @@
-import ./rigs { Growths, grown, joint_named, outline, rig, trunk, with_hands }
+import ./bodies { person }
+import ./rigs { Growths, grown, joint_named, outline, rig }
 
 test "the check refuses twins whose branches differ" {
   // Joints 1 and 2 hang from the root, and only joint 1 has a child.
@@ -11,7 +12,7 @@ test "the check refuses twins whose branches differ" {
 }
 
 test "legs are twins, but not arms of which one holds a sword" {
-  tree = rig("{with_hands(trunk)}, sword 1 rArm4")
+  tree = rig("{person()}, sword 1 rArm4")
   twins = twins_of(Anatomy(tree))
   expect tree.names[twins[joint_named(tree, "lLeg3")]] == "rLeg3"
   expect tree.names[twins[joint_named(tree, "lArm1")]] == "lArm1"

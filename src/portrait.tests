@@ -1,5 +1,6 @@
+import ./bodies { fingerless_person, trunk }
 import ./drawings { read_back }
-import ./rigs { Growths, grown, rig, trunk }
+import ./rigs { Growths, grown, rig }
 import ./skeleton
 
 test "the picture has every joint once, with a bone to its parent" (steps: Growths) {
@@ -13,7 +14,7 @@ test "a name can't break the picture" {
 }
 
 test "the table lists each chain under the one that it belongs to" {
-  body = "{trunk}, lArm 4 spine3, rArm 4 spine3, lToe 1 lLeg4, lHeel 1 lLeg4"
+  body = "{fingerless_person()}, lToe 1 lLeg4, lHeel 1 lLeg4"
   expect of("", Anatomy(rig(body))).text() == """
     25 joints in 8 chains.
 
@@ -32,7 +33,7 @@ test "the table lists each chain under the one that it belongs to" {
 }
 
 test "the large parts are labeled" {
-  svg = of("", Anatomy(rig("{trunk}, lArm 4 spine3, rArm 4 spine3"))).svg()
+  svg = of("", Anatomy(rig(fingerless_person()))).svg()
   expect svg.contains(
     ">{each("spine hips1..spine3", "head neck1..neck3", "leg lLeg1..lLeg4", "arm rArm1..rArm4")}<"
   )

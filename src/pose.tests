@@ -1,9 +1,7 @@
+import ./bodies { hand, person, trunk }
 import ./comparison { Comparison }
 import ./readings { compared }
-import ./rigs {
-  Growth, Growths, grown, hand, joint_named, outline, rig, trunk, wished, with_copies, with_hands,
-  with_limbs,
-}
+import ./rigs { Growth, Growths, grown, joint_named, outline, rig, wished, with_copies, with_limbs }
 
 fn bone(tree: Skeleton, points: [Point], joint: Joint) -> Point {
   points[joint] - points[tree.parents[joint] else joint]
@@ -24,7 +22,7 @@ fn crosses(a: Point, b: Point, c: Point, d: Point) -> Bool {
 }
 
 test "a person stands upright and symmetrical" {
-  tree = rig("{with_hands(trunk)}, tail 5 hips1")
+  tree = rig("{person()}, tail 5 hips1")
   points = spread(Anatomy(tree))
   heights = ["neck3", "spine3", "hips1", "lLeg4"].map(name => points[joint_named(tree, name)].y)
   expect heights.is_sorted()
@@ -34,7 +32,7 @@ test "a person stands upright and symmetrical" {
 }
 
 test "an arm with a sword isn't posed like the other, even at the elbow" {
-  tree = rig("{with_hands(trunk)}, sword 1 rArm4")
+  tree = rig("{person()}, sword 1 rArm4")
   points = spread(Anatomy(tree))
   expect points[joint_named(tree, "lArm3")].y - points[joint_named(tree, "rArm3")].y > 0.5
 }
@@ -42,8 +40,8 @@ test "an arm with a sword isn't posed like the other, even at the elbow" {
 test "no bones cross in an ordinary creature" {
   tree = rig(
     each(
-      "{with_hands(trunk)}, lEye 1 neck3, rEye 1 neck3, jaw 2 neck3, sword 1 rArm4",
-      "{with_hands(trunk)}, tail 9 hips1, lWing 6 spine3, rWing 6 spine3",
+      "{person()}, lEye 1 neck3, rEye 1 neck3, jaw 2 neck3, sword 1 rArm4",
+      "{person()}, tail 9 hips1, lWing 6 spine3, rWing 6 spine3",
       "body 1, head 2 body1, a 4 body1, b 4 body1, c 4 body1, d 4 body1, e 4 body1, f 4 body1",
       "s 4, head 2 s4, a 3 s1, b 3 s1, c 3 s2, d 3 s2, e 3 s3, f 3 s3, g 3 s4, h 3 s4",
     )
@@ -107,7 +105,7 @@ test "two unlike branches that are paired with the legs aren't mirrored" {
   tree = rig(
     "hips 1, leg 6 hips1, peg 2 hips1, spine 3 hips1, neck 3 spine3, lArm 4 spine3, rArm 4 spine3"
   )
-  expect_clear_body(compared(tree, rig(with_hands(trunk)), "peg1 lLeg1, leg1 rLeg1").character)
+  expect_clear_body(compared(tree, rig(person()), "peg1 lLeg1, leg1 rLeg1").character)
 }
 
 fn expect_clear_pose(tree: Skeleton) { expect_clear_body(Anatomy(tree)) }
@@ -136,7 +134,7 @@ fn expect_clear_body(body: Anatomy) {
 
 test "a lone arm that's paired with the performer's right arm is drawn on the right" {
   tree = rig("{trunk}, arm 4 spine3, {hand("l", "arm4")}")
-  performer = rig(with_hands(trunk))
+  performer = rig(person())
   body = compared(tree, performer, "arm1 rArm1").character
   expect spread(body)[joint_named(tree, "arm4")].x > 0.0
 }
@@ -155,7 +153,7 @@ test "any limb is drawn on the side of the driver that it's paired with, and mir
   if limbs.is_empty() { return }
 
   joint = limbs[Int(choice) % limbs.size].first()
-  performer = rig(with_hands(trunk))
+  performer = rig(person())
   pairs = "j{joint} {if is_right { "rArm1" } else { "lArm1" }}"
   body = compared(tree, performer, pairs).character
   if body.chain_at(joint).role is :arm | :leg {

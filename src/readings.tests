@@ -1,14 +1,23 @@
 // Compares two skeletons, and says how they were read and matched, for the other tests.
 import ./anatomy { Anatomy, Chain, Role }
+import ./bodies { doll_suit, suit }
 import ./comparison { Comparison }
 import ./matching { Link, Matching }
 import ./pairings
-import ./rigs { joint_named }
+import ./rigs { from_paths, joint_named, rig }
 import ./skeleton { Skeleton }
 
 // Commas or line breaks separate the pairings, as in "lLeg1 rLeg1, tail1 -".
 pub fn compared(ours: Skeleton, theirs: Skeleton, pairs: Str = "") -> Comparison {
   Comparison(ours, theirs, pairings.parse(pairs.replace(", ", "\n"), ours, theirs))
+}
+
+pub fn in_suit(paths: Str, pairs: Str = "") -> Comparison {
+  compared(from_paths(paths), suit(), pairs)
+}
+
+pub fn in_doll_suit(runs: Str, pairs: Str = "") -> Comparison {
+  compared(rig(runs), rig(doll_suit()), pairs)
 }
 
 // What --text prints.

@@ -1,4 +1,4 @@
-// Skeletons for the other tests.
+// Builds skeletons, from short descriptions or from drawn steps, for the other tests.
 import random
 import ./lines { Line }
 import ./pairings { Pairing }
@@ -184,16 +184,4 @@ pub fn wished(character: Skeleton, performer: Skeleton, wishes: [(u8, u8?)]) -> 
 pub fn outline(rigged: Skeleton, joint: Joint) -> Text {
   inner = rigged.children[joint].map(child => outline(rigged, child)).sorted().join("")
   "({inner})"
-}
-
-// The runs for five fingers of three joints, whose names begin with `side`.
-pub fn hand(side: Str, wrist: Str) -> Text {
-  ["Thumb", "Index", "Middle", "Ring", "Pinky"].map(name => "{side}{name} 3 {wrist}").join(", ")
-}
-
-// A body with no arms, whose chest is spine3.
-pub const trunk = "hips 1, lLeg 4 hips1, rLeg 4 hips1, spine 3 hips1, neck 3 spine3"
-
-pub fn with_hands(body: Str) -> Text {
-  "{body}, lArm 4 spine3, {hand("l", "lArm4")}, rArm 4 spine3, {hand("r", "rArm4")}"
 }

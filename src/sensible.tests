@@ -1,32 +1,16 @@
 // Whether a sensible pairing leaves the rest of the body as it was.
-import ./comparison { Comparison }
+import ./bodies { arm_paths, hand, leg_paths, mannequin, mannequin_on_pelvis, person, torso_path }
 import ./doubts
-import ./joint_map
-import ./readings { compared, drivers, report, role_of }
-import ./rigs {
-  Growths, RunLength, from_paths, grown, hand, outline, rig, shuffled, trunk, with_hands,
-}
+import ./joint_map { csv }
+import ./readings { compared, drivers, in_suit, report, role_of }
+import ./rigs { Growths, RunLength, from_paths, grown, outline, rig, shuffled }
 import ./skeleton { Skeleton }
-
-const torso = "Hips Spine Chest Neck Head"
-const legs = "Hips LLeg1 LLeg2 LLeg3, Hips RLeg1 RLeg2 RLeg3"
-const arms = "Chest LArm1 LArm2 LArm3 LArm4, Chest RArm1 RArm2 RArm3 RArm4"
-
-fn plain() -> Text { "- {torso}, {legs}, {arms}" }
-
-fn in_suit(paths: Str, pairs: Str) -> Comparison {
-  compared(from_paths(paths), from_paths(plain().lower_ascii()), pairs)
-}
-
-fn map_of(paths: Str, pairs: Str) -> Text { joint_map.csv(in_suit(paths, pairs)) }
-
-fn person() -> Text { with_hands(trunk) }
 
 test "pairing a twist bone settles its arm, and the other arm follows" {
   right_first = "Hips RLeg1 RLeg2 RLeg3, Hips LLeg1 LLeg2 LLeg3"
     + ", Chest RArm1 RArm2 RArm3 RArm4, Chest LArm1 LArm2 LArm3 LArm4"
-  body = "- {torso}, {right_first}, RArm2 RTwist, LArm2 LTwist"
-  expect map_of(body, "LLeg1 lleg1, LTwist larm2") == """
+  body = "- {torso_path}, {right_first}, RArm2 RTwist, LArm2 LTwist"
+  expect csv(in_suit(body, "LLeg1 lleg1, LTwist larm2")) == """
     character,performer,match
     Hips,hips,best guess
     Spine,spine,best guess
@@ -53,8 +37,8 @@ test "pairing a twist bone settles its arm, and the other arm follows" {
 }
 
 test "pairing a root-motion bone and a jaw leaves the spine and the head driven" {
-  body = "- Root {torso}, {legs}, {arms}, Head Jaw1 Jaw2, Head LEye, Head REye"
-  expect map_of(body, "LLeg1 lleg1, LArm1 larm1, Root hips, Jaw1 head") == """
+  body = "- Root {torso_path}, {leg_paths}, {arm_paths}, Head Jaw1 Jaw2, Head LEye, Head REye"
+  expect csv(in_suit(body, "LLeg1 lleg1, LArm1 larm1, Root hips, Jaw1 head")) == """
     character,performer,match
     Root,hips,your pairing
     Hips,hips,best guess
@@ -84,7 +68,7 @@ test "pairing a root-motion bone and a jaw leaves the spine and the head driven"
 }
 
 test "pairing a tail with the hips leaves the spine driven" {
-  body = "{plain()}, Hips Tail1 Tail2 Tail3 Tail4 Tail5"
+  body = "{mannequin()}, Hips Tail1 Tail2 Tail3 Tail4 Tail5"
   expect report(in_suit(body, "LLeg1 lleg1, LArm1 larm1, Tail1 hips")) == """
     24 joints: 24 driven, 0 undriven. 0 uncertain.
 
@@ -131,7 +115,7 @@ test "a first choice comes before a finger's word, and ties for one are uncertai
 }
 
 test "a bone on the base counts as hanging from the spine" {
-  body = "- Root {torso}, {legs}, {arms}, Root Camera"
+  body = "- Root {torso_path}, {leg_paths}, {arm_paths}, Root Camera"
   expect drivers(in_suit(body, "Camera hips"), "Root Hips") == "- hips"
 }
 
@@ -149,12 +133,8 @@ test "a doubt about the performer keeps its note while a first choice rests on i
   expect report(both).contains("In the performer, lArm1 and rArm1 look like a pair")
 }
 
-fn on_pelvis() -> Text {
-  "- {torso}, {legs.replace("Hips", "Pelvis")}, {arms}, Hips Pelvis"
-}
-
 test "pairing a pelvis with the hips leaves the figure upright" {
-  expect map_of(on_pelvis(), "LLeg1 lleg1, LArm1 larm1, Pelvis hips") == """
+  expect csv(in_suit(mannequin_on_pelvis(), "LLeg1 lleg1, LArm1 larm1, Pelvis hips")) == """
     character,performer,match
     Hips,hips,best guess
     Spine,spine,best guess
@@ -188,55 +168,56 @@ test "pairing a pelvis with the hips doesn't break a tie for the spine, either w
 const toes = "LLeg3 LToeA1 LToeA2, LLeg3 LToeB1 LToeB2, RLeg3 RToeA1 RToeA2, RLeg3 RToeB1 RToeB2"
 
 test "a later joint of the spine still rights a figure whose toes turned it over" {
-  expect map_of("{on_pelvis()}, {toes}", "LLeg1 lleg1, LArm1 larm1, Pelvis hips, Spine spine")
-    == """
-      character,performer,match
-      Hips,hips,best guess
-      Spine,spine,your pairing
-      Chest,chest,best guess
-      Neck,neck,best guess
-      Head,head,best guess
-      LLeg1,lleg1,your pairing
-      LLeg2,lleg2,best guess
-      LLeg3,lleg3,best guess
-      RLeg1,rleg1,best guess
-      RLeg2,rleg2,best guess
-      RLeg3,rleg3,best guess
-      LArm1,larm1,your pairing
-      LArm2,larm2,best guess
-      LArm3,larm3,best guess
-      LArm4,larm4,best guess
-      RArm1,rarm1,best guess
-      RArm2,rarm2,best guess
-      RArm3,rarm3,best guess
-      RArm4,rarm4,best guess
-      Pelvis,hips,your pairing
-      LToeA1,-,undriven
-      LToeA2,-,undriven
-      LToeB1,-,undriven
-      LToeB2,-,undriven
-      RToeA1,-,undriven
-      RToeA2,-,undriven
-      RToeB1,-,undriven
-      RToeB2,-,undriven\n
-      """
+  expect csv(
+    in_suit("{mannequin_on_pelvis()}, {toes}", "LLeg1 lleg1, LArm1 larm1, Pelvis hips, Spine spine")
+  ) == """
+    character,performer,match
+    Hips,hips,best guess
+    Spine,spine,your pairing
+    Chest,chest,best guess
+    Neck,neck,best guess
+    Head,head,best guess
+    LLeg1,lleg1,your pairing
+    LLeg2,lleg2,best guess
+    LLeg3,lleg3,best guess
+    RLeg1,rleg1,best guess
+    RLeg2,rleg2,best guess
+    RLeg3,rleg3,best guess
+    LArm1,larm1,your pairing
+    LArm2,larm2,best guess
+    LArm3,larm3,best guess
+    LArm4,larm4,best guess
+    RArm1,rarm1,best guess
+    RArm2,rarm2,best guess
+    RArm3,rarm3,best guess
+    RArm4,rarm4,best guess
+    Pelvis,hips,your pairing
+    LToeA1,-,undriven
+    LToeA2,-,undriven
+    LToeB1,-,undriven
+    LToeB2,-,undriven
+    RToeA1,-,undriven
+    RToeA2,-,undriven
+    RToeB1,-,undriven
+    RToeB2,-,undriven\n
+    """
 }
 
 test "a later joint of the spine counts though the joint before it is paired with the hips" {
-  expect drivers(in_suit("{on_pelvis()}, {toes}", "Spine hips"), "LArm1") == "lleg1?"
-  expect drivers(in_suit("{on_pelvis()}, {toes}", "Spine hips, Chest chest"), "LArm1") == "larm1?"
+  expect drivers(in_suit("{mannequin_on_pelvis()}, {toes}", "Spine hips"), "LArm1") == "lleg1?"
+  expect drivers(in_suit("{mannequin_on_pelvis()}, {toes}", "Spine hips, Chest chest"), "LArm1")
+    == "larm1?"
 }
 
 test "pairing the hips still leads the spine into a branch with more than one pair of limbs" {
-  body =
-    "- Root {torso}, {legs}, {arms}, Root Cart, Cart L1 L2 L3 L4 L5 L6 L7 L8 L9 L10 L11 L12 L13"
-      + ", Cart R1 R2 R3 R4 R5 R6 R7 R8 R9 R10 R11 R12 R13"
-  expect drivers(in_suit(body, ""), "Chest") == "-"
+  body = "- Root {torso_path}, {leg_paths}, {arm_paths}, Root Cart, Cart L1 L2 L3 L4 L5 L6 L7 L8 L9 L10 L11 L12 L13"
+    + ", Cart R1 R2 R3 R4 R5 R6 R7 R8 R9 R10 R11 R12 R13"
+  expect drivers(in_suit(body), "Chest") == "-"
   expect drivers(in_suit(body, "Hips hips"), "Chest Neck") == "hips neck"
 }
 
 test "pairing a backpack with the chest leaves the head driven" {
-  expect map_of("{plain()}, Chest Pack", "LLeg1 lleg1, LArm1 larm1, Pack chest") == """
+  expect csv(in_suit("{mannequin()}, Chest Pack", "LLeg1 lleg1, LArm1 larm1, Pack chest")) == """
     character,performer,match
     Hips,hips,best guess
     Spine,spine,best guess
@@ -282,12 +263,12 @@ test "a pairing with the spine doesn't choose the head" {
 }
 
 test "a pairing with the head counts though the joint before it is paired with the spine" {
-  both = in_suit("{plain()}, Chest Cape1 Cape2 Cape3", "Neck chest, Head head")
+  both = in_suit("{mannequin()}, Chest Cape1 Cape2 Cape3", "Neck chest, Head head")
   expect role_of(both, "Neck") == :head and drivers(both, "Cape1") == "-"
 }
 
 test "a pairing with the spine still says which of three lookalikes is in the middle" {
-  body = "- {torso}, Hips Tail1 Tail2 Tail3, {legs}, {arms}, Chest Pack"
+  body = "- {torso_path}, Hips Tail1 Tail2 Tail3, {leg_paths}, {arm_paths}, Chest Pack"
   both = in_suit(body, "Tail1 hips, Pack chest, LLeg1 lleg1")
   expect role_of(both, "Tail1") == :tail and drivers(both, "Hips RLeg1 Neck") == "hips rleg1 neck"
 }
@@ -296,21 +277,21 @@ test "a part keeps its driver though the strand that's paired with it was one of
   hair = "Head LEar1 LEar2 LEar3, Head REar1 REar2 REar3"
   (body, pairs, part, driver) = each(
     // The wings are all that shows where a bird's chest is.
-    (plain(), "LArm1 chest, RArm1 chest", "Chest", "hips"),
+    (mannequin(), "LArm1 chest, RArm1 chest", "Chest", "hips"),
     // Once one is paired, the pigtails would make the skull look like a chest.
-    ("{plain()}, {hair}, Head A1 A2 A3 A4, Head B1 B2 B3 B4", "A1 head", "Neck", "neck"),
+    ("{mannequin()}, {hair}, Head A1 A2 A3 A4, Head B1 B2 B3 B4", "A1 head", "Neck", "neck"),
     // Without its ears, the neck is no likelier a head than the forked cape.
-    ("{plain()}, {hair}, Chest Cape Fold1 Fold2, Cape Hem", "LEar1 head", "Neck", "neck"),
+    ("{mannequin()}, {hair}, Chest Cape Fold1 Fold2, Cape Hem", "LEar1 head", "Neck", "neck"),
   )
 
-  expect drivers(in_suit(body, ""), part) == driver
+  expect drivers(in_suit(body), part) == driver
   expect drivers(in_suit(body, pairs), part) == driver
-  seated = from_paths(on_pelvis())
+  seated = from_paths(mannequin_on_pelvis())
   expect drivers(compared(seated, seated, "LLeg1 Pelvis"), "Pelvis") == "Pelvis"
 }
 
 test "pairing the eyes doesn't run the head on into a ponytail that's left undriven" {
-  body = "{plain()}, Head LEye, Head REye, Head Pony1 Pony2 Pony3"
+  body = "{mannequin()}, Head LEye, Head REye, Head Pony1 Pony2 Pony3"
   expect drivers(in_suit(body, "Pony1 -, LEye head, REye head"), "Neck Head Pony3") == "neck neck -"
 }
 
@@ -322,8 +303,8 @@ const pigtails = "Head LPig1 LPig2 LPig3 LPig4, Head RPig1 RPig2 RPig3 RPig4"
 
 test "pairing the head ends the spine at the chest, though a skirt hides the legs" {
   skirt = "LLeg3 LLeg4, RLeg3 RLeg4, RLeg1 SkirtA1 SkirtA2, RLeg1 SkirtB1 SkirtB2"
-  body = "{plain()}, {skirt}, {pigtails}"
-  expect map_of(body, "Head head, LArm1 larm1") == """
+  body = "{mannequin()}, {skirt}, {pigtails}"
+  expect csv(in_suit(body, "Head head, LArm1 larm1")) == """
     character,performer,match
     Hips,hips,best guess
     Spine,spine,best guess
@@ -367,11 +348,11 @@ test "the head doesn't drive the hips, whichever pair of limbs is hidden" {
   whip = "LArm4 W1 W2 W3 W4 W5"
   boot = "RLeg3 B1 B2 B3 B4 B5 B6"
   (body, hips) = each(
-    ("{plain()}, {whip}", "hips"),
-    ("{plain()}, {whip}, {boot}", "hips"),
-    ("- {torso}, Hips Leg1 Leg2 Leg3 Leg4, Hips Peg1 Peg2, {arms}", "hips"),
+    ("{mannequin()}, {whip}", "hips"),
+    ("{mannequin()}, {whip}, {boot}", "hips"),
+    ("- {torso_path}, Hips Leg1 Leg2 Leg3 Leg4, Hips Peg1 Peg2, {arm_paths}", "hips"),
     // Unlike legs don't say where the spine begins, so here the hips are in the base.
-    ("{on_pelvis()}, {boot}", "-"),
+    ("{mannequin_on_pelvis()}, {boot}", "-"),
   )
 
   both = in_suit("{body}, {pigtails}", "{each("Neck", "Head")} head")
@@ -379,7 +360,8 @@ test "the head doesn't drive the hips, whichever pair of limbs is hidden" {
 }
 
 test "unlike branches don't move the end of the spine if two pairs are found" {
-  both = in_suit("{plain()}, {pigtails}, Neck A1 A2 A3, Neck B1 B2 B3 B4 B5 B6 B7 B8", "Head head")
+  both =
+    in_suit("{mannequin()}, {pigtails}, Neck A1 A2 A3, Neck B1 B2 B3 B4 B5 B6 B7 B8", "Head head")
   expect role_of(both, "Neck") == :head
 }
 

@@ -1,5 +1,6 @@
+import ./bodies { hand, person, trunk, with_hands }
 import ./hints { Hints }
-import ./rigs { hand, rig, trunk, with_hands }
+import ./rigs { rig }
 
 // Gives "base / spine / neck", and then each close call in brackets.
 fn chosen(runs: Str) -> Text {
@@ -23,7 +24,7 @@ test "the spine runs from the hips to the chest, whatever else the body has" {
     "mount 1 spine3, lWing 5 mount1, rWing 5 mount1",
   )
 
-  expect chosen("{with_hands(trunk)}, {extra}") == upright
+  expect chosen("{person()}, {extra}") == upright
 }
 
 test "matching fingers don't lead the spine into an arm" {
@@ -37,7 +38,7 @@ test "a pelvis with long legs isn't the chest" {
 }
 
 test "joints before the hips aren't part of the spine" {
-  body = with_hands(trunk).replace("hips 1", "root 2, hips 1 root2")
+  body = person().replace("hips 1", "root 2, hips 1 root2")
   expect chosen("{body}, ik 1 root1, lIk 1 ik1, rIk 1 ik1") == "root1 root2 {upright}"
 }
 
@@ -48,7 +49,7 @@ test "a body needs no legs, and no limbs at all" {
 }
 
 test "two branches that could both lead to the head are a close call" {
-  expect chosen("{with_hands(trunk)}, cape 5 spine3") == "{upright} [cape1 neck1]"
+  expect chosen("{person()}, cape 5 spine3") == "{upright} [cape1 neck1]"
   halves = "middle 1, front 2 middle1, a 4 front2, b 4 front2, back 1 middle1, c 4 back1, d 4 back1"
   expect chosen("{halves}, neck 3 front2") == "/ middle1 front1 front2 / neck1"
   expect chosen("{halves}, aToe 1 c4, bToe 1 d4") == "/ middle1 front1 front2 / [back1 front1]"
