@@ -115,16 +115,16 @@ test "with no hands, the strands that fit best are driven" {
     """
 }
 
-type Length = u8 where 3 <= it <= 7
+type LongRun = u8 where 3 <= it <= 7
 type Wear = sleeves | sword | fifth_finger
-type Place = chest | mount | neck
-data Ribbons { length: Length, place: Place }
+type ScarfMount = chest | mount | neck
+data Ribbons { length: LongRun, place: ScarfMount }
 type Scarves = List<Ribbons> where 1 <= it.size <= 3
 
 test "arms with hands are driven by the arms, whatever strands hang near them" (
   scarves: Scarves,
   wear: List<Wear>,
-  arm: Length,
+  arm: LongRun,
   has_fingers: Bool,
   seed: u8,
 ) {
@@ -155,7 +155,7 @@ fn is_strand(tree: Skeleton, top: Joint) -> Bool { not outline(tree, top).contai
 test "on any body with hands, pairs of strands get just the arms that are left over" (
   steps: Growths,
   chest: u8,
-  arm: Length,
+  arm: LongRun,
   has_four_arms: Bool,
 ) {
   tree = grown(steps)
@@ -289,12 +289,12 @@ fn role_and_span(body: Anatomy, name: Str) -> Text {
   "{chain.role.name} {body.span(chain.joints)}"
 }
 
-type StrandLength = u8 where 1 <= it <= 8
-type StrandCount = u8 where 2 <= it <= 5
-data Panel { length: StrandLength, count: StrandCount }
+type SkirtLength = u8 where 1 <= it <= 8
+type PanelWidth = u8 where 2 <= it <= 5
+data Panel { length: SkirtLength, count: PanelWidth }
 type Panels = List<Panel> where 1 <= it.size <= 2
 type Toes = u8 where it == 0 or 2 <= it <= 5
-data SkirtedLeg { length: Length, toes: Toes, skirt: Panels }
+data SkirtedLeg { length: LongRun, toes: Toes, skirt: Panels }
 
 fn SkirtedLeg.bare_runs(self, parent: Str) -> Text {
   var runs = "*Leg {@length} {parent}"

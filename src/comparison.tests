@@ -1,9 +1,10 @@
 import ./bodies { monkey, person, trunk, with_hands }
+import ./casts { LookalikeCast }
 import ./drawings { read_back, without_tags }
 import ./hints { Hints }
 import ./readings { chain_named, compared, driver_span, link_of, report }
 import ./rigs {
-  Growth, Growths, grown, joint_named, numbered, renamed, rig, shuffled, wished, with_copies,
+  Growth, Growths, grown, joint_named, numbered, pairings_text, renamed, rig, shuffled, wished,
   with_limbs,
 }
 
@@ -79,8 +80,10 @@ test "every undriven joint is called out, on its own chain or one that it hangs 
   }
 }
 
-test "each note has a badge in the picture, with a line to each of its chains" (casting: Casting) {
-  both = casting.compared(0)
+test "each note has a badge in the picture, with a line to each of its chains" (
+  cast: LookalikeCast,
+) {
+  both = cast.comparison(0)
   made = both.sheet("", "")
   for index, drawing in read_back(made.svg()) {
     body = if index == 0 { both.character } else { both.performer }
@@ -321,37 +324,13 @@ test "the order of the lines decides nothing certain among lookalikes that are a
   for other in orders { expect_same_where_certain(orders[0], other) }
 }
 
-type Copies = u8 where 2 <= it <= 4
-type FewGrowths = List<Growth> where it.size <= 4
-data Brood { body: FewGrowths, branch: FewGrowths, at: u8, copies: Copies }
-
-fn Brood.skeleton(self) -> Skeleton { with_copies(grown(@body), grown(@branch), @at, @copies) }
-
-// Random trees seldom have forked lookalikes, and random pairings seldom land in each of them.
-data Casting { ours: Brood, theirs: Brood, is_performer_plain: Bool, wishes: List<(u8, u8?)> }
-
-fn Casting.compared(self, seed: u8) -> Comparison {
-  character = @ours.skeleton()
-  performer = if @is_performer_plain { monkey() } else { @theirs.skeleton() }
-  branch_size = grown(@ours.branch).size()
-  var aimed = Map<Text, Text>()
-  for number, (joint, driver) in @wishes.first_items(6) {
-    from_end = number % @ours.copies * branch_size + Int(joint) % branch_size
-    aimed[character.names[character.size() - 1 - from_end]] =
-      driver.map(other => performer.names[Int(other) % performer.size()]) else "-"
-  }
-
-  pairs = aimed.map((joint, driver) => "{joint} {driver}").join("\n")
-  compared(shuffled(character, seed), shuffled(performer, seed), pairs)
-}
-
 test "the order of the lines decides nothing certain, with pairings inside lookalikes" (
-  casting: Casting,
+  cast: LookalikeCast,
   seed: u8,
 ) {
-  both = casting.compared(seed)
+  both = cast.comparison(seed)
   for step in u8(1)..=3 {
-    expect_same_where_certain(both, casting.compared(seed +% step))
+    expect_same_where_certain(both, cast.comparison(seed +% step))
   }
 }
 
@@ -367,9 +346,9 @@ test "once nothing rests on a doubt, its note goes" {
 }
 
 test "the table has each joint in just one row, with its driver and how sure that is" (
-  casting: Casting,
+  cast: LookalikeCast,
 ) {
-  both = casting.compared(0)
+  both = cast.comparison(0)
   tree = both.character.skeleton
   var seen = List<Text>()
   for row in both.sheet("", "").rows.filter(row => row.cells[1] != "-") {
@@ -388,8 +367,8 @@ test "the table has each joint in just one row, with its driver and how sure tha
   expect seen.sorted() == tree.names.sorted()
 }
 
-test "the text and the picture both print every row and every note" (casting: Casting) {
-  made = casting.compared(0).sheet("", "")
+test "the text and the picture both print every row and every note" (cast: LookalikeCast) {
+  made = cast.comparison(0).sheet("", "")
   lines = made.text().lines().map(line => line.words().list().join(" "))
   drawn = made.svg().lines().map(line => without_tags(line).words().list().join(" "))
   for row in made.rows {
@@ -404,8 +383,8 @@ test "the text and the picture both print every row and every note" (casting: Ca
   }
 }
 
-test "every uncertain row leads to a note that says why" (casting: Casting, seed: u8) {
-  made = casting.compared(seed).sheet("", "")
+test "every uncertain row leads to a note that says why" (cast: LookalikeCast, seed: u8) {
+  made = cast.comparison(seed).sheet("", "")
   uncertain = made.notes.filter(note => note.kind is :uncertain)
   for row in made.rows.filter(row => row.cells[4].contains("uncertain")) {
     expect not uncertain.is_empty()
@@ -435,12 +414,7 @@ fn expect_order_is_ignored(
   wishes: [(u8, u8?)],
   seed: u8,
 ) {
-  var pairs = ""
-  for joint, pairing in wished(character, performer, wishes) {
-    if pairing is some(:undriven) { pairs.add("j{joint} -\n") }
-    if pairing is some(:driven_by(driver)) { pairs.add("j{joint} j{driver}\n") }
-  }
-
+  pairs = pairings_text(wished(character, performer, wishes))
   both = compared(character, performer, pairs)
   read_back(both.sheet("", "").svg())[0].expect_whole(character)
   again = compared(shuffled(character, seed), shuffled(performer, seed), pairs)

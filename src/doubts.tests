@@ -32,12 +32,12 @@ test "a doubt reaches the limbs beyond it, but not their fingers" {
   expect doubted(halves) == "middle1 back1 c1 d1 a1 b1"
 }
 
-type LimbLength = u8 where 3 <= it <= 6
-data Limb { length: LimbLength, spur_at: u8? }
-type Limbs = List<Limb> where it.size <= 6
+type SpurredLength = u8 where 3 <= it <= 6
+data SpurredLimb { length: SpurredLength, spur_at: u8? }
+type SpurredLimbs = List<SpurredLimb> where it.size <= 6
 
 test "a branch with no partner is in doubt, if it suits one side of a pair as well as the other does" (
-  limbs: Limbs,
+  limbs: SpurredLimbs,
 ) {
   var runs = with_hands("hips 1, spine 3 hips1, neck 3 spine3")
   for number, limb in limbs {

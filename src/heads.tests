@@ -3,9 +3,10 @@ import ./anatomy { Anatomy }
 import ./bodies { doll, doll_arms, doll_legs, doll_suit, doll_torso, pigtails_and_bun }
 import ./branches
 import ./forks
+import ./people { Doll, Hair, Strand, StrandLength }
 import ./portrait
 import ./readings { chain_named, compared, in_doll_suit, link_of, report }
-import ./rigs { RunLength, joint_named, rig, shuffled }
+import ./rigs { joint_named, rig, shuffled }
 
 fn portrait_text(runs: Str) -> Text { portrait.of("", Anatomy(rig(runs))).text() }
 
@@ -120,46 +121,6 @@ test "forked wings beyond the hands are arms" {
     """
 }
 
-type Accessory = base | pelvis | tail | sword | eyes | jaw | backpack
-type NeckLength = u8 where 2 <= it <= 4
-data Build { spine: RunLength, neck: NeckLength, accessories: List<Accessory> }
-
-// A bald person with no arms, whose neck runs on into the head.
-fn Build.runs(self) -> Text {
-  has = @accessories[..]
-  hips = if has.has(:base) { "root 2, hips 1 root2" } else { "hips 1" }
-  var runs = "{hips}, spine {@spine} hips1, chest 1 spine{@spine}, neck {@neck} chest1"
-  runs += if has.has(:pelvis) {
-    ", pelvis 1 hips1, {doll_legs.replace("hips", "pelvis")}"
-  } else {
-    ", {doll_legs}"
-  }
-
-  if has.has(:tail) { runs += ", tail 8 hips1" }
-  if has.has(:eyes) { runs += ", lEye 1 neck{@neck}, rEye 1 neck{@neck}" }
-  if has.has(:jaw) { runs += ", jaw 1 neck{@neck}, tongue 2 jaw1, teeth 1 jaw1" }
-  if has.has(:backpack) { runs += ", backpack 1 chest1" }
-  runs
-}
-
-fn Build.with_hands(self) -> Text {
-  "{@runs()}, {doll_arms("chest1")}{if @accessories.has(:sword) { ", sword 1 rArm3" } else { "" }}"
-}
-
-type StrandLength = u8 where 1 <= it <= 7
-data Strand { length: StrandLength, at: u8 }
-type Hair = List<Strand> where it.size <= 8
-
-// Each strand hangs two or more joints beyond the chest.
-fn Build.hair(self, strands: [Strand]) -> Text {
-  List
-    .filled_by(strands.size, number => {
-      strand = strands[number]
-      ", hair{number}_ {strand.length} neck{@neck - strand.at % (@neck - 1)}"
-    })
-    .join("")
-}
-
 // The spine, the arms and where the head begins.
 fn frame(body: Anatomy) -> Text {
   names = body.skeleton.names[..]
@@ -168,24 +129,24 @@ fn frame(body: Anatomy) -> Text {
   "{body.span(body.spine().joints)} / {arms.sorted().join(" ")} / {necks.join(" ")}"
 }
 
-const upright = "hips1..chest1 / lArm1..lArm3 rArm1..rArm3 / neck1"
+const doll_frame = "hips1..chest1 / lArm1..lArm3 rArm1..rArm3 / neck1"
 
 test "a person with hands keeps the spine, the arms and the neck under any hair" (
-  build: Build,
+  drawn: Doll,
   hair: Hair,
   seed: u8,
 ) {
-  expect frame(Anatomy(rig(build.with_hands()))) == upright
-  hairy = rig("{build.with_hands()}{build.hair(hair)}")
+  expect frame(Anatomy(rig(drawn.runs()))) == doll_frame
+  hairy = rig("{drawn.runs()}{drawn.hair(hair)}")
   all = branches.measure(hairy)
   looks_like_hand =
     ["neck1", "neck2"].any(name => forks.ends_in_hand(all, joint_named(hairy, name)))
-  if not looks_like_hand { expect frame(Anatomy(shuffled(hairy, seed))) == upright }
+  if not looks_like_hand { expect frame(Anatomy(shuffled(hairy, seed))) == doll_frame }
 }
 
 test "a strand that pairs up with a forked jaw is still hair" {
   face = "jaw 1 head1, tongue 2 jaw1, teeth 1 jaw1, ponytail 4 head1"
-  expect frame(Anatomy(rig("{doll()}, {face}"))) == upright
+  expect frame(Anatomy(rig("{doll()}, {face}"))) == doll_frame
 }
 
 test "the head doesn't run on down its longest strand" {
@@ -197,14 +158,14 @@ test "the head doesn't run on down its longest strand" {
 test "two bunches of hair aren't a close call for the spine" {
   bunches = "front 1 head1, a 4 front1, b 4 front1, back 2 head1, c 3 back2, d 3 back2, bun 2 head1"
   body = Anatomy(rig("{doll()}, {bunches}, lEar 3 head1, rEar 3 head1"))
-  expect frame(body) == upright and body.doubts.all(doubt => doubt.kind is not :way_to_head)
+  expect frame(body) == doll_frame and body.doubts.all(doubt => doubt.kind is not :way_to_head)
 }
 
 test "hands count when their arms hang from a girdle" {
   hair = "pig 15 head1, tig 15 head1, bun 3 head1"
   expect frame(
     Anatomy(rig("{doll_torso}, {doll_legs}, yoke 1 chest1, {doll_arms("yoke1")}, {hair}"))
-  ) == upright
+  ) == doll_frame
 }
 
 test "strands one joint beyond the hands, or beyond feet with toes, are limbs" {
@@ -272,15 +233,15 @@ fn Performer.runs(self) -> Text {
 type Choices = List<u8> where 1 <= it.size <= 3
 
 test "a pairing beyond the arms never makes the head drive the hips" (
-  build: Build,
+  drawn: Doll,
   has_hands: Bool,
   hair: Hair,
   chosen: Choices,
   actor: Performer,
   seed: u8,
 ) {
-  bald: Text = if has_hands { build.with_hands() } else { "{build.runs()}, {bare_arms}" }
-  ours = shuffled(rig("{bald}{build.hair(hair)}"), seed)
+  bald: Text = if has_hands { drawn.runs() } else { "{drawn.armless()}, {bare_arms}" }
+  ours = shuffled(rig("{bald}{drawn.hair(hair)}"), seed)
   theirs = shuffled(rig(actor.runs()), seed)
   beyond = ours.names.filter(name => name.starts_with("neck") or name.starts_with("hair")).sorted()
   paired = Set.of(chosen.map(choice => beyond.reversed()[Int(choice) % beyond.size]))
@@ -302,7 +263,7 @@ test "the head begins after the last limbs before the first joint that's paired 
 
 test "legs and arms may leave one joint" {
   body = "hips 1, neck 1 hips1, head 1 neck1, {doll_legs}, {doll_arms("hips1")}, {pigtails_and_bun}"
-  expect frame(in_doll_suit(body, "head1 head1").character) == upright.replace("..chest1", "")
+  expect frame(in_doll_suit(body, "head1 head1").character) == doll_frame.replace("..chest1", "")
 }
 
 test "the head doesn't drive the hips of a stick figure whose hair is longer than its limbs" {
@@ -352,17 +313,17 @@ test "a cape as long as the neck is an extra, and both are uncertain" {
 type Lengths = List<StrandLength> where it.size <= 3
 
 test "the shortest strands at the chest could each be the head, until a pairing says which" (
-  build: Build,
+  drawn: Doll,
   others: Lengths,
   seed: u8,
 ) {
-  faceless = Build {
-    ..build,
-    accessories: build.accessories.filter(item => item is not :eyes | :jaw | :backpack),
+  faceless = Doll {
+    ..drawn,
+    accessories: drawn.accessories.filter(item => item is not :eyes | :jaw | :backpack),
   }
 
-  var runs = "{faceless.with_hands()}, cape {build.neck} chest1"
-  var strands: List<(Text, u8)> = [("neck1", build.neck), ("cape1", build.neck)]
+  var runs = "{faceless.runs()}, cape {drawn.neck} chest1"
+  var strands: List<(Text, u8)> = [("neck1", drawn.neck), ("cape1", drawn.neck)]
   for number, length in others {
     for name in ["l{number}_", "r{number}_"] {
       runs += ", {name} {length} chest1"
@@ -392,19 +353,19 @@ test "the shortest strands at the chest could each be the head, until a pairing 
 
 test "an arm with a sword pairs with the other arm, and not the neck with the cape" {
   body = Anatomy(rig("{caped()}, sword 1 rArm3"))
-  expect frame(body) == upright
+  expect frame(body) == doll_frame
   expect body.chains.all(chain => chain.role is not :arm or chain.pair is not none)
 }
 
 test "two hands pair up beside a neck and a cape, however unlike their arms are" {
   longer = caped().replace("rArm 3 chest1", "upper 4 chest1, rArm 3 upper4")
   body = Anatomy(rig(longer))
-  expect frame(body) == upright.replace("rArm1", "upper1")
+  expect frame(body) == doll_frame.replace("rArm1", "upper1")
   expect body.chains.all(chain => chain.role is not :arm or chain.pair is not none)
 }
 
 test "a performer's cape doesn't cost it its head either" {
-  expect frame(compared(rig(doll()), rig(caped())).performer) == upright
+  expect frame(compared(rig(doll()), rig(caped())).performer) == doll_frame
 }
 
 test "two strands that are paired with the performer's arms stay a pair" {
@@ -421,21 +382,21 @@ test "which sides the performer's limbs are on doesn't decide whether there's a 
 
 test "an arm that holds a sword of several joints isn't the head" {
   body = "{doll()}, top 1 head1"
-  expect frame(Anatomy(rig("{body}, lE 2 lArm3, rE 2 rArm3, sword 2 rArm3"))) == upright
+  expect frame(Anatomy(rig("{body}, lE 2 lArm3, rE 2 rArm3, sword 2 rArm3"))) == doll_frame
 
   // A sword twice as long as the fingers looks just like a forearm that comes out of a sleeve.
-  expect frame(Anatomy(rig("{body}, sword 4 rArm3"))) == upright.replace("rArm3", "sword4")
+  expect frame(Anatomy(rig("{body}, sword 4 rArm3"))) == doll_frame.replace("rArm3", "sword4")
 }
 
 test "whatever strand hangs from one arm, the arms are a pair and the spine ends at the chest" (
-  build: Build,
+  drawn: Doll,
   prop: Strand,
   cape: StrandLength?,
   seed: u8,
 ) {
-  unarmed = Build { ..build, accessories: build.accessories.filter(item => item is not :sword) }
+  unarmed = Doll { ..drawn, accessories: drawn.accessories.filter(item => item is not :sword) }
   mounts = ["rArm1", "rArm2", "rArm3", "rA1", "rA2"]
-  var runs = "{unarmed.with_hands()}, prop {prop.length} {mounts[prop.at % 5]}"
+  var runs = "{unarmed.runs()}, prop {prop.length} {mounts[prop.at % 5]}"
   if cape is some(length) { runs += ", cape {length} chest1" }
 
   body = Anatomy(shuffled(rig(runs), seed))

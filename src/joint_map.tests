@@ -1,8 +1,7 @@
 import ./bodies { person }
+import ./casts { BorrowingCast, LimbedBody }
 import ./readings { compared }
-import ./rigs {
-  Growth, from_paths, grown, joint_named, renamed, rig, shuffled, wished, with_copies, with_limbs,
-}
+import ./rigs { from_paths, joint_named, renamed, rig, shuffled }
 import ./skeleton { Skeleton }
 
 fn collared_suit() -> Skeleton {
@@ -310,62 +309,18 @@ test "a limb is certain if it borrows the same, whichever matching limb is its m
   expect lines_for(compared(shuffled(crab(), u8(each(0..8))), biped(), pairs), "b1 b2") == expected
 }
 
-type Copies = u8 where 2 <= it <= 5
-type FewGrowths = List<Growth> where it.size <= 3
-
-// A body with some matching limbs, which are listed last.
-data Brood { body: FewGrowths, chest: u8?, limb: FewGrowths, at: u8, copies: Copies }
-
-fn Brood.limb_tree(self) -> Skeleton { grown([:run(0, 2)] + @limb) }
-
-fn Brood.skeleton(self) -> Skeleton {
-  body = @chest.map(chest => with_limbs(grown(@body), chest)) else grown(@body)
-  with_copies(body, @limb_tree(), @at, @copies)
-}
-
-// A joint in one of the matching limbs.
-fn Brood.joint_in(self, whole: Skeleton, limb: Int, joint: u8) -> Joint {
-  size = @limb_tree().size()
-  whole.size() - (limb % @copies + 1) * size + Int(joint) % size
-}
-
-// A limb only borrows for certain when its rivals are all paired, which random pairings seldom do.
-// So `aimed` takes the character's matching limbs in turn, and leaves one of them out.
-data Casting { ours: Brood, theirs: Brood, aimed: [(u8, u8?); 6], more: u8, wish: (u8, u8?)? }
-
-fn Casting.compared(self, seed: u8) -> Comparison {
-  (character, performer) = (@ours.skeleton(), @theirs.skeleton())
-  var given = wished(character, performer, if @wish is some(wish) { [wish] } else { [] })
-  for number, (joint, driver) in @aimed[..@ours.copies - 1 + @more % 3] {
-    limb = number % (@ours.copies - 1)
-    given[@ours.joint_in(character, limb, joint)] = if driver is some(other) {
-      :driven_by(@theirs.joint_in(performer, limb % (@theirs.copies - 1), other))
-    } else {
-      :undriven
-    }
-  }
-
-  var pairs = ""
-  for joint, pairing in given {
-    if pairing is some(:undriven) { pairs.add("j{joint} -\n") }
-    if pairing is some(:driven_by(driver)) { pairs.add("j{joint} j{driver}\n") }
-  }
-
-  compared(shuffled(character, seed), shuffled(performer, seed), pairs)
-}
-
 fn sorted_rows(both: Comparison) -> List<List<Text>> {
   rows: List<List<Text>> = csv(both).lines().map(line => line.split(',').map(word => "{word}"))
   rows.sorted()
 }
 
 test "the order of the lines never decides the driver on a line that isn't uncertain" (
-  casting: Casting,
+  cast: BorrowingCast,
   seed: u8,
 ) {
-  lines = sorted_rows(casting.compared(seed))
+  lines = sorted_rows(cast.comparison(seed))
   for step in u8(1)..=3 {
-    again = sorted_rows(casting.compared(seed +% step))
+    again = sorted_rows(cast.comparison(seed +% step))
     for at, line in lines {
       if line[2] != "uncertain" or again[at][2] != "uncertain" {
         expect line[..2] == again[at][..2]
@@ -374,15 +329,15 @@ test "the order of the lines never decides the driver on a line that isn't uncer
   }
 }
 
-test "names decide nothing in the map" (casting: Casting, seed: u8) {
-  both = casting.compared(0)
+test "names decide nothing in the map" (cast: BorrowingCast, seed: u8) {
+  both = cast.comparison(0)
   (ours, theirs) =
     (renamed(both.character.skeleton, seed), renamed(both.performer.skeleton, seed +% 1))
   expect entries(Comparison(ours, theirs, both.pairings)) == entries(both)
 }
 
-test "the CSV has each joint once, with its driver and its match" (casting: Casting, seed: u8) {
-  both = casting.compared(seed)
+test "the CSV has each joint once, with its driver and its match" (cast: BorrowingCast, seed: u8) {
+  both = cast.comparison(seed)
   (ours, theirs) = (both.character.skeleton, both.performer.skeleton)
   rows = csv(both).lines().map(line => line.split(',').list())
   expect rows[1..].map(row => "{row[0]}") == ours.names
@@ -402,7 +357,7 @@ test "the CSV has each joint once, with its driver and its match" (casting: Cast
 }
 
 test "a skeleton that drives itself has no spare joint, and no wrong one that's certain" (
-  body: Brood,
+  body: LimbedBody,
 ) {
   both = compared(body.skeleton(), body.skeleton())
   for joint, entry in entries(both) {

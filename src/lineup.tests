@@ -63,7 +63,7 @@ fn modeled(pins: [Size?], driver_size: Size, is_spine: Bool) -> List<Place> {
   for number in 0..=fixed.size {
     before = fixed.get(number - 1) else (-1, -1)
     after = fixed.get(number) else (pins.size, driver_size)
-    var ours = between(before.0, after.0), theirs = between(before.1, after.1)
+    var ours = numbers_between(before.0, after.0), theirs = numbers_between(before.1, after.1)
     for at in ours {
       places[at].is_uncertain = theirs.size > 0 and ours.size != theirs.size
     }
@@ -85,13 +85,15 @@ fn modeled(pins: [Size?], driver_size: Size, is_spine: Bool) -> List<Place> {
   places
 }
 
-fn between(low: Int, high: Int) -> List<Int> { List.filled_by(high - low - 1, at => low + 1 + at) }
+fn numbers_between(low: Int, high: Int) -> List<Int> {
+  List.filled_by(high - low - 1, at => low + 1 + at)
+}
 
 // For each k up to s, the joint whose number is nearest to k(n+1)/(s+1). A tie goes to the first.
 fn spaced(joints: [Int], s: Int) -> List<Int> {
   n = joints.size
-  between(0, s + 1).map(k => {
-    nearest = between(0, n + 1).min_by(number => (number * (s + 1) - k * (n + 1)).abs())
+  numbers_between(0, s + 1).map(k => {
+    nearest = numbers_between(0, n + 1).min_by(number => (number * (s + 1) - k * (n + 1)).abs())
     joints[(nearest else panic("there are at least s joints")) - 1]
   })
 }

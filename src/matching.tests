@@ -54,16 +54,16 @@ test "the order of the lines never decides a certain match" (
   seed: u8,
   is_self: Bool,
 ) {
-  expect_order_is_ignored(ours, if is_self { ours } else { theirs }, seed)
+  expect_same_guesses_when_shuffled(ours, if is_self { ours } else { theirs }, seed)
 }
 
 test "which side of a lopsided pair comes first doesn't make it arms or legs" {
   first: List<Growth> = [:two_runs(0, 2), :two_runs(7, 4), :run(5, 3), :run(2, 3)]
   ours = first + [:two_runs(8, 2), :two_runs(0, 3), :two_runs(8, 2)]
-  expect_order_is_ignored(ours, [:run(0, 5), :copy_branch(3), :run(0, 3), :run(7, 2)], 0)
+  expect_same_guesses_when_shuffled(ours, [:run(0, 5), :copy_branch(3), :run(0, 3), :run(7, 2)], 0)
 }
 
-fn expect_order_is_ignored(ours: [Growth], theirs: [Growth], seed: u8) {
+fn expect_same_guesses_when_shuffled(ours: [Growth], theirs: [Growth], seed: u8) {
   character = Anatomy(grown(ours))
   performer = Anatomy(grown(theirs))
   other_character = Anatomy(shuffled(character.skeleton, seed))

@@ -180,6 +180,17 @@ pub fn wished(character: Skeleton, performer: Skeleton, wishes: [(u8, u8?)]) -> 
   given
 }
 
+// The file for these pairings, between skeletons whose joints are named after their positions.
+pub fn pairings_text(given: [Pairing?]) -> Text {
+  var text = ""
+  for joint, pairing in given {
+    if pairing is some(:undriven) { text.add("j{joint} -\n") }
+    if pairing is some(:driven_by(driver)) { text.add("j{joint} j{driver}\n") }
+  }
+
+  text
+}
+
 // A slow and obvious model of a branch's structure, as nested brackets.
 pub fn outline(rigged: Skeleton, joint: Joint) -> Text {
   inner = rigged.children[joint].map(child => outline(rigged, child)).sorted().join("")

@@ -1,7 +1,8 @@
 // Whether a sensible pairing leaves the rest of the body as it was.
-import ./bodies { arm_paths, hand, leg_paths, mannequin, mannequin_on_pelvis, person, torso_path }
+import ./bodies { arm_paths, leg_paths, mannequin, mannequin_on_pelvis, person, torso_path }
 import ./doubts
 import ./joint_map { csv }
+import ./people { Build, Outfit }
 import ./readings { compared, drivers, in_suit, report, role_of }
 import ./rigs { Growths, RunLength, from_paths, grown, outline, rig, shuffled }
 import ./skeleton { Skeleton }
@@ -363,42 +364,6 @@ test "unlike branches don't move the end of the spine if two pairs are found" {
   both =
     in_suit("{mannequin()}, {pigtails}, Neck A1 A2 A3, Neck B1 B2 B3 B4 B5 B6 B7 B8", "Head head")
   expect role_of(both, "Neck") == :head
-}
-
-type LimbLength = u8 where 2 <= it <= 6
-type PelvisLength = u8 where it <= 2
-type Copies = u8 where 1 <= it <= 3
-data Strands { at: u8, length: RunLength, copies: Copies }
-type Outfit = List<Strands> where it.size <= 4
-
-data Build {
-  has_base: Bool,
-  has_hands: Bool,
-  pelvis: PelvisLength,
-  leg: LimbLength,
-  arm: LimbLength,
-  neck: RunLength,
-}
-
-// A person whose chest is spine3. Each of the outfit's strands hangs from one of `mounts`.
-fn Build.runs(self, outfit: [Strands], mounts: Str) -> Text {
-  var runs: Text = if @has_base { "root 1, hips 1 root1" } else { "hips 1" }
-  runs += ", spine 3 hips1, neck {@neck} spine3, head 1 neck{@neck}"
-  if @pelvis > 0 { runs += ", pelvis {@pelvis} hips1" }
-  seat: Text = if @pelvis > 0 { "pelvis{@pelvis}" } else { "hips1" }
-  for side in ["l", "r"] {
-    runs += ", {side}Leg {@leg} {seat}, {side}Arm {@arm} spine3"
-    if @has_hands { runs += ", {hand(side, "{side}Arm{@arm}")}" }
-  }
-
-  places = mounts.words().list()
-  for number, strands in outfit {
-    for each_copy in 0..strands.copies {
-      runs += ", s{number}{each_copy}_ {strands.length} {places[Int(strands.at) % places.size]}"
-    }
-  }
-
-  runs
 }
 
 test "pairing a pelvis with the hips changes no other part's driver" (

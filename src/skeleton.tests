@@ -1,4 +1,4 @@
-fn refused(text: Str) -> Text {
+fn list_refusal(text: Str) -> Text {
   _ = parse(text) catch BadLine(bad) { return "{bad.number}: {bad.message}" }
   "accepted"
 }
@@ -13,11 +13,11 @@ test "a parent may be listed after its child" {
 
 test "a list that isn't one tree is refused, with the line that's wrong" {
   expect parse("# nothing\n") fails NoJoints {}
-  expect refused("a\nb a\nb a") == "3: b is already listed on line 2"
-  expect refused("a\nb c") == "2: the parent c isn't listed"
-  expect refused("a\n\nb") == "3: b has no parent, but a is already the root"
-  expect refused("a a") == "1: a is its own ancestor"
-  expect refused("a\nhanger b\nb c\nc b") == "4: c is its own ancestor"
+  expect list_refusal("a\nb a\nb a") == "3: b is already listed on line 2"
+  expect list_refusal("a\nb c") == "2: the parent c isn't listed"
+  expect list_refusal("a\n\nb") == "3: b has no parent, but a is already the root"
+  expect list_refusal("a a") == "1: a is its own ancestor"
+  expect list_refusal("a\nhanger b\nb c\nc b") == "4: c is its own ancestor"
 }
 
 type Name = u8 where it < 5
