@@ -1,5 +1,6 @@
 // These tests run the real main on a simulated machine.
 import server/scenarios { CommandResult, read_file, run_command, write_file }
+import ./bodies { mannequin }
 import ./rigs { joint_list }
 
 fn with_tool(scene: fn()) {
@@ -13,6 +14,15 @@ fn with_tool(scene: fn()) {
 
 fn refusal(exit_code: u8, message: Str) -> CommandResult {
   CommandResult { exit_code, stderr: "skeletons: {message}\n" }
+}
+
+fn expect_paired(ours: Str, theirs: Str, pairs: Str, option: Str, expected: CommandResult) {
+  with_tool(() => {
+    write_file("c.txt", ours)
+    write_file("p.txt", theirs)
+    write_file("pairs.txt", pairs)
+    expect run_command("c.txt p.txt --pairs pairs.txt {option}") == expected
+  })
 }
 
 test "the picture is printed, or saved with --out" with scenarios {
@@ -46,6 +56,34 @@ test "--pairs overrides a guess, and needs a performer that has its joints" with
   })
 }
 
+test "a pairings file may end its lines with CR, and have a line with one name" with scenarios {
+  stdout = """
+    24 joints: 22 driven, 2 undriven. 0 uncertain.
+
+    Part   Character     Driven by  Performer     Match                   Notes
+    spine  Hips..Chest   spine      hips..chest   best guess
+    leg    LLeg1..LLeg3  leg        lleg1..lleg3  your pairing
+    leg    RLeg1..RLeg3  leg        rleg1..rleg3  best guess
+    tail   Tail1..Tail3  spine      hips..chest   your pairing
+    tail   Tail4..Tail5  -          -             undriven, as you asked  x1
+    arm    LArm1..LArm4  arm        larm1..larm4  your pairing
+    arm    RArm1..RArm4  arm        rarm1..rarm4  best guess
+    head   Neck..Head    head       neck..head    best guess
+
+    x1  Undriven tail: Tail4..Tail5.\n
+    """
+
+  ours = joint_list("{mannequin()}, Hips Tail1 Tail2 Tail3 Tail4 Tail5")
+  theirs = joint_list(mannequin().lower_ascii())
+  expect_paired(
+    ours,
+    theirs,
+    "# mine\rLLeg1 lleg1\rLArm1 larm1\rTail1 hips\rTail4\r",
+    "--text",
+    CommandResult { stdout },
+  )
+}
+
 test "--map prints CSV, or saves it with --out" with scenarios {
   with_tool(() => {
     csv = "character,performer,match\na,a,best guess\nb,b,best guess\n"
@@ -71,6 +109,10 @@ test "an input is never overwritten" with scenarios {
     expect run_command("orphan worm -o worm") == refusal(2, "--out would overwrite worm")
     expect run_command("worm worm -p pairs -o pairs") == refusal(2, "--out would overwrite pairs")
     expect read_file("worm") == "a\nb a\n"
+
+    write_file("p.txt", "x -\ny x\n")
+    expect run_command("worm p.txt --out ./p.txt") == refusal(2, "--out would overwrite p.txt")
+    expect read_file("p.txt") == "x -\ny x\n"
   })
 }
 
@@ -125,6 +167,10 @@ test "a bad list exits with 1, and a missing file with 2" with scenarios {
     expect run_command("orphan") == refusal(1, "orphan:2: the parent c isn't listed")
     expect run_command("empty") == refusal(1, "empty: it has no joints")
     expect run_command("x") == refusal(2, "x: no such file or folder")
+
+    write_file("c.txt", "Hips -\nSpine Hips\n\nProp -\n")
+    expect run_command("c.txt --text")
+      == refusal(1, "c.txt:4: Prop has no parent, but Hips is already the root")
   })
 }
 
@@ -142,15 +188,6 @@ fn named_list(prefix: Str) -> Text {
     """
 
   joint_list(paths, prefix)
-}
-
-fn expect_paired(ours: Str, theirs: Str, pairs: Str, option: Str, expected: CommandResult) {
-  with_tool(() => {
-    write_file("c.txt", ours)
-    write_file("p.txt", theirs)
-    write_file("pairs.txt", pairs)
-    expect run_command("c.txt p.txt --pairs pairs.txt {option}") == expected
-  })
 }
 
 test "pairings with no prefix find a performer's joints that have one" with scenarios {
@@ -266,6 +303,12 @@ test "a name that finds no joint is refused, and so is a second spelling of a jo
   )
 
   expect_paired(numbered_list("imp:"), named_list("Ben:"), pairs, "--map", refusal(1, message))
+}
+
+test "a name that could mean two joints is refused, with both of them" with scenarios {
+  message = "pairs.txt:2: Root could be the performer's Ben:Root or prop:Root, so name it in full"
+  theirs = "Ben:Root -\nprop:Root Ben:Root\n"
+  expect_paired("a -\nb a\n", theirs, "a Ben:Root\nb Root\n", "--map", refusal(1, message))
 }
 
 test "a joint list still names a parent in full" with scenarios {

@@ -1,6 +1,6 @@
-import ./bodies { fingerless_person, trunk }
+import ./bodies { fingerless_person, mannequin, trunk }
 import ./drawings { read_back }
-import ./rigs { Growths, grown, rig }
+import ./rigs { Growths, from_paths, grown, rig }
 import ./skeleton
 
 test "the picture has every joint once, with a bone to its parent" (steps: Growths) {
@@ -41,4 +41,22 @@ test "the large parts are labeled" {
 
 test "a doubt has a badge on each of its chains, and one beside its note" {
   expect of("", Anatomy(rig("{trunk}, tail 4 hips1"))).svg().count(">?1<") == 4
+}
+
+test "a tail as long as the legs puts a note on all three" {
+  body = Anatomy(from_paths("{mannequin()}, Hips Tail1 Tail2 Tail3"))
+  expect of("", body).text() == """
+    22 joints in 7 chains.
+
+    Part   Chain         Joints  Hangs from  Pairs with  Notes
+    spine  Hips..Chest   3
+    leg    LLeg1..LLeg3  3       Hips        RLeg1       ?1
+    leg    RLeg1..RLeg3  3       Hips        LLeg1       ?1
+    tail   Tail1..Tail3  3       Hips                    ?1
+    arm    LArm1..LArm4  4       Chest       RArm1
+    arm    RArm1..RArm4  4       Chest       LArm1
+    head   Neck..Head    2       Chest
+
+    ?1  LLeg1, RLeg1 and Tail1 have the same structure, so any of them could be the one in the middle.\n
+    """
 }
