@@ -1,4 +1,5 @@
-import ./rigs { Growths, grown, joint_named, outline, rig, shuffled }
+import ./models { outline }
+import ./rigs { Growths, grown, joint_named, rig, shuffled }
 
 test "branches have one shape, and are wholly alike, just when their structures match" (
   steps: Growths,

@@ -1,10 +1,11 @@
 // Whether a character keeps its arms and its shins, whatever it wears.
 import ./anatomy { Anatomy }
 import ./bodies { arm_with_hand, hand, on_both_sides, on_torso, suit, symmetrical }
+import ./models { is_strand, outline }
 import ./portrait
 import ./readings { chain_named, compared, driver_role, drivers, report }
-import ./rigs { Growths, grown, joint_named, outline, shuffled, with_limbs }
-import ./skeleton { Joint, Skeleton }
+import ./rigs { Growths, grown, joint_named, shuffled, with_limbs }
+import ./skeleton { Skeleton }
 
 fn in_scarf() -> Skeleton { symmetrical("*Leg 3 Hips, {arm_with_hand}, *Tie 4 Chest") }
 
@@ -149,8 +150,6 @@ test "arms with hands are driven by the arms, whatever strands hang near them" (
   both = compared(ours, symmetrical("*Leg 3 Hips, *Arm {arm} Chest{fingers}"))
   expect driver_role(both, each("LArm1", "RArm1")) == :arm
 }
-
-fn is_strand(tree: Skeleton, top: Joint) -> Bool { not outline(tree, top).contains(")(") }
 
 test "on any body with hands, pairs of strands get just the arms that are left over" (
   steps: Growths,

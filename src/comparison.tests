@@ -2,6 +2,7 @@ import ./bodies { monkey, person, trunk, with_hands }
 import ./casts { LookalikeCast }
 import ./drawings { read_back, without_tags }
 import ./hints { Hints }
+import ./models { outline }
 import ./readings { chain_named, compared, driver_span, link_of, report }
 import ./rigs {
   Growth, Growths, grown, joint_named, numbered, pairings_text, renamed, rig, shuffled, wished,
@@ -512,8 +513,7 @@ test "a head isn't certainly undriven if the performer may be upside down" {
 fn other_readings(body: Anatomy) -> List<Anatomy> {
   tree = body.skeleton
   calls = body.doubts.filter(doubt => {
-    doubt.kind is :way_to_head
-      and Set.of(doubt.joints.map(joint => rigs.outline(tree, joint))).size > 1
+    doubt.kind is :way_to_head and Set.of(doubt.joints.map(joint => outline(tree, joint))).size > 1
   })
 
   calls.flat_map(doubt => doubt.joints).map(rival => {

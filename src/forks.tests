@@ -1,5 +1,6 @@
 import ./bodies { hand, person, trunk }
-import ./rigs { Growths, grown, joint_named, outline, rig }
+import ./models { outline }
+import ./rigs { Growths, grown, joint_named, rig }
 
 // Mirrored pairs are written a=b, lopsided ones a~b, and lookalikes in brackets.
 fn described(runs: Str, at: Str) -> Text {

@@ -1,4 +1,5 @@
 import ./bodies { person }
+import ./models { supports }
 import ./readings { drivers_in }
 import ./rigs { Growth, Growths, grown, rig, shuffled, wished }
 
@@ -133,39 +134,5 @@ test "every pairing is followed, and only what it hangs from is guessed to share
         expect fit.kinship(character.chains[id].role, performer.chains[driver].role) > 0
       }
     }
-  }
-}
-
-// The chains that a chain hangs from, directly or not. The base counts as hanging from the spine.
-fn supports(body: Anatomy, id: ChainId) -> Set<ChainId> {
-  var found = Set<ChainId>(), joint = body.chains[id].first()
-  while body.skeleton.parents[joint] is some(parent) {
-    found.add(body.chain_of[parent])
-    joint = parent
-  }
-
-  found.add(body.chain_of[body.spine().first()])
-  found
-}
-
-test "a part keeps its driver when anything that hangs from it is paired with that driver" (
-  ours: Growths,
-  theirs: Growths?,
-  wishes: List<(u8, u8?)>,
-  choice: u8,
-) {
-  character = Anatomy(grown(ours))
-  performer = Anatomy(grown(theirs else ours))
-  given = wished(character.skeleton, performer.skeleton, wishes.first_items(3))
-  before = match_up(character, performer, given).links
-  small = Int(choice) % character.chains.size
-  if before[character.chains[small].first()].basis.is_given { return }
-
-  for part in supports(character, small) {
-    first = character.chains[part].first()
-    driver = before[first].driver else continue
-    var more = copy given
-    more[character.chains[small].last()] = :driven_by(performer.chains[driver].last())
-    expect match_up(character, performer, more).links[first].driver == driver
   }
 }

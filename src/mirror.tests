@@ -1,5 +1,6 @@
 import ./bodies { person }
-import ./rigs { Growths, grown, joint_named, outline, rig }
+import ./models { outline }
+import ./rigs { Growths, grown, joint_named, rig }
 
 test "the check refuses twins whose branches differ" {
   // Joints 1 and 2 hang from the root, and only joint 1 has a child.

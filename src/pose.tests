@@ -1,7 +1,8 @@
 import ./bodies { hand, person, trunk }
 import ./comparison { Comparison }
+import ./models { outline }
 import ./readings { compared }
-import ./rigs { Growth, Growths, grown, joint_named, outline, rig, wished, with_copies, with_limbs }
+import ./rigs { Growth, Growths, grown, joint_named, rig, wished, with_copies, with_limbs }
 
 fn bone(tree: Skeleton, points: [Point], joint: Joint) -> Point {
   points[joint] - points[tree.parents[joint] else joint]

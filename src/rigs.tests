@@ -190,9 +190,3 @@ pub fn pairings_text(given: [Pairing?]) -> Text {
 
   text
 }
-
-// A slow and obvious model of a branch's structure, as nested brackets.
-pub fn outline(rigged: Skeleton, joint: Joint) -> Text {
-  inner = rigged.children[joint].map(child => outline(rigged, child)).sorted().join("")
-  "({inner})"
-}

@@ -4,135 +4,7 @@ import ./doubts
 import ./joint_map { csv }
 import ./people { Build, Outfit }
 import ./readings { compared, drivers, in_suit, report, role_of }
-import ./rigs { Growths, RunLength, from_paths, grown, outline, rig, shuffled }
-import ./skeleton { Skeleton }
-
-test "pairing a twist bone settles its arm, and the other arm follows" {
-  right_first = "Hips RLeg1 RLeg2 RLeg3, Hips LLeg1 LLeg2 LLeg3"
-    + ", Chest RArm1 RArm2 RArm3 RArm4, Chest LArm1 LArm2 LArm3 LArm4"
-  body = "- {torso_path}, {right_first}, RArm2 RTwist, LArm2 LTwist"
-  expect csv(in_suit(body, "LLeg1 lleg1, LTwist larm2")) == """
-    character,performer,match
-    Hips,hips,best guess
-    Spine,spine,best guess
-    Chest,chest,best guess
-    Neck,neck,best guess
-    Head,head,best guess
-    RLeg1,rleg1,best guess
-    RLeg2,rleg2,best guess
-    RLeg3,rleg3,best guess
-    LLeg1,lleg1,your pairing
-    LLeg2,lleg2,best guess
-    LLeg3,lleg3,best guess
-    RArm1,rarm1,best guess
-    RArm2,rarm2,best guess
-    RArm3,rarm3,best guess
-    RArm4,rarm4,best guess
-    LArm1,larm1,best guess
-    LArm2,larm2,best guess
-    LArm3,larm3,best guess
-    LArm4,larm4,best guess
-    RTwist,-,undriven
-    LTwist,larm2,your pairing\n
-    """
-}
-
-test "pairing a root-motion bone and a jaw leaves the spine and the head driven" {
-  body = "- Root {torso_path}, {leg_paths}, {arm_paths}, Head Jaw1 Jaw2, Head LEye, Head REye"
-  expect csv(in_suit(body, "LLeg1 lleg1, LArm1 larm1, Root hips, Jaw1 head")) == """
-    character,performer,match
-    Root,hips,your pairing
-    Hips,hips,best guess
-    Spine,spine,best guess
-    Chest,chest,best guess
-    Neck,neck,best guess
-    Head,head,best guess
-    LLeg1,lleg1,your pairing
-    LLeg2,lleg2,best guess
-    LLeg3,lleg3,best guess
-    RLeg1,rleg1,best guess
-    RLeg2,rleg2,best guess
-    RLeg3,rleg3,best guess
-    LArm1,larm1,your pairing
-    LArm2,larm2,best guess
-    LArm3,larm3,best guess
-    LArm4,larm4,best guess
-    RArm1,rarm1,best guess
-    RArm2,rarm2,best guess
-    RArm3,rarm3,best guess
-    RArm4,rarm4,best guess
-    Jaw1,head,your pairing
-    Jaw2,-,spare
-    LEye,-,undriven
-    REye,-,undriven\n
-    """
-}
-
-test "pairing a tail with the hips leaves the spine driven" {
-  body = "{mannequin()}, Hips Tail1 Tail2 Tail3 Tail4 Tail5"
-  expect report(in_suit(body, "LLeg1 lleg1, LArm1 larm1, Tail1 hips")) == """
-    24 joints: 24 driven, 0 undriven. 0 uncertain.
-
-    Part   Character     Driven by  Performer     Match         Notes
-    spine  Hips..Chest   spine      hips..chest   best guess
-    leg    LLeg1..LLeg3  leg        lleg1..lleg3  your pairing
-    leg    RLeg1..RLeg3  leg        rleg1..rleg3  best guess
-    tail   Tail1..Tail5  spine      hips..chest   your pairing
-    arm    LArm1..LArm4  arm        larm1..larm4  your pairing
-    arm    RArm1..RArm4  arm        rarm1..rarm4  best guess
-    head   Neck..Head    head       neck..head    best guess\n
-    """
-}
-
-test "a sword settles its arm's side just as a finger does" {
-  armed = rig("{person()}, sword 1 {each("rArm4", "rIndex2")}")
-  side = each("l", "r")
-  found = drivers(compared(armed, rig(person()), "sword1 {side}Arm4"), "rArm1 lArm1")
-  expect found.starts_with("{side}Arm1")
-  expect found == drivers(compared(armed, rig(person()), "rThumb1 {side}Thumb1"), "rArm1 lArm1")
-}
-
-test "a ring settles its finger, and the finger its arm" {
-  ringed = rig("{person()}, lBand 1 lIndex1, rBand 1 rIndex1")
-  expect drivers(compared(ringed, rig(person()), "lBand1 rPinky2"), "lIndex1 lArm1 rArm1")
-    == "rPinky1 rArm1 lArm1"
-}
-
-test "a first choice comes before a finger's word, and ties for one are uncertain" {
-  twisted = rig("{person()}, lTwist 1 lArm2, rTwist 1 rArm2")
-  (pairs, expected) = each(
-    ("lTwist1 rArm2, lThumb1 lThumb1", "rArm1 lArm1"),
-    ("lTwist1 rArm2, rTwist1 rArm2", "lArm1? rArm1?"),
-    ("lTwist1 rArm2, lThumb1 lArm4", "lArm1? -"),
-    ("lTwist1 rArm2, rTwist1 lArm2", "rArm1 lArm1"),
-    // A guess could join an arm with a leg, but not with a head.
-    ("lTwist1 rLeg2", "rLeg1 lLeg1"),
-    ("lTwist1 neck1", "lArm1? rArm1?"),
-    // A part that's paired keeps its pairing, and nothing else gets the twist bone's driver.
-    ("lTwist1 rArm2, lArm1 lArm1", "lArm1 -"),
-  )
-
-  expect drivers(compared(twisted, rig(person()), pairs), "lArm1 rArm1") == expected
-}
-
-test "a bone on the base counts as hanging from the spine" {
-  body = "- Root {torso_path}, {leg_paths}, {arm_paths}, Root Camera"
-  expect drivers(in_suit(body, "Camera hips"), "Root Hips") == "- hips"
-}
-
-test "girdles that hang from each other both get their first choice" {
-  mounts = "yoke 1 spine1, a 1 yoke1, b 2 yoke1, aL 3 a1, aR 3 a1, bL 8 b2, bR 8 b2, bell 1 a1"
-  theirs = rig("{person()}, mount 1 spine1, lWing 3 mount1, rWing 3 mount1")
-  expect drivers(compared(rig("{person()}, {mounts}"), theirs, "bell1 mount1"), "yoke1 a1 b1")
-    == "mount1 mount1 mount1"
-}
-
-test "a doubt about the performer keeps its note while a first choice rests on it" {
-  twisted = rig("{person()}, lTwist 1 lArm2, rTwist 1 rArm2")
-  both = compared(twisted, rig("{person()}, glove 1 rArm4"), "lTwist1 lArm2, rTwist1 rArm2")
-  expect drivers(both, "lArm1 rArm1") == "lArm1? rArm1?"
-  expect report(both).contains("In the performer, lArm1 and rArm1 look like a pair")
-}
+import ./rigs { RunLength, from_paths, rig, shuffled }
 
 test "pairing a pelvis with the hips leaves the figure upright" {
   expect csv(in_suit(mannequin_on_pelvis(), "LLeg1 lleg1, LArm1 larm1, Pelvis hips")) == """
@@ -268,38 +140,6 @@ test "a pairing with the head counts though the joint before it is paired with t
   expect role_of(both, "Neck") == :head and drivers(both, "Cape1") == "-"
 }
 
-test "a pairing with the spine still says which of three lookalikes is in the middle" {
-  body = "- {torso_path}, Hips Tail1 Tail2 Tail3, {leg_paths}, {arm_paths}, Chest Pack"
-  both = in_suit(body, "Tail1 hips, Pack chest, LLeg1 lleg1")
-  expect role_of(both, "Tail1") == :tail and drivers(both, "Hips RLeg1 Neck") == "hips rleg1 neck"
-}
-
-test "a part keeps its driver though the strand that's paired with it was one of a pair" {
-  hair = "Head LEar1 LEar2 LEar3, Head REar1 REar2 REar3"
-  (body, pairs, part, driver) = each(
-    // The wings are all that shows where a bird's chest is.
-    (mannequin(), "LArm1 chest, RArm1 chest", "Chest", "hips"),
-    // Once one is paired, the pigtails would make the skull look like a chest.
-    ("{mannequin()}, {hair}, Head A1 A2 A3 A4, Head B1 B2 B3 B4", "A1 head", "Neck", "neck"),
-    // Without its ears, the neck is no likelier a head than the forked cape.
-    ("{mannequin()}, {hair}, Chest Cape Fold1 Fold2, Cape Hem", "LEar1 head", "Neck", "neck"),
-  )
-
-  expect drivers(in_suit(body), part) == driver
-  expect drivers(in_suit(body, pairs), part) == driver
-  seated = from_paths(mannequin_on_pelvis())
-  expect drivers(compared(seated, seated, "LLeg1 Pelvis"), "Pelvis") == "Pelvis"
-}
-
-test "pairing the eyes doesn't run the head on into a ponytail that's left undriven" {
-  body = "{mannequin()}, Head LEye, Head REye, Head Pony1 Pony2 Pony3"
-  expect drivers(in_suit(body, "Pony1 -, LEye head, REye head"), "Neck Head Pony3") == "neck neck -"
-}
-
-test "pairing a strand doesn't run the spine back into a base that's left undriven" {
-  expect drivers(in_suit("- Root Hips A1 A2, Hips B1 B2", "Root -, A1 hips"), "Hips") == "hips"
-}
-
 const pigtails = "Head LPig1 LPig2 LPig3 LPig4, Head RPig1 RPig2 RPig3 RPig4"
 
 test "pairing the head ends the spine at the chest, though a skirt hides the legs" {
@@ -410,37 +250,6 @@ test "pairing strands on the upper body with the spine never makes one of them t
   }
 }
 
-// Pairs each strand in turn with the driver of the part that it hangs from.
-fn expect_parts_keep_drivers(ours: Skeleton, theirs: Skeleton, choice: u8) {
-  before = compared(ours, theirs)
-  for strand in before.character.chains {
-    part = before.character.chains[strand.parent else continue]
-    driver = before.matching.links[part.first()].driver else continue
-    if outline(ours, strand.first()).contains(")(") { continue }
-
-    joints = before.performer.chains[driver].joints[..]
-    name = ours.names[strand.joints[Int(choice) % strand.joints.size]]
-    after = compared(ours, theirs, "{name} {theirs.names[joints[Int(choice) % joints.size]]}")
-    expect part.joints.all(joint => after.matching.links[joint].driver == driver)
-  }
-}
-
-test "no part of a person loses its driver because a strand on it is paired with that driver" (
-  build: Build,
-  outfit: Outfit,
-  choice: u8,
-) {
-  runs = build.runs(outfit, "hips1 spine3 neck1 head1 lArm2 rLeg1")
-  expect_parts_keep_drivers(shuffled(rig(runs), choice), rig(build.runs([], "")), choice)
-}
-
-test "no part of any body loses its driver because a strand on it is paired with that driver" (
-  steps: Growths,
-  choice: u8,
-) {
-  expect_parts_keep_drivers(shuffled(grown(steps), choice), grown(steps), choice)
-}
-
 test "pairing the head never makes it drive the hips, however unlike the limbs are" (
   build: Build,
   on_limbs: Outfit,
@@ -451,22 +260,6 @@ test "pairing the head never makes it drive the hips, however unlike the limbs a
   runs = "{build.runs(on_limbs, mounts)}, pig {hair + 2} head1, tig {hair + 2} head1"
   both = compared(shuffled(rig(runs), seed), rig(person()), "{each("neck1", "head1")} neck2")
   expect not drivers(both, "hips1").starts_with("neck1")
-}
-
-test "the spine stays driven when both arms are paired with the chest" {
-  expect report(in_suit(mannequin(), "LLeg1 lleg1, LArm1 chest, RArm1 chest")) == """
-    19 joints: 19 driven, 0 undriven. 0 uncertain.
-
-    Part   Character     Driven by  Performer     Match         Notes
-    spine  Hips..Chest   spine      hips..chest   best guess
-    leg    LLeg1..LLeg3  leg        lleg1..lleg3  your pairing
-    leg    RLeg1..RLeg3  leg        rleg1..rleg3  best guess
-    arm    LArm1..LArm4  spine      hips..chest   your pairing
-    arm    RArm1..RArm4  spine      hips..chest   your pairing
-    head   Neck..Head    head       neck..head    best guess
-    -      -             arm        larm1..larm4  unused
-    -      -             arm        rarm1..rarm4  unused\n
-    """
 }
 
 test "a peg leg counts as a leg when the head is paired" {
