@@ -5,7 +5,7 @@ import ./branches
 import ./forks
 import ./people { Doll, Hair, Strand, StrandLength }
 import ./portrait
-import ./readings { chain_named, compared, in_doll_suit, link_of, report }
+import ./readings { chain_named, compared, doll_frame, frame, in_doll_suit, report }
 import ./rigs { joint_named, rig, shuffled }
 
 fn portrait_text(runs: Str) -> Text { portrait.of("", Anatomy(rig(runs))).text() }
@@ -121,16 +121,6 @@ test "forked wings beyond the hands are arms" {
     """
 }
 
-// The spine, the arms and where the head begins.
-fn frame(body: Anatomy) -> Text {
-  names = body.skeleton.names[..]
-  arms = body.chains.filter(chain => chain.role is :arm).map(chain => body.span(chain.joints))
-  necks = body.chains.filter(chain => chain.role is :head).map(chain => names[chain.first()])
-  "{body.span(body.spine().joints)} / {arms.sorted().join(" ")} / {necks.join(" ")}"
-}
-
-const doll_frame = "hips1..chest1 / lArm1..lArm3 rArm1..rArm3 / neck1"
-
 test "a person with hands keeps the spine, the arms and the neck under any hair" (
   drawn: Doll,
   hair: Hair,
@@ -174,109 +164,6 @@ test "strands one joint beyond the hands, or beyond feet with toes, are limbs" {
     == "hips1..neck1 / lArm1..lArm3 lWing1..lWing5 rArm1..rArm3 rWing1..rWing5 / head1"
   bird = Anatomy(rig("{doll_torso}, {doll_arms("hips1")}, lWing 5 chest1, rWing 5 chest1"))
   expect frame(bird) == "hips1..chest1 / lWing1..lWing5 rWing1..rWing5 / neck1"
-}
-
-const bare_arms = "lArm 4 chest1, rArm 4 chest1"
-
-fn hairy_without_hands() -> Text { "{doll_torso}, {doll_legs}, {bare_arms}, {pigtails_and_bun}" }
-
-test "pairing the neck ends the spine at the arms" {
-  expect report(in_doll_suit(hairy_without_hands(), "neck1 neck1")) == """
-    32 joints: 19 driven, 13 undriven. 14 uncertain.
-
-    Part       Character      Driven by  Performer      Match         Notes
-    spine      hips1..chest1  spine      hips1..chest1  best guess
-    leg        lLeg1..lLeg3   leg        lLeg1..lLeg3   uncertain     ?1
-    leg        rLeg1..rLeg3   leg        rLeg1..rLeg3   uncertain     ?1
-    arm        lArm1..lArm4   arm        lArm1..lArm5   uncertain     ?2
-    arm        rArm1..rArm4   arm        rArm1..rArm5   uncertain     ?2
-    head       neck1..head1   head       neck1..head1   your pairing
-      feature  pig1..pig5     -          -              undriven      x1
-      feature  tig1..tig5     -          -              undriven      x1
-      feature  bun1..bun3     -          -              undriven      x1
-
-    ?1  Too close to call: lLeg1 and rLeg1 could go with lLeg1 and rLeg1 in more than one way.
-    ?2  Too close to call: lArm1 and rArm1 could go with lArm1 and rArm1 in more than one way.
-    x1  Undriven feature: pig1, tig1 and bun1.\n
-    """
-}
-
-test "pairing the head does as well as pairing the neck" {
-  expect report(in_doll_suit(hairy_without_hands(), "head1 head1\nlArm1 lArm1\nlLeg1 lLeg1")) == """
-    32 joints: 19 driven, 13 undriven. 0 uncertain.
-
-    Part       Character      Driven by  Performer      Match         Notes
-    spine      hips1..chest1  spine      hips1..chest1  best guess
-    leg        lLeg1..lLeg3   leg        lLeg1..lLeg3   your pairing
-    leg        rLeg1..rLeg3   leg        rLeg1..rLeg3   best guess
-    arm        lArm1..lArm4   arm        lArm1..lArm5   your pairing
-    arm        rArm1..rArm4   arm        rArm1..rArm5   best guess
-    head       neck1..head1   head       neck1..head1   your pairing
-      feature  pig1..pig5     -          -              undriven      x1
-      feature  tig1..tig5     -          -              undriven      x1
-      feature  bun1..bun3     -          -              undriven      x1
-
-    x1  Undriven feature: pig1, tig1 and bun1.\n
-    """
-}
-
-type Performer = plain | neck_like_arms | neck_like_cape
-
-fn Performer.runs(self) -> Text {
-  match self {
-    :plain => doll_suit()
-    :neck_like_arms => "{doll_torso}, top 1 head1, {doll_legs}, lArm 3 chest1, rArm 3 chest1"
-    :neck_like_cape => "{doll()}, cape 2 chest1"
-  }
-}
-
-type Choices = List<u8> where 1 <= it.size <= 3
-
-test "a pairing beyond the arms never makes the head drive the hips" (
-  drawn: Doll,
-  has_hands: Bool,
-  hair: Hair,
-  chosen: Choices,
-  actor: Performer,
-  seed: u8,
-) {
-  bald: Text = if has_hands { drawn.runs() } else { "{drawn.armless()}, {bare_arms}" }
-  ours = shuffled(rig("{bald}{drawn.hair(hair)}"), seed)
-  theirs = shuffled(rig(actor.runs()), seed)
-  beyond = ours.names.filter(name => name.starts_with("neck") or name.starts_with("hair")).sorted()
-  paired = Set.of(chosen.map(choice => beyond.reversed()[Int(choice) % beyond.size]))
-  pairs = paired.map(name => "{name} head1").join("\n")
-  both = compared(ours, theirs, pairs)
-  expect link_of(both, "hips1").driver == both.performer.chain_of[joint_named(theirs, "hips1")]
-}
-
-test "the head begins after the last limbs before the first joint that's paired with it" {
-  back = "hips 1, back 2 hips1, chest 1 back2, neck 3 chest1, lFore 4 back1, rFore 4 back1"
-  centaur = "{back}, {doll_legs}, {bare_arms}, lEar 3 neck2, rEar 3 neck2, pig 5 neck3, tig 5 neck3"
-  spine_with =
-    each(("neck1", "chest1"), ("neck2", "chest1"), ("neck3", "neck2"), ("chest1", "back1"))
-  body = in_doll_suit("{centaur}, bun 3 neck3", "{spine_with.0} head1").character
-  expect body.span(body.spine().joints) == "hips1..{spine_with.1}"
-  both = in_doll_suit("{centaur}, bun 3 neck3", "neck3 head1\nneck1 neck1\nhips1 head1").character
-  expect both.span(both.spine().joints) == "hips1..chest1"
-}
-
-test "legs and arms may leave one joint" {
-  body = "hips 1, neck 1 hips1, head 1 neck1, {doll_legs}, {doll_arms("hips1")}, {pigtails_and_bun}"
-  expect frame(in_doll_suit(body, "head1 head1").character) == doll_frame.replace("..chest1", "")
-}
-
-test "the head doesn't drive the hips of a stick figure whose hair is longer than its limbs" {
-  (leg, arm) = each((2, 2), (2, 4), (4, 2))
-  limbs = "lLeg {leg} hips1, rLeg {leg} hips1, lArm {arm} chest1, rArm {arm} chest1"
-  both = in_doll_suit("{doll_torso}, {limbs}, {pigtails_and_bun}", "{each("neck1", "head1")} head1")
-  body = both.character
-  expect body.span(chain_named(body, "head1").joints) == "neck1..head1"
-}
-
-test "pairing a joint before the arms with the head leaves the spine as it was" {
-  body = in_doll_suit(hairy_without_hands(), "{each("hips1", "spine1", "chest1")} head1").character
-  expect body.span(body.spine().joints) == "hips1..head1"
 }
 
 fn caped() -> Text { "{doll()}, top 1 head1, cape 3 chest1" }

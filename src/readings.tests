@@ -56,3 +56,14 @@ pub fn drivers_in(found: Matching, character: Anatomy, performer: Anatomy, names
     })
     .join(" ")
 }
+
+// The spine, the arms and where the head begins.
+pub fn frame(body: Anatomy) -> Text {
+  names = body.skeleton.names[..]
+  arms = body.chains.filter(chain => chain.role is :arm).map(chain => body.span(chain.joints))
+  necks = body.chains.filter(chain => chain.role is :head).map(chain => names[chain.first()])
+  "{body.span(body.spine().joints)} / {arms.sorted().join(" ")} / {necks.join(" ")}"
+}
+
+// The frame of a doll that's read as it should be.
+pub const doll_frame = "hips1..chest1 / lArm1..lArm3 rArm1..rArm3 / neck1"
