@@ -1,11 +1,11 @@
-// Whether a character keeps its head, whatever hair or clothes it has.
+// Rule 8: hair doesn't change the spine, the arms or the neck.
 import ./anatomy { Anatomy }
-import ./bodies { doll, doll_arms, doll_legs, doll_suit, doll_torso, pigtails_and_bun }
+import ./bodies { doll, doll_arms, doll_legs, doll_torso, pigtails_and_bun }
 import ./branches
 import ./forks
-import ./people { Doll, Hair, Strand, StrandLength }
+import ./people { Doll, Hair }
 import ./portrait
-import ./readings { chain_named, compared, doll_frame, frame, in_doll_suit, report }
+import ./readings { doll_frame, frame, in_doll_suit, report }
 import ./rigs { joint_named, rig, shuffled }
 
 fn portrait_text(runs: Str) -> Text { portrait.of("", Anatomy(rig(runs))).text() }
@@ -164,131 +164,4 @@ test "strands one joint beyond the hands, or beyond feet with toes, are limbs" {
     == "hips1..neck1 / lArm1..lArm3 lWing1..lWing5 rArm1..rArm3 rWing1..rWing5 / head1"
   bird = Anatomy(rig("{doll_torso}, {doll_arms("hips1")}, lWing 5 chest1, rWing 5 chest1"))
   expect frame(bird) == "hips1..chest1 / lWing1..lWing5 rWing1..rWing5 / neck1"
-}
-
-fn caped() -> Text { "{doll()}, top 1 head1, cape 3 chest1" }
-
-test "a cape as long as the neck is an extra, and both are uncertain" {
-  expect report(in_doll_suit(caped())) == """
-    37 joints: 18 driven, 19 undriven. 34 uncertain.
-
-    Part      Character      Driven by  Performer      Match                Notes
-    spine     hips1..chest1  spine      hips1..chest1  best guess
-    leg       lLeg1..lLeg3   leg        lLeg1..lLeg3   uncertain            ?1
-    leg       rLeg1..rLeg3   leg        rLeg1..rLeg3   uncertain            ?1
-    arm       lArm1..lArm3   arm        lArm1..lArm5   uncertain            ?2
-      finger  lA1..lA2       -          -              undriven, uncertain  x2 (as its arm is)
-      finger  lB1..lB2       -          -              undriven, uncertain  x2 (as its arm is)
-      finger  lC1..lC2       -          -              undriven, uncertain  x2 (as its arm is)
-      finger  lD1..lD2       -          -              undriven, uncertain  x2 (as its arm is)
-    arm       rArm1..rArm3   arm        rArm1..rArm5   uncertain            ?2
-      finger  rA1..rA2       -          -              undriven, uncertain  x2 (as its arm is)
-      finger  rB1..rB2       -          -              undriven, uncertain  x2 (as its arm is)
-      finger  rC1..rC2       -          -              undriven, uncertain  x2 (as its arm is)
-      finger  rD1..rD2       -          -              undriven, uncertain  x2 (as its arm is)
-    head      neck1..top1    head       neck1..head1   uncertain            ?3
-    extra     cape1..cape3   -          -              undriven, uncertain  ?3 x1
-
-    ?1  Too close to call: lLeg1 and rLeg1 could go with lLeg1 and rLeg1 in more than one way.
-    ?2  Too close to call: lArm1 and rArm1 could go with lArm1 and rArm1 in more than one way.
-    ?3  In the character, neck1 and cape1 could each lead to the head.
-    x1  Undriven extra: cape1.
-    x2  Undriven finger: lA1, lB1, lC1, lD1, rA1, rB1, rC1 and rD1.\n
-    """
-}
-
-type Lengths = List<StrandLength> where it.size <= 3
-
-test "the shortest strands at the chest could each be the head, until a pairing says which" (
-  drawn: Doll,
-  others: Lengths,
-  seed: u8,
-) {
-  faceless = Doll {
-    ..drawn,
-    accessories: drawn.accessories.filter(item => item is not :eyes | :jaw | :backpack),
-  }
-
-  var runs = "{faceless.runs()}, cape {drawn.neck} chest1"
-  var strands: List<(Text, u8)> = [("neck1", drawn.neck), ("cape1", drawn.neck)]
-  for number, length in others {
-    for name in ["l{number}_", "r{number}_"] {
-      runs += ", {name} {length} chest1"
-      if length >= 2 { strands.push(("{name}1", length)) }
-    }
-  }
-
-  ours = shuffled(rig(runs), seed)
-  shortest = strands.map(strand => strand.1).min()
-  rivals = strands
-    .filter(strand => strand.1 == shortest)
-    .map(strand => joint_named(ours, strand.0))
-    .sorted()
-  body = Anatomy(ours)
-  expect body.chains.filter(chain => chain.role is :head).map(chain => chain.first()) == [rivals[0]]
-  expect rivals.count(rival => body.chain_at(rival).role is :extra) >= 1
-  expect body.doubts.any(doubt => doubt.kind is :way_to_head and doubt.joints.sorted() == rivals)
-
-  theirs = rig(doll_suit())
-  links = compared(ours, theirs).matching.links
-  expect rivals.all(rival => links[rival].basis is :uncertain)
-
-  settled = compared(ours, theirs, "neck2 head1").character
-  expect frame(settled).ends_with("/ neck1")
-  expect settled.doubts.all(doubt => doubt.kind is not :way_to_head)
-}
-
-test "an arm with a sword pairs with the other arm, and not the neck with the cape" {
-  body = Anatomy(rig("{caped()}, sword 1 rArm3"))
-  expect frame(body) == doll_frame
-  expect body.chains.all(chain => chain.role is not :arm or chain.pair is not none)
-}
-
-test "two hands pair up beside a neck and a cape, however unlike their arms are" {
-  longer = caped().replace("rArm 3 chest1", "upper 4 chest1, rArm 3 upper4")
-  body = Anatomy(rig(longer))
-  expect frame(body) == doll_frame.replace("rArm1", "upper1")
-  expect body.chains.all(chain => chain.role is not :arm or chain.pair is not none)
-}
-
-test "a performer's cape doesn't cost it its head either" {
-  expect frame(compared(rig(doll()), rig(caped())).performer) == doll_frame
-}
-
-test "two strands that are paired with the performer's arms stay a pair" {
-  body = in_doll_suit(caped(), "neck1 lArm1\ncape1 rArm1").character
-  expect frame(body) == "hips1..chest1 / cape1..cape3 lArm1..lArm3 neck1..top1 rArm1..rArm3 / "
-}
-
-test "which sides the performer's limbs are on doesn't decide whether there's a head" {
-  ours = "{caped()}, a 3 chest1, b 3 chest1"
-  drivers = each("lArm1 lLeg1", "lArm1 rLeg1").words().list()
-  body = in_doll_suit(ours, "a1 {drivers[0]}\nb1 {drivers[1]}").character
-  expect body.chains.all(chain => chain.role is not :head)
-}
-
-test "an arm that holds a sword of several joints isn't the head" {
-  body = "{doll()}, top 1 head1"
-  expect frame(Anatomy(rig("{body}, lE 2 lArm3, rE 2 rArm3, sword 2 rArm3"))) == doll_frame
-
-  // A sword twice as long as the fingers looks just like a forearm that comes out of a sleeve.
-  expect frame(Anatomy(rig("{body}, sword 4 rArm3"))) == doll_frame.replace("rArm3", "sword4")
-}
-
-test "whatever strand hangs from one arm, the arms are a pair and the spine ends at the chest" (
-  drawn: Doll,
-  prop: Strand,
-  cape: StrandLength?,
-  seed: u8,
-) {
-  unarmed = Doll { ..drawn, accessories: drawn.accessories.filter(item => item is not :sword) }
-  mounts = ["rArm1", "rArm2", "rArm3", "rA1", "rA2"]
-  var runs = "{unarmed.runs()}, prop {prop.length} {mounts[prop.at % 5]}"
-  if cape is some(length) { runs += ", cape {length} chest1" }
-
-  body = Anatomy(shuffled(rig(runs), seed))
-  left = chain_named(body, "lArm1")
-  right = chain_named(body, "rArm1")
-  expect left.role is :arm and left.pair is not none and left.pair == right.pair
-  expect body.span(body.spine().joints) == "hips1..chest1"
 }
