@@ -80,3 +80,6 @@ pub fn Doll.hair(self, strands: [Strand]) -> Text {
     })
     .join("")
 }
+
+// A length at which a pair counts as limbs in any body.
+pub type LongRun = u8 where 3 <= it <= 7
