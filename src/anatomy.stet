@@ -1,8 +1,8 @@
 // Cuts a skeleton into chains, and guesses what part of the body each one is.
 import ./branches { Branch, Family }
-import ./cuts
 import ./forks { Pair, limb_reach }
 import ./hints { Hints }
+import ./line_order
 import ./partition { is_partition }
 import ./skeleton { Joint, Skeleton }
 import ./spine { Spine }
@@ -234,7 +234,7 @@ pub fn Anatomy.with_hints(take skeleton: Skeleton, take hints: Hints) -> Anatomy
     doubts,
   }
 
-  body.doubts.append(cuts.trunk_doubts(body))
+  body.doubts.append(line_order.trunk_doubts(body))
   body
 }
 

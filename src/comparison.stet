@@ -3,11 +3,11 @@ part comparison_notes, comparison_rows
 
 import ./anatomy { Anatomy, ChainId, Doubt, Role, Stretch }
 import ./branches
-import ./cuts
 import ./doubts { listed }
 import ./figure { Figure }
 import ./fit
 import ./hints { Hint, Limb }
+import ./line_order
 import ./matching { Link, Matching, follows_contests, follows_pairings, obeys }
 import ./notes { Note, NoteKind, Notes }
 import ./paint { Paint }

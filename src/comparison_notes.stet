@@ -106,14 +106,14 @@ fn Comparison.note_loose_pairings(self, edit notes: Notes) {
   claim only_adds((old notes).items, notes.items, :uncertain)
 
   for id in @loosely_paired() {
-    notes.add(:uncertain, "In the character, {cuts.explain(@character, id)}", [
+    notes.add(:uncertain, "In the character, {line_order.explain(@character, id)}", [
       @character.whole([id]),
       [],
     ])
   }
 
   for driver, chains in @driven_by_loose_chains() {
-    text = "In the performer, {cuts.explain(@performer, driver)}"
+    text = "In the performer, {line_order.explain(@performer, driver)}"
     notes.add(:uncertain, text, [@character.whole(chains.keys()), @performer.whole([driver])])
   }
 }
@@ -205,7 +205,7 @@ fn first_names(body: Anatomy, chains: [ChainId]) -> Text {
 
 // The character's loose chains that have an uncertain pairing.
 fn Comparison.loosely_paired(self) -> List<ChainId> {
-  is_loose = cuts.loose_chains(@character)
+  is_loose = line_order.loose_chains(@character)
   @character.reading_order().filter(id => {
     is_loose[id]
       and @character.chains[id].joints.any(joint => @matching.links[joint].basis is :loosely_given)
@@ -214,7 +214,7 @@ fn Comparison.loosely_paired(self) -> List<ChainId> {
 
 // Each of the performer's loose chains that a pairing names, with the chains that it drives.
 fn Comparison.driven_by_loose_chains(self) -> Map<ChainId, Set<ChainId>> {
-  is_loose = cuts.loose_chains(@performer)
+  is_loose = line_order.loose_chains(@performer)
   var driven = Map<ChainId, Set<ChainId>>()
   for joint, link in @matching.links {
     if link.basis.is_given and link.driver is some(driver) and is_loose[driver] {

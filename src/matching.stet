@@ -5,9 +5,9 @@
 import ./anatomy { Anatomy, ChainId }
 import ./branches { Family }
 import ./contest { Contest, Team }
-import ./cuts
 import ./doubts
 import ./fit
+import ./line_order
 import ./pairings { Pairing }
 import ./picks { Score, Table }
 import ./skeleton { Joint }
@@ -167,8 +167,8 @@ fn given_links(character: Anatomy, performer: Anatomy, pairings: [Pairing?]) -> 
   }
 
   covering = character.chains.map(chain => spread_along(chain.joints.map(joint => pairings[joint])))
-  is_loose_driven = cuts.loose_chains(character)
-  is_loose_driver = cuts.loose_chains(performer)
+  is_loose_driven = line_order.loose_chains(character)
+  is_loose_driver = line_order.loose_chains(performer)
   List.filled_by(pairings.size, joint => {
     own = character.chain_of[joint]
     driver = driver_for(try covering[own][character.position_of[joint]], performer)
