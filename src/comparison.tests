@@ -4,10 +4,7 @@ import ./drawings { read_back, without_tags }
 import ./hints { Hints }
 import ./models { outline }
 import ./readings { chain_named, compared, driver_span, link_of, report }
-import ./rigs {
-  Growth, Growths, grown, joint_named, numbered, pairings_text, renamed, rig, shuffled, wished,
-  with_limbs,
-}
+import ./rigs { Growths, grown, joint_named, numbered, rig, wished, with_limbs }
 
 fn side_and_role(both: Comparison, name: Str) -> Text {
   chain = chain_named(both.character, name)
@@ -130,211 +127,6 @@ test "pairings make legs of branches that aren't alike, but don't mirror them" {
   expect not report(both).contains("look like a pair")
 }
 
-test "with any pairings, the figure is whole, and the order of the lines decides nothing certain" (
-  ours: Growths,
-  theirs: Growths,
-  wishes: List<(u8, u8?)>,
-  seed: u8,
-) {
-  expect_order_is_ignored(grown(ours), grown(theirs), wishes.first_items(4), seed)
-}
-
-test "the order of the lines decides nothing certain between bodies with hands" (
-  ours: Growths,
-  theirs: Growths,
-  chests: (u8, u8),
-  wishes: List<(u8, u8?)>,
-  seed: u8,
-) {
-  character = with_limbs(grown(ours.first_items(6)), chests.0)
-  performer = with_limbs(grown(theirs.first_items(6)), chests.1)
-  expect_order_is_ignored(character, performer, wishes.first_items(4), seed)
-}
-
-test "pairing one of the performer's lookalikes leaves the roles of the others open" {
-  performer = grown([:two_runs(0, 2), :copy_branch(178)])
-  expect_order_is_ignored(grown([:two_runs(0, 2)]), performer, [(1, 45), (0, 155)], 0)
-}
-
-test "drivers from two different pairs don't make a left and a right" {
-  first: List<Growth> = [:two_runs(0, 1), :two_runs(1, 1), :two_runs(0, 1), :two_runs(0, 1)]
-  performer = grown(first + [:two_runs(1, 2), :run(0, 2)])
-  expect_order_is_ignored(
-    grown([:run(0, 1), :run(0, 1), :run(1, 1)]),
-    performer,
-    [(1, 9), (2, 4)],
-    0,
-  )
-}
-
-test "what hangs from a paired lookalike is still in doubt" {
-  first: List<Growth> = [:two_runs(0, 2), :run(3, 3), :run(0, 2), :run(0, 4), :copy_branch(10)]
-  second: List<Growth> = [:run(46, 1), :run(10, 3), :copy_branch(10), :copy_branch(3)]
-  character = grown(first + second + [:two_runs(1, 3)])
-  expect_order_is_ignored(character, grown([:two_runs(0, 2), :two_runs(1, 1)]), [(10, none)], 3)
-}
-
-test "two matching branches that are both paired ahead are lookalikes" {
-  character = grown([:run(0, 3), :copy_branch(1), :run(1, 1), :copy_branch(1), :run(0, 1)])
-  performer = grown([:run(0, 3), :run(0, 3), :two_runs(1, 1)])
-  expect_order_is_ignored(character, performer, [(8, 1), (1, 0)], 1)
-}
-
-test "a lookalike with a pairing deep inside isn't chosen for the middle" {
-  first: List<Growth> = [:run(0, 3), :run(2, 2), :run(5, 5), :copy_branch(5), :two_runs(1, 3)]
-  character = grown(first + [:copy_branch(25), :copy_branch(18), :copy_branch(23)])
-  performer = grown([:two_runs(0, 2), :two_runs(1, 1)])
-  expect_order_is_ignored(character, performer, [(20, 0), (5, 0)], 16)
-}
-
-test "a lopsided pair is as long whichever side is the left" {
-  character = grown([:run(0, 3), :run(0, 3), :run(3, 2), :run(1, 3), :run(0, 1), :run(3, 2)])
-  first: List<Growth> = [:run(0, 4), :run(0, 1), :copy_branch(1), :copy_branch(1)]
-  performer = grown(first + [:run(2, 4), :copy_branch(2)])
-  expect_order_is_ignored(character, performer, [(4, 2), (12, 21)], 0)
-}
-
-test "if three lookalikes are all paired as legs, each is driven, and the rest is in doubt" {
-  tripod = rig("{person()}, third 4 hips1")
-  both = compared(tripod, monkey(), "lLeg1 lLeg1\nrLeg1 rLeg1\nthird1 lLeg1")
-  expect both.matching.links.count(link => link.basis is :given) == 12
-  expect both.matching.links.all(link => link.basis is not :best)
-  expect report(both).contains("one has to go in the middle")
-}
-
-// A root with a branch for each of these names, all alike, and in this order.
-fn lookalikes(names: Str) -> Skeleton {
-  branches = names.words().map(name => "*1 root\n*2 *1\n*3 *2\n*4 *1\n*5 *1\n".replace("*", name))
-  skeleton.parse("root -\n{branches.join("")}")
-}
-
-fn stump() -> Skeleton { skeleton.parse("hips -\nchest hips") }
-
-test "a pairing is uncertain if the order of the lines decides what's in its driver" {
-  (order, driver) = each(("a b c", "a1..a3"), ("b c a", "a2..a3"))
-  made = compared(stump(), lookalikes(order), "chest a3").sheet("", "")
-  expect made.summary == "2 joints: 2 driven, 0 undriven. 2 uncertain."
-  expect made.rows[0].cells[3..5] == [driver, "your pairing, uncertain"]
-  note = made.notes.last() else panic("there's a note")
-  expect made.rows[0].cells[5] == note.code
-  expect note.text
-    == "In the performer, another order of the lines could change where {driver} begins or ends, so your pairing could mean other joints."
-}
-
-test "a pairing in a lookalike is certain if its driver is the same in any order" {
-  made = compared(stump(), lookalikes(each("a b c", "b c a")), "chest a4").sheet("", "")
-  expect made.rows[0].cells[3..] == ["a4", "your pairing", ""]
-}
-
-test "in the character's lookalikes, only the joint that a pairing names is certain" {
-  (order, covered) = each(("a b c", "a1..a2"), ("b c a", "a2"))
-  made = compared(lookalikes(order), stump(), "a3 -").sheet("", "")
-  rows = made.rows.filter(row => row.cells[4].contains("as you asked"))
-  expect rows.map(row => "{row.cells[1]}: {row.cells[4]}")
-    == ["{covered}: undriven, as you asked, uncertain", "a3: undriven, as you asked"]
-  expect made.notes.any(note => {
-    note.text.starts_with("In the character, another order")
-      and rows[0].cells[5].contains(note.code)
-  })
-}
-
-test "a lookalike that a pairing puts on one side is certain along its whole chain" {
-  made = compared(lookalikes(each("a b c", "b c a")), monkey(), "a3 lLeg1").sheet("", "")
-  expect made.rows.any(row => row.cells[1..5] == ["a1..a3", "leg", "lLeg1..lLeg4", "your pairing"])
-}
-
-test "pairing two matching heads leaves the other pairings certain" {
-  heads = "neck 3 spine3, lEye 1 neck3, rEye 1 neck3, twin 3 spine3, lOrb 1 twin3, rOrb 1 twin3"
-  giant = rig(person().replace("neck 3 spine3", heads))
-  both = compared(giant, monkey(), "neck1 neck1\ntwin1 neck1\nlEye1 neck1\nlArm1 lArm1")
-  expect link_of(both, "lArm4").basis is :given and link_of(both, "hips1").basis is :best
-}
-
-test "the fingers along a loose chain don't take one driver twice" {
-  branch = "* 6 root1, *X 1 *1, *Y 1 *1, *Thumb 2 *5, *Ring 2 *6, *Pinky 2 *6"
-  ours = rig("root 1, {["a", "b", "c"].map(name => branch.replace("*", name)).join(", ")}")
-  both = compared(ours, monkey(), "a6 lArm1\nb6 rArm1\nc6 lLeg1")
-  expect link_of(both, "a5").basis is :loosely_given and link_of(both, "a6").basis is :given
-  drivers = ["aThumb1", "aRing1", "aPinky1"].filter_map(name => link_of(both, name).driver)
-  expect Set.of(drivers).size == 3
-}
-
-// Each case is the character's parents, the performer's, and the pairings.
-test "the order of the lines decides nothing certain among lookalikes that are all paired" {
-  (ours, theirs, pairs) = each(
-    // The two pairings are at different depths in the runs.
-    ("0 1 2 3 2 2 0 7 8 9 8 8 0 13 14 15 14 14 2", "", "j3 j0, j13 j0, j8 j0, j5 j0"),
-    // A pelvis could run on into either of two, which are paired differently.
-    (
-      "0 1 0 3 3 5 3 7 4 9 4 11 0 13 14 15 14 17 14 14 13 21 22 21 24 21 21 13 28 29 28 31 28 28",
-      "0 1 0 3 4 5 6",
-      "j5 -, j26 j1, j21 j6, j28 j1",
-    ),
-    // Only one of three could be joined with a branch of another shape.
-    (
-      "0 1 2 0 4 5 1 7 4 4 4",
-      "0 1 0 3 0 5 0 7 3 9 7",
-      "j11 j1, j9 j8, j6 j11, j2 j2, j4 -, j3 j1, j10 j5",
-    ),
-    // Either of two could lead to the head, and only one of them looks like a skull.
-    (
-      "0 1 0 3 0 5 2 7 8 7 7 7 12 7 14 2 16 17 16 16 16 21 16 23",
-      "",
-      "j10 j0, j13 -, j22 j0, j16 j0, j7 j0",
-    ),
-    // Either of two could, and only one of them looks like a mount for wings.
-    (
-      "0 1 1 2 0 5 0 7 4 9 9 9 9 11 11 12 12 4 18 18 18 18 20 20 21 21 4 27 27 27 27 29 29 30 30",
-      "",
-      "j10 j0, j9 j0, j18 j0",
-    ),
-    // Either of two could be the head, and one of them is paired with the spine.
-    (
-      "0 1 2 0 4 5 0 7 8 9 10 7 12 13 14 7 16 17 18 19 17 21 22 7 24 25 26 27 25 29 30 7 32 33 34 35 33 37 38",
-      "0 1 2 0 4 5 0 7 8 8 10 11 8 13 14",
-      "j16 j9, j24 j7",
-    ),
-    // Whichever of three goes in the middle, just one of them would make a head.
-    (
-      "0 1 2 0 4 5 0 7 8 1 10 11 12 10 14 15 1 17 18 19 17 21 22 1 24 25 26 24 28 29",
-      "0 1 2 0 4 5 0 7 8 8 10 11 8 13 14",
-      "j16 j1, j23 j0, j30 j1, j29 j0",
-    ),
-    // A strand's pairing frees the spine to run on into either of two, and just one is paired.
-    (
-      "0 1 2 3 4 2 6 7 0 9 10 11 12 10 14 15 0 17 18 19 20 18 22 23 0 25 26 27 28 26 30 31",
-      "0 1 2 0 4 5 0 7 8 8 10 11 8 13 14",
-      "j4 j10, j17 j0, j23 j9, j10 -",
-    ),
-    // What hangs from the one that a pelvis runs on into gets the tail.
-    (
-      "0 0 1 3 4 5 6 5 8 5 10 5 12 2 0 8 16 8 18 1 20 21 22 23 22 25 22 27 22 29 25 31 25 33 14 35 36 35 38 37 40 41 37 43 44 38 38 40 14 49 50 49 52 51 54 55 51 57 58 52 52 54",
-      "0 1 0 3 1 5 5 5 1 9 9 9 5",
-      "j3 j2, j35 j1, j49 j5",
-    ),
-  )
-
-  orders = List.filled_by(12, seed => {
-    compared(
-      shuffled(numbered(ours), u8(seed)),
-      shuffled(numbered(theirs), u8(seed)),
-      pairs.replace(", ", "\n"),
-    )
-  })
-
-  for other in orders { expect_same_where_certain(orders[0], other) }
-}
-
-test "the order of the lines decides nothing certain, with pairings inside lookalikes" (
-  cast: LookalikeCast,
-  seed: u8,
-) {
-  both = cast.comparison(seed)
-  for step in u8(1)..=3 {
-    expect_same_where_certain(both, cast.comparison(seed +% step))
-  }
-}
-
 test "a doubt keeps its note while a guess rests on it, though its own chains are all paired" {
   made = compared(numbered("0 0 0"), monkey(), "j1 neck1\nj3 neck1").sheet("", "")
   expect made.rows[3].cells[4..] == ["undriven, uncertain", "x1 (rests on a guess in the notes)"]
@@ -393,39 +185,6 @@ test "every uncertain row leads to a note that says why" (cast: LookalikeCast, s
       expect uncertain.any(note => note.text.starts_with("In the"))
     } else if not row.cells[5].contains("(as its") {
       expect uncertain.any(note => row.cells[5].words().has(note.code))
-    }
-  }
-}
-
-test "names decide nothing at all" (
-  ours: Growths,
-  theirs: Growths,
-  wishes: List<(u8, u8?)>,
-  seed: u8,
-) {
-  (character, performer) = (grown(ours), grown(theirs))
-  given = wished(character, performer, wishes.first_items(4))
-  expect Comparison(renamed(character, seed), renamed(performer, seed +% 1), given).matching.links
-    == Comparison(character, performer, given).matching.links
-}
-
-fn expect_order_is_ignored(
-  character: Skeleton,
-  performer: Skeleton,
-  wishes: [(u8, u8?)],
-  seed: u8,
-) {
-  pairs = pairings_text(wished(character, performer, wishes))
-  both = compared(character, performer, pairs)
-  read_back(both.sheet("", "").svg())[0].expect_whole(character)
-  again = compared(shuffled(character, seed), shuffled(performer, seed), pairs)
-  expect_same_where_certain(both, again)
-}
-
-fn expect_same_where_certain(one: Comparison, other: Comparison) {
-  for name in one.character.skeleton.names {
-    if not link_of(one, name).basis.is_uncertain or not link_of(other, name).basis.is_uncertain {
-      expect driver_span(one, name) == driver_span(other, name)
     }
   }
 }

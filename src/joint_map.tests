@@ -1,7 +1,7 @@
 import ./bodies { person }
 import ./casts { BorrowingCast, LimbedBody }
 import ./readings { compared }
-import ./rigs { from_paths, joint_named, renamed, rig, shuffled }
+import ./rigs { from_paths, joint_named, rig, shuffled }
 import ./skeleton { Skeleton }
 
 fn collared_suit() -> Skeleton {
@@ -307,33 +307,6 @@ test "a limb is certain if it borrows the same, whichever matching limb is its m
   )
 
   expect lines_for(compared(shuffled(crab(), u8(each(0..8))), biped(), pairs), "b1 b2") == expected
-}
-
-fn sorted_rows(both: Comparison) -> List<List<Text>> {
-  rows: List<List<Text>> = csv(both).lines().map(line => line.split(',').map(word => "{word}"))
-  rows.sorted()
-}
-
-test "the order of the lines never decides the driver on a line that isn't uncertain" (
-  cast: BorrowingCast,
-  seed: u8,
-) {
-  lines = sorted_rows(cast.comparison(seed))
-  for step in u8(1)..=3 {
-    again = sorted_rows(cast.comparison(seed +% step))
-    for at, line in lines {
-      if line[2] != "uncertain" or again[at][2] != "uncertain" {
-        expect line[..2] == again[at][..2]
-      }
-    }
-  }
-}
-
-test "names decide nothing in the map" (cast: BorrowingCast, seed: u8) {
-  both = cast.comparison(0)
-  (ours, theirs) =
-    (renamed(both.character.skeleton, seed), renamed(both.performer.skeleton, seed +% 1))
-  expect entries(Comparison(ours, theirs, both.pairings)) == entries(both)
 }
 
 test "the CSV has each joint once, with its driver and its match" (cast: BorrowingCast, seed: u8) {

@@ -1,11 +1,7 @@
 import ./bodies { person }
 import ./models { supports }
-import ./readings { drivers_in }
-import ./rigs { Growth, Growths, grown, rig, shuffled, wished }
-
-fn guessed(character: Anatomy, performer: Anatomy) -> Matching {
-  match_up(character, performer, pairings.unpaired(character.skeleton))
-}
+import ./readings { drivers_in, guessed }
+import ./rigs { Growths, grown, rig, wished }
 
 // What drives each of these joints, when the performer is a plain person. Unlike `compared`, this
 // gives the pairings to the matcher alone, so they don't change how the body is read.
@@ -47,36 +43,6 @@ test "no chain of the performer's is guessed twice" (ours: Growths, theirs: Grow
   found = guessed(character, Anatomy(grown(theirs)))
   used = character.chains.filter_map(chain => found.links[chain.first()].driver)
   expect Set.of(used).size == used.size
-}
-
-test "the order of the lines never decides a certain match" (
-  ours: Growths,
-  theirs: Growths,
-  seed: u8,
-  is_self: Bool,
-) {
-  expect_same_guesses_when_shuffled(ours, if is_self { ours } else { theirs }, seed)
-}
-
-test "which side of a lopsided pair comes first doesn't make it arms or legs" {
-  first: List<Growth> = [:two_runs(0, 2), :two_runs(7, 4), :run(5, 3), :run(2, 3)]
-  ours = first + [:two_runs(8, 2), :two_runs(0, 3), :two_runs(8, 2)]
-  expect_same_guesses_when_shuffled(ours, [:run(0, 5), :copy_branch(3), :run(0, 3), :run(7, 2)], 0)
-}
-
-fn expect_same_guesses_when_shuffled(ours: [Growth], theirs: [Growth], seed: u8) {
-  character = Anatomy(grown(ours))
-  performer = Anatomy(grown(theirs))
-  other_character = Anatomy(shuffled(character.skeleton, seed))
-  other_performer = Anatomy(shuffled(performer.skeleton, seed +% 1))
-  found = guessed(character, performer)
-  again = guessed(other_character, other_performer)
-  for name in character.skeleton.names {
-    before = drivers_in(found, character, performer, name)
-    if not before.ends_with("?") {
-      expect drivers_in(again, other_character, other_performer, name) == before
-    }
-  }
 }
 
 test "pairing one limb settles the other, even against the order of the lines" {

@@ -2,7 +2,7 @@
 import ./anatomy { Anatomy, Chain, Role }
 import ./bodies { doll_suit, suit }
 import ./comparison { Comparison }
-import ./matching { Link, Matching }
+import ./matching { Link, Matching, match_up }
 import ./pairings
 import ./rigs { from_paths, joint_named, rig }
 import ./skeleton { Skeleton }
@@ -67,3 +67,8 @@ pub fn frame(body: Anatomy) -> Text {
 
 // The frame of a doll that's read as it should be.
 pub const doll_frame = "hips1..chest1 / lArm1..lArm3 rArm1..rArm3 / neck1"
+
+// Matches two bodies that are already read, with no pairings.
+pub fn guessed(character: Anatomy, performer: Anatomy) -> Matching {
+  match_up(character, performer, pairings.unpaired(character.skeleton))
+}
