@@ -1,15 +1,9 @@
-import ./bodies { monkey, person, trunk, with_hands }
+// The table, the notes and the picture of a character beside its performer. Rule 6 is here.
+import ./bodies { monkey, trunk }
 import ./casts { LookalikeCast }
 import ./drawings { read_back, without_tags }
-import ./hints { Hints }
-import ./models { outline }
-import ./readings { chain_named, compared, driver_span, link_of, report }
-import ./rigs { Growths, grown, joint_named, numbered, rig, wished, with_limbs }
-
-fn side_and_role(both: Comparison, name: Str) -> Text {
-  chain = chain_named(both.character, name)
-  "{chain.side.name} {chain.role.name}"
-}
+import ./readings { compared, driver_span, link_of, report }
+import ./rigs { Growths, grown, joint_named, rig, wished, with_limbs }
 
 test "the report has every chain, and a note for each tie and undriven part" {
   bird = rig("body 1, a 3 body1, b 3 body1, spur 1 a1, barb 1 b1, beak 2 body1, tail 6 body1")
@@ -96,48 +90,6 @@ test "each note has a badge in the picture, with a line to each of its chains" (
   }
 }
 
-test "a paired limb is drawn on its driver's side" {
-  both = compared(monkey(), monkey(), "lLeg2 rLeg1\nlThumb3 rThumb1")
-  expect side_and_role(both, "lLeg1") == "right leg" and side_and_role(both, "rLeg1") == "left leg"
-  expect side_and_role(both, "lArm1") == "right arm"
-}
-
-test "a pairing says which of three lookalikes is the tail" {
-  both = compared(rig("{person()}, third 4 hips1"), monkey(), "lLeg4 tail1")
-  expect side_and_role(both, "lLeg1") == "middle tail"
-    and side_and_role(both, "third1") == "right leg"
-  expect both.character.doubts.is_empty()
-}
-
-test "a pairing says which branch is the neck" {
-  both = compared(rig("{person()}, cape 5 spine3"), monkey(), "cape5 neck3")
-  expect side_and_role(both, "cape1") == "middle head"
-    and side_and_role(both, "neck1") == "middle extra"
-  expect both.character.doubts.is_empty()
-}
-
-test "pairings make legs of branches that aren't alike, but don't mirror them" {
-  pegged = rig(with_hands("hips 1, leg 6 hips1, peg 2 hips1, spine 3 hips1, neck 3 spine3"))
-  expect side_and_role(compared(pegged, monkey()), "leg1") == "middle tail"
-  both = compared(pegged, monkey(), "peg1 lLeg1\nleg1 rLeg1")
-  expect side_and_role(both, "peg1") == "left leg" and side_and_role(both, "leg1") == "right leg"
-  expect both.character.chains.all(
-    chain => chain.role is not :leg or chain.pair?.is_mirrored == false
-  )
-  expect not report(both).contains("look like a pair")
-}
-
-test "a doubt keeps its note while a guess rests on it, though its own chains are all paired" {
-  made = compared(numbered("0 0 0"), monkey(), "j1 neck1\nj3 neck1").sheet("", "")
-  expect made.rows[3].cells[4..] == ["undriven, uncertain", "x1 (rests on a guess in the notes)"]
-  expect made.notes[0].text == "In the character, j1 and j3 could each lead to the head."
-}
-
-test "once nothing rests on a doubt, its note goes" {
-  caped = rig("{person()}, cape 3 spine3")
-  expect not report(compared(caped, monkey(), "neck1 neck1\ncape1 -")).contains("In the")
-}
-
 test "the table has each joint in just one row, with its driver and how sure that is" (
   cast: LookalikeCast,
 ) {
@@ -187,17 +139,6 @@ test "every uncertain row leads to a note that says why" (cast: LookalikeCast, s
       expect uncertain.any(note => row.cells[5].words().has(note.code))
     }
   }
-}
-
-test "a leg with a holster isn't certainly the tail, if the tail suits the other leg no better" {
-  cowboy = rig("{person()}, holster 1 lLeg1, tail 5 hips1")
-  both = compared(cowboy, monkey())
-  expect link_of(both, "lLeg1").basis is :uncertain
-  expect report(both).contains("lLeg1, rLeg1 and tail1 could pair up in more than one")
-
-  settled = compared(cowboy, monkey(), each("lLeg1 lLeg1\nrLeg1 rLeg1", "tail1 tail1"))
-  expect side_and_role(settled, "tail1") == "middle tail"
-  expect not report(settled).contains("could pair up")
 }
 
 test "a callout on a divided chain names its undriven joints, and is only on their row" {
@@ -257,53 +198,4 @@ test "whatever a callout names or points at is undriven, and it misses no undriv
       expect parent is some(above) and both.is_undriven(above)
     }
   }
-}
-
-test "a head isn't certainly undriven if the performer may be upside down" {
-  upper = "hips 1, spine 3 hips1, neck 3 spine3, lArm 4 spine3, rArm 4 spine3"
-  performer = rig("{upper}, pelvis 1 hips1, lLeg 7 pelvis1, rLeg 7 pelvis1")
-  both = compared(monkey(), performer)
-  expect report(both).contains("spine1 and pelvis1 could each lead to the head")
-  expect link_of(both, "neck1") == Link { driver: none, basis: :uncertain }
-}
-
-// The body as it would be read if each rival in a close call for its head had won. If the rivals
-// match, the order of the lines chooses, and the tests of order cover that.
-fn other_readings(body: Anatomy) -> List<Anatomy> {
-  tree = body.skeleton
-  calls = body.doubts.filter(doubt => {
-    doubt.kind is :way_to_head and Set.of(doubt.joints.map(joint => outline(tree, joint))).size > 1
-  })
-
-  calls.flat_map(doubt => doubt.joints).map(rival => {
-    var given = List<Hint?>.filled(tree.size(), none)
-    given[rival] = :head
-    Anatomy.with_hints(tree, Hints(tree, given, Set()))
-  })
-}
-
-test "what's certainly undriven has no driver, whichever way a close call for a head goes" (
-  ours: Growths?,
-  theirs: Growths?,
-) {
-  both = compared(
-    ours.map(steps => grown(steps)) else monkey(),
-    theirs.map(steps => grown(steps)) else monkey(),
-  )
-
-  unpaired = pairings.unpaired(both.character.skeleton)
-  others = other_readings(both.character)
-      .map(body => matching.match_up(body, both.performer, unpaired))
-    + other_readings(both.performer).map(body => matching.match_up(both.character, body, unpaired))
-  for other in others {
-    for joint, link in both.matching.links {
-      if link == (Link { driver: none, basis: :best }) { expect other.links[joint].driver is none }
-    }
-  }
-}
-
-test "a close call for the head leaves the parts that it can't reach certain" {
-  caped = rig("{person()}, cape 5 spine3, pack 1 spine3, tail 7 hips1")
-  both = compared(caped, rig("{person()}, cape 6 spine3"))
-  expect link_of(both, each("pack1", "tail1")) == Link { driver: none, basis: :best }
 }

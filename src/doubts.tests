@@ -1,6 +1,12 @@
-import ./bodies { person, with_hands }
+// Rule 4, for the guesses about how a body is read. picks.tests has the ties between scores.
+import ./bodies { monkey, person, with_hands }
 import ./branches { likeness }
-import ./rigs { joint_named, rig }
+import ./hints { Hint, Hints }
+import ./matching { Link, match_up }
+import ./models { outline }
+import ./pairings
+import ./readings { compared, link_of, report, side_and_role }
+import ./rigs { Growths, grown, joint_named, numbered, rig }
 
 fn explained(runs: Str) -> List<Text> {
   body = Anatomy(rig(runs))
@@ -56,6 +62,76 @@ test "a branch with no partner is in doubt, if it suits one side of a pair as we
       first = body.chains[id].first()
       as_rival = max(likeness(all, first, all, pair.left), likeness(all, first, all, pair.right))
       if as_rival >= likeness(all, pair.left, all, pair.right) { expect is_doubted[id] }
+    }
+  }
+}
+
+test "a leg with a holster isn't certainly the tail, if the tail suits the other leg no better" {
+  cowboy = rig("{person()}, holster 1 lLeg1, tail 5 hips1")
+  both = compared(cowboy, monkey())
+  expect link_of(both, "lLeg1").basis is :uncertain
+  expect report(both).contains("lLeg1, rLeg1 and tail1 could pair up in more than one")
+
+  settled = compared(cowboy, monkey(), each("lLeg1 lLeg1\nrLeg1 rLeg1", "tail1 tail1"))
+  expect side_and_role(settled, "tail1") == "middle tail"
+  expect not report(settled).contains("could pair up")
+}
+
+test "a doubt keeps its note while a guess rests on it, though its own chains are all paired" {
+  made = compared(numbered("0 0 0"), monkey(), "j1 neck1\nj3 neck1").sheet("", "")
+  expect made.rows[3].cells[4..] == ["undriven, uncertain", "x1 (rests on a guess in the notes)"]
+  expect made.notes[0].text == "In the character, j1 and j3 could each lead to the head."
+}
+
+test "once nothing rests on a doubt, its note goes" {
+  caped = rig("{person()}, cape 3 spine3")
+  expect not report(compared(caped, monkey(), "neck1 neck1\ncape1 -")).contains("In the")
+}
+
+test "a head isn't certainly undriven if the performer may be upside down" {
+  upper = "hips 1, spine 3 hips1, neck 3 spine3, lArm 4 spine3, rArm 4 spine3"
+  performer = rig("{upper}, pelvis 1 hips1, lLeg 7 pelvis1, rLeg 7 pelvis1")
+  both = compared(monkey(), performer)
+  expect report(both).contains("spine1 and pelvis1 could each lead to the head")
+  expect link_of(both, "neck1") == Link { driver: none, basis: :uncertain }
+}
+
+test "a close call for the head leaves the parts that it can't reach certain" {
+  caped = rig("{person()}, cape 5 spine3, pack 1 spine3, tail 7 hips1")
+  both = compared(caped, rig("{person()}, cape 6 spine3"))
+  expect link_of(both, each("pack1", "tail1")) == Link { driver: none, basis: :best }
+}
+
+// The body as it would be read if each rival in a close call for its head had won. If the rivals
+// match, the order of the lines chooses, and the tests of order cover that.
+fn other_readings(body: Anatomy) -> List<Anatomy> {
+  tree = body.skeleton
+  calls = body.doubts.filter(doubt => {
+    doubt.kind is :way_to_head and Set.of(doubt.joints.map(joint => outline(tree, joint))).size > 1
+  })
+
+  calls.flat_map(doubt => doubt.joints).map(rival => {
+    var given = List<Hint?>.filled(tree.size(), none)
+    given[rival] = :head
+    Anatomy.with_hints(tree, Hints(tree, given, Set()))
+  })
+}
+
+test "what's certainly undriven has no driver, whichever way a close call for a head goes" (
+  ours: Growths?,
+  theirs: Growths?,
+) {
+  both = compared(
+    ours.map(steps => grown(steps)) else monkey(),
+    theirs.map(steps => grown(steps)) else monkey(),
+  )
+
+  unpaired = pairings.unpaired(both.character.skeleton)
+  others = other_readings(both.character).map(body => match_up(body, both.performer, unpaired))
+    + other_readings(both.performer).map(body => match_up(both.character, body, unpaired))
+  for other in others {
+    for joint, link in both.matching.links {
+      if link == (Link { driver: none, basis: :best }) { expect other.links[joint].driver is none }
     }
   }
 }

@@ -72,3 +72,9 @@ pub const doll_frame = "hips1..chest1 / lArm1..lArm3 rArm1..rArm3 / neck1"
 pub fn guessed(character: Anatomy, performer: Anatomy) -> Matching {
   match_up(character, performer, pairings.unpaired(character.skeleton))
 }
+
+// As in "left leg".
+pub fn side_and_role(both: Comparison, name: Str) -> Text {
+  chain = chain_named(both.character, name)
+  "{chain.side.name} {chain.role.name}"
+}
