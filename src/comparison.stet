@@ -1,12 +1,11 @@
-// The sheet that shows a character beside its performer.
+// Compares a character with its performer, and makes the sheet that shows them side by side.
 part comparison_notes, comparison_rows
 
 import ./anatomy { Anatomy, ChainId, Doubt, Role, Stretch }
-import ./branches
 import ./doubts { listed }
 import ./figure { Figure }
 import ./fit
-import ./hints { Hint, Limb }
+import ./hints
 import ./line_order
 import ./matching { Link, Matching, follows_contests, follows_pairings, obeys }
 import ./notes { Note, NoteKind, Notes }
@@ -38,47 +37,9 @@ pub fn Comparison.new(
   claim follows_pairings(result.matching.links, pairings, result.character, result.performer)
 
   performer = Anatomy(theirs)
-  is_arbitrary = doubts.in_lookalikes(performer)
-  given: List<Hint?> = pairings.map(pairing => match pairing {
-    some(:driven_by(joint)) if not is_arbitrary[joint] => hint_from(performer, joint)
-    else => none
-  })
-
-  character = riders.read_body(ours, given, paired_with_head(performer, pairings))
+  character = riders.read_body(ours, hints.from_pairings(performer, pairings))
   found = matching.match_up(character, performer, pairings)
   Comparison { character, performer, pairings, matching: found }
-}
-
-fn hint_from(performer: Anatomy, joint: Joint) -> Hint? {
-  id = performer.chain_of[joint]
-  chain = performer.chains[id]
-  match (chain.side, chain.role) {
-    (:left | :right, _) => {
-      lean = if chain.side is :left { -1 } else { 1 }
-      :aside(Limb { lean, first: chain.first(), family: performer.family(id) })
-    }
-    (_, :spine) if joint == chain.first() => :hips
-    (_, :spine) => :spine
-    (_, :head) => :head
-    (_, :pelvis) => :pelvis
-    (_, :tail) => :tail
-    else => none
-  }
-}
-
-// A lookalike of the head counts too, or the order of the performer's lines would decide.
-fn paired_with_head(performer: Anatomy, pairings: [Pairing?]) -> Set<Joint> {
-  head = performer.chains.first_where(chain => chain.role is :head) else return Set()
-  trunk =
-    performer.chains.filter(chain => chain.role is :base | :spine).flat_map(chain => chain.joints)
-  stand_ins = branches.stand_ins(performer.branches, trunk + head.joints)
-  drivers = Set.of(stand_ins[trunk.size..].flat_map(joints => joints))
-  var paired = Set<Joint>()
-  for joint, pairing in pairings {
-    if pairing is some(:driven_by(driver)) and drivers.has(driver) { paired.add(joint) }
-  }
-
-  paired
 }
 
 const key = "Each part has the color of its driver. Dashed is uncertain, and hollow gray is undriven or unused."

@@ -112,8 +112,11 @@ fn other_readings(body: Anatomy) -> List<Anatomy> {
 
   calls.flat_map(doubt => doubt.joints).map(rival => {
     var given = List<Hint?>.filled(tree.size(), none)
-    given[rival] = :head
-    Anatomy.with_hints(tree, Hints(tree, given, Set()))
+
+    // A hint of the head on a branch with limbs could end the spine too, and not just choose its
+    // way.
+    given[rival] = if body.pulls[rival] > 0 { :spine } else { :head }
+    Anatomy.with_hints(tree, Hints(tree, given))
   })
 }
 

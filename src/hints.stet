@@ -1,31 +1,87 @@
 // What the user's pairings say about where a character's branches belong in its body.
+import ./anatomy { Anatomy }
 import ./branches { Family }
+import ./doubts
+import ./pairings { Pairing }
 import ./skeleton { Joint, Skeleton }
 
-// Where the performer's joint is that a joint is paired with. `hips` is the first joint of the
-// spine, and `spine` is any later one.
-pub type Hint = hips | spine | head | pelvis | tail | aside(Limb)
+// What one pairing says, which goes by where the performer's joint is.
+pub type Hint =
+  | hips   // The first joint of the spine.
+  | spine  // Any later one.
+  | head
+  | maybe_head  // It can end the spine as `head` does, but says nothing of the branch that it's in.
+  | pelvis
+  | tail
+  | aside(Limb)
 
 // `lean` is -1 on the left and 1 on the right. `first` is the first joint of the performer's chain.
 pub data Limb { lean: Int, first: Joint, family: Family? }
 
+// Returns an item for each of the character's joints.
+//
+// The order of the performer's lines gave its lookalikes their roles, so a pairing with one of them
+// says nothing, except that it may be with the head.
+pub fn from_pairings(performer: Anatomy, pairings: [Pairing?]) -> List<Hint?> {
+  is_in_lookalike = doubts.in_lookalikes(performer)
+  heads = possible_heads(performer)
+  pairings.map(pairing => match pairing {
+    some(:driven_by(driver)) if not is_in_lookalike[driver] => hint_from(performer, driver)
+    some(:driven_by(driver)) if heads.has(driver) => :maybe_head
+    else => none
+  })
+}
+
+fn hint_from(performer: Anatomy, joint: Joint) -> Hint? {
+  chain = performer.chain_at(joint)
+  match (chain.side, chain.role) {
+    (:left | :right, _) => {
+      lean = if chain.side is :left { -1 } else { 1 }
+      family = performer.family(performer.chain_of[joint])
+      :aside(Limb { lean, first: chain.first(), family })
+    }
+    (_, :spine) if joint == chain.first() => :hips
+    (_, :spine) => :spine
+    (_, :head) => :head
+    (_, :pelvis) => :pelvis
+    (_, :tail) => :tail
+    else => none
+  }
+}
+
+// The joints of the head, and those that parents alone can't tell from them.
+fn possible_heads(performer: Anatomy) -> Set<Joint> {
+  head = performer.chains.first_where(chain => chain.role is :head) else return Set()
+  trunk =
+    performer.chains.filter(chain => chain.role is :base | :spine).flat_map(chain => chain.joints)
+  stand_ins = branches.stand_ins(performer.branches, trunk + head.joints)
+  Set.of(stand_ins[trunk.size..].flat_map(joints => joints))
+}
+
+// What's left of a hint once it may say nothing of the branch that it's in.
+pub fn muted(hint: Hint?) -> Hint? {
+  if hint is some(:head | :maybe_head) { :maybe_head } else { none }
+}
+
+// What all the pairings say about each branch.
 pub type Hints {
   // A hint rises only as far as the nearest fork, or pairing an arm would speak for the spine too.
   of_run: List<Hint?>,
   // The sum of the leans in each branch, or none if it has no hint anywhere.
   leans: List<Int?>,
-  // The joints that are paired with the performer's head, or with what could as well be its head.
-  pub readonly heads: Set<Joint>,
+  // The joints whose own hint is `head` or `maybe_head`.
+  pub readonly spine_enders: Set<Joint>,
 }
 
 // `given` has an item for each joint.
-pub fn Hints.new(skeleton: Skeleton, given: [Hint?], take heads: Set<Joint>) -> Hints {
-  var of_run = copy given
-  var leans: List<Int?> = given.map(hint => match try hint {
-    :aside(limb) => limb.lean
-    :hips | :spine | :head | :pelvis | :tail => 0
-  })
+pub fn Hints.new(skeleton: Skeleton, given: [Hint?]) -> Hints {
+  var spine_enders = Set<Joint>()
+  for joint, hint in given {
+    if hint is some(:head | :maybe_head) { spine_enders.add(joint) }
+  }
 
+  var of_run: List<Hint?> = given.map(hint => if hint is some(:maybe_head) { none } else { hint })
+  var leans: List<Int?> = of_run.map(hint => if (try hint) is :aside(limb) { limb.lean } else { 0 })
   for joint in skeleton.top_down.reversed() {
     parent = skeleton.parents[joint] else continue
     if leans[joint] is some(lean) { leans[parent] = (leans[parent] else 0) + lean }
@@ -34,7 +90,7 @@ pub fn Hints.new(skeleton: Skeleton, given: [Hint?], take heads: Set<Joint>) -> 
     }
   }
 
-  Hints { of_run, leans, heads }
+  Hints { of_run, leans, spine_enders }
 }
 
 // A run goes by its first hint, unless that says less than a later one.
@@ -46,7 +102,7 @@ fn stronger(first: Hint?, later: Hint?) -> Hint? {
 }
 
 pub fn Hints.empty(skeleton: Skeleton) -> Hints {
-  Hints(skeleton, List<Hint?>.filled(skeleton.size(), none), Set())
+  Hints(skeleton, List<Hint?>.filled(skeleton.size(), none))
 }
 
 pub fn Hints.lean(self, joint: Joint) -> Int { @leans[joint] else 0 }
@@ -68,6 +124,6 @@ pub fn Hints.forward(self, joint: Joint) -> Int {
   match @of_run[joint] {
     some(:hips | :spine | :head) => 1
     some(:pelvis | :tail) => -1
-    some(:aside(_)) | none => 0
+    some(:aside(_) | :maybe_head) | none => 0
   }
 }

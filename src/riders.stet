@@ -7,19 +7,19 @@ import ./anatomy { Anatomy, Role }
 import ./hints { Hint, Hints }
 import ./skeleton { Joint, Skeleton }
 
-// `given` has an item for each joint, and `heads` is as in `Hints`.
-pub fn read_body(skeleton: Skeleton, given: [Hint?], heads: Set<Joint>) -> Anatomy {
+// `given` has an item for each joint.
+pub fn read_body(skeleton: Skeleton, given: [Hint?]) -> Anatomy {
   claim result.skeleton == skeleton
 
   var kept = copy given
-  var body = Anatomy.with_hints(skeleton, Hints(skeleton, kept, heads))
+  var body = Anatomy.with_hints(skeleton, Hints(skeleton, kept))
   for role in [Role.spine, Role.head, Role.pelvis] {
     riders = Set.of(skeleton.top_down.filter(joint => is_rider(body, joint, kept[joint], role)))
     if riders.is_empty() { continue }
 
     var others = copy kept
-    for rider in riders { others[rider] = none }
-    plain = Anatomy.with_hints(skeleton, Hints(skeleton, others, heads))
+    for rider in riders { others[rider] = hints.muted(kept[rider]) }
+    plain = Anatomy.with_hints(skeleton, Hints(skeleton, others))
 
     // If the order of the lines sways either reading, it mustn't choose between them as well.
     if is_arbitrary(body) or is_arbitrary(plain) { continue }

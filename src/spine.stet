@@ -130,10 +130,10 @@ fn leads_only_to_hair(survey: Survey, neck: Joint) -> Bool {
 // Where along a path the last limbs are before the first joint that's beyond the legs and arms and
 // is paired with the head. If the path had its pick of lookalikes, a pairing in any of them counts.
 fn chest_as_paired(survey: Survey, path: [Joint]) -> Size? {
-  if survey.hints.heads.is_empty() { return none }
+  if survey.hints.spine_enders.is_empty() { return none }
 
   is_paired = branches.stand_ins(survey.branches, path)
-    .map(joints => joints.any(joint => survey.hints.heads.has(joint)))
+    .map(joints => joints.any(joint => survey.hints.spine_enders.has(joint)))
   found = Set.of(stations(survey, path))
   ends = Search.all.filter_map(search => {
     unlike = List.filled_by(path.size, at => unlike_pairs(survey, path, at, search))
