@@ -347,9 +347,9 @@ fn Cutter.middle_run(self, role: Role, first: Joint) -> List<Joint> {
   run_from(first, joint => {
     is_skull = role is :head and not @survey.forks[joint].pairs.is_empty()
     if role.is_trunk {
-      // The largest. If two match, their pairings come before the order of the lines.
+      // The largest. If two match, the one that's paired further back comes first.
       @survey.carriers(joint)
-        .min_by(next => (-@survey.branches[next].shape, @survey.hints.forward(next)))
+        .min_by(next => (-@survey.branches[next].shape, @survey.hints.bearing(next).rank))
     } else if is_skull {
       none
     } else if role is :head and @backbone.has_hair {

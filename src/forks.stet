@@ -27,8 +27,8 @@ const lopsided_likeness: Percent = 70
 pub fn fork_at(all: [Branch], joint: Joint, hints: Hints) -> Fork {
   var fork = Fork {}
   for alike in all[joint].children.chunks_by(child => all[child].shape) {
-    fork.singles.append(alike.filter(child => hints.forward(child) != 0))
-    fork.mirror(alike.filter(child => hints.forward(child) == 0), hints)
+    fork.singles.append(alike.filter(child => hints.bearing(child).is_in_middle))
+    fork.mirror(alike.filter(child => not hints.bearing(child).is_in_middle), hints)
   }
 
   fork.pair_as_told(hints)
@@ -95,7 +95,9 @@ fn joints_in(options: [Option]) -> List<Joint> {
 }
 
 fn Fork.options(self, all: [Branch], hints: Hints) -> List<Option> {
-  long = @singles.filter(single => all[single].reach >= limb_reach and hints.forward(single) == 0)
+  long = @singles.filter(
+    single => all[single].reach >= limb_reach and not hints.bearing(single).is_in_middle
+  )
   hands = Set.of(long.filter(single => ends_in_hand(all, single)))
   has_spare = @substantial_singles(all) > 2
   var options = List<Option>()
@@ -127,7 +129,8 @@ fn Fork.can_take(self, option: Option, all: [Branch]) -> Bool {
 pub fn Fork.unpair(edit self, pair: Pair, all: [Branch], hints: Hints) {
   @pairs.retain(other => other != pair)
   @singles.extend([pair.left, pair.right])
-  arms = @singles.filter(single => ends_in_hand(all, single) and hints.forward(single) == 0)
+  arms =
+    @singles.filter(single => ends_in_hand(all, single) and not hints.bearing(single).is_in_middle)
   if arms is [a, b] { @join_singles(a, b, hints) }
 }
 

@@ -119,11 +119,18 @@ pub fn Hints.are_partners(self, a: Joint, b: Joint) -> Bool {
     and one.first != other.first
 }
 
-// 1 if a branch is paired with the spine or the head, -1 if with the tail, and otherwise 0.
-pub fn Hints.forward(self, joint: Joint) -> Int {
+// Which end of the body a branch is paired with. `ahead` is the spine or the head, and `behind` is
+// the pelvis or the tail. A branch at either end is in the middle, and so is in no pair.
+pub table Bearing | is_in_middle: Bool | rank: Int {
+  behind          | true               | 0
+  unsaid          | false              | 1
+  ahead           | true               | 2
+}
+
+pub fn Hints.bearing(self, joint: Joint) -> Bearing {
   match @of_run[joint] {
-    some(:hips | :spine | :head) => 1
-    some(:pelvis | :tail) => -1
-    some(:aside(_) | :maybe_head) | none => 0
+    some(:hips | :spine | :head) => :ahead
+    some(:pelvis | :tail) => :behind
+    some(:aside(_) | :maybe_head) | none => :unsaid
   }
 }

@@ -3,6 +3,7 @@
 // The order says which of some lookalikes goes in the middle, and the middle one is cut into chains
 // by other rules than the sides are.
 import ./anatomy { Anatomy, ChainId, Doubt, Role }
+import ./hints { Bearing }
 import ./skeleton { Joint }
 
 // Whether each chain is loose, so that a pairing with it could stand for other joints.
@@ -44,8 +45,8 @@ fn interchangeable(body: Anatomy) -> List<List<Joint>> {
   while next < sets.size {
     children = sets[next].flat_map(joint => body.skeleton.children[joint])
     alike = children.group_by(child => {
-      lead: Int? = if is_steering(body, child) { body.hints.forward(child) } else { none }
-      (body.branches[child].shape, lead)
+      bearing: Bearing? = if is_steering(body, child) { body.hints.bearing(child) } else { none }
+      (body.branches[child].shape, bearing)
     })
 
     sets.append(alike.values())
@@ -60,7 +61,8 @@ fn interchangeable(body: Anatomy) -> List<List<Joint>> {
 pub fn trunk_doubts(body: Anatomy) -> List<Doubt> {
   blind_choices(body, interchangeable(body))
     .filter(rivals => {
-      body.hints.forward(rivals[0]) == 0 or rivals.any(rival => place(body, rival).role.is_trunk)
+      not body.hints.bearing(rivals[0]).is_in_middle
+        or rivals.any(rival => place(body, rival).role.is_trunk)
     })
     .map(joints => Doubt { kind: :paired_apart, joints })
 }

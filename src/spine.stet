@@ -85,14 +85,17 @@ fn foremost_carriers(survey: Survey, joint: Joint) -> List<Joint> {
   carriers = survey.carriers(joint)
   if carriers.size < 2 { return carriers }
 
-  most = carriers.map(carrier => lead(survey, carrier)).max()
-  carriers.filter(carrier => lead(survey, carrier) == most)
+  leading = carriers.filter(carrier => is_paired_as_upper_body(survey, carrier))
+  if not leading.is_empty() { return leading }
+
+  open = carriers.filter(carrier => survey.hints.bearing(carrier) is not :behind)
+  if open.is_empty() { carriers } else { open }
 }
 
-// A carrier that's paired with the hips may be a pelvis, if it has just one pair of limbs.
-fn lead(survey: Survey, carrier: Joint) -> Int {
+// A carrier that's paired with the hips may as well be a pelvis, if it has just one pair of limbs.
+fn is_paired_as_upper_body(survey: Survey, carrier: Joint) -> Bool {
   may_be_pelvis = survey.hints.is_hips(carrier) and survey.limb_count(carrier) == 2
-  if may_be_pelvis { 0 } else { survey.hints.forward(carrier) }
+  survey.hints.bearing(carrier) is :ahead and not may_be_pelvis
 }
 
 fn follow_trunk(survey: Survey, root: Joint) -> List<Joint> {
@@ -239,7 +242,7 @@ fn likeliest_neck(survey: Survey, path: [Joint], edit close_calls: List<List<Joi
   possible = survey.forks[path[path.size - 1]].singles.filter(single => {
     survey.pulls[single] == 0
       and not survey.ends_in_hand(single)
-      and survey.hints.forward(single) >= 0
+      and survey.hints.bearing(single) is not :behind
   })
 
   paired = possible.filter(single => survey.hints.is_head(single))
@@ -251,7 +254,7 @@ fn likeliest_neck(survey: Survey, path: [Joint], edit close_calls: List<List<Joi
   // Of two that match, one that's paired with the spine comes last.
   try rivals.min_by(rival => {
     branch = survey.branches[rival]
-    ((branch.reach - usual_neck_reach).abs(), -branch.shape, survey.hints.forward(rival))
+    ((branch.reach - usual_neck_reach).abs(), -branch.shape, survey.hints.bearing(rival).rank)
   })
 }
 
