@@ -7,14 +7,21 @@ import ./anatomy { Anatomy, Role }
 import ./hints { Hint, Hints }
 import ./skeleton { Joint, Skeleton }
 
+// The parts that riders are paired with, in the order in which they're tried.
+table Target | role: Role {
+  spine      | :spine
+  head       | :head
+  pelvis     | :pelvis
+}
+
 // `given` has an item for each joint.
 pub fn read_body(skeleton: Skeleton, given: [Hint?]) -> Anatomy {
   claim result.skeleton == skeleton
 
   var kept = copy given
   var body = Anatomy.with_hints(skeleton, Hints(skeleton, kept))
-  for role in [Role.spine, Role.head, Role.pelvis] {
-    riders = Set.of(skeleton.top_down.filter(joint => is_rider(body, joint, kept[joint], role)))
+  for target in Target.all {
+    riders = Set.of(skeleton.top_down.filter(joint => is_rider(body, joint, kept[joint], target)))
     if riders.is_empty() { continue }
 
     var others = copy kept
@@ -24,8 +31,7 @@ pub fn read_body(skeleton: Skeleton, given: [Hint?]) -> Anatomy {
     // If the order of the lines sways either reading, it mustn't choose between them as well.
     if is_arbitrary(body) or is_arbitrary(plain) { continue }
 
-    if spoils_part(plain, body, riders, role)
-        or role is :spine and spoils_head(plain, body, riders) {
+    if spoils(target, plain, body, riders) {
       body = plain
       kept = others
     }
@@ -38,38 +44,43 @@ fn is_arbitrary(body: Anatomy) -> Bool { body.doubts.any(doubt => doubt.sways_al
 
 // A rider is off the spine, and carries no limbs. A forked branch that's paired with the head or
 // the pelvis is more likely that part itself.
-fn is_rider(body: Anatomy, joint: Joint, hint: Hint?, role: Role) -> Bool {
+fn is_rider(body: Anatomy, joint: Joint, hint: Hint?, target: Target) -> Bool {
   is_small = body.pulls[joint] == 0 and body.chain_at(joint).role is not :spine
-  is_small and match (role, hint) {
+  is_small and match (target, hint) {
     (:spine, some(:hips | :spine)) => true
     (:head, some(:head)) | (:pelvis, some(:pelvis)) => body.branches[joint].is_strand()
     else => false
   }
 }
 
-// Whether the riders hang from a part with this role, and change it. A head that runs on could meet
-// another pairing, which would then cover it. But they may let the spine run on, as a tail does
-// if it passed for the upper body's partner.
-fn spoils_part(plain: Anatomy, body: Anatomy, riders: Set<Joint>, role: Role) -> Bool {
-  (before, after) = (parts(plain, role), parts(body, role))
-  part = Set.of(before.flat_map(chain => chain))
-  mounts = above(body.skeleton, riders).filter(joint => {
-    not body.branches[joint].is_strand() and part.has(body.branches[joint].shape)
-  })
+// Whether `body` is a worse reading than `plain`, which is without the riders' hints.
+fn spoils(target: Target, plain: Anatomy, body: Anatomy, riders: Set<Joint>) -> Bool {
+  (before, after) = (shapes_along(plain, target.role), shapes_along(body, target.role))
+  mounts = mounts_on(plain, before, riders)
+  if mounts.any(joint => body.chain_at(joint).role != target.role) { return true }
 
-  if mounts.is_empty() { return false }
-
-  is_kept = if role is :spine {
-    after[0].first_items(part.size) == before[0]
-  } else {
-    before == after
+  is_ridden = not mounts.is_empty()
+  match target {
+    // The spine may run on, as it does once a tail no longer passes for the upper body's partner.
+    // A rider that leaves its pair can also become a rival for the head.
+    :spine => is_ridden and after[0].first_items(before[0].size) != before[0]
+      or spoils_head(plain, body, riders)
+    // These mustn't run on, since they could meet another pairing, which would then cover them.
+    :head | :pelvis => is_ridden and after != before
   }
+}
 
-  not is_kept or mounts.any(joint => body.chain_at(joint).role != role)
+// The joints of a part that riders hang from, directly or not, leaving out any in a strand. The
+// part goes by its shapes, so a lookalike of it counts too.
+fn mounts_on(body: Anatomy, part_shapes: [List<Size>], riders: Set<Joint>) -> List<Joint> {
+  wanted_shapes = Set.of(part_shapes.flat_map(along => along))
+  above(body.skeleton, riders).filter(joint => {
+    not body.branches[joint].is_strand() and wanted_shapes.has(body.branches[joint].shape)
+  })
 }
 
 // The shapes along each chain with this role.
-fn parts(body: Anatomy, role: Role) -> List<List<Size>> {
+fn shapes_along(body: Anatomy, role: Role) -> List<List<Size>> {
   body.chains
     .filter(chain => chain.role == role)
     .map(chain => chain.joints.map(joint => body.branches[joint].shape))
