@@ -203,7 +203,7 @@ pub fn Anatomy.new(take skeleton: Skeleton) -> Anatomy {
 pub fn Anatomy.with_hints(take skeleton: Skeleton, take hints: Hints) -> Anatomy {
   var survey = Survey(skeleton, hints)
   backbone = spine.choose(survey, skeleton.root())
-  if backbone.neck_and_cape is some(pair) {
+  if backbone.evidence is :neck_and_cape(pair) {
     survey.unpair(backbone.joints[backbone.joints.size - 1], pair)
   }
 
@@ -273,7 +273,7 @@ fn find_doubts(survey: Survey, backbone: Spine, chains: [Chain]) -> List<Doubt> 
 }
 
 fn cut_into_chains(survey: Survey, backbone: Spine) -> List<Chain> {
-  stations = spine.stations(survey, backbone.joints)
+  stations = survey.stations(backbone.joints)
   var chains = List<Chain>()
   if backbone.base.is_empty() {
     chains.push(Chain { role: :spine, joints: backbone.joints })
@@ -352,7 +352,7 @@ fn Cutter.middle_run(self, role: Role, first: Joint) -> List<Joint> {
         .min_by(next => (-@survey.branches[next].shape, @survey.hints.bearing(next).rank))
     } else if is_skull {
       none
-    } else if role is :head and @backbone.has_hair {
+    } else if role is :head and @backbone.evidence.overrules_limbs() {
       // It goes on toward the hair, and never down a strand, however long that is.
       @survey.carriers(joint).first_where(next => next == @survey.dominant_single(joint))
     } else {
@@ -412,7 +412,7 @@ fn Cutter.shapes_of(self, pair: Pair) -> List<Size> {
 
 fn Cutter.role_of_single(self, chain: Chain, at: Size, single: Joint) -> Role {
   if single == @backbone.head { return :head }
-  if single == @backbone.neck_and_cape?.right { return :extra }
+  if @backbone.evidence is :neck_and_cape(pair) and single == pair.right { return :extra }
   if chain.role is :head | :feature { return :feature }
   if not chain.role.is_trunk or chain.role is :base { return :extra }
 

@@ -2,10 +2,8 @@
 import ./bodies { monkey, trunk }
 import ./casts { LookalikeCast }
 import ./drawings { read_back, without_tags }
-import ./notes { Note }
 import ./readings { compared, driver_span, link_of, report }
 import ./rigs { Growths, grown, joint_named, rig, wished, with_limbs }
-import ./skeleton { Joint }
 
 test "the report has every chain, and a note for each tie and undriven part" {
   bird = rig("body 1, a 3 body1, b 3 body1, spur 1 a1, barb 1 b1, beak 2 body1, tail 6 body1")

@@ -99,3 +99,15 @@ pub fn Survey.dominant_single(self, joint: Joint) -> Joint? {
   child = try forks.dominant_child(@branches, joint)
   if @forks[joint].singles.has(child) { child } else { none }
 }
+
+// Where along a path the limbs are attached, whether directly or through a girdle.
+pub fn Survey.stations(self, path: [Joint]) -> List<Size> {
+  var found = List<Size>()
+  for at, joint in path {
+    has_girdle = @carriers(joint).any(carrier => path.get(at + 1) != carrier)
+    has_limbs = not @limbs(joint).is_empty() or not @lone_arms(joint).is_empty()
+    if has_girdle or has_limbs { found.push(at) }
+  }
+
+  found
+}
