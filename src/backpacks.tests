@@ -1,10 +1,10 @@
 // Whether the head stays the head when something at the chest is paired with the performer's spine.
 import ./bodies { mannequin, person }
-import ./doubts
 import ./joint_map { csv }
 import ./people { Build, Outfit }
 import ./readings { compared, drivers, in_suit, role_of }
 import ./rigs { rig, shuffled }
+import ./stakes
 
 test "pairing a backpack with the chest leaves the head driven" {
   expect csv(in_suit("{mannequin()}, Chest Pack", "LLeg1 lleg1, LArm1 larm1, Pack chest")) == """
@@ -78,7 +78,7 @@ test "pairing strands on the upper body with the spine never makes one of them t
 
   if drivers(before, "head1") == "neck1" {
     // With fewer limbs above it, a pelvis can become a close call for the spine.
-    is_close = build.pelvis > 0 and doubts.has_open_trunk(after.character)
+    is_close = build.pelvis > 0 and stakes.has_open_trunk(after.character)
     expect drivers(after, "head1") == if is_close { "neck1?" } else { "neck1" }
   }
 }

@@ -1,10 +1,9 @@
 // Compares a character with its performer, and makes the sheet that shows them side by side.
 part comparison_notes, comparison_rows
 
-import ./anatomy { Anatomy, ChainId, Doubt, Role, Stretch }
+import ./anatomy { Anatomy, ChainId, Stretch }
 import ./doubts { listed }
 import ./figure { Figure }
-import ./fit
 import ./hints
 import ./line_order
 import ./matching { Link, Matching, follows_contests, follows_pairings, obeys }
@@ -15,6 +14,7 @@ import ./picks { Tie }
 import ./riders
 import ./sheet { Row, Sheet }
 import ./skeleton { Joint, Skeleton }
+import ./stakes
 
 pub type Comparison {
   pub readonly character: Anatomy,

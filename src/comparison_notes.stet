@@ -84,7 +84,12 @@ fn Comparison.note_doubts(self, edit notes: Notes) {
       .map(chain => chain.role)
   )
   for doubt in @character.doubts {
-    if is_answered(@character, doubt, guessed, joint => @matching.links[joint].basis.is_given) {
+    if stakes.is_answered(
+      @character,
+      doubt,
+      guessed,
+      joint => @matching.links[joint].basis.is_given,
+    ) {
       continue
     }
 
@@ -93,7 +98,12 @@ fn Comparison.note_doubts(self, edit notes: Notes) {
   }
 
   for doubt in @performer.doubts {
-    if is_answered(@performer, doubt, guessed, joint => reserved.has(@performer.chain_of[joint])) {
+    if stakes.is_answered(
+      @performer,
+      doubt,
+      guessed,
+      joint => reserved.has(@performer.chain_of[joint]),
+    ) {
       continue
     }
 
@@ -175,22 +185,6 @@ fn Comparison.has_driven_below(self) -> List<Bool> {
   }
 
   has_driven
-}
-
-// No guess rests on a doubt once all its chains are paired, unless other limbs hang from them, or
-// they're lookalikes that leave one of the `guessed` roles open.
-fn is_answered(
-  body: Anatomy,
-  doubt: Doubt,
-  guessed: Set<Role>,
-  is_paired: fn(Joint) -> Bool,
-) -> Bool {
-  not doubt.sways_all()
-    and doubt.joints.all(
-      joint => is_paired(joint) and not body.chains[body.chain_of[joint]].role.is_trunk
-    )
-    and not doubts.roles_in_lookalikes(body, doubt)
-      .any(open => guessed.any(role => fit.kinship(role, open) > 0))
 }
 
 fn Comparison.explain(self, tie: Tie) -> Text {

@@ -7,6 +7,7 @@ import ./models { outline }
 import ./pairings
 import ./readings { compared, link_of, report, side_and_role }
 import ./rigs { Growths, grown, joint_named, numbered, rig }
+import ./stakes
 
 fn explained(runs: Str) -> List<Text> {
   body = Anatomy(rig(runs))
@@ -15,7 +16,7 @@ fn explained(runs: Str) -> List<Text> {
 
 fn doubted(runs: Str) -> Text {
   body = Anatomy(rig(runs))
-  is_doubted = doubted_chains(body)
+  is_doubted = stakes.doubted_chains(body)
   chains = body.reading_order().filter(id => is_doubted[id])
   chains.map(id => body.skeleton.names[body.chains[id].first()]).join(" ")
 }
@@ -55,7 +56,7 @@ test "a branch with no partner is in doubt, if it suits one side of a pair as we
 
   body = Anatomy(rig(runs))
   all = body.branches[..]
-  is_doubted = doubted_chains(body)
+  is_doubted = stakes.doubted_chains(body)
   ids = List.filled_by(limbs.size, at => body.chain_of[joint_named(body.skeleton, "limb{at}_1")])
   for pair in ids.filter_map(id => body.chains[id].pair) {
     for id in ids.filter(id => body.chains[id].pair is none) {

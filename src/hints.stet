@@ -1,9 +1,9 @@
 // What the user's pairings say about where a character's branches belong in its body.
 import ./anatomy { Anatomy }
 import ./branches { Family }
-import ./doubts
 import ./pairings { Pairing }
 import ./skeleton { Joint, Skeleton }
+import ./stakes
 
 // What one pairing says, which goes by where the performer's joint is.
 pub type Hint =
@@ -23,7 +23,7 @@ pub data Limb { lean: Int, first: Joint, family: Family? }
 // The order of the performer's lines gave its lookalikes their roles, so a pairing with one of them
 // says nothing, except that it may be with the head.
 pub fn from_pairings(performer: Anatomy, pairings: [Pairing?]) -> List<Hint?> {
-  is_in_lookalike = doubts.in_lookalikes(performer)
+  is_in_lookalike = stakes.in_lookalikes(performer)
   heads = possible_heads(performer)
   pairings.map(pairing => match pairing {
     some(:driven_by(driver)) if not is_in_lookalike[driver] => hint_from(performer, driver)

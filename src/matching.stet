@@ -5,12 +5,12 @@
 import ./anatomy { Anatomy, ChainId }
 import ./branches { Family }
 import ./contest { Contest, Team }
-import ./doubts
 import ./fit
 import ./line_order
 import ./pairings { Pairing }
 import ./picks { Score, Table }
 import ./skeleton { Joint }
+import ./stakes
 
 // A pairing is loose if the order of the lines has a say in which joints it stands for.
 pub table Basis | is_given: Bool | is_uncertain: Bool {
@@ -96,8 +96,8 @@ pub fn match_up(character: Anatomy, performer: Anatomy, pairings: [Pairing?]) ->
     character,
     performer,
     is_scarf_end: character.scarf_ends(),
-    doubted_driven: doubted_in_character(character, performer, pairings),
-    doubted_drivers: doubts.doubted_chains(performer),
+    doubted_driven: stakes.doubted_in_character(character, performer, pairings),
+    doubted_drivers: stakes.doubted_chains(performer),
     given,
     first_choices: List.filled(character.chains.size, Set<ChainId>()),
     results: Results { seats: List.filled(character.chains.size, none) },
@@ -176,32 +176,6 @@ fn given_links(character: Anatomy, performer: Anatomy, pairings: [Pairing?]) -> 
       driver is some(id) and is_loose_driver[id] or pairings[joint] is none and is_loose_driven[own]
     Link { driver, basis: if is_loose { :loosely_given } else { :given } }
   })
-}
-
-// Whether each of the character's chains has a role in doubt, or competes for one that is.
-fn doubted_in_character(
-  character: Anatomy,
-  performer: Anatomy,
-  pairings: [Pairing?],
-) -> List<Bool> {
-  var ours = List<Joint>(), theirs = List<Joint>()
-  for joint, pairing in pairings {
-    if pairing is not none { ours.push(joint) }
-    if pairing is some(:driven_by(driver)) { theirs.push(driver) }
-  }
-
-  open = doubts.open_roles(character, ours).union(doubts.open_roles(performer, theirs))
-  has_open_trunk = doubts.has_open_trunk(character) or doubts.has_open_trunk(performer)
-  swappable = doubts.swappable(character, ours).union(doubts.swappable(performer, theirs))
-  var is_doubted = doubts.doubted_chains(character)
-  for id, chain in character.chains {
-    if open.any(role => fit.kinship(chain.role, role) > 0) { is_doubted[id] = true }
-    is_at_stake =
-      has_open_trunk or swappable.has(doubts.class_of(character, chain.first(), chain.role))
-    if is_at_stake and character.owner(id) is none { is_doubted[id] = true }
-  }
-
-  is_doubted
 }
 
 fn large_parts(body: Anatomy) -> List<ChainId> {

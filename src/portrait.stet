@@ -5,6 +5,7 @@ import ./figure { Figure }
 import ./notes { Notes }
 import ./paint { Paint }
 import ./sheet { Row, Sheet }
+import ./stakes
 
 pub fn of(title: Str, take body: Anatomy) -> Sheet {
   var notes = Notes()
@@ -12,7 +13,7 @@ pub fn of(title: Str, take body: Anatomy) -> Sheet {
     notes.add(:uncertain, doubts.explain(body, doubt), [doubts.chains_named(body, doubt)])
   }
 
-  is_doubted = doubts.doubted_chains(body)
+  is_doubted = stakes.doubted_chains(body)
   paints = body.chain_of.map(id => Paint { color: paint.color(id), is_dashed: is_doubted[id] })
   codes = notes.codes(:uncertain, 0, body.chains.size)
   rows = body.reading_order().map(id => row(body, id, paints[body.chains[id].first()], codes[id]))

@@ -6,6 +6,7 @@
 import ./anatomy { Anatomy, Role }
 import ./hints { Hint, Hints }
 import ./skeleton { Joint, Skeleton }
+import ./stakes
 
 // The parts that riders are paired with, in the order in which they're tried.
 table Target | role: Role {
@@ -29,7 +30,7 @@ pub fn read_body(skeleton: Skeleton, given: [Hint?]) -> Anatomy {
     plain = Anatomy.with_hints(skeleton, Hints(skeleton, others))
 
     // If the order of the lines sways either reading, it mustn't choose between them as well.
-    if is_arbitrary(body) or is_arbitrary(plain) { continue }
+    if stakes.is_all_in_doubt(body) or stakes.is_all_in_doubt(plain) { continue }
 
     if spoils(target, plain, body, riders) {
       body = plain
@@ -39,8 +40,6 @@ pub fn read_body(skeleton: Skeleton, given: [Hint?]) -> Anatomy {
 
   body
 }
-
-fn is_arbitrary(body: Anatomy) -> Bool { body.doubts.any(doubt => doubt.sways_all()) }
 
 // A rider is off the spine, and carries no limbs. A forked branch that's paired with the head or
 // the pelvis is more likely that part itself.
