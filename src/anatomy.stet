@@ -1,12 +1,12 @@
 // A skeleton as it's been read: its chains, the part of the body that each one is, and the doubts.
 import ./branches { Branch, Family }
 import ./cutter
+import ./doubts { Doubt }
 import ./forks { Pair, limb_reach }
 import ./hints { Hints }
-import ./line_order
 import ./partition { is_partition }
 import ./skeleton { Joint, Skeleton }
-import ./spine { Spine }
+import ./spine
 import ./survey { Survey }
 
 // The trunk is what limbs hang from. Rigs divide it differently, so that's ignored when matching.
@@ -45,17 +45,6 @@ pub data Chain {
 // The positions `from..to` in a chain. Pairings can divide a chain into several.
 pub data Stretch { chain: ChainId, from: Size, to: Size }
 
-// A guess about some sibling branches that could have gone another way.
-pub data Doubt { kind: DoubtKind, joints: List<Joint> }
-
-pub type DoubtKind =
-  | lookalikes
-  | all_paired    // Lookalikes in the trunk, for none of which the pairings leave the middle free.
-  | paired_apart  // Lookalikes that their pairings make read differently, with the trunk at stake.
-  | way_to_head
-  | lopsided
-  | partners  // Unlike branches that could as well have made other lopsided pairs.
-
 pub type Anatomy {
   pub readonly skeleton: Skeleton,
   pub readonly branches: List<Branch>,
@@ -70,9 +59,6 @@ pub type Anatomy {
   claim every id, chain in @chains {
     if chain.parent is some(above) { above < id and @chains[above].offshoots.has(id) }
   }
-
-// Whether any part of the body could be read differently, and not just the branches in doubt.
-pub fn Doubt.sways_all(self) -> Bool { @kind is :all_paired | :paired_apart }
 
 pub fn Chain.first(self) -> Joint { @joints[0] }
 pub fn Chain.middle(self) -> Joint { @joints[@joints.size / 2] }
@@ -231,7 +217,6 @@ pub fn Anatomy.with_hints(take skeleton: Skeleton, take hints: Hints) -> Anatomy
     panic("each joint is in one chain")
   }
 
-  doubts = find_doubts(survey, backbone, chains)
   var body = Anatomy {
     skeleton,
     branches: survey.branches,
@@ -240,10 +225,10 @@ pub fn Anatomy.with_hints(take skeleton: Skeleton, take hints: Hints) -> Anatomy
     chains,
     chain_of,
     position_of,
-    doubts,
+    doubts: [],
   }
 
-  body.doubts.append(line_order.trunk_doubts(body))
+  body.doubts = doubts.find(body, survey, backbone)
   body
 }
 
@@ -255,28 +240,4 @@ fn link_offshoots(edit chains: List<Chain>) {
   for id in 0..chains.size {
     if chains[id].parent is some(parent) { chains[parent].offshoots.push(id) }
   }
-}
-
-fn find_doubts(survey: Survey, backbone: Spine, chains: [Chain]) -> List<Doubt> {
-  var doubts = backbone.close_calls.map(joints => Doubt { kind: :way_to_head, joints })
-  for chain in chains {
-    if chain.side is not :middle { continue }
-    for joint in chain.joints {
-      for joints in survey.forks[joint].lookalikes {
-        is_forced = chain.role.is_trunk and survey.hints.is_hinted(joints[0])
-        doubts.push(Doubt { kind: if is_forced { :all_paired } else { :lookalikes }, joints })
-      }
-
-      for pair in survey.forks[joint].pairs {
-        if not pair.is_mirrored {
-          doubts.push(Doubt { kind: :lopsided, joints: [pair.left, pair.right] })
-        }
-      }
-
-      rivals = survey.forks[joint].rivals[..]
-      if not rivals.is_empty() { doubts.push(Doubt { kind: :partners, joints: rivals }) }
-    }
-  }
-
-  doubts
 }

@@ -2,7 +2,8 @@
 //
 // The order says which of some lookalikes goes in the middle, and the middle one is cut into chains
 // by other rules than the sides are.
-import ./anatomy { Anatomy, ChainId, Doubt, Role }
+import ./anatomy { Anatomy, ChainId, Role }
+import ./doubts { Doubt }
 import ./hints { Bearing }
 import ./skeleton { Joint }
 
@@ -56,21 +57,10 @@ fn interchangeable(body: Anatomy) -> List<List<Joint>> {
   sets
 }
 
-// The blind choices on which the whole body depends. The trunk decides what everything else is, and
-// a limb that goes in the middle may join it.
-pub fn trunk_doubts(body: Anatomy) -> List<Doubt> {
-  blind_choices(body, interchangeable(body))
-    .filter(rivals => {
-      not body.hints.bearing(rivals[0]).is_in_middle
-        or rivals.any(rival => place(body, rival).role.is_trunk)
-    })
-    .map(joints => Doubt { kind: :paired_apart, joints })
-}
-
 // Whether a blind choice could change how each joint is cut from its parent.
 fn unforeseeable(body: Anatomy, sets: [List<Joint>]) -> List<Bool> {
   is_all = body.doubts.any(doubt => doubt.kind is :paired_apart)
-  rivals = Set.of(blind_choices(body, sets).flat_map(joints => joints))
+  rivals = Set.of(blind_among(body, sets, body.doubts).flat_map(joints => joints))
   var is_below = List.filled(body.skeleton.size(), is_all)
   for joint in body.skeleton.top_down {
     parent = body.skeleton.parents[joint] else continue
@@ -83,9 +73,13 @@ fn unforeseeable(body: Anatomy, sets: [List<Joint>]) -> List<Bool> {
 // A branch usually shows how its lookalike would be read in its place. A choice between siblings is
 // blind if they don't: each has pairings of its own that steer the reading, or the trunk runs on
 // into one of them, and so moves what hangs from it.
-fn blind_choices(body: Anatomy, sets: [List<Joint>]) -> List<List<Joint>> {
+pub fn blind_choices(body: Anatomy, known: [Doubt]) -> List<List<Joint>> {
+  blind_among(body, interchangeable(body), known)
+}
+
+fn blind_among(body: Anatomy, sets: [List<Joint>], known: [Doubt]) -> List<List<Joint>> {
   is_steered = steered(body)
-  doubted = Set.of(body.doubts.flat_map(doubt => doubt.joints))
+  doubted = Set.of(known.flat_map(doubt => doubt.joints))
   sets
     .filter(joints => is_steering(body, joints[0]))
     .flat_map(joints => joints.group_by(joint => body.skeleton.parents[joint]).values())

@@ -1,6 +1,7 @@
 // Works out what rests on the doubts about a body: which chains are uncertain because of them, and
 // when the pairings have left nothing resting on one.
-import ./anatomy { Anatomy, Doubt, Role }
+import ./anatomy { Anatomy, Role }
+import ./doubts { Doubt }
 import ./fit
 import ./pairings { Pairing }
 import ./skeleton { Joint }
