@@ -142,7 +142,7 @@ fn Comparison.remark(
 
   cause: Text = match @character.skeleton.parents[@character.chains[id].first()] {
     some(parent) if @matching.links[parent].basis.is_uncertain =>
-      "as its {@character.chains[@character.chain_of[parent]].role.name} is"
+      "as its {@character.chain_at(parent).role.name} is"
     else => "rests on a guess in the notes"
   }
 

@@ -29,7 +29,7 @@ pub fn Figure.svg(self, notes: [Note], index: Size) -> Html {
   radius = (fitted.unit * 0.075).clamp(1.2, 4.5)
   var bones = List<Html>(), joints = List<Html>(), board = Board(vec2(width, height))
   for joint, mark in marks(@body.skeleton, fitted.points) {
-    size = if is_detail(@body.chains[@body.chain_of[joint]].role) { radius * 0.62 } else { radius }
+    size = if is_detail(@body.chain_at(joint).role) { radius * 0.62 } else { radius }
     if mark.bone_from is some(from) { bones.push(bone(from, mark.at, @paints[joint], size)) }
     board.cover_line(mark.bone_from else mark.at, mark.at)
     joints.push(dot(mark, @paints[joint], size))

@@ -22,6 +22,11 @@ pub data Fork {
 pub const limb_reach = 3
 
 const longest_arm = 12
+
+// The most of a skeleton's joints that an arm can have. A larger branch that ends in a fan is more
+// likely the body itself, with its limbs for fingers.
+const largest_arm: Percent = 60
+
 const lopsided_likeness: Percent = 70
 
 pub fn fork_at(all: [Branch], joint: Joint, hints: Hints) -> Fork {
@@ -158,7 +163,7 @@ fn leaves_a_body(larger: Branch, smaller: Branch, body_size: Size) -> Bool {
 // Whether a branch runs to a fan of four or five fingers. Without this, matching fingers would pass
 // for limbs, and lead the spine into an arm.
 pub fn ends_in_hand(all: [Branch], top: Joint) -> Bool {
-  if all[top].size * 5 > all.size * 3 { return false }
+  if 100 * all[top].size > largest_arm * all.size { return false }
 
   var joint = top
   for length in 1..=longest_arm {

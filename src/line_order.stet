@@ -95,7 +95,7 @@ fn blind_among(body: Anatomy, sets: [List<Joint>], known: [Doubt]) -> List<List<
 data Place { role: Role, carries_on: Bool, is_mirrored: Bool }
 
 fn place(body: Anatomy, joint: Joint) -> Place {
-  chain = body.chains[body.chain_of[joint]]
+  chain = body.chain_at(joint)
   is_mirrored = chain.pair?.is_mirrored else false
   Place { role: chain.role, carries_on: carries_on(body, joint), is_mirrored }
 }

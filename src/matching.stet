@@ -245,15 +245,30 @@ fn Matcher.back(edit self, driven: ChainId, driver: ChainId) {
   }
 }
 
-// What the user says outweighs anything that the structures do.
+// How directly the pairings speak for a match. What the user says outweighs anything that the
+// structures do, so each step up is worth more than any score.
+table Backing  | bonus: Score {
+  unbacked     | 0
+  by_family    | fit.above_all      // A pairing speaks for the two chains' mirror images.
+  by_chain     | 2 * fit.above_all  // It speaks for these two, as a finger does for its arm.
+  first_choice | 3 * fit.above_all  // It names the driver itself.
+}
+
 fn Matcher.score(self, ours: ChainId, theirs: ChainId) -> Score {
   score = fit.score(@character, ours, @is_scarf_end[ours], @performer, theirs)
-  if @first_choices[ours].has(theirs) { return score + 3 * fit.above_all }
-  if score == 0 or @reserved.has(theirs) { return 0 }
-  if @backed_chains.has((ours, theirs)) { return score + 2 * fit.above_all }
+  backing: Backing = if @first_choices[ours].has(theirs) {
+    :first_choice
+  } else if score == 0 or @reserved.has(theirs) {
+    return 0
+  } else if @backed_chains.has((ours, theirs)) {
+    :by_chain
+  } else if @families(ours, theirs) is some(both) and @backed_families.has(both) {
+    :by_family
+  } else {
+    :unbacked
+  }
 
-  is_backed = @families(ours, theirs) is some(both) and @backed_families.has(both)
-  if is_backed { score + fit.above_all } else { score }
+  score + backing.bonus
 }
 
 // A girdle shares its first choices with any girdle that it hangs from, so the two mustn't compete.

@@ -64,9 +64,7 @@ fn mirrored(body: Anatomy, bones: [Point]) -> List<Point> {
   })
 }
 
-fn is_on_right(body: Anatomy, joint: Joint) -> Bool {
-  body.chains[body.chain_of[joint]].side is :right
-}
+fn is_on_right(body: Anatomy, joint: Joint) -> Bool { body.chain_at(joint).side is :right }
 
 // Each joint is one bone away from its parent.
 spec fn is_assembled(parents: [Joint?], bones: [Point], points: [Point]) -> Bool {

@@ -1,4 +1,5 @@
 // Chooses the path from the root through the body, and where the head begins.
+import ./branches { Percent }
 import ./forks { limb_reach }
 import ./skeleton { Joint }
 import ./spine_end { End, Evidence }
@@ -46,6 +47,10 @@ fn close_calls_up_to(survey: Survey, route: Route, end: End) -> List<List<Joint>
   calls
 }
 
+// A carrier with this much of the best one's pull is a close call. A pull only counts joints, so a
+// few toes or twist bones can make up a difference that small.
+const close_pull: Percent = 80
+
 fn follow_limbs(survey: Survey, root: Joint) -> Route {
   var route = Route { path: [root] }, is_past_hips = false
   loop {
@@ -61,7 +66,8 @@ fn follow_limbs(survey: Survey, root: Joint) -> Route {
       (bare_pull, pull, survey.branches[carrier].shape, not survey.hints.is_hips(carrier))
     }) else return route
 
-    rivals = carriers.filter(carrier => 5 * survey.pulls[carrier] >= 4 * survey.pulls[best])
+    rivals =
+      carriers.filter(carrier => 100 * survey.pulls[carrier] >= close_pull * survey.pulls[best])
     if rivals.size > 1 { route.close_calls.push(rivals) }
     if survey.carriers(joint).size > 1 or not survey.limbs(joint).is_empty() { is_past_hips = true }
     route.path.push(best)
@@ -99,7 +105,7 @@ fn find_hips(survey: Survey, path: [Joint]) -> Size {
   for at in 0..first {
     has_tail = survey.forks[path[at]].singles.any(single => {
       single != path[at + 1]
-        and survey.is_unbranched(single)
+        and survey.branches[single].is_strand()
         and survey.branches[single].reach >= limb_reach
     })
 

@@ -144,7 +144,7 @@ fn limbs_at(survey: Survey, path: [Joint], at: Size) -> List<Pair> {
 fn leads_only_to_hair(survey: Survey, neck: Joint) -> Bool {
   survey.limbs(neck).is_empty() and survey.trunk_from(neck).all(joint => {
     survey.lone_arms(joint).is_empty() and survey.limbs(joint).all(pair => {
-      survey.is_unbranched(pair.left) or survey.is_unbranched(pair.right)
+      survey.branches[pair.left].is_strand() or survey.branches[pair.right].is_strand()
     })
   })
 }
@@ -168,7 +168,7 @@ fn looks_like_skull(survey: Survey, joint: Joint) -> Bool {
   has_eyes = fork.pairs.any(pair => not survey.is_limb(pair))
   longest_single = if has_eyes { 2 } else { 1 }
   fork.singles.all(single => survey.branches[single].reach <= longest_single)
-    and survey.limbs(joint).all(pair => survey.is_unbranched(pair.left) and pair.is_mirrored)
+    and survey.limbs(joint).all(pair => survey.branches[pair.left].is_strand() and pair.is_mirrored)
 }
 
 const usual_neck_reach = 3
@@ -196,7 +196,7 @@ fn likeliest_neck(survey: Survey, path: [Joint], chest: Size) -> End? {
 
 // A branch that forks may have a face, and a lone joint is more likely to hold a prop.
 fn neck_score(survey: Survey, joint: Joint) -> Int {
-  if not survey.is_unbranched(joint) { 2 } else if is_long(survey, joint) { 1 } else { 0 }
+  if not survey.branches[joint].is_strand() { 2 } else if is_long(survey, joint) { 1 } else { 0 }
 }
 
 fn is_long(survey: Survey, joint: Joint) -> Bool { survey.branches[joint].reach >= 2 }
@@ -209,7 +209,7 @@ fn neck_and_cape(survey: Survey, path: [Joint], chest: Size) -> End? {
   if not has_hands { return none }
 
   strands = pairs.filter(pair => {
-    pair.is_mirrored and survey.is_unbranched(pair.left) and is_long(survey, pair.left)
+    pair.is_mirrored and survey.branches[pair.left].is_strand() and is_long(survey, pair.left)
   })
 
   for alike in strands.sorted_by(pair => pair.reach(all)).chunks_by(pair => pair.reach(all)) {

@@ -22,7 +22,7 @@ pub fn doubted_chains(body: Anatomy) -> List<Bool> {
   for joint in body.skeleton.top_down {
     if body.skeleton.parents[joint] is some(parent)
         and is_under_doubt[parent]
-        and body.chains[body.chain_of[parent]].role.is_trunk {
+        and body.chain_at(parent).role.is_trunk {
       is_under_doubt[joint] = true
     }
 
@@ -92,8 +92,7 @@ fn open_roles(body: Anatomy, paired: [Joint]) -> Set<Role> {
 // Whether the spine could as well have gone another way, which changes what every large part is.
 pub fn has_open_trunk(body: Anatomy) -> Bool {
   body.doubts.any(doubt => {
-    doubt.kind is :way_to_head
-      and doubt.joints.any(joint => body.chains[body.chain_of[joint]].role.is_trunk)
+    doubt.kind is :way_to_head and doubt.joints.any(joint => body.chain_at(joint).role.is_trunk)
   })
 }
 
@@ -112,7 +111,7 @@ fn swappable_classes(body: Anatomy, paired: [Joint]) -> Set<Class> {
     if doubt.kind is not :way_to_head or has_lookalikes(body, doubt) { continue }
     if doubt.joints.all(joint => taken.has(body.chain_of[joint])) { continue }
 
-    for role in Set.of(doubt.joints.map(joint => body.chains[body.chain_of[joint]].role)) {
+    for role in Set.of(doubt.joints.map(joint => body.chain_at(joint).role)) {
       classes.extend(doubt.joints.map(joint => class_of(body, joint, role)))
     }
   }
@@ -129,9 +128,7 @@ pub fn is_answered(
   is_paired: fn(Joint) -> Bool,
 ) -> Bool {
   not doubt.sways_all()
-    and doubt.joints.all(
-      joint => is_paired(joint) and not body.chains[body.chain_of[joint]].role.is_trunk
-    )
+    and doubt.joints.all(joint => is_paired(joint) and not body.chain_at(joint).role.is_trunk)
     and not roles_in_lookalikes(body, doubt)
       .any(open => guessed.any(role => fit.kinship(role, open) > 0))
 }
@@ -141,7 +138,7 @@ fn roles_in_lookalikes(body: Anatomy, doubt: Doubt) -> Set<Role> {
   var roles = Set<Role>(), pending = List<Joint>()
   if has_lookalikes(body, doubt) { pending.extend(doubt.joints) }
   while pending.pop() is some(joint) {
-    roles.add(body.chains[body.chain_of[joint]].role)
+    roles.add(body.chain_at(joint).role)
     pending.extend(body.skeleton.children[joint])
   }
 

@@ -92,8 +92,6 @@ pub fn Survey.has_hand(self, pair: Pair) -> Bool {
   @ends_in_hand(pair.left) or @ends_in_hand(pair.right)
 }
 
-pub fn Survey.is_unbranched(self, joint: Joint) -> Bool { @branches[joint].is_strand() }
-
 // The single branch that a chain in the middle of the body plainly carries on into.
 pub fn Survey.dominant_single(self, joint: Joint) -> Joint? {
   child = try forks.dominant_child(@branches, joint)
