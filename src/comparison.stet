@@ -65,11 +65,13 @@ pub fn Comparison.sheet(self, character_name: Str, performer_name: Str) -> Sheet
   Sheet {
     figures: [
       Figure {
+        subject: :character,
         title: "Character: {character_name}",
         body: @character,
         paints: @matching.links.map(link => paint_for(link)),
       },
       Figure {
+        subject: :performer,
         title: "Performer: {performer_name}",
         body: @performer,
         paints: @performer.chain_of.map(id => paint_for(uses[id])),

@@ -2,6 +2,7 @@
 import ./bodies { monkey, trunk }
 import ./casts { LookalikeCast }
 import ./drawings { read_back, without_tags }
+import ./notes { Subject }
 import ./readings { compared, driver_span, link_of, report }
 import ./rigs { Growths, grown, joint_named, rig, wished, with_limbs }
 
@@ -58,7 +59,7 @@ test "every undriven joint is called out, on its own chain or one that it hangs 
 ) {
   both = compared(grown(ours), grown(theirs))
   callouts = both.notes().items.filter(note => note.kind is :undriven)
-  called = callouts.flat_map(note => note.parts[0]).map(stretch => stretch.chain)
+  called = callouts.flat_map(note => note.in_character).map(stretch => stretch.chain)
   for joint, link in both.matching.links {
     var id = both.character.chain_of[joint]
     if link.driver is not none {
@@ -78,12 +79,13 @@ test "each note has a badge in the picture, with a line to each of its chains" (
   both = cast.comparison(0)
   made = both.sheet("", "")
   for index, drawing in read_back(made.svg()) {
-    body = if index == 0 { both.character } else { both.performer }
+    subject = Subject.all[index]
+    body = if subject is :character { both.character } else { both.performer }
     for note in made.notes {
       targets =
         drawing.badges.filter(badge => badge.code == note.code).flat_map(badge => badge.targets)
-      expect targets.size == note.parts[index].size
-      for stretch in note.parts[index] {
+      expect targets.size == note.parts(subject).size
+      for stretch in note.parts(subject) {
         expect body.joints_in(stretch).any(joint => targets.has(drawing.dots[joint].place))
       }
     }

@@ -4,13 +4,13 @@ part of comparison
 // Each chain in a tie has a note that says that it's uncertain.
 spec fn Comparison.reports_ties(self, notes: [Note]) -> Bool {
   every contest in @matching.contests, tie in contest.ties, id in tie.rows {
-    any note in notes { note.kind is :uncertain and note.is_about(0, id) }
+    any note in notes { note.kind is :uncertain and note.is_about(:character, id) }
   }
 }
 
 spec fn Comparison.has_callout(self, notes: [Note], joint: Joint) -> Bool {
   any note in notes {
-    note.kind is :undriven and note.parts.first() is some(parts) and @is_in_any(joint, parts)
+    note.kind is :undriven and @is_in_any(joint, note.in_character)
   }
 }
 
@@ -64,10 +64,12 @@ fn Comparison.note_ties(self, edit notes: Notes) {
 
   for contest in @matching.contests {
     for tie in contest.ties {
-      notes.add(:uncertain, @explain(tie), [
-        @character.whole(tie.rows),
-        @performer.whole(tie.columns),
-      ])
+      notes.add(
+        :uncertain,
+        @explain(tie),
+        in_character: @character.whole(tie.rows),
+        in_performer: @performer.whole(tie.columns),
+      )
     }
   }
 }
@@ -94,7 +96,7 @@ fn Comparison.note_doubts(self, edit notes: Notes) {
     }
 
     text = "In the character, {doubts.explain(@character, doubt)}"
-    notes.add(:uncertain, text, [doubts.chains_named(@character, doubt), []])
+    notes.add(:uncertain, text, in_character: doubts.chains_named(@character, doubt))
   }
 
   for doubt in @performer.doubts {
@@ -108,7 +110,7 @@ fn Comparison.note_doubts(self, edit notes: Notes) {
     }
 
     text = "In the performer, {doubts.explain(@performer, doubt)}"
-    notes.add(:uncertain, text, [[], doubts.chains_named(@performer, doubt)])
+    notes.add(:uncertain, text, in_performer: doubts.chains_named(@performer, doubt))
   }
 }
 
@@ -116,15 +118,18 @@ fn Comparison.note_loose_pairings(self, edit notes: Notes) {
   claim only_adds((old notes).items, notes.items, :uncertain)
 
   for id in @loosely_paired() {
-    notes.add(:uncertain, "In the character, {line_order.explain(@character, id)}", [
-      @character.whole([id]),
-      [],
-    ])
+    text = "In the character, {line_order.explain(@character, id)}"
+    notes.add(:uncertain, text, in_character: @character.whole([id]))
   }
 
   for driver, chains in @driven_by_loose_chains() {
     text = "In the performer, {line_order.explain(@performer, driver)}"
-    notes.add(:uncertain, text, [@character.whole(chains.keys()), @performer.whole([driver])])
+    notes.add(
+      :uncertain,
+      text,
+      in_character: @character.whole(chains.keys()),
+      in_performer: @performer.whole([driver]),
+    )
   }
 }
 
@@ -150,7 +155,7 @@ fn Comparison.note_undriven(self, edit notes: Notes) {
         == any called in by_role[..done] { @is_in_any(joint, called) }
     }
 
-    notes.add(:undriven, @describe_undriven(parts, has_driven), [parts, []])
+    notes.add(:undriven, @describe_undriven(parts, has_driven), in_character: parts)
   }
 }
 

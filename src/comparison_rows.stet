@@ -26,7 +26,9 @@ spec fn Comparison.shows(self, row: Row, stretch: Stretch, notes: [Note]) -> Boo
     }
     and is_said_of(said, link)
     and every note in notes {
-      if note.kind is :uncertain and note.is_about(0, stretch.chain) { remark.contains(note.code) }
+      if note.kind is :uncertain and note.is_about(:character, stretch.chain) {
+        remark.contains(note.code)
+      }
     }
 }
 
@@ -101,9 +103,9 @@ fn Comparison.character_rows(self, notes: Notes, stretches: [Stretch]) -> List<R
   claim result.size == stretches.size
   claim every at, stretch in stretches { @shows(result[at], stretch, notes.items) }
 
-  doubts_of = notes.codes(:uncertain, 0, @character.chains.size)
-  callouts_of = notes.codes(:undriven, 0, @character.chains.size)
-  doubts_of_driver = notes.codes(:uncertain, 1, @performer.chains.size)
+  doubts_of = notes.codes(:uncertain, :character, @character.chains.size)
+  callouts_of = notes.codes(:undriven, :character, @character.chains.size)
+  doubts_of_driver = notes.codes(:uncertain, :performer, @performer.chains.size)
   stretches.map(stretch => {
     id = stretch.chain
     joints = @character.joints_in(stretch)
@@ -150,7 +152,7 @@ fn Comparison.remark(
 }
 
 fn Comparison.unused_rows(self, notes: Notes, uses: [Link]) -> List<Row> {
-  codes = notes.codes(:uncertain, 1, @performer.chains.size)
+  codes = notes.codes(:uncertain, :performer, @performer.chains.size)
   @performer.reading_order().filter(id => uses[id].driver is none).map(id => {
     chain = @performer.chains[id]
     Row {

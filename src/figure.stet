@@ -2,7 +2,7 @@
 import markup
 import vectors { vec2 }
 import ./anatomy { Anatomy, Chain, ChainId, Role, Stretch }
-import ./notes { Note }
+import ./notes { Note, Subject }
 import ./paint { Paint, pixels }
 import ./pose { Point }
 import ./skeleton { Joint, Skeleton }
@@ -15,7 +15,7 @@ const margin = 70.0
 const largest_unit = 72.0
 
 // `paints` has an item for each joint.
-pub data Figure { title: Text, body: Anatomy, paints: List<Paint> }
+pub data Figure { subject: Subject, title: Text, body: Anatomy, paints: List<Paint> }
 
 // A joint as it's drawn, with the far end of its bone.
 data Mark { name: Text, at: Point, bone_from: Point? }
@@ -23,8 +23,7 @@ data Mark { name: Text, at: Point, bone_from: Point? }
 // `unit` is the size in pixels of the pose's unit of length.
 data Fitted { points: List<Point>, unit: F64 }
 
-// `index` says which of each note's lists is about this figure.
-pub fn Figure.svg(self, notes: [Note], index: Size) -> Html {
+pub fn Figure.svg(self, notes: [Note]) -> Html {
   fitted = fit(pose.spread(@body))
   radius = (fitted.unit * 0.075).clamp(1.2, 4.5)
   var bones = List<Html>(), joints = List<Html>(), board = Board(vec2(width, height))
@@ -37,7 +36,7 @@ pub fn Figure.svg(self, notes: [Note], index: Size) -> Html {
 
   flesh = @body.chains.flat_map(chain => @flesh(chain, fitted))
   var placed = List<Html>()
-  callouts = notes.flat_map(note => @callouts(note, note.parts[index], fitted.points))
+  callouts = notes.flat_map(note => @callouts(note, note.parts(@subject), fitted.points))
   for tag in callouts + @labels(fitted.points) { placed.push(board.place(tag)) }
 
   """

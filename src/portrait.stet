@@ -10,17 +10,21 @@ import ./stakes
 pub fn of(title: Str, take body: Anatomy) -> Sheet {
   var notes = Notes()
   for doubt in body.doubts {
-    notes.add(:uncertain, doubts.explain(body, doubt), [doubts.chains_named(body, doubt)])
+    notes.add(
+      :uncertain,
+      doubts.explain(body, doubt),
+      in_character: doubts.chains_named(body, doubt),
+    )
   }
 
   is_doubted = stakes.doubted_chains(body)
   paints = body.chain_of.map(id => Paint { color: paint.color(id), is_dashed: is_doubted[id] })
-  codes = notes.codes(:uncertain, 0, body.chains.size)
+  codes = notes.codes(:uncertain, :character, body.chains.size)
   rows = body.reading_order().map(id => row(body, id, paints[body.chains[id].first()], codes[id]))
   joints = body.skeleton.size().with_noun("joint", "joints")
   summary = "{joints} in {body.chains.size.with_noun("chain", "chains")}."
   Sheet {
-    figures: [Figure { title, body, paints }],
+    figures: [Figure { subject: :character, title, body, paints }],
     key: "Dashed parts are uncertain.",
     summary,
     notes: notes.items,

@@ -41,7 +41,7 @@ pub fn Sheet.svg(self) -> Text {
   var parts = List<Html>()
   for index, drawn in @figures {
     left = (width - figures_width) / 2.0 + F64(index) * figure.width
-    parts.push(panel(drawn.title, drawn.svg(@notes, index), left))
+    parts.push(panel(drawn.title, drawn.svg(@notes), left))
   }
 
   var y = title_height + figure.height + line_height
