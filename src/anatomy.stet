@@ -228,7 +228,7 @@ pub fn Anatomy.with_hints(take skeleton: Skeleton, take hints: Hints) -> Anatomy
     doubts: [],
   }
 
-  body.doubts = doubts.find(body, survey, backbone)
+  body.doubts = doubts.find(body, survey.forks, backbone)
   body
 }
 

@@ -1,10 +1,10 @@
 // Finds and explains the guesses about a body that could have gone another way. stakes.stet works
 // out what rests on them.
-import ./anatomy { Anatomy, Chain, Stretch }
+import ./anatomy { Anatomy, Stretch }
+import ./forks { Fork }
 import ./line_order
 import ./skeleton { Joint }
 import ./spine { Spine }
-import ./survey { Survey }
 
 // A guess about some sibling branches that could have gone another way.
 pub data Doubt { kind: DoubtKind, joints: List<Joint> }
@@ -20,31 +20,33 @@ pub type DoubtKind =
 // Whether any part of the body could be read differently, and not just the branches in doubt.
 pub fn Doubt.sways_all(self) -> Bool { @kind is :all_paired | :paired_apart }
 
-// Returns every doubt about a body whose chains are cut. It doesn't read `body.doubts`.
-pub fn find(body: Anatomy, survey: Survey, backbone: Spine) -> List<Doubt> {
-  close_calls = backbone.close_calls.map(joints => Doubt { kind: :way_to_head, joints })
-  local = close_calls + at_forks(survey, body.chains)
-  local + in_trunk(body, local)
+// Returns every doubt about a body whose chains are cut. It doesn't read `body.doubts`, and
+// `all_forks` has an item for each joint.
+pub fn find(body: Anatomy, all_forks: [Fork], backbone: Spine) -> List<Doubt> {
+  var found = backbone.close_calls.map(joints => Doubt { kind: :way_to_head, joints })
+  found.append(at_forks(body, all_forks))
+  found.append(in_trunk(body, found))
+  found
 }
 
 // The choices between siblings at each joint in the middle of the body.
-fn at_forks(survey: Survey, chains: [Chain]) -> List<Doubt> {
+fn at_forks(body: Anatomy, all_forks: [Fork]) -> List<Doubt> {
   var doubts = List<Doubt>()
-  for chain in chains {
+  for chain in body.chains {
     if chain.side is not :middle { continue }
     for joint in chain.joints {
-      for joints in survey.forks[joint].lookalikes {
-        is_forced = chain.role.is_trunk and survey.hints.is_hinted(joints[0])
+      for joints in all_forks[joint].lookalikes {
+        is_forced = chain.role.is_trunk and body.hints.is_hinted(joints[0])
         doubts.push(Doubt { kind: if is_forced { :all_paired } else { :lookalikes }, joints })
       }
 
-      for pair in survey.forks[joint].pairs {
+      for pair in all_forks[joint].pairs {
         if not pair.is_mirrored {
           doubts.push(Doubt { kind: :lopsided, joints: [pair.left, pair.right] })
         }
       }
 
-      rivals = survey.forks[joint].rivals[..]
+      rivals = all_forks[joint].rivals[..]
       if not rivals.is_empty() { doubts.push(Doubt { kind: :partners, joints: rivals }) }
     }
   }
@@ -54,8 +56,8 @@ fn at_forks(survey: Survey, chains: [Chain]) -> List<Doubt> {
 
 // The blind choices on which the whole body depends. The trunk decides what everything else is, and
 // a limb that goes in the middle may join it.
-fn in_trunk(body: Anatomy, local: [Doubt]) -> List<Doubt> {
-  line_order.blind_choices(body, local)
+fn in_trunk(body: Anatomy, known: [Doubt]) -> List<Doubt> {
+  line_order.blind_choices(body, known)
     .filter(rivals => {
       not body.hints.bearing(rivals[0]).is_in_middle
         or rivals.any(rival => body.chain_at(rival).role.is_trunk)
