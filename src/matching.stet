@@ -245,30 +245,20 @@ fn Matcher.back(edit self, driven: ChainId, driver: ChainId) {
   }
 }
 
-// How directly the pairings speak for a match. What the user says outweighs anything that the
-// structures do, so each step up is worth more than any score.
-table Backing  | bonus: Score {
-  unbacked     | 0
-  by_family    | fit.above_all      // A pairing speaks for the two chains' mirror images.
-  by_chain     | 2 * fit.above_all  // It speaks for these two, as a finger does for its arm.
-  first_choice | 3 * fit.above_all  // It names the driver itself.
-}
+// What the user says outweighs anything that the structures do, and the more direct word wins. So
+// each of these bonuses is above the one before by more than any score.
+const family_bonus: Score = fit.above_all  // A pairing speaks for the chains' partners.
+const chain_bonus: Score = family_bonus + fit.above_all  // It speaks for these two chains.
+const first_choice_bonus: Score = chain_bonus + fit.above_all  // It names the driver itself.
 
 fn Matcher.score(self, ours: ChainId, theirs: ChainId) -> Score {
   score = fit.score(@character, ours, @is_scarf_end[ours], @performer, theirs)
-  backing: Backing = if @first_choices[ours].has(theirs) {
-    :first_choice
-  } else if score == 0 or @reserved.has(theirs) {
-    return 0
-  } else if @backed_chains.has((ours, theirs)) {
-    :by_chain
-  } else if @families(ours, theirs) is some(both) and @backed_families.has(both) {
-    :by_family
-  } else {
-    :unbacked
-  }
+  if @first_choices[ours].has(theirs) { return score + first_choice_bonus }
+  if score == 0 or @reserved.has(theirs) { return 0 }
+  if @backed_chains.has((ours, theirs)) { return score + chain_bonus }
 
-  score + backing.bonus
+  is_backed = @families(ours, theirs) is some(both) and @backed_families.has(both)
+  if is_backed { score + family_bonus } else { score }
 }
 
 // A girdle shares its first choices with any girdle that it hangs from, so the two mustn't compete.
