@@ -86,28 +86,22 @@ fn Comparison.note_doubts(self, edit notes: Notes) {
       .map(chain => chain.role)
   )
   for doubt in @character.doubts {
-    if stakes.is_answered(
-      @character,
-      doubt,
-      guessed,
-      joint => @matching.links[joint].basis.is_given,
-    ) {
-      continue
-    }
+    is_answered =
+      stakes.is_answered(@character, doubt, guessed, joint => @matching.links[joint].basis.is_given)
+    if is_answered { continue }
 
     text = "In the character, {doubts.explain(@character, doubt)}"
     notes.add(:uncertain, text, in_character: doubts.chains_named(@character, doubt))
   }
 
   for doubt in @performer.doubts {
-    if stakes.is_answered(
+    is_answered = stakes.is_answered(
       @performer,
       doubt,
       guessed,
       joint => reserved.has(@performer.chain_of[joint]),
-    ) {
-      continue
-    }
+    )
+    if is_answered { continue }
 
     text = "In the performer, {doubts.explain(@performer, doubt)}"
     notes.add(:uncertain, text, in_performer: doubts.chains_named(@performer, doubt))

@@ -1,4 +1,5 @@
-// Finds the chains that could begin or end elsewhere if the lines were in another order.
+// Finds what another order of the lines could change: where a chain begins or ends, and which of
+// some siblings steers how the rest is read.
 //
 // The order says which of some lookalikes goes in the middle, and the middle one is cut into chains
 // by other rules than the sides are.

@@ -45,12 +45,12 @@ pub fn doubted_in_character(
   }
 
   open = open_roles(character, ours).union(open_roles(performer, theirs))
-  has_open_trunk = has_open_trunk(character) or has_open_trunk(performer)
+  is_trunk_open = has_open_trunk(character) or has_open_trunk(performer)
   swappable = swappable_classes(character, ours).union(swappable_classes(performer, theirs))
   var is_doubted = doubted_chains(character)
   for id, chain in character.chains {
     if open.any(role => fit.kinship(chain.role, role) > 0) { is_doubted[id] = true }
-    is_at_stake = has_open_trunk or swappable.has(class_of(character, chain.first(), chain.role))
+    is_at_stake = is_trunk_open or swappable.has(class_of(character, chain.first(), chain.role))
     if is_at_stake and character.owner(id) is none { is_doubted[id] = true }
   }
 
