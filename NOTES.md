@@ -22,11 +22,8 @@
 - Fingers of one length are equally good matches, as left and right are. Ties go by the order of the lines.
 - If unlike branches could make a pair in two equally good ways, all of those that are still looking for a partner are uncertain, until I pair two as limbs or one as the tail or the neck.
 - A limb borrows nothing in the map if its pair, or its driver's, is lopsided. If its mirror image is divided, the pairings that it borrows are taken together, and have to be in order as a whole.
-- Pairings don't settle which of four or more matching limbs are mirror images. The map takes it that any of them could face any other, so a limb is uncertain if that could change what it borrows, until I pair one of its own joints.
-- Pairings override the guesses about the character's body, but the performer's figure is always read from its own structure. If that's misread, pairings still say what drives what.
+- Pairings don't settle which of four or more matching limbs are mirror images. The map takes it that any of them could face any other, and a limb is only uncertain if that could change what it borrows.
 - A chest one joint from the hips, with a skirt's strands on its shoulders, looks like a pelvis, and is read as it would be without them.
-- The hindmost limbs are called legs, and the foremost arms, so wings and a dog's forelegs are arms.
-- Joints before the hips are the base. A chain that's no known part, such as a twist bone, is an extra.
 - A guess only joins parts of one kind, except that spare arms and legs may drive each other, and so may fingers and toes. First choices aside, an extra is only matched with one of the same structure.
 - A scarf comes before a spare leg for a performer's arm that's left over.
 - First choices aside, a finger, a toe or a feature of the face is only guessed from the offshoots of its own part's driver, and is uncertain if that match is.

@@ -1,4 +1,4 @@
-// The bodies that README.md says are misread, and the pairings that it says mend them.
+// Bodies from "When something looks wrong" in README.md, with the pairings that it says mend them.
 import ./bodies { fingerless_person, person }
 import ./readings { chain_named, compared, driver_role }
 import ./rigs { rig }
